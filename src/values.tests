@@ -1,0 +1,39 @@
+test "a cell of nothing but spaces is blank" {
+  cell = each("", " ", "\t \r\n", "\u{b}\u{c}", "\u{a0}", " \u{2003}\u{3000}")
+  expect value_of(cell, each(LeadingZeros.all)) is none
+  expect value_of([' ', 0xa0], :matter) is none
+}
+
+test "spaces around a value are dropped, and nothing else is" {
+  expect value_of(each("a  B", "  a  B\t", "\u{a0}a  B "), :matter) == "a  B"
+}
+
+test value_of {
+  "007", :matter     => "007"
+  "007", :ignored    => "7"
+  " 0070 ", :ignored => "70"
+  "000", :ignored    => "0"
+  "0", :ignored      => "0"
+  "00.5", :ignored   => "0.5"
+  "012-Ñ", :ignored  => "12-Ñ"
+  "0A", :ignored     => "0A"
+  "A007", :ignored   => "A007"
+  "-007", :ignored   => "-007"
+}
+
+test "a cell that isn't UTF-8 is read as Windows-1252" {
+  expect value_of(['P', 'E', 0xd1, 'A'], :matter) == "PEÑA"
+  expect value_of([0x80, 0x93, 0x94, 0x96, 0x9f], :matter) == "€“”–Ÿ"
+}
+
+test "no two bytes of Windows-1252 become the same character" {
+  decoded = List.filled_by(256, byte => value_of(['<', u8(byte), '>'], :matter) else "")
+  expect Set.of(decoded).size == 256
+}
+
+test "a value is never empty, and is its own value" (cell: List<u8>, zeros: LeadingZeros) {
+  if value_of(cell, zeros) is some(value) {
+    expect not value.is_empty()
+    expect value_of(value, zeros) == value
+  }
+}
