@@ -1,0 +1,147 @@
+// Finds the rows and cells of delimited text, 64 bytes at a time.
+//
+// A row ends at a CR or an LF, and an empty line is no row. A quote starts quoted text only at the
+// start of a cell, or straight after a closing quote. Any other is ordinary, as in TUBO 1/2" PVC.
+import masks
+
+pub const block_bytes = 64
+
+pub table Separator | byte: u8 {
+  comma             | ','
+  semicolon         | ';'
+  tab               | '\t'
+  bar               | '|'
+}
+
+// The cell that starts at this offset opens a quote, and swallows the rows after it.
+pub data UnclosedQuote { offset: Int }
+
+// What a block has to know of the text before it. `may_open` is 1 if a quote in the block's first
+// byte would start quoted text, and `quoted` is all ones if that byte is inside some.
+pub type Scanner { separator: u8, may_open: u64, quoted: u64 }
+
+// Starts at the beginning of a row.
+pub fn Scanner.new(separator: Separator) -> Scanner {
+  Scanner { separator: separator.byte, may_open: 1, quoted: 0 }
+}
+
+// Scans the next piece of the text, and returns the offset in it just past its last row ending.
+// Every piece but the last has to be a whole number of blocks.
+pub simd fn Scanner.last_row_end(edit self, piece: [u8]) -> Int? {
+  var found: Int? = none
+  for at in 0..piece.size by block_bytes {
+    (_, row_ends) = @scan_block(piece[at..])
+    if row_ends != 0 { found = at + row_ends.bit_width() }
+  }
+
+  found
+}
+
+// Calls visit_cell with each cell's column and its text without quotes. After each row, it calls
+// visit_row with the offset of the row's start and its number of cells.
+pub inline fn each_cell(
+  text: [u8],
+  separator: Separator,
+  visit_cell: fn(Int, [u8]),
+  visit_row: fn(Int, Int),
+) {
+  var scratch = List<u8>(), start = 0, row_start = 0, column = 0
+  for end in cell_ends(text, separator) {
+    ends_row = end == text.size or text[end] != separator.byte
+    if not ends_row or end > row_start {
+      written = text[start..end]
+      cell = if written.first() != '"' {
+        written
+      } else if is_simply_quoted(written) {
+        written[1..written.size - 1]
+      } else {
+        if not unquote(written, edit scratch) { fail UnclosedQuote { offset: start } }
+        scratch[..]
+      }
+
+      visit_cell(column, cell)
+      column += 1
+    }
+
+    start = end + 1
+    if ends_row {
+      if column > 0 { visit_row(row_start, column) }
+      (row_start, column) = (start, 0)
+    }
+  }
+}
+
+// Returns the offsets of the separators and row endings outside quotes, and then the text's size.
+simd fn cell_ends(text: [u8], separator: Separator) -> List<Int> {
+  var scanner = Scanner.new(separator), offsets = List<Int>()
+  for at in 0..text.size by block_bytes {
+    var ends = scanner.scan_block(text[at..]).0
+    while ends != 0 {
+      offsets.push(at + masks.first_set_bit(ends))
+      ends = masks.clear_first_set_bit(ends)
+    }
+  }
+
+  offsets.push(text.size)
+  offsets
+}
+
+// Returns masks of the bytes that end a cell, and that end a row, in the first block of `rest`.
+inline fn Scanner.scan_block(edit self, rest: [u8]) -> (u64, u64) {
+  var block = [u8(0); block_bytes]
+  if rest.size >= block_bytes {
+    block.copy_from(rest[..block_bytes])
+  } else {
+    block[..rest.size].copy_from(rest)
+  }
+
+  line_ends = masks.bitmask_x64(k => (block[k] == '\n') | (block[k] == '\r'))
+  ends = line_ends | masks.bitmask_x64(k => block[k] == @separator)
+  var quotes = masks.bitmask_x64(k => block[k] == '"')
+
+  // Suppose that the quotes open and close in turn. That's right up to the first one that would
+  // open in the middle of a cell, so strike that one out and try again.
+  loop {
+    quoted = running_parity(quotes) ^ @quoted
+    before_openings = ends | (quotes & ~quoted)
+    ordinary = quotes & quoted & ~((before_openings <<% 1) | @may_open)
+    if ordinary == 0 {
+      @may_open = before_openings >> 63
+      @quoted = u64(0) -% (quoted >> 63)
+      return (ends & ~quoted, line_ends & ~quoted)
+    }
+
+    quotes ^= ordinary ^ masks.clear_first_set_bit(ordinary)
+  }
+}
+
+// Sets each bit that has an odd number of set bits at or below it.
+inline fn running_parity(bits: u64) -> u64 {
+  claim result ^ (result <<% 1) == bits by bits
+
+  var parity = bits
+  for step in 0..6 { parity ^= parity <<% (1 << step) }
+  parity
+}
+
+inline fn is_simply_quoted(written: [u8]) -> Bool { written[1..].find('"') == written.size - 2 }
+
+// Copies out the text of a cell that starts with a quote. One with more after its closing quote,
+// such as "EL SOL" SA, is taken as it's written. Returns false if the quote isn't closed, or if
+// such a cell spans lines, since two stray quotes have then run several rows together.
+fn unquote(written: [u8], edit text: List<u8>) -> Bool {
+  text.clear()
+  var rest = written[1..]
+  loop {
+    (before, some(after)) = rest.cut('"') else return false
+    text.extend(before)
+    if after.trim().is_empty() { return true }
+    if after[0] != '"' { break }
+    text.push('"')
+    rest = after[1..]
+  }
+
+  text.clear()
+  text.extend(written)
+  not written.has('\n') and not written.has('\r')
+}
