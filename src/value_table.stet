@@ -1,0 +1,116 @@
+// The flat hash table from each value to the fields that hold it, with linear probing.
+import ./field_masks { Field, Mask, Pool, no_fields }
+import ./value_keys { ValueKey, no_key }
+
+const slot_bytes = 32
+const initial_slots = 8
+const prefetch_distance = 16
+
+type Slot { key: ValueKey, mask: Mask }
+
+const free_slot = Slot { key: no_key, mask: no_fields }
+
+type Entry { key: ValueKey, hash: u64, field: Field }
+
+// Values that are ready to go into the table. Other cores fill batches while one inserts them.
+pub type Batch { entries: List<Entry>, long_values: List<u8> }
+
+pub fn Batch.new() -> Batch { Batch { entries: [], long_values: [] } }
+
+// Adds the value if its hash is wanted, and returns whether it was.
+pub inline fn Batch.add(edit self, value: [u8], field: Field, is_wanted: fn(u64) -> Bool) -> Bool {
+  key = ValueKey.of(value)
+  hash = key.hash()
+  if not is_wanted(hash) { return false }
+  @entries.push(Entry { key: key.stored(value, edit @long_values), hash, field })
+  true
+}
+
+// The table has reached its limit on memory, with this many values.
+pub data Full { size: Size }
+
+// At least a quarter of the slots are free, so a search soon reaches one.
+pub type Table {
+  slots: List<Slot>,
+  long_values: List<u8>,
+  longest: Size,
+  pool: Pool,
+  max_bytes: Int,
+  pub readonly size: Size,
+}
+
+pub fn Table.new(field_count: Size, max_bytes: Int) -> Table {
+  slots = List.filled(initial_slots, free_slot)
+  Table { slots, long_values: [], longest: 0, pool: Pool.new(field_count), max_bytes, size: 0 }
+}
+
+// Marks each value as being in its field. After failing with Full, the table has only some of them.
+pub fn Table.add_all(edit self, batch: Batch) {
+  for at, entry in batch.entries {
+    // A large table isn't in the cache, so start fetching a later value's slot now.
+    if batch.entries.get(at + prefetch_distance) is some(later) {
+      @slots.prefetch(home_slot(later.hash, @slots.size))
+    }
+
+    @add(entry, batch.long_values)
+    if 4 * @size > 3 * @slots.size { @grow() }
+    if @bytes_left() < 0 { fail Full { size: @size } }
+  }
+}
+
+// Calls visit once for each value, with the fields that hold it.
+pub inline fn Table.sweep(self, visit: fn([u8], [Field])) {
+  var fields = List<Field>()
+  for slot in @slots {
+    if slot.key.is_empty() { continue }
+    @pool.list(slot.mask, edit fields)
+    slot.key.with_value(@long_values, value => visit(value, fields))
+  }
+}
+
+inline fn Table.add(edit self, entry: Entry, entry_bytes: [u8]) {
+  var at = home_slot(entry.hash, @slots.size)
+  while not @slots[at].key.matches(@long_values, entry.key, entry_bytes) {
+    if @slots[at].key.is_empty() {
+      long_part = entry.key.long_part(entry_bytes)
+      @slots[at].key = entry.key.stored(long_part, edit @long_values)
+      @longest = max(@longest, long_part.size)
+      @size += 1
+      break
+    }
+
+    at = next_slot(at, @slots.size)
+  }
+
+  @slots[at].mask = @pool.add(@slots[at].mask, entry.field)
+}
+
+// The longest value isn't counted, since no split of the work could make it any smaller.
+inline fn Table.bytes_left(self) -> Int {
+  @max_bytes - slot_bytes * @slots.size - (@long_values.size - @longest) - @pool.bytes_used()
+}
+
+// The new slots have to fit beside the old ones, so the last growth may be less than double.
+fn Table.grow(edit self) {
+  count = min(2 * @slots.size, @bytes_left() / slot_bytes)
+  if 4 * count < 5 * @slots.size { fail Full { size: @size } }
+
+  var larger = List.filled(count, free_slot)
+  for slot in @slots {
+    if slot.key.is_empty() { continue }
+    var at = home_slot(slot.key.hash(), count)
+    while not larger[at].key.is_empty() { at = next_slot(at, count) }
+    larger[at] = slot
+  }
+
+  @slots = larger
+}
+
+// It goes by the low half of the hash, because the work is split by the high half.
+inline fn home_slot(hash: u64, slot_count: Size) -> Int {
+  Int(hash.rotate_left(32).mul_high(u64(slot_count)))
+}
+
+inline fn next_slot(at: Int, slot_count: Size) -> Int {
+  if at + 1 < slot_count { at + 1 } else { 0 }
+}

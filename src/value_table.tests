@@ -1,0 +1,56 @@
+const plenty = 1 << 30
+
+fn batch_of(cells: [(Text, Field)]) -> Batch {
+  var batch = Batch.new()
+  for (value, field) in cells { _ = batch.add(value, field, _ => true) }
+  batch
+}
+
+fn contents(values: Table) -> List<(Text, List<Field>)> {
+  var found = List<(Text, List<Field>)>()
+  values.sweep((value, fields) => found.push((value.utf8_lossy(), fields.sorted())))
+  found.sorted()
+}
+
+fn numbered(count: Int, width: Int) -> List<(Text, Field)> {
+  List.filled_by(count, n => (n.zero_pad(width), Field(0)))
+}
+
+test "it holds what a Map of Sets does" (batches: List<List<(u8, u8)>>) {
+  field_count = each(3, 200)
+  var values = Table.new(field_count, plenty), model = Map<Text, Set<Field>>()
+  for draws in batches {
+    cells = draws.map(((a, b)) => ("x".repeat(Int(a) % 30 + 1), Field(Int(b) % field_count)))
+    values.add_all(batch_of(cells))
+    for (value, field) in cells { model.get_or_insert(value, Set()).add(field) }
+  }
+
+  expect values.size == model.size
+  expect contents(values) == model.map((value, fields) => (value, fields.keys().sorted())).sorted()
+}
+
+test "values with one hash stay apart, and wrap around from the last slot" {
+  cells = numbered(5, each(1, 30))
+  var batch = batch_of(cells), values = Table.new(1, plenty)
+  for edit entry in batch.entries { entry.hash = u64.max_value() }
+  values.add_all(batch)
+  values.add_all(batch)
+  expect contents(values).map(found => found.0) == cells.map(cell => cell.0)
+}
+
+test "slots, long values and full bitmasks all count against the limit" {
+  limit = 10_000
+  var few = Table.new(1, limit), many = Table.new(1, limit), long = Table.new(1, limit)
+  expect few.add_all(batch_of(numbered(100, 1))) succeeds
+  expect many.add_all(batch_of(numbered(300, 1))) fails Full { .. }
+  expect long.add_all(batch_of(numbered(100, 100))) fails Full { .. }
+
+  var wide = Table.new(8000, limit)
+  cells = List.filled_by(50, n => ("{n / 5}", Field(n % 5)))
+  expect wide.add_all(batch_of(cells)) fails Full { .. }
+}
+
+test "one value may be larger than the limit" {
+  var values = Table.new(1, 1000)
+  expect values.add_all(batch_of(numbered(1, 5000) + numbered(3, 1))) succeeds
+}
