@@ -15,6 +15,7 @@ pub const no_fields: Mask = 0
 // A lane holds a field's number plus one, or 0 if it's free. Its top bit is always clear, which
 // leaves the word's top bit to say that the rest is an offset in the pool.
 const lane_bits = 16
+const each_lane: u64 = 0x0001_0001_0001_0001
 const listable_fields = 0x7fff
 const in_pool: u64 = 1 << 63
 
@@ -30,7 +31,7 @@ pub inline fn Pool.add(edit self, mask: Mask, field: Field) -> Mask {
   if @width == 1 { return mask | (u64(1) << field) }
   if mask < in_pool and field < listable_fields {
     lane = u64(field + 1)
-    if has_lane(mask, lane) { return mask }
+    if has_zero_lane(mask ^ (lane * each_lane)) { return mask }
     if mask >> (3 * lane_bits) == 0 { return (mask << lane_bits) | lane }
   }
 
@@ -63,14 +64,11 @@ fn Pool.widen(edit self, listed: Mask) -> Mask {
 
 inline fn word_of(full: Mask, field: Field) -> Int { Int(full - in_pool) + field / 64 }
 
-// Compares all four lanes at once. Only a lane that's equal, and so is 0 after the xor, borrows.
-inline fn has_lane(listed: u64, lane: u64) -> Bool {
-  require lane <= 0xffff
-  claim result == any k in 0..4 { (listed >> (lane_bits * k)) & 0xffff == lane } by bits
+// Tests all four lanes at once, by the borrow that subtracting 1 makes from a lane that's 0.
+inline fn has_zero_lane(word: u64) -> Bool {
+  claim result == any k in 0..4 { (word >> (lane_bits * k)) & 0xffff == 0 } by bits
 
-  each_lane: u64 = 0x0001_0001_0001_0001
-  difference = listed ^ (lane * each_lane)
-  (difference -% each_lane) & ~difference & (each_lane << 15) != 0
+  (word -% each_lane) & ~word & (each_lane << 15) != 0
 }
 
 inline fn each_listed(listed: Mask, visit: fn(Field)) {
