@@ -1,0 +1,74 @@
+// Decides, from the counts, which fields refer to which.
+import ./field_masks { Field }
+import ./overlaps { Overlaps }
+
+pub type Percent = Int where 1 <= it <= 100
+
+// Nearly all of the source's values are in the target.
+pub data Link { source: Field, target: Field }
+
+pub fn propose(counts: Overlaps, min_match: Percent) -> List<Link> {
+  // Exactly the pairs that meet the rule are proposed.
+  claim every link in result { is_link(counts, link.source, link.target, min_match) }
+  claim every target in 0..counts.fields.size { has_links_to(result, counts, target, min_match) }
+
+  // No value of a target repeats.
+  claim every link in result {
+    counts.fields[link.target].distinct == counts.fields[link.target].filled
+  }
+
+  // No field is linked to itself, or to one with which it has nothing in common.
+  claim every link in result {
+    link.source != link.target and counts.in_both(link.source, link.target) > 0
+  }
+
+  var found = List<Link>()
+  for target, field in counts.fields {
+    invariant every link in found { is_link(counts, link.source, link.target, min_match) }
+    invariant every done in 0..target { has_links_to(found, counts, done, min_match) }
+
+    if field.distinct == field.filled { found.append(links_to(counts, target, min_match)) }
+  }
+
+  found
+}
+
+// Returns a link from each field that's nearly all in the target, whether or not that's unique.
+fn links_to(counts: Overlaps, target: Field, min_match: Percent) -> List<Link> {
+  claim every link in result {
+    link.target == target and is_contained(counts, link.source, target, min_match)
+  }
+
+  claim every source in 0..counts.fields.size {
+    if is_contained(counts, source, target, min_match) { result.has(Link { source, target }) }
+  }
+
+  var found = List<Link>()
+  for source, field in counts.fields {
+    if source == target or field.distinct == 0 { continue }
+    if 100 * counts.in_both(source, target) >= min_match * field.distinct {
+      found.push(Link { source, target })
+    }
+  }
+
+  found
+}
+
+spec fn is_contained(counts: Overlaps, source: Field, target: Field, min_match: Int) -> Bool {
+  source < counts.fields.size
+    and source != target
+    and counts.fields[source].distinct > 0
+    and 100 * counts.in_both(source, target) >= min_match * counts.fields[source].distinct
+}
+
+spec fn is_link(counts: Overlaps, source: Field, target: Field, min_match: Int) -> Bool {
+  target < counts.fields.size
+    and counts.fields[target].distinct == counts.fields[target].filled
+    and is_contained(counts, source, target, min_match)
+}
+
+spec fn has_links_to(found: [Link], counts: Overlaps, target: Field, min_match: Int) -> Bool {
+  every source in 0..counts.fields.size {
+    if is_link(counts, source, target, min_match) { found.has(Link { source, target }) }
+  }
+}
