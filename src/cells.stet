@@ -6,11 +6,12 @@ import masks
 
 pub const block_bytes = 64
 
-pub table Separator | byte: u8 {
-  comma             | ','
-  semicolon         | ';'
-  tab               | '\t'
-  bar               | '|'
+pub table Separator | byte: u8 | label: Str {
+  comma             | ','      | "comma"
+  semicolon         | ';'      | "semicolon"
+  tab               | '\t'     | "tab"
+  bar               | '|'      | "bar"
+  whole_lines       | '\n'     | "none"
 }
 
 // The cell that starts at this offset opens a quote, and swallows the rows after it.
@@ -47,7 +48,7 @@ pub inline fn each_cell(
 ) {
   var scratch = List<u8>(), start = 0, row_start = 0, column = 0
   for end in cell_ends(text, separator) {
-    ends_row = end == text.size or text[end] != separator.byte
+    ends_row = end == text.size or text[end] is '\n' | '\r'
     if not ends_row or end > row_start {
       written = text[start..end]
       cell = if written.first() != '"' {

@@ -1,0 +1,74 @@
+// Works out how an undocumented file is laid out, from its first rows.
+import ./cells { Separator }
+import ./values
+
+pub const sample_rows = 50
+
+// The table starts at offset `start`. Any rows before that are titles.
+pub data Layout { separator: Separator, start: Int, title_rows: Int }
+
+data Row { start: Int, width: Int }
+
+data Candidate { layout: Layout, fitting_rows: Int, width: Int }
+
+// The separator that splits the most rows wins, and then the one that makes the most cells.
+pub fn guess(sample: [u8]) -> Layout {
+  candidates = Separator.all.filter_map(separator => try_separator(sample, separator))
+  best = candidates.max_by(candidate => (candidate.fitting_rows, candidate.width))
+  best?.layout else Layout { separator: :whole_lines, start: 0, title_rows: 0 }
+}
+
+// A row fits if it has over half the usual number of cells. That lets in a header that lacks the
+// other rows' trailing separator, and keeps out a title with a comma in it.
+fn try_separator(sample: [u8], separator: Separator) -> Candidate? {
+  rows = first_rows(sample, separator)
+  widths = rows.map(row => row.width).filter(width => width > 1)
+  usual = try widths.max_by(width => widths.count(other => other == width))
+  fits = rows.map(row => 2 * row.width > usual)
+  title_rows = try fits.find(true)
+  fitting_rows = fits.count(fit => fit)
+  if title_rows > 0 and 2 * fitting_rows <= rows.size { return none }
+
+  layout = Layout { separator, start: rows[title_rows].start, title_rows }
+  Candidate { layout, fitting_rows, width: usual }
+}
+
+fn first_rows(sample: [u8], separator: Separator) -> List<Row> {
+  var rows = List<Row>()
+  cells.each_cell(
+    sample,
+    separator,
+    (_, _) => {},
+    (start, width) => {
+      if rows.size < sample_rows { rows.push(Row { start, width }) }
+    },
+  ) catch cells.UnclosedQuote(_) {}  // The separator is wrong, or the sample ends inside a cell.
+
+  rows
+}
+
+// Returns the values in the first row, with "" for a blank, and the offset of the rows after it.
+pub fn first_row(text: [u8], separator: Separator) -> (List<Text>, Int) {
+  var row = List<Text>(), starts = List<Int>(), rows_begun = 0
+  cells.each_cell(
+    text,
+    separator,
+    (column, cell) => {
+      if column == 0 { rows_begun += 1 }
+      if rows_begun == 1 { row.push(values.value_of(cell, :matter) else "") }
+    },
+    (start, _) => starts.push(start),
+  )
+
+  (row, starts.get(1) else text.size)
+}
+
+// A heading that's blank or repeated doesn't say which field it is, so its position is added.
+pub fn field_names(headings: [Text]) -> List<Text> {
+  var times = Map<Text, Int>()
+  for heading in headings { times.increment(heading) }
+  List.filled_by(headings.size, at => {
+    if headings[at].is_empty() { return "column {at + 1}" }
+    if times.get(headings[at]) == 1 { headings[at] } else { "{headings[at]} (column {at + 1})" }
+  })
+}
