@@ -1,0 +1,114 @@
+// Reads a data file in chunks of whole rows, as many times as the work needs.
+import io
+import ./cells { Scanner, Separator, UnclosedQuote }
+import ./layouts { Layout }
+
+const byte_order_mark = "\u{feff}"
+const first_sample_bytes = 1 << 14
+
+// Workbooks, archives and UTF-16 all have a zero byte this near their start.
+const signature_bytes = 256
+
+pub type ChunkBytes = Size where it > 0 and it % cells.block_bytes == 0
+
+// Each holds the file's name.
+pub type Unreadable = not_file(Text) | not_text(Text) | unclosed_quote(Text, line: Int)
+
+// `stat` is from when it was first opened, and its rows of data begin at offset `data_start`.
+pub type DataFile {
+  path: Path,
+  pub readonly name: Text,
+  pub readonly stat: io.Stat,
+  pub readonly layout: Layout,
+  pub readonly field_names: List<Text>,
+  pub readonly data_start: Int,
+}
+
+// Reads just enough of the file to find its fields.
+pub fn DataFile.inspect(path: Path, has_header: Bool) -> DataFile {
+  name = path.display()
+  stat = io.stat(path) else fail io.error(path, :missing)
+  if stat.kind is not :file { fail Unreadable.not_file(name) }
+  opened = io.open(path)
+  sample = read_sample(opened, stat.size)
+  if sample.first_items(signature_bytes).has(0) { fail Unreadable.not_text(name) }
+
+  text_start = if sample.starts_with(byte_order_mark) { byte_order_mark.size } else { 0 }
+  layout = layouts.guess(sample[text_start..])
+  data_start = text_start + layout.start
+  var file = DataFile { path, name, stat, layout, field_names: [], data_start }
+  while file.field_names.is_empty() and file.data_start < stat.size { file.read_header(has_header) }
+  file
+}
+
+// Returns the whole rows that end within `size` bytes of offset `start`, where a row begins. If
+// none does, it returns as much more as the first one needs.
+pub fn DataFile.read_rows(self, start: Int, size: ChunkBytes) -> List<u8> {
+  require start < @stat.size
+
+  // It's opened each time, since a pile may have more files than a program can keep open.
+  opened = io.open(@path)
+  var scanner = Scanner.new(@layout.separator), at = start
+  loop {
+    var piece = read_bytes(opened, at, min(size, @stat.size - at))
+    row_end = scanner.last_row_end(piece)
+    is_last = at + piece.size == @stat.size
+    if (if is_last { piece.size } else { row_end }) is some(end) {
+      if at == start {
+        piece.truncate(end)
+      } else {
+        piece = read_bytes(opened, start, at + end - start)
+      }
+
+      // Counts from two versions of a file wouldn't be exact for either.
+      if opened.stat() != @stat { fail opened.error(:changed) }
+      return piece
+    }
+
+    at += size
+  }
+}
+
+// Returns the number of the line that has this offset, as an editor would show it.
+pub fn DataFile.line_at(self, offset: Int) -> Int {
+  var line = 1, previous = u8(0)
+  io.open(@path).read_with(max_bytes: offset, piece => {
+    for byte in piece {
+      if byte == '\r' or (byte == '\n' and previous != '\r') { line += 1 }
+      previous = byte
+    }
+  })
+
+  line
+}
+
+// Describes a failure in the rows that were read from offset `start`.
+pub fn DataFile.locate(self, start: Int, quote: UnclosedQuote) -> Unreadable {
+  :unclosed_quote(@name, @line_at(start + quote.offset))
+}
+
+// If the next chunk has only empty lines, this just moves past them.
+fn DataFile.read_header(edit self, has_header: Bool) {
+  rows = @read_rows(@data_start, first_sample_bytes)
+  (headings, size) = layouts.first_row(rows, @layout.separator) catch quote {
+    fail @locate(@data_start, quote)
+  }
+
+  @field_names = layouts.field_names(headings.map(heading => if has_header { heading } else { "" }))
+  if has_header or headings.is_empty() { @data_start += size }
+}
+
+// Returns the start of the file, with enough lines to guess its layout from.
+fn read_sample(opened: io.File, file_size: Int) -> List<u8> {
+  var size = first_sample_bytes
+  loop {
+    sample = read_bytes(opened, 0, min(size, file_size))
+    lines = max(sample.count(byte => byte == '\n'), sample.count(byte => byte == '\r'))
+    if size >= file_size or lines >= layouts.sample_rows { return sample }
+    size *= 2
+  }
+}
+
+fn read_bytes(opened: io.File, at: Int, size: Int) -> List<u8> {
+  opened.read_exact(at, size) else fail opened.error(:changed)
+}

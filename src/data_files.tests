@@ -1,0 +1,55 @@
+import system { FakeDisk }
+
+with Fs, Disk, FileInfo, FileControl = FakeDisk.new()
+
+fn file_of(contents: [u8], has_header: Bool = true) -> DataFile {
+  io.save("a.csv", contents)
+  DataFile.inspect("a.csv", has_header)
+}
+
+fn chunks_of(file: DataFile) -> List<Text> {
+  var chunks = List<Text>(), at = file.data_start
+  while at < file.stat.size {
+    rows = file.read_rows(at, 64)
+    chunks.push(rows.utf8_lossy())
+    at += rows.size
+  }
+
+  chunks
+}
+
+test "the data starts after the byte-order mark, the titles and the header" {
+  file = file_of("\u{feff}{each("", "Pagos\n")}\"id\";año\n1;2\n")
+  expect file.field_names == ["id", "año"] and chunks_of(file) == ["1;2\n"]
+}
+
+test "without a header, the first row is data" {
+  file = file_of("1,2\n3,4", has_header: false)
+  expect file.field_names == ["column 1", "column 2"] and chunks_of(file) == ["1,2\n3,4"]
+}
+
+test "a header may be long, or far down, or missing" {
+  expect file_of("heading,".repeat(3000) + "z\n1\n").field_names.size == 3001
+  expect file_of("\n".repeat(20_000) + "id\n1\n").field_names == ["id"]
+  expect file_of(each("", "\u{feff}", "\r\n")).field_names.is_empty()
+}
+
+test "a chunk ends between rows, however long they are" {
+  long = "2,\"{"x\n".repeat(100)}\"\n"
+  last = "3,{"y".repeat(100)}"
+  expect chunks_of(file_of("a,b\n1,1/2\"\n{long}{last}")) == ["1,1/2\"\n", long, last]
+}
+
+test "lines are counted whichever way they end" { expect file_of("a\r\nb\rc\n\nd").line_at(8) == 5 }
+
+test "what isn't delimited text is refused" {
+  expect file_of([0xff, 0xfe, 'a', 0]) fails Unreadable.not_text("a.csv")
+  expect file_of("a,b\n1,\"2\n") fails Unreadable.unclosed_quote("a.csv", 2)
+  expect DataFile.inspect("absent", true) fails io.Error { reason: :missing, .. }
+}
+
+test "a file that changes between readings is refused" {
+  file = file_of("a\n1\n2\n")
+  io.save("a.csv", each("a\n1\n", "a\n1\n3\n", "a\n1\n2\n3\n"))
+  expect chunks_of(file) fails io.Error { reason: :changed, .. }
+}
