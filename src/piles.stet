@@ -1,0 +1,49 @@
+// Gathers the files that the user named, and numbers their fields.
+import io
+import ./data_files { DataFile }
+import ./field_masks { Field }
+
+const extensions: List<Text> = [".csv", ".tsv", ".psv", ".tab", ".txt", ".dat"]
+
+// `first_fields` has each file's first field, and `labels` has each field's name, as FILE:FIELD.
+// `skipped` names the files in folders that weren't taken for data.
+pub type Pile {
+  pub readonly files: List<DataFile> = [],
+  pub readonly first_fields: List<Field> = [],
+  pub readonly labels: List<Text> = [],
+  pub readonly skipped: List<Text> = [],
+}
+
+// A folder stands for the data files anywhere below it, apart from hidden ones.
+pub fn Pile.gather(paths: [Path], has_headers: Bool) -> Pile {
+  var pile = Pile {}
+  for path in paths {
+    if io.stat(path)?.kind != :folder {
+      pile.add(DataFile.inspect(path, has_headers))
+      continue
+    }
+
+    for entry in io.walk(path, below => not is_hidden(below)) {
+      if entry.stat.kind is :folder or is_hidden(entry.name) { continue }
+      if extensions.any(extension => entry.name.ends_with_no_case_ascii(extension)) {
+        pile.add(DataFile.inspect(entry.path, has_headers))
+      } else {
+        pile.skipped.push(entry.path.display())
+      }
+    }
+  }
+
+  pile
+}
+
+pub fn Pile.field_count(self) -> Size { @labels.size }
+
+// A file that's named twice is read once, or each of its unique fields would link to itself.
+fn Pile.add(edit self, take file: DataFile) {
+  if @files.any(other => other.stat.is_same_file(file.stat)) { return }
+  @first_fields.push(@labels.size)
+  for name in file.field_names { @labels.push("{file.name}:{name}") }
+  @files.push(file)
+}
+
+fn is_hidden(below: Str) -> Bool { below.split('/').any(name => name.starts_with(".")) }

@@ -1,0 +1,18 @@
+import system { FakeDisk }
+
+with Fs, Disk, FileInfo, FileControl = FakeDisk.new()
+
+test "a folder gives its data files, and a file that's named again is read once" {
+  io.make_folders("d/2024")
+  io.make_folders("d/.git")
+  io.save("d/2024/B.TXT", "x|y\n")
+  io.save("d/a.csv", "z\n")
+  io.save("d/._a.csv", [0])
+  io.save("d/.git/c.csv", "w\n")
+  io.save("d/libro.xlsx", [0])
+
+  pile = Pile.gather(["d", "d/a.csv"], true)
+  expect pile.labels == ["d/2024/B.TXT:x", "d/2024/B.TXT:y", "d/a.csv:z"]
+  expect pile.first_fields == [0, 2]
+  expect pile.skipped == ["d/libro.xlsx"]
+}
