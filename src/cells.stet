@@ -14,6 +14,9 @@ pub table Separator | byte: u8 | label: Str {
   whole_lines       | '\n'     | "none"
 }
 
+// Its text has no quotes around it, and `row_start` is the offset of its row.
+pub data Cell { text: [u8], column: Int, row_start: Int, ends_row: Bool }
+
 // The cell that starts at this offset opens a quote, and swallows the rows after it.
 pub data UnclosedQuote { offset: Int }
 
@@ -38,37 +41,24 @@ pub simd fn Scanner.last_row_end(edit self, piece: [u8]) -> Int? {
   found
 }
 
-// Calls visit_cell with each cell's column and its text without quotes. After each row, it calls
-// visit_row with the offset of the row's start and its number of cells.
-pub inline fn each_cell(
-  text: [u8],
-  separator: Separator,
-  visit_cell: fn(Int, [u8]),
-  visit_row: fn(Int, Int),
-) {
+// Calls visit with each cell of some whole rows, in order.
+pub inline fn each_cell(rows: [u8], separator: Separator, visit: fn(Cell)) {
   var scratch = List<u8>(), start = 0, row_start = 0, column = 0
-  for end in cell_ends(text, separator) {
-    ends_row = end == text.size or text[end] is '\n' | '\r'
-    if not ends_row or end > row_start {
-      written = text[start..end]
-      cell = if written.first() != '"' {
-        written
-      } else if is_simply_quoted(written) {
-        written[1..written.size - 1]
-      } else {
-        if not unquote(written, edit scratch) { fail UnclosedQuote { offset: start } }
-        scratch[..]
-      }
-
-      visit_cell(column, cell)
-      column += 1
+  for end in cell_ends(rows, separator) {
+    ends_row = end == rows.size or rows[end] is '\n' | '\r'
+    written = rows[start..end]
+    text = if written.first() != '"' {
+      written
+    } else if is_simply_quoted(written) {
+      written[1..written.size - 1]
+    } else {
+      if not unquote(written, edit scratch) { fail UnclosedQuote { offset: start } }
+      scratch[..]
     }
 
+    if not ends_row or end > row_start { visit(Cell { text, column, row_start, ends_row }) }
     start = end + 1
-    if ends_row {
-      if column > 0 { visit_row(row_start, column) }
-      (row_start, column) = (start, 0)
-    }
+    if ends_row { (row_start, column) = (start, 0) } else { column += 1 }
   }
 }
 

@@ -1,17 +1,13 @@
 import csv
 
 fn rows_of(text: [u8], separator: Separator = :comma) -> List<List<Text>> {
-  var cells = List<Text>(), widths = List<Int>()
-  each_cell(
-    text,
-    separator,
-    (_, cell) => cells.push(cell.utf8_lossy()),
-    (_, width) => widths.push(width),
-  )
+  var rows = List<List<Text>>(), row = List<Text>()
+  each_cell(text, separator, cell => {
+    row.push(cell.text.utf8_lossy())
+    if cell.ends_row { rows.push(row.take()) }
+  })
 
-  var rows = List<List<Text>>()
-  for width in reverse widths { rows.push(cells.split_off(cells.size - width)) }
-  rows.reversed()
+  rows
 }
 
 test "rows end at LF, CR LF, CR or the end, and empty lines are skipped" {

@@ -35,30 +35,23 @@ fn try_separator(sample: [u8], separator: Separator) -> Candidate? {
 
 fn first_rows(sample: [u8], separator: Separator) -> List<Row> {
   var rows = List<Row>()
-  cells.each_cell(
-    sample,
-    separator,
-    (_, _) => {},
-    (start, width) => {
-      if rows.size < sample_rows { rows.push(Row { start, width }) }
-    },
-  ) catch cells.UnclosedQuote(_) {}  // The separator is wrong, or the sample ends inside a cell.
+  cells.each_cell(sample, separator, cell => {
+    if cell.ends_row {
+      rows.push(Row { start: cell.row_start, width: cell.column + 1 })
+    }
+  }) catch cells.UnclosedQuote(_) {}  // The separator is wrong, or the sample ends inside a cell.
 
+  rows.truncate(sample_rows)
   rows
 }
 
 // Returns the values in the first row, with "" for a blank, and the offset of the rows after it.
 pub fn first_row(text: [u8], separator: Separator) -> (List<Text>, Int) {
-  var row = List<Text>(), starts = List<Int>(), rows_begun = 0
-  cells.each_cell(
-    text,
-    separator,
-    (column, cell) => {
-      if column == 0 { rows_begun += 1 }
-      if rows_begun == 1 { row.push(values.value_of(cell, :matter) else "") }
-    },
-    (start, _) => starts.push(start),
-  )
+  var row = List<Text>(), starts = List<Int>()
+  cells.each_cell(text, separator, cell => {
+    if cell.column == 0 { starts.push(cell.row_start) }
+    if starts.size == 1 { row.push(values.value_of(cell.text, :matter) else "") }
+  })
 
   (row, starts.get(1) else text.size)
 }

@@ -17,13 +17,12 @@ pub type Batch { entries: List<Entry>, long_values: List<u8> }
 
 pub fn Batch.new() -> Batch { Batch { entries: [], long_values: [] } }
 
-// Adds the value if its hash is wanted, and returns whether it was.
-pub inline fn Batch.add(edit self, value: [u8], field: Field, is_wanted: fn(u64) -> Bool) -> Bool {
+// Adds the value if its hash is wanted.
+pub inline fn Batch.add(edit self, value: [u8], field: Field, is_wanted: fn(u64) -> Bool) {
   key = ValueKey.of(value)
   hash = key.hash()
-  if not is_wanted(hash) { return false }
+  if not is_wanted(hash) { return }
   @entries.push(Entry { key: key.stored(value, edit @long_values), hash, field })
-  true
 }
 
 // The table has reached its limit on memory, with this many values.

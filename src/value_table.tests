@@ -2,7 +2,7 @@ const plenty = 1 << 30
 
 fn batch_of(cells: [(Text, Field)]) -> Batch {
   var batch = Batch.new()
-  for (value, field) in cells { _ = batch.add(value, field, _ => true) }
+  for (value, field) in cells { batch.add(value, field, _ => true) }
   batch
 }
 

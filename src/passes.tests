@@ -1,0 +1,39 @@
+import io
+import system { FakeDisk }
+
+with Fs, Disk, FileInfo, FileControl = FakeDisk.new()
+
+fn pass_over(texts: [Str]) -> Pass {
+  var paths = List<Path>()
+  for at, text in texts {
+    paths.push("./f{at}")
+    io.save(paths[at], text)
+  }
+
+  Pass.run(Pile.gather(paths, true), Settings {
+    zeros: :matter,
+    max_bytes: 1 << 20,
+    chunk_bytes: 64,
+  })
+}
+
+test "each value is marked with its fields, and blanks are left out" {
+  pass = pass_over(["a,b\n1, \n1,2\n", "", "c\n\"\"\n2\n"])
+  var found = List<Text>()
+  pass.found.sweep((value, fields) => found.push("{value.utf8_lossy()} in {fields}"))
+  expect found.sorted() == ["1 in [0]", "2 in [1, 2]"]
+  expect pass.filled == [2, 1, 1]
+}
+
+test "ragged rows are read by position, and counted across chunks" {
+  good = "1,2\n".repeat(40)
+  pass = pass_over(["a,b\n{good}3\n{good}4,5,,\n6,7,8\n"])
+  expect pass.rows == [RowCounts { total: 83, ragged: 2, first_ragged_offset: 164 }]
+  expect pass.filled == [83, 82] and pass.found.size == 7
+}
+
+test "an unclosed quote is reported with its line" {
+  expect pass_over([
+    "a,b\n{"{"1".repeat(400)},2\n".repeat(50)}3,\"4\n5,6\n",
+  ]) fails data_files.Unreadable.unclosed_quote(_, 52)
+}
