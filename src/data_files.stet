@@ -14,6 +14,14 @@ pub type ChunkBytes = Size where it > 0 and it % cells.block_bytes == 0
 // Each holds the file's name.
 pub type Unreadable = not_file(Text) | not_text(Text) | unclosed_quote(Text, line: Int)
 
+pub fn Unreadable.message(self) -> Text {
+  match self {
+    :not_file(name) => "{name}: it can't be read twice. Save it as a file first"
+    :not_text(name) => "{name}: it's binary or UTF-16. Save it as CSV first"
+    :unclosed_quote(name, line) => "{name}: line {line}: a quote isn't closed where its cell ends"
+  }
+}
+
 // `stat` is from when it was first opened, and its rows of data begin at offset `data_start`.
 pub type DataFile {
   path: Path,

@@ -1,0 +1,47 @@
+// Words a survey for the terminal.
+import printf
+import unicode
+import ./links { Link }
+import ./piles { Pile }
+import ./surveys { Survey }
+
+// The links that rest on the most values come first.
+pub fn text(pile: Pile, survey: Survey) -> Text {
+  ranked =
+    survey.links.sorted_by(link => (-survey.counts.in_both(link.source, link.target), link.source))
+  var report = "{file_table(pile, survey)}\nLikely links: {ranked.size.with_commas()}\n"
+  for link in ranked { report.add(link_text(pile, survey, link)) }
+  report
+}
+
+// Shows how each file was understood, so that a wrong guess can be noticed.
+fn file_table(pile: Pile, survey: Survey) -> Text {
+  var lines: List<List<Text>> = [["File", "Rows", "Fields", "Separator"]]
+  for at, file in pile.files {
+    (rows, fields) = (survey.rows[at].total, file.field_names.size)
+    lines.push([file.name, rows.with_commas(), fields.with_commas(), file.layout.separator.label])
+  }
+
+  unicode.format_table(lines, [:left, :right, :right])
+}
+
+fn link_text(pile: Pile, survey: Survey, link: Link) -> Text {
+  heading = printf.replace_control_chars("{pile.labels[link.source]} -> {pile.labels[link.target]}")
+  found = survey.counts.in_both(link.source, link.target)
+  total = survey.counts.fields[link.source].distinct
+  share = "{found.with_commas()} of {total.with_commas()} ({percent_text(found, total)})"
+  in_target = survey.counts.fields[link.target].distinct
+  "\n{heading}\n  values found: {share}, among the target's {in_target.with_commas()}\n"
+}
+
+// It rounds down, so that 100.0% means that nothing is missing.
+fn percent_text(part: Size, whole: Size) -> Text {
+  tenths = 1000 * part / whole
+  "{tenths / 10}.{tenths % 10}%"
+}
+
+test percent_text {
+  2, 3            => "66.6%"
+  99_999, 100_000 => "99.9%"
+  7, 7            => "100.0%"
+}
