@@ -7,6 +7,13 @@ pub type Percent = Int where 1 <= it <= 100
 // Nearly all of the source's values are in the target.
 pub data Link { source: Field, target: Field }
 
+// Returns how many of the source's different values are in the target.
+pub fn Link.found(self, counts: Overlaps) -> Size { counts.in_both(@source, @target) }
+
+pub fn Link.missing(self, counts: Overlaps) -> Int {
+  counts.fields[@source].distinct - @found(counts)
+}
+
 pub fn propose(counts: Overlaps, min_match: Percent) -> List<Link> {
   // Exactly the pairs that meet the rule are proposed.
   claim every link in result { is_link(counts, link.source, link.target, min_match) }

@@ -19,6 +19,7 @@ test "a link is reported with its counts" with scenarios {
 
     d/pagos.csv:proveedor -> d/padron.csv:clave
       values found: 2 of 3 (66.6%), among the target's 3
+      not found: "9"
 
     """
   with_tool(() => {

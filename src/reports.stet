@@ -5,10 +5,11 @@ import ./links { Link }
 import ./piles { Pile }
 import ./surveys { Survey }
 
+const max_example_bytes = 120
+
 // The links that rest on the most values come first.
 pub fn text(pile: Pile, survey: Survey) -> Text {
-  ranked =
-    survey.links.sorted_by(link => (-survey.counts.in_both(link.source, link.target), link.source))
+  ranked = survey.links.sorted_by(link => (-link.found(survey.counts), link.source))
   var report = "{file_table(pile, survey)}\nLikely links: {ranked.size.with_commas()}\n"
   for link in ranked { report.add(link_text(pile, survey, link)) }
   report
@@ -27,11 +28,27 @@ fn file_table(pile: Pile, survey: Survey) -> Text {
 
 fn link_text(pile: Pile, survey: Survey, link: Link) -> Text {
   heading = printf.replace_control_chars("{pile.labels[link.source]} -> {pile.labels[link.target]}")
-  found = survey.counts.in_both(link.source, link.target)
+  found = link.found(survey.counts)
   total = survey.counts.fields[link.source].distinct
   share = "{found.with_commas()} of {total.with_commas()} ({percent_text(found, total)})"
   in_target = survey.counts.fields[link.target].distinct
-  "\n{heading}\n  values found: {share}, among the target's {in_target.with_commas()}\n"
+  summary = "\n{heading}\n  values found: {share}, among the target's {in_target.with_commas()}\n"
+  missing = link.missing(survey.counts)
+  if missing == 0 { return summary }
+
+  var examples = survey.mismatches.examples(link).map(value => quoted(value))
+  if missing > examples.size {
+    examples.push("and {(missing - examples.size).with_commas()} more")
+  }
+
+  "{summary}  not found: {examples.join(", ")}\n"
+}
+
+// A cell may hold anything, including escapes that would take over the terminal.
+fn quoted(value: [u8]) -> Text {
+  shown = printf.replace_control_chars(value.utf8_lossy())
+  ellipsis = if shown.size > max_example_bytes { "..." } else { "" }
+  "\"{shown.first_bytes(max_example_bytes).replace(`"`, `""`)}\"{ellipsis}"
 }
 
 // It rounds down, so that 100.0% means that nothing is missing.
@@ -44,4 +61,10 @@ test percent_text {
   2, 3            => "66.6%"
   99_999, 100_000 => "99.9%"
   7, 7            => "100.0%"
+}
+
+test quoted {
+  `1/2" PVC`           => `"1/2"" PVC"`
+  "a\n\u{1b}[2J"       => "\"a\u{fffd}\u{fffd}[2J\""
+  "a" + "ñ".repeat(60) => "\"a{"ñ".repeat(59)}\"..."
 }

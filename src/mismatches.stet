@@ -1,0 +1,47 @@
+// Collects examples of the values that a link's source has and its target lacks. It keeps the
+// first few in byte order, so the order in which it's shown the values makes no difference.
+import ./field_masks { Field }
+import ./links { Link }
+
+const examples_per_link = 3
+
+pub type Examples = List<List<u8>>
+
+type Search { target: Field, examples: Examples }
+
+// `is_holder` is scratch space, which is all false between calls.
+pub type Mismatches { by_source: List<List<Search>>, is_holder: List<Bool> }
+
+pub fn Mismatches.new(field_count: Size, wanted: [Link]) -> Mismatches {
+  var by_source = List.filled(field_count, List<Search>())
+  for link in wanted {
+    by_source[link.source].push(Search { target: link.target, examples: [] })
+  }
+
+  Mismatches { by_source, is_holder: List.filled(field_count, false) }
+}
+
+// Call this once for each different value, with the fields that hold it.
+pub fn Mismatches.consider(edit self, value: [u8], holders: [Field]) {
+  for field in holders { @is_holder[field] = true }
+  for source in holders {
+    for edit search in @by_source[source] {
+      if not @is_holder[search.target] { keep_if_early(edit search.examples, value) }
+    }
+  }
+
+  for field in holders { @is_holder[field] = false }
+}
+
+// A link that wasn't wanted has none.
+pub fn Mismatches.examples(self, link: Link) -> Examples {
+  search = @by_source[link.source].first_where(other => other.target == link.target) else return []
+  search.examples
+}
+
+fn keep_if_early(edit examples: Examples, value: [u8]) {
+  at = examples.partition_point(kept => kept.less(value))
+  if at == examples_per_link { return }
+  examples.insert(at, value)
+  examples.truncate(examples_per_link)
+}
