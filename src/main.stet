@@ -3,26 +3,45 @@
 // Finds which fields in a pile of data files refer to one another.
 import cli
 import io
+import settings { SizeBase }
 import system
+import unix { Machine }
 import ./data_files { Unreadable }
 import ./links { Percent }
 import ./passes { Settings }
 import ./piles { Pile }
 import ./reports
 import ./surveys { Survey }
-import ./value_table
 
 // Finds fields whose values nearly all appear in another field, where no value repeats.
 data Options {
   files: Files,                // delimited text files, or folders of them
   min_match: Percent = 95,     // the share of a field's values that a target must have
   ignore_leading_zeros: Bool,  // take 007 and 7 as the same value
+  memory: MemorySize?,         // the most that the table may take, as in 500M or 2G
   no_header: Bool,             // the first row of each file is data
 }
 
 type Files = List<cli.File> where it.size > 0
 
-Options is cli.Cli { files as "FILE", min_match as "--min-match PERCENT" }
+Options is cli.Cli {
+  files as "FILE", min_match as "--min-match PERCENT", memory as "--memory SIZE"
+}
+
+type MemorySize { bytes: Int }
+
+MemorySize is Shown {
+  fn text(self) -> Text { "{@bytes}" }
+}
+
+MemorySize is FromText {
+  misfit = "must be a size of at least 1K, such as 500M"
+
+  fn read(text: Str) -> MemorySize? {
+    bytes = try SizeBase.binary.parse_size(text)
+    if bytes >= 1024 { MemorySize { bytes } } else { none }
+  }
+}
 
 fn main() -> u8 {
   options = cli.read<Options>("fieldlinks") catch e { return cli.report(e) }
@@ -45,15 +64,21 @@ fn find_links(options: Options) -> Text {
 
   settings = Settings {
     zeros: if options.ignore_leading_zeros { :ignored } else { :matter },
-    max_bytes: Int.max_value(),
+    max_bytes: options.memory?.bytes else default_memory(),
   }
 
-  survey = Survey.of(pile, settings, options.min_match) catch value_table.Full(_) {
-    panic("the table has no limit")
+  survey = Survey.of(pile, settings, options.min_match)
+  if survey.parts > 1 {
+    warn("memory was short, so the work was split into {survey.parts} parts")
   }
 
   warn_of_odd_rows(pile, survey)
   reports.text(pile, survey)
+}
+
+// Half of what's free, or 1 GiB on a system that won't say.
+fn default_memory() -> Int {
+  if Machine.memory() is :ok(memory) { memory.available / 2 } else { 1 << 30 }
 }
 
 fn warn_of_odd_rows(pile: Pile, survey: Survey) {

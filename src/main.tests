@@ -63,6 +63,17 @@ test "whatever is left out gets a warning" with scenarios {
   })
 }
 
+test "the report is the same when memory is short" with scenarios {
+  with_tool(() => {
+    write_file("d/a.csv", List.filled_by(100, n => "C{n}\n").join(""))
+    write_file("d/b.csv", List.filled_by(100, n => "C{n + 4}\n").join(""))
+    (whole, split) = (run_command("d"), run_command("d --memory 2K"))
+    expect whole.stdout.contains(`not found: "C1", "C2", "C3", and 1 more`)
+    expect split.stdout == whole.stdout
+    expect split.stderr.contains("the work was split") and whole.stderr == ""
+  })
+}
+
 fn refusal(message: Str) -> CommandResult {
   CommandResult { exit_code: 2, stderr: "fieldlinks: {message}\n" }
 }
@@ -75,7 +86,9 @@ test "bad input gives a reason, and no report" with scenarios {
     expect run_command("d roto")
       == refusal("roto: line 2: a quote isn't closed where its cell ends")
     expect run_command("d libro") == refusal("libro: it's binary or UTF-16. Save it as CSV first")
-    for arguments in ["", "d --min-match 0", "d --min-match 101"] {
+    for arguments in [
+      "", "d --min-match 0", "d --min-match 101", "d --memory 500", "d --memory lots",
+    ] {
       expect run_command(arguments).exit_code == 2
     }
   })

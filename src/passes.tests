@@ -10,11 +10,9 @@ fn pass_over(texts: [Str]) -> Pass {
     io.save(paths[at], text)
   }
 
-  Pass.run(Pile.gather(paths, true), Settings {
-    zeros: :matter,
-    max_bytes: 1 << 20,
-    chunk_bytes: 64,
-  })
+  pile = Pile.gather(paths, true)
+  part = Part { hashes: hash_ranges.every_hash, fields: List.filled(pile.field_count(), true) }
+  Pass.run(pile, Settings { zeros: :matter, max_bytes: 1 << 20, chunk_bytes: 64 }, part)
 }
 
 test "each value is marked with its fields, and blanks are left out" {

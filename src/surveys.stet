@@ -1,25 +1,73 @@
 // Finds a pile's links: reads its values, sweeps the table, and applies the rule to the counts.
+import ./hash_ranges { every_hash }
 import ./links { Link, Percent }
 import ./mismatches { Mismatches }
 import ./overlaps { Overlaps }
-import ./passes { Pass, RowCounts, Settings }
+import ./passes { Overflow, Part, Pass, RowCounts, Settings }
 import ./piles { Pile }
+import ./value_table { Table }
 
+// `parts` says how many ranges of hashes the counting was split into.
 pub data Survey {
   rows: List<RowCounts>,
   counts: Overlaps,
   links: List<Link>,
   mismatches: Mismatches,
+  parts: Int,
 }
 
 pub fn Survey.of(pile: Pile, settings: Settings, min_match: Percent) -> Survey {
-  pass = Pass.run(pile, settings)
-  var counts = Overlaps.new(pile.field_count())
-  pass.found.sweep((_, holders) => counts.count_value(holders))
-  for field, filled in pass.filled { counts.count_cells(field, filled) }
+  var counts = Overlaps.new(pile.field_count()), parts = 0
+  last = each_part(pile, settings, List.filled(pile.field_count(), true), found => {
+    found.sweep((_, holders) => counts.count_value(holders))
+    parts += 1
+  })
+
+  Pass { found, filled, rows } = take last
+  for field, count in filled { counts.count_cells(field, count) }
   proposed = links.propose(counts, min_match)
   imperfect = proposed.filter(link => link.missing(counts) > 0)
-  var examples = Mismatches.new(pile.field_count(), imperfect)
-  pass.found.sweep((value, holders) => examples.consider(value, holders))
-  Survey { rows: pass.rows, counts, links: proposed, mismatches: examples }
+  examples = find_mismatches(pile, settings, imperfect, whole_table(found, parts))
+  Survey { rows, counts, links: proposed, mismatches: examples, parts }
+}
+
+// Frees a table that has only a part of the values, to make room for the next.
+fn whole_table(take found: Table, parts: Int) -> Table? {
+  if parts == 1 { found } else { none }
+}
+
+// The links aren't known until every part has been counted. So unless one table had everything, the
+// linked fields are read again.
+fn find_mismatches(pile: Pile, settings: Settings, wanted: [Link], whole: Table?) -> Mismatches {
+  var examples = Mismatches.new(pile.field_count(), wanted)
+  if wanted.is_empty() { return examples }
+  if whole is some(found) {
+    found.sweep((value, holders) => examples.consider(value, holders))
+    return examples
+  }
+
+  var fields = List.filled(pile.field_count(), false)
+  for link in wanted { (fields[link.source], fields[link.target]) = (true, true) }
+  _ = each_part(pile, settings, fields, found => {
+    found.sweep((value, holders) => examples.consider(value, holders))
+  })
+
+  examples
+}
+
+// Calls visit with tables that have each of these fields' values exactly once between them, and
+// returns the last pass. A pass that overflows is thrown away unseen.
+fn each_part(pile: Pile, settings: Settings, take fields: List<Bool>, visit: fn(Table)) -> Pass {
+  total_bytes = pile.files.sum(file => file.stat.size)
+  var part = Part { hashes: every_hash, fields }, room: Size = 0
+  loop {
+    pass = Pass.run(pile, settings, part) catch Overflow(overflow) {
+      room = overflow.size
+      part.hashes = part.hashes.narrowed(overflow.bytes_read, total_bytes)
+      continue
+    }
+
+    visit(pass.found)
+    part.hashes = part.hashes.following(pass.found.size, room) else return pass
+  }
 }
