@@ -1,0 +1,109 @@
+// Compares a survey with a plain model, which holds each field's values in a list. The model is
+// given the values that the cells were written from, so it shares no code with the program.
+import io
+import random
+import system { FakeDisk }
+import ./values { LeadingZeros }
+
+with Fs, Disk, FileInfo, FileControl = FakeDisk.new()
+
+type Column = List<Text>
+
+// Returns a cell as it's written, and adds its value to the column.
+fn draw_cell(edit rng: random.Rng, number: Int, zeros: LeadingZeros, edit column: Column) -> Text {
+  if rng.below(8) == 0 { return ["", " ", `""`, `" "`][rng.below(4)] }
+  padding = if rng.below(8) == 0 { "00" } else { "" }
+  value = "{number}{["", "-Ñ", "-XAXX010101000", " CONSTRUCTORA \"EL SOL\",\nSA"][number % 4]}"
+  column.push(if zeros is :matter { padding + value } else { value })
+  if number % 4 == 3 or rng.below(4) == 0 {
+    "\"{padding}{value.replace(`"`, `""`)}\""
+  } else {
+    "{" ".repeat(rng.below(2))}{padding}{value}"
+  }
+}
+
+// Saves a file in which some columns count up, and the rest repeat values.
+fn draw_file(
+  edit rng: random.Rng,
+  path: Path,
+  width: Int,
+  rows: Int,
+  zeros: LeadingZeros,
+) -> List<Column> {
+  var columns = List.filled(width, List<Text>())
+  var text = List.filled_by(width, at => "c{at}").join(",")
+  counts_up = List.filled_by(width, _ => rng.below(2) == 0)
+  for row in 0..rows {
+    for at, edit column in columns {
+      number = if counts_up[at] { row } else { rng.below(rows) }
+      text.add(if at == 0 { ["\n", "\r\n"][rng.below(2)] } else { "," })
+      text.add(draw_cell(edit rng, number, zeros, edit column))
+    }
+  }
+
+  io.save(path, text)
+  columns
+}
+
+fn expect_as_modeled(survey: Survey, columns: [Column], min_match: Int) {
+  sets = columns.map(column => Set.of(column))
+  var expected = List<Link>()
+  for target, target_values in sets {
+    expect survey.counts.fields[target].filled == columns[target].size
+    expect survey.counts.fields[target].distinct == target_values.size
+    for source, source_values in sets {
+      if source == target { continue }
+      missing = source_values.difference(target_values).keys()
+      found = source_values.size - missing.size
+      expect survey.counts.in_both(source, target) == found
+
+      is_unique = target_values.size == columns[target].size
+      if is_unique and found > 0 and found * 100 / source_values.size >= min_match {
+        expected.push(Link { source, target })
+        examples = survey.mismatches.examples(Link { source, target })
+        expect examples.map(value => value.utf8_lossy()) == missing.sorted().first_items(3)
+      }
+    }
+  }
+
+  expect survey.links == expected
+}
+
+// Returns the number of parts that the work was split into.
+fn check_pile(seed: u32, shapes: [(Int, Int)], settings: Settings, min_match: Percent) -> Int {
+  var rng = random.new(seed), paths = List<Path>(), columns = List<Column>()
+  for at, (width, rows) in shapes {
+    paths.push("./f{at}")
+    columns.append(draw_file(edit rng, paths[at], width, rows, settings.zeros))
+  }
+
+  survey = Survey.of(Pile.gather(paths, true), settings, min_match)
+  expect_as_modeled(survey, columns, min_match)
+  survey.parts
+}
+
+type Width = Int where 1 <= it <= 4
+type Rows = Int where 0 <= it <= 40
+type Shapes = List<(Width, Rows)> where it.size <= 4
+
+test "a survey agrees with the model, however the work is split" (
+  seed: u32,
+  shapes: Shapes,
+  zeros: LeadingZeros,
+  min_match: Percent,
+) {
+  settings = Settings { zeros, max_bytes: each(1024, 2500, 1 << 20), chunk_bytes: 128 }
+  _ = check_pile(seed, shapes.map(shape => (Int(shape.0), Int(shape.1))), settings, min_match)
+}
+
+test "it agrees when there are more fields than a word has bits" {
+  max_bytes = each(1024, 1 << 20)
+  settings = Settings { zeros: :matter, max_bytes, chunk_bytes: 512 }
+  parts = check_pile(1, [(3, 30), (60, 6), (4, 20)], settings, 70)
+  expect (parts > 1) == (max_bytes == 1024)
+}
+
+test "it agrees when not even one value fits" {
+  settings = Settings { zeros: :matter, max_bytes: 0 }
+  expect check_pile(2, [(2, 2)], settings, 50) > 2
+}
