@@ -40,6 +40,19 @@ pub inline fn Pool.add(edit self, mask: Mask, field: Field) -> Mask {
   full
 }
 
+// Starts fetching the word that adding this field would change.
+pub inline fn Pool.prefetch(self, mask: Mask, field: Field) {
+  if @is_pooled(mask) { @words.prefetch(word_of(mask, field)) }
+}
+
+// Starts fetching the words that `list` would read.
+pub inline fn Pool.prefetch_all(self, mask: Mask) {
+  if not @is_pooled(mask) { return }
+  for at in 0..@width + 7 by 8 { @words.prefetch(word_of(mask, 0) + at) }
+}
+
+inline fn Pool.is_pooled(self, mask: Mask) -> Bool { mask >= in_pool and @width > 1 }
+
 // Replaces the contents of `fields` with the mask's fields, in no particular order.
 pub inline fn Pool.list(self, mask: Mask, edit fields: List<Field>) {
   fields.clear()

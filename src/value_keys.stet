@@ -51,14 +51,14 @@ pub inline fn ValueKey.long_part(self, bytes: [u8]) -> [u8] {
   if @is_long() { bytes[Int(@middle)..][..Int(@high - long_tag)] } else { bytes[..0] }
 }
 
+// This is as much as the keys alone can tell. It's exact unless both values are long.
+pub inline fn ValueKey.may_match(self, other: ValueKey) -> Bool {
+  (@low == other.low) & (@high == other.high) & (@is_long() | (@middle == other.middle))
+}
+
 // Each key comes with the list that it was stored in. Equal hashes are never taken as a match.
 pub inline fn ValueKey.matches(self, bytes: [u8], other: ValueKey, other_bytes: [u8]) -> Bool {
-  if (@low != other.low) | (@high != other.high) { return false }
-  if @is_long() {
-    @long_part(bytes) == other.long_part(other_bytes)
-  } else {
-    @middle == other.middle
-  }
+  @may_match(other) and (not @is_long() or @long_part(bytes) == other.long_part(other_bytes))
 }
 
 // Calls visit with the value's bytes.

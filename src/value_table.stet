@@ -47,9 +47,14 @@ pub fn Table.new(field_count: Size, max_bytes: Int) -> Table {
 pub fn Table.add_all(edit self, batch: Batch) {
   for at, entry in batch.entries {
     // A large table isn't in the cache, so start fetching a later value's slot now.
-    if batch.entries.get(at + prefetch_distance) is some(later) {
-      @slots.prefetch(home_slot(later.hash, @slots.size))
+    if batch.entries.get(at + 2 * prefetch_distance) is some(later) {
+      home = home_slot(later.hash, @slots.size)
+      @slots.prefetch(home)
+      @slots.prefetch(home + 2)
     }
+
+    // A nearer one's slot has arrived, so start on what that points to.
+    if batch.entries.get(at + prefetch_distance) is some(nearer) { @prefetch_beyond_slot(nearer) }
 
     @add(entry, batch.long_values)
     if 4 * @size > 3 * @slots.size { @grow() }
@@ -60,10 +65,25 @@ pub fn Table.add_all(edit self, batch: Batch) {
 // Calls visit once for each value, with the fields that hold it.
 pub inline fn Table.sweep(self, visit: fn([u8], [Field])) {
   var fields = List<Field>()
-  for slot in @slots {
+  for at, slot in @slots {
+    if @slots.get(at + 2 * prefetch_distance) is some(later) { @pool.prefetch_all(later.mask) }
     if slot.key.is_empty() { continue }
     @pool.list(slot.mask, edit fields)
     slot.key.with_value(@long_values, value => visit(value, fields))
+  }
+}
+
+// Most values are in their home slot or just after it, so it looks no further.
+inline fn Table.prefetch_beyond_slot(self, entry: Entry) {
+  for slot in @slots[home_slot(entry.hash, @slots.size)..].first_items(4) {
+    if slot.key.is_empty() { return }
+    if slot.key.may_match(entry.key) {
+      @pool.prefetch(slot.mask, entry.field)
+      long_part = slot.key.long_part(@long_values)
+      long_part.prefetch(0)
+      long_part.prefetch(long_part.size - 1)
+      return
+    }
   }
 }
 
