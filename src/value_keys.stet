@@ -13,7 +13,7 @@ pub type ValueKey { low: u64, middle: u64, high: u64 }
 // No value has this key, since none is empty.
 pub const no_key = ValueKey { low: 0, middle: 0, high: 0 }
 
-// A long value's key doesn't say where its bytes are until it has been `stored`.
+// Until the key has been `stored`, the list of bytes that goes with it is the value itself.
 pub inline fn ValueKey.of(value: [u8]) -> ValueKey {
   require value.size > 0
 

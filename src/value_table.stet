@@ -5,6 +5,7 @@ import ./value_keys { ValueKey, no_key }
 const slot_bytes = 32
 const initial_slots = 8
 const prefetch_distance = 16
+const recent_buckets = 4096
 
 type Slot { key: ValueKey, mask: Mask }
 
@@ -13,15 +14,26 @@ const free_slot = Slot { key: no_key, mask: no_fields }
 type Entry { key: ValueKey, hash: u64, field: Field }
 
 // Values that are ready to go into the table. Other cores fill batches while one inserts them.
-pub type Batch { entries: List<Entry>, long_values: List<u8> }
+// `recent` has, for each of a few buckets of hashes and fields, the position of its last entry.
+pub type Batch { entries: List<Entry>, long_values: List<u8>, recent: List<Size> }
 
-pub fn Batch.new() -> Batch { Batch { entries: [], long_values: [] } }
+pub fn Batch.new() -> Batch {
+  Batch { entries: [], long_values: [], recent: List.filled(recent_buckets, Size(0)) }
+}
 
-// Adds the value if its hash is wanted.
+// Adds the value if its hash is wanted. Most columns repeat a few values, and dropping the repeats
+// here takes that work from the one core that inserts.
 pub inline fn Batch.add(edit self, value: [u8], field: Field, is_wanted: fn(u64) -> Bool) {
   key = ValueKey.of(value)
   hash = key.hash()
   if not is_wanted(hash) { return }
+
+  bucket = Int((hash +% u64(field)) % recent_buckets)
+  if @entries.get(@recent[bucket]) is some(earlier) {
+    if earlier.field == field and earlier.key.matches(@long_values, key, value) { return }
+  }
+
+  @recent[bucket] = @entries.size
   @entries.push(Entry { key: key.stored(value, edit @long_values), hash, field })
 }
 

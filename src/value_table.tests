@@ -54,3 +54,9 @@ test "one value may be larger than the limit" {
   var values = Table.new(1, 1000)
   expect values.add_all(batch_of(numbered(1, 5000) + numbered(3, 1))) succeeds
 }
+
+test "a batch drops a repeat only within its own field" {
+  value = "x".repeat(each(1, 30))
+  batch = batch_of([(value, 0), (value, 0), (value, recent_buckets)])
+  expect batch.entries.map(entry => entry.field) == [0, recent_buckets]
+}
