@@ -35,11 +35,11 @@ MemorySize is Shown {
 }
 
 MemorySize is FromText {
-  misfit = "must be a size of at least 1K, such as 500M"
+  misfit = "must be a size of at least 4K, such as 500M"
 
   fn read(text: Str) -> MemorySize? {
     bytes = try SizeBase.binary.parse_size(text)
-    if bytes >= 1024 { MemorySize { bytes } } else { none }
+    if bytes >= 4096 { MemorySize { bytes } } else { none }
   }
 }
 

@@ -67,7 +67,7 @@ test "the report is the same when memory is short" with scenarios {
   with_tool(() => {
     write_file("d/a.csv", List.filled_by(100, n => "C{n}\n").join(""))
     write_file("d/b.csv", List.filled_by(100, n => "C{n + 4}\n").join(""))
-    (whole, split) = (run_command("d"), run_command("d --memory 2K"))
+    (whole, split) = (run_command("d"), run_command("d --memory 4K"))
     expect whole.stdout.contains(`not found: "C1", "C2", "C3", and 1 more`)
     expect split.stdout == whole.stdout
     expect split.stderr.contains("the work was split") and whole.stderr == ""

@@ -33,6 +33,15 @@ pub fn Mismatches.consider(edit self, value: [u8], holders: [Field]) {
   for field in holders { @is_holder[field] = false }
 }
 
+// Adds in what a search for the same links found among other values.
+pub fn Mismatches.join(edit self, other: Mismatches) {
+  for source, searches in other.by_source {
+    for at, search in searches {
+      for value in search.examples { keep_if_early(edit @by_source[source][at].examples, value) }
+    }
+  }
+}
+
 // A link that wasn't wanted has none.
 pub fn Mismatches.examples(self, link: Link) -> Examples {
   search = @by_source[link.source].first_where(other => other.target == link.target) else return []

@@ -31,6 +31,17 @@ pub fn Overlaps.count_value(edit self, holders: [Field]) {
   }
 }
 
+// Adds in the counts of other values.
+pub fn Overlaps.join(edit self, other: Overlaps) {
+  for field, counts in other.fields {
+    @fields[field].filled += counts.filled
+    @fields[field].distinct += counts.distinct
+    edit row = @pairs[field]
+    row.grow_to(other.pairs[field].size, 0)
+    for lower, count in other.pairs[field] { row[lower] += count }
+  }
+}
+
 // Returns how many different values are in both of two different fields.
 pub fn Overlaps.in_both(self, a: Field, b: Field) -> Size {
   row = @pairs[max(a, b)]

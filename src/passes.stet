@@ -1,12 +1,14 @@
-// One pass over the pile, which reads its values into a table. Chunks of rows are parsed and hashed
-// on all cores, and their batches go into the table one at a time, so it needs no lock.
-import cores
-import ./cells
+// One pass over the pile, which reads its values into a table. It goes in rounds: all cores parse
+// and hash some chunks of rows, and then all cores put their values in the table.
+import parallel
+import ./cells { UnclosedQuote }
 import ./data_files { ChunkBytes }
 import ./hash_ranges { HashRange }
 import ./piles { Pile }
 import ./value_table { Batch, Table }
 import ./values { LeadingZeros }
+
+const chunks_per_round = 32
 
 pub data Settings { zeros: LeadingZeros, max_bytes: Int, chunk_bytes: ChunkBytes = 1 << 17 }
 
@@ -28,29 +30,36 @@ type Cursor { file: Int, done: Int }
 
 type Chunk { file: Int, start: Int, text: List<u8> }
 
-type ParsedChunk { file: Int, end: Int, batch: Batch, filled: List<Size>, rows: RowCounts }
+// `filled` has an item for each of the file's fields.
+type ChunkCounts { filled: List<Size> = [], rows: RowCounts = RowCounts {} }
+
+type BadChunk { number: Int, quote: UnclosedQuote }
 
 pub fn Pass.run(pile: Pile, settings: Settings, part: Part) -> Pass {
   // The few values of a range that can't be split have to be held, whatever they take.
   max_bytes = if part.hashes.can_narrow() { settings.max_bytes } else { Int.max_value() }
-  empty = Pass {
+  var pass = Pass {
     found: Table.new(pile.field_count(), max_bytes),
     filled: List.filled(pile.field_count(), Size(0)),
     rows: List.filled(pile.files.size, RowCounts {}),
   }
 
-  (finished, _) = cores.fold_stream(
-    Cursor { file: 0, done: 0 },
-    (edit cursor) => cursor.next(pile, part, settings.chunk_bytes),
-    :in_order,
-    empty,
-    chunk => chunk.parse(pile, part, settings.zeros) catch quote {
-      fail pile.files[chunk.file].locate(chunk.start, quote)
-    },
-    (edit pass, take parsed) => pass.add(pile, parsed),
-  )
+  var cursor = Cursor { file: 0, done: 0 }, batches = List<Batch>()
+  loop {
+    var chunks = List<Chunk>()
+    while chunks.size < chunks_per_round {
+      chunks.push(cursor.next(pile, part, settings.chunk_bytes) else break)
+    }
 
-  finished
+    last = chunks.last() else return pass
+    batches.grow_to(chunks.size, Batch.new())
+    counted = parse_all(chunks, pile, part, settings.zeros, edit batches)
+    for at, chunk in chunks { pass.count(pile, chunk.file, counted[at]) }
+    pass.found.add_all(batches[..chunks.size]) catch full {
+      bytes_before = pile.files[..last.file].sum(file => file.stat.size)
+      fail Overflow { size: full.size, bytes_read: bytes_before + last.start + last.text.size }
+    }
+  }
 }
 
 fn Cursor.next(edit self, pile: Pile, part: Part, chunk_bytes: ChunkBytes) -> Chunk? {
@@ -68,10 +77,38 @@ fn Cursor.next(edit self, pile: Pile, part: Part, chunk_bytes: ChunkBytes) -> Ch
   }
 }
 
-fn Chunk.parse(self, pile: Pile, part: Part, zeros: LeadingZeros) -> ParsedChunk {
+// Refills a batch from each chunk.
+fn parse_all(
+  chunks: [Chunk],
+  pile: Pile,
+  part: Part,
+  zeros: LeadingZeros,
+  edit batches: [Batch],
+) -> List<ChunkCounts> {
+  var counted = List.filled(chunks.size, ChunkCounts {})
+  parallel.each_index(chunks.size, number => {
+    counted[number] = chunks[number].parse(pile, part, zeros, edit batches[number]) catch quote {
+      fail BadChunk { number, quote }
+    }
+  }) catch bad {
+    chunk = chunks[bad.number]
+    fail pile.files[chunk.file].locate(chunk.start, bad.quote)
+  }
+
+  counted
+}
+
+fn Chunk.parse(
+  self,
+  pile: Pile,
+  part: Part,
+  zeros: LeadingZeros,
+  edit batch: Batch,
+) -> ChunkCounts {
+  batch.clear()
   (file, first_field) = (pile.files[@file], pile.first_fields[@file])
   width = file.field_names.size
-  var batch = Batch.new(), filled = List.filled(width, Size(0)), rows = RowCounts {}
+  var filled = List.filled(width, Size(0)), rows = RowCounts {}
   var scratch = "", has_extra_value = false
   cells.each_cell(@text, file.layout.separator, cell => {
     values.with_value(cell.text, zeros, edit scratch, value => {
@@ -92,17 +129,12 @@ fn Chunk.parse(self, pile: Pile, part: Part, zeros: LeadingZeros) -> ParsedChunk
     }
   })
 
-  ParsedChunk { file: @file, end: @start + @text.size, batch, filled, rows }
+  ChunkCounts { filled, rows }
 }
 
-fn Pass.add(edit self, pile: Pile, parsed: ParsedChunk) {
-  @found.add_all(parsed.batch) catch full {
-    bytes_read = pile.files[..parsed.file].sum(file => file.stat.size) + parsed.end
-    fail Overflow { size: full.size, bytes_read }
-  }
-
-  for column, count in parsed.filled { @filled[pile.first_fields[parsed.file] + column] += count }
-  @rows[parsed.file].add(parsed.rows)
+fn Pass.count(edit self, pile: Pile, file: Int, counts: ChunkCounts) {
+  for column, count in counts.filled { @filled[pile.first_fields[file] + column] += count }
+  @rows[file].add(counts.rows)
 }
 
 fn RowCounts.add(edit self, later: RowCounts) {

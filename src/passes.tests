@@ -17,8 +17,12 @@ fn pass_over(texts: [Str]) -> Pass {
 
 test "each value is marked with its fields, and blanks are left out" {
   pass = pass_over(["a,b\n1, \n1,2\n", "", "c\n\"\"\n2\n"])
-  var found = List<Text>()
-  pass.found.sweep((value, fields) => found.push("{value.utf8_lossy()} in {fields}"))
+  found = pass.found.sweep(
+    List<Text>(),
+    (edit all, value, fields) => all.push("{value.utf8_lossy()} in {fields}"),
+    (edit all, take more) => all.append(more),
+  )
+
   expect found.sorted() == ["1 in [0]", "2 in [1, 2]"]
   expect pass.filled == [2, 1, 1]
 }
@@ -27,7 +31,7 @@ test "ragged rows are read by position, and counted across chunks" {
   good = "1,2\n".repeat(40)
   pass = pass_over(["a,b\n{good}3\n{good}4,5,,\n6,7,8\n"])
   expect pass.rows == [RowCounts { total: 83, ragged: 2, first_ragged_offset: 164 }]
-  expect pass.filled == [83, 82] and pass.found.size == 7
+  expect pass.filled == [83, 82] and pass.found.size() == 7
 }
 
 test "an unclosed quote is reported with its line" {

@@ -19,7 +19,7 @@ pub data Survey {
 pub fn Survey.of(pile: Pile, settings: Settings, min_match: Percent) -> Survey {
   var counts = Overlaps.new(pile.field_count()), parts = 0
   last = each_part(pile, settings, List.filled(pile.field_count(), true), found => {
-    found.sweep((_, holders) => counts.count_value(holders))
+    counts.join(overlaps_in(found, pile))
     parts += 1
   })
 
@@ -41,18 +41,28 @@ fn whole_table(take found: Table, parts: Int) -> Table? {
 fn find_mismatches(pile: Pile, settings: Settings, wanted: [Link], whole: Table?) -> Mismatches {
   var examples = Mismatches.new(pile.field_count(), wanted)
   if wanted.is_empty() { return examples }
-  if whole is some(found) {
-    found.sweep((value, holders) => examples.consider(value, holders))
-    return examples
-  }
+  if whole is some(found) { return mismatches_in(found, pile, wanted) }
 
   var fields = List.filled(pile.field_count(), false)
   for link in wanted { (fields[link.source], fields[link.target]) = (true, true) }
-  _ = each_part(pile, settings, fields, found => {
-    found.sweep((value, holders) => examples.consider(value, holders))
-  })
-
+  _ = each_part(pile, settings, fields, found => examples.join(mismatches_in(found, pile, wanted)))
   examples
+}
+
+fn overlaps_in(found: Table, pile: Pile) -> Overlaps {
+  found.sweep(
+    Overlaps.new(pile.field_count()),
+    (edit counts, _, holders) => counts.count_value(holders),
+    (edit counts, take more) => counts.join(more),
+  )
+}
+
+fn mismatches_in(found: Table, pile: Pile, wanted: [Link]) -> Mismatches {
+  found.sweep(
+    Mismatches.new(pile.field_count(), wanted),
+    (edit examples, value, holders) => examples.consider(value, holders),
+    (edit examples, take more) => examples.join(more),
+  )
 }
 
 // Calls visit with tables that have each of these fields' values exactly once between them, and
@@ -68,6 +78,6 @@ fn each_part(pile: Pile, settings: Settings, take fields: List<Bool>, visit: fn(
     }
 
     visit(pass.found)
-    part.hashes = part.hashes.following(pass.found.size, room) else return pass
+    part.hashes = part.hashes.following(pass.found.size(), room) else return pass
   }
 }

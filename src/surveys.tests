@@ -3,6 +3,7 @@
 import io
 import random
 import system { FakeDisk }
+import ./value_keys { ValueKey }
 import ./values { LeadingZeros }
 
 with Fs, Disk, FileInfo, FileControl = FakeDisk.new()
@@ -92,18 +93,35 @@ test "a survey agrees with the model, however the work is split" (
   zeros: LeadingZeros,
   min_match: Percent,
 ) {
-  settings = Settings { zeros, max_bytes: each(1024, 2500, 1 << 20), chunk_bytes: 128 }
+  settings = Settings { zeros, max_bytes: each(4096, 6000, 1 << 20), chunk_bytes: 128 }
   _ = check_pile(seed, shapes.map(shape => (Int(shape.0), Int(shape.1))), settings, min_match)
 }
 
 test "it agrees when there are more fields than a word has bits" {
-  max_bytes = each(1024, 1 << 20)
+  max_bytes = each(4096, 1 << 20)
   settings = Settings { zeros: :matter, max_bytes, chunk_bytes: 512 }
   parts = check_pile(1, [(3, 30), (60, 6), (4, 20)], settings, 70)
-  expect (parts > 1) == (max_bytes == 1024)
+  expect (parts > 1) == (max_bytes == 4096)
 }
 
 test "it agrees when not even one value fits" {
   settings = Settings { zeros: :matter, max_bytes: 0 }
-  expect check_pile(2, [(2, 2)], settings, 50) > 2
+  expect check_pile(2, [(2, 6)], settings, 50) > 2
+}
+
+// Finds two values whose hashes have the same high half.
+fn inseparable_values() -> Column {
+  var seen = Map<u64, Int>(), number = 0
+  loop {
+    earlier = seen.get_or_insert(ValueKey.of("{number}").hash() >> 32, number)
+    if earlier != number { return ["{earlier}", "{number}"] }
+    number += 1
+  }
+}
+
+test "it agrees when two values that don't fit can't be split apart" {
+  column = inseparable_values()
+  io.save("f", "c\n{column.join("\n")}")
+  survey = Survey.of(Pile.gather(["f"], true), Settings { zeros: :matter, max_bytes: 0 }, 50)
+  expect_as_modeled(survey, [column], 50)
 }

@@ -7,8 +7,12 @@ fn batch_of(cells: [(Text, Field)]) -> Batch {
 }
 
 fn contents(values: Table) -> List<(Text, List<Field>)> {
-  var found = List<(Text, List<Field>)>()
-  values.sweep((value, fields) => found.push((value.utf8_lossy(), fields.sorted())))
+  found = values.sweep(
+    List<(Text, List<Field>)>(),
+    (edit all, value, fields) => all.push((value.utf8_lossy(), fields.sorted())),
+    (edit all, take more) => all.append(more),
+  )
+
   found.sorted()
 }
 
@@ -19,44 +23,41 @@ fn numbered(count: Int, width: Int) -> List<(Text, Field)> {
 test "it holds what a Map of Sets does" (batches: List<List<(u8, u8)>>) {
   field_count = each(3, 200)
   var values = Table.new(field_count, plenty), model = Map<Text, Set<Field>>()
+  var ready = List<Batch>()
   for draws in batches {
     cells = draws.map(((a, b)) => ("x".repeat(Int(a) % 30 + 1), Field(Int(b) % field_count)))
-    values.add_all(batch_of(cells))
+    ready.push(batch_of(cells))
     for (value, field) in cells { model.get_or_insert(value, Set()).add(field) }
   }
 
-  expect values.size == model.size
+  values.add_all(ready)
+  expect values.size() == model.size
   expect contents(values) == model.map((value, fields) => (value, fields.keys().sorted())).sorted()
 }
 
 test "values with one hash stay apart, and wrap around from the last slot" {
-  cells = numbered(5, each(1, 30))
+  cells = numbered(3, each(1, 30))
   var batch = batch_of(cells), values = Table.new(1, plenty)
-  for edit entry in batch.entries { entry.hash = u64.max_value() }
-  values.add_all(batch)
-  values.add_all(batch)
+  colliding = batch.by_region.flatten().map(entry => Entry { ..entry, hash: u64.max_value() })
+  batch.by_region = List.filled(region_count - 1, List<Entry>()) + [colliding]
+  values.add_all([batch])
+  values.add_all([batch])
   expect contents(values).map(found => found.0) == cells.map(cell => cell.0)
 }
 
 test "slots, long values and full bitmasks all count against the limit" {
-  limit = 10_000
+  limit = 100_000
   var few = Table.new(1, limit), many = Table.new(1, limit), long = Table.new(1, limit)
-  expect few.add_all(batch_of(numbered(100, 1))) succeeds
-  expect many.add_all(batch_of(numbered(300, 1))) fails Full { .. }
-  expect long.add_all(batch_of(numbered(100, 100))) fails Full { .. }
+  expect few.add_all([batch_of(numbered(1000, 1))]) succeeds
+  expect many.add_all([batch_of(numbered(3000, 1))]) fails Full { .. }
+  expect long.add_all([batch_of(numbered(1000, 100))]) fails Full { .. }
 
   var wide = Table.new(8000, limit)
-  cells = List.filled_by(50, n => ("{n / 5}", Field(n % 5)))
-  expect wide.add_all(batch_of(cells)) fails Full { .. }
+  cells = List.filled_by(500, n => ("{n / 5}", Field(n % 5)))
+  expect wide.add_all([batch_of(cells)]) fails Full { .. }
 }
 
 test "one value may be larger than the limit" {
-  var values = Table.new(1, 1000)
-  expect values.add_all(batch_of(numbered(1, 5000) + numbered(3, 1))) succeeds
-}
-
-test "a batch drops a repeat only within its own field" {
-  value = "x".repeat(each(1, 30))
-  batch = batch_of([(value, 0), (value, 0), (value, recent_buckets)])
-  expect batch.entries.map(entry => entry.field) == [0, recent_buckets]
+  var values = Table.new(1, 3000)
+  expect values.add_all([batch_of(numbered(1, 5000) + numbered(3, 1))]) succeeds
 }
