@@ -1,6 +1,6 @@
 // Decides, from the counts, which fields refer to which.
 import ./field_masks { Field }
-import ./overlaps { Overlaps }
+import ./overlaps { FieldCounts, Overlaps }
 
 pub type Percent = Int where 1 <= it <= 100
 
@@ -12,6 +12,20 @@ pub fn Link.found(self, counts: Overlaps) -> Size { counts.in_both(@source, @tar
 
 pub fn Link.missing(self, counts: Overlaps) -> Int {
   counts.fields[@source].distinct - @found(counts)
+}
+
+// Says whether unrelated fields could well match like this. Serial numbers contain any month, year
+// or quantity, and the row numbers of any shorter file. And a single value shows very little.
+pub fn Link.may_be_chance(self, counts: Overlaps) -> Bool {
+  (source, target) = (counts.fields[@source], counts.fields[@target])
+  is_row_number = is_serial(source) and source.distinct == source.filled
+  uses_little_of_target = 2 * @found(counts) < target.distinct
+  @found(counts) == 1 or (is_serial(target) and (is_row_number or uses_little_of_target))
+}
+
+// Most of its values are whole numbers, and they fill at least half of their range.
+fn is_serial(field: FieldCounts) -> Bool {
+  2 * field.numbers > field.distinct and 2 * field.numbers > field.highest - field.lowest
 }
 
 pub fn propose(counts: Overlaps, min_match: Percent) -> List<Link> {

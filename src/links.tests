@@ -8,7 +8,7 @@ fn counts_of(columns: [Str]) -> Overlaps {
     }
   }
 
-  for _, fields in holders { counts.count_value(fields) }
+  for value, fields in holders { counts.count_value(value, fields) }
   counts
 }
 
@@ -34,4 +34,18 @@ test "two unique fields with the same values link both ways" {
 test "empty fields link to nothing" {
   expect links_of(["", "", "a"], 1).is_empty()
   expect links_of([], 1).is_empty()
+}
+
+fn is_doubted(source: Str, target: Str) -> Bool {
+  Link { source: 0, target: 1 }.may_be_chance(counts_of([source, target]))
+}
+
+test is_doubted {
+  "a a", "a b"                         => true
+  "a b", "a b c d e f"                 => false
+  "1 2 2", "1 2 3 4 5"                 => true
+  "1 2 2", "1 2 3 4 TOTAL"             => true
+  "1 2 2", "1 2 3 4"                   => false
+  "1 2 3", "1 2 3 4"                   => true
+  "100 900 900", "100 300 500 700 900" => false
 }

@@ -48,6 +48,16 @@ test "a file in Windows-1252, with no header, links to one in UTF-8" with scenar
   })
 }
 
+test "months that happen to be among serial numbers are set apart" with scenarios {
+  with_tool(() => {
+    write_file("f", "id,mes\n1,1\n2,1\n3,2\n4,2\n5,2\n")
+    report = run_command("f").stdout
+    expect report.contains(
+      "Likely links: 0\n\nWeaker links, which may be chance: 1\n\nf:mes -> f:id"
+    )
+  })
+}
+
 test "whatever is left out gets a warning" with scenarios {
   expected = """
     fieldlinks: d/libro.xlsx: skipped, since it isn't named like delimited text

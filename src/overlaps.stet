@@ -2,7 +2,22 @@
 import ./field_masks { Field }
 
 // `filled` counts a field's cells that aren't blank, and `distinct` counts its different values.
-pub data FieldCounts { filled: Size = 0, distinct: Size = 0 }
+// `numbers` counts those that are whole numbers, which run from `lowest` to `highest`.
+pub data FieldCounts {
+  filled: Size = 0,
+  distinct: Size = 0,
+  numbers: Size = 0,
+  lowest: Int = Int.max_value(),
+  highest: Int = 0,
+}
+
+inline fn FieldCounts.join(edit self, other: FieldCounts) {
+  @filled += other.filled
+  @distinct += other.distinct
+  @numbers += other.numbers
+  @lowest = min(@lowest, other.lowest)
+  @highest = max(@highest, other.highest)
+}
 
 // A pair's count is at pairs[higher][lower]. A row is empty until its field shares a value.
 pub type Overlaps { pub readonly fields: List<FieldCounts>, pairs: List<List<Size>> }
@@ -19,9 +34,15 @@ pub fn Overlaps.count_cells(edit self, field: Field, filled: Size) {
 }
 
 // Call this once for each different value, with the fields that hold it.
-pub fn Overlaps.count_value(edit self, holders: [Field]) {
+pub fn Overlaps.count_value(edit self, value: [u8], holders: [Field]) {
+  one = if value.parse_digits(10) is some(number) {
+    FieldCounts { distinct: 1, numbers: 1, lowest: number, highest: number }
+  } else {
+    FieldCounts { distinct: 1 }
+  }
+
   for at, field in holders {
-    @fields[field].distinct += 1
+    @fields[field].join(one)
     for other in holders[..at] {
       higher = max(field, other)
       edit row = @pairs[higher]
@@ -34,8 +55,7 @@ pub fn Overlaps.count_value(edit self, holders: [Field]) {
 // Adds in the counts of other values.
 pub fn Overlaps.join(edit self, other: Overlaps) {
   for field, counts in other.fields {
-    @fields[field].filled += counts.filled
-    @fields[field].distinct += counts.distinct
+    @fields[field].join(counts)
     edit row = @pairs[field]
     row.grow_to(other.pairs[field].size, 0)
     for lower, count in other.pairs[field] { row[lower] += count }

@@ -3,7 +3,7 @@ type SmallField = Int where 0 <= it < 5
 test "it counts what a search of every value finds" (values: List<List<SmallField>>) {
   var counts = Overlaps.new(5)
   for holders in values {
-    counts.count_value(Set.of(holders.map(field => Field(field))).keys())
+    counts.count_value("x", Set.of(holders.map(field => Field(field))).keys())
   }
 
   for a in 0..5 {

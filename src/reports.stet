@@ -10,8 +10,16 @@ const max_example_bytes = 120
 // The links that rest on the most values come first.
 pub fn text(pile: Pile, survey: Survey) -> Text {
   ranked = survey.links.sorted_by(link => (-link.found(survey.counts), link.source))
-  var report = "{file_table(pile, survey)}\nLikely links: {ranked.size.with_commas()}\n"
-  for link in ranked { report.add(link_text(pile, survey, link)) }
+  likely = ranked.filter(link => not link.may_be_chance(survey.counts))
+  var report = "{file_table(pile, survey)}\nLikely links: {likely.size.with_commas()}\n"
+  for link in likely { report.add(link_text(pile, survey, link)) }
+
+  weak = ranked.filter(link => link.may_be_chance(survey.counts))
+  if not weak.is_empty() {
+    report.add("\nWeaker links, which may be chance: {weak.size.with_commas()}\n")
+    for link in weak { report.add(link_text(pile, survey, link)) }
+  }
+
   report
 }
 

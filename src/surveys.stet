@@ -52,7 +52,7 @@ fn find_mismatches(pile: Pile, settings: Settings, wanted: [Link], whole: Table?
 fn overlaps_in(found: Table, pile: Pile) -> Overlaps {
   found.sweep(
     Overlaps.new(pile.field_count()),
-    (edit counts, _, holders) => counts.count_value(holders),
+    (edit counts, value, holders) => counts.count_value(value, holders),
     (edit counts, take more) => counts.join(more),
   )
 }

@@ -52,6 +52,13 @@ fn expect_as_modeled(survey: Survey, columns: [Column], min_match: Int) {
   for target, target_values in sets {
     expect survey.counts.fields[target].filled == columns[target].size
     expect survey.counts.fields[target].distinct == target_values.size
+    numbers = target_values.keys().filter_map(value => value.to_int())
+    expect survey.counts.fields[target].numbers == numbers.size
+    if not numbers.is_empty() {
+      expect survey.counts.fields[target].lowest == numbers.min()
+      expect survey.counts.fields[target].highest == numbers.max()
+    }
+
     for source, source_values in sets {
       if source == target { continue }
       missing = source_values.difference(target_values).keys()
