@@ -54,6 +54,21 @@ pub fn propose(counts: Overlaps, min_match: Percent) -> List<Link> {
   found
 }
 
+// Returns the fields that would be a likely link's target, but for repeats in up to a fifth of
+// their cells. A catalog with one row entered twice would otherwise vanish from the report.
+pub fn spoiled_targets(counts: Overlaps, min_match: Percent) -> List<Field> {
+  var found = List<Field>()
+  for target, field in counts.fields {
+    repeats = field.filled - field.distinct
+    if repeats == 0 or 5 * repeats > field.filled { continue }
+    if links_to(counts, target, min_match).any(link => not link.may_be_chance(counts)) {
+      found.push(target)
+    }
+  }
+
+  found
+}
+
 // Returns a link from each field that's nearly all in the target, whether or not that's unique.
 fn links_to(counts: Overlaps, target: Field, min_match: Percent) -> List<Link> {
   claim every link in result {

@@ -49,3 +49,9 @@ test is_doubted {
   "1 2 3", "1 2 3 4"                   => true
   "100 900 900", "100 300 500 700 900" => false
 }
+
+test "a target that's spoiled by a few repeats is pointed out" {
+  expect spoiled_targets(counts_of(["a b", "a b c d d"]), 95) == [1]
+  expect spoiled_targets(counts_of(["a b", each("a b c d", "a b c c", "w x y z z")]), 95).is_empty()
+  expect spoiled_targets(counts_of(["a", "a b c d d"]), 95).is_empty()
+}

@@ -58,6 +58,20 @@ test "months that happen to be among serial numbers are set apart" with scenario
   })
 }
 
+test "one repeated value rules a target out, and the report says so" with scenarios {
+  expected = """
+    Likely links: 0
+
+    Not proposed as targets, only because a few of their values repeat:
+      d/padron.csv:clave has 4 values in 5 cells
+
+    """
+  with_tool(() => {
+    write_file("d/padron.csv", suppliers + "9;Otra\n008;Sol SA\n")
+    expect run_command("d").stdout.ends_with(expected)
+  })
+}
+
 test "whatever is left out gets a warning" with scenarios {
   expected = """
     fieldlinks: d/libro.xlsx: skipped, since it isn't named like delimited text

@@ -20,7 +20,19 @@ pub fn text(pile: Pile, survey: Survey) -> Text {
     for link in weak { report.add(link_text(pile, survey, link)) }
   }
 
-  report
+  report + spoiled_targets_text(pile, survey)
+}
+
+fn spoiled_targets_text(pile: Pile, survey: Survey) -> Text {
+  if survey.spoiled_targets.is_empty() { return "" }
+  var section = "\nNot proposed as targets, only because a few of their values repeat:\n"
+  for field in survey.spoiled_targets {
+    counts = survey.counts.fields[field]
+    repeats = "{counts.distinct.with_commas()} values in {counts.filled.with_commas()} cells"
+    section.add("  {printf.replace_control_chars(pile.labels[field])} has {repeats}\n")
+  }
+
+  section
 }
 
 // Shows how each file was understood, so that a wrong guess can be noticed.

@@ -1,4 +1,5 @@
 // Finds a pile's links: reads its values, sweeps the table, and applies the rule to the counts.
+import ./field_masks { Field }
 import ./hash_ranges { every_hash }
 import ./links { Link, Percent }
 import ./mismatches { Mismatches }
@@ -12,6 +13,7 @@ pub data Survey {
   rows: List<RowCounts>,
   counts: Overlaps,
   links: List<Link>,
+  spoiled_targets: List<Field>,
   mismatches: Mismatches,
   parts: Int,
 }
@@ -28,7 +30,8 @@ pub fn Survey.of(pile: Pile, settings: Settings, min_match: Percent) -> Survey {
   proposed = links.propose(counts, min_match)
   imperfect = proposed.filter(link => link.missing(counts) > 0)
   examples = find_mismatches(pile, settings, imperfect, whole_table(found, parts))
-  Survey { rows, counts, links: proposed, mismatches: examples, parts }
+  spoiled_targets = links.spoiled_targets(counts, min_match)
+  Survey { rows, counts, links: proposed, spoiled_targets, mismatches: examples, parts }
 }
 
 // Frees a table that has only a part of the values, to make room for the next.
