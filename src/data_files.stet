@@ -42,7 +42,10 @@ pub fn DataFile.inspect(path: Path, has_header: Bool) -> DataFile {
   if sample.first_items(signature_bytes).has(0) { fail Unreadable.not_text(name) }
 
   text_start = if sample.starts_with(byte_order_mark) { byte_order_mark.size } else { 0 }
-  layout = layouts.guess(sample[text_start..])
+  guessed = layouts.guess(sample[text_start..])
+
+  // With no header, a sparse first row is data and not a title.
+  layout = if has_header { guessed } else { Layout { ..guessed, start: 0, title_rows: 0 } }
   data_start = text_start + layout.start
   var file = DataFile { path, name, stat, layout, field_names: [], data_start }
   while file.field_names.is_empty() and file.data_start < stat.size { file.read_header(has_header) }

@@ -26,6 +26,7 @@ test "the data starts after the byte-order mark, the titles and the header" {
 test "without a header, the first row is data" {
   file = file_of("1,2\n3,4", has_header: false)
   expect file.field_names == ["column 1", "column 2"] and chunks_of(file) == ["1,2\n3,4"]
+  expect chunks_of(file_of("1,,\n2,3,4", has_header: false)) == ["1,,\n2,3,4"]
 }
 
 test "a header may be long, or far down, or missing" {

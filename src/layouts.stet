@@ -7,7 +7,8 @@ pub const sample_rows = 50
 // The table starts at offset `start`. Any rows before that are titles.
 pub data Layout { separator: Separator, start: Int, title_rows: Int }
 
-data Row { start: Int, width: Int }
+// `filled` counts its cells that aren't blank.
+data Row { start: Int, width: Int, filled: Int }
 
 data Candidate { layout: Layout, fitting_rows: Int, width: Int }
 
@@ -18,26 +19,34 @@ pub fn guess(sample: [u8]) -> Layout {
   best?.layout else Layout { separator: :whole_lines, start: 0, title_rows: 0 }
 }
 
-// A row fits if it has over half the usual number of cells. That lets in a header that lacks the
-// other rows' trailing separator, and keeps out a title with a comma in it.
 fn try_separator(sample: [u8], separator: Separator) -> Candidate? {
   rows = first_rows(sample, separator)
   widths = rows.map(row => row.width).filter(width => width > 1)
   usual = try widths.max_by(width => widths.count(other => other == width))
-  fits = rows.map(row => 2 * row.width > usual)
-  title_rows = try fits.find(true)
-  fitting_rows = fits.count(fit => fit)
+  fitting_rows = rows.count(row => row.fits(usual))
+  title_rows = try rows.find_where(row => row.fits(usual) and not row.is_padded_title(rows))
   if title_rows > 0 and 2 * fitting_rows <= rows.size { return none }
 
   layout = Layout { separator, start: rows[title_rows].start, title_rows }
   Candidate { layout, fitting_rows, width: usual }
 }
 
+// This lets in a header that lacks the other rows' trailing separator, and keeps out a title with a
+// comma in it.
+fn Row.fits(self, usual_width: Int) -> Bool { 2 * @width > usual_width }
+
+// A spreadsheet saves a title with an empty cell for each other column, as in `Informe,,,`.
+fn Row.is_padded_title(self, rows: [Row]) -> Bool {
+  @filled <= 1 and rows.any(row => row.filled > 2)
+}
+
 fn first_rows(sample: [u8], separator: Separator) -> List<Row> {
-  var rows = List<Row>()
+  var rows = List<Row>(), filled = 0
   cells.each_cell(sample, separator, cell => {
+    if not cell.text.trim().is_empty() { filled += 1 }
     if cell.ends_row {
-      rows.push(Row { start: cell.row_start, width: cell.column + 1 })
+      rows.push(Row { start: cell.row_start, width: cell.column + 1, filled })
+      filled = 0
     }
   }) catch cells.UnclosedQuote(_) {}  // The separator is wrong, or the sample ends inside a cell.
 
