@@ -41,6 +41,8 @@ pub simd fn Scanner.last_row_end(edit self, piece: [u8]) -> Int? {
   found
 }
 
+pub fn Scanner.is_in_quotes(self) -> Bool { @quoted != 0 }
+
 // Calls visit with each cell of some whole rows, in order.
 pub inline fn each_cell(rows: [u8], separator: Separator, visit: fn(Cell)) {
   var scratch = List<u8>(), start = 0, row_start = 0, column = 0

@@ -64,19 +64,23 @@ pub fn DataFile.read_rows(self, start: Int, size: ChunkBytes) -> List<u8> {
     var piece = read_bytes(opened, at, min(size, @stat.size - at))
     row_end = scanner.last_row_end(piece)
     is_last = at + piece.size == @stat.size
-    if (if is_last { piece.size } else { row_end }) is some(end) {
-      if at == start {
-        piece.truncate(end)
-      } else {
-        piece = read_bytes(opened, start, at + end - start)
-      }
-
-      // Counts from two versions of a file wouldn't be exact for either.
-      if opened.stat() != @stat { fail opened.error(:changed) }
-      return piece
+    end = (if is_last { piece.size } else { row_end }) else {
+      at += size
+      continue
     }
 
-    at += size
+    if at == start {
+      piece.truncate(end)
+    } else if is_last and row_end is none and scanner.is_in_quotes() {
+      // This row is all the rest of the file, which may not fit in memory.
+      fail Unreadable.unclosed_quote(@name, @line_at(start))
+    } else {
+      piece = read_bytes(opened, start, at + end - start)
+    }
+
+    // Counts from two versions of a file wouldn't be exact for either.
+    if opened.stat() != @stat { fail opened.error(:changed) }
+    return piece
   }
 }
 

@@ -49,6 +49,11 @@ test "what isn't delimited text is refused" {
   expect DataFile.inspect("absent", true) fails io.Error { reason: :missing, .. }
 }
 
+test "a quote that runs to the end of the file is refused, and not read as one row" {
+  file = file_of("a,b\n{"1,2\n".repeat(5000)}3,\"4\n{"5,6\n".repeat(100)}")
+  expect chunks_of(file) fails Unreadable.unclosed_quote("a.csv", 5002)
+}
+
 test "a file that changes between readings is refused" {
   file = file_of("a\n1\n2\n")
   io.save("a.csv", each("a\n1\n", "a\n1\n3\n", "a\n1\n2\n3\n"))
