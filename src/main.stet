@@ -43,11 +43,14 @@ MemorySize is FromText {
   }
 }
 
+type NoFiles {}
+
 fn main() -> u8 {
   options = cli.read<Options>("fieldlinks") catch e { return cli.report(e) }
   report = find_links(options) catch e {
     return match e {
       Unreadable(problem) => complain(2, problem.message())
+      NoFiles(_) => complain(2, "no data files were found")
       io.Error(problem) => complain(2, problem.unquoted())
     }
   }
@@ -62,6 +65,7 @@ fn find_links(options: Options) -> Text {
     warn("{name}: skipped, since it isn't named like delimited text")
   }
 
+  if pile.files.is_empty() { fail NoFiles {} }
   settings = Settings {
     zeros: if options.ignore_leading_zeros { :ignored } else { :matter },
     max_bytes: options.memory?.bytes else default_memory(),

@@ -118,6 +118,12 @@ test "bad input gives a reason, and no report" with scenarios {
   })
 }
 
+test "a folder with no data files is refused" with scenarios {
+  scenarios.run(main, autostart: false, files: [("d/.oculto", "")], () => {
+    expect run_command("d") == refusal("no data files were found")
+  })
+}
+
 test "a reader that goes away ends the tool with 141" with scenarios {
   with_tool(() => {
     process = start_command("d")
