@@ -53,12 +53,13 @@ pub fn Overlaps.count_value(edit self, value: [u8], holders: [Field]) {
 }
 
 // Adds in the counts of other values.
-pub fn Overlaps.join(edit self, other: Overlaps) {
-  for field, counts in other.fields {
-    @fields[field].join(counts)
+pub fn Overlaps.join(edit self, take other: Overlaps) {
+  for field, counts in other.fields { @fields[field].join(counts) }
+  for field, edit more in other.pairs {
+    // Thousands of fields have many pairs, so a row is moved if it can be.
     edit row = @pairs[field]
-    row.grow_to(other.pairs[field].size, 0)
-    for lower, count in other.pairs[field] { row[lower] += count }
+    if row.is_empty() { swap(edit row, edit more) }
+    for lower, count in more { row[lower] += count }
   }
 }
 
