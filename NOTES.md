@@ -15,3 +15,27 @@
 5. A field is proposed as a link's target only if none of its values repeats.
 6. If nearly all of a field's values are in a unique field, I'm told of that link.
 7. An example mismatch really is in the one field, and really isn't in the other.
+
+## Other rules
+- Spaces around a value are dropped, including no-break spaces. A cell of only spaces is blank.
+- Case and accents matter, as does how an accent is encoded in Unicode, and `7` isn't `7.0`.
+- A cell that isn't valid UTF-8 is read as Windows-1252.
+- An ignored zero has to be followed by a digit, so `000` is `0`, `012-A` is `12-A`, and `0.5` stays.
+  A field with both `007` and `7` is then not unique.
+- Two fields of one file can be linked, and two unique fields can each be the other's target.
+- A link "may be chance" if it rests on one value. It also may if its target is a run of serial
+  numbers, and the source uses under half of them or is itself a unique run. These are listed last.
+- Within each list, the links with the most values found come first. Percentages round down.
+- The examples are the first three mismatches in byte order, each cut at 120 bytes.
+- A field that would be a likely target, but for repeats in up to a fifth of its filled cells, is
+  named at the end of the report. It isn't proposed.
+- A folder gives the .csv, .tsv, .psv, .tab, .txt and .dat files anywhere below it. Others get a
+  warning, and hidden ones are passed over. A symbolic link that leads out of it is refused.
+- A file that's named twice is read once. Pipes, binary files and UTF-16 are refused.
+- The separator and the header are guessed from the first 50 rows. Titles above the header are
+  skipped with a warning, except under `--no-header`. With no separator, each line is one value.
+- A row with too few or too many cells is read by position, with a warning. Extra cells are left out.
+- A quote inside a cell is ordinary text. One that opens a cell and swallows later rows stops the run.
+- A field with a blank or repeated heading is named by its position, as in `column 3`.
+- `--memory` is at least 4K. The table goes over it only for its longest value, or for values that
+  no range of hashes can separate.
