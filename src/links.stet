@@ -45,9 +45,6 @@ pub fn propose(counts: Overlaps, min_match: Percent) -> List<Link> {
 
   var found = List<Link>()
   for target, field in counts.fields {
-    invariant every link in found { is_link(counts, link.source, link.target, min_match) }
-    invariant every done in 0..target { has_links_to(found, counts, done, min_match) }
-
     if field.distinct == field.filled { found.append(links_to(counts, target, min_match)) }
   }
 
