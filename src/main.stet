@@ -2,6 +2,7 @@
 //
 // Finds which fields in a pile of data files refer to one another.
 import cli
+import cores
 import io
 import settings { SizeBase }
 import system
@@ -69,7 +70,11 @@ fn find_links(options: Options) -> Text {
   settings = Settings {
     zeros: if options.ignore_leading_zeros { :ignored } else { :matter },
     max_bytes: options.memory?.bytes else default_memory(),
+    max_workers: cores.count(),
   }
+
+  // Huge pages make a large table quicker to fill, and would only waste memory on a small one.
+  if pile.size() > 1 << 26 { cores.use_huge_pages() }
 
   survey = Survey.of(pile, settings, options.min_match)
   if survey.parts > 1 {

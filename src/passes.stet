@@ -1,22 +1,27 @@
-// One pass over the pile, which reads its values into a table. It goes in rounds: all cores parse
-// and hash some chunks of rows, and then all cores put their values in the table.
-import parallel
-import ./cells { UnclosedQuote }
-import ./data_files { ChunkBytes }
+// One pass over the pile, which reads its values into a table. Each core reads a chunk of rows,
+// parses it and puts its values in the table, so that the chunk never leaves that core's cache.
+import cores
+import ./data_files { ChunkBytes, Unreadable }
 import ./hash_ranges { HashRange }
 import ./piles { Pile }
-import ./value_table { Batch, Table }
+import ./schedules { Schedule, SharedSchedule, Turn }
+import ./value_table { Batch, Full, SharedTable, Table }
 import ./values { LeadingZeros }
+import ./waits { Wait }
+import ./cells
 
-const chunks_per_round = 32
-
-pub data Settings { zeros: LeadingZeros, max_bytes: Int, chunk_bytes: ChunkBytes = 1 << 17 }
+pub data Settings {
+  zeros: LeadingZeros,
+  max_bytes: Int,
+  chunk_bytes: ChunkBytes = 1 << 18,
+  max_workers: Size = 4,
+}
 
 // The values that a pass takes. `fields` says whether each field is wanted.
 pub data Part { hashes: HashRange, fields: List<Bool> }
 
-// The table was full, with `size` values, when this much of the pile had been read.
-pub data Overflow { size: Size, bytes_read: Size }
+// The table was full, with `size` values, when `bytes_read` of the pass's `total_bytes` were read.
+pub data Overflow { size: Size, bytes_read: Size, total_bytes: Size }
 
 // A ragged row has fewer cells than its file has fields, or a value beyond the last of them.
 pub data RowCounts { total: Size = 0, ragged: Size = 0, first_ragged_offset: Int? = none }
@@ -25,77 +30,87 @@ pub data RowCounts { total: Size = 0, ragged: Size = 0, first_ragged_offset: Int
 // item for each file.
 pub data Pass { found: Table, filled: List<Size>, rows: List<RowCounts> }
 
-// `done` counts bytes from the start of the file's data.
-type Cursor { file: Int, done: Int }
-
 type Chunk { file: Int, start: Int, text: List<u8> }
 
-// `filled` has an item for each of the file's fields.
-type ChunkCounts { filled: List<Size> = [], rows: RowCounts = RowCounts {} }
-
-type BadChunk { number: Int, quote: UnclosedQuote }
+// What one core counted, as in a Pass.
+type Tally { filled: List<Size>, rows: List<RowCounts> }
 
 pub fn Pass.run(pile: Pile, settings: Settings, part: Part) -> Pass {
   // The few values of a range that can't be split have to be held, whatever they take.
   max_bytes = if part.hashes.can_narrow() { settings.max_bytes } else { Int.max_value() }
-  var pass = Pass {
-    found: Table.new(pile.field_count(), max_bytes),
+  schedule = part.schedule(pile)
+  total_bytes = schedule.total_bytes
+  workers = List.filled(min(settings.max_workers, 1 + total_bytes / settings.chunk_bytes), settings)
+  with SharedTable = Table.new(pile.field_count(), max_bytes), SharedSchedule = take schedule {
+    tallies = cores.map(workers, _ => work(pile, settings, part) catch problem {
+      SharedSchedule.stop()
+      fail problem
+    }) catch Full(full) {
+      fail Overflow { size: full.size, bytes_read: SharedSchedule.progress(), total_bytes }
+    }
+
+    if SharedSchedule.first_problem() is some(problem) { fail problem }
+    Pass.of(pile, SharedTable.hand_over(), tallies)
+  }
+}
+
+fn Pass.of(pile: Pile, take found: Table, tallies: [Tally]) -> Pass {
+  var total = Tally.new(pile)
+  for tally in tallies {
+    for field, count in tally.filled { total.filled[field] += count }
+    for file, counts in tally.rows { total.rows[file].add(counts) }
+  }
+
+  Pass { found, filled: total.filled, rows: total.rows }
+}
+
+fn Part.schedule(self, pile: Pile) -> Schedule {
+  Schedule.new(List.filled_by(pile.files.size, at => {
+    file = pile.files[at]
+    is_wanted = @fields[pile.first_fields[at]..][..file.field_names.size].has(true)
+    (file.data_start, if is_wanted { file.stat.size } else { file.data_start })
+  }))
+}
+
+fn Tally.new(pile: Pile) -> Tally {
+  Tally {
     filled: List.filled(pile.field_count(), Size(0)),
     rows: List.filled(pile.files.size, RowCounts {}),
   }
-
-  var cursor = Cursor { file: 0, done: 0 }, batches = List<Batch>()
-  loop {
-    var chunks = List<Chunk>()
-    while chunks.size < chunks_per_round {
-      chunks.push(cursor.next(pile, part, settings.chunk_bytes) else break)
-    }
-
-    last = chunks.last() else return pass
-    batches.grow_to(chunks.size, Batch.new())
-    counted = parse_all(chunks, pile, part, settings.zeros, edit batches)
-    for at, chunk in chunks { pass.count(pile, chunk.file, counted[at]) }
-    pass.found.add_all(batches[..chunks.size]) catch full {
-      bytes_before = pile.files[..last.file].sum(file => file.stat.size)
-      fail Overflow { size: full.size, bytes_read: bytes_before + last.start + last.text.size }
-    }
-  }
 }
 
-fn Cursor.next(edit self, pile: Pile, part: Part, chunk_bytes: ChunkBytes) -> Chunk? {
-  loop {
-    file = try pile.files.get(@file)
-    start = file.data_start + @done
-    is_wanted = part.fields[pile.first_fields[@file]..][..file.field_names.size].has(true)
-    if is_wanted and start < file.stat.size {
-      text = file.read_rows(start, chunk_bytes)
-      @done += text.size
-      return Chunk { file: @file, start, text }
+// Reads chunks into the table until there are none left.
+fn work(pile: Pile, settings: Settings, part: Part) -> Tally {
+  var tally = Tally.new(pile), batch = Batch.new(), previous: Turn? = none
+  while wait_for_turn(previous) is some(turn) {
+    previous = turn
+    file = pile.files[turn.file]
+    text = file.read_rows(turn.start, settings.chunk_bytes) catch Unreadable(problem) {
+      SharedSchedule.reject(turn, problem)
+      continue
     }
 
-    self = Cursor { file: @file + 1, done: 0 }
+    SharedSchedule.finish(turn, text.size)
+    chunk = Chunk { file: turn.file, start: turn.start, text }
+    chunk.parse(pile, part, settings.zeros, edit batch, edit tally) catch quote {
+      SharedSchedule.reject(turn, file.locate(turn.start, quote))
+    }
+
+    batch.flush()
   }
+
+  tally
 }
 
-// Refills a batch from each chunk.
-fn parse_all(
-  chunks: [Chunk],
-  pile: Pile,
-  part: Part,
-  zeros: LeadingZeros,
-  edit batches: [Batch],
-) -> List<ChunkCounts> {
-  var counted = List.filled(chunks.size, ChunkCounts {})
-  parallel.each_index(chunks.size, number => {
-    counted[number] = chunks[number].parse(pile, part, zeros, edit batches[number]) catch quote {
-      fail BadChunk { number, quote }
+fn wait_for_turn(previous: Turn?) -> Turn? {
+  var wait = Wait {}
+  loop {
+    match SharedSchedule.next(previous) {
+      :read(turn) => return turn
+      :busy => wait.pause()
+      :done => return none
     }
-  }) catch bad {
-    chunk = chunks[bad.number]
-    fail pile.files[chunk.file].locate(chunk.start, bad.quote)
   }
-
-  counted
 }
 
 fn Chunk.parse(
@@ -104,11 +119,12 @@ fn Chunk.parse(
   part: Part,
   zeros: LeadingZeros,
   edit batch: Batch,
-) -> ChunkCounts {
-  batch.clear()
+  edit tally: Tally,
+) {
   (file, first_field) = (pile.files[@file], pile.first_fields[@file])
   width = file.field_names.size
-  var filled = List.filled(width, Size(0)), rows = RowCounts {}
+  edit filled = tally.filled[first_field..]
+  edit rows = tally.rows[@file]
   var scratch = "", has_extra_value = false
   cells.each_cell(@text, file.layout.separator, cell => {
     values.with_value(cell.text, zeros, edit scratch, value => {
@@ -128,17 +144,12 @@ fn Chunk.parse(
       }
     }
   })
-
-  ChunkCounts { filled, rows }
 }
 
-fn Pass.count(edit self, pile: Pile, file: Int, counts: ChunkCounts) {
-  for column, count in counts.filled { @filled[pile.first_fields[file] + column] += count }
-  @rows[file].add(counts.rows)
-}
-
-fn RowCounts.add(edit self, later: RowCounts) {
-  @total += later.total
-  @ragged += later.ragged
-  @first_ragged_offset = @first_ragged_offset else later.first_ragged_offset
+fn RowCounts.add(edit self, other: RowCounts) {
+  @total += other.total
+  @ragged += other.ragged
+  if other.first_ragged_offset is some(offset) {
+    @first_ragged_offset = min(offset, @first_ragged_offset else offset)
+  }
 }

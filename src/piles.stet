@@ -38,6 +38,9 @@ pub fn Pile.gather(paths: [Path], has_headers: Bool) -> Pile {
 
 pub fn Pile.field_count(self) -> Size { @labels.size }
 
+// Returns the number of bytes in its files.
+pub fn Pile.size(self) -> Size { @files.sum(file => file.stat.size) }
+
 // A file that's named twice is read once, or each of its unique fields would link to itself.
 fn Pile.add(edit self, take file: DataFile) {
   if @files.any(other => other.stat.is_same_file(file.stat)) { return }

@@ -71,12 +71,11 @@ fn mismatches_in(found: Table, pile: Pile, wanted: [Link]) -> Mismatches {
 // Calls visit with tables that have each of these fields' values exactly once between them, and
 // returns the last pass. A pass that overflows is thrown away unseen.
 fn each_part(pile: Pile, settings: Settings, take fields: List<Bool>, visit: fn(Table)) -> Pass {
-  total_bytes = pile.files.sum(file => file.stat.size)
   var part = Part { hashes: every_hash, fields }, room: Size = 0
   loop {
     pass = Pass.run(pile, settings, part) catch Overflow(overflow) {
       room = overflow.size
-      part.hashes = part.hashes.narrowed(overflow.bytes_read, total_bytes)
+      part.hashes = part.hashes.narrowed(overflow.bytes_read, overflow.total_bytes)
       continue
     }
 

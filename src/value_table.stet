@@ -1,10 +1,12 @@
 // The flat hash table from each value to the fields that hold it, with linear probing.
 //
-// Its one array of slots is divided into equal regions. A value's hash picks its region, and a
-// search wraps around within that. So each core can fill a region of its own, with no lock.
+// Its slots are divided into equal regions. A value's hash picks its region, and a search wraps
+// around within that. A core borrows a region to fill it, so that the others can fill the rest.
+import masks
 import parallel
 import ./field_masks { Field, Mask, Pool, no_fields }
 import ./value_keys { ValueKey, no_key }
+import ./waits
 
 const slot_bytes = 32
 const region_count = 16
@@ -20,65 +22,130 @@ const free_slot = Slot { key: no_key, mask: no_fields }
 
 type Entry { key: ValueKey, hash: u64, field: Field }
 
-// Values that are ready to go into the table.
-pub type Batch { by_region: List<List<Entry>>, long_values: List<u8> }
+type Queue { entries: List<Entry> = [], long_values: List<u8> = [] }
 
-pub fn Batch.new() -> Batch {
-  Batch { by_region: List.filled(region_count, List<Entry>()), long_values: [] }
-}
+// Values that are ready to go into the table.
+pub type Batch { by_region: List<Queue> }
+
+pub fn Batch.new() -> Batch { Batch { by_region: List.filled(region_count, Queue {}) } }
 
 // Adds the value if its hash is wanted.
 pub inline fn Batch.add(edit self, value: [u8], field: Field, is_wanted: fn(u64) -> Bool) {
   key = ValueKey.of(value)
   hash = key.hash()
   if not is_wanted(hash) { return }
-  entry = Entry { key: key.stored(value, edit @long_values), hash, field }
-  @by_region[Int(hash % region_count)].push(entry)
-}
-
-// Empties the batch, and keeps its memory.
-pub fn Batch.clear(edit self) {
-  for edit entries in @by_region { entries.clear() }
-  @long_values.clear()
+  edit queue = @by_region[Int(hash % region_count)]
+  queue.entries.push(Entry { key: key.stored(value, edit queue.long_values), hash, field })
 }
 
 // The table has reached its limit on memory, with this many values.
 pub data Full { size: Size }
 
-// What a region's slots point to. `size` counts its values, and `longest` is the largest's size.
-type Region { pool: Pool, long_values: List<u8> = [], longest: Size = 0, size: Size = 0 }
+// `size` counts its values, and `longest` is the largest's size.
+type Region {
+  slots: List<Slot>,
+  pool: Pool,
+  long_values: List<u8> = [],
+  longest: Size = 0,
+  size: Size = 0,
+}
 
-// The next entry that a region has to add, from a list of batches.
-type Progress { batch: Size = 0, entry: Size = 0 }
+// What a region had when it was last given back.
+type Usage { size: Size = 0, extra_bytes: Int = 0 }
 
-pub type Table { slots: List<Slot>, regions: List<Region>, max_bytes: Int }
+// The borrower first grows the region to `slots`, and then may add `allowance` bytes beside them.
+pub type Loan { number: Size, region: Region, slots: Size, allowance: Int }
+
+// A region is none while it's on loan. Each will have `region_slots` once it has next been lent.
+pub type Table {
+  regions: List<Region?>,
+  usage: List<Usage>,
+  region_slots: Size = initial_region_slots,
+  longest: Size = 0,
+  max_bytes: Int,
+  is_full: Bool = false,
+}
+
+pub locked port SharedTable = Table { exchange, hand_over }
 
 pub fn Table.new(field_count: Size, max_bytes: Int) -> Table {
+  empty = Region {
+    slots: List.filled(initial_region_slots, free_slot),
+    pool: Pool.new(field_count),
+  }
+
   Table {
-    slots: List.filled(region_count * initial_region_slots, free_slot),
-    regions: List.filled(region_count, Region { pool: Pool.new(field_count) }),
+    regions: List.filled(region_count, some(empty)),
+    usage: List.filled(region_count, Usage {}),
     max_bytes,
   }
 }
 
-pub fn Table.size(self) -> Size { @regions.sum(region => region.size) }
+pub fn Table.size(self) -> Size { @usage.sum(usage => usage.size) }
 
-// Marks each value as being in its field. After it fails with Full, the table can't be used.
-pub fn Table.add_all(edit self, batches: [Batch]) {
-  var progress = List.filled(region_count, Progress {})
-  while progress.any(next => next.batch < batches.size) {
-    (width, allowance) = (@region_slots(), @bytes_left() / region_count)
-    edit slots = @slots
-    edit regions = @regions
-    parallel.each_index(region_count, k => {
-      edit own = slots.chunk(k, width)
-      progress[k] = regions[k].fill(edit own, k, batches, progress[k], allowance)
-    })
+// Moves the table out of its port.
+pub fn Table.hand_over(edit self) -> Table { replace(edit self, Table.new(0, 0)) }
 
-    // There's always room for one value, or splitting the work would get nowhere.
-    if @bytes_left() < 0 and @size() > 1 { fail Full { size: @size() } }
-    if @regions.any(region => region.is_crowded(width)) { @grow() }
+// Marks each value as being in its field, and empties the batch. After this fails with Full, the
+// table can't be used.
+pub fn Batch.flush(edit self) {
+  var wanted: u64 = 0, finished: Loan? = none, wait = waits.Wait {}
+  for number, queue in @by_region {
+    if not queue.entries.is_empty() { wanted |= u64(1) << number }
   }
+
+  while wanted != 0 or finished is not none {
+    var loan = SharedTable.exchange(finished.take(), wanted) else {
+      if wanted != 0 { wait.pause() }
+      continue
+    }
+
+    edit queue = @by_region[loan.number]
+    if loan.region.slots.size < loan.slots { loan.region.grow(loan.slots) }
+    loan.region.fill(edit queue, loan.allowance)
+    if queue.entries.is_empty() { wanted ^= u64(1) << loan.number }
+    finished = loan
+  }
+}
+
+// Takes one region back, and lends one whose bit is set in `wanted`, unless they're all on loan.
+pub fn Table.exchange(edit self, take finished: Loan?, wanted: u64) -> Loan? fails Full {
+  if take finished is some(loan) { @take_back(loan.number, take loan.region) }
+  if @is_full { fail Full { size: @size() } }
+
+  var rest = wanted
+  while rest != 0 {
+    number = masks.first_set_bit(rest)
+    if @regions[number].take() is some(region) {
+      return Loan { number, region, slots: @region_slots, allowance: @bytes_left() / region_count }
+    }
+
+    rest = masks.clear_first_set_bit(rest)
+  }
+
+  none
+}
+
+fn Table.take_back(edit self, number: Size, take region: Region) {
+  @usage[number] = Usage { size: region.size, extra_bytes: region.extra_bytes() }
+  @longest = max(@longest, region.longest)
+
+  // There's always room for one value, or splitting the work would get nowhere.
+  if @bytes_left() < 0 and @size() > 1 { @is_full = true }
+  if region.is_crowded() and region.slots.size == @region_slots { @plan_growth() }
+  @regions[number] = region
+}
+
+// The new slots have to fit beside the old ones, so the last growth may be less than double.
+fn Table.plan_growth(edit self) {
+  slots = min(2 * @region_slots, @bytes_left() / (slot_bytes * region_count))
+  if 2 * slots < 3 * @region_slots { @is_full = true } else { @region_slots = slots }
+}
+
+// The longest value isn't counted, since no split of the work could make it any smaller.
+fn Table.bytes_left(self) -> Int {
+  slots = slot_bytes * region_count * @region_slots
+  @max_bytes - slots - @usage.sum(usage => usage.extra_bytes) + @longest
 }
 
 // Calls `add` once for each value, with the fields that hold it. Several cores each add to a copy
@@ -89,97 +156,66 @@ pub fn Table.sweep<T: Owned + Copy>(
   add: pure fn(edit T, [u8], [Field]),
   join: pure fn(edit T, take T),
 ) -> T {
-  parallel.fold(region_count, sweepers, empty, (edit total, k) => {
-    slots = @slots.chunk(k, @region_slots())
-    @regions[k].each_value(slots, (value, fields) => add(edit total, value, fields))
+  parallel.fold(region_count, sweepers, empty, (edit total, number) => {
+    region = @regions[number] else panic("every region has been given back")
+    region.each_value((value, fields) => add(edit total, value, fields))
   }, join)
 }
 
-fn Table.region_slots(self) -> Size { @slots.size / region_count }
-
-// The longest value isn't counted, since no split of the work could make it any smaller.
-fn Table.bytes_left(self) -> Int {
-  var left = @max_bytes - slot_bytes * @slots.size, longest = 0
-  for region in @regions {
-    left -= region.bytes_used()
-    longest = max(longest, region.longest)
+fn Region.grow(edit self, size: Size) {
+  var larger = List.filled(size, free_slot)
+  for slot in @slots {
+    if slot.key.is_empty() { continue }
+    var at = home_slot(slot.key.hash(), size)
+    while not larger[at].key.is_empty() { at = next_slot(at, size) }
+    larger[at] = slot
   }
-
-  left + longest
-}
-
-// The new slots have to fit beside the old ones, so the last growth may be less than double.
-fn Table.grow(edit self) {
-  width = @region_slots()
-  new_width = min(2 * width, @bytes_left() / (slot_bytes * region_count))
-  if 2 * new_width < 3 * width { fail Full { size: @size() } }
-
-  var larger = List.filled(region_count * new_width, free_slot)
-  larger.parallel_chunks(new_width, (start, edit own) => {
-    for slot in @slots.chunk(start / new_width, width) {
-      if slot.key.is_empty() { continue }
-      var at = home_slot(slot.key.hash(), own.size)
-      while not own[at].key.is_empty() { at = next_slot(at, own.size) }
-      own[at] = slot
-    }
-  })
 
   @slots = larger
 }
 
-// Adds the entries for region `number`, and returns how far it got. It stops early once its slots
-// are crowded, or it has taken more than `allowance` new bytes.
-fn Region.fill(
-  edit self,
-  edit slots: [Slot],
-  number: Int,
-  batches: [Batch],
-  from: Progress,
-  allowance: Int,
-) -> Progress {
-  max_bytes = @bytes_used() + allowance
-  for batch in from.batch..batches.size {
-    entries = batches[batch].by_region[number]
-    first = if batch == from.batch { from.entry } else { 0 }
+// Moves entries from the queue into the region. It stops early once its slots are crowded, or it
+// has taken more than `allowance` new bytes.
+fn Region.fill(edit self, edit queue: Queue, allowance: Int) {
+  max_bytes = @extra_bytes() + allowance
+  entries = queue.entries[..]
 
-    // A large table isn't in the cache. So an entry's slot is fetched well before its turn, and
-    // once that has arrived, so is whatever it points to.
-    for at in first - 2 * prefetch_distance..entries.size {
-      if entries.get(at + 2 * prefetch_distance) is some(later) { prefetch_home(slots, later.hash) }
-      if entries.get(at + prefetch_distance) is some(nearer) { @prefetch_beyond(slots, nearer) }
-      if at < first { continue }
+  // A large table isn't in the cache. So an entry's slot is fetched well before its turn, and once
+  // that has arrived, so is whatever it points to.
+  for at in -2 * prefetch_distance..entries.size {
+    if entries.get(at + 2 * prefetch_distance) is some(later) { prefetch_home(@slots, later.hash) }
+    if entries.get(at + prefetch_distance) is some(nearer) { @prefetch_beyond(@slots, nearer) }
+    if at < 0 { continue }
 
-      @add(edit slots, entries[at], batches[batch].long_values)
-      if @is_crowded(slots.size) or @bytes_used() > max_bytes {
-        return Progress { batch, entry: at + 1 }
-      }
-    }
+    @add(entries[at], queue.long_values)
+    if @is_crowded() or @extra_bytes() > max_bytes { return queue.entries.remove_range(0, at + 1) }
   }
 
-  Progress { batch: batches.size }
+  queue.entries.clear()
+  queue.long_values.clear()
 }
 
-inline fn Region.add(edit self, edit slots: [Slot], entry: Entry, entry_bytes: [u8]) {
-  var at = home_slot(entry.hash, slots.size)
-  while not slots[at].key.matches(@long_values, entry.key, entry_bytes) {
-    if slots[at].key.is_empty() {
+inline fn Region.add(edit self, entry: Entry, entry_bytes: [u8]) {
+  var at = home_slot(entry.hash, @slots.size)
+  while not @slots[at].key.matches(@long_values, entry.key, entry_bytes) {
+    if @slots[at].key.is_empty() {
       long_part = entry.key.long_part(entry_bytes)
-      slots[at].key = entry.key.stored(long_part, edit @long_values)
+      @slots[at].key = entry.key.stored(long_part, edit @long_values)
       @longest = max(@longest, long_part.size)
       @size += 1
       break
     }
 
-    at = next_slot(at, slots.size)
+    at = next_slot(at, @slots.size)
   }
 
-  slots[at].mask = @pool.add(slots[at].mask, entry.field)
+  @slots[at].mask = @pool.add(@slots[at].mask, entry.field)
 }
 
-inline fn Region.each_value(self, slots: [Slot], visit: fn([u8], [Field])) {
+inline fn Region.each_value(self, visit: fn([u8], [Field])) {
   var fields = List<Field>()
-  for at, slot in slots {
-    if slots.get(at + 2 * prefetch_distance) is some(later) { @pool.prefetch_all(later.mask) }
+  for at, slot in @slots {
+    if @slots.get(at + 2 * prefetch_distance) is some(later) { @pool.prefetch_all(later.mask) }
     if slot.key.is_empty() { continue }
     @pool.list(slot.mask, edit fields)
     slot.key.with_value(@long_values, value => visit(value, fields))
@@ -187,9 +223,9 @@ inline fn Region.each_value(self, slots: [Slot], visit: fn([u8], [Field])) {
 }
 
 // A quarter of the slots are kept free, so that a search soon reaches one.
-inline fn Region.is_crowded(self, slot_count: Size) -> Bool { 4 * @size > 3 * slot_count }
+inline fn Region.is_crowded(self) -> Bool { 4 * @size > 3 * @slots.size }
 
-inline fn Region.bytes_used(self) -> Int { @long_values.size + @pool.bytes_used() }
+inline fn Region.extra_bytes(self) -> Int { @long_values.size + @pool.bytes_used() }
 
 // Most values are in their home slot or just after it, so these two look no further.
 inline fn prefetch_home(slots: [Slot], hash: u64) {

@@ -6,6 +6,13 @@ fn batch_of(cells: [(Text, Field)]) -> Batch {
   batch
 }
 
+fn Table.add_all(edit self, take batches: List<Batch>) {
+  with SharedTable = @hand_over() {
+    for edit batch in batches { batch.flush() }
+    self = SharedTable.hand_over()
+  }
+}
+
 fn contents(values: Table) -> List<(Text, List<Field>)> {
   found = values.sweep(
     List<(Text, List<Field>)>(),
@@ -37,9 +44,13 @@ test "it holds what a Map of Sets does" (batches: List<List<(u8, u8)>>) {
 
 test "values with one hash stay apart, and wrap around from the last slot" {
   cells = numbered(3, each(1, 30))
-  var batch = batch_of(cells), values = Table.new(1, plenty)
-  colliding = batch.by_region.flatten().map(entry => Entry { ..entry, hash: u64.max_value() })
-  batch.by_region = List.filled(region_count - 1, List<Entry>()) + [colliding]
+  var batch = Batch.new(), values = Table.new(1, plenty)
+  for (value, field) in cells {
+    edit queue = batch.by_region[0]
+    key = ValueKey.of(value).stored(value, edit queue.long_values)
+    queue.entries.push(Entry { key, hash: u64.max_value(), field })
+  }
+
   values.add_all([batch])
   values.add_all([batch])
   expect contents(values).map(found => found.0) == cells.map(cell => cell.0)
