@@ -1,28 +1,37 @@
+import ./helpers { fields_of }
+
 // These are on both sides of the end of a word, and of the last field that a lane can hold.
 const edge_fields: List<Field> = [0, 1, 2, 62, 63, 64, 127, 128, 32_766, 32_767, 65_535, 65_536]
 
 test "masks that share a pool hold the same fields as Sets" (steps: List<(Bool, u8)>) {
   field_count = each(1, 64, 65, 129, 65_537)
   usable = edge_fields.filter(field => field < field_count)
-  var pool = Pool.new(field_count), listed = List<Field>()
+  var pool = Pool.new()
   var held = [no_fields; 2], expected = [Set<Field>(), Set<Field>()]
   for (is_second, choice) in steps {
     (which, field) = (Int(is_second), usable[Int(choice) % usable.size])
     held[which] = pool.add(held[which], field)
     expected[which].add(field)
-    for at, mask in held {
-      pool.list(mask, edit listed)
-      expect listed.sorted() == expected[at].keys().sorted()
-    }
+    for at, mask in held { expect fields_of(pool, mask) == expected[at].keys().sorted() }
   }
 }
 
 test "a value needs no room in the pool until it's in a fifth field" {
-  var pool = Pool.new(1000), mask = no_fields, listed = List<Field>()
+  var pool = Pool.new(), mask = no_fields
   for field in [999, 0, 500, 0, 64, 999] { mask = pool.add(mask, field) }
-  expect pool.bytes_used() == 0
+  expect pool.bytes_used == 0
 
   mask = pool.add(mask, 7)
-  pool.list(mask, edit listed)
-  expect listed == [0, 7, 64, 500, 999] and pool.bytes_used() == 128
+  expect fields_of(pool, mask) == [0, 7, 64, 500, 999] and pool.bytes_used == 5 * 8
+}
+
+test "rows in different words and blocks stay apart" {
+  var pool = Pool.new(), held = List.filled(block_rows + 70, no_fields)
+  for step in 0..6 {
+    for row, edit mask in held { mask = pool.add(mask, row % 7 + step) }
+  }
+
+  for row in 0..held.size by 9 {
+    expect fields_of(pool, held[row]) == List.filled_by(6, step => Field(row % 7 + step))
+  }
 }

@@ -8,7 +8,7 @@ fn counts_of(columns: [Str]) -> Overlaps {
     }
   }
 
-  for value, fields in holders { counts.count_value(value, fields) }
+  for value, fields in holders { counts.count_value(value.parse_digits(10), fields) }
   counts
 }
 

@@ -1,6 +1,6 @@
 // Collects examples of the values that a link's source has and its target lacks. It keeps the
 // first few in byte order, so the order in which it's shown the values makes no difference.
-import ./field_masks { Field }
+import ./field_masks { Column, Field }
 import ./links { Link }
 
 const examples_per_link = 3
@@ -21,7 +21,9 @@ pub fn Mismatches.new(field_count: Size, wanted: [Link]) -> Mismatches {
   Mismatches { by_source, is_holder: List.filled(field_count, false) }
 }
 
-// Call this once for each different value, with the fields that hold it.
+pub inline fn Mismatches.is_source(self, field: Field) -> Bool { not @by_source[field].is_empty() }
+
+// Each different value has to be considered once, either here or in a block.
 pub fn Mismatches.consider(edit self, value: [u8], holders: [Field]) {
   for field in holders { @is_holder[field] = true }
   for source in holders {
@@ -31,6 +33,30 @@ pub fn Mismatches.consider(edit self, value: [u8], holders: [Field]) {
   }
 
   for field in holders { @is_holder[field] = false }
+}
+
+// `read_value` replaces a list's contents with the value of one of the block's rows.
+pub fn Mismatches.consider_block(
+  edit self,
+  columns: [Column],
+  read_value: fn(Size, edit List<u8>),
+) {
+  var value = List<u8>()
+  for source in columns {
+    for edit search in @by_source[source.field] {
+      at = columns.partition_point(column => column.field < search.target)
+      missing = match columns.get(at) {
+        some(target) if target.field == search.target =>
+          field_masks.without(source.rows, target.rows)
+        else => source.rows
+      }
+
+      field_masks.each_row(missing, row => {
+        read_value(row, edit value)
+        keep_if_early(edit search.examples, value)
+      })
+    }
+  }
 }
 
 // Adds in what a search for the same links found among other values.

@@ -1,5 +1,8 @@
 // Counts each field's values, and those that each pair of fields has in common.
-import ./field_masks { Field }
+import ./field_masks { Column, Field, block_rows }
+
+// With fewer values than this in an average column, it's quicker to count a block row by row.
+const sparse_column = 12
 
 // `filled` counts a field's cells that aren't blank, and `distinct` counts its different values.
 // `numbers` counts those that are whole numbers, which run from `lowest` to `highest`.
@@ -9,6 +12,12 @@ pub data FieldCounts {
   numbers: Size = 0,
   lowest: Int = Int.max_value(),
   highest: Int = 0,
+}
+
+inline fn FieldCounts.count_number(edit self, number: Int) {
+  @numbers += 1
+  @lowest = min(@lowest, number)
+  @highest = max(@highest, number)
 }
 
 inline fn FieldCounts.join(edit self, other: FieldCounts) {
@@ -33,23 +42,51 @@ pub fn Overlaps.count_cells(edit self, field: Field, filled: Size) {
   @fields[field].filled += filled
 }
 
-// Call this once for each different value, with the fields that hold it.
-pub fn Overlaps.count_value(edit self, value: [u8], holders: [Field]) {
-  one = if value.parse_digits(10) is some(number) {
-    FieldCounts { distinct: 1, numbers: 1, lowest: number, highest: number }
-  } else {
-    FieldCounts { distinct: 1 }
-  }
-
+// Counts a value, given the fields that hold it and, if it's a whole number, which. Each different
+// value has to be counted once, either by this or in a block.
+pub inline fn Overlaps.count_value(edit self, number: Int?, holders: [Field]) {
   for at, field in holders {
-    @fields[field].join(one)
-    for other in holders[..at] {
-      higher = max(field, other)
-      edit row = @pairs[higher]
-      if row.is_empty() { row.grow_to(higher, 0) }
-      row[min(field, other)] += 1
+    @fields[field].distinct += 1
+    if number is some(whole) { @fields[field].count_number(whole) }
+    for other in holders[..at] { @pairs_below(max(field, other))[min(field, other)] += 1 }
+  }
+}
+
+// Counts a block of values. `numbers` has an item for each row.
+pub simd fn Overlaps.count_block(edit self, numbers: [Int?], columns: [Column]) {
+  bits = columns.sum(column => field_masks.count_in_both(column.rows, column.rows))
+  if bits < sparse_column * columns.size { return @count_by_rows(numbers, columns) }
+
+  has_numbers = numbers.first_items(block_rows).any(number => number is not none)
+  for at, column in columns {
+    var counts = @fields[column.field]
+    counts.distinct += field_masks.count_in_both(column.rows, column.rows)
+    if has_numbers {
+      field_masks.each_row(column.rows, row => {
+        if numbers[row] is some(whole) { counts.count_number(whole) }
+      })
+    }
+
+    @fields[column.field] = counts
+    edit pairs = @pairs_below(column.field)
+    for lower in columns[..at] {
+      pairs[lower.field] += field_masks.count_in_both(column.rows, lower.rows)
     }
   }
+}
+
+fn Overlaps.count_by_rows(edit self, numbers: [Int?], columns: [Column]) {
+  var holders = List.filled(min(numbers.size, block_rows), List<Field>())
+  for column in columns {
+    field_masks.each_row(column.rows, row => holders[row].push(column.field))
+  }
+
+  for row, fields in holders { @count_value(numbers[row], fields) }
+}
+
+inline fn Overlaps.pairs_below(edit self, higher: Field) -> edit [Size] {
+  if @pairs[higher].is_empty() { @pairs[higher].grow_to(higher, 0) }
+  @pairs[higher][..]
 }
 
 // Adds in the counts of other values.

@@ -41,7 +41,7 @@ pub fn Pass.run(pile: Pile, settings: Settings, part: Part) -> Pass {
   schedule = part.schedule(pile)
   total_bytes = schedule.total_bytes
   workers = List.filled(min(settings.max_workers, 1 + total_bytes / settings.chunk_bytes), settings)
-  with SharedTable = Table.new(pile.field_count(), max_bytes), SharedSchedule = take schedule {
+  with SharedTable = Table.new(max_bytes), SharedSchedule = take schedule {
     tallies = cores.map(workers, _ => work(pile, settings, part) catch problem {
       SharedSchedule.stop()
       fail problem

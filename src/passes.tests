@@ -1,5 +1,6 @@
 import io
 import system { FakeDisk }
+import ./helpers
 
 with Fs, Disk, FileInfo, FileControl = FakeDisk.new()
 
@@ -17,13 +18,7 @@ fn pass_over(texts: [Str]) -> Pass {
 
 test "each value is marked with its fields, and blanks are left out" {
   pass = pass_over(["a,b\n1, \n1,2\n", "", "c\n\"\"\n2\n"])
-  found = pass.found.sweep(
-    List<Text>(),
-    (edit all, value, fields) => all.push("{value.utf8_lossy()} in {fields}"),
-    (edit all, take more) => all.append(more),
-  )
-
-  expect found.sorted() == ["1 in [0]", "2 in [1, 2]"]
+  expect helpers.contents(pass.found) == [("1", [0]), ("2", [1, 2])]
   expect pass.filled == [2, 1, 1]
 }
 

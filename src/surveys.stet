@@ -6,6 +6,7 @@ import ./mismatches { Mismatches }
 import ./overlaps { Overlaps }
 import ./passes { Overflow, Part, Pass, RowCounts, Settings }
 import ./piles { Pile }
+import ./sweeps
 import ./value_table { Table }
 
 // `parts` says how many ranges of hashes the counting was split into.
@@ -21,7 +22,7 @@ pub data Survey {
 pub fn Survey.of(pile: Pile, settings: Settings, min_match: Percent) -> Survey {
   var counts = Overlaps.new(pile.field_count()), parts = 0
   last = each_part(pile, settings, List.filled(pile.field_count(), true), found => {
-    counts.join(overlaps_in(found, pile))
+    counts.join(sweeps.overlaps_in(found, pile.field_count()))
     parts += 1
   })
 
@@ -44,28 +45,17 @@ fn whole_table(take found: Table, parts: Int) -> Table? {
 fn find_mismatches(pile: Pile, settings: Settings, wanted: [Link], whole: Table?) -> Mismatches {
   var examples = Mismatches.new(pile.field_count(), wanted)
   if wanted.is_empty() { return examples }
-  if whole is some(found) { return mismatches_in(found, pile, wanted) }
+  if whole is some(found) {
+    return sweeps.mismatches_in(found, pile.field_count(), wanted)
+  }
 
   var fields = List.filled(pile.field_count(), false)
   for link in wanted { (fields[link.source], fields[link.target]) = (true, true) }
-  _ = each_part(pile, settings, fields, found => examples.join(mismatches_in(found, pile, wanted)))
+  _ = each_part(pile, settings, fields, found => {
+    examples.join(sweeps.mismatches_in(found, pile.field_count(), wanted))
+  })
+
   examples
-}
-
-fn overlaps_in(found: Table, pile: Pile) -> Overlaps {
-  found.sweep(
-    Overlaps.new(pile.field_count()),
-    (edit counts, value, holders) => counts.count_value(value, holders),
-    (edit counts, take more) => counts.join(more),
-  )
-}
-
-fn mismatches_in(found: Table, pile: Pile, wanted: [Link]) -> Mismatches {
-  found.sweep(
-    Mismatches.new(pile.field_count(), wanted),
-    (edit examples, value, holders) => examples.consider(value, holders),
-    (edit examples, take more) => examples.join(more),
-  )
 }
 
 // Calls visit with tables that have each of these fields' values exactly once between them, and

@@ -3,7 +3,6 @@
 // Its slots are divided into equal regions. A value's hash picks its region, and a search wraps
 // around within that. A core borrows a region to fill it, so that the others can fill the rest.
 import masks
-import parallel
 import ./field_masks { Field, Mask, Pool, no_fields }
 import ./value_keys { ValueKey, no_key }
 import ./waits
@@ -12,9 +11,6 @@ const slot_bytes = 32
 const region_count = 16
 const initial_region_slots = 4
 const prefetch_distance = 12
-
-// The most cores that sweep. Each needs a total of its own, which may be large.
-const sweepers = 4
 
 type Slot { key: ValueKey, mask: Mask }
 
@@ -42,9 +38,9 @@ pub inline fn Batch.add(edit self, value: [u8], field: Field, is_wanted: fn(u64)
 pub data Full { size: Size }
 
 // `size` counts its values, and `longest` is the largest's size.
-type Region {
+pub type Region {
   slots: List<Slot>,
-  pool: Pool,
+  pub readonly pool: Pool,
   long_values: List<u8> = [],
   longest: Size = 0,
   size: Size = 0,
@@ -68,11 +64,8 @@ pub type Table {
 
 pub locked port SharedTable = Table { exchange, hand_over }
 
-pub fn Table.new(field_count: Size, max_bytes: Int) -> Table {
-  empty = Region {
-    slots: List.filled(initial_region_slots, free_slot),
-    pool: Pool.new(field_count),
-  }
+pub fn Table.new(max_bytes: Int) -> Table {
+  empty = Region { slots: List.filled(initial_region_slots, free_slot), pool: Pool.new() }
 
   Table {
     regions: List.filled(region_count, some(empty)),
@@ -84,7 +77,7 @@ pub fn Table.new(field_count: Size, max_bytes: Int) -> Table {
 pub fn Table.size(self) -> Size { @usage.sum(usage => usage.size) }
 
 // Moves the table out of its port.
-pub fn Table.hand_over(edit self) -> Table { replace(edit self, Table.new(0, 0)) }
+pub fn Table.hand_over(edit self) -> Table { replace(edit self, Table.new(0)) }
 
 // Marks each value as being in its field, and empties the batch. After this fails with Full, the
 // table can't be used.
@@ -148,18 +141,10 @@ fn Table.bytes_left(self) -> Int {
   @max_bytes - slots - @usage.sum(usage => usage.extra_bytes) + @longest
 }
 
-// Calls `add` once for each value, with the fields that hold it. Several cores each add to a copy
-// of `empty`, and `join` puts their totals together.
-pub fn Table.sweep<T: Owned + Copy>(
-  self,
-  empty: T,
-  add: pure fn(edit T, [u8], [Field]),
-  join: pure fn(edit T, take T),
-) -> T {
-  parallel.fold(region_count, sweepers, empty, (edit total, number) => {
-    region = @regions[number] else panic("every region has been given back")
-    region.each_value((value, fields) => add(edit total, value, fields))
-  }, join)
+pub fn Table.region_count(self) -> Size { @regions.size }
+
+pub fn Table.region(self, number: Int) -> read Region {
+  @regions[number] else panic("every region has been given back")
 }
 
 fn Region.grow(edit self, size: Size) {
@@ -212,20 +197,30 @@ inline fn Region.add(edit self, entry: Entry, entry_bytes: [u8]) {
   @slots[at].mask = @pool.add(@slots[at].mask, entry.field)
 }
 
-inline fn Region.each_value(self, visit: fn([u8], [Field])) {
-  var fields = List<Field>()
+// Calls visit with the place and the mask of each value.
+pub inline fn Region.each_value(self, visit: fn(Size, Mask)) {
   for at, slot in @slots {
-    if @slots.get(at + 2 * prefetch_distance) is some(later) { @pool.prefetch_all(later.mask) }
-    if slot.key.is_empty() { continue }
-    @pool.list(slot.mask, edit fields)
-    slot.key.with_value(@long_values, value => visit(value, fields))
+    if not slot.key.is_empty() { visit(at, slot.mask) }
   }
+}
+
+// Returns the value at this place, if it's a whole number.
+pub fn Region.number_at(self, at: Int) -> Int? {
+  var number: Int? = none
+  @slots[at].key.with_value(@long_values, value => { number = value.parse_digits(10) })
+  number
+}
+
+// Replaces the contents of `value` with the value at this place.
+pub fn Region.read_value(self, at: Int, edit value: List<u8>) {
+  value.clear()
+  @slots[at].key.with_value(@long_values, bytes => value.extend(bytes))
 }
 
 // A quarter of the slots are kept free, so that a search soon reaches one.
 inline fn Region.is_crowded(self) -> Bool { 4 * @size > 3 * @slots.size }
 
-inline fn Region.extra_bytes(self) -> Int { @long_values.size + @pool.bytes_used() }
+inline fn Region.extra_bytes(self) -> Int { @long_values.size + @pool.bytes_used }
 
 // Most values are in their home slot or just after it, so these two look no further.
 inline fn prefetch_home(slots: [Slot], hash: u64) {
@@ -238,7 +233,6 @@ inline fn Region.prefetch_beyond(self, slots: [Slot], entry: Entry) {
   for slot in slots[home_slot(entry.hash, slots.size)..].first_items(3) {
     if slot.key.is_empty() { return }
     if slot.key.may_match(entry.key) {
-      @pool.prefetch(slot.mask, entry.field)
       long_part = slot.key.long_part(@long_values)
       long_part.prefetch(0)
       long_part.prefetch(long_part.size - 1)

@@ -1,3 +1,5 @@
+import ./helpers { contents }
+
 const plenty = 1 << 30
 
 fn batch_of(cells: [(Text, Field)]) -> Batch {
@@ -13,23 +15,13 @@ fn Table.add_all(edit self, take batches: List<Batch>) {
   }
 }
 
-fn contents(values: Table) -> List<(Text, List<Field>)> {
-  found = values.sweep(
-    List<(Text, List<Field>)>(),
-    (edit all, value, fields) => all.push((value.utf8_lossy(), fields.sorted())),
-    (edit all, take more) => all.append(more),
-  )
-
-  found.sorted()
-}
-
 fn numbered(count: Int, width: Int) -> List<(Text, Field)> {
   List.filled_by(count, n => (n.zero_pad(width), Field(0)))
 }
 
 test "it holds what a Map of Sets does" (batches: List<List<(u8, u8)>>) {
   field_count = each(3, 200)
-  var values = Table.new(field_count, plenty), model = Map<Text, Set<Field>>()
+  var values = Table.new(plenty), model = Map<Text, Set<Field>>()
   var ready = List<Batch>()
   for draws in batches {
     cells = draws.map(((a, b)) => ("x".repeat(Int(a) % 30 + 1), Field(Int(b) % field_count)))
@@ -44,7 +36,7 @@ test "it holds what a Map of Sets does" (batches: List<List<(u8, u8)>>) {
 
 test "values with one hash stay apart, and wrap around from the last slot" {
   cells = numbered(3, each(1, 30))
-  var batch = Batch.new(), values = Table.new(1, plenty)
+  var batch = Batch.new(), values = Table.new(plenty)
   for (value, field) in cells {
     edit queue = batch.by_region[0]
     key = ValueKey.of(value).stored(value, edit queue.long_values)
@@ -58,17 +50,17 @@ test "values with one hash stay apart, and wrap around from the last slot" {
 
 test "slots, long values and full bitmasks all count against the limit" {
   limit = 100_000
-  var few = Table.new(1, limit), many = Table.new(1, limit), long = Table.new(1, limit)
+  var few = Table.new(limit), many = Table.new(limit), long = Table.new(limit)
   expect few.add_all([batch_of(numbered(1000, 1))]) succeeds
   expect many.add_all([batch_of(numbered(3000, 1))]) fails Full { .. }
   expect long.add_all([batch_of(numbered(1000, 100))]) fails Full { .. }
 
-  var wide = Table.new(8000, limit)
-  cells = List.filled_by(500, n => ("{n / 5}", Field(n % 5)))
+  var wide = Table.new(limit)
+  cells = List.filled_by(100 * 200, n => ("{n / 200}", Field(n)))
   expect wide.add_all([batch_of(cells)]) fails Full { .. }
 }
 
 test "one value may be larger than the limit" {
-  var values = Table.new(1, 3000)
+  var values = Table.new(3000)
   expect values.add_all([batch_of(numbered(1, 5000) + numbered(3, 1))]) succeeds
 }
