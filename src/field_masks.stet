@@ -1,8 +1,8 @@
-// Sets of fields, each of which takes one word in the table of values.
+// Sets of fields, as they're kept in the table of values.
 //
-// Dozens of files can have thousands of fields, and most values are in very few of them. So the
-// word lists up to four fields, in lanes of 16 bits, and only a value that's in a fifth gets a full
-// bitmask, which the word points to.
+// Dozens of files can have thousands of fields, and most values are in very few of them. So a mask
+// lists a value's first few fields, each in a lane of bits, and only a value that's in more gets a
+// full bitmask, which the mask points to.
 //
 // Those bitmasks are the rows of a matrix that's stored by columns. While a file is being read,
 // only its own fields' columns change, so they stay in the cache. And the overlap of two fields is
@@ -17,12 +17,22 @@ pub type Mask = u64
 
 pub const no_fields: Mask = 0
 
-// A lane holds a field's number plus one, or 0 if it's free. Its top bit is always clear, which
-// leaves the word's top bit to say that the rest is the number of a row.
-const lane_bits = 16
-const each_lane: u64 = 0x0001_0001_0001_0001
-const listable_fields = 0x7fff
-const first_row: u64 = 1 << 63
+// A narrow mask fits in a key's head, and a wide one takes a word after the key. A lane holds a
+// field's number plus one, or 0 if it's free. A mask that's too large for its lanes points to a
+// row.
+pub table Format | bits: Int | extra_words: Size | lanes: Int | lane_bits: Int {
+  narrow         | 20        | 0                 | 2          | 9
+  wide           | 60        | 1                 | 4          | 14
+}
+
+// The wide format is for more fields than a narrow lane can name, or for so many values that the
+// narrow one might run out of rows.
+pub fn Format.for_pile(field_count: Size, bytes: Size) -> Format {
+  if field_count < 1 << Format.narrow.lane_bits and bytes < 1 << 32 { :narrow } else { :wide }
+}
+
+// Returns the largest mask.
+pub inline fn Format.mask_limit(self) -> Mask { (u64(1) << @bits) - 1 }
 
 const block_words = 8
 pub const block_rows = 64 * block_words
@@ -34,9 +44,32 @@ pub type RowSet = [u64; block_words]
 pub data Column { field: Field, rows: RowSet }
 
 // Holds the full bitmasks. Each field's column ends with the last word in which it has a bit.
-pub type Pool { columns: List<List<u64>>, pub readonly rows: Size, pub readonly bytes_used: Size }
+// `each_lane` has the lowest bit of each lane, and `first_row` is the mask that points to row 0.
+pub type Pool {
+  lane_bits: LaneBits,
+  each_lane: u64,
+  first_row: Mask,
+  max_rows: Int,
+  columns: List<List<u64>> = [],
+  pub readonly rows: Size = 0,
+  pub readonly bytes_used: Size = 0,
+}
 
-pub fn Pool.new() -> Pool { Pool { columns: [], rows: 0, bytes_used: 0 } }
+type LaneBits = Int where 1 <= it <= 16
+
+pub fn Pool.new(format: Format) -> Pool {
+  first_row = u64(1) << (format.lanes * format.lane_bits)
+  each_lane = (first_row - 1) / ((u64(1) << format.lane_bits) - 1)
+  max_rows = Int(format.mask_limit() - first_row) + 1
+  Pool { lane_bits: format.lane_bits, each_lane, first_row, max_rows }
+}
+
+pub fn Pool.rows_left(self) -> Int { @max_rows - @rows }
+
+// Returns a mask with just this field.
+pub inline fn Pool.first(edit self, field: Field) -> Mask {
+  if @is_listable(field) { u64(field + 1) } else { @widen(no_fields, field) }
+}
 
 // Returns the mask with the field added. The old mask mustn't be used again.
 pub inline fn Pool.add(edit self, mask: Mask, field: Field) -> Mask {
@@ -45,24 +78,26 @@ pub inline fn Pool.add(edit self, mask: Mask, field: Field) -> Mask {
     return mask
   }
 
-  if field < listable_fields {
+  if @is_listable(field) {
     lane = u64(field + 1)
-    if has_zero_lane(mask ^ (lane * each_lane)) { return mask }
-    if mask >> (3 * lane_bits) == 0 { return (mask << lane_bits) | lane }
+    if has_zero_lane(mask ^ (lane *% @each_lane), @each_lane, @lane_bits) { return mask }
+    if mask < @first_row >> @lane_bits { return (mask <<% @lane_bits) | lane }
   }
 
   @widen(mask, field)
 }
 
+inline fn Pool.is_listable(self, field: Field) -> Bool { (field + 1) >> @lane_bits == 0 }
+
 // Returns none if the mask lists its fields.
 pub inline fn Pool.row_of(self, mask: Mask) -> Size? {
-  if mask >= first_row { Size(mask - first_row) } else { none }
+  if mask >= @first_row { Size(mask - @first_row) } else { none }
 }
 
 // Replaces the contents of `fields` with those that a mask lists, in no particular order.
 pub inline fn Pool.list(self, listed: Mask, edit fields: List<Field>) {
   fields.clear()
-  each_listed(listed, field => fields.push(field))
+  each_listed(listed, @lane_bits, field => fields.push(field))
 }
 
 // Calls visit with the first row of each block, and its columns that aren't empty, in order.
@@ -107,11 +142,14 @@ pub inline fn without(kept: RowSet, removed: RowSet) -> RowSet {
 
 // Turns a list of fields into a full bitmask, with one more.
 fn Pool.widen(edit self, listed: Mask, added: Field) -> Mask {
+  require @rows < @max_rows
+
+  hint.no_inline()
   row = @rows
   @rows += 1
-  each_listed(listed, field => @set(row, field))
+  each_listed(listed, @lane_bits, field => @set(row, field))
   @set(row, added)
-  first_row + u64(row)
+  @first_row + u64(row)
 }
 
 inline fn Pool.set(edit self, row: Size, field: Field) {
@@ -126,17 +164,23 @@ fn Pool.lengthen(edit self, field: Field, words: Size) {
   @columns[field].grow_to(words, 0)
 }
 
-// Tests all four lanes at once, by the borrow that subtracting 1 makes from a lane that's 0.
-inline fn has_zero_lane(word: u64) -> Bool {
-  claim result == any k in 0..4 { (word >> (lane_bits * k)) & 0xffff == 0 } by bits
+// Tests all the lanes at once, by the borrow that subtracting 1 makes from a lane that's 0.
+inline fn has_zero_lane(word: u64, each_lane: u64, lane_bits: LaneBits) -> Bool {
+  tested claim if each_lane == 0x201 and lane_bits == 9 {
+    result == any k in 0..2 { (word >> (9 * k)) & 0x1ff == 0 }
+  }
 
-  (word -% each_lane) & ~word & (each_lane << 15) != 0
+  tested claim if each_lane == 0x400_1000_4001 and lane_bits == 14 {
+    result == any k in 0..4 { (word >> (14 * k)) & 0x3fff == 0 }
+  }
+
+  (word -% each_lane) & ~word & (each_lane <<% (lane_bits - 1)) != 0
 }
 
-inline fn each_listed(listed: Mask, visit: fn(Field)) {
+inline fn each_listed(listed: Mask, lane_bits: LaneBits, visit: fn(Field)) {
   var rest = listed
   while rest != 0 {
-    visit(Int(rest & 0xffff) - 1)
+    visit(Int(rest & ((u64(1) << lane_bits) - 1)) - 1)
     rest >>= lane_bits
   }
 }

@@ -1,12 +1,12 @@
 import ./helpers { fields_of }
 
-// These are on both sides of the end of a word, and of the last field that a lane can hold.
-const edge_fields: List<Field> = [0, 1, 2, 62, 63, 64, 127, 128, 32_766, 32_767, 65_535, 65_536]
+// These are on both sides of a lane's top bit, and of the last field that a lane can hold.
+const edge_fields: List<Field> = [0, 1, 2, 63, 64, 255, 256, 510, 511, 16_382, 16_383, 65_536]
 
 test "masks that share a pool hold the same fields as Sets" (steps: List<(Bool, u8)>) {
-  field_count = each(1, 64, 65, 129, 65_537)
+  field_count = each(1, 64, 511, 65_537)
   usable = edge_fields.filter(field => field < field_count)
-  var pool = Pool.new()
+  var pool = Pool.new(each(Format.all))
   var held = [no_fields; 2], expected = [Set<Field>(), Set<Field>()]
   for (is_second, choice) in steps {
     (which, field) = (Int(is_second), usable[Int(choice) % usable.size])
@@ -16,8 +16,8 @@ test "masks that share a pool hold the same fields as Sets" (steps: List<(Bool, 
   }
 }
 
-test "a value needs no room in the pool until it's in a fifth field" {
-  var pool = Pool.new(), mask = no_fields
+test "a wide mask needs no room in the pool until it's in a fifth field" {
+  var pool = Pool.new(:wide), mask = no_fields
   for field in [999, 0, 500, 0, 64, 999] { mask = pool.add(mask, field) }
   expect pool.bytes_used == 0
 
@@ -26,7 +26,7 @@ test "a value needs no room in the pool until it's in a fifth field" {
 }
 
 test "rows in different words and blocks stay apart" {
-  var pool = Pool.new(), held = List.filled(block_rows + 70, no_fields)
+  var pool = Pool.new(each(Format.all)), held = List.filled(block_rows + 70, no_fields)
   for step in 0..6 {
     for row, edit mask in held { mask = pool.add(mask, row % 7 + step) }
   }

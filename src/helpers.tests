@@ -1,5 +1,8 @@
+import ./batches
 import ./field_masks { Field, Mask, Pool }
+import ./regions { Region }
 import ./value_table { Table }
+import ./value_keys
 
 // Returns a mask's fields in order, whether it lists them or has a row.
 pub fn fields_of(pool: Pool, mask: Mask) -> List<Field> {
@@ -20,16 +23,35 @@ pub fn fields_of(pool: Pool, mask: Mask) -> List<Field> {
   fields
 }
 
+pub fn region_contents(region: Region) -> List<(Text, List<Field>)> {
+  var found = List<(Text, List<Field>)>(), value = List<u8>()
+  region.each_value(held => {
+    region.read_value(held.place, edit value)
+    found.push((value.utf8_lossy(), fields_of(region.pools[held.pool], held.mask)))
+  })
+
+  found
+}
+
 // Returns each value with its fields, in order.
 pub fn contents(values: Table) -> List<(Text, List<Field>)> {
-  var found = List<(Text, List<Field>)>(), value = List<u8>()
-  for number in 0..values.region_count() {
-    region = values.region(number)
-    region.each_value((at, mask) => {
-      region.read_value(at, edit value)
-      found.push((value.utf8_lossy(), fields_of(region.pool, mask)))
-    })
-  }
+  by_region = List.filled_by(batches.region_count, number => region_contents(values.region(number)))
+  by_region.flatten().sorted()
+}
 
-  found.sorted()
+// Returns a short value's key.
+pub fn key_of(value: [u8]) -> List<u64> {
+  padded = concat([value, "9".repeat(value_keys.padded_bytes)])
+  if value_keys.numeral_key(padded, value.size) is some(head) { return [head] }
+  match value.size {
+    0..=5 => value_keys.text_key<1>(padded, value.size).list()
+    6..=12 => value_keys.text_key<2>(padded, value.size).list()
+    13..=19 => value_keys.text_key<3>(padded, value.size).list()
+    else => value_keys.text_key<4>(padded, value.size).list()
+  }
+}
+
+pub fn hash_of(value: [u8]) -> u64 {
+  if value.size > value_keys.max_inline_bytes { return value_keys.hash_long(value) }
+  value_keys.hash_short(key_of(value))
 }

@@ -89,8 +89,8 @@ test "whatever is left out gets a warning" with scenarios {
 
 test "the report is the same when memory is short" with scenarios {
   with_tool(() => {
-    write_file("d/a.csv", List.filled_by(100, n => "C{n}\n").join(""))
-    write_file("d/b.csv", List.filled_by(100, n => "C{n + 4}\n").join(""))
+    write_file("d/a.csv", List.filled_by(1000, n => "C{n}\n").join(""))
+    write_file("d/b.csv", List.filled_by(1000, n => "C{n + 4}\n").join(""))
     (whole, split) = (run_command("d"), run_command("d --memory 4K"))
     expect whole.stdout.contains(`not found: "C1", "C2", "C3", and 1 more`)
     expect split.stdout == whole.stdout

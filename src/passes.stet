@@ -1,14 +1,16 @@
 // One pass over the pile, which reads its values into a table. Each core reads a chunk of rows,
 // parses it and puts its values in the table, so that the chunk never leaves that core's cache.
 import cores
+import ./batches { Batch }
 import ./data_files { ChunkBytes, Unreadable }
 import ./hash_ranges { HashRange }
 import ./piles { Pile }
 import ./schedules { Schedule, SharedSchedule, Turn }
-import ./value_table { Batch, Full, SharedTable, Table }
+import ./value_table { Full, SharedTable, Table }
 import ./values { LeadingZeros }
 import ./waits { Wait }
 import ./cells
+import ./field_masks
 
 pub data Settings {
   zeros: LeadingZeros,
@@ -38,10 +40,11 @@ type Tally { filled: List<Size>, rows: List<RowCounts> }
 pub fn Pass.run(pile: Pile, settings: Settings, part: Part) -> Pass {
   // The few values of a range that can't be split have to be held, whatever they take.
   max_bytes = if part.hashes.can_narrow() { settings.max_bytes } else { Int.max_value() }
+  format = field_masks.Format.for_pile(pile.field_count(), pile.size())
   schedule = part.schedule(pile)
   total_bytes = schedule.total_bytes
   workers = List.filled(min(settings.max_workers, 1 + total_bytes / settings.chunk_bytes), settings)
-  with SharedTable = Table.new(max_bytes), SharedSchedule = take schedule {
+  with SharedTable = Table.new(format, max_bytes), SharedSchedule = take schedule {
     tallies = cores.map(workers, _ => work(pile, settings, part) catch problem {
       SharedSchedule.stop()
       fail problem
@@ -81,7 +84,7 @@ fn Tally.new(pile: Pile) -> Tally {
 
 // Reads chunks into the table until there are none left.
 fn work(pile: Pile, settings: Settings, part: Part) -> Tally {
-  var tally = Tally.new(pile), batch = Batch.new(), previous: Turn? = none
+  var tally = Tally.new(pile), batch = Batch.new(part.hashes), previous: Turn? = none
   while wait_for_turn(previous) is some(turn) {
     previous = turn
     file = pile.files[turn.file]
@@ -96,7 +99,7 @@ fn work(pile: Pile, settings: Settings, part: Part) -> Tally {
       SharedSchedule.reject(turn, file.locate(turn.start, quote))
     }
 
-    batch.flush()
+    value_table.flush(edit batch)
   }
 
   tally
@@ -131,7 +134,7 @@ fn Chunk.parse(
       if cell.column < width {
         filled[cell.column] += 1
         field = first_field + cell.column
-        if part.fields[field] { batch.add(value, field, hash => part.hashes.has(hash)) }
+        if part.fields[field] { batch.add(value, field) }
       } else {
         has_extra_value = true
       }

@@ -3,7 +3,7 @@
 import io
 import random
 import system { FakeDisk }
-import ./value_keys { ValueKey }
+import ./helpers
 import ./values { LeadingZeros }
 
 with Fs, Disk, FileInfo, FileControl = FakeDisk.new()
@@ -120,7 +120,7 @@ test "it agrees when not even one value fits" {
 fn inseparable_values() -> Column {
   var seen = Map<u64, Int>(), number = 0
   loop {
-    earlier = seen.get_or_insert(ValueKey.of("{number}").hash() >> 32, number)
+    earlier = seen.get_or_insert(helpers.hash_of("{number}") >> 32, number)
     if earlier != number { return ["{earlier}", "{number}"] }
     number += 1
   }

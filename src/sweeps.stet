@@ -1,18 +1,20 @@
 // Goes through a finished table, a region to a core. A value with a full bitmask is only noted as
-// its slot goes by, and is then dealt with among a block of such rows.
+// its bucket goes by, and is then dealt with among a block of such rows.
 import parallel
+import ./batches { region_count }
 import ./field_masks { Field }
 import ./links { Link }
 import ./mismatches { Mismatches }
 import ./overlaps { Overlaps }
-import ./value_table { Region, Table }
+import ./regions { Region }
+import ./value_table { Table }
 
 // The most cores that sweep. Each needs a total of its own, which may be large.
 const sweepers = 4
 
 pub fn overlaps_in(found: Table, field_count: Size) -> Overlaps {
   parallel.fold(
-    found.region_count(),
+    region_count,
     sweepers,
     Overlaps.new(field_count),
     (edit counts, number) => count_region(found.region(number), edit counts),
@@ -22,7 +24,7 @@ pub fn overlaps_in(found: Table, field_count: Size) -> Overlaps {
 
 pub fn mismatches_in(found: Table, field_count: Size, wanted: [Link]) -> Mismatches {
   parallel.fold(
-    found.region_count(),
+    region_count,
     sweepers,
     Mismatches.new(field_count, wanted),
     (edit examples, number) => search_region(found.region(number), edit examples),
@@ -31,37 +33,44 @@ pub fn mismatches_in(found: Table, field_count: Size, wanted: [Link]) -> Mismatc
 }
 
 simd fn count_region(region: Region, edit counts: Overlaps) {
-  pool = region.pool
-  var numbers = List<Int?>.filled(pool.rows, none), holders = List<Field>()
-  region.each_value((at, mask) => {
-    if pool.row_of(mask) is some(row) {
-      numbers[row] = region.number_at(at)
+  var numbers = region.pools.map(pool => List<Int?>.filled(pool.rows, none))
+  var holders = List<Field>(), scratch = List<u8>()
+  region.each_value(found => {
+    pool = region.pools[found.pool]
+    number = region.number(found.place, edit scratch)
+    if pool.row_of(found.mask) is some(row) {
+      if number is not none { numbers[found.pool][row] = number }
     } else {
-      pool.list(mask, edit holders)
-      counts.count_value(region.number_at(at), holders)
+      pool.list(found.mask, edit holders)
+      counts.count_value(number, holders)
     }
   })
 
-  pool.each_block((start, columns) => counts.count_block(numbers[start..], columns))
+  for at, pool in region.pools {
+    pool.each_block((start, columns) => counts.count_block(numbers[at][start..], columns))
+  }
 }
 
 simd fn search_region(region: Region, edit examples: Mismatches) {
-  pool = region.pool
-  var places = List.filled(pool.rows, 0), holders = List<Field>(), value = List<u8>()
-  region.each_value((at, mask) => {
-    if pool.row_of(mask) is some(row) {
-      places[row] = at
+  var places = region.pools.map(pool => List.filled(pool.rows, Size(0)))
+  var holders = List<Field>(), value = List<u8>()
+  region.each_value(found => {
+    pool = region.pools[found.pool]
+    if pool.row_of(found.mask) is some(row) {
+      places[found.pool][row] = found.place
     } else {
-      pool.list(mask, edit holders)
+      pool.list(found.mask, edit holders)
       if not holders.any(field => examples.is_source(field)) { return }
-      region.read_value(at, edit value)
+      region.read_value(found.place, edit value)
       examples.consider(value, holders)
     }
   })
 
-  pool.each_block((start, columns) => {
-    examples.consider_block(columns, (row, edit into) => {
-      region.read_value(places[start + row], edit into)
+  for at, pool in region.pools {
+    pool.each_block((start, columns) => {
+      examples.consider_block(columns, (row, edit into) => {
+        region.read_value(places[at][start + row], edit into)
+      })
     })
-  })
+  }
 }

@@ -1,88 +1,129 @@
-// A value as three words, so that most can be compared and hashed without following a pointer.
+// Packs a short value into one to four words, so that it's compared without following a pointer.
+//
+// The first word is its head: 4 bits for its kind, 40 for the value, and 20 that are left for a
+// mask. Any others are tails, whose top 4 bits are 0. So no tail is ever mistaken for a head.
+//
+//   0001  a numeral, which is up to ten of 0 to 9 , - . and /, at 4 bits each
+//   01nn  text, with five bytes in the head and seven in each of its nn tails
+//   1     a long value, which is kept elsewhere (see long_values.stet)
+//
+// Bytes are inverted, and padded with zeros. UTF-8 has no 0xff, so the padding shows the size.
 
-pub const max_inline_bytes = 23
+pub const max_numeral_bytes = 10
+pub const max_inline_bytes = 26
 
-const tag_shift = 56
-const long_tag: u64 = 0xff << tag_shift
+// A key is loaded a word at a time, so this many bytes have to be readable from the value's start.
+pub const padded_bytes = 32
 
-// A short value's bytes fill the words in order, and the last byte of `high` is its size. A longer
-// one is kept in a list of bytes beside the keys. Then `low` is its hash, `middle` is its offset in
-// that list, and `high` is `long_tag` plus its size.
-pub type ValueKey { low: u64, middle: u64, high: u64 }
+pub const mask_bits = 20
+const kind_shift = 60
+const numeral_kind: u64 = 0b0001
+const text_kind: u64 = 0b0100
+const head_bytes = 5
+const tail_bytes = 7
 
-// No value has this key, since none is empty.
-pub const no_key = ValueKey { low: 0, middle: 0, high: 0 }
+const each_byte: u64 = 0x0101_0101_0101_0101
 
-// Until the key has been `stored`, the list of bytes that goes with it is the value itself.
-pub inline fn ValueKey.of(value: [u8]) -> ValueKey {
-  require value.size > 0
+// A numeral's characters are the 14 from ',' on. Each becomes a number from 2 to 15.
+const numeral_offset: u64 = 0x2a
 
-  size = value.size
-  tag = u64(size) <<% tag_shift
+pub type InlineSize = Int where 0 <= it <= max_inline_bytes
 
-  // The last word is loaded so that it ends with the value, and then shifted into place.
-  if size <= 8 {
-    ValueKey { low: value.load_le64_padded(), middle: 0, high: tag }
-  } else if size <= 16 {
-    last = value.load_le64(size - 8) >> (8 * (16 - size))
-    ValueKey { low: value.load_le64(0), middle: last, high: tag }
-  } else if size <= max_inline_bytes {
-    last = value.load_le64(size - 8) >> (8 * (24 - size))
-    ValueKey { low: value.load_le64(0), middle: value.load_le64(8), high: tag | last }
+// Returns the most bytes of text that fit in this many words.
+pub inline fn text_bytes(words: Int) -> Int { head_bytes + tail_bytes * (words - 1) }
+
+// Returns the head for the first `size` bytes, if they're a numeral.
+pub inline fn numeral_key(padded: [u8], size: InlineSize) -> u64? {
+  require padded.size >= padded_bytes
+
+  if size > max_numeral_bytes { return none }
+  (low, low_errors) = nibbles(padded.load_le64(0), first_bytes[size + 8])
+  (high, high_errors) = nibbles(padded.load_le64(8), first_bytes[size])
+  if low_errors | high_errors != 0 { return none }
+  packed = ((low | (low >> 28)) & 0xffff_ffff) | (((high | (high >> 4)) & 0xff) << 32)
+  (numeral_kind << kind_shift) | (packed << mask_bits)
+}
+
+// Item 8 + n has all the bits of a word's first n bytes.
+const first_bytes: List<u64> = List.filled_by(8 + padded_bytes, at => {
+  if at >= 16 { u64.max_value() } else { (u64(1) << (8 * max(at - 8, 0))) - 1 }
+})
+
+// Turns each kept byte into its number. The second word is 0 if they all have one. A byte that's
+// too low borrows from the next, but only after it has shown up as an error itself.
+inline fn nibbles(bytes: u64, kept: u64) -> (u64, u64) {
+  from_zero = bytes -% ((numeral_offset + 2) * each_byte)
+  numbers = from_zero +% (2 * each_byte)
+  (numbers & kept, (from_zero | numbers) & kept & (0xf0 * each_byte))
+}
+
+// Returns the key for the first `size` bytes, which are UTF-8 and need just n words.
+pub inline fn text_key<n>(padded: [u8], size: InlineSize) -> [u64; n] {
+  require padded.size >= padded_bytes
+
+  var words = [u64(0); n]
+  head = ~padded.load_le64(0) & first_bytes[8 + (if n == 1 { size } else { head_bytes })]
+  words[0] = ((text_kind + u64(n - 1)) << kind_shift) | (head <<% mask_bits)
+  for at in 1..n {
+    start = text_bytes(at)
+    words[at] = ~padded.load_le64(start)
+      & first_bytes[8 + (if at == n - 1 { size - start } else { tail_bytes })]
+  }
+
+  words
+}
+
+pub inline fn is_head(word: u64) -> Bool { word >> kind_shift != 0 }
+
+// Returns the number of words in a short value's key.
+pub inline fn width_of(head: u64) -> Int { 1 + max(Int(head >> kind_shift) - Int(text_kind), 0) }
+
+// Adds the bytes of the short value whose key starts `words`.
+pub fn unpack(words: [u64], edit value: List<u8>) {
+  packed = (words[0] >> mask_bits) & first_bytes[8 + head_bytes]
+  if words[0] >> kind_shift == numeral_kind {
+    for shift in [0, 8, 16, 24, 4, 12, 20, 28, 32, 36] {
+      nibble = (packed >> shift) & 15
+      if nibble == 0 { return }
+      value.push(u8(nibble + numeral_offset))
+    }
   } else {
-    ValueKey { low: hash_long(value), middle: 0, high: long_tag + u64(size) }
+    unpack_text(packed, edit value)
+    for tail in words[1..width_of(words[0])] { unpack_text(tail, edit value) }
   }
 }
 
-pub inline fn ValueKey.is_empty(self) -> Bool { @high == 0 }
-
-pub inline fn ValueKey.is_long(self) -> Bool { @high >= long_tag }
-
-// Copies the value to the end of `bytes` if it's long, and returns a key that finds it there.
-pub inline fn ValueKey.stored(self, value: [u8], edit bytes: List<u8>) -> ValueKey {
-  if not @is_long() { return self }
-  offset = bytes.size
-  bytes.extend(value)
-  ValueKey { ..self, middle: u64(offset) }
+inline fn unpack_text(word: u64, edit value: List<u8>) {
+  value.put_le64(~word)
+  value.truncate(value.size - word.leading_zeros() / 8)
 }
 
-// Returns what `stored` put in `bytes`, which is nothing for a short value.
-pub inline fn ValueKey.long_part(self, bytes: [u8]) -> [u8] {
-  if @is_long() { bytes[Int(@middle)..][..Int(@high - long_tag)] } else { bytes[..0] }
+// Rules out most of the short values that aren't all digits, without unpacking them.
+pub inline fn may_be_number(head: u64) -> Bool {
+  packed = head >> mask_bits
+  if head >> kind_shift != numeral_kind { return u8.wrap(~packed).is_digit() }
+
+  // The marks are the numbers 2 to 5, whose top bit is clear and whose middle two differ.
+  ~packed & ((packed << 1) ^ (packed << 2)) & 0x88_8888_8888 == 0
 }
 
-// This is as much as the keys alone can tell. It's exact unless both values are long.
-pub inline fn ValueKey.may_match(self, other: ValueKey) -> Bool {
-  (@low == other.low) & (@high == other.high) & (@is_long() | (@middle == other.middle))
+// Hashes a short value's key, whatever mask its head has.
+pub inline fn hash_short(key: [u64]) -> u64 {
+  var hash = key[0] >> mask_bits
+  if key.size == 1 { hash = mix(hash, 0) }
+  for tail in key[1..] { hash = mix(hash, tail) }
+  mix(hash, 0)
 }
 
-// Each key comes with the list that it was stored in. Equal hashes are never taken as a match.
-pub inline fn ValueKey.matches(self, bytes: [u8], other: ValueKey, other_bytes: [u8]) -> Bool {
-  @may_match(other) and (not @is_long() or @long_part(bytes) == other.long_part(other_bytes))
-}
+pub inline fn hash_long(value: [u8]) -> u64 {
+  require value.size > max_inline_bytes
 
-// Calls visit with the value's bytes.
-pub inline fn ValueKey.with_value(self, bytes: [u8], visit: fn([u8])) {
-  var short = [u8(0); 24]
-  short.store_le64(0, @low)
-  short.store_le64(8, @middle)
-  short.store_le64(16, @high)
-  visit(if @is_long() { @long_part(bytes) } else { short[..Int(@high >> tag_shift)] })
-}
-
-pub inline fn ValueKey.hash(self) -> u64 {
-  if @is_long() { @low } else { mix(mix(@low, @middle), @high) }
-}
-
-fn hash_long(value: [u8]) -> u64 {
-  require value.size > 16
-
-  var hash = u64(value.size)
+  var hash = u64(value.size) <<% 32
   for at in 0..value.size - 16 by 16 {
-    hash = mix(hash, mix(value.load_le64(at), value.load_le64(at + 8)))
+    hash = mix(value.load_le64(at), value.load_le64(at + 8) ^ hash)
   }
 
-  mix(hash, mix(value.load_le64(value.size - 16), value.load_le64(value.size - 8)))
+  mix(mix(value.load_le64(value.size - 16), value.load_le64(value.size - 8) ^ hash), 0)
 }
 
 // Folds a 128-bit product. A factor of 0 would erase the other, so each constant has a byte that

@@ -1,45 +1,50 @@
-fn store(value: [u8], edit bytes: List<u8>) -> ValueKey {
-  ValueKey.of(value).stored(value, edit bytes)
+import ./helpers { hash_of, key_of }
+
+fn expect_round_trip(value: [u8]) {
+  key = key_of(value)
+  var found = List<u8>()
+  unpack(key + [7], edit found)
+  expect found == value
+  expect is_head(key[0]) and width_of(key[0]) == key.size
+  expect key[1..].all(tail => tail != 0 and not is_head(tail))
+  expect may_be_number(key[0]) or value.parse_digits(10) is none
 }
 
 test "a value of any size comes back from its key" {
-  var bytes = List<u8>()
-  for size in 1..300 {
-    value = List.filled_by(size, at => u8.wrap(255 - at))
-    key = store(value, edit bytes)
-    key.with_value(bytes, found => { expect found == value })
-    expect not key.is_empty() and key.is_long() == (size > 23)
+  for size in 1..=max_inline_bytes {
+    expect_round_trip(List.filled_by(size, at => u8(0xf4 - at)))
+    expect_round_trip(List.filled(size, u8(0)))
+    expect_round_trip("0123456789,-./".repeat(2).bytes[..size])
+    expect_round_trip("9".repeat(size))
   }
 }
 
-test "every byte of a value counts, and so does its size" {
-  var bytes = List<u8>()
-  for size in 1..50 {
-    zeros = List.filled(size, u8(0))
-    (key, again) = (store(zeros, edit bytes), store(zeros, edit bytes))
-    expect key.matches(bytes, again, bytes) and key.hash() == again.hash()
-
-    changed = List.filled_by(size, at => List.filled_by(size, k => u8(Int(k == at))))
-    for value in changed + [zeros + [0]] {
-      other = store(value, edit bytes)
-      expect not key.matches(bytes, other, bytes) and key.hash() != other.hash()
+test "just the digits and four marks make a numeral, wherever they are" {
+  for size in [1, 8, 10] {
+    for at in 0..size {
+      for byte in 0..0xf5 {
+        var value = List.filled(size, u8('5'))
+        value[at] = u8(byte)
+        expect_round_trip(value)
+        head = key_of(value)[0]
+        expect (head >> kind_shift == numeral_kind) == "0123456789,-./".bytes.has(value[at])
+        if head >> kind_shift == numeral_kind { expect may_be_number(head) == value[at].is_digit() }
+      }
     }
   }
 }
 
-test "long values with the same hash don't match" {
-  var bytes = List<u8>()
-  first = store("a".repeat(30), edit bytes)
-  second = ValueKey { ..store("b".repeat(30), edit bytes), low: first.low }
-  expect not first.matches(bytes, second, bytes)
+test "every byte of a value counts in its hash, and so does its size" {
+  for size in 1..50 {
+    zeros = List.filled(size, u8(0))
+    changed = List.filled_by(size, at => List.filled_by(size, k => u8(Int(k == at))))
+    for value in changed + [zeros + [0]] { expect hash_of(value) != hash_of(zeros) }
+  }
 }
 
-test "serial numbers spread evenly over both halves of the hash" {
-  (width, shift) = (each(1, 12, 20, 40), each(28, 60))
+test "serial numbers spread evenly over each part of the hash" {
+  (width, shift) = (each(1, 12, 20, 40), each(24, 28, 60))
   var counts = [0; 16]
-  for n in 0..4800 {
-    counts[Int((ValueKey.of(n.zero_pad(width)).hash() >> shift) & 15)] += 1
-  }
-
+  for n in 0..4800 { counts[Int((hash_of(n.zero_pad(width)) >> shift) & 15)] += 1 }
   expect counts.all(count => 225 < count < 375)
 }

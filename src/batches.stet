@@ -1,0 +1,89 @@
+// Values that are hashed and ready to go into the table, sorted by region and by size.
+//
+// The high half of a hash splits the work, the next 4 bits pick a region, and the low 28 a bucket.
+import ./field_masks { Field }
+import ./hash_ranges { HashRange }
+import ./long_values
+import ./value_keys { InlineSize, max_inline_bytes, padded_bytes, text_bytes, text_key }
+
+pub const region_count = 16
+pub const home_bits = 28
+
+// `hash` is the low half of the value's.
+pub data Entry<n> { key: [u64; n], hash: u32, field: u32 }
+
+// Its value is at start..end of the queue's `long_bytes`.
+pub data LongEntry { word: u64, start: Size, end: Size, field: Field }
+
+// What's waiting for one region.
+pub data Queue {
+  one_word: List<Entry<1>> = [],
+  two_words: List<Entry<2>> = [],
+  three_words: List<Entry<3>> = [],
+  four_words: List<Entry<4>> = [],
+  long: List<LongEntry> = [],
+  long_bytes: List<u8> = [],
+}
+
+pub fn Queue.size(self) -> Size {
+  @one_word.size + @two_words.size + @three_words.size + @four_words.size + @long.size
+}
+
+// It takes only the values whose hashes are in the range.
+pub data Batch { hashes: HashRange, queues: [Queue; region_count] }
+
+pub fn Batch.new(hashes: HashRange) -> Batch { Batch { hashes, queues: [Queue {}; region_count] } }
+
+// The value has to be UTF-8, and not empty.
+pub fn Batch.add(edit self, value: [u8], field: Field) {
+  size = InlineSize.of(value.size) else return @add_long(value, field)
+  var padded = [u8(0); padded_bytes]
+  padded[..size].copy_from(value)
+  if value_keys.numeral_key(padded, size) is some(head) {
+    @add_numeral(head, field)
+  } else {
+    @add_text(padded, size, field)
+  }
+}
+
+pub inline fn Batch.add_numeral(edit self, head: u64, field: Field) {
+  @push([head], field, (edit queue, entry) => queue.one_word.push(entry))
+}
+
+// The value is the first `size` bytes, and isn't a numeral.
+pub inline fn Batch.add_text(edit self, padded: [u8], size: InlineSize, field: Field) {
+  if size <= text_bytes(1) {
+    @push(text_key<1>(padded, size), field, (edit queue, entry) => queue.one_word.push(entry))
+  } else if size <= text_bytes(2) {
+    @push(text_key<2>(padded, size), field, (edit queue, entry) => queue.two_words.push(entry))
+  } else if size <= text_bytes(3) {
+    @push(text_key<3>(padded, size), field, (edit queue, entry) => queue.three_words.push(entry))
+  } else {
+    @push(text_key<4>(padded, size), field, (edit queue, entry) => queue.four_words.push(entry))
+  }
+}
+
+pub inline fn Batch.add_long(edit self, value: [u8], field: Field) {
+  require value.size > max_inline_bytes
+
+  hash = value_keys.hash_long(value)
+  if not @hashes.has(hash) { return }
+  edit queue = @queues[region_of(hash)]
+  start = queue.long_bytes.size
+  queue.long_bytes.extend(value)
+  queue.long.push(LongEntry {
+    word: long_values.word_for(hash),
+    start,
+    end: start + value.size,
+    field,
+  })
+}
+
+inline fn Batch.push<n>(edit self, key: [u64; n], field: Field, to: fn(edit Queue, Entry<n>)) {
+  hash = value_keys.hash_short(key)
+  if @hashes.has(hash) {
+    to(edit @queues[region_of(hash)], Entry { key, hash: u32.wrap(hash), field: u32(field) })
+  }
+}
+
+inline fn region_of(hash: u64) -> Int { Int((hash >> home_bits) % region_count) }

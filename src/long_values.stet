@@ -1,0 +1,60 @@
+// A value that's too long for a key takes one word in the table: a 1, then 28 bits of its hash, and
+// then 35 for where it is. Equal hashes are never taken as a match.
+import ./field_masks { Mask }
+
+const place_bits = 35
+const place_mask: u64 = (1 << place_bits) - 1
+const long_flag: u64 = 1 << 63
+
+// A record is a mask and a size, of 8 bytes each, and then the value.
+const header_bytes = 16
+const max_offset = 1 << 32
+
+pub inline fn is_long(word: u64) -> Bool { word >= long_flag }
+
+// Returns a word with no place in it yet.
+pub inline fn word_for(hash: u64) -> u64 { long_flag | (hash <<% place_bits) }
+
+// Returns the low 28 bits of the value's hash, with other bits above them.
+pub inline fn hash_in(word: u64) -> u64 { word >> place_bits }
+
+// The long values of one region. `longest` is the size of the largest one's record.
+pub type Store { records: List<u8>, pub readonly longest: Size }
+
+pub fn Store.new() -> Store { Store { records: [], longest: 0 } }
+
+pub inline fn Store.bytes_used(self) -> Size { @records.size }
+
+// Says whether a word could still point to a new record.
+pub fn Store.has_room(self) -> Bool { @records.size < max_offset / 2 }
+
+// Adds a record, and returns `word` with its place.
+pub fn Store.add(edit self, word: u64, value: [u8], mask: Mask) -> u64 {
+  require @records.size < max_offset
+
+  offset = @records.size
+  @records.put_le64(mask)
+  @records.put_le64(u64(value.size))
+  @records.extend(value)
+  @longest = max(@longest, @records.size - offset)
+  (word & ~place_mask) | u64(offset)
+}
+
+pub inline fn Store.value(self, word: u64) -> [u8] {
+  record = @records[offset_in(word)..]
+  record[header_bytes..][..Int(record.load_le64(8))]
+}
+
+pub inline fn Store.mask(self, word: u64) -> Mask { @records.load_le64(offset_in(word)) }
+
+pub inline fn Store.set_mask(edit self, word: u64, mask: Mask) {
+  @records.store_le64(offset_in(word), mask)
+}
+
+// Starts fetching the record, supposing that its value has this size.
+pub inline fn Store.prefetch(self, word: u64, size: Size) {
+  @records.prefetch(offset_in(word))
+  @records.prefetch(offset_in(word) + header_bytes + size - 1)
+}
+
+inline fn offset_in(word: u64) -> Size { Size(word & place_mask) }

@@ -1,0 +1,340 @@
+// One region of the table: a flat array of buckets, each of which is a cache line of eight words.
+//
+// A bucket fills from its start with keys of any width. A value goes in the first bucket with room
+// for it, from the home that its hash picks. So most searches read one line, and test it all at
+// once.
+import hint
+import masks
+import ./batches { Entry, LongEntry, Queue, home_bits }
+import ./field_masks { Format, Mask, Pool }
+import ./long_values { Store, is_long }
+import ./value_keys { mask_bits }
+
+const bucket_words = 8
+pub const bucket_bytes = 8 * bucket_words
+
+// A region is crowded when this share of its words are taken.
+pub const crowded_percent = 82
+
+// A large table isn't in the cache, so a bucket is fetched this many entries before its turn.
+const prefetch_distance = 20
+
+// Values of one width tend to be in the same fields, so each width has a pool, as have long values.
+const long_pool = 0
+const pool_count = 5
+
+type Bucket = [u64; bucket_words]
+
+const empty_bucket: Bucket = [0; bucket_words]
+
+// A hash picks one of the first `homes` buckets, and the rest are for what spills past them.
+// `load` counts the words that are taken, or that are likely to be too few to use.
+pub type Region {
+  format: Format,
+  buckets: List<Bucket>,
+  pub readonly homes: Size,
+  pub readonly pools: List<Pool>,
+  pub readonly store: Store,
+  pub readonly size: Size,
+  pub readonly load: Size,
+}
+
+pub fn Region.new(format: Format) -> Region {
+  pools = List.filled(pool_count, Pool.new(format))
+  Region { format, buckets: [empty_bucket], homes: 1, pools, store: Store.new(), size: 0, load: 0 }
+}
+
+pub fn Region.is_crowded(self) -> Bool { @load > max_load(@homes) }
+
+pub fn max_load(homes: Size) -> Size { homes * bucket_words * crowded_percent / 100 }
+
+// Returns the memory that it takes beyond its home buckets.
+pub fn Region.extra_bytes(self) -> Size {
+  spilled = bucket_bytes * (@buckets.size - @homes)
+  spilled + @store.bytes_used() + @pools.sum(pool => pool.bytes_used)
+}
+
+// A word has only so many bits to point with.
+pub fn Region.is_exhausted(self) -> Bool {
+  not @store.has_room() or @pools.any(pool => pool.rows_left() == 0)
+}
+
+// Moves entries from the queue into the region. It stops early once it's crowded or exhausted, or
+// has taken more than `allowance` extra bytes.
+pub simd fn Region.fill(edit self, edit queue: Queue, allowance: Int) {
+  max_bytes = @extra_bytes() + max(allowance, 0)
+  while queue.size() > 0 and not @is_crowded() and not @is_exhausted() {
+    bytes_left = max_bytes - @extra_bytes()
+    if bytes_left < 0 { return }
+
+    // This is how many can go in before the limits have to be looked at again.
+    var count = max((max_load(@homes) - @load) / bucket_words, @homes / 64)
+    for pool in @pools { count = min(count, pool.rows_left()) }
+    if count == 0 or bytes_left < queue.long_bytes.size + bucket_bytes * queue.size() { count = 1 }
+
+    if not queue.one_word.is_empty() {
+      @add_short(edit queue.one_word, count)
+    } else if not queue.two_words.is_empty() {
+      @add_short(edit queue.two_words, count)
+    } else if not queue.three_words.is_empty() {
+      @add_short(edit queue.three_words, count)
+    } else if not queue.four_words.is_empty() {
+      @add_short(edit queue.four_words, count)
+    } else {
+      @add_long(edit queue.long, edit queue.long_bytes, count)
+    }
+  }
+}
+
+// Moves the last `count` entries into the region.
+simd fn Region.add_short<n>(edit self, edit entries: List<Entry<n>>, count: Size) {
+  (spill, mask_limit) = (@format.extra_words, @format.mask_limit())
+  width = n + spill
+  var added: Size = 0
+  edit pool = @pools[n]
+  taken = entries.last_items(count)
+  probe(
+    edit @buckets,
+    @homes,
+    taken,
+    entry => u64(entry.hash),
+    (edit bucket, entry) => {
+      var found = bits_where(bucket, word => word >> mask_bits == entry.key[0] >> mask_bits)
+      for at in 1..n {
+        found &= bits_where(bucket, word => word == entry.key[at]) >> at
+      }
+
+      if found != 0 {
+        edit word = bucket[found.trailing_zeros() + n * spill]
+        word = (word & ~mask_limit) | pool.add(word & mask_limit, entry.field)
+        return true
+      }
+
+      used = words_used(bucket)
+      if used + width > bucket_words { return false }
+      for at in 0..n { bucket[used + at] = entry.key[at] }
+      bucket[used + n * spill] |= pool.first(entry.field)
+      added += 1
+      true
+    },
+  )
+
+  entries.truncate(entries.size - taken.size)
+  @size += added
+  @load += added * (bucket_words / (bucket_words / width))
+}
+
+simd fn Region.add_long(
+  edit self,
+  edit entries: List<LongEntry>,
+  edit bytes: List<u8>,
+  count: Size,
+) {
+  // Comparing with a stored value takes a second fetch, so those that need one are put off.
+  var doubtful = List<LongEntry>(), added: Size = 0
+  edit store = @store
+  edit pool = @pools[long_pool]
+  taken = entries.last_items(count)
+  probe(
+    edit @buckets,
+    @homes,
+    taken,
+    entry => long_values.hash_in(entry.word),
+    (edit bucket, entry) => {
+      found = with_same_hash(bucket, entry.word)
+      if found != 0 {
+        store.prefetch(bucket[found.trailing_zeros()], entry.end - entry.start)
+        doubtful.push(entry)
+        return true
+      }
+
+      used = words_used(bucket)
+      if used == bucket_words { return false }
+      bucket[used] = store.add(entry.word, bytes[entry.start..entry.end], pool.first(entry.field))
+      added += 1
+      true
+    },
+  )
+
+  @size += added
+  @load += added
+  for entry in doubtful { @add_doubtful(entry, bytes[entry.start..entry.end]) }
+  bytes.truncate(taken[0].start)
+  entries.truncate(entries.size - taken.size)
+}
+
+// Adds a long value whose hash is already in the table.
+inline fn Region.add_doubtful(edit self, entry: LongEntry, value: [u8]) {
+  edit pool = @pools[long_pool]
+  var at = home_of(long_values.hash_in(entry.word), @homes)
+  loop {
+    edit bucket = bucket_at(edit @buckets, at)
+    var found = with_same_hash(bucket, entry.word)
+    while found != 0 {
+      word = bucket[found.trailing_zeros()]
+      if @store.value(word) == value {
+        return @store.set_mask(word, pool.add(@store.mask(word), entry.field))
+      }
+
+      found &= found - 1
+    }
+
+    used = words_used(bucket)
+    if used < bucket_words {
+      bucket[used] = @store.add(entry.word, value, pool.first(entry.field))
+      @size += 1
+      @load += 1
+      return
+    }
+
+    at += 1
+  }
+}
+
+type Retry { entry: Size, bucket: Size }
+
+// Offers each entry the buckets from its home on, until `settle` returns true. One that has to go
+// further waits until the others have had their turns, by when its next bucket has been fetched.
+inline fn probe<T: Plain>(
+  edit buckets: List<Bucket>,
+  homes: Size,
+  entries: [T],
+  hash_of: fn(T) -> u64,
+  settle: fn(edit Bucket, T) -> Bool,
+) {
+  var retries = List<Retry>(), done = 0
+  retries.reserve(entries.size / 2)
+  for entry in entries.first_items(prefetch_distance) {
+    buckets.prefetch(home_of(hash_of(entry), homes))
+  }
+
+  for at, entry in entries {
+    if entries.get(at + prefetch_distance) is some(later) {
+      buckets.prefetch(home_of(hash_of(later), homes))
+    }
+
+    home = home_of(hash_of(entry), homes)
+    if not settle(edit buckets[home], entry) {
+      buckets.prefetch(home + 1)
+      retries.push(Retry { entry: at, bucket: home + 1 })
+    }
+  }
+
+  while done < retries.size {
+    retry = retries[done]
+    done += 1
+    if not settle(edit bucket_at(edit buckets, retry.bucket), entries[retry.entry]) {
+      buckets.prefetch(retry.bucket + 1)
+      buckets.prefetch(retry.bucket + 2)
+      retries.push(Retry { entry: retry.entry, bucket: retry.bucket + 1 })
+    }
+  }
+}
+
+// Moves the values to a larger array. Homes keep their order, so both are gone through in order.
+pub simd fn Region.grow(edit self, homes: Size) {
+  var larger = List.filled(homes + homes / 1024, empty_bucket)
+  var used = List.filled(larger.size, u8(0))
+  spill = @format.extra_words
+  @each_place(value_keys.is_head, place => {
+    words = @words_from(place)
+    head = words[0]
+    key = words[..if is_long(head) { 1 } else { value_keys.width_of(head) }]
+    width = key.size + (if is_long(head) { 0 } else { spill })
+    hash = if is_long(head) { long_values.hash_in(head) } else { value_keys.hash_short(key) }
+    var at = home_of(hash, homes)
+    while at < used.size and used[at] + width > bucket_words { at += 1 }
+    if at == used.size { used.push(0) }
+    edit new = bucket_at(edit larger, at)
+    for k in 0..width { new[used[at] + k] = words[k] }
+    used[at] += u8(width)
+  })
+
+  (@buckets, @homes) = (larger, homes)
+}
+
+// A value in the table. `place` counts words, and `pool` says which pool its mask is from.
+pub data Found { place: Size, pool: Int, mask: Mask }
+
+pub inline fn Region.each_value(self, visit: fn(Found)) {
+  (spill, mask_limit) = (@format.extra_words, @format.mask_limit())
+  @each_place(value_keys.is_head, place => {
+    words = @words_from(place)
+    visit(
+      if is_long(words[0]) {
+        Found { place, pool: long_pool, mask: @store.mask(words[0]) }
+      } else {
+        width = value_keys.width_of(words[0])
+        Found { place, pool: width, mask: words[width * spill] & mask_limit }
+      }
+    )
+  })
+}
+
+// Replaces the contents of `value` with the value at this place.
+pub fn Region.read_value(self, place: Size, edit value: List<u8>) {
+  words = @words_from(place)
+  value.clear()
+  if is_long(words[0]) {
+    value.extend(@store.value(words[0]))
+  } else {
+    value_keys.unpack(words, edit value)
+  }
+}
+
+// Returns the value at this place, if it's a whole number.
+pub inline fn Region.number(self, place: Size, edit scratch: List<u8>) -> Int? {
+  head = @words_from(place)[0]
+  if not is_long(head) and not value_keys.may_be_number(head) { return none }
+  @read_value(place, edit scratch)
+  scratch.parse_digits(10)
+}
+
+inline fn Region.words_from(self, place: Size) -> [u64] {
+  @buckets[place / bucket_words][place % bucket_words..]
+}
+
+// It tests eight buckets at a time, since how many words will pass in one can't be predicted.
+inline fn Region.each_place(self, is_wanted: fn(u64) -> Bool, visit: fn(Size)) {
+  for first in 0..@buckets.size by 8 {
+    var wanted: u64 = 0
+    for at, bucket in @buckets[first..].first_items(8) {
+      wanted |= u64(bits_where(bucket, is_wanted)) <<% (bucket_words * at)
+    }
+
+    while wanted != 0 {
+      visit(bucket_words * first + masks.first_set_bit(wanted))
+      wanted = masks.clear_first_set_bit(wanted)
+    }
+  }
+}
+
+// Returns a bit for each word that passes the test.
+inline fn bits_where(bucket: Bucket, test: fn(u64) -> Bool) -> u32 {
+  var found: u32 = 0
+  for at in 0..bucket_words {
+    found |= if test(bucket[at]) { u32(1) << at } else { 0 }
+  }
+
+  found
+}
+
+inline fn words_used(bucket: Bucket) -> Int { bits_where(bucket, word => word != 0).count_ones() }
+
+inline fn with_same_hash(bucket: Bucket, long_word: u64) -> u32 {
+  bits_where(bucket, word => long_values.hash_in(word) == long_values.hash_in(long_word))
+}
+
+inline fn home_of(hash: u64, homes: Size) -> Size {
+  Size((hash <<% (64 - home_bits)).mul_high(u64(homes)))
+}
+
+// A search never wraps around. If it runs off the end, there's one more bucket.
+inline fn bucket_at(edit buckets: List<Bucket>, at: Size) -> edit Bucket {
+  if at == buckets.size {
+    hint.cold_path()
+    buckets.push(empty_bucket)
+  }
+
+  buckets[at]
+}
