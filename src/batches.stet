@@ -3,7 +3,7 @@
 // The high half of a hash splits the work, the next 4 bits pick a region, and the low 28 a bucket.
 import ./field_masks { Field }
 import ./hash_ranges { HashRange }
-import ./long_values
+import ./long_values { Place, no_place }
 import ./value_keys { InlineSize, max_inline_bytes, padded_bytes, text_bytes, text_key }
 
 pub const region_count = 16
@@ -34,9 +34,9 @@ pub data Batch { hashes: HashRange, queues: [Queue; region_count] }
 
 pub fn Batch.new(hashes: HashRange) -> Batch { Batch { hashes, queues: [Queue {}; region_count] } }
 
-// The value has to be UTF-8, and not empty.
-pub fn Batch.add(edit self, value: [u8], field: Field) {
-  size = InlineSize.of(value.size) else return @add_long(value, field)
+// The value has to be UTF-8, and not empty. `place` is for its bookmark, if it's long.
+pub fn Batch.add(edit self, value: [u8], field: Field, place: Place = no_place) {
+  size = InlineSize.of(value.size) else return @add_long(value, field, place)
   var padded = [u8(0); padded_bytes]
   padded[..size].copy_from(value)
   if value_keys.numeral_key(padded, size) is some(head) {
@@ -63,7 +63,7 @@ pub inline fn Batch.add_text(edit self, padded: [u8], size: InlineSize, field: F
   }
 }
 
-pub inline fn Batch.add_long(edit self, value: [u8], field: Field) {
+pub inline fn Batch.add_long(edit self, value: [u8], field: Field, place: Place) {
   require value.size > max_inline_bytes
 
   hash = value_keys.hash_long(value)
@@ -71,12 +71,11 @@ pub inline fn Batch.add_long(edit self, value: [u8], field: Field) {
   edit queue = @queues[region_of(hash)]
   start = queue.long_bytes.size
   queue.long_bytes.extend(value)
-  queue.long.push(LongEntry {
-    word: long_values.word_for(hash),
-    start,
-    end: start + value.size,
-    field,
-  })
+
+  // The sweep doesn't read bookmarks, so it would miss a number that's padded to this size.
+  needs_storing = place >= long_values.bookmark_places.0 and value.starts_with("00000000")
+  word = long_values.word_for(hash, if needs_storing { no_place } else { place })
+  queue.long.push(LongEntry { word, start, end: start + value.size, field })
 }
 
 inline fn Batch.push<n>(edit self, key: [u64; n], field: Field, to: fn(edit Queue, Entry<n>)) {

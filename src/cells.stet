@@ -14,8 +14,8 @@ pub table Separator | byte: u8 | label: Str {
   whole_lines       | '\n'     | "none"
 }
 
-// Its text has no quotes around it, and `row_start` is the offset of its row.
-pub data Cell { text: [u8], column: Int, row_start: Int, ends_row: Bool }
+// Its text has no quotes around it, and `start` and `row_start` are offsets.
+pub data Cell { text: [u8], start: Int, column: Int, row_start: Int, ends_row: Bool }
 
 // The cell that starts at this offset opens a quote, and swallows the rows after it.
 pub data UnclosedQuote { offset: Int }
@@ -48,20 +48,43 @@ pub inline fn each_cell(rows: [u8], separator: Separator, visit: fn(Cell)) {
   var scratch = List<u8>(), start = 0, row_start = 0, column = 0
   for end in cell_ends(rows, separator) {
     ends_row = end == rows.size or rows[end] is '\n' | '\r'
-    written = rows[start..end]
-    text = if written.first() != '"' {
-      written
-    } else if is_simply_quoted(written) {
-      written[1..written.size - 1]
-    } else {
-      if not unquote(written, edit scratch) { fail UnclosedQuote { offset: start } }
-      scratch[..]
-    }
+    is_closed = with_text(rows[start..end], edit scratch, text => {
+      if not ends_row or end > row_start {
+        visit(Cell { text, start, column, row_start, ends_row })
+      }
+    })
 
-    if not ends_row or end > row_start { visit(Cell { text, column, row_start, ends_row }) }
+    if not is_closed { fail UnclosedQuote { offset: start } }
     start = end + 1
     if ends_row { (row_start, column) = (start, 0) } else { column += 1 }
   }
+}
+
+// Calls visit with a cell's text, given the cell as it's written. Returns false, and doesn't call
+// it, if the cell has an unclosed quote.
+pub inline fn with_text(written: [u8], edit scratch: List<u8>, visit: fn([u8])) -> Bool {
+  text = if written.first() != '"' {
+    written
+  } else if is_simply_quoted(written) {
+    written[1..written.size - 1]
+  } else {
+    if not unquote(written, edit scratch) { return false }
+    scratch[..]
+  }
+
+  visit(text)
+  true
+}
+
+// Returns the size of the cell that starts the text, if a separator or a row ending follows it.
+pub simd fn first_cell_size(text: [u8], separator: Separator) -> Size? {
+  var scanner = Scanner.new(separator)
+  for at in 0..text.size by block_bytes {
+    ends = scanner.scan_block(text[at..]).0
+    if ends != 0 { return at + masks.first_set_bit(ends) }
+  }
+
+  none
 }
 
 // Returns the offsets of the separators and row endings outside quotes, and then the text's size.

@@ -6,6 +6,11 @@ import ./layouts { Layout }
 const byte_order_mark = "\u{feff}"
 const first_sample_bytes = 1 << 14
 
+// Cells that are this close together are read back by one call, up to a limit.
+const max_gap_bytes = 1 << 12
+const max_window_bytes = 1 << 17
+const usual_cell_bytes = 256
+
 // Workbooks, archives and UTF-16 all have a zero byte this near their start.
 const signature_bytes = 256
 
@@ -82,6 +87,44 @@ pub fn DataFile.read_rows(self, start: Int, size: ChunkBytes) -> List<u8> {
     if opened.stat() != @stat { fail opened.error(:changed) }
     return piece
   }
+}
+
+// Calls visit with the text of the cell at each offset. They have to be in order, and to have been
+// read before.
+pub fn DataFile.each_cell_at(self, offsets: [Int], visit: fn([u8])) {
+  opened = io.open(@path)
+  var window = List<u8>(), start = 0, scratch = List<u8>()
+  for at, offset in offsets {
+    var margin = usual_cell_bytes
+    loop {
+      rest = window[min(offset - start, window.size)..]
+      size = cells.first_cell_size(rest, @layout.separator)
+      if size is not none or start + window.size == @stat.size {
+        if not cells.with_text(rest[..size else rest.size], edit scratch, visit) {
+          fail opened.error(:changed)
+        }
+
+        break
+      }
+
+      end = min(last_nearby(offsets[at..]) + margin, @stat.size)
+      (window, start) = (read_bytes(opened, offset, end - offset), offset)
+      margin *= 2
+    }
+  }
+
+  if opened.stat() != @stat { fail opened.error(:changed) }
+}
+
+// Returns the last offset that's worth reading along with the first.
+fn last_nearby(offsets: [Int]) -> Int {
+  var last = offsets[0]
+  for offset in offsets {
+    if offset - last > max_gap_bytes or offset - offsets[0] > max_window_bytes { break }
+    last = offset
+  }
+
+  last
 }
 
 // Returns the number of the line that has this offset, as an editor would show it.

@@ -59,3 +59,14 @@ test "a file that changes between readings is refused" {
   io.save("a.csv", each("a\n1\n", "a\n1\n3\n", "a\n1\n2\n3\n"))
   expect chunks_of(file) fails io.Error { reason: :changed, .. }
 }
+
+test "cells are read back by their offsets, however long or far apart they are" {
+  long = "x,\n".repeat(each(1, 2000))
+  file = file_of("a,b\n1,\"{long}\"\r\n{"2,3\n".repeat(each(1, 2000))}4,last")
+  var found = List<Text>()
+  file.each_cell_at([4, 6, file.stat.size - 4], text => found.push(text.utf8_lossy()))
+  expect found == ["1", long, "last"]
+
+  io.save("a.csv", "z".repeat(file.stat.size + 1))
+  expect file.each_cell_at([4], _ => {}) fails io.Error { reason: :changed, .. }
+}

@@ -26,7 +26,7 @@ pub fn fields_of(pool: Pool, mask: Mask) -> List<Field> {
 pub fn region_contents(region: Region) -> List<(Text, List<Field>)> {
   var found = List<(Text, List<Field>)>(), value = List<u8>()
   region.each_value(held => {
-    region.read_value(held.place, edit value)
+    region.read_value(held.position, edit value)
     found.push((value.utf8_lossy(), fields_of(region.pools[held.pool], held.mask)))
   })
 

@@ -1,5 +1,9 @@
 // A value that's too long for a key takes one word in the table: a 1, then 28 bits of its hash, and
-// then 35 for where it is. Equal hashes are never taken as a match.
+// then 35 for its place. That's the offset of a record in its region's store, or else a bookmark to
+// its cell (see bookmarks.stet).
+//
+// Equal hashes are never taken as a match. A value keeps a bookmark only while no other cell has
+// had the same 28 bits. Once one has, both are stored, and their bytes are compared.
 import ./field_masks { Mask }
 
 const place_bits = 35
@@ -10,10 +14,25 @@ const long_flag: u64 = 1 << 63
 const header_bytes = 16
 const max_offset = 1 << 32
 
+pub type Place = Int where 0 <= it < 1 << place_bits
+
+// Bookmarks have the places from the first of these up to the second.
+pub const bookmark_places: (Int, Int) = (max_offset, 1 << place_bits)
+
+// A value on its way into the table may have one of these in place of a bookmark. The second is for
+// one that has been read back from its bookmark.
+pub const no_place = 0
+pub const recalled = 1
+
 pub inline fn is_long(word: u64) -> Bool { word >= long_flag }
 
-// Returns a word with no place in it yet.
-pub inline fn word_for(hash: u64) -> u64 { long_flag | (hash <<% place_bits) }
+pub inline fn is_bookmark(word: u64) -> Bool { is_long(word) & (place_in(word) >= max_offset) }
+
+pub inline fn word_for(hash: u64, place: Place) -> u64 {
+  long_flag | (hash <<% place_bits) | u64(place)
+}
+
+pub inline fn place_in(word: u64) -> Place { Place(word & place_mask) }
 
 // Returns the low 28 bits of the value's hash, with other bits above them.
 pub inline fn hash_in(word: u64) -> u64 { word >> place_bits }
@@ -41,20 +60,18 @@ pub fn Store.add(edit self, word: u64, value: [u8], mask: Mask) -> u64 {
 }
 
 pub inline fn Store.value(self, word: u64) -> [u8] {
-  record = @records[offset_in(word)..]
+  record = @records[place_in(word)..]
   record[header_bytes..][..Int(record.load_le64(8))]
 }
 
-pub inline fn Store.mask(self, word: u64) -> Mask { @records.load_le64(offset_in(word)) }
+pub inline fn Store.mask(self, word: u64) -> Mask { @records.load_le64(place_in(word)) }
 
 pub inline fn Store.set_mask(edit self, word: u64, mask: Mask) {
-  @records.store_le64(offset_in(word), mask)
+  @records.store_le64(place_in(word), mask)
 }
 
 // Starts fetching the record, supposing that its value has this size.
 pub inline fn Store.prefetch(self, word: u64, size: Size) {
-  @records.prefetch(offset_in(word))
-  @records.prefetch(offset_in(word) + header_bytes + size - 1)
+  @records.prefetch(place_in(word))
+  @records.prefetch(place_in(word) + header_bytes + size - 1)
 }
-
-inline fn offset_in(word: u64) -> Size { Size(word & place_mask) }

@@ -42,8 +42,13 @@ pub fn Overlaps.count_cells(edit self, field: Field, filled: Size) {
   @fields[field].filled += filled
 }
 
+// Counts values that are in no other field, and aren't numbers.
+pub fn Overlaps.count_unshared(edit self, field: Field, count: Size) {
+  @fields[field].distinct += count
+}
+
 // Counts a value, given the fields that hold it and, if it's a whole number, which. Each different
-// value has to be counted once, either by this or in a block.
+// value has to be counted once, by just one of these methods.
 pub inline fn Overlaps.count_value(edit self, number: Int?, holders: [Field]) {
   for at, field in holders {
     @fields[field].distinct += 1

@@ -1,7 +1,9 @@
 // One pass over the pile, which reads its values into a table. Each core reads a chunk of rows,
 // parses it and puts its values in the table, so that the chunk never leaves that core's cache.
 import cores
+import parallel
 import ./batches { Batch }
+import ./bookmarks { Bookmarks }
 import ./data_files { ChunkBytes, Unreadable }
 import ./hash_ranges { HashRange }
 import ./piles { Pile }
@@ -11,6 +13,9 @@ import ./values { LeadingZeros }
 import ./waits { Wait }
 import ./cells
 import ./field_masks
+import ./long_values
+
+const places_per_job = 1 << 13
 
 pub data Settings {
   zeros: LeadingZeros,
@@ -41,11 +46,12 @@ pub fn Pass.run(pile: Pile, settings: Settings, part: Part) -> Pass {
   // The few values of a range that can't be split have to be held, whatever they take.
   max_bytes = if part.hashes.can_narrow() { settings.max_bytes } else { Int.max_value() }
   format = field_masks.Format.for_pile(pile.field_count(), pile.size())
+  marks = Bookmarks.new(pile)
   schedule = part.schedule(pile)
   total_bytes = schedule.total_bytes
   workers = List.filled(min(settings.max_workers, 1 + total_bytes / settings.chunk_bytes), settings)
   with SharedTable = Table.new(format, max_bytes), SharedSchedule = take schedule {
-    tallies = cores.map(workers, _ => work(pile, settings, part) catch problem {
+    tallies = cores.map(workers, _ => work(pile, marks, settings, part) catch problem {
       SharedSchedule.stop()
       fail problem
     }) catch Full(full) {
@@ -53,6 +59,10 @@ pub fn Pass.run(pile: Pile, settings: Settings, part: Part) -> Pass {
     }
 
     if SharedSchedule.first_problem() is some(problem) { fail problem }
+    recall(pile, marks, settings.zeros) catch Full(full) {
+      fail Overflow { size: full.size, bytes_read: total_bytes, total_bytes }
+    }
+
     Pass.of(pile, SharedTable.hand_over(), tallies)
   }
 }
@@ -83,7 +93,7 @@ fn Tally.new(pile: Pile) -> Tally {
 }
 
 // Reads chunks into the table until there are none left.
-fn work(pile: Pile, settings: Settings, part: Part) -> Tally {
+fn work(pile: Pile, marks: Bookmarks, settings: Settings, part: Part) -> Tally {
   var tally = Tally.new(pile), batch = Batch.new(part.hashes), previous: Turn? = none
   while wait_for_turn(previous) is some(turn) {
     previous = turn
@@ -95,7 +105,7 @@ fn work(pile: Pile, settings: Settings, part: Part) -> Tally {
 
     SharedSchedule.finish(turn, text.size)
     chunk = Chunk { file: turn.file, start: turn.start, text }
-    chunk.parse(pile, part, settings.zeros, edit batch, edit tally) catch quote {
+    chunk.parse(pile, marks, part, settings.zeros, edit batch, edit tally) catch quote {
       SharedSchedule.reject(turn, file.locate(turn.start, quote))
     }
 
@@ -103,6 +113,22 @@ fn work(pile: Pile, settings: Settings, part: Part) -> Tally {
   }
 
   tally
+}
+
+// Reads back the long values whose hashes turned up again, so that their bytes can be compared.
+fn recall(pile: Pile, marks: Bookmarks, zeros: LeadingZeros) {
+  var places = SharedTable.take_places_to_recall()
+  parallel.sort_by_int(edit places, place => place)
+  _ = cores.map(places.chunks(places_per_job).list(), job => {
+    var batch = Batch.new(hash_ranges.every_hash)
+    marks.each_value(
+      pile,
+      zeros,
+      job,
+      (value, field) => batch.add(value, field, long_values.recalled),
+    )
+    value_table.flush(edit batch)
+  })
 }
 
 fn wait_for_turn(previous: Turn?) -> Turn? {
@@ -119,6 +145,7 @@ fn wait_for_turn(previous: Turn?) -> Turn? {
 fn Chunk.parse(
   self,
   pile: Pile,
+  marks: Bookmarks,
   part: Part,
   zeros: LeadingZeros,
   edit batch: Batch,
@@ -134,7 +161,9 @@ fn Chunk.parse(
       if cell.column < width {
         filled[cell.column] += 1
         field = first_field + cell.column
-        if part.fields[field] { batch.add(value, field) }
+        if part.fields[field] {
+          batch.add(value, field, marks.place_of(field, @start + cell.start))
+        }
       } else {
         has_extra_value = true
       }

@@ -7,7 +7,7 @@ import hint
 import masks
 import ./batches { Entry, LongEntry, Queue, home_bits }
 import ./field_masks { Format, Mask, Pool }
-import ./long_values { Store, is_long }
+import ./long_values { Place, Store, is_bookmark, is_long, place_in }
 import ./value_keys { mask_bits }
 
 const bucket_words = 8
@@ -28,7 +28,9 @@ type Bucket = [u64; bucket_words]
 const empty_bucket: Bucket = [0; bucket_words]
 
 // A hash picks one of the first `homes` buckets, and the rest are for what spills past them.
-// `load` counts the words that are taken, or that are likely to be too few to use.
+// `load` counts the words that are taken, or that are likely to be too few to use. `bookmarks`
+// counts each field's values that are known only by a bookmark, and `to_recall` has the places of
+// those that have lost their words to a value with the same hash, and have yet to be read back.
 pub type Region {
   format: Format,
   buckets: List<Bucket>,
@@ -37,6 +39,8 @@ pub type Region {
   pub readonly store: Store,
   pub readonly size: Size,
   pub readonly load: Size,
+  pub readonly bookmarks: List<Size> = [],
+  to_recall: List<Place> = [],
 }
 
 pub fn Region.new(format: Format) -> Region {
@@ -51,8 +55,10 @@ pub fn max_load(homes: Size) -> Size { homes * bucket_words * crowded_percent / 
 // Returns the memory that it takes beyond its home buckets.
 pub fn Region.extra_bytes(self) -> Size {
   spilled = bucket_bytes * (@buckets.size - @homes)
-  spilled + @store.bytes_used() + @pools.sum(pool => pool.bytes_used)
+  spilled + 8 * @to_recall.size + @store.bytes_used() + @pools.sum(pool => pool.bytes_used)
 }
+
+pub fn Region.take_places_to_recall(edit self) -> List<Place> { @to_recall.take() }
 
 // A word has only so many bits to point with.
 pub fn Region.is_exhausted(self) -> Bool {
@@ -133,6 +139,7 @@ simd fn Region.add_long(
   // Comparing with a stored value takes a second fetch, so those that need one are put off.
   var doubtful = List<LongEntry>(), added: Size = 0
   edit store = @store
+  edit bookmarks = @bookmarks
   edit pool = @pools[long_pool]
   taken = entries.last_items(count)
   probe(
@@ -150,7 +157,14 @@ simd fn Region.add_long(
 
       used = words_used(bucket)
       if used == bucket_words { return false }
-      bucket[used] = store.add(entry.word, bytes[entry.start..entry.end], pool.first(entry.field))
+      if is_bookmark(entry.word) {
+        bucket[used] = entry.word
+        if entry.field >= bookmarks.size { bookmarks.grow_to(entry.field + 1, 0) }
+        bookmarks[entry.field] += 1
+      } else {
+        bucket[used] = store.add(entry.word, bytes[entry.start..entry.end], pool.first(entry.field))
+      }
+
       added += 1
       true
     },
@@ -165,13 +179,20 @@ simd fn Region.add_long(
 
 // Adds a long value whose hash is already in the table.
 inline fn Region.add_doubtful(edit self, entry: LongEntry, value: [u8]) {
+  if place_in(entry.word) == long_values.recalled { @bookmarks[entry.field] -= 1 }
   edit pool = @pools[long_pool]
   var at = home_of(long_values.hash_in(entry.word), @homes)
   loop {
     edit bucket = bucket_at(edit @buckets, at)
     var found = with_same_hash(bucket, entry.word)
     while found != 0 {
-      word = bucket[found.trailing_zeros()]
+      edit word = bucket[found.trailing_zeros()]
+      if is_bookmark(word) {
+        @to_recall.push(place_in(word))
+        word = @store.add(entry.word, value, pool.first(entry.field))
+        return
+      }
+
       if @store.value(word) == value {
         return @store.set_mask(word, pool.add(@store.mask(word), entry.field))
       }
@@ -236,8 +257,8 @@ pub simd fn Region.grow(edit self, homes: Size) {
   var larger = List.filled(homes + homes / 1024, empty_bucket)
   var used = List.filled(larger.size, u8(0))
   spill = @format.extra_words
-  @each_place(value_keys.is_head, place => {
-    words = @words_from(place)
+  @each_position(value_keys.is_head, position => {
+    words = @words_from(position)
     head = words[0]
     key = words[..if is_long(head) { 1 } else { value_keys.width_of(head) }]
     width = key.size + (if is_long(head) { 0 } else { spill })
@@ -253,27 +274,39 @@ pub simd fn Region.grow(edit self, homes: Size) {
   (@buckets, @homes) = (larger, homes)
 }
 
-// A value in the table. `place` counts words, and `pool` says which pool its mask is from.
-pub data Found { place: Size, pool: Int, mask: Mask }
+// A value in the table. `position` counts words, and `pool` says which pool its mask is from.
+pub data Found { position: Size, pool: Int, mask: Mask }
 
+// Leaves out the values that have only a bookmark.
 pub inline fn Region.each_value(self, visit: fn(Found)) {
   (spill, mask_limit) = (@format.extra_words, @format.mask_limit())
-  @each_place(value_keys.is_head, place => {
-    words = @words_from(place)
-    visit(
-      if is_long(words[0]) {
-        Found { place, pool: long_pool, mask: @store.mask(words[0]) }
-      } else {
-        width = value_keys.width_of(words[0])
-        Found { place, pool: width, mask: words[width * spill] & mask_limit }
-      }
-    )
-  })
+  @each_position(
+    word => value_keys.is_head(word) & (not is_bookmark(word)),
+    position => {
+      words = @words_from(position)
+      visit(
+        if is_long(words[0]) {
+          Found { position, pool: long_pool, mask: @store.mask(words[0]) }
+        } else {
+          width = value_keys.width_of(words[0])
+          Found { position, pool: width, mask: words[width * spill] & mask_limit }
+        }
+      )
+    },
+  )
 }
 
-// Replaces the contents of `value` with the value at this place.
-pub fn Region.read_value(self, place: Size, edit value: List<u8>) {
-  words = @words_from(place)
+// Calls visit with each bookmark's place, if it's from `start` up to `end`.
+pub inline fn Region.each_bookmark(self, start: Int, end: Int, visit: fn(Place)) {
+  @each_position(
+    word => is_bookmark(word) & (place_in(word) >= start) & (place_in(word) < end),
+    position => { visit(place_in(@words_from(position)[0])) },
+  )
+}
+
+// Replaces the contents of `value` with the value at this position.
+pub fn Region.read_value(self, position: Size, edit value: List<u8>) {
+  words = @words_from(position)
   value.clear()
   if is_long(words[0]) {
     value.extend(@store.value(words[0]))
@@ -282,20 +315,20 @@ pub fn Region.read_value(self, place: Size, edit value: List<u8>) {
   }
 }
 
-// Returns the value at this place, if it's a whole number.
-pub inline fn Region.number(self, place: Size, edit scratch: List<u8>) -> Int? {
-  head = @words_from(place)[0]
+// Returns the value at this position, if it's a whole number.
+pub inline fn Region.number(self, position: Size, edit scratch: List<u8>) -> Int? {
+  head = @words_from(position)[0]
   if not is_long(head) and not value_keys.may_be_number(head) { return none }
-  @read_value(place, edit scratch)
+  @read_value(position, edit scratch)
   scratch.parse_digits(10)
 }
 
-inline fn Region.words_from(self, place: Size) -> [u64] {
-  @buckets[place / bucket_words][place % bucket_words..]
+inline fn Region.words_from(self, position: Size) -> [u64] {
+  @buckets[position / bucket_words][position % bucket_words..]
 }
 
 // It tests eight buckets at a time, since how many words will pass in one can't be predicted.
-inline fn Region.each_place(self, is_wanted: fn(u64) -> Bool, visit: fn(Size)) {
+inline fn Region.each_position(self, is_wanted: fn(u64) -> Bool, visit: fn(Size)) {
   for first in 0..@buckets.size by 8 {
     var wanted: u64 = 0
     for at, bucket in @buckets[first..].first_items(8) {

@@ -16,7 +16,7 @@ test "values with one hash stay apart, and spill past the last bucket" {
       for edit entry in queue.two_words { entry.hash = u32.max_value() }
       for edit entry in queue.three_words { entry.hash = u32.max_value() }
       for edit entry in queue.four_words { entry.hash = u32.max_value() }
-      for edit entry in queue.long { entry.word = long_values.word_for(u64.max_value()) }
+      for edit entry in queue.long { entry.word = long_values.word_for(u64.max_value(), 0) }
       region.fill(edit queue, 1 << 20)
     }
   }
@@ -26,4 +26,30 @@ test "values with one hash stay apart, and spill past the last bucket" {
   expect helpers.region_contents(region).sorted() == expected
   region.grow(31)
   expect helpers.region_contents(region).sorted() == expected
+}
+
+test "a bookmark is recalled once its hash turns up again, whether or not the value is the same" {
+  (first, second) = ("a".repeat(30), each("a", "b").repeat(30))
+  place = long_values.bookmark_places.0
+  var region = Region.new(:narrow)
+  region.add_colliding(first, 0, place)
+  expect region.bookmarks == [1] and region.store.bytes_used() == 0
+
+  region.add_colliding(second, 1, place + 1)
+  region.add_colliding(first, 2, place + 2)
+  expect region.take_places_to_recall() == [place]
+  region.add_colliding(first, 0, long_values.recalled)
+  expect region.bookmarks == [0]
+  found = helpers.region_contents(region).sorted()
+  if first == second {
+    expect found == [(first, [0, 1, 2])]
+  } else {
+    expect found == [(first, [0, 2]), (second, [1])]
+  }
+}
+
+fn Region.add_colliding(edit self, value: [u8], field: Field, place: Place) {
+  entry = LongEntry { word: long_values.word_for(0, place), start: 0, end: value.size, field }
+  var queue = Queue { long: [entry], long_bytes: value }
+  @fill(edit queue, 1 << 20)
 }

@@ -46,13 +46,13 @@ fn find_mismatches(pile: Pile, settings: Settings, wanted: [Link], whole: Table?
   var examples = Mismatches.new(pile.field_count(), wanted)
   if wanted.is_empty() { return examples }
   if whole is some(found) {
-    return sweeps.mismatches_in(found, pile.field_count(), wanted)
+    return sweeps.mismatches_in(found, pile, settings.zeros, wanted)
   }
 
   var fields = List.filled(pile.field_count(), false)
   for link in wanted { (fields[link.source], fields[link.target]) = (true, true) }
   _ = each_part(pile, settings, fields, found => {
-    examples.join(sweeps.mismatches_in(found, pile.field_count(), wanted))
+    examples.join(sweeps.mismatches_in(found, pile, settings.zeros, wanted))
   })
 
   examples
@@ -60,7 +60,12 @@ fn find_mismatches(pile: Pile, settings: Settings, wanted: [Link], whole: Table?
 
 // Calls visit with tables that have each of these fields' values exactly once between them, and
 // returns the last pass. A pass that overflows is thrown away unseen.
-fn each_part(pile: Pile, settings: Settings, take fields: List<Bool>, visit: fn(Table)) -> Pass {
+fn each_part<E>(
+  pile: Pile,
+  settings: Settings,
+  take fields: List<Bool>,
+  visit: fn(Table) fails E,
+) -> Pass {
   var part = Part { hashes: every_hash, fields }, room: Size = 0
   loop {
     pass = Pass.run(pile, settings, part) catch Overflow(overflow) {

@@ -1,16 +1,22 @@
 // Goes through a finished table, a region to a core. A value with a full bitmask is only noted as
 // its bucket goes by, and is then dealt with among a block of such rows.
+import cores
 import parallel
 import ./batches { region_count }
+import ./bookmarks { Bookmarks }
 import ./field_masks { Field }
 import ./links { Link }
+import ./long_values { Place }
 import ./mismatches { Mismatches }
 import ./overlaps { Overlaps }
+import ./piles { Pile }
 import ./regions { Region }
 import ./value_table { Table }
+import ./values { LeadingZeros }
 
 // The most cores that sweep. Each needs a total of its own, which may be large.
 const sweepers = 4
+const values_per_sweeper = 10_000
 
 pub fn overlaps_in(found: Table, field_count: Size) -> Overlaps {
   parallel.fold(
@@ -22,22 +28,51 @@ pub fn overlaps_in(found: Table, field_count: Size) -> Overlaps {
   )
 }
 
-pub fn mismatches_in(found: Table, field_count: Size, wanted: [Link]) -> Mismatches {
-  parallel.fold(
-    region_count,
-    sweepers,
-    Mismatches.new(field_count, wanted),
-    (edit examples, number) => search_region(found.region(number), edit examples),
-    (edit examples, take more) => examples.join(more),
-  )
+pub fn mismatches_in(found: Table, pile: Pile, zeros: LeadingZeros, wanted: [Link]) -> Mismatches {
+  (empty, marks) = (Mismatches.new(pile.field_count(), wanted), Bookmarks.new(pile))
+  count = min(sweepers, 1 + found.size() / values_per_sweeper)
+  parts = cores.map(List.filled_by(count, first => first), first => {
+    var examples = copy empty
+    for number in first..region_count by count {
+      region = found.region(number)
+      search_region(region, edit examples)
+
+      // A value with a bookmark is in no other field.
+      places = source_bookmarks(region, marks, empty)
+      marks.each_value(pile, zeros, places, (value, field) => examples.consider(value, [field]))
+    }
+
+    examples
+  })
+
+  var all = copy empty
+  for examples in parts { all.join(examples) }
+  all
+}
+
+// Returns the places of the bookmarks in links' sources, in order.
+simd fn source_bookmarks(region: Region, marks: Bookmarks, examples: Mismatches) -> List<Place> {
+  var places = List<Place>(), start = Int.max_value(), end = 0
+  for field, count in region.bookmarks {
+    if count == 0 or not examples.is_source(field) { continue }
+    (start, end) = (min(start, marks.span(field).0), marks.span(field).1)
+  }
+
+  if start > end { return places }
+  region.each_bookmark(start, end, place => {
+    if examples.is_source(marks.field_at(place)) { places.push(place) }
+  })
+
+  places.sorted()
 }
 
 simd fn count_region(region: Region, edit counts: Overlaps) {
+  for field, count in region.bookmarks { counts.count_unshared(field, count) }
   var numbers = region.pools.map(pool => List<Int?>.filled(pool.rows, none))
   var holders = List<Field>(), scratch = List<u8>()
   region.each_value(found => {
     pool = region.pools[found.pool]
-    number = region.number(found.place, edit scratch)
+    number = region.number(found.position, edit scratch)
     if pool.row_of(found.mask) is some(row) {
       if number is not none { numbers[found.pool][row] = number }
     } else {
@@ -52,16 +87,16 @@ simd fn count_region(region: Region, edit counts: Overlaps) {
 }
 
 simd fn search_region(region: Region, edit examples: Mismatches) {
-  var places = region.pools.map(pool => List.filled(pool.rows, Size(0)))
+  var positions = region.pools.map(pool => List.filled(pool.rows, Size(0)))
   var holders = List<Field>(), value = List<u8>()
   region.each_value(found => {
     pool = region.pools[found.pool]
     if pool.row_of(found.mask) is some(row) {
-      places[found.pool][row] = found.place
+      positions[found.pool][row] = found.position
     } else {
       pool.list(found.mask, edit holders)
       if not holders.any(field => examples.is_source(field)) { return }
-      region.read_value(found.place, edit value)
+      region.read_value(found.position, edit value)
       examples.consider(value, holders)
     }
   })
@@ -69,7 +104,7 @@ simd fn search_region(region: Region, edit examples: Mismatches) {
   for at, pool in region.pools {
     pool.each_block((start, columns) => {
       examples.consider_block(columns, (row, edit into) => {
-        region.read_value(places[at][start + row], edit into)
+        region.read_value(positions[at][start + row], edit into)
       })
     })
   }

@@ -5,6 +5,7 @@
 import masks
 import ./batches { Batch, region_count }
 import ./field_masks { Format }
+import ./long_values { Place }
 import ./regions { Region, bucket_bytes }
 import ./waits
 
@@ -27,7 +28,7 @@ pub type Table {
   is_full: Bool = false,
 }
 
-pub locked port SharedTable = Table { exchange, hand_over }
+pub locked port SharedTable = Table { exchange, take_places_to_recall, hand_over }
 
 pub fn Table.new(format: Format, max_bytes: Int) -> Table {
   Table {
@@ -41,6 +42,18 @@ pub fn Table.size(self) -> Size { @usage.sum(usage => usage.size) }
 
 // Moves the table out of its port.
 pub fn Table.hand_over(edit self) -> Table { replace(edit self, Table.new(:narrow, 0)) }
+
+// Returns the places of the values that have to be read back and added again, in no order.
+pub fn Table.take_places_to_recall(edit self) -> List<Place> {
+  var places = List<Place>()
+  for number, edit slot in @regions {
+    edit region = slot else panic("every region has been given back")
+    places.append(region.take_places_to_recall())
+    @usage[number].extra_bytes = region.extra_bytes()
+  }
+
+  places
+}
 
 // Marks each value as being in its field, and empties the batch. After this fails with Full, the
 // table can't be used.
