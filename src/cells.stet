@@ -14,8 +14,8 @@ pub table Separator | byte: u8 | label: Str {
   whole_lines       | '\n'     | "none"
 }
 
-// Its text has no quotes around it, and `start` and `row_start` are offsets.
-pub data Cell { text: [u8], start: Int, column: Int, row_start: Int, ends_row: Bool }
+// Its text has no quotes around it, and `row_start` is the offset of its row.
+pub data Cell { text: [u8], column: Int, row_start: Int, ends_row: Bool }
 
 // The cell that starts at this offset opens a quote, and swallows the rows after it.
 pub data UnclosedQuote { offset: Int }
@@ -49,9 +49,7 @@ pub inline fn each_cell(rows: [u8], separator: Separator, visit: fn(Cell)) {
   for end in cell_ends(rows, separator) {
     ends_row = end == rows.size or rows[end] is '\n' | '\r'
     is_closed = with_text(rows[start..end], edit scratch, text => {
-      if not ends_row or end > row_start {
-        visit(Cell { text, start, column, row_start, ends_row })
-      }
+      if not ends_row or end > row_start { visit(Cell { text, column, row_start, ends_row }) }
     })
 
     if not is_closed { fail UnclosedQuote { offset: start } }
@@ -103,7 +101,7 @@ simd fn cell_ends(text: [u8], separator: Separator) -> List<Int> {
 }
 
 // Returns masks of the bytes that end a cell, and that end a row, in the first block of `rest`.
-inline fn Scanner.scan_block(edit self, rest: [u8]) -> (u64, u64) {
+pub inline fn Scanner.scan_block(edit self, rest: [u8]) -> (u64, u64) {
   var block = [u8(0); block_bytes]
   if rest.size >= block_bytes {
     block.copy_from(rest[..block_bytes])
@@ -114,6 +112,10 @@ inline fn Scanner.scan_block(edit self, rest: [u8]) -> (u64, u64) {
   line_ends = masks.bitmask_x64(k => (block[k] == '\n') | (block[k] == '\r'))
   ends = line_ends | masks.bitmask_x64(k => block[k] == @separator)
   var quotes = masks.bitmask_x64(k => block[k] == '"')
+  if quotes | @quoted == 0 {
+    @may_open = ends >> 63
+    return (ends, line_ends)
+  }
 
   // Suppose that the quotes open and close in turn. That's right up to the first one that would
   // open in the middle of a cell, so strike that one out and try again.

@@ -1,6 +1,7 @@
 // Reads a data file in chunks of whole rows, as many times as the work needs.
 import io
 import ./cells { Scanner, Separator, UnclosedQuote }
+import ./chunks { Chunk }
 import ./layouts { Layout }
 
 const byte_order_mark = "\u{feff}"
@@ -59,7 +60,22 @@ pub fn DataFile.inspect(path: Path, has_header: Bool) -> DataFile {
 
 // Returns the whole rows that end within `size` bytes of offset `start`, where a row begins. If
 // none does, it returns as much more as the first one needs.
-pub fn DataFile.read_rows(self, start: Int, size: ChunkBytes) -> List<u8> {
+pub fn DataFile.read_chunk(self, start: Int, size: ChunkBytes) -> Chunk {
+  require start < @stat.size
+
+  (opened, left) = (io.open(@path), @stat.size - start)
+  piece = read_bytes(opened, start, min(size + chunks.padding, left))
+  if opened.stat() != @stat { fail opened.error(:changed) }
+  chunk = Chunk.of(piece, min(size, left), @layout.separator, is_whole: size >= left)
+  if chunk.size > 0 { return chunk }
+
+  rows = @read_rows(start, size)
+  size_read = rows.size
+  Chunk.of(rows, size_read, @layout.separator, is_whole: true)
+}
+
+// Returns the text of the same rows. It holds none of a long row until it has found its end.
+fn DataFile.read_rows(self, start: Int, size: ChunkBytes) -> List<u8> {
   require start < @stat.size
 
   // It's opened each time, since a pile may have more files than a program can keep open.
@@ -140,16 +156,20 @@ pub fn DataFile.line_at(self, offset: Int) -> Int {
   line
 }
 
-// Describes a failure in the rows that were read from offset `start`.
-pub fn DataFile.locate(self, start: Int, quote: UnclosedQuote) -> Unreadable {
-  :unclosed_quote(@name, @line_at(start + quote.offset))
+// Describes the first unclosed quote in some rows, which were read from offset `start`.
+pub fn DataFile.locate_quote(self, start: Int, rows: [u8]) -> Unreadable {
+  cells.each_cell(rows, @layout.separator, _ => {}) catch quote {
+    return :unclosed_quote(@name, @line_at(start + quote.offset))
+  }
+
+  panic("the rows have an unclosed quote")
 }
 
 // If the next chunk has only empty lines, this just moves past them.
 fn DataFile.read_header(edit self, has_header: Bool) {
   rows = @read_rows(@data_start, first_sample_bytes)
-  (headings, size) = layouts.first_row(rows, @layout.separator) catch quote {
-    fail @locate(@data_start, quote)
+  (headings, size) = layouts.first_row(rows, @layout.separator) catch UnclosedQuote(_) {
+    fail @locate_quote(@data_start, rows)
   }
 
   @field_names = layouts.field_names(headings.map(heading => if has_header { heading } else { "" }))

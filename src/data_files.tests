@@ -8,14 +8,14 @@ fn file_of(contents: [u8], has_header: Bool = true) -> DataFile {
 }
 
 fn chunks_of(file: DataFile) -> List<Text> {
-  var chunks = List<Text>(), at = file.data_start
+  var found = List<Text>(), at = file.data_start
   while at < file.stat.size {
-    rows = file.read_rows(at, 64)
-    chunks.push(rows.utf8_lossy())
-    at += rows.size
+    chunk = file.read_chunk(at, 64)
+    found.push(chunk.text[..chunk.size].utf8_lossy())
+    at += chunk.size
   }
 
-  chunks
+  found
 }
 
 test "the data starts after the byte-order mark, the titles and the header" {

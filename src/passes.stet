@@ -7,11 +7,11 @@ import ./bookmarks { Bookmarks }
 import ./data_files { ChunkBytes, Unreadable }
 import ./hash_ranges { HashRange }
 import ./piles { Pile }
+import ./readers { Reader, RowCounts, Tally }
 import ./schedules { Schedule, SharedSchedule, Turn }
 import ./value_table { Full, SharedTable, Table }
 import ./values { LeadingZeros }
 import ./waits { Wait }
-import ./cells
 import ./field_masks
 import ./long_values
 
@@ -30,17 +30,8 @@ pub data Part { hashes: HashRange, fields: List<Bool> }
 // The table was full, with `size` values, when `bytes_read` of the pass's `total_bytes` were read.
 pub data Overflow { size: Size, bytes_read: Size, total_bytes: Size }
 
-// A ragged row has fewer cells than its file has fields, or a value beyond the last of them.
-pub data RowCounts { total: Size = 0, ragged: Size = 0, first_ragged_offset: Int? = none }
-
-// `filled` counts each field's cells that aren't blank, whatever their hashes, and `rows` has an
-// item for each file.
+// `filled` and `rows` are as in a Tally.
 pub data Pass { found: Table, filled: List<Size>, rows: List<RowCounts> }
-
-type Chunk { file: Int, start: Int, text: List<u8> }
-
-// What one core counted, as in a Pass.
-type Tally { filled: List<Size>, rows: List<RowCounts> }
 
 pub fn Pass.run(pile: Pile, settings: Settings, part: Part) -> Pass {
   // The few values of a range that can't be split have to be held, whatever they take.
@@ -69,11 +60,7 @@ pub fn Pass.run(pile: Pile, settings: Settings, part: Part) -> Pass {
 
 fn Pass.of(pile: Pile, take found: Table, tallies: [Tally]) -> Pass {
   var total = Tally.new(pile)
-  for tally in tallies {
-    for field, count in tally.filled { total.filled[field] += count }
-    for file, counts in tally.rows { total.rows[file].add(counts) }
-  }
-
+  for tally in tallies { total.add(tally) }
   Pass { found, filled: total.filled, rows: total.rows }
 }
 
@@ -85,34 +72,35 @@ fn Part.schedule(self, pile: Pile) -> Schedule {
   }))
 }
 
-fn Tally.new(pile: Pile) -> Tally {
-  Tally {
-    filled: List.filled(pile.field_count(), Size(0)),
-    rows: List.filled(pile.files.size, RowCounts {}),
-  }
-}
-
 // Reads chunks into the table until there are none left.
 fn work(pile: Pile, marks: Bookmarks, settings: Settings, part: Part) -> Tally {
-  var tally = Tally.new(pile), batch = Batch.new(part.hashes), previous: Turn? = none
+  var reader = Reader {
+    pile,
+    marks,
+    wanted: part.fields,
+    zeros: settings.zeros,
+    batch: Batch.new(part.hashes),
+    tally: Tally.new(pile),
+  }
+
+  var previous: Turn? = none
   while wait_for_turn(previous) is some(turn) {
     previous = turn
     file = pile.files[turn.file]
-    text = file.read_rows(turn.start, settings.chunk_bytes) catch Unreadable(problem) {
+    chunk = file.read_chunk(turn.start, settings.chunk_bytes) catch Unreadable(problem) {
       SharedSchedule.reject(turn, problem)
       continue
     }
 
-    SharedSchedule.finish(turn, text.size)
-    chunk = Chunk { file: turn.file, start: turn.start, text }
-    chunk.parse(pile, marks, part, settings.zeros, edit batch, edit tally) catch quote {
-      SharedSchedule.reject(turn, file.locate(turn.start, quote))
+    SharedSchedule.finish(turn, chunk.size)
+    reader.read(chunk, turn.file, turn.start) catch _ {
+      SharedSchedule.reject(turn, file.locate_quote(turn.start, chunk.text[..chunk.size]))
     }
 
-    value_table.flush(edit batch)
+    value_table.flush(edit reader.batch)
   }
 
-  tally
+  reader.tally
 }
 
 // Reads back the long values whose hashes turned up again, so that their bytes can be compared.
@@ -139,49 +127,5 @@ fn wait_for_turn(previous: Turn?) -> Turn? {
       :busy => wait.pause()
       :done => return none
     }
-  }
-}
-
-fn Chunk.parse(
-  self,
-  pile: Pile,
-  marks: Bookmarks,
-  part: Part,
-  zeros: LeadingZeros,
-  edit batch: Batch,
-  edit tally: Tally,
-) {
-  (file, first_field) = (pile.files[@file], pile.first_fields[@file])
-  width = file.field_names.size
-  edit filled = tally.filled[first_field..]
-  edit rows = tally.rows[@file]
-  var scratch = "", has_extra_value = false
-  cells.each_cell(@text, file.layout.separator, cell => {
-    values.with_value(cell.text, zeros, edit scratch, value => {
-      if cell.column < width {
-        filled[cell.column] += 1
-        field = first_field + cell.column
-        if part.fields[field] {
-          batch.add(value, field, marks.place_of(field, @start + cell.start))
-        }
-      } else {
-        has_extra_value = true
-      }
-    })
-
-    if cell.ends_row {
-      rows.total += 1
-      if replace(edit has_extra_value, false) or cell.column + 1 < width {
-        rows.add(RowCounts { ragged: 1, first_ragged_offset: @start + cell.row_start })
-      }
-    }
-  })
-}
-
-fn RowCounts.add(edit self, other: RowCounts) {
-  @total += other.total
-  @ragged += other.ragged
-  if other.first_ragged_offset is some(offset) {
-    @first_ragged_offset = min(offset, @first_ragged_offset else offset)
   }
 }

@@ -4,8 +4,9 @@ import ./hash_ranges { every_hash }
 import ./links { Link, Percent }
 import ./mismatches { Mismatches }
 import ./overlaps { Overlaps }
-import ./passes { Overflow, Part, Pass, RowCounts, Settings }
+import ./passes { Overflow, Part, Pass, Settings }
 import ./piles { Pile }
+import ./readers { RowCounts }
 import ./sweeps
 import ./value_table { Table }
 

@@ -1,0 +1,115 @@
+// Compares the reader with a plain version, which takes each cell in turn and has no short cuts.
+import io
+import system { FakeDisk }
+import ./hash_ranges { every_hash }
+import ./helpers
+import ./passes { Part, Pass, Settings }
+import ./data_files
+
+with Fs, Disk, FileInfo, FileControl = FakeDisk.new()
+
+table Piece    | text: Str {
+  comma        | ","
+  row          | ",,\n"
+  line_feed    | "\n"
+  carriage     | "\r"
+  quote        | "\""
+  quoted       | ",\"0,\"\"\n\","
+  space        | " "
+  no_break     | "\u{a0}"
+  zero         | "0"
+  numeral      | "12.5"
+  letter       | "x"
+  accent       | "ñ"
+  symbol       | "€"
+  windows_byte | "?"
+  run          | "abcdefghijklmnopqrstuvwxy"
+}
+
+fn joined(pieces: [Piece]) -> List<u8> {
+  pieces.map(piece => piece.text).join("").bytes.replace("?", [0xd1])
+}
+
+fn pass_over_file(settings: Settings) -> Pass {
+  Pass.run(Pile.gather(["f"], true), settings, Part {
+    hashes: every_hash,
+    fields: [true, true, true],
+  })
+}
+
+fn expect_as_plain(rows: [u8], zeros: LeadingZeros, chunk_bytes: data_files.ChunkBytes) {
+  // The rows that the layout is guessed from are in order.
+  start = "a,b,c\n" + ",,\n".repeat(60)
+  plain = concat([start[6..], rows])
+  var tally = Tally { filled: [0, 0, 0], rows: [RowCounts {}] }, has_extra_value = false
+  var holders = Map<Text, Set<Field>>(), is_unclosed = false
+  cells.each_cell(plain, :comma, cell => {
+    if values.value_of(cell.text, zeros) is some(value) {
+      if cell.column < 3 {
+        tally.filled[cell.column] += 1
+        holders.get_or_insert(value, Set()).add(cell.column)
+      } else {
+        has_extra_value = true
+      }
+    }
+
+    if cell.ends_row {
+      tally.rows[0].total += 1
+      if replace(edit has_extra_value, false) or cell.column < 2 {
+        tally.rows[0].add(RowCounts { ragged: 1, first_ragged_offset: 6 + cell.row_start })
+      }
+    }
+  }) catch _ {
+    is_unclosed = true
+  }
+
+  io.save("f", concat([start, rows]))
+  settings = Settings { zeros, max_bytes: 1 << 20, chunk_bytes }
+  if is_unclosed {
+    expect pass_over_file(settings) fails data_files.Unreadable.unclosed_quote(_, _)
+    return
+  }
+
+  pass = pass_over_file(settings)
+  expect pass.filled == tally.filled and pass.rows == tally.rows
+
+  // Long values that are in just one cell have only been counted.
+  var stored = helpers.contents(pass.found), bookmarked = [0; 3]
+  for value, fields in holders {
+    if stored.find((value, fields.keys().sorted())) is some(at) {
+      stored.remove(at)
+    } else {
+      expect value.size > value_keys.max_inline_bytes and fields.size == 1
+      for field in fields { bookmarked[field] += 1 }
+    }
+  }
+
+  expect stored.is_empty()
+  for number in 0..batches.region_count {
+    for field, count in pass.found.region(number).bookmarks { bookmarked[field] -= count }
+  }
+
+  expect bookmarked == [0; 3]
+}
+
+test "any text is read as the plain version reads it" (pieces: List<Piece>, zeros: LeadingZeros) {
+  expect_as_plain(joined(pieces), zeros, each(64, 4096))
+}
+
+test "a byte that needs care is noticed anywhere in a cell" {
+  piece = each(Piece.space, :no_break, :accent, :symbol, :windows_byte, :zero)
+  var rows = List<u8>()
+  for size in [0, 1, 9, 25, 26, 62, 63, 64, 127] {
+    (run, odd) = ("7".repeat(size), joined([piece]))
+    rows.extend(concat([odd, run, ",", run, odd, ",", run, odd, run, "\n"]).repeat(2))
+  }
+
+  expect_as_plain(rows, each(LeadingZeros.all), 4096)
+}
+
+test "the first unclosed quote is reported, though a later one is in an earlier column" {
+  good = "{"1".repeat(400)},2,3\n".repeat(50)
+  io.save("f", "{good}1,2,\"a\n\"b\n\"c\n\"d,2,3\n")
+  settings = Settings { zeros: :matter, max_bytes: 1 << 20 }
+  expect pass_over_file(settings) fails data_files.Unreadable.unclosed_quote(_, 51)
+}
