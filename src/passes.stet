@@ -8,6 +8,7 @@ import ./data_files { ChunkBytes, Unreadable }
 import ./hash_ranges { HashRange }
 import ./piles { Pile }
 import ./readers { Reader, RowCounts, Tally }
+import ./repeats { Repeats }
 import ./schedules { Schedule, SharedSchedule, Turn }
 import ./value_table { Full, SharedTable, Table }
 import ./values { LeadingZeros }
@@ -81,6 +82,7 @@ fn work(pile: Pile, marks: Bookmarks, settings: Settings, part: Part) -> Tally {
     zeros: settings.zeros,
     batch: Batch.new(part.hashes),
     tally: Tally.new(pile),
+    repeats: Repeats.new(pile.field_count(), pile.size()),
   }
 
   var previous: Turn? = none

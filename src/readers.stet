@@ -10,6 +10,7 @@ import ./cells { Separator, UnclosedQuote }
 import ./chunks { Chunk, Row, cell_size, padding }
 import ./field_masks { Field }
 import ./piles { Pile }
+import ./repeats { CellSize, Repeats, Written }
 import ./value_keys { InlineSize }
 import ./values { LeadingZeros }
 
@@ -54,6 +55,7 @@ pub data Reader {
   zeros: LeadingZeros,
   batch: Batch,
   tally: Tally,
+  repeats: Repeats,
   unquoted: List<u8> = [],
   decoded: Text = "",
 }
@@ -73,10 +75,31 @@ pub simd fn Reader.read(edit self, chunk: Chunk, file: Int, offset: Int) {
 
     if count == 0 { continue }
     for field in first_field..first_field + width {
-      found = next_cells(chunk.ends, edit starts[..count], edit spans)
-      if @wanted[field] { @add_cells(chunk.text, spans[..found], field, offset) }
+      @read_column(chunk, edit starts[..count], edit spans, field, offset)
     }
   }
+}
+
+// Reads the cell at each start, and moves the starts on to the next column.
+inline fn Reader.read_column(
+  edit self,
+  chunk: Chunk,
+  edit starts: [Size],
+  edit spans: [Span; strip_rows],
+  field: Field,
+  offset: Int,
+) {
+  (kept, dropped) = if @repeats.is_watching(field) {
+    next_new_cells(chunk, edit starts, edit spans, @repeats, field)
+  } else {
+    (next_cells(chunk.ends, edit starts, edit spans), Size(0))
+  }
+
+  if not @wanted[field] { return @repeats.record(field, 0, kept) }
+  @tally.filled[field] += dropped
+  @add_cells(chunk.text, edit spans[..kept], field, offset)
+  if @repeats.is_watching(field) { @remember(chunk.text, spans[..kept], field) }
+  @repeats.record(field, dropped, kept)
 }
 
 // Moves each start past a cell. Puts those that aren't empty in `spans`, and returns their number.
@@ -92,11 +115,46 @@ simd fn next_cells(ends: [u8], edit starts: [Size], edit spans: [Span; strip_row
   count
 }
 
+// Does the same, but leaves out repeats too, and also returns the number of those.
+simd fn next_new_cells(
+  chunk: Chunk,
+  edit starts: [Size],
+  edit spans: [Span; strip_rows],
+  repeats: Repeats,
+  field: Field,
+) -> (Size, Size) {
+  hint.no_inline()
+  var count: Size = 0, empty: Size = 0
+  for edit start in starts {
+    span = Span { start, size: cell_size(chunk.ends, start) }
+    start += span.size + 1
+    if CellSize.of(span.size) is some(size)
+        and repeats.has(Written.of(chunk.text[span.start..][..padding], size), field) {
+      continue
+    }
+
+    spans[count] = span
+    count += Int(span.size > 0)
+    empty += Int(span.size == 0)
+  }
+
+  (count, starts.size - count - empty)
+}
+
+// `add_cells` has just read these, and has emptied the blanks, whose repeats mustn't count as
+// filled.
+fn Reader.remember(edit self, text: [u8], spans: [Span], field: Field) {
+  for span in spans {
+    size = CellSize.of(span.size) else continue
+    if size > 0 { @repeats.add(Written.of(text[span.start..], size), field) }
+  }
+}
+
 // Most cells are their own values, and take a short cut.
-simd fn Reader.add_cells(edit self, text: [u8], spans: [Span], field: Field, offset: Int) {
+simd fn Reader.add_cells(edit self, text: [u8], edit spans: [Span], field: Field, offset: Int) {
   drops_zeros = @zeros is :ignored
   var blanks: Size = 0
-  for span in spans {
+  for edit span in spans {
     padded = text[span.start..][..padding]
     if not (drops_zeros and padded[0] == '0') {
       if InlineSize.of(span.size) is some(size) {
@@ -116,7 +174,10 @@ simd fn Reader.add_cells(edit self, text: [u8], spans: [Span], field: Field, off
       }
     }
 
-    blanks += Int(not @add_cell(text, span, field, offset))
+    if not @add_cell(text, span, field, offset) {
+      span.size = 0
+      blanks += 1
+    }
   }
 
   @tally.filled[field] += spans.size - blanks
@@ -166,7 +227,9 @@ fn Reader.read_odd_row(edit self, chunk: Chunk, row: Row, file: Int, offset: Int
     if column >= width {
       if @add_cell(chunk.text, span, none, offset) { is_ragged = true }
     } else if row.cells < width and @wanted[first_field + column] {
-      @add_cells(chunk.text, [span], first_field + column, offset)
+      @tally.filled[first_field + column] += Int(
+        @add_cell(chunk.text, span, first_field + column, offset)
+      )
     }
   }
 

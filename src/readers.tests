@@ -93,7 +93,7 @@ fn expect_as_plain(rows: [u8], zeros: LeadingZeros, chunk_bytes: data_files.Chun
 }
 
 test "any text is read as the plain version reads it" (pieces: List<Piece>, zeros: LeadingZeros) {
-  expect_as_plain(joined(pieces), zeros, each(64, 4096))
+  expect_as_plain(joined(pieces).repeat(each(1, 4)), zeros, each(64, 4096))
 }
 
 test "a byte that needs care is noticed anywhere in a cell" {

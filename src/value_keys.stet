@@ -37,15 +37,21 @@ pub inline fn numeral_key(padded: [u8], size: InlineSize) -> u64? {
   require padded.size >= padded_bytes
 
   if size > max_numeral_bytes { return none }
-  (low, low_errors) = nibbles(padded.load_le64(0), first_bytes[size + 8])
-  (high, high_errors) = nibbles(padded.load_le64(8), first_bytes[size])
+  (low, low_errors) = nibbles(padded.load_le64(0), first_bytes(size))
+  (high, high_errors) = nibbles(padded.load_le64(8), first_bytes(size - 8))
   if low_errors | high_errors != 0 { return none }
   packed = ((low | (low >> 28)) & 0xffff_ffff) | (((high | (high >> 4)) & 0xff) << 32)
   (numeral_kind << kind_shift) | (packed << mask_bits)
 }
 
-// Item 8 + n has all the bits of a word's first n bytes.
-const first_bytes: List<u64> = List.filled_by(8 + padded_bytes, at => {
+// Returns all the bits of a word's first bytes, which may be none or all of them.
+pub inline fn first_bytes(count: Int) -> u64 {
+  require -8 <= count < padded_bytes
+
+  byte_masks[8 + count]
+}
+
+const byte_masks: List<u64> = List.filled_by(8 + padded_bytes, at => {
   if at >= 16 { u64.max_value() } else { (u64(1) << (8 * max(at - 8, 0))) - 1 }
 })
 
@@ -62,12 +68,12 @@ pub inline fn text_key<n>(padded: [u8], size: InlineSize) -> [u64; n] {
   require padded.size >= padded_bytes
 
   var words = [u64(0); n]
-  head = ~padded.load_le64(0) & first_bytes[8 + (if n == 1 { size } else { head_bytes })]
+  head = ~padded.load_le64(0) & first_bytes(if n == 1 { size } else { head_bytes })
   words[0] = ((text_kind + u64(n - 1)) << kind_shift) | (head <<% mask_bits)
   for at in 1..n {
     start = text_bytes(at)
-    words[at] = ~padded.load_le64(start)
-      & first_bytes[8 + (if at == n - 1 { size - start } else { tail_bytes })]
+    words[at] =
+      ~padded.load_le64(start) & first_bytes(if at == n - 1 { size - start } else { tail_bytes })
   }
 
   words
@@ -80,7 +86,7 @@ pub inline fn width_of(head: u64) -> Int { 1 + max(Int(head >> kind_shift) - Int
 
 // Adds the bytes of the short value whose key starts `words`.
 pub fn unpack(words: [u64], edit value: List<u8>) {
-  packed = (words[0] >> mask_bits) & first_bytes[8 + head_bytes]
+  packed = (words[0] >> mask_bits) & first_bytes(head_bytes)
   if words[0] >> kind_shift == numeral_kind {
     for shift in [0, 8, 16, 24, 4, 12, 20, 28, 32, 36] {
       nibble = (packed >> shift) & 15

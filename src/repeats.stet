@@ -1,0 +1,92 @@
+// Remembers short cells that a core has read lately. A column of codes or dates has few values, so
+// most of its cells can be dropped as they're written, before they're decoded or hashed.
+import ./field_masks { Field }
+import ./value_keys
+
+pub const max_cell_bytes = 13
+
+pub type CellSize = Int where 0 <= it <= max_cell_bytes
+
+// A set of cells that differ only in the low 4 bits of their last byte, as a run of codes does. It
+// has their other bits and the byte that ends them, which isn't 0, and so shows their size. The top
+// 16 bits of `high` say which of the 16 such cells are in the set.
+pub type Written { low: u64, high: u64 }
+
+const members_shift = 48
+const shared_high: u64 = (1 << members_shift) - 1
+
+// For each size, this has the bits that a set's cells share.
+const shared_bits: List<Written> = List.filled_by(max_cell_bytes + 1, size => {
+  Written { low: shared_in_word(size), high: shared_in_word(size - 8) }
+})
+
+fn shared_in_word(size: Int) -> u64 {
+  last_low_bits = if 1 <= size <= 8 { u64(0x0f) << (8 * (size - 1)) } else { 0 }
+  value_keys.first_bytes(size + 1) ^ last_low_bits
+}
+
+// Returns the set of just one cell, which is the first `size` bytes.
+pub inline fn Written.of(padded: [u8], size: CellSize) -> Written {
+  require padded.size >= 16
+
+  member = (u64(1) << members_shift) << Int(padded[(size - 1) & 15] & 15)
+  Written {
+    low: padded.load_le64(0) & shared_bits[size].low,
+    high: (padded.load_le64(8) & shared_bits[size].high) | member,
+  }
+}
+
+const max_slots = 1 << 15
+
+// A field starts with this much credit. It gains two for a repeat and loses one for any other cell.
+// If that runs out, it isn't looked at for the next `rest_cells`.
+const first_credit = 4096
+const rest_cells = 200_000
+
+// A set goes in the slot of its hash plus its field's number. So one slot never has the same set
+// for two fields, and needn't say which field it has. A negative credit counts cells left to rest.
+pub type Repeats { slots: List<Written>, credits: List<Int> }
+
+pub fn Repeats.new(field_count: Size, pile_bytes: Size) -> Repeats {
+  size = 1 << (pile_bytes / 256).clamp(1, max_slots - 1).bit_width()
+  Repeats {
+    slots: List.filled_by(size, _ => Written { low: 0, high: 0 }),
+    credits: List.filled(min(field_count, size), first_credit),
+  }
+}
+
+// Says whether it's worth looking for repeats in this field. If not, it mustn't be done.
+pub inline fn Repeats.is_watching(self, field: Field) -> Bool {
+  field < @credits.size and @credits[field] >= 0
+}
+
+pub inline fn Repeats.has(self, cell: Written, field: Field) -> Bool {
+  kept = @slots[@slot_of(cell, field)]
+  (kept.low ^ cell.low) | ((kept.high ^ cell.high) & (cell.high | shared_high)) == 0
+}
+
+pub inline fn Repeats.add(edit self, cell: Written, field: Field) {
+  edit kept = @slots[@slot_of(cell, field)]
+  is_same_set = (kept.low ^ cell.low) | ((kept.high ^ cell.high) & shared_high) == 0
+  kept = Written {
+    low: cell.low,
+    high: if is_same_set { kept.high | cell.high } else { cell.high },
+  }
+}
+
+// Call this with the numbers of a field's cells that were dropped, and that weren't.
+pub fn Repeats.record(edit self, field: Field, dropped: Size, others: Size) {
+  edit credit = @credits.get(field) else return
+  if credit < 0 {
+    credit += others
+    if credit >= 0 { credit = first_credit }
+  } else {
+    credit = min(credit + 2 * dropped - others, 2 * first_credit)
+    if credit < 0 { credit = -rest_cells }
+  }
+}
+
+inline fn Repeats.slot_of(self, cell: Written, field: Field) -> Int {
+  hash = (cell.low +% (cell.high & shared_high) *% 0x2545_f491_4f6c_dd1d) *% 0x9e37_79b9_7f4a_7c15
+  (Int(hash >> 48) + field) & (@slots.size - 1)
+}
