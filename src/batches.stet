@@ -34,6 +34,8 @@ pub data Batch { hashes: HashRange, queues: [Queue; region_count] }
 
 pub fn Batch.new(hashes: HashRange) -> Batch { Batch { hashes, queues: [Queue {}; region_count] } }
 
+pub fn Batch.size(self) -> Size { @queues.sum(queue => queue.size()) }
+
 // The value has to be UTF-8, and not empty. `place` is for its bookmark, if it's long.
 pub fn Batch.add(edit self, value: [u8], field: Field, place: Place = no_place) {
   size = InlineSize.of(value.size) else return @add_long(value, field, place)

@@ -16,6 +16,8 @@ import ./waits { Wait }
 import ./field_masks
 import ./long_values
 
+// A core gathers this many values before it goes around the regions.
+const batch_size = 20_000
 const places_per_job = 1 << 13
 
 pub data Settings {
@@ -42,7 +44,7 @@ pub fn Pass.run(pile: Pile, settings: Settings, part: Part) -> Pass {
   schedule = part.schedule(pile)
   total_bytes = schedule.total_bytes
   workers = List.filled(min(settings.max_workers, 1 + total_bytes / settings.chunk_bytes), settings)
-  with SharedTable = Table.new(format, max_bytes), SharedSchedule = take schedule {
+  with SharedTable = Table.new(format, max_bytes, workers.size), SharedSchedule = take schedule {
     tallies = cores.map(workers, _ => work(pile, marks, settings, part) catch problem {
       SharedSchedule.stop()
       fail problem
@@ -94,14 +96,17 @@ fn work(pile: Pile, marks: Bookmarks, settings: Settings, part: Part) -> Tally {
       continue
     }
 
-    SharedSchedule.finish(turn, chunk.size)
+    progress = SharedSchedule.finish(turn, chunk.size)
     reader.read(chunk, turn.file, turn.start) catch _ {
       SharedSchedule.reject(turn, file.locate_quote(turn.start, chunk.text[..chunk.size]))
     }
 
-    value_table.flush(edit reader.batch)
+    if reader.batch.size() >= batch_size {
+      value_table.flush(edit reader.batch, progress, batch_size / 4)
+    }
   }
 
+  value_table.flush(edit reader.batch)
   reader.tally
 }
 

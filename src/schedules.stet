@@ -58,11 +58,12 @@ pub fn Schedule.next(edit self, previous: Turn?) -> Next {
   if @queue.is_empty() { :done } else { :busy }
 }
 
-// The turn's chunk had this many bytes.
-pub fn Schedule.finish(edit self, turn: Turn, size: Size) {
+// The turn's chunk had this many bytes. Returns the share of all the bytes that have been read.
+pub fn Schedule.finish(edit self, turn: Turn, size: Size) -> ignorable F64 {
   @cursors[turn.file].at = turn.start + size
   @cursors[turn.file].is_taken = false
   @bytes_read += size
+  F64(@bytes_read) / F64(@total_bytes)
 }
 
 // The turn's chunk is unreadable. The files before it are still read, so that the problem that's

@@ -5,6 +5,7 @@
 import masks
 import ./batches { Batch, region_count }
 import ./field_masks { Format }
+import ./growth { Budget, Sample }
 import ./long_values { Place }
 import ./regions { Region, bucket_bytes }
 import ./waits
@@ -13,28 +14,32 @@ import ./waits
 pub data Full { size: Size }
 
 // What a region had when it was last given back.
-type Usage { size: Size = 0, extra_bytes: Int = 0 }
+type Usage { size: Size = 0, load: Size = 0, extra_bytes: Int = 0 }
 
 // The borrower first grows the region to `homes`, and then may add `allowance` bytes beside them.
 pub type Loan { number: Size, region: Region, homes: Size, allowance: Int }
 
 // A region is none while it's on loan. Each will have `homes` once it has next been lent.
+// `earlier` is from when they were last two thirds of the way to being crowded.
 pub type Table {
   regions: List<Region?>,
   usage: List<Usage>,
   homes: Size = 1,
   longest: Size = 0,
   max_bytes: Int,
+  borrowers: Size,
+  earlier: Sample = Sample { load: 0, progress: 0.0 },
   is_full: Bool = false,
 }
 
 pub locked port SharedTable = Table { exchange, take_places_to_recall, hand_over }
 
-pub fn Table.new(format: Format, max_bytes: Int) -> Table {
+pub fn Table.new(format: Format, max_bytes: Int, borrowers: Size = 1) -> Table {
   Table {
     regions: List.filled(region_count, some(Region.new(format))),
     usage: List.filled(region_count, Usage {}),
     max_bytes,
+    borrowers: min(borrowers, region_count),
   }
 }
 
@@ -55,17 +60,16 @@ pub fn Table.take_places_to_recall(edit self) -> List<Place> {
   places
 }
 
-// Marks each value as being in its field, and empties the batch. After this fails with Full, the
-// table can't be used.
-pub fn flush(edit batch: Batch) {
-  var wanted: u64 = 0, finished: Loan? = none, wait = waits.Wait {}
-  for number, queue in batch.queues {
-    if queue.size() > 0 { wanted |= u64(1) << number }
-  }
-
-  while wanted != 0 or finished is not none {
-    var loan = SharedTable.exchange(finished.take(), wanted) else {
-      if wanted != 0 { wait.pause() }
+// Marks each of the batch's values as being in its field, when this share of the pile has been
+// read. If another core has a region, up to `max_left` of its values are left in the batch. After
+// this fails with Full, the table can't be used.
+pub fn flush(edit batch: Batch, progress: F64 = 1.0, max_left: Size = 0) {
+  var wanted = regions_with_over(batch, 0), finished: Loan? = none, wait = waits.Wait {}
+  loop {
+    var loan = SharedTable.exchange(finished.take(), wanted, progress) else {
+      wanted = regions_with_over(batch, max_left)
+      if wanted == 0 { return }
+      wait.pause()
       continue
     }
 
@@ -77,9 +81,19 @@ pub fn flush(edit batch: Batch) {
   }
 }
 
+fn regions_with_over(batch: Batch, size: Size) -> u64 {
+  var found: u64 = 0
+  for number, queue in batch.queues {
+    if queue.size() > size { found |= u64(1) << number }
+  }
+
+  found
+}
+
 // Takes one region back, and lends one whose bit is set in `wanted`, unless they're all on loan.
-pub fn Table.exchange(edit self, take finished: Loan?, wanted: u64) -> Loan? fails Full {
-  if take finished is some(loan) { @take_back(loan.number, take loan.region) }
+pub fn Table.exchange(edit self, take finished: Loan?, wanted: u64, progress: F64) -> Loan?
+    fails Full {
+  if take finished is some(loan) { @take_back(loan.number, take loan.region, progress) }
   if @is_full { fail Full { size: @size() } }
 
   var rest = wanted
@@ -95,25 +109,27 @@ pub fn Table.exchange(edit self, take finished: Loan?, wanted: u64) -> Loan? fai
   none
 }
 
-fn Table.take_back(edit self, number: Size, take region: Region) {
-  @usage[number] = Usage { size: region.size, extra_bytes: region.extra_bytes() }
+fn Table.take_back(edit self, number: Size, take region: Region, progress: F64) {
+  @usage[number] = Usage { size: region.size, load: region.load, extra_bytes: region.extra_bytes() }
   @longest = max(@longest, region.store.longest)
 
   // There's always room for one value, or splitting the work would get nowhere.
   if (@bytes_left() < 0 or region.is_exhausted()) and @size() > 1 { @is_full = true }
-  if region.is_crowded() and region.homes == @homes { @plan_growth() }
+  now = Sample { load: @usage.sum(usage => usage.load), progress }
+  if 3 * now.load < 2 * region_count * regions.max_load(@homes) { @earlier = now }
+  if region.is_crowded() and region.homes == @homes { @plan_growth(now) }
   @regions[number] = region
 }
 
-// The new buckets have to fit beside the old ones, so the last growth may be less than double.
-fn Table.plan_growth(edit self) {
-  homes = min(2 * @homes, @bytes_left() / (bucket_bytes * region_count))
-  if @size() <= 1 {
-    @homes *= 2
-  } else if 2 * homes < 3 * @homes {
-    @is_full = true
-  } else {
+fn Table.plan_growth(edit self, now: Sample) {
+  extra_bytes = @usage.sum(usage => usage.extra_bytes) - @longest
+  budget = Budget { max_bytes: @max_bytes, extra_bytes, borrowers: @borrowers }
+  if growth.next_homes(@homes, @earlier, now, budget) is some(homes) {
     @homes = homes
+  } else if @size() <= 1 {
+    @homes += 1
+  } else {
+    @is_full = true
   }
 }
 

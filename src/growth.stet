@@ -1,0 +1,54 @@
+// Decides how far the table grows. Each growth moves every value, and each spare bucket costs
+// memory. So it forecasts the final load from how fast that has lately been rising, and aims for
+// it.
+import ./batches { region_count }
+import ./regions { bucket_bytes, max_load }
+
+// The forecast is given this much more room than it needs.
+const margin_percent = 6
+
+// An early forecast is too high, since repeats come later. So if it's over this many times the
+// load, the table grows only part of the way, and forecasts again.
+const trusted_factor = 5
+const halfway_divisor = 4
+const max_factor = 8
+const min_growth_percent = 25
+
+// A large region takes whole huge pages, so it may as well use them.
+const homes_per_page = (1 << 21) / bucket_bytes
+
+// The whole table's load when this share of the pile had been read.
+pub data Sample { load: Size, progress: F64 }
+
+// What may be spent. `extra_bytes` are those in use beyond the buckets, and `borrowers` is how many
+// regions can grow at once, each with its old buckets beside its new ones.
+pub data Budget { max_bytes: Int, extra_bytes: Size, borrowers: Size }
+
+// Returns the new number of homes for each region, or none if too few more would fit.
+pub fn next_homes(homes: Size, earlier: Sample, now: Sample, budget: Budget) -> Size? {
+  require homes > 0
+
+  factor = forecast(earlier, now) / F64(max(region_count * max_load(homes), 1))
+  step = if factor <= F64(trusted_factor) { factor } else { factor / F64(halfway_divisor) }
+  least = homes + (homes * min_growth_percent).ceil_div(100)
+  var wanted = (F64(homes) * step).to_int_clamped(least, max_factor * homes)
+  if wanted > 2 * homes_per_page { wanted = wanted.round_up(homes_per_page) }
+  affordable = budget.max_homes(homes)
+  if 8 * affordable < 9 * homes { none } else { min(wanted, affordable) }
+}
+
+fn forecast(earlier: Sample, now: Sample) -> F64 {
+  // A small pile is all read before any of it is added.
+  if now.progress <= earlier.progress { return F64(2 * now.load) }
+  slope = F64(now.load - earlier.load) / (now.progress - earlier.progress)
+  (F64(now.load) + slope * (1.0 - now.progress)) * F64(100 + margin_percent) / 100.0
+}
+
+fn Budget.max_homes(self, homes: Size) -> Int {
+  bytes_per_home = region_count * bucket_bytes
+  while_growing = (@max_bytes - @extra_bytes - @borrowers * bucket_bytes * homes) / bytes_per_home
+
+  // The extra bytes are likely to rise in step with the load.
+  once_full = @max_bytes / (bytes_per_home + @extra_bytes / homes)
+  min(while_growing, once_full)
+}

@@ -1,0 +1,33 @@
+const plenty = Budget { max_bytes: 1 << 40, extra_bytes: 0, borrowers: 4 }
+
+// The regions have 1,000 homes, and are crowded. Their load has risen steadily.
+fn homes_after(progress: F64, budget: Budget = plenty) -> Size? {
+  now = Sample { load: region_count * max_load(1000), progress }
+  next_homes(1000, Sample { load: 0, progress: 0.0 }, now, budget)
+}
+
+test "it aims for the final size once that's near, and otherwise goes part of the way" {
+  expect homes_after(0.5) == 2120
+  expect homes_after(0.1) == 2650
+  expect homes_after(0.001) == 8000
+  expect homes_after(1.0) == 1250
+}
+
+test "the new buckets fit beside the old ones and the extra bytes" (
+  max_bytes: u32,
+  extra_bytes: u16,
+) {
+  budget = Budget {
+    max_bytes: max_bytes % 4_000_000,
+    extra_bytes: 16 * Int(extra_bytes),
+    borrowers: 4,
+  }
+
+  homes = homes_after(0.3, budget) else {
+    expect budget.max_bytes < 2 * (bucket_bytes * region_count * 1000 + budget.extra_bytes)
+    return
+  }
+
+  expect homes > 1000
+  expect bucket_bytes * (region_count * homes + 4 * 1000) + budget.extra_bytes <= budget.max_bytes
+}
