@@ -31,6 +31,14 @@ pub fn Format.for_pile(field_count: Size, bytes: Size) -> Format {
   if field_count < 1 << Format.narrow.lane_bits and bytes < 1 << 32 { :narrow } else { :wide }
 }
 
+// Returns the only field in a narrow mask, which is in this word's low bits.
+pub inline fn lone_field(word: u64) -> Field { Int(word & Format.narrow.mask_limit()) - 1 }
+
+// Says whether the word's low bits are a narrow mask that lists just one field.
+pub inline fn is_lone(word: u64) -> Bool {
+  (word & Format.narrow.mask_limit()) -% 1 < (u64(1) << Format.narrow.lane_bits) - 1
+}
+
 // Returns the largest mask.
 pub inline fn Format.mask_limit(self) -> Mask { (u64(1) << @bits) - 1 }
 

@@ -1,6 +1,6 @@
 import ./batches
 import ./field_masks { Field, Mask, Pool }
-import ./regions { Region }
+import ./regions { Address, Region }
 import ./value_table { Table }
 import ./value_keys
 
@@ -23,12 +23,21 @@ pub fn fields_of(pool: Pool, mask: Mask) -> List<Field> {
   fields
 }
 
+fn value_at(region: Region, address: Address) -> Text {
+  var value = List<u8>()
+  region.read_value(address, edit value)
+  value.utf8_lossy()
+}
+
 pub fn region_contents(region: Region) -> List<(Text, List<Field>)> {
-  var found = List<(Text, List<Field>)>(), value = List<u8>()
-  region.each_value(held => {
-    region.read_value(held.position, edit value)
-    found.push((value.utf8_lossy(), fields_of(region.pools[held.pool], held.mask)))
-  })
+  var found = List<(Text, List<Field>)>()
+  region.each_value(
+    edit found,
+    (edit all, address, field) => all.push((value_at(region, address), [field])),
+    (edit all, address, mask) => {
+      all.push((value_at(region, address), fields_of(region.pools[address.pool], mask)))
+    },
+  )
 
   found
 }

@@ -70,6 +70,15 @@ pub inline fn Store.set_mask(edit self, word: u64, mask: Mask) {
   @records.store_le64(place_in(word), mask)
 }
 
+// Calls visit with each record's place, in order. A place can be used as a word is.
+pub inline fn Store.each_place(self, visit: fn(u64)) {
+  var at: u64 = 0
+  while at < u64(@records.size) {
+    visit(at)
+    at += u64(header_bytes + @value(at).size)
+  }
+}
+
 // Starts fetching the record, supposing that its value has this size.
 pub inline fn Store.prefetch(self, word: u64, size: Size) {
   @records.prefetch(place_in(word))

@@ -9,8 +9,8 @@ pub type Examples = List<List<u8>>
 
 type Search { target: Field, examples: Examples }
 
-// `is_holder` is scratch space, which is all false between calls.
-pub type Mismatches { by_source: List<List<Search>>, is_holder: List<Bool> }
+// `value` is scratch space.
+pub type Mismatches { by_source: List<List<Search>>, value: List<u8> }
 
 pub fn Mismatches.new(field_count: Size, wanted: [Link]) -> Mismatches {
   var by_source = List.filled(field_count, List<Search>())
@@ -18,30 +18,29 @@ pub fn Mismatches.new(field_count: Size, wanted: [Link]) -> Mismatches {
     by_source[link.source].push(Search { target: link.target, examples: [] })
   }
 
-  Mismatches { by_source, is_holder: List.filled(field_count, false) }
+  Mismatches { by_source, value: [] }
 }
 
 pub inline fn Mismatches.is_source(self, field: Field) -> Bool { not @by_source[field].is_empty() }
 
-// Each different value has to be considered once, either here or in a block.
-pub fn Mismatches.consider(edit self, value: [u8], holders: [Field]) {
-  for field in holders { @is_holder[field] = true }
+// Each different value has to be considered once, either here or in a block. `read_value` replaces
+// a list's contents with the value, and is called only if it may be an example.
+pub inline fn Mismatches.consider(edit self, holders: [Field], read_value: fn(edit List<u8>)) {
   for source in holders {
     for edit search in @by_source[source] {
-      if not @is_holder[search.target] { keep_if_early(edit search.examples, value) }
+      if holders.has(search.target) { continue }
+      read_value(edit @value)
+      keep_if_early(edit search.examples, @value)
     }
   }
-
-  for field in holders { @is_holder[field] = false }
 }
 
-// `read_value` replaces a list's contents with the value of one of the block's rows.
+// Here `read_value` is also given one of the block's rows.
 pub fn Mismatches.consider_block(
   edit self,
   columns: [Column],
   read_value: fn(Size, edit List<u8>),
 ) {
-  var value = List<u8>()
   for source in columns {
     for edit search in @by_source[source.field] {
       at = columns.partition_point(column => column.field < search.target)
@@ -52,8 +51,8 @@ pub fn Mismatches.consider_block(
       }
 
       field_masks.each_row(missing, row => {
-        read_value(row, edit value)
-        keep_if_early(edit search.examples, value)
+        read_value(row, edit @value)
+        keep_if_early(edit search.examples, @value)
       })
     }
   }

@@ -5,7 +5,7 @@ test "the examples are the first three that only the source has" (a: List<u8>, b
     var holders = List<Field>()
     if a.has(byte) { holders.push(0) }
     if b.has(byte) { holders.push(1) }
-    found.consider([byte], holders)
+    found.consider(holders, (edit value) => { value = [byte] })
   }
 
   expect found.examples(forward).flatten() == first_missing(a, b)

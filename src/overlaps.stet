@@ -43,7 +43,7 @@ pub fn Overlaps.count_cells(edit self, field: Field, filled: Size) {
 }
 
 // Counts values that are in no other field, and aren't numbers.
-pub fn Overlaps.count_unshared(edit self, field: Field, count: Size) {
+pub inline fn Overlaps.count_unshared(edit self, field: Field, count: Size) {
   @fields[field].distinct += count
 }
 

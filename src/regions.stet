@@ -6,12 +6,15 @@
 import hint
 import masks
 import ./batches { Entry, LongEntry, Queue, home_bits }
-import ./field_masks { Format, Mask, Pool }
+import ./field_masks { Field, Format, Mask, Pool }
 import ./long_values { Place, Store, is_bookmark, is_long, place_in }
 import ./value_keys { mask_bits }
 
 const bucket_words = 8
 pub const bucket_bytes = 8 * bucket_words
+
+// This many have a bit for each word in one u64.
+const group_buckets = 8
 
 // A region is crowded when this share of its words are taken.
 pub const crowded_percent = 82
@@ -257,89 +260,158 @@ pub simd fn Region.grow(edit self, homes: Size) {
   var larger = List.filled(homes + homes / 1024, empty_bucket)
   var used = List.filled(larger.size, u8(0))
   spill = @format.extra_words
-  @each_position(value_keys.is_head, position => {
-    words = @words_from(position)
-    head = words[0]
-    key = words[..if is_long(head) { 1 } else { value_keys.width_of(head) }]
-    width = key.size + (if is_long(head) { 0 } else { spill })
-    hash = if is_long(head) { long_values.hash_in(head) } else { value_keys.hash_short(key) }
-    var at = home_of(hash, homes)
-    while at < used.size and used[at] + width > bucket_words { at += 1 }
-    if at == used.size { used.push(0) }
-    edit new = bucket_at(edit larger, at)
-    for k in 0..width { new[used[at] + k] = words[k] }
-    used[at] += u8(width)
+  @each_group((group, _) => {
+    // The widest go first, since they're the hardest to find room for.
+    each_word(
+      group,
+      word => value_keys.is_head(word) & is_wide(word, spill),
+      (words, _) => {
+        key = words[..value_keys.width_of(words[0])]
+        place(words[..key.size + spill], value_keys.hash_short(key), homes, edit larger, edit used)
+      },
+    )
+
+    each_word(
+      group,
+      word => value_keys.is_head(word) & (not is_wide(word, spill)),
+      (words, _) => {
+        place(words[..1], value_keys.hash_short(words[..1]), homes, edit larger, edit used)
+      },
+    )
+
+    each_word(group, is_long, (words, _) => {
+      place(words[..1], long_values.hash_in(words[0]), homes, edit larger, edit used)
+    })
   })
 
   (@buckets, @homes) = (larger, homes)
 }
 
-// A value in the table. `position` counts words, and `pool` says which pool its mask is from.
-pub data Found { position: Size, pool: Int, mask: Mask }
+inline fn is_wide(head: u64, extra_words: Size) -> Bool {
+  value_keys.has_tails(head) | (extra_words > 0)
+}
 
-// Leaves out the values that have only a bookmark.
-pub inline fn Region.each_value(self, visit: fn(Found)) {
+// `used` counts each bucket's words, since reading one back just after a write would stall.
+inline fn place(
+  words: [u64],
+  hash: u64,
+  homes: Size,
+  edit buckets: List<Bucket>,
+  edit used: List<u8>,
+) {
+  var at = home_of(hash, homes)
+  while Int(used[at]) + words.size > bucket_words {
+    at += 1
+    if at == used.size {
+      hint.cold_path()
+      used.push(0)
+      buckets.push(empty_bucket)
+    }
+  }
+
+  start = Int(used[at])
+  used[at] = u8(start + words.size)
+  for k, word in words { buckets[at][start + k] = word }
+}
+
+// Where a value is. `pool` is the one for its mask, and `position` is a count of the buckets'
+// words, or for a long value, its place in the store.
+pub data Address { pool: Int, position: Size }
+
+// Visits each value that has more than a bookmark. Most are amounts or dates that are in one field.
+// Those are never whole numbers, and go to `visit_lone` with that field.
+pub inline fn Region.each_value<T: Any>(
+  self,
+  edit total: T,
+  visit_lone: fn(edit T, Address, Field),
+  visit: fn(edit T, Address, Mask),
+) {
   (spill, mask_limit) = (@format.extra_words, @format.mask_limit())
-  @each_position(
-    word => value_keys.is_head(word) & (not is_bookmark(word)),
-    position => {
-      words = @words_from(position)
-      visit(
-        if is_long(words[0]) {
-          Found { position, pool: long_pool, mask: @store.mask(words[0]) }
-        } else {
-          width = value_keys.width_of(words[0])
-          Found { position, pool: width, mask: words[width * spill] & mask_limit }
-        }
+  @each_group((group, start) => {
+    each_word(group, is_lone_numeral, (words, at) => {
+      visit_lone(
+        edit total,
+        Address { pool: 1, position: start + at },
+        field_masks.lone_field(words[0]),
       )
-    },
+    })
+
+    each_word(
+      group,
+      word => value_keys.is_head(word) & (not is_lone_numeral(word)),
+      (words, at) => {
+        width = value_keys.width_of(words[0])
+        visit(
+          edit total,
+          Address { pool: width, position: start + at },
+          words[width * spill] & mask_limit,
+        )
+      },
+    )
+  })
+
+  @store.each_place(
+    word => visit(edit total, Address { pool: long_pool, position: Size(word) }, @store.mask(word))
   )
+}
+
+inline fn is_lone_numeral(word: u64) -> Bool {
+  value_keys.is_numeral_with_marks(word) & field_masks.is_lone(word)
 }
 
 // Calls visit with each bookmark's place, if it's from `start` up to `end`.
 pub inline fn Region.each_bookmark(self, start: Int, end: Int, visit: fn(Place)) {
-  @each_position(
-    word => is_bookmark(word) & (place_in(word) >= start) & (place_in(word) < end),
-    position => { visit(place_in(@words_from(position)[0])) },
+  @each_group(
+    (group, _) => each_word(
+      group,
+      word => is_bookmark(word) & (place_in(word) >= start) & (place_in(word) < end),
+      (words, _) => visit(place_in(words[0])),
+    )
   )
 }
 
-// Replaces the contents of `value` with the value at this position.
-pub fn Region.read_value(self, position: Size, edit value: List<u8>) {
-  words = @words_from(position)
+// Replaces the contents of `value` with the value at this address.
+pub fn Region.read_value(self, address: Address, edit value: List<u8>) {
   value.clear()
-  if is_long(words[0]) {
-    value.extend(@store.value(words[0]))
+  if address.pool == long_pool {
+    value.extend(@store.value(u64(address.position)))
   } else {
-    value_keys.unpack(words, edit value)
+    value_keys.unpack(words_from(@buckets, address.position), edit value)
   }
 }
 
-// Returns the value at this position, if it's a whole number.
-pub inline fn Region.number(self, position: Size, edit scratch: List<u8>) -> Int? {
-  head = @words_from(position)[0]
-  if not is_long(head) and not value_keys.may_be_number(head) { return none }
-  @read_value(position, edit scratch)
-  scratch.parse_digits(10)
+// Returns the value at this address, if it's a whole number.
+pub inline fn Region.number(self, address: Address, edit scratch: List<u8>) -> Int? {
+  if address.pool == long_pool { return @store.value(u64(address.position)).parse_digits(10) }
+  value_keys.number(words_from(@buckets, address.position), edit scratch)
 }
 
-inline fn Region.words_from(self, position: Size) -> [u64] {
-  @buckets[position / bucket_words][position % bucket_words..]
-}
-
-// It tests eight buckets at a time, since how many words will pass in one can't be predicted.
-inline fn Region.each_position(self, is_wanted: fn(u64) -> Bool, visit: fn(Size)) {
-  for first in 0..@buckets.size by 8 {
-    var wanted: u64 = 0
-    for at, bucket in @buckets[first..].first_items(8) {
-      wanted |= u64(bits_where(bucket, is_wanted)) <<% (bucket_words * at)
-    }
-
-    while wanted != 0 {
-      visit(bucket_words * first + masks.first_set_bit(wanted))
-      wanted = masks.clear_first_set_bit(wanted)
-    }
+// Calls visit with each group of buckets, and the position of its first word.
+inline fn Region.each_group(self, visit: fn([Bucket], Size)) {
+  for first in 0..@buckets.size by group_buckets {
+    for ahead in 0..group_buckets { @buckets.prefetch(first + 4 * group_buckets + ahead) }
+    visit(@buckets[first..].first_items(group_buckets), bucket_words * first)
   }
+}
+
+// Calls visit for each of a group's words that passes the test, with the rest of its bucket and its
+// position in the group. Which kind of word comes next can't be predicted, so it pays to pick out
+// each kind by itself.
+inline fn each_word(group: [Bucket], is_wanted: fn(u64) -> Bool, visit: fn([u64], Size)) {
+  var wanted: u64 = 0
+  for at, bucket in group {
+    wanted |= u64(bits_where(bucket, is_wanted)) <<% (bucket_words * at)
+  }
+
+  while wanted != 0 {
+    at = masks.first_set_bit(wanted)
+    visit(words_from(group, at), at)
+    wanted = masks.clear_first_set_bit(wanted)
+  }
+}
+
+inline fn words_from(buckets: [Bucket], position: Size) -> [u64] {
+  buckets[position / bucket_words][position % bucket_words..]
 }
 
 // Returns a bit for each word that passes the test.

@@ -10,7 +10,7 @@ import ./long_values { Place }
 import ./mismatches { Mismatches }
 import ./overlaps { Overlaps }
 import ./piles { Pile }
-import ./regions { Region }
+import ./regions { Address, Region }
 import ./value_table { Table }
 import ./values { LeadingZeros }
 
@@ -39,7 +39,9 @@ pub fn mismatches_in(found: Table, pile: Pile, zeros: LeadingZeros, wanted: [Lin
 
       // A value with a bookmark is in no other field.
       places = source_bookmarks(region, marks, empty)
-      marks.each_value(pile, zeros, places, (value, field) => examples.consider(value, [field]))
+      marks.each_value(pile, zeros, places, (value, field) => {
+        examples.consider([field], (edit into) => { into = value })
+      })
     }
 
     examples
@@ -70,16 +72,20 @@ simd fn count_region(region: Region, edit counts: Overlaps) {
   for field, count in region.bookmarks { counts.count_unshared(field, count) }
   var numbers = region.pools.map(pool => List<Int?>.filled(pool.rows, none))
   var holders = List<Field>(), scratch = List<u8>()
-  region.each_value(found => {
-    pool = region.pools[found.pool]
-    number = region.number(found.position, edit scratch)
-    if pool.row_of(found.mask) is some(row) {
-      if number is not none { numbers[found.pool][row] = number }
-    } else {
-      pool.list(found.mask, edit holders)
-      counts.count_value(number, holders)
-    }
-  })
+  region.each_value(
+    edit counts,
+    (edit total, _, field) => total.count_unshared(field, 1),
+    (edit total, address, mask) => {
+      pool = region.pools[address.pool]
+      number = region.number(address, edit scratch)
+      if pool.row_of(mask) is some(row) {
+        if number is not none { numbers[address.pool][row] = number }
+      } else {
+        pool.list(mask, edit holders)
+        total.count_value(number, holders)
+      }
+    },
+  )
 
   for at, pool in region.pools {
     pool.each_block((start, columns) => counts.count_block(numbers[at][start..], columns))
@@ -88,23 +94,27 @@ simd fn count_region(region: Region, edit counts: Overlaps) {
 
 simd fn search_region(region: Region, edit examples: Mismatches) {
   var positions = region.pools.map(pool => List.filled(pool.rows, Size(0)))
-  var holders = List<Field>(), value = List<u8>()
-  region.each_value(found => {
-    pool = region.pools[found.pool]
-    if pool.row_of(found.mask) is some(row) {
-      positions[found.pool][row] = found.position
-    } else {
-      pool.list(found.mask, edit holders)
-      if not holders.any(field => examples.is_source(field)) { return }
-      region.read_value(found.position, edit value)
-      examples.consider(value, holders)
-    }
-  })
+  var holders = List<Field>()
+  region.each_value(
+    edit examples,
+    (edit found, address, field) => {
+      found.consider([field], (edit value) => region.read_value(address, edit value))
+    },
+    (edit found, address, mask) => {
+      pool = region.pools[address.pool]
+      if pool.row_of(mask) is some(row) {
+        positions[address.pool][row] = address.position
+      } else {
+        pool.list(mask, edit holders)
+        found.consider(holders, (edit value) => region.read_value(address, edit value))
+      }
+    },
+  )
 
   for at, pool in region.pools {
     pool.each_block((start, columns) => {
       examples.consider_block(columns, (row, edit into) => {
-        region.read_value(positions[at][start + row], edit into)
+        region.read_value(Address { pool: at, position: positions[at][start + row] }, edit into)
       })
     })
   }

@@ -27,6 +27,9 @@ const each_byte: u64 = 0x0101_0101_0101_0101
 // A numeral's characters are the 14 from ',' on. Each becomes a number from 2 to 15.
 const numeral_offset: u64 = 0x2a
 
+// Where each of a numeral's characters is, in the order that's quickest to pack.
+const nibble_shifts = [0, 8, 16, 24, 4, 12, 20, 28, 32, 36]
+
 pub type InlineSize = Int where 0 <= it <= max_inline_bytes
 
 // Returns the most bytes of text that fit in this many words.
@@ -79,7 +82,10 @@ pub inline fn text_key<n>(padded: [u8], size: InlineSize) -> [u64; n] {
   words
 }
 
-pub inline fn is_head(word: u64) -> Bool { word >> kind_shift != 0 }
+// Says whether the word is the head of a short value's key.
+pub inline fn is_head(word: u64) -> Bool { (word >> kind_shift != 0) & (word >> 63 == 0) }
+
+pub inline fn has_tails(head: u64) -> Bool { head >> kind_shift > text_kind }
 
 // Returns the number of words in a short value's key.
 pub inline fn width_of(head: u64) -> Int { 1 + max(Int(head >> kind_shift) - Int(text_kind), 0) }
@@ -88,7 +94,7 @@ pub inline fn width_of(head: u64) -> Int { 1 + max(Int(head >> kind_shift) - Int
 pub fn unpack(words: [u64], edit value: List<u8>) {
   packed = (words[0] >> mask_bits) & first_bytes(head_bytes)
   if words[0] >> kind_shift == numeral_kind {
-    for shift in [0, 8, 16, 24, 4, 12, 20, 28, 32, 36] {
+    for shift in nibble_shifts {
       nibble = (packed >> shift) & 15
       if nibble == 0 { return }
       value.push(u8(nibble + numeral_offset))
@@ -104,13 +110,30 @@ inline fn unpack_text(word: u64, edit value: List<u8>) {
   value.truncate(value.size - word.leading_zeros() / 8)
 }
 
-// Rules out most of the short values that aren't all digits, without unpacking them.
-pub inline fn may_be_number(head: u64) -> Bool {
-  packed = head >> mask_bits
-  if head >> kind_shift != numeral_kind { return u8.wrap(~packed).is_digit() }
+// Returns the short value whose key starts `words`, if it's a whole number.
+pub inline fn number(words: [u64], edit scratch: List<u8>) -> Int? {
+  packed = words[0] >> mask_bits
+  if words[0] >> kind_shift == numeral_kind {
+    if is_numeral_with_marks(words[0]) { return none }
+    var total = 0
+    for shift in nibble_shifts {
+      nibble = Int((packed >> shift) & 15)
+      if nibble != 0 { total = 10 * total + nibble + Int(numeral_offset) - '0' }
+    }
 
-  // The marks are the numbers 2 to 5, whose top bit is clear and whose middle two differ.
-  ~packed & ((packed << 1) ^ (packed << 2)) & 0x88_8888_8888 == 0
+    return total
+  }
+
+  if not u8.wrap(~packed).is_digit() { return none }
+  scratch.clear()
+  unpack(words, edit scratch)
+  scratch.parse_digits(10)
+}
+
+// The marks are the numbers 2 to 5, whose top bit is clear and whose middle two differ.
+pub inline fn is_numeral_with_marks(word: u64) -> Bool {
+  marks = ~word & ((word <<% 1) ^ (word <<% 2)) & (0x88_8888_8888 << mask_bits)
+  (word >> kind_shift == numeral_kind) & (marks != 0)
 }
 
 // Hashes a short value's key, whatever mask its head has.

@@ -7,7 +7,7 @@ fn expect_round_trip(value: [u8]) {
   expect found == value
   expect is_head(key[0]) and width_of(key[0]) == key.size
   expect key[1..].all(tail => tail != 0 and not is_head(tail))
-  expect may_be_number(key[0]) or value.parse_digits(10) is none
+  expect number(key, edit found) == value.parse_digits(10)
 }
 
 test "a value of any size comes back from its key" {
@@ -28,7 +28,6 @@ test "just the digits and four marks make a numeral, wherever they are" {
         expect_round_trip(value)
         head = key_of(value)[0]
         expect (head >> kind_shift == numeral_kind) == "0123456789,-./".bytes.has(value[at])
-        if head >> kind_shift == numeral_kind { expect may_be_number(head) == value[at].is_digit() }
       }
     }
   }
