@@ -42,7 +42,7 @@ pub fn Bookmarks.each_value(
   places: [Place],
   visit: fn([u8], Field),
 ) {
-  var rest = places, scratch = ""
+  var rest = places, scratch = List<u8>()
   while rest.first() is some(first) {
     field = @field_at(first)
     (start, end) = @span(field)

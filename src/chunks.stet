@@ -60,6 +60,8 @@ pub simd fn Chunk.of(
   Chunk { text, size: if is_whole { size } else { row_start }, ends, rows }
 }
 
+pub fn Chunk.into_buffer(take self) -> List<u8> { take @text }
+
 // Returns the size of the cell at this offset, as it's written. `ends` is its chunk's.
 pub inline fn cell_size(ends: [u8], start: Size) -> Size {
   bits = ends.load_le64(start / 8) >> (start % 8)

@@ -59,14 +59,28 @@ pub fn DataFile.inspect(path: Path, has_header: Bool) -> DataFile {
 }
 
 // Returns the whole rows that end within `size` bytes of offset `start`, where a row begins. If
-// none does, it returns as much more as the first one needs.
-pub fn DataFile.read_chunk(self, start: Int, size: ChunkBytes) -> Chunk {
+// none does, it returns as much more as the first one needs. It reuses the memory of `buffer`.
+pub fn DataFile.read_chunk(
+  self,
+  start: Int,
+  size: ChunkBytes,
+  take buffer: List<u8> = [],
+) -> Chunk {
   require start < @stat.size
 
   (opened, left) = (io.open(@path), @stat.size - start)
-  piece = read_bytes(opened, start, min(size + chunks.padding, left))
-  if opened.stat() != @stat { fail opened.error(:changed) }
-  chunk = Chunk.of(piece, min(size, left), @layout.separator, is_whole: size >= left)
+  var piece = take buffer
+  count = min(size, left)
+  piece.grow_to(count + chunks.padding, 0)
+
+  // Unlike `read_exact`, this gives up on a slow disk.
+  found = opened.read_at(start, edit piece[..count]) catch io.Error { reason: :busy, .. } {
+    piece[..count].copy_from(read_bytes(opened, start, count))
+    count
+  }
+
+  if found != count or opened.stat() != @stat { fail opened.error(:changed) }
+  chunk = Chunk.of(piece, count, @layout.separator, is_whole: size >= left)
   if chunk.size > 0 { return chunk }
 
   rows = @read_rows(start, size)

@@ -87,11 +87,15 @@ fn work(pile: Pile, marks: Bookmarks, settings: Settings, part: Part) -> Tally {
     repeats: Repeats.new(pile.field_count(), pile.size()),
   }
 
-  var previous: Turn? = none
+  var previous: Turn? = none, buffer = List<u8>()
   while wait_for_turn(previous) is some(turn) {
     previous = turn
     file = pile.files[turn.file]
-    chunk = file.read_chunk(turn.start, settings.chunk_bytes) catch Unreadable(problem) {
+    chunk = file.read_chunk(
+      turn.start,
+      settings.chunk_bytes,
+      buffer.take(),
+    ) catch Unreadable(problem) {
       SharedSchedule.reject(turn, problem)
       continue
     }
@@ -101,6 +105,7 @@ fn work(pile: Pile, marks: Bookmarks, settings: Settings, part: Part) -> Tally {
       SharedSchedule.reject(turn, file.locate_quote(turn.start, chunk.text[..chunk.size]))
     }
 
+    buffer = chunk.into_buffer()
     if reader.batch.size() >= batch_size {
       value_table.flush(edit reader.batch, progress, batch_size / 4)
     }

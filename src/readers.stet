@@ -57,7 +57,7 @@ pub data Reader {
   tally: Tally,
   repeats: Repeats,
   unquoted: List<u8> = [],
-  decoded: Text = "",
+  decoded: List<u8> = [],
 }
 
 // Adds the values in a chunk, which is from this offset of this file, to the batch.

@@ -1,4 +1,5 @@
 // Decides what value a cell holds. Two cells match if their values have the same bytes.
+import masks
 import unicode
 
 pub type LeadingZeros = matter | ignored
@@ -10,24 +11,36 @@ const ascii_spaces = ascii_set(" \t\n\u{b}\u{c}\r")
 const windows_1252: List<Char> =
   "€\u{81}‚ƒ„…†‡ˆ‰Š‹Œ\u{8d}Ž\u{8f}\u{90}‘’“”•–—˜™š›œ\u{9d}žŸ".char_list()
 
+// The UTF-8 for each byte, with its size in the top byte.
+const decoded_bytes: List<u32> = List.filled_by(256, byte => {
+  text = "{if byte is 0x80..=0x9f { windows_1252[byte - 0x80] } else { Char(u8(byte)) }}"
+  u32(text.bytes.load_le64_padded()) | (u32(text.size) << 24)
+})
+
 // Calls visit with the cell's value, in UTF-8 and without the spaces around it, unless the cell is
 // blank. The caller keeps `scratch` between calls, so that no cell needs an allocation.
-pub inline fn with_value(cell: [u8], zeros: LeadingZeros, edit scratch: Text, visit: fn([u8])) {
-  text = if cell.is_ascii() {
-    cell.trim_chars(ascii_spaces)
-  } else if cell.utf8() is some(valid) {
-    unicode.trim(valid).bytes
-  } else {
-    decode_windows_1252(cell, edit scratch)
-    unicode.trim(scratch).bytes
-  }
+pub inline fn with_value(cell: [u8], zeros: LeadingZeros, edit scratch: List<u8>, visit: fn([u8])) {
+  text = trim(
+    if cell.utf8() is not none {
+      cell
+    } else {
+      size = decode_windows_1252(cell, edit scratch)
+      scratch[..size]
+    }
+  )
 
   if not text.is_empty() { visit(text[zeros_to_drop(text, zeros)..]) }
 }
 
+inline fn trim(utf8: [u8]) -> [u8] {
+  text = utf8.trim_chars(ascii_spaces)
+  if text.is_empty() or (text[0] | text[text.size - 1]) < 0x80 { return text }
+  unicode.trim(text.utf8() else panic("it's UTF-8")).bytes
+}
+
 // Returns the cell's value, or none if it's blank.
 pub fn value_of(cell: [u8], zeros: LeadingZeros) -> Text? {
-  var scratch = "", found: Text? = none
+  var scratch = List<u8>(), found: Text? = none
   with_value(cell, zeros, edit scratch, value => { found = value.utf8_lossy() })
   found
 }
@@ -49,9 +62,26 @@ inline fn zeros_to_drop(text: [u8], zeros: LeadingZeros) -> Size {
   count
 }
 
-fn decode_windows_1252(cell: [u8], edit text: Text) {
-  text.clear()
-  for byte in cell {
-    text.push_char(if byte is 0x80..=0x9f { windows_1252[byte - 0x80] } else { Char(byte) })
+const block_bytes = 32
+
+// Writes the cell as UTF-8 at the start of `buffer`, and returns its size. Each run of ASCII is
+// copied as a whole block, whose excess is then written over.
+simd fn decode_windows_1252(cell: [u8], edit buffer: List<u8>) -> Size {
+  buffer.grow_to(3 * cell.size + block_bytes, 0)
+  var size: Size = 0, at: Size = 0
+  while at + block_bytes <= cell.size {
+    block = cell[at..][..block_bytes]
+    buffer[size..][..block_bytes].copy_from(block)
+    step = min(masks.bitmask_x32(k => block[k] >= 0x80).trailing_zeros(), block_bytes - 1)
+    size += step + put_decoded(block[step], edit buffer[size + step..])
+    at += step + 1
   }
+
+  for byte in cell[at..] { size += put_decoded(byte, edit buffer[size..]) }
+  size
+}
+
+inline fn put_decoded(byte: u8, edit to: [u8]) -> Size {
+  to.store_le32(0, decoded_bytes[byte])
+  Size(decoded_bytes[byte] >> 24)
 }

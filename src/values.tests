@@ -37,3 +37,32 @@ test "a value is never empty, and is its own value" (cell: List<u8>, zeros: Lead
     expect value_of(value, zeros) == value
   }
 }
+
+// The plain version, which takes a character at a time.
+fn plain_value(cell: [u8]) -> Text {
+  var text = ""
+  if cell.utf8() is some(valid) {
+    text.add(valid)
+  } else {
+    for byte in cell {
+      text.push_char(if byte is 0x80..=0x9f { windows_1252[byte - 0x80] } else { Char(byte) })
+    }
+  }
+
+  unicode.trim(text)
+}
+
+test "a cell is decoded and trimmed as the plain version does it" (runs: List<(u8, u8)>) {
+  cell = runs.flat_map(((size, byte)) => List.filled(size % 40, u8('a')) + [byte])
+  for edge in ["", " ", "\u{a0} ", "é"] {
+    for written in [concat([edge, cell, edge]), concat([edge, cell.utf8_lossy(), edge])] {
+      expect (value_of(written, :matter) else "") == plain_value(written)
+    }
+  }
+}
+
+test "a cell of the widest characters fits in its buffer" {
+  for size in 1..100 {
+    expect value_of(List.filled(size, u8(0x80)), :matter) == "€".repeat(size)
+  }
+}
