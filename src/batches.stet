@@ -42,18 +42,18 @@ pub fn Batch.add(edit self, value: [u8], field: Field, place: Place = no_place) 
   var padded = [u8(0); padded_bytes]
   padded[..size].copy_from(value)
   if value_keys.numeral_key(padded, size) is some(head) {
-    @add_numeral(head, field)
+    @add_numeral(head, u32(field))
   } else {
-    @add_text(padded, size, field)
+    @add_text(padded, size, u32(field))
   }
 }
 
-pub inline fn Batch.add_numeral(edit self, head: u64, field: Field) {
+pub inline fn Batch.add_numeral(edit self, head: u64, field: u32) {
   @push([head], field, (edit queue, entry) => queue.one_word.push(entry))
 }
 
 // The value is the first `size` bytes, and isn't a numeral.
-pub inline fn Batch.add_text(edit self, padded: [u8], size: InlineSize, field: Field) {
+pub inline fn Batch.add_text(edit self, padded: [u8], size: InlineSize, field: u32) {
   if size <= text_bytes(1) {
     @push(text_key<1>(padded, size), field, (edit queue, entry) => queue.one_word.push(entry))
   } else if size <= text_bytes(2) {
@@ -80,10 +80,10 @@ pub inline fn Batch.add_long(edit self, value: [u8], field: Field, place: Place)
   queue.long.push(LongEntry { word, start, end: start + value.size, field })
 }
 
-inline fn Batch.push<n>(edit self, key: [u64; n], field: Field, to: fn(edit Queue, Entry<n>)) {
+inline fn Batch.push<n>(edit self, key: [u64; n], field: u32, to: fn(edit Queue, Entry<n>)) {
   hash = value_keys.hash_short(key)
   if @hashes.has(hash) {
-    to(edit @queues[region_of(hash)], Entry { key, hash: u32.wrap(hash), field: u32(field) })
+    to(edit @queues[region_of(hash)], Entry { key, hash: u32.wrap(hash), field })
   }
 }
 

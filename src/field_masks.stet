@@ -59,9 +59,12 @@ pub type Pool {
   first_row: Mask,
   max_rows: Int,
   columns: List<List<u64>> = [],
+  pending: List<Bit> = [],
   pub readonly rows: Size = 0,
   pub readonly bytes_used: Size = 0,
 }
+
+type Bit { row: Size, field: Field }
 
 type LaneBits = Int where 1 <= it <= 16
 
@@ -79,10 +82,11 @@ pub inline fn Pool.first(edit self, field: Field) -> Mask {
   if @is_listable(field) { u64(field + 1) } else { @widen(no_fields, field) }
 }
 
-// Returns the mask with the field added. The old mask mustn't be used again.
+// Returns the mask with the field added. The old mask mustn't be used again, and a row isn't up to
+// date until `settle` has been called.
 pub inline fn Pool.add(edit self, mask: Mask, field: Field) -> Mask {
   if @row_of(mask) is some(row) {
-    @set(row, field)
+    @pending.push(Bit { row, field })
     return mask
   }
 
@@ -152,17 +156,25 @@ pub inline fn without(kept: RowSet, removed: RowSet) -> RowSet {
 fn Pool.widen(edit self, listed: Mask, added: Field) -> Mask {
   require @rows < @max_rows
 
-  hint.no_inline()
   row = @rows
   @rows += 1
-  each_listed(listed, @lane_bits, field => @set(row, field))
-  @set(row, added)
+  each_listed(listed, @lane_bits, field => @pending.push(Bit { row, field }))
+  @pending.push(Bit { row, field: added })
   @first_row + u64(row)
 }
 
-inline fn Pool.set(edit self, row: Size, field: Field) {
-  if field >= @columns.size or row / 64 >= @columns[field].size { @lengthen(field, row / 64 + 1) }
-  @columns[field][row / 64] |= u64(1) << (row % 64)
+// Sets the bits that have been put off. In a loop of their own, their cache misses overlap.
+pub simd fn Pool.settle(edit self) {
+  hint.no_inline()
+  var bits = @pending.take()
+  for bit in bits {
+    (field, at) = (bit.field, bit.row / 64)
+    if field >= @columns.size or at >= @columns[field].size { @lengthen(field, at + 1) }
+    @columns[field][at] |= u64(1) << (bit.row % 64)
+  }
+
+  bits.clear()
+  @pending = bits
 }
 
 fn Pool.lengthen(edit self, field: Field, words: Size) {

@@ -11,6 +11,7 @@ test "masks that share a pool hold the same fields as Sets" (steps: List<(Bool, 
   for (is_second, choice) in steps {
     (which, field) = (Int(is_second), usable[Int(choice) % usable.size])
     held[which] = pool.add(held[which], field)
+    pool.settle()
     expected[which].add(field)
     for at, mask in held { expect fields_of(pool, mask) == expected[at].keys().sorted() }
   }
@@ -19,9 +20,11 @@ test "masks that share a pool hold the same fields as Sets" (steps: List<(Bool, 
 test "a wide mask needs no room in the pool until it's in a fifth field" {
   var pool = Pool.new(:wide), mask = no_fields
   for field in [999, 0, 500, 0, 64, 999] { mask = pool.add(mask, field) }
+  pool.settle()
   expect pool.bytes_used == 0
 
   mask = pool.add(mask, 7)
+  pool.settle()
   expect fields_of(pool, mask) == [0, 7, 64, 500, 999] and pool.bytes_used == 5 * 8
 }
 
@@ -31,6 +34,7 @@ test "rows in different words and blocks stay apart" {
     for row, edit mask in held { mask = pool.add(mask, row % 7 + step) }
   }
 
+  pool.settle()
   for row in 0..held.size by 9 {
     expect fields_of(pool, held[row]) == List.filled_by(6, step => Field(row % 7 + step))
   }

@@ -3,15 +3,14 @@
 // It takes a strip of rows, and goes down one column of it at a time. The cells of a column are
 // alike, so the processor can predict which way each will go.
 import hint
-import masks
 import ./batches { Batch }
 import ./bookmarks { Bookmarks }
 import ./cells { Separator, UnclosedQuote }
-import ./chunks { Chunk, Row, cell_size, padding }
+import ./chunks { Chunk, Row, cell_size }
+import ./columns { Column, Span }
 import ./field_masks { Field }
 import ./piles { Pile }
-import ./repeats { CellSize, Repeats, Written }
-import ./value_keys { InlineSize }
+import ./repeats { Repeats }
 import ./values { LeadingZeros }
 
 // A strip's text should fit in the fastest cache.
@@ -43,9 +42,6 @@ pub fn Tally.add(edit self, other: Tally) {
   for field, count in other.filled { @filled[field] += count }
   for file, counts in other.rows { @rows[file].add(counts) }
 }
-
-// A cell as it's written, in its chunk.
-type Span { start: Size, size: Size }
 
 // One core's work in a pass. `wanted` has an item for each field.
 pub data Reader {
@@ -89,110 +85,14 @@ inline fn Reader.read_column(
   field: Field,
   offset: Int,
 ) {
-  (kept, dropped) = if @repeats.is_watching(field) {
-    next_new_cells(chunk, edit starts, edit spans, @repeats, field)
-  } else {
-    (next_cells(chunk.ends, edit starts, edit spans), Size(0))
-  }
-
-  if not @wanted[field] { return @repeats.record(field, 0, kept) }
-  @tally.filled[field] += dropped
-  @add_cells(chunk.text, edit spans[..kept], field, offset)
-  if @repeats.is_watching(field) { @remember(chunk.text, spans[..kept], field) }
-  @repeats.record(field, dropped, kept)
-}
-
-// Moves each start past a cell. Puts those that aren't empty in `spans`, and returns their number.
-simd fn next_cells(ends: [u8], edit starts: [Size], edit spans: [Span; strip_rows]) -> Size {
-  var count: Size = 0
-  for edit start in starts {
-    size = cell_size(ends, start)
-    spans[count] = Span { start, size }
-    count += Int(size > 0)
-    start += size + 1
-  }
-
-  count
-}
-
-// Does the same, but leaves out repeats too, and also returns the number of those.
-simd fn next_new_cells(
-  chunk: Chunk,
-  edit starts: [Size],
-  edit spans: [Span; strip_rows],
-  repeats: Repeats,
-  field: Field,
-) -> (Size, Size) {
-  hint.no_inline()
-  var count: Size = 0, empty: Size = 0
-  for edit start in starts {
-    span = Span { start, size: cell_size(chunk.ends, start) }
-    start += span.size + 1
-    if CellSize.of(span.size) is some(size)
-        and repeats.has(Written.of(chunk.text[span.start..][..padding], size), field) {
-      continue
-    }
-
-    spans[count] = span
-    count += Int(span.size > 0)
-    empty += Int(span.size == 0)
-  }
-
-  (count, starts.size - count - empty)
-}
-
-// `add_cells` has just read these, and has emptied the blanks, whose repeats mustn't count as
-// filled.
-fn Reader.remember(edit self, text: [u8], spans: [Span], field: Field) {
-  for span in spans {
-    size = CellSize.of(span.size) else continue
-    if size > 0 { @repeats.add(Written.of(text[span.start..], size), field) }
-  }
-}
-
-// Most cells are their own values, and take a short cut.
-simd fn Reader.add_cells(edit self, text: [u8], edit spans: [Span], field: Field, offset: Int) {
-  drops_zeros = @zeros is :ignored
-  var blanks: Size = 0
-  for edit span in spans {
-    padded = text[span.start..][..padding]
-    if not (drops_zeros and padded[0] == '0') {
-      if InlineSize.of(span.size) is some(size) {
-        if value_keys.numeral_key(padded, size) is some(head) {
-          @batch.add_numeral(head, field)
-          continue
-        }
-
-        if is_plain(text, span) {
-          @batch.add_text(padded, size, field)
-          continue
-        }
-      } else if is_plain(text, span) {
-        place = @marks.place_of(field, offset + span.start)
-        @batch.add_long(text[span.start..][..span.size], field, place)
-        continue
-      }
-    }
-
-    if not @add_cell(text, span, field, offset) {
-      span.size = 0
-      blanks += 1
-    }
-  }
-
-  @tally.filled[field] += spans.size - blanks
-}
-
-// Says whether a cell is ASCII, with no quote at its start and no space at either end.
-inline fn is_plain(text: [u8], span: Span) -> Bool {
-  if (text[span.start] <= '"') | (text[span.start + span.size - 1] <= ' ') { return false }
-  var at: Size = 0
-  loop {
-    block = text[span.start + at..][..padding]
-    ascii = masks.first_set_bit(masks.bitmask_x64(k => block[k] >= 0x80))
-    at += ascii
-    if at >= span.size { return true }
-    if ascii < padding { return false }
+  found = columns.next_cells(chunk, edit starts, edit spans)
+  if not @wanted[field] { return }
+  kept = @repeats.drop_repeats(chunk.text, edit spans[..found], field)
+  column = Column { text: chunk.text, field, offset, zeros: @zeros }
+  left = column.add_plain(edit spans[..kept], @marks, edit @batch)
+  @tally.filled[field] += found - left
+  for span in spans[..left] {
+    @tally.filled[field] += Int(@add_cell(chunk.text, span, field, offset))
   }
 }
 

@@ -5,6 +5,7 @@ import ./hash_ranges { every_hash }
 import ./helpers
 import ./passes { Part, Pass, Settings }
 import ./data_files
+import ./value_keys
 
 with Fs, Disk, FileInfo, FileControl = FakeDisk.new()
 

@@ -128,6 +128,7 @@ simd fn Region.add_short<n>(edit self, edit entries: List<Entry<n>>, count: Size
     },
   )
 
+  pool.settle()
   entries.truncate(entries.size - taken.size)
   @size += added
   @load += added * (bucket_words / (bucket_words / width))
@@ -176,6 +177,7 @@ simd fn Region.add_long(
   @size += added
   @load += added
   for entry in doubtful { @add_doubtful(entry, bytes[entry.start..entry.end]) }
+  @pools[long_pool].settle()
   bytes.truncate(taken[0].start)
   entries.truncate(entries.size - taken.size)
 }

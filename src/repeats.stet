@@ -1,16 +1,18 @@
 // Remembers short cells that a core has read lately. A column of codes or dates has few values, so
 // most of its cells can be dropped as they're written, before they're decoded or hashed.
+import hint
+import ./columns { Span }
 import ./field_masks { Field }
 import ./value_keys
 
-pub const max_cell_bytes = 13
+const max_cell_bytes = 13
 
-pub type CellSize = Int where 0 <= it <= max_cell_bytes
+type CellSize = Int where 0 <= it <= max_cell_bytes
 
 // A set of cells that differ only in the low 4 bits of their last byte, as a run of codes does. It
 // has their other bits and the byte that ends them, which isn't 0, and so shows their size. The top
 // 16 bits of `high` say which of the 16 such cells are in the set.
-pub type Written { low: u64, high: u64 }
+type Written { low: u64, high: u64 }
 
 const members_shift = 48
 const shared_high: u64 = (1 << members_shift) - 1
@@ -26,7 +28,7 @@ fn shared_in_word(size: Int) -> u64 {
 }
 
 // Returns the set of just one cell, which is the first `size` bytes.
-pub inline fn Written.of(padded: [u8], size: CellSize) -> Written {
+inline fn Written.of(padded: [u8], size: CellSize) -> Written {
   require padded.size >= 16
 
   member = (u64(1) << members_shift) << Int(padded[(size - 1) & 15] & 15)
@@ -55,17 +57,54 @@ pub fn Repeats.new(field_count: Size, pile_bytes: Size) -> Repeats {
   }
 }
 
+// Moves the cells that may be new to the front, and returns their number. The rest aren't blank.
+pub inline fn Repeats.drop_repeats(
+  edit self,
+  text: [u8],
+  edit spans: [Span],
+  field: Field,
+) -> Size {
+  var kept = spans.size
+  if @is_watching(field) {
+    kept = @sift(text, edit spans, field)
+    if kept > 0 { @remember(text, spans[..kept], field) }
+  }
+
+  @record(field, spans.size - kept, kept)
+  kept
+}
+
+simd fn Repeats.sift(self, text: [u8], edit spans: [Span], field: Field) -> Size {
+  hint.no_inline()
+  columns.sift(edit spans, span => {
+    size = CellSize.of(span.size) else return false
+    @has(Written.of(text[span.start..span.start + 16], size), field)
+  })
+}
+
+simd fn Repeats.remember(edit self, text: [u8], spans: [Span], field: Field) {
+  for span in spans {
+    size = CellSize.of(span.size) else continue
+    cell = text[span.start..]
+    if is_never_blank(cell[0]) or is_never_blank(cell[size / 2]) {
+      @add(Written.of(cell, size), field)
+    }
+  }
+}
+
+inline fn is_never_blank(byte: u8) -> Bool { '"' < byte < 0x7f }
+
 // Says whether it's worth looking for repeats in this field. If not, it mustn't be done.
-pub inline fn Repeats.is_watching(self, field: Field) -> Bool {
+inline fn Repeats.is_watching(self, field: Field) -> Bool {
   field < @credits.size and @credits[field] >= 0
 }
 
-pub inline fn Repeats.has(self, cell: Written, field: Field) -> Bool {
+inline fn Repeats.has(self, cell: Written, field: Field) -> Bool {
   kept = @slots[@slot_of(cell, field)]
   (kept.low ^ cell.low) | ((kept.high ^ cell.high) & (cell.high | shared_high)) == 0
 }
 
-pub inline fn Repeats.add(edit self, cell: Written, field: Field) {
+inline fn Repeats.add(edit self, cell: Written, field: Field) {
   edit kept = @slots[@slot_of(cell, field)]
   is_same_set = (kept.low ^ cell.low) | ((kept.high ^ cell.high) & shared_high) == 0
   kept = Written {
@@ -75,7 +114,7 @@ pub inline fn Repeats.add(edit self, cell: Written, field: Field) {
 }
 
 // Call this with the numbers of a field's cells that were dropped, and that weren't.
-pub fn Repeats.record(edit self, field: Field, dropped: Size, others: Size) {
+fn Repeats.record(edit self, field: Field, dropped: Size, others: Size) {
   edit credit = @credits.get(field) else return
   if credit < 0 {
     credit += others

@@ -139,9 +139,9 @@ pub inline fn is_numeral_with_marks(word: u64) -> Bool {
 // Hashes a short value's key, whatever mask its head has.
 pub inline fn hash_short(key: [u64]) -> u64 {
   var hash = key[0] >> mask_bits
-  if key.size == 1 { hash = mix(hash, 0) }
+  if key.size == 1 { return mix(hash, 0) }
   for tail in key[1..] { hash = mix(hash, tail) }
-  mix(hash, 0)
+  hash
 }
 
 pub inline fn hash_long(value: [u8]) -> u64 {
@@ -152,7 +152,7 @@ pub inline fn hash_long(value: [u8]) -> u64 {
     hash = mix(value.load_le64(at), value.load_le64(at + 8) ^ hash)
   }
 
-  mix(mix(value.load_le64(value.size - 16), value.load_le64(value.size - 8) ^ hash), 0)
+  mix(value.load_le64(value.size - 16), value.load_le64(value.size - 8) ^ hash)
 }
 
 // Folds a 128-bit product. A factor of 0 would erase the other, so each constant has a byte that

@@ -1,0 +1,124 @@
+// The loops that go down one column of a strip of rows. Each is kept small and apart from the rest,
+// so that all it needs stays in registers.
+import hint
+import masks
+import ./batches { Batch }
+import ./bookmarks { Bookmarks }
+import ./chunks { Chunk, cell_size, padding }
+import ./field_masks { Field }
+import ./value_keys { InlineSize, max_inline_bytes, max_numeral_bytes }
+import ./values { LeadingZeros }
+
+// A cell as it's written, in its chunk.
+pub data Span { start: Size, size: Size }
+
+// Cells of one field, in a chunk that was read from `offset`. None is empty.
+pub data Column { text: [u8], field: Field, offset: Int, zeros: LeadingZeros }
+
+// Moves each start past a cell. Puts those that aren't empty in `spans`, and returns their number.
+pub simd fn next_cells(chunk: Chunk, edit starts: [Size], edit spans: [Span]) -> Size {
+  require starts.size <= spans.size
+
+  hint.no_inline()
+  var count: Size = 0
+  for edit start in starts {
+    size = cell_size(chunk.ends, start)
+    spans[count] = Span { start, size }
+    count += Int(size > 0)
+    start += size + 1
+  }
+
+  count
+}
+
+// Moves the spans that `consume` refuses to the front, and returns their number.
+pub inline fn sift(edit spans: [Span], consume: fn(Span) -> Bool) -> Size {
+  var left: Size = 0
+  for at in 0..spans.size {
+    span = spans[at]
+    if not consume(span) {
+      spans[left] = span
+      left += 1
+    }
+  }
+
+  left
+}
+
+// Most cells are their own values. This adds those to the batch, and sifts out the rest.
+pub inline fn Column.add_plain(
+  self,
+  edit spans: [Span],
+  marks: Bookmarks,
+  edit batch: Batch,
+) -> Size {
+  // The first cell shows which loop is likely to take them all.
+  first = spans.first()?.size else return 0
+  var left = spans.size
+  if first > max_inline_bytes { left = @add_long(edit spans, marks, edit batch) }
+  if first <= max_numeral_bytes { left = @add_numerals(edit spans, edit batch) }
+  if left > 0 { left = @add_text(edit spans[..left], edit batch) }
+  if left > 0 and first > max_numeral_bytes { left = @add_numerals(edit spans[..left], edit batch) }
+  if left > 0 and first <= max_inline_bytes {
+    left = @add_long(edit spans[..left], marks, edit batch)
+  }
+
+  left
+}
+
+simd fn Column.add_numerals(self, edit spans: [Span], edit batch: Batch) -> Size {
+  hint.no_inline()
+  (text, field, refused) = (@text, u32(@field), @refused_start())
+  sift(edit spans, span => {
+    size = InlineSize.of(span.size) else return false
+    padded = text[span.start..span.start + padding]
+    head = value_keys.numeral_key(padded, size) else return false
+    if padded[0] == refused { return false }
+    batch.add_numeral(head, field)
+    true
+  })
+}
+
+simd fn Column.add_text(self, edit spans: [Span], edit batch: Batch) -> Size {
+  hint.no_inline()
+  (text, field, refused) = (@text, u32(@field), @refused_start())
+  sift(edit spans, span => {
+    size = InlineSize.of(span.size) else return false
+    padded = text[span.start..span.start + padding]
+    if not has_plain_ends(padded[..size], refused) { return false }
+    if masks.bitmask_x32(k => padded[k] >= 0x80).trailing_zeros() < size { return false }
+    if value_keys.numeral_key(padded, size) is not none { return false }
+    batch.add_text(padded, size, field)
+    true
+  })
+}
+
+simd fn Column.add_long(self, edit spans: [Span], marks: Bookmarks, edit batch: Batch) -> Size {
+  hint.no_inline()
+  (text, field, refused) = (@text, @field, @refused_start())
+  sift(edit spans, span => {
+    if span.size <= max_inline_bytes { return false }
+    cell = text[span.start..span.start + span.size]
+    if not has_plain_ends(cell, refused) or not is_ascii(cell) { return false }
+    batch.add_long(cell, field, marks.place_of(field, @offset + span.start))
+    true
+  })
+}
+
+// A plain cell can't start with this byte.
+inline fn Column.refused_start(self) -> u8 {
+  if @zeros is :ignored { '0' } else { '"' }
+}
+
+// Says that there's no quote at the start, and no space at either end.
+inline fn has_plain_ends(cell: [u8], refused_start: u8) -> Bool {
+  cell[0] > '"' and cell[0] != refused_start and cell[cell.size - 1] > ' '
+}
+
+inline fn is_ascii(cell: [u8]) -> Bool {
+  require cell.size > 16
+
+  var bits = cell.load_le64(cell.size - 16) | cell.load_le64(cell.size - 8)
+  for at in 0..cell.size - 16 by 16 { bits |= cell.load_le64(at) | cell.load_le64(at + 8) }
+  bits & 0x8080_8080_8080_8080 == 0
+}
