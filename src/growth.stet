@@ -11,37 +11,36 @@ const margin_percent = 6
 // load, the table grows only part of the way, and forecasts again.
 const trusted_factor = 5
 const halfway_divisor = 4
-const max_factor = 8
+const max_factor = 64
 const min_growth_percent = 25
 
 // A large region takes whole huge pages, so it may as well use them.
 const homes_per_page = (1 << 21) / bucket_bytes
 
-// The whole table's load when this share of the pile had been read.
-pub data Sample { load: Size, progress: F64 }
+// A region's load after this many entries had been added.
+pub data Sample { load: Size = 0, entries: Size = 0 }
 
 // What may be spent. `extra_bytes` are those in use beyond the buckets, and `borrowers` is how many
 // regions can grow at once, each with its old buckets beside its new ones.
 pub data Budget { max_bytes: Int, extra_bytes: Size, borrowers: Size }
 
+// Returns the load that a region would reach after this many entries in all.
+pub fn forecast(earlier: Sample, now: Sample, entries: Size) -> F64 {
+  slope = F64(now.load - earlier.load) / F64(max(now.entries - earlier.entries, 1))
+  F64(now.load) + slope * F64(max(entries - now.entries, 0))
+}
+
 // Returns the new number of homes for each region, or none if too few more would fit.
-pub fn next_homes(homes: Size, earlier: Sample, now: Sample, budget: Budget) -> Size? {
+pub fn next_homes(homes: Size, final_load: F64, budget: Budget) -> Size? {
   require homes > 0
 
-  factor = forecast(earlier, now) / F64(max(region_count * max_load(homes), 1))
+  factor = final_load * F64(100 + margin_percent) / F64(100 * max_load(homes))
   step = if factor <= F64(trusted_factor) { factor } else { factor / F64(halfway_divisor) }
   least = homes + (homes * min_growth_percent).ceil_div(100)
   var wanted = (F64(homes) * step).to_int_clamped(least, max_factor * homes)
   if wanted > 2 * homes_per_page { wanted = wanted.round_up(homes_per_page) }
   affordable = budget.max_homes(homes)
   if 8 * affordable < 9 * homes { none } else { min(wanted, affordable) }
-}
-
-fn forecast(earlier: Sample, now: Sample) -> F64 {
-  // A small pile is all read before any of it is added.
-  if now.progress <= earlier.progress { return F64(2 * now.load) }
-  slope = F64(now.load - earlier.load) / (now.progress - earlier.progress)
-  (F64(now.load) + slope * (1.0 - now.progress)) * F64(100 + margin_percent) / 100.0
 }
 
 fn Budget.max_homes(self, homes: Size) -> Int {

@@ -2,14 +2,19 @@ const plenty = Budget { max_bytes: 1 << 40, extra_bytes: 0, borrowers: 4 }
 
 // The regions have 1,000 homes, and are crowded. Their load has risen steadily.
 fn homes_after(progress: F64, budget: Budget = plenty) -> Size? {
-  now = Sample { load: region_count * max_load(1000), progress }
-  next_homes(1000, Sample { load: 0, progress: 0.0 }, now, budget)
+  next_homes(1000, F64(max_load(1000)) / progress, budget)
+}
+
+test "a forecast goes by the latest slope" {
+  (earlier, now) = (Sample { load: 80, entries: 100 }, Sample { load: 100, entries: 200 })
+  expect forecast(earlier, now, 1200) == 300.0
+  expect forecast(earlier, now, 150) == 100.0 and forecast(now, now, 1200) == 100.0
 }
 
 test "it aims for the final size once that's near, and otherwise goes part of the way" {
   expect homes_after(0.5) == 2120
   expect homes_after(0.1) == 2650
-  expect homes_after(0.001) == 8000
+  expect homes_after(0.001) == 64_000
   expect homes_after(1.0) == 1250
 }
 

@@ -17,7 +17,7 @@ import ./field_masks
 import ./long_values
 
 // A core gathers this many values before it goes around the regions.
-const batch_size = 20_000
+const batch_size = 50_000
 const places_per_job = 1 << 13
 
 pub data Settings {
@@ -45,7 +45,7 @@ pub fn Pass.run(pile: Pile, settings: Settings, part: Part) -> Pass {
   total_bytes = schedule.total_bytes
   workers = List.filled(min(settings.max_workers, 1 + total_bytes / settings.chunk_bytes), settings)
   with SharedTable = Table.new(format, max_bytes, workers.size), SharedSchedule = take schedule {
-    tallies = cores.map(workers, _ => work(pile, marks, settings, part) catch problem {
+    tallies = cores.map(workers, _ => work(pile, marks, settings, part, total_bytes) catch problem {
       SharedSchedule.stop()
       fail problem
     }) catch Full(full) {
@@ -76,7 +76,7 @@ fn Part.schedule(self, pile: Pile) -> Schedule {
 }
 
 // Reads chunks into the table until there are none left.
-fn work(pile: Pile, marks: Bookmarks, settings: Settings, part: Part) -> Tally {
+fn work(pile: Pile, marks: Bookmarks, settings: Settings, part: Part, total_bytes: Size) -> Tally {
   var reader = Reader {
     pile,
     marks,
@@ -87,7 +87,7 @@ fn work(pile: Pile, marks: Bookmarks, settings: Settings, part: Part) -> Tally {
     repeats: Repeats.new(pile.field_count(), pile.size()),
   }
 
-  var previous: Turn? = none, buffer = List<u8>()
+  var previous: Turn? = none, buffer = List<u8>(), pace = Pace { total_bytes }
   while wait_for_turn(previous) is some(turn) {
     previous = turn
     file = pile.files[turn.file]
@@ -100,19 +100,31 @@ fn work(pile: Pile, marks: Bookmarks, settings: Settings, part: Part) -> Tally {
       continue
     }
 
-    progress = SharedSchedule.finish(turn, chunk.size)
+    SharedSchedule.finish(turn, chunk.size)
     reader.read(chunk, turn.file, turn.start) catch _ {
       SharedSchedule.reject(turn, file.locate_quote(turn.start, chunk.text[..chunk.size]))
     }
 
+    pace.bytes += chunk.size
     buffer = chunk.into_buffer()
-    if reader.batch.size() >= batch_size {
-      value_table.flush(edit reader.batch, progress, batch_size / 4)
+    if reader.batch.size() >= pace.left + batch_size {
+      pace.flush(edit reader.batch, batch_size / 8)
     }
   }
 
-  value_table.flush(edit reader.batch)
+  pace.flush(edit reader.batch, 0)
   reader.tally
+}
+
+// One core has read `bytes` of the pass's `total_bytes`, and made `entries` of them. `left` were
+// still in its batch after the last flush.
+type Pace { total_bytes: Size, bytes: Size = 0, entries: Size = 0, left: Size = 0 }
+
+fn Pace.flush(edit self, edit batch: Batch, max_left: Size) {
+  @entries += batch.size() - @left
+  expected = i128(@entries) * i128(@total_bytes) / i128(max(@bytes, 1))
+  value_table.flush(edit batch, Size(expected), max_left)
+  @left = batch.size()
 }
 
 // Reads back the long values whose hashes turned up again, so that their bytes can be compared.

@@ -17,10 +17,10 @@ pub const bucket_bytes = 8 * bucket_words
 const group_buckets = 8
 
 // A region is crowded when this share of its words are taken.
-pub const crowded_percent = 82
+pub const crowded_percent = 85
 
 // A large table isn't in the cache, so a bucket is fetched this many entries before its turn.
-const prefetch_distance = 20
+const prefetch_distance = 32
 
 // Values of one width tend to be in the same fields, so each width has a pool, as have long values.
 const long_pool = 0
@@ -42,6 +42,7 @@ pub type Region {
   pub readonly store: Store,
   pub readonly size: Size,
   pub readonly load: Size,
+  pub readonly entries_added: Size = 0,
   pub readonly bookmarks: List<Size> = [],
   to_recall: List<Place> = [],
 }
@@ -129,6 +130,7 @@ simd fn Region.add_short<n>(edit self, edit entries: List<Entry<n>>, count: Size
   )
 
   pool.settle()
+  @entries_added += taken.size
   entries.truncate(entries.size - taken.size)
   @size += added
   @load += added * (bucket_words / (bucket_words / width))
@@ -178,6 +180,7 @@ simd fn Region.add_long(
   @load += added
   for entry in doubtful { @add_doubtful(entry, bytes[entry.start..entry.end]) }
   @pools[long_pool].settle()
+  @entries_added += taken.size
   bytes.truncate(taken[0].start)
   entries.truncate(entries.size - taken.size)
 }

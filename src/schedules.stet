@@ -4,7 +4,7 @@
 // The files advance together, in stretches, so that they all end at about the same time.
 import ./data_files { Unreadable }
 
-const stretches_per_file = 16
+const stretches_per_file = 32
 const min_stretch_bytes = 1 << 20
 
 // A turn to read the chunk at offset `start`. The core keeps to this file up to `stretch_end`.
@@ -58,12 +58,11 @@ pub fn Schedule.next(edit self, previous: Turn?) -> Next {
   if @queue.is_empty() { :done } else { :busy }
 }
 
-// The turn's chunk had this many bytes. Returns the share of all the bytes that have been read.
-pub fn Schedule.finish(edit self, turn: Turn, size: Size) -> ignorable F64 {
+// The turn's chunk had this many bytes.
+pub fn Schedule.finish(edit self, turn: Turn, size: Size) {
   @cursors[turn.file].at = turn.start + size
   @cursors[turn.file].is_taken = false
   @bytes_read += size
-  F64(@bytes_read) / F64(@total_bytes)
 }
 
 // The turn's chunk is unreadable. The files before it are still read, so that the problem that's

@@ -13,14 +13,14 @@ import ./waits
 // The table has reached its limit on memory, with this many values.
 pub data Full { size: Size }
 
-// What a region had when it was last given back.
-type Usage { size: Size = 0, load: Size = 0, extra_bytes: Int = 0 }
+// What a region had when it was last given back. `earlier` is from the last time that it was less
+// than two thirds of the way to being crowded.
+type Usage { size: Size = 0, extra_bytes: Int = 0, earlier: Sample = Sample {} }
 
 // The borrower first grows the region to `homes`, and then may add `allowance` bytes beside them.
 pub type Loan { number: Size, region: Region, homes: Size, allowance: Int }
 
 // A region is none while it's on loan. Each will have `homes` once it has next been lent.
-// `earlier` is from when they were last two thirds of the way to being crowded.
 pub type Table {
   regions: List<Region?>,
   usage: List<Usage>,
@@ -28,7 +28,6 @@ pub type Table {
   longest: Size = 0,
   max_bytes: Int,
   borrowers: Size,
-  earlier: Sample = Sample { load: 0, progress: 0.0 },
   is_full: Bool = false,
 }
 
@@ -60,13 +59,13 @@ pub fn Table.take_places_to_recall(edit self) -> List<Place> {
   places
 }
 
-// Marks each of the batch's values as being in its field, when this share of the pile has been
-// read. If another core has a region, up to `max_left` of its values are left in the batch. After
-// this fails with Full, the table can't be used.
-pub fn flush(edit batch: Batch, progress: F64 = 1.0, max_left: Size = 0) {
+// Marks each of the batch's values as being in its field. `expected` is about how many entries the
+// whole pass will have. If another core has a region, up to `max_left` of its entries are left in
+// the batch. After this fails with Full, the table can't be used.
+pub fn flush(edit batch: Batch, expected: Size = 0, max_left: Size = 0) {
   var wanted = regions_with_over(batch, 0), finished: Loan? = none, wait = waits.Wait {}
   loop {
-    var loan = SharedTable.exchange(finished.take(), wanted, progress) else {
+    var loan = SharedTable.exchange(finished.take(), wanted, expected) else {
       wanted = regions_with_over(batch, max_left)
       if wanted == 0 { return }
       wait.pause()
@@ -91,9 +90,9 @@ fn regions_with_over(batch: Batch, size: Size) -> u64 {
 }
 
 // Takes one region back, and lends one whose bit is set in `wanted`, unless they're all on loan.
-pub fn Table.exchange(edit self, take finished: Loan?, wanted: u64, progress: F64) -> Loan?
+pub fn Table.exchange(edit self, take finished: Loan?, wanted: u64, expected: Size) -> Loan?
     fails Full {
-  if take finished is some(loan) { @take_back(loan.number, take loan.region, progress) }
+  if take finished is some(loan) { @take_back(loan.number, take loan.region, expected) }
   if @is_full { fail Full { size: @size() } }
 
   var rest = wanted
@@ -109,22 +108,26 @@ pub fn Table.exchange(edit self, take finished: Loan?, wanted: u64, progress: F6
   none
 }
 
-fn Table.take_back(edit self, number: Size, take region: Region, progress: F64) {
-  @usage[number] = Usage { size: region.size, load: region.load, extra_bytes: region.extra_bytes() }
+fn Table.take_back(edit self, number: Size, take region: Region, expected: Size) {
+  now = Sample { load: region.load, entries: region.entries_added }
+  is_early = 3 * region.load < 2 * regions.max_load(region.homes)
+  earlier = if is_early { now } else { @usage[number].earlier }
+  @usage[number] = Usage { size: region.size, extra_bytes: region.extra_bytes(), earlier }
   @longest = max(@longest, region.store.longest)
 
   // There's always room for one value, or splitting the work would get nowhere.
   if (@bytes_left() < 0 or region.is_exhausted()) and @size() > 1 { @is_full = true }
-  now = Sample { load: @usage.sum(usage => usage.load), progress }
-  if 3 * now.load < 2 * region_count * regions.max_load(@homes) { @earlier = now }
-  if region.is_crowded() and region.homes == @homes { @plan_growth(now) }
+  if region.is_crowded() and region.homes == @homes {
+    @plan_growth(growth.forecast(earlier, now, expected / region_count))
+  }
+
   @regions[number] = region
 }
 
-fn Table.plan_growth(edit self, now: Sample) {
+fn Table.plan_growth(edit self, final_load: F64) {
   extra_bytes = @usage.sum(usage => usage.extra_bytes) - @longest
   budget = Budget { max_bytes: @max_bytes, extra_bytes, borrowers: @borrowers }
-  if growth.next_homes(@homes, @earlier, now, budget) is some(homes) {
+  if growth.next_homes(@homes, final_load, budget) is some(homes) {
     @homes = homes
   } else if @size() <= 1 {
     @homes += 1
