@@ -20,9 +20,8 @@ const homes_per_page = (1 << 21) / bucket_bytes
 // A region's load after this many entries had been added.
 pub data Sample { load: Size = 0, entries: Size = 0 }
 
-// What may be spent. `extra_bytes` are those in use beyond the buckets, and `borrowers` is how many
-// regions can grow at once, each with its old buckets beside its new ones.
-pub data Budget { max_bytes: Int, extra_bytes: Size, borrowers: Size }
+// What may be spent. `extra_bytes` are those in use beyond the buckets.
+pub data Budget { max_bytes: Int, extra_bytes: Size }
 
 // Returns the load that a region would reach after this many entries in all.
 pub fn forecast(earlier: Sample, now: Sample, entries: Size) -> F64 {
@@ -45,7 +44,9 @@ pub fn next_homes(homes: Size, final_load: F64, budget: Budget) -> Size? {
 
 fn Budget.max_homes(self, homes: Size) -> Int {
   bytes_per_home = region_count * bucket_bytes
-  while_growing = (@max_bytes - @extra_bytes - @borrowers * bucket_bytes * homes) / bytes_per_home
+
+  // At least one region has to be able to hold its old buckets beside its new ones.
+  while_growing = (@max_bytes - @extra_bytes - bucket_bytes * homes) / bytes_per_home
 
   // The extra bytes are likely to rise in step with the load.
   once_full = @max_bytes / (bytes_per_home + @extra_bytes / homes)

@@ -1,4 +1,4 @@
-const plenty = Budget { max_bytes: 1 << 40, extra_bytes: 0, borrowers: 4 }
+const plenty = Budget { max_bytes: 1 << 40, extra_bytes: 0 }
 
 // The regions have 1,000 homes, and are crowded. Their load has risen steadily.
 fn homes_after(progress: F64, budget: Budget = plenty) -> Size? {
@@ -22,11 +22,7 @@ test "the new buckets fit beside the old ones and the extra bytes" (
   max_bytes: u32,
   extra_bytes: u16,
 ) {
-  budget = Budget {
-    max_bytes: max_bytes % 4_000_000,
-    extra_bytes: 16 * Int(extra_bytes),
-    borrowers: 4,
-  }
+  budget = Budget { max_bytes: max_bytes % 4_000_000, extra_bytes: 16 * Int(extra_bytes) }
 
   homes = homes_after(0.3, budget) else {
     expect budget.max_bytes < 2 * (bucket_bytes * region_count * 1000 + budget.extra_bytes)
@@ -34,5 +30,5 @@ test "the new buckets fit beside the old ones and the extra bytes" (
   }
 
   expect homes > 1000
-  expect bucket_bytes * (region_count * homes + 4 * 1000) + budget.extra_bytes <= budget.max_bytes
+  expect bucket_bytes * (region_count * homes + 1000) + budget.extra_bytes <= budget.max_bytes
 }

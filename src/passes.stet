@@ -16,8 +16,8 @@ import ./waits { Wait }
 import ./field_masks
 import ./long_values
 
-// A core gathers this many values before it goes around the regions.
-const batch_size = 50_000
+// A core gathers this many values before it goes around the regions, or fewer if memory is short.
+const max_batch_size = 50_000
 const places_per_job = 1 << 13
 
 pub data Settings {
@@ -30,7 +30,8 @@ pub data Settings {
 // The values that a pass takes. `fields` says whether each field is wanted.
 pub data Part { hashes: HashRange, fields: List<Bool> }
 
-// The table was full, with `size` values, when `bytes_read` of the pass's `total_bytes` were read.
+// The table was full, at about `size` values, when `bytes_read` of the pass's `total_bytes` were
+// read.
 pub data Overflow { size: Size, bytes_read: Size, total_bytes: Size }
 
 // `filled` and `rows` are as in a Tally.
@@ -44,7 +45,7 @@ pub fn Pass.run(pile: Pile, settings: Settings, part: Part) -> Pass {
   schedule = part.schedule(pile)
   total_bytes = schedule.total_bytes
   workers = List.filled(min(settings.max_workers, 1 + total_bytes / settings.chunk_bytes), settings)
-  with SharedTable = Table.new(format, max_bytes, workers.size), SharedSchedule = take schedule {
+  with SharedTable = Table.new(format, max_bytes), SharedSchedule = take schedule {
     tallies = cores.map(workers, _ => work(pile, marks, settings, part, total_bytes) catch problem {
       SharedSchedule.stop()
       fail problem
@@ -87,6 +88,7 @@ fn work(pile: Pile, marks: Bookmarks, settings: Settings, part: Part, total_byte
     repeats: Repeats.new(pile.field_count(), pile.size()),
   }
 
+  batch_size = (settings.max_bytes / 4096).clamp(1, max_batch_size)
   var previous: Turn? = none, buffer = List<u8>(), pace = Pace { total_bytes }
   while wait_for_turn(previous) is some(turn) {
     previous = turn

@@ -80,8 +80,7 @@ pub simd fn Region.fill(edit self, edit queue: Queue, allowance: Int) {
     // This is how many can go in before the limits have to be looked at again.
     var count = max((max_load(@homes) - @load) / bucket_words, @homes / 64)
     for pool in @pools { count = min(count, pool.rows_left()) }
-    if count == 0 or bytes_left < queue.long_bytes.size + bucket_bytes * queue.size() { count = 1 }
-
+    count = max(min(count, bytes_left / bucket_bytes), 1)
     if not queue.one_word.is_empty() {
       @add_short(edit queue.one_word, count)
     } else if not queue.two_words.is_empty() {
@@ -91,7 +90,13 @@ pub simd fn Region.fill(edit self, edit queue: Queue, allowance: Int) {
     } else if not queue.four_words.is_empty() {
       @add_short(edit queue.four_words, count)
     } else {
-      @add_long(edit queue.long, edit queue.long_bytes, count)
+      too_many =
+        queue.long.partition_point(entry => queue.long_bytes.size - entry.start > bytes_left)
+      @add_long(
+        edit queue.long,
+        edit queue.long_bytes,
+        (queue.long.size - too_many).clamp(1, count),
+      )
     }
   }
 }

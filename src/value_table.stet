@@ -10,7 +10,7 @@ import ./long_values { Place }
 import ./regions { Region, bucket_bytes }
 import ./waits
 
-// The table has reached its limit on memory, with this many values.
+// The table has reached its limit on memory, and has room for about this many values.
 pub data Full { size: Size }
 
 // What a region had when it was last given back. `earlier` is from the last time that it was less
@@ -18,27 +18,27 @@ pub data Full { size: Size }
 type Usage { size: Size = 0, extra_bytes: Int = 0, earlier: Sample = Sample {} }
 
 // The borrower first grows the region to `homes`, and then may add `allowance` bytes beside them.
-pub type Loan { number: Size, region: Region, homes: Size, allowance: Int }
+pub type Loan { number: Size, region: Region, homes: Size, allowance: Int, old_bytes: Int }
 
 // A region is none while it's on loan. Each will have `homes` once it has next been lent.
+// `growing_bytes` counts the old buckets of those that are on loan to grow.
 pub type Table {
   regions: List<Region?>,
   usage: List<Usage>,
   homes: Size = 1,
   longest: Size = 0,
   max_bytes: Int,
-  borrowers: Size,
+  growing_bytes: Int = 0,
   is_full: Bool = false,
 }
 
 pub locked port SharedTable = Table { exchange, take_places_to_recall, hand_over }
 
-pub fn Table.new(format: Format, max_bytes: Int, borrowers: Size = 1) -> Table {
+pub fn Table.new(format: Format, max_bytes: Int) -> Table {
   Table {
     regions: List.filled(region_count, some(Region.new(format))),
     usage: List.filled(region_count, Usage {}),
     max_bytes,
-    borrowers: min(borrowers, region_count),
   }
 }
 
@@ -89,23 +89,42 @@ fn regions_with_over(batch: Batch, size: Size) -> u64 {
   found
 }
 
-// Takes one region back, and lends one whose bit is set in `wanted`, unless they're all on loan.
+// Takes one region back, and lends one whose bit is set in `wanted`, if it can.
 pub fn Table.exchange(edit self, take finished: Loan?, wanted: u64, expected: Size) -> Loan?
     fails Full {
-  if take finished is some(loan) { @take_back(loan.number, take loan.region, expected) }
-  if @is_full { fail Full { size: @size() } }
+  if take finished is some(loan) {
+    @growing_bytes -= loan.old_bytes
+    @take_back(loan.number, take loan.region, expected)
+  }
 
+  if @is_full { fail Full { size: @room() } }
   var rest = wanted
   while rest != 0 {
-    number = masks.first_set_bit(rest)
-    if @regions[number].take() is some(region) {
-      return Loan { number, region, homes: @homes, allowance: @bytes_left() / region_count }
-    }
-
+    loan = @lend(masks.first_set_bit(rest))
+    if loan is not none { return loan }
     rest = masks.clear_first_set_bit(rest)
   }
 
   none
+}
+
+// A batch goes in a region at a time, so a small table can be full while some are still empty.
+fn Table.room(self) -> Size {
+  largest = @usage.map(usage => usage.size).max() else 0
+  max(@size(), largest * region_count * 3 / 4)
+}
+
+// When memory is tight, fewer regions grow at once.
+fn Table.lend(edit self, number: Size) -> Loan? {
+  old_homes = try @regions[number]?.homes
+  old_bytes = if old_homes < @homes { bucket_bytes * old_homes } else { 0 }
+  if old_bytes > 0 and 0 < @growing_bytes and @growing_bytes + old_bytes > @bytes_left() {
+    return none
+  }
+
+  @growing_bytes += old_bytes
+  region = try @regions[number].take()
+  Loan { number, region, homes: @homes, allowance: @bytes_left() / region_count, old_bytes }
 }
 
 fn Table.take_back(edit self, number: Size, take region: Region, expected: Size) {
@@ -126,7 +145,7 @@ fn Table.take_back(edit self, number: Size, take region: Region, expected: Size)
 
 fn Table.plan_growth(edit self, final_load: F64) {
   extra_bytes = @usage.sum(usage => usage.extra_bytes) - @longest
-  budget = Budget { max_bytes: @max_bytes, extra_bytes, borrowers: @borrowers }
+  budget = Budget { max_bytes: @max_bytes, extra_bytes }
   if growth.next_homes(@homes, final_load, budget) is some(homes) {
     @homes = homes
   } else if @size() <= 1 {

@@ -54,3 +54,13 @@ test "one value may be larger than the limit" {
   var values = Table.new(:narrow, 3000)
   expect values.add_all([batch_of(numbered(1, 5000) + numbered(3, 1))]) succeeds
 }
+
+test "regions grow one at a time when there's no room for the old buckets of two" {
+  room = each(1, 2)
+  var values = Table.new(:narrow, bucket_bytes * (2 * region_count + room))
+  values.homes = 2
+  first = values.exchange(none, 0b11, 0)
+  second = values.exchange(none, 0b10, 0)
+  expect first is not none and (second is not none) == (room == 2)
+  if room == 1 { expect values.exchange(first, 0b10, 0)?.number == 1 }
+}
