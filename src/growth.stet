@@ -7,10 +7,6 @@ import ./regions { bucket_bytes, max_load }
 // The forecast is given this much more room than it needs.
 const margin_percent = 6
 
-// An early forecast is too high, since repeats come later. So if it's over this many times the
-// load, the table grows only part of the way, and forecasts again.
-const trusted_factor = 5
-const halfway_divisor = 4
 const max_factor = 64
 const min_growth_percent = 25
 
@@ -34,12 +30,18 @@ pub fn next_homes(homes: Size, final_load: F64, budget: Budget) -> Size? {
   require homes > 0
 
   factor = final_load * F64(100 + margin_percent) / F64(100 * max_load(homes))
-  step = if factor <= F64(trusted_factor) { factor } else { factor / F64(halfway_divisor) }
+  step = factor * trust(factor)
   least = homes + (homes * min_growth_percent).ceil_div(100)
   var wanted = (F64(homes) * step).to_int_clamped(least, max_factor * homes)
   if wanted > 2 * homes_per_page { wanted = wanted.round_up(homes_per_page) }
   affordable = budget.max_homes(homes)
   if 8 * affordable < 9 * homes { none } else { min(wanted, affordable) }
+}
+
+// An early forecast is too high, since repeats come later. So the further it is beyond the table's
+// size, the less of the way the table goes before it forecasts again.
+fn trust(factor: F64) -> F64 {
+  if factor <= 3.0 { 1.0 } else if factor <= 8.0 { 0.5 } else { 0.25 }
 }
 
 fn Budget.max_homes(self, homes: Size) -> Int {

@@ -13,6 +13,7 @@ test "a forecast goes by the latest slope" {
 
 test "it aims for the final size once that's near, and otherwise goes part of the way" {
   expect homes_after(0.5) == 2120
+  expect homes_after(0.25) == 2120
   expect homes_after(0.1) == 2650
   expect homes_after(0.001) == 64_000
   expect homes_after(1.0) == 1250

@@ -265,19 +265,36 @@ inline fn probe<T: Plain>(
   }
 }
 
-// Moves the values to a larger array. Homes keep their order, so both are gone through in order.
+// Lengthens the array, and moves the values up within it, from the last to the first. Homes keep
+// their order, so a value nearly always goes to where the old ones have already left.
 pub simd fn Region.grow(edit self, homes: Size) {
-  var larger = List.filled(homes + homes / 1024, empty_bucket)
-  var used = List.filled(larger.size, u8(0))
-  spill = @format.extra_words
-  @each_group((group, _) => {
+  (old_size, spill) = (@buckets.size, @format.extra_words)
+  size = max(homes + homes / 1024, old_size)
+  @buckets.reserve_exact(size - old_size)
+  @buckets.grow_to(size, empty_bucket)
+  @homes = homes
+
+  var mover = Mover { homes, used: List.filled(size, u8(0)) }, group = [empty_bucket; group_buckets]
+  for number in reverse 0..old_size.ceil_div(group_buckets) {
+    mover.first_free = number * group_buckets
+    for at, edit bucket in group {
+      is_old = mover.first_free + at < old_size
+      bucket = if is_old {
+        replace(edit @buckets[mover.first_free + at], empty_bucket)
+      } else {
+        empty_bucket
+      }
+
+      @buckets.prefetch(mover.first_free + at - 4 * group_buckets)
+    }
+
     // The widest go first, since they're the hardest to find room for.
     each_word(
       group,
       word => value_keys.is_head(word) & is_wide(word, spill),
       (words, _) => {
         key = words[..value_keys.width_of(words[0])]
-        place(words[..key.size + spill], value_keys.hash_short(key), homes, edit larger, edit used)
+        mover.place(words[..key.size + spill], value_keys.hash_short(key), edit @buckets)
       },
     )
 
@@ -285,42 +302,49 @@ pub simd fn Region.grow(edit self, homes: Size) {
       group,
       word => value_keys.is_head(word) & (not is_wide(word, spill)),
       (words, _) => {
-        place(words[..1], value_keys.hash_short(words[..1]), homes, edit larger, edit used)
+        mover.place(words[..1], value_keys.hash_short(words[..1]), edit @buckets)
       },
     )
 
     each_word(group, is_long, (words, _) => {
-      place(words[..1], long_values.hash_in(words[0]), homes, edit larger, edit used)
+      mover.place(words[..1], long_values.hash_in(words[0]), edit @buckets)
     })
-  })
+  }
 
-  (@buckets, @homes) = (larger, homes)
+  for (words, hash) in mover.put_off.take() { mover.place(words, hash, edit @buckets) }
 }
 
 inline fn is_wide(head: u64, extra_words: Size) -> Bool {
   value_keys.has_tails(head) | (extra_words > 0)
 }
 
-// `used` counts each bucket's words, since reading one back just after a write would stall.
-inline fn place(
-  words: [u64],
-  hash: u64,
+// Buckets before `first_free` still have their old contents, so a value whose home is there is put
+// off. `used` counts the others' words, since reading a bucket just after a write would stall.
+type Mover {
   homes: Size,
-  edit buckets: List<Bucket>,
-  edit used: List<u8>,
-) {
-  var at = home_of(hash, homes)
-  while Int(used[at]) + words.size > bucket_words {
+  used: List<u8>,
+  first_free: Size = 0,
+  put_off: List<(List<u64>, u64)> = [],
+}
+
+inline fn Mover.place(edit self, words: [u64], hash: u64, edit buckets: List<Bucket>) {
+  var at = home_of(hash, @homes)
+  if at < @first_free {
+    hint.cold_path()
+    return @put_off.push((words, hash))
+  }
+
+  while Int(@used[at]) + words.size > bucket_words {
     at += 1
-    if at == used.size {
+    if at == @used.size {
       hint.cold_path()
-      used.push(0)
+      @used.push(0)
       buckets.push(empty_bucket)
     }
   }
 
-  start = Int(used[at])
-  used[at] = u8(start + words.size)
+  start = Int(@used[at])
+  @used[at] = u8(start + words.size)
   for k, word in words { buckets[at][start + k] = word }
 }
 
