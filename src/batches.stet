@@ -9,6 +9,8 @@ import ./value_keys { InlineSize, max_inline_bytes, padded_bytes, text_bytes, te
 pub const region_count = 16
 pub const home_bits = 28
 
+const entry_bytes = 24
+
 // `hash` is the low half of the value's.
 pub data Entry<n> { key: [u64; n], hash: u32, field: u32 }
 
@@ -29,12 +31,17 @@ pub fn Queue.size(self) -> Size {
   @one_word.size + @two_words.size + @three_words.size + @four_words.size + @long.size
 }
 
+// Returns roughly the memory that it takes.
+pub fn Queue.bytes(self) -> Size { entry_bytes * @size() + @long_bytes.size }
+
 // It takes only the values whose hashes are in the range.
 pub data Batch { hashes: HashRange, queues: [Queue; region_count] }
 
 pub fn Batch.new(hashes: HashRange) -> Batch { Batch { hashes, queues: [Queue {}; region_count] } }
 
 pub fn Batch.size(self) -> Size { @queues.sum(queue => queue.size()) }
+
+pub fn Batch.bytes(self) -> Size { @queues.sum(queue => queue.bytes()) }
 
 // The value has to be UTF-8, and not empty. `place` is for its bookmark, if it's long.
 pub fn Batch.add(edit self, value: [u8], field: Field, place: Place = no_place) {

@@ -1,5 +1,6 @@
 // A long value that has been seen only once is left in its file, and the table has just a bookmark
 // to its cell. Most ids and titles are never seen again, and so are never copied or compared.
+import io
 import ./field_masks { Field }
 import ./long_values { Place, bookmark_places, no_place }
 import ./piles { Pile }
@@ -35,12 +36,12 @@ pub fn Bookmarks.field_at(self, place: Place) -> Field {
 }
 
 // Calls visit with the value and the field at each place. They have to be in order.
-pub fn Bookmarks.each_value(
+pub fn Bookmarks.each_value<E>(
   self,
   pile: Pile,
   zeros: LeadingZeros,
   places: [Place],
-  visit: fn([u8], Field),
+  visit: fn([u8], Field) fails E | io.Error,
 ) {
   var rest = places, scratch = List<u8>()
   while rest.first() is some(first) {

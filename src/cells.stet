@@ -60,7 +60,7 @@ pub inline fn each_cell(rows: [u8], separator: Separator, visit: fn(Cell)) {
 
 // Calls visit with a cell's text, given the cell as it's written. Returns false, and doesn't call
 // it, if the cell has an unclosed quote.
-pub inline fn with_text(written: [u8], edit scratch: List<u8>, visit: fn([u8])) -> Bool {
+pub inline fn with_text<E>(written: [u8], edit scratch: List<u8>, visit: fn([u8]) fails E) -> Bool {
   text = if written.first() != '"' {
     written
   } else if is_simply_quoted(written) {

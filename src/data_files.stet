@@ -121,7 +121,7 @@ fn DataFile.read_rows(self, start: Int, size: ChunkBytes) -> List<u8> {
 
 // Calls visit with the text of the cell at each offset. They have to be in order, and to have been
 // read before.
-pub fn DataFile.each_cell_at(self, offsets: [Int], visit: fn([u8])) {
+pub fn DataFile.each_cell_at<E>(self, offsets: [Int], visit: fn([u8]) fails E | io.Error) {
   opened = io.open(@path)
   var window = List<u8>(), start = 0, scratch = List<u8>()
   for at, offset in offsets {

@@ -44,8 +44,8 @@ pub fn Store.new() -> Store { Store { records: [], longest: 0 } }
 
 pub inline fn Store.bytes_used(self) -> Size { @records.size }
 
-// Says whether a word could still point to a new record.
-pub fn Store.has_room(self) -> Bool { @records.size < max_offset / 2 }
+// A word can point only so far. This leaves room for the rest of a batch.
+pub fn Store.is_nearly_full(self) -> Bool { @records.size >= max_offset / 2 }
 
 // Adds a record, and returns `word` with its place.
 pub fn Store.add(edit self, word: u64, value: [u8], mask: Mask) -> u64 {

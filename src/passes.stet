@@ -2,7 +2,7 @@
 // parses it and puts its values in the table, so that the chunk never leaves that core's cache.
 import cores
 import parallel
-import ./batches { Batch }
+import ./batches { Batch, region_count }
 import ./bookmarks { Bookmarks }
 import ./data_files { ChunkBytes, Unreadable }
 import ./hash_ranges { HashRange }
@@ -16,8 +16,8 @@ import ./waits { Wait }
 import ./field_masks
 import ./long_values
 
-// A core gathers this many values before it goes around the regions, or fewer if memory is short.
-const max_batch_size = 50_000
+// A core gathers this much before it goes around the regions, or less if memory is short.
+const max_batch_bytes = 1_700_000
 const places_per_job = 1 << 13
 
 pub data Settings {
@@ -44,7 +44,9 @@ pub fn Pass.run(pile: Pile, settings: Settings, part: Part) -> Pass {
   marks = Bookmarks.new(pile)
   schedule = part.schedule(pile)
   total_bytes = schedule.total_bytes
-  workers = List.filled(min(settings.max_workers, 1 + total_bytes / settings.chunk_bytes), settings)
+  worker_count =
+    min(min(settings.max_workers, region_count), 1 + total_bytes / settings.chunk_bytes)
+  workers = List.filled(worker_count, settings)
   with SharedTable = Table.new(format, max_bytes), SharedSchedule = take schedule {
     tallies = cores.map(workers, _ => work(pile, marks, settings, part, total_bytes) catch problem {
       SharedSchedule.stop()
@@ -88,7 +90,7 @@ fn work(pile: Pile, marks: Bookmarks, settings: Settings, part: Part, total_byte
     repeats: Repeats.new(pile.field_count(), pile.size()),
   }
 
-  batch_size = (settings.max_bytes / 4096).clamp(1, max_batch_size)
+  batch_bytes = (settings.max_bytes / 128).clamp(1, max_batch_bytes)
   var previous: Turn? = none, buffer = List<u8>(), pace = Pace { total_bytes }
   while wait_for_turn(previous) is some(turn) {
     previous = turn
@@ -109,9 +111,7 @@ fn work(pile: Pile, marks: Bookmarks, settings: Settings, part: Part, total_byte
 
     pace.bytes += chunk.size
     buffer = chunk.into_buffer()
-    if reader.batch.size() >= pace.left + batch_size {
-      pace.flush(edit reader.batch, batch_size / 8)
-    }
+    if reader.batch.bytes() >= batch_bytes { pace.flush(edit reader.batch, batch_bytes / 8) }
   }
 
   pace.flush(edit reader.batch, 0)
@@ -134,13 +134,16 @@ fn recall(pile: Pile, marks: Bookmarks, zeros: LeadingZeros) {
   var places = SharedTable.take_places_to_recall()
   parallel.sort_by_int(edit places, place => place)
   _ = cores.map(places.chunks(places_per_job).list(), job => {
-    var batch = Batch.new(hash_ranges.every_hash)
-    marks.each_value(
-      pile,
-      zeros,
-      job,
-      (value, field) => batch.add(value, field, long_values.recalled),
-    )
+    var batch = Batch.new(hash_ranges.every_hash), bytes = 0
+    marks.each_value(pile, zeros, job, (value, field) => {
+      batch.add(value, field, long_values.recalled)
+      bytes += value.size
+      if bytes >= max_batch_bytes {
+        value_table.flush(edit batch)
+        bytes = 0
+      }
+    })
+
     value_table.flush(edit batch)
   })
 }

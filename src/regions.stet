@@ -65,15 +65,15 @@ pub fn Region.extra_bytes(self) -> Size {
 pub fn Region.take_places_to_recall(edit self) -> List<Place> { @to_recall.take() }
 
 // A word has only so many bits to point with.
-pub fn Region.is_exhausted(self) -> Bool {
-  not @store.has_room() or @pools.any(pool => pool.rows_left() == 0)
-}
+pub fn Region.is_exhausted(self) -> Bool { @store.is_nearly_full() or @is_out_of_rows() }
 
-// Moves entries from the queue into the region. It stops early once it's crowded or exhausted, or
+fn Region.is_out_of_rows(self) -> Bool { @pools.any(pool => pool.rows_left() == 0) }
+
+// Moves entries from the queue into the region. It stops early once it's crowded or out of rows, or
 // has taken more than `allowance` extra bytes.
 pub simd fn Region.fill(edit self, edit queue: Queue, allowance: Int) {
   max_bytes = @extra_bytes() + max(allowance, 0)
-  while queue.size() > 0 and not @is_crowded() and not @is_exhausted() {
+  while queue.size() > 0 and not @is_crowded() and not @is_out_of_rows() {
     bytes_left = max_bytes - @extra_bytes()
     if bytes_left < 0 { return }
 

@@ -60,7 +60,7 @@ pub fn Table.take_places_to_recall(edit self) -> List<Place> {
 }
 
 // Marks each of the batch's values as being in its field. `expected` is about how many entries the
-// whole pass will have. If another core has a region, up to `max_left` of its entries are left in
+// whole pass will have. If another core has a region, up to `max_left` bytes for it are left in
 // the batch. After this fails with Full, the table can't be used.
 pub fn flush(edit batch: Batch, expected: Size = 0, max_left: Size = 0) {
   var wanted = regions_with_over(batch, 0), finished: Loan? = none, wait = waits.Wait {}
@@ -80,10 +80,10 @@ pub fn flush(edit batch: Batch, expected: Size = 0, max_left: Size = 0) {
   }
 }
 
-fn regions_with_over(batch: Batch, size: Size) -> u64 {
+fn regions_with_over(batch: Batch, bytes: Size) -> u64 {
   var found: u64 = 0
   for number, queue in batch.queues {
-    if queue.size() > size { found |= u64(1) << number }
+    if queue.bytes() > bytes { found |= u64(1) << number }
   }
 
   found

@@ -19,7 +19,12 @@ const decoded_bytes: List<u32> = List.filled_by(256, byte => {
 
 // Calls visit with the cell's value, in UTF-8 and without the spaces around it, unless the cell is
 // blank. The caller keeps `scratch` between calls, so that no cell needs an allocation.
-pub inline fn with_value(cell: [u8], zeros: LeadingZeros, edit scratch: List<u8>, visit: fn([u8])) {
+pub inline fn with_value<E>(
+  cell: [u8],
+  zeros: LeadingZeros,
+  edit scratch: List<u8>,
+  visit: fn([u8]) fails E,
+) {
   text = trim(
     if cell.utf8() is not none {
       cell
