@@ -26,7 +26,7 @@ pub table Format | bits: Int | extra_words: Size | lanes: Int | lane_bits: Int {
 }
 
 // The wide format is for more fields than a narrow lane can name, or for so many values that the
-// narrow one might run out of rows.
+// narrow one is likely to run out of rows.
 pub fn Format.for_pile(field_count: Size, bytes: Size) -> Format {
   if field_count < 1 << Format.narrow.lane_bits and bytes < 1 << 32 { :narrow } else { :wide }
 }

@@ -13,7 +13,7 @@ import ./schedules { Schedule, SharedSchedule, Turn }
 import ./value_table { Full, SharedTable, Table }
 import ./values { LeadingZeros }
 import ./waits { Wait }
-import ./field_masks
+import ./field_masks { Format }
 import ./long_values
 
 // A core gathers this much before it goes around the regions, or less if memory is short.
@@ -27,8 +27,9 @@ pub data Settings {
   max_workers: Size = 4,
 }
 
-// The values that a pass takes. `fields` says whether each field is wanted.
-pub data Part { hashes: HashRange, fields: List<Bool> }
+// The values that a pass takes, and how it keeps their masks. `fields` says whether each field is
+// wanted.
+pub data Part { hashes: HashRange, fields: List<Bool>, format: Format = :narrow }
 
 // The table was full, at about `size` values, when `bytes_read` of the pass's `total_bytes` were
 // read.
@@ -40,14 +41,13 @@ pub data Pass { found: Table, filled: List<Size>, rows: List<RowCounts> }
 pub fn Pass.run(pile: Pile, settings: Settings, part: Part) -> Pass {
   // The few values of a range that can't be split have to be held, whatever they take.
   max_bytes = if part.hashes.can_narrow() { settings.max_bytes } else { Int.max_value() }
-  format = field_masks.Format.for_pile(pile.field_count(), pile.size())
   marks = Bookmarks.new(pile)
   schedule = part.schedule(pile)
   total_bytes = schedule.total_bytes
   worker_count =
     min(min(settings.max_workers, region_count), 1 + total_bytes / settings.chunk_bytes)
   workers = List.filled(worker_count, settings)
-  with SharedTable = Table.new(format, max_bytes), SharedSchedule = take schedule {
+  with SharedTable = Table.new(part.format, max_bytes), SharedSchedule = take schedule {
     tallies = cores.map(workers, _ => work(pile, marks, settings, part, total_bytes) catch problem {
       SharedSchedule.stop()
       fail problem

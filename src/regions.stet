@@ -64,10 +64,7 @@ pub fn Region.extra_bytes(self) -> Size {
 
 pub fn Region.take_places_to_recall(edit self) -> List<Place> { @to_recall.take() }
 
-// A word has only so many bits to point with.
-pub fn Region.is_exhausted(self) -> Bool { @store.is_nearly_full() or @is_out_of_rows() }
-
-fn Region.is_out_of_rows(self) -> Bool { @pools.any(pool => pool.rows_left() == 0) }
+pub fn Region.is_out_of_rows(self) -> Bool { @pools.any(pool => pool.rows_left() == 0) }
 
 // Moves entries from the queue into the region. It stops early once it's crowded or out of rows, or
 // has taken more than `allowance` extra bytes.

@@ -1,5 +1,5 @@
 // Finds a pile's links: reads its values, sweeps the table, and applies the rule to the counts.
-import ./field_masks { Field }
+import ./field_masks { Field, Format }
 import ./hash_ranges { every_hash }
 import ./links { Link, Percent }
 import ./mismatches { Mismatches }
@@ -8,7 +8,7 @@ import ./passes { Overflow, Part, Pass, Settings }
 import ./piles { Pile }
 import ./readers { RowCounts }
 import ./sweeps
-import ./value_table { Table }
+import ./value_table { OutOfRows, Table }
 
 // `parts` says how many ranges of hashes the counting was split into.
 pub data Survey {
@@ -67,11 +67,15 @@ fn each_part<E>(
   take fields: List<Bool>,
   visit: fn(Table) fails E,
 ) -> Pass {
-  var part = Part { hashes: every_hash, fields }, room: Size = 0
+  format = Format.for_pile(pile.field_count(), pile.size())
+  var part = Part { hashes: every_hash, fields, format }, room: Size = 0
   loop {
-    pass = Pass.run(pile, settings, part) catch Overflow(overflow) {
+    pass = (Pass.run(pile, settings, part) catch Overflow(overflow) {
       room = overflow.size
       part.hashes = part.hashes.narrowed(overflow.bytes_read, overflow.total_bytes)
+      continue
+    }) catch OutOfRows(_) {
+      part.format = :wide
       continue
     }
 

@@ -13,6 +13,9 @@ import ./waits
 // The table has reached its limit on memory, and has room for about this many values.
 pub data Full { size: Size }
 
+// More values have full bitmasks than narrow masks can point to.
+pub data OutOfRows {}
+
 // What a region had when it was last given back. `earlier` is from the last time that it was less
 // than two thirds of the way to being crowded.
 type Usage { size: Size = 0, extra_bytes: Int = 0, earlier: Sample = Sample {} }
@@ -30,6 +33,7 @@ pub type Table {
   max_bytes: Int,
   growing_bytes: Int = 0,
   is_full: Bool = false,
+  is_out_of_rows: Bool = false,
 }
 
 pub locked port SharedTable = Table { exchange, take_places_to_recall, hand_over }
@@ -61,7 +65,7 @@ pub fn Table.take_places_to_recall(edit self) -> List<Place> {
 
 // Marks each of the batch's values as being in its field. `expected` is about how many entries the
 // whole pass will have. If another core has a region, up to `max_left` bytes for it are left in
-// the batch. After this fails with Full, the table can't be used.
+// the batch. After this fails, the table can't be used.
 pub fn flush(edit batch: Batch, expected: Size = 0, max_left: Size = 0) {
   var wanted = regions_with_over(batch, 0), finished: Loan? = none, wait = waits.Wait {}
   loop {
@@ -91,12 +95,13 @@ fn regions_with_over(batch: Batch, bytes: Size) -> u64 {
 
 // Takes one region back, and lends one whose bit is set in `wanted`, if it can.
 pub fn Table.exchange(edit self, take finished: Loan?, wanted: u64, expected: Size) -> Loan?
-    fails Full {
+    fails Full | OutOfRows {
   if take finished is some(loan) {
     @growing_bytes -= loan.old_bytes
     @take_back(loan.number, take loan.region, expected)
   }
 
+  if @is_out_of_rows { fail OutOfRows {} }
   if @is_full { fail Full { size: @room() } }
   var rest = wanted
   while rest != 0 {
@@ -135,7 +140,8 @@ fn Table.take_back(edit self, number: Size, take region: Region, expected: Size)
   @longest = max(@longest, region.store.longest)
 
   // There's always room for one value, or splitting the work would get nowhere.
-  if (@bytes_left() < 0 or region.is_exhausted()) and @size() > 1 { @is_full = true }
+  if (@bytes_left() < 0 or region.store.is_nearly_full()) and @size() > 1 { @is_full = true }
+  if region.is_out_of_rows() { @is_out_of_rows = true }
   if region.is_crowded() and region.homes == @homes {
     @plan_growth(growth.forecast(earlier, now, expected / region_count))
   }
