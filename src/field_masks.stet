@@ -186,13 +186,13 @@ fn Pool.lengthen(edit self, field: Field, words: Size) {
 
 // Tests all the lanes at once, by the borrow that subtracting 1 makes from a lane that's 0.
 inline fn has_zero_lane(word: u64, each_lane: u64, lane_bits: LaneBits) -> Bool {
-  tested claim if each_lane == 0x201 and lane_bits == 9 {
+  claim if each_lane == 0x201 and lane_bits == 9 {
     result == any k in 0..2 { (word >> (9 * k)) & 0x1ff == 0 }
-  }
+  } by bits
 
-  tested claim if each_lane == 0x400_1000_4001 and lane_bits == 14 {
+  claim if each_lane == 0x400_1000_4001 and lane_bits == 14 {
     result == any k in 0..4 { (word >> (14 * k)) & 0x3fff == 0 }
-  }
+  } by bits
 
   (word -% each_lane) & ~word & (each_lane <<% (lane_bits - 1)) != 0
 }

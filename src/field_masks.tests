@@ -39,3 +39,8 @@ test "rows in different words and blocks stay apart" {
     expect fields_of(pool, held[row]) == List.filled_by(6, step => Field(row % 7 + step))
   }
 }
+
+test "each format's lanes are ones that the claims on has_zero_lane cover" {
+  pool = Pool.new(each(Format.all))
+  expect (pool.each_lane, pool.lane_bits) is (0x201, 9) | (0x400_1000_4001, 14)
+}
