@@ -10,13 +10,25 @@ with Fs, Disk, FileInfo, FileControl = FakeDisk.new()
 
 type Column = List<Text>
 
+// These give keys of each kind and width, and long values that are and aren't plain.
+const endings: List<Text> = [
+  "",
+  "-Ñ",
+  "-XAXX010101000",
+  " CONSTRUCTORA \"EL SOL\",\nSA",
+  ".50",
+  "-LA-006000999-E1-2021",
+  "-XAXX01",
+  "-c386-4bc4-8d61-3e30d8f16adf",
+]
+
 // Returns a cell as it's written, and adds its value to the column.
 fn draw_cell(edit rng: random.Rng, number: Int, zeros: LeadingZeros, edit column: Column) -> Text {
   if rng.below(8) == 0 { return ["", " ", `""`, `" "`][rng.below(4)] }
   padding = if rng.below(8) == 0 { "00" } else { "" }
-  value = "{number}{["", "-Ñ", "-XAXX010101000", " CONSTRUCTORA \"EL SOL\",\nSA"][number % 4]}"
+  value = "{number}{endings[number % endings.size]}"
   column.push(if zeros is :matter { padding + value } else { value })
-  if number % 4 == 3 or rng.below(4) == 0 {
+  if value.has(',') or rng.below(4) == 0 {
     "\"{padding}{value.replace(`"`, `""`)}\""
   } else {
     "{" ".repeat(rng.below(2))}{padding}{value}"
@@ -109,6 +121,35 @@ test "it agrees when there are more fields than a word has bits" {
   settings = Settings { zeros: :matter, max_bytes, chunk_bytes: 512 }
   parts = check_pile(1, [(3, 30), (60, 6), (4, 20)], settings, 70)
   expect (parts > 1) == (max_bytes == 4096)
+}
+
+test "it agrees when there are too many fields for narrow masks" {
+  set_time_limit(120s)
+  expect check_pile(
+    3,
+    [(3, 30), (510, 1), (4, 20)],
+    Settings { zeros: :matter, max_bytes: 1 << 20 },
+    70,
+  ) == 1
+}
+
+test "it agrees whichever core acts next" {
+  set_time_limit(120s)
+  var rng = random.new(4)
+  columns = draw_file(edit rng, "f0", 3, 20, :matter) + draw_file(edit rng, "f1", 2, 12, :matter)
+  pile = Pile.gather(["f0", "f1"], true)
+  simulate(() => {
+    settings = Settings { zeros: :matter, max_bytes: 4096, chunk_bytes: 128, max_workers: 3 }
+    survey = Survey.of(pile, settings, 50) catch io.Error(_) { return }
+    expect_as_modeled(survey, columns, 50)
+  })
+}
+
+test "a number is counted as one, however many zeros pad it" {
+  column = [7.zero_pad(40), 9.zero_pad(20), 12.zero_pad(10)]
+  io.save("f", "c\n{column.join("\n")}")
+  survey = Survey.of(Pile.gather(["f"], true), Settings { zeros: :matter, max_bytes: 1 << 20 }, 50)
+  expect_as_modeled(survey, [column], 50)
 }
 
 test "it agrees when not even one value fits" {

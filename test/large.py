@@ -33,6 +33,8 @@ def payment(file, row):
         code.lstrip("0") if file % 2 else code,
         str(rng.randrange(1, 13)),
         f"{rng.randrange(10**6)}.50",
+        # Each id is in two files, but for a few that are in only one.
+        f"{file // 2:08}-c386-4bc4-8d61-{row if row % 50 else 10**6 * file + row:012}",
     ]
 
 
@@ -67,15 +69,15 @@ save("pile/padron.csv", ["rfc", "nombre", "clave"], [supplier(n) for n in range(
 for file in range(36):
     save(
         f"pile/pagos{file:02}.csv",
-        ["folio", "rfc", "razón", "clave", "mes", "monto"],
+        ["folio", "rfc", "razón", "clave", "mes", "monto", "id"],
         [payment(file, row) for row in range(5000)],
         ",;\t|"[file % 4],
         "cp1252" if file % 3 == 0 else "utf-8",
     )
 
-whole, split = run(), run("--memory", "6M")
+whole, split = run(), run("--memory", "3M")
 printed = [block.strip() for block in whole.stdout.split("\n\n") if " -> " in block]
-assert len(printed) == 90, len(printed)
+assert len(printed) == 126, len(printed)
 assert sorted(printed) == sorted(expected_links())
 assert whole.stderr == "", whole.stderr
 assert "the work was split" in split.stderr, split.stderr
