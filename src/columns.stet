@@ -1,6 +1,5 @@
 // The loops that go down one column of a strip of rows. Each is kept small and apart from the rest,
 // so that all it needs stays in registers.
-import hint
 import masks
 import ./batches { Batch }
 import ./bookmarks { Bookmarks }
@@ -19,7 +18,6 @@ pub data Column { text: [u8], field: Field, offset: Int, zeros: LeadingZeros }
 pub simd fn next_cells(chunk: Chunk, edit starts: [Size], edit spans: [Span]) -> Size {
   require starts.size <= spans.size
 
-  hint.no_inline()
   var count: Size = 0
   for edit start in starts {
     size = cell_size(chunk.ends, start)
@@ -67,7 +65,6 @@ pub inline fn Column.add_plain(
 }
 
 simd fn Column.add_numerals(self, edit spans: [Span], edit batch: Batch) -> Size {
-  hint.no_inline()
   (text, field, refused) = (@text, u32(@field), @refused_start())
   sift(edit spans, span => {
     size = InlineSize.of(span.size) else return false
@@ -80,7 +77,6 @@ simd fn Column.add_numerals(self, edit spans: [Span], edit batch: Batch) -> Size
 }
 
 simd fn Column.add_text(self, edit spans: [Span], edit batch: Batch) -> Size {
-  hint.no_inline()
   (text, field, refused) = (@text, u32(@field), @refused_start())
   sift(edit spans, span => {
     size = InlineSize.of(span.size) else return false
@@ -94,7 +90,6 @@ simd fn Column.add_text(self, edit spans: [Span], edit batch: Batch) -> Size {
 }
 
 simd fn Column.add_long(self, edit spans: [Span], marks: Bookmarks, edit batch: Batch) -> Size {
-  hint.no_inline()
   (text, field, refused) = (@text, @field, @refused_start())
   sift(edit spans, span => {
     if span.size <= max_inline_bytes { return false }

@@ -7,7 +7,6 @@
 // Those bitmasks are the rows of a matrix that's stored by columns. While a file is being read,
 // only its own fields' columns change, so they stay in the cache. And the overlap of two fields is
 // the number of bits that their columns share.
-import hint
 import masks
 
 // Fields are numbered from 0, through all of the files.
@@ -165,7 +164,6 @@ fn Pool.widen(edit self, listed: Mask, added: Field) -> Mask {
 
 // Sets the bits that have been put off. In a loop of their own, their cache misses overlap.
 pub simd fn Pool.settle(edit self) {
-  hint.no_inline()
   var bits = @pending.take()
   for bit in bits {
     (field, at) = (bit.field, bit.row / 64)
@@ -178,7 +176,6 @@ pub simd fn Pool.settle(edit self) {
 }
 
 fn Pool.lengthen(edit self, field: Field, words: Size) {
-  hint.no_inline()
   @columns.grow_to(field + 1, [])
   @bytes_used += 8 * (words - @columns[field].size)
   @columns[field].grow_to(words, 0)

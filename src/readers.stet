@@ -2,7 +2,6 @@
 //
 // It takes a strip of rows, and goes down one column of it at a time. The cells of a column are
 // alike, so the processor can predict which way each will go.
-import hint
 import ./batches { Batch }
 import ./bookmarks { Bookmarks }
 import ./cells { Separator, UnclosedQuote }
@@ -56,8 +55,9 @@ pub data Reader {
   decoded: List<u8> = [],
 }
 
-// Adds the values in a chunk, which is from this offset of this file, to the batch.
-pub simd fn Reader.read(edit self, chunk: Chunk, file: Int, offset: Int) {
+// Adds the values in a chunk, which is from this offset of this file, to the batch. It isn't
+// `simd`, so that the loops which it calls aren't inlined into one large function.
+pub fn Reader.read(edit self, chunk: Chunk, file: Int, offset: Int) {
   (first_field, width) = (@pile.first_fields[file], @pile.files[file].field_names.size)
   var starts = [Size(0); strip_rows], spans = [Span { start: 0, size: 0 }; strip_rows]
   @tally.rows[file].total += chunk.rows.size
@@ -98,7 +98,6 @@ inline fn Reader.read_column(
 
 // Adds any cell's value, or returns false if it's blank. With no field, it only tests for that.
 fn Reader.add_cell(edit self, text: [u8], span: Span, field: Field?, offset: Int) -> Bool {
-  hint.no_inline()
   var is_filled = false
   edit batch = @batch
   edit decoded = @decoded

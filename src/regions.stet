@@ -3,7 +3,6 @@
 // A bucket fills from its start with keys of any width. A value goes in the first bucket with room
 // for it, from the home that its hash picks. So most searches read one line, and test it all at
 // once.
-import hint
 import masks
 import ./batches { Entry, LongEntry, Queue, home_bits }
 import ./field_masks { Field, Format, Mask, Pool }
@@ -326,15 +325,11 @@ type Mover {
 
 inline fn Mover.place(edit self, words: [u64], hash: u64, edit buckets: List<Bucket>) {
   var at = home_of(hash, @homes)
-  if at < @first_free {
-    hint.cold_path()
-    return @put_off.push((words, hash))
-  }
+  if at < @first_free { return @put_off.push((words, hash)) }
 
   while Int(@used[at]) + words.size > bucket_words {
     at += 1
     if at == @used.size {
-      hint.cold_path()
       @used.push(0)
       buckets.push(empty_bucket)
     }
@@ -467,10 +462,7 @@ inline fn home_of(hash: u64, homes: Size) -> Size {
 
 // A search never wraps around. If it runs off the end, there's one more bucket.
 inline fn bucket_at(edit buckets: List<Bucket>, at: Size) -> edit Bucket {
-  if at == buckets.size {
-    hint.cold_path()
-    buckets.push(empty_bucket)
-  }
+  if at == buckets.size { buckets.push(empty_bucket) }
 
   buckets[at]
 }

@@ -1,6 +1,5 @@
 // Remembers short cells that a core has read lately. A column of codes or dates has few values, so
 // most of its cells can be dropped as they're written, before they're decoded or hashed.
-import hint
 import ./columns { Span }
 import ./field_masks { Field }
 import ./value_keys
@@ -75,7 +74,6 @@ pub inline fn Repeats.drop_repeats(
 }
 
 simd fn Repeats.sift(self, text: [u8], edit spans: [Span], field: Field) -> Size {
-  hint.no_inline()
   columns.sift(edit spans, span => {
     size = CellSize.of(span.size) else return false
     @has(Written.of(text[span.start..span.start + 16], size), field)
