@@ -2,7 +2,8 @@
 // memory. So it forecasts the final load from how fast that has lately been rising, and aims for
 // it.
 import ./batches { region_count }
-import ./regions { bucket_bytes, max_load }
+import ./buckets { bucket_bytes }
+import ./regions { max_load }
 
 // The forecast is given this much more room than it needs.
 const margin_percent = 6

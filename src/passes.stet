@@ -1,11 +1,13 @@
 // One pass over the pile, which reads its values into a table. Each core reads a chunk of rows,
-// parses it and puts its values in the table, so that the chunk never leaves that core's cache.
+// parses it and puts its values in the table, without waiting for the others.
 import cores
 import parallel
 import ./batches { Batch, region_count }
 import ./bookmarks { Bookmarks }
 import ./data_files { ChunkBytes, Unreadable }
+import ./field_masks { Format }
 import ./hash_ranges { HashRange }
+import ./long_values
 import ./piles { Pile }
 import ./readers { Reader, RowCounts, Tally }
 import ./repeats { Repeats }
@@ -13,8 +15,6 @@ import ./schedules { Schedule, SharedSchedule, Turn }
 import ./value_table { Full, SharedTable, Table }
 import ./values { LeadingZeros }
 import ./waits { Wait }
-import ./field_masks { Format }
-import ./long_values
 
 // A core gathers this much before it goes around the regions, or less if memory is short.
 const max_batch_bytes = 1_700_000
@@ -46,12 +46,14 @@ pub fn Pass.run(pile: Pile, settings: Settings, part: Part) -> Pass {
   total_bytes = schedule.total_bytes
   worker_count =
     min(min(settings.max_workers, region_count), 1 + total_bytes / settings.chunk_bytes)
-  workers = List.filled(worker_count, settings)
   with SharedTable = Table.new(part.format, max_bytes), SharedSchedule = take schedule {
-    tallies = cores.map(workers, _ => work(pile, marks, settings, part, total_bytes) catch problem {
-      SharedSchedule.stop()
-      fail problem
-    }) catch Full(full) {
+    tallies = cores.map(
+      List.filled(worker_count, settings),
+      own => work(pile, marks, own, part, total_bytes) catch problem {
+        SharedSchedule.stop()
+        fail problem
+      },
+    ) catch Full(full) {
       fail Overflow { size: full.size, bytes_read: SharedSchedule.progress(), total_bytes }
     }
 

@@ -4,7 +4,7 @@
 // alike, so the processor can predict which way each will go.
 import ./batches { Batch }
 import ./bookmarks { Bookmarks }
-import ./cells { Separator, UnclosedQuote }
+import ./cells { UnclosedQuote }
 import ./chunks { Chunk, Row, cell_size }
 import ./columns { Column, Span }
 import ./field_masks { Field }

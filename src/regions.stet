@@ -1,33 +1,19 @@
-// One region of the table: a flat array of buckets, each of which is a cache line of eight words.
-//
-// A bucket fills from its start with keys of any width. A value goes in the first bucket with room
-// for it, from the home that its hash picks. So most searches read one line, and test it all at
-// once.
-import masks
-import ./batches { Entry, LongEntry, Queue, home_bits }
+// One region of the table: its buckets, and the bitmasks and long values that they point to.
+import ./batches { Entry, LongEntry, Queue }
+import ./buckets {
+  Bucket, bits_where, bucket_at, bucket_bytes, bucket_words, each_group, each_word, empty_bucket,
+  home_of, probe, with_same_hash, words_from, words_used,
+}
 import ./field_masks { Field, Format, Mask, Pool }
 import ./long_values { Place, Store, is_bookmark, is_long, place_in }
 import ./value_keys { mask_bits }
 
-const bucket_words = 8
-pub const bucket_bytes = 8 * bucket_words
-
-// This many have a bit for each word in one u64.
-const group_buckets = 8
-
 // A region is crowded when this share of its words are taken.
 pub const crowded_percent = 85
-
-// A large table isn't in the cache, so a bucket is fetched this many entries before its turn.
-const prefetch_distance = 32
 
 // Values of one width tend to be in the same fields, so each width has a pool, as have long values.
 const long_pool = 0
 const pool_count = 5
-
-type Bucket = [u64; bucket_words]
-
-const empty_bucket: Bucket = [0; bucket_words]
 
 // A hash picks one of the first `homes` buckets, and the rest are for what spills past them.
 // `load` counts the words that are taken, or that are likely to be too few to use. `bookmarks`
@@ -99,8 +85,8 @@ pub simd fn Region.fill(edit self, edit queue: Queue, allowance: Int) {
 
 // Moves the last `count` entries into the region.
 simd fn Region.add_short<n>(edit self, edit entries: List<Entry<n>>, count: Size) {
-  (spill, mask_limit) = (@format.extra_words, @format.mask_limit())
-  width = n + spill
+  (extra_words, mask_limit) = (@format.extra_words, @format.mask_limit())
+  width = n + extra_words
   var added: Size = 0
   edit pool = @pools[n]
   taken = entries.last_items(count)
@@ -116,7 +102,7 @@ simd fn Region.add_short<n>(edit self, edit entries: List<Entry<n>>, count: Size
       }
 
       if found != 0 {
-        edit word = bucket[found.trailing_zeros() + n * spill]
+        edit word = bucket[found.trailing_zeros() + n * extra_words]
         word = (word & ~mask_limit) | pool.add(word & mask_limit, entry.field)
         return true
       }
@@ -124,7 +110,7 @@ simd fn Region.add_short<n>(edit self, edit entries: List<Entry<n>>, count: Size
       used = words_used(bucket)
       if used + width > bucket_words { return false }
       for at in 0..n { bucket[used + at] = entry.key[at] }
-      bucket[used + n * spill] |= pool.first(entry.field)
+      bucket[used + n * extra_words] |= pool.first(entry.field)
       added += 1
       true
     },
@@ -221,123 +207,9 @@ inline fn Region.add_doubtful(edit self, entry: LongEntry, value: [u8]) {
   }
 }
 
-type Retry { entry: Size, bucket: Size }
-
-// Offers each entry the buckets from its home on, until `settle` returns true. One that has to go
-// further waits until the others have had their turns, by when its next bucket has been fetched.
-inline fn probe<T: Plain>(
-  edit buckets: List<Bucket>,
-  homes: Size,
-  entries: [T],
-  hash_of: fn(T) -> u64,
-  settle: fn(edit Bucket, T) -> Bool,
-) {
-  var retries = List<Retry>(), done = 0
-  retries.reserve(entries.size / 2)
-  for entry in entries.first_items(prefetch_distance) {
-    buckets.prefetch(home_of(hash_of(entry), homes))
-  }
-
-  for at, entry in entries {
-    if entries.get(at + prefetch_distance) is some(later) {
-      buckets.prefetch(home_of(hash_of(later), homes))
-    }
-
-    home = home_of(hash_of(entry), homes)
-    if not settle(edit buckets[home], entry) {
-      buckets.prefetch(home + 1)
-      retries.push(Retry { entry: at, bucket: home + 1 })
-    }
-  }
-
-  while done < retries.size {
-    retry = retries[done]
-    done += 1
-    if not settle(edit bucket_at(edit buckets, retry.bucket), entries[retry.entry]) {
-      buckets.prefetch(retry.bucket + 1)
-      buckets.prefetch(retry.bucket + 2)
-      retries.push(Retry { entry: retry.entry, bucket: retry.bucket + 1 })
-    }
-  }
-}
-
-// Lengthens the array, and moves the values up within it, from the last to the first. Homes keep
-// their order, so a value nearly always goes to where the old ones have already left.
-pub simd fn Region.grow(edit self, homes: Size) {
-  (old_size, spill) = (@buckets.size, @format.extra_words)
-  size = max(homes + homes / 1024, old_size)
-  @buckets.reserve_exact(size - old_size)
-  @buckets.grow_to(size, empty_bucket)
+pub fn Region.grow(edit self, homes: Size) {
+  buckets.grow(edit @buckets, homes, @format.extra_words)
   @homes = homes
-
-  var mover = Mover { homes, used: List.filled(size, u8(0)) }, group = [empty_bucket; group_buckets]
-  for number in reverse 0..old_size.ceil_div(group_buckets) {
-    mover.first_free = number * group_buckets
-    for at, edit bucket in group {
-      is_old = mover.first_free + at < old_size
-      bucket = if is_old {
-        replace(edit @buckets[mover.first_free + at], empty_bucket)
-      } else {
-        empty_bucket
-      }
-
-      @buckets.prefetch(mover.first_free + at - 4 * group_buckets)
-    }
-
-    // The widest go first, since they're the hardest to find room for.
-    each_word(
-      group,
-      word => value_keys.is_head(word) & is_wide(word, spill),
-      (words, _) => {
-        key = words[..value_keys.width_of(words[0])]
-        mover.place(words[..key.size + spill], value_keys.hash_short(key), edit @buckets)
-      },
-    )
-
-    each_word(
-      group,
-      word => value_keys.is_head(word) & (not is_wide(word, spill)),
-      (words, _) => {
-        mover.place(words[..1], value_keys.hash_short(words[..1]), edit @buckets)
-      },
-    )
-
-    each_word(group, is_long, (words, _) => {
-      mover.place(words[..1], long_values.hash_in(words[0]), edit @buckets)
-    })
-  }
-
-  for (words, hash) in mover.put_off.take() { mover.place(words, hash, edit @buckets) }
-}
-
-inline fn is_wide(head: u64, extra_words: Size) -> Bool {
-  value_keys.has_tails(head) | (extra_words > 0)
-}
-
-// Buckets before `first_free` still have their old contents, so a value whose home is there is put
-// off. `used` counts the others' words, since reading a bucket just after a write would stall.
-type Mover {
-  homes: Size,
-  used: List<u8>,
-  first_free: Size = 0,
-  put_off: List<(List<u64>, u64)> = [],
-}
-
-inline fn Mover.place(edit self, words: [u64], hash: u64, edit buckets: List<Bucket>) {
-  var at = home_of(hash, @homes)
-  if at < @first_free { return @put_off.push((words, hash)) }
-
-  while Int(@used[at]) + words.size > bucket_words {
-    at += 1
-    if at == @used.size {
-      @used.push(0)
-      buckets.push(empty_bucket)
-    }
-  }
-
-  start = Int(@used[at])
-  @used[at] = u8(start + words.size)
-  for k, word in words { buckets[at][start + k] = word }
 }
 
 // Where a value is. `pool` is the one for its mask, and `position` is a count of the buckets'
@@ -352,8 +224,8 @@ pub inline fn Region.each_value<T: Any>(
   visit_lone: fn(edit T, Address, Field),
   visit: fn(edit T, Address, Mask),
 ) {
-  (spill, mask_limit) = (@format.extra_words, @format.mask_limit())
-  @each_group((group, start) => {
+  (extra_words, mask_limit) = (@format.extra_words, @format.mask_limit())
+  each_group(@buckets, (group, start) => {
     each_word(group, is_lone_numeral, (words, at) => {
       visit_lone(
         edit total,
@@ -370,7 +242,7 @@ pub inline fn Region.each_value<T: Any>(
         visit(
           edit total,
           Address { pool: width, position: start + at },
-          words[width * spill] & mask_limit,
+          words[width * extra_words] & mask_limit,
         )
       },
     )
@@ -387,12 +259,13 @@ inline fn is_lone_numeral(word: u64) -> Bool {
 
 // Calls visit with each bookmark's place, if it's from `start` up to `end`.
 pub inline fn Region.each_bookmark(self, start: Int, end: Int, visit: fn(Place)) {
-  @each_group(
+  each_group(
+    @buckets,
     (group, _) => each_word(
       group,
       word => is_bookmark(word) & (place_in(word) >= start) & (place_in(word) < end),
       (words, _) => visit(place_in(words[0])),
-    )
+    ),
   )
 }
 
@@ -410,59 +283,4 @@ pub fn Region.read_value(self, address: Address, edit value: List<u8>) {
 pub inline fn Region.number(self, address: Address, edit scratch: List<u8>) -> Int? {
   if address.pool == long_pool { return @store.value(u64(address.position)).parse_digits(10) }
   value_keys.number(words_from(@buckets, address.position), edit scratch)
-}
-
-// Calls visit with each group of buckets, and the position of its first word.
-inline fn Region.each_group(self, visit: fn([Bucket], Size)) {
-  for first in 0..@buckets.size by group_buckets {
-    for ahead in 0..group_buckets { @buckets.prefetch(first + 4 * group_buckets + ahead) }
-    visit(@buckets[first..].first_items(group_buckets), bucket_words * first)
-  }
-}
-
-// Calls visit for each of a group's words that passes the test, with the rest of its bucket and its
-// position in the group. Which kind of word comes next can't be predicted, so it pays to pick out
-// each kind by itself.
-inline fn each_word(group: [Bucket], is_wanted: fn(u64) -> Bool, visit: fn([u64], Size)) {
-  var wanted: u64 = 0
-  for at, bucket in group {
-    wanted |= u64(bits_where(bucket, is_wanted)) <<% (bucket_words * at)
-  }
-
-  while wanted != 0 {
-    at = masks.first_set_bit(wanted)
-    visit(words_from(group, at), at)
-    wanted = masks.clear_first_set_bit(wanted)
-  }
-}
-
-inline fn words_from(buckets: [Bucket], position: Size) -> [u64] {
-  buckets[position / bucket_words][position % bucket_words..]
-}
-
-// Returns a bit for each word that passes the test.
-inline fn bits_where(bucket: Bucket, test: fn(u64) -> Bool) -> u32 {
-  var found: u32 = 0
-  for at in 0..bucket_words {
-    found |= if test(bucket[at]) { u32(1) << at } else { 0 }
-  }
-
-  found
-}
-
-inline fn words_used(bucket: Bucket) -> Int { bits_where(bucket, word => word != 0).count_ones() }
-
-inline fn with_same_hash(bucket: Bucket, long_word: u64) -> u32 {
-  bits_where(bucket, word => long_values.hash_in(word) == long_values.hash_in(long_word))
-}
-
-inline fn home_of(hash: u64, homes: Size) -> Size {
-  Size((hash <<% (64 - home_bits)).mul_high(u64(homes)))
-}
-
-// A search never wraps around. If it runs off the end, there's one more bucket.
-inline fn bucket_at(edit buckets: List<Bucket>, at: Size) -> edit Bucket {
-  if at == buckets.size { buckets.push(empty_bucket) }
-
-  buckets[at]
 }

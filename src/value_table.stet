@@ -4,10 +4,11 @@
 // fill it, so that the others can fill the rest.
 import masks
 import ./batches { Batch, region_count }
+import ./buckets { bucket_bytes }
 import ./field_masks { Format }
 import ./growth { Budget, Sample }
 import ./long_values { Place }
-import ./regions { Region, bucket_bytes }
+import ./regions { Region }
 import ./waits
 
 // The table has reached its limit on memory, and has room for about this many values.
