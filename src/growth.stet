@@ -53,5 +53,8 @@ fn Budget.max_homes(self, homes: Size) -> Int {
 
   // The extra bytes are likely to rise in step with the load.
   once_full = @max_bytes / (bytes_per_home + @extra_bytes / homes)
-  min(while_growing, once_full)
+
+  // But a small table says little about them, so a long leap leaves them a quarter of the budget.
+  in_one_leap = max(2 * homes, @max_bytes / bytes_per_home * 3 / 4)
+  min(min(while_growing, once_full), in_one_leap)
 }

@@ -33,3 +33,8 @@ test "the new buckets fit beside the old ones and the extra bytes" (
   expect homes > 1000
   expect bucket_bytes * (region_count * homes + 1000) + budget.extra_bytes <= budget.max_bytes
 }
+
+test "a long leap leaves room for extra bytes that haven't shown up yet" {
+  budget = Budget { max_bytes: bucket_bytes * region_count * 8000, extra_bytes: 0 }
+  expect homes_after(0.001, budget) == 6000
+}
