@@ -39,3 +39,6 @@
 - A field with a blank or repeated heading is named by its position, as in `column 3`.
 - `--memory` is at least 4K. The table goes over it only for its longest value, or for values that
   no range of hashes can separate.
+- The number of parts that a warning gives can differ from run to run. The report doesn't.
+- If several rows have unclosed quotes, the first in the pile is reported. One in the first 16 KB of
+  a file comes before those, since it's met while that file's header is read.

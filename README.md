@@ -41,23 +41,40 @@ read, and with 3 if the report couldn't be written. NOTES.md has the finer rules
 
 ## How it works
 
-All values go in one flat hash table (src/value_table.stet). A slot is 32 bytes: a value of up to 23
-bytes, or a pointer to a longer one, and a word for the fields that hold it. With up to 64 fields,
-that word is a bitmask. With more, it lists up to four, or points to a full bitmask. One sweep of
-the table counts the overlap of every pair of fields, and another picks out the example mismatches.
+All values go in one flat hash table (src/value_table.stet), whose buckets are cache lines. It's
+divided into 16 regions, so that each core can fill one while the others fill the rest.
+
+- **A short value is inline,** in one to four words, along with a mask of the fields that hold it
+  (src/value_keys.stet). A number or a date of up to ten characters takes one word, and text of up to
+  26 bytes takes at most four. Past 511 fields, the mask takes a word of its own.
+- **A mask lists a value's first few fields.** With more, it points to a full bitmask. Those are
+  stored by columns, so that an overlap is a count of shared bits (src/field_masks.stet).
+- **A longer value takes one word,** with part of its hash and a bookmark to its cell. If that hash
+  turns up again, the cell is read back, and the values are stored and compared byte by byte
+  (src/long_values.stet). So ids and titles that appear once are never stored.
+- **Cells are read a column at a time** (src/readers.stet), and a column's recent repeats are dropped
+  before they reach the table (src/repeats.stet).
+
+One sweep of the table counts the overlap of every pair of fields, and another picks out the example
+mismatches (src/sweeps.stet).
 
 If the table outgrows `--memory`, the files are read once for each of several ranges of hashes, and
 the counts are added up (src/surveys.stet). Nothing is written to disk.
 
-For 37 files with 3 GB, 579 fields and 231 million cells, on four cores:
+`python3 bench/make_pile.py FOLDER` writes 40 files with 1.5 GB, 350 fields and 12 million rows. On
+four cores of a shared machine, with the files in its cache, they take:
 
 | | Time | Peak memory |
 |-|-|-|
-| In one table | 7 s | 1.8 GB |
-| With `--memory 500M`, in four parts | 20 s | 480 MB |
+| By default, or with `--memory 500M` | 1.2 s | 425 MB |
+| With `--memory 200M`, in three parts | 3 s | 255 MB |
 
-`--memory` doesn't cover the rows that are being read, which take 30 to 100 MB, or the counts of
-pairs. Those take up to 80 MB for 2,000 fields, and four times as much for twice as many.
+`--memory` doesn't cover the rows that are being read and the spare room in lists, which take 30 to
+100 MB, or the counts of pairs. Those take up to 80 MB for 2,000 fields, and four times as much for
+twice as many.
+
+src/main.counts tells the compiler which branches are usual. After changing a busy loop, renew it
+with `stet build --profile -- tmp/main FOLDER`.
 
 ## What's proved, and what's tested
 
@@ -74,6 +91,10 @@ Only tested:
 - That the counts are exact however the work is split, that blanks never count, and that the example
   mismatches are real. These are compared with a plain model on generated piles, and with Python's
   `csv` and sets on a pile of 37 files.
+- Packing values into words, dropping repeats and reading bookmarks back. The reader is compared with
+  a plain version that takes one cell at a time.
+- That the table keeps to `--memory`. slow/many_shared.sh, which is run by hand, tries a pile with
+  13 million shared values.
 - Reading files, guessing their layout, judging which links may be chance, and wording the report.
 
 Checked as it runs: a file whose size or time changes while it's being read stops the run, and the
