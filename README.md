@@ -93,8 +93,9 @@ Only tested:
   `csv` and sets on a pile of 37 files.
 - Packing values into words, dropping repeats and reading bookmarks back. The reader is compared with
   a plain version that takes one cell at a time.
-- That the table keeps to `--memory`. slow/many_shared.sh, which is run by hand, tries a pile with
-  13 million shared values.
+- That the table keeps to `--memory`.
+- Starting again with wider masks when some 12 million values have full bitmasks. That test is
+  slow/many_shared.sh, which is run by hand.
 - Reading files, guessing their layout, judging which links may be chance, and wording the report.
 
 Checked as it runs: a file whose size or time changes while it's being read stops the run, and the
