@@ -16,15 +16,15 @@ import ./value_table { Full, SharedTable, Table }
 import ./values { LeadingZeros }
 import ./waits { Wait }
 
-// A core gathers this much before it goes around the regions, or less if memory is short.
-const max_batch_bytes = 1_700_000
-const places_per_job = 1 << 13
-
+// A core gathers `max_batch_bytes` before it goes around the regions, or less if memory is short.
+// Tests lower the defaults, so that a small pile goes the ways that a huge one does.
 pub data Settings {
   zeros: LeadingZeros,
   max_bytes: Int,
   chunk_bytes: ChunkBytes = 1 << 18,
   max_workers: Size = 4,
+  max_batch_bytes: Size = 1_700_000,
+  places_per_job: Size = 1 << 13,
 }
 
 // The values that a pass takes, and how it keeps their masks. `fields` says whether each field is
@@ -58,7 +58,7 @@ pub fn Pass.run(pile: Pile, settings: Settings, part: Part) -> Pass {
     }
 
     if SharedSchedule.first_problem() is some(problem) { fail problem }
-    recall(pile, marks, settings.zeros) catch Full(full) {
+    recall(pile, marks, settings) catch Full(full) {
       fail Overflow { size: full.size, bytes_read: total_bytes, total_bytes }
     }
 
@@ -92,7 +92,7 @@ fn work(pile: Pile, marks: Bookmarks, settings: Settings, part: Part, total_byte
     repeats: Repeats.new(pile.field_count(), pile.size()),
   }
 
-  batch_bytes = (settings.max_bytes / 128).clamp(1, max_batch_bytes)
+  batch_bytes = (settings.max_bytes / 128).clamp(1, settings.max_batch_bytes)
   var previous: Turn? = none, buffer = List<u8>(), pace = Pace { total_bytes }
   while wait_for_turn(previous) is some(turn) {
     previous = turn
@@ -132,15 +132,15 @@ fn Pace.flush(edit self, edit batch: Batch, max_left: Size) {
 }
 
 // Reads back the long values whose hashes turned up again, so that their bytes can be compared.
-fn recall(pile: Pile, marks: Bookmarks, zeros: LeadingZeros) {
+fn recall(pile: Pile, marks: Bookmarks, settings: Settings) {
   var places = SharedTable.take_places_to_recall()
   parallel.sort_by_int(edit places, place => place)
-  _ = cores.map(places.chunks(places_per_job).list(), job => {
+  _ = cores.map(places.chunks(settings.places_per_job).list(), job => {
     var batch = Batch.new(hash_ranges.every_hash), bytes = 0
-    marks.each_value(pile, zeros, job, (value, field) => {
+    marks.each_value(pile, settings.zeros, job, (value, field) => {
       batch.add(value, field, long_values.recalled)
       bytes += value.size
-      if bytes >= max_batch_bytes {
+      if bytes >= settings.max_batch_bytes {
         value_table.flush(edit batch)
         bytes = 0
       }

@@ -157,19 +157,57 @@ test "it agrees when not even one value fits" {
   expect check_pile(2, [(2, 6)], settings, 50) > 2
 }
 
-// Finds two values whose hashes have the same high half.
-fn inseparable_values() -> Column {
-  var seen = Map<u64, Int>(), number = 0
+// Finds two values that start with the prefix, and have the same half of a hash.
+fn colliding_values(prefix: Str, half: fn(u64) -> u32) -> (Text, Text) {
+  var seen = Map<u32, Int>(), number = 0
   loop {
-    earlier = seen.get_or_insert(helpers.hash_of("{number}") >> 32, number)
-    if earlier != number { return ["{earlier}", "{number}"] }
+    earlier = seen.get_or_insert(half(helpers.hash_of("{prefix}{number}")), number)
+    if earlier != number { return ("{prefix}{earlier}", "{prefix}{number}") }
     number += 1
   }
 }
 
 test "it agrees when two values that don't fit can't be split apart" {
-  column = inseparable_values()
-  io.save("f", "c\n{column.join("\n")}")
-  survey = Survey.of(Pile.gather(["f"], true), Settings { zeros: :matter, max_bytes: 0 }, 50)
-  expect_as_modeled(survey, [column], 50)
+  (first, second) = colliding_values("", hash => u32(hash >> 32))
+  _ = check_columns([[first, second]], Settings { zeros: :matter, max_bytes: 0 })
+}
+
+// Saves each column as a file of its own, and returns the number of parts.
+fn check_columns(columns: [Column], settings: Settings) -> Int {
+  var paths = List<Path>()
+  for at, column in columns {
+    paths.push("./f{at}")
+    io.save(paths[at], "c\n{column.join("\n")}")
+  }
+
+  survey = Survey.of(Pile.gather(paths, true), settings, 50)
+  expect_as_modeled(survey, columns, 50)
+  survey.parts
+}
+
+fn long_ids(start: Int, end: Int) -> Column {
+  List.filled_by(end - start, at => "c386-4bc4-8d61-3e30d8f16adf-{start + at}")
+}
+
+test "it agrees when long values are read back in several batches and jobs" {
+  settings = Settings {
+    zeros: :matter,
+    max_bytes: 1 << 20,
+    max_batch_bytes: each(1, 100),
+    places_per_job: each(1, 7, 1000),
+  }
+
+  expect check_columns([long_ids(0, 40), long_ids(5, 50), long_ids(30, 55)], settings) == 1
+}
+
+test "it agrees when the table fills only as long values are read back" {
+  // Two different values with one hash in the table take room for just one until then.
+  (first, second) = colliding_values("x".repeat(100), hash => u32.wrap(hash))
+  expect check_columns([[first], [second]], Settings { zeros: :matter, max_bytes: 1100 }) > 1
+}
+
+test "long values that share a word's hash aren't taken for one another" {
+  (first, second) = colliding_values("x".repeat(30), hash => u32.wrap(hash))
+  columns = [[first, "a", "b"].list(), [second, "a", "b"], [each(first, second), "a"]]
+  expect check_columns(columns, Settings { zeros: :matter, max_bytes: 1 << 20 }) == 1
 }
