@@ -94,8 +94,7 @@ Only tested:
 - Packing values into words, dropping repeats and reading bookmarks back. The reader is compared with
   a plain version that takes one cell at a time.
 - That the table keeps to `--memory`.
-- Starting again with wider masks when some 12 million values have full bitmasks. That test is
-  slow/many_shared.sh, which is run by hand.
+- Starting again with wider masks when some 12 million values have full bitmasks.
 - Reading files, guessing their layout, judging which links may be chance, and wording the report.
 
 Checked as it runs: a file whose size or time changes while it's being read stops the run, and the

@@ -67,10 +67,12 @@ type Bit { row: Size, field: Field }
 
 type LaneBits = Int where 1 <= it <= 16
 
-pub fn Pool.new(format: Format) -> Pool {
+// By default, it has as many rows as its masks can point to.
+pub fn Pool.new(format: Format, row_limit: Size? = none) -> Pool {
   first_row = u64(1) << (format.lanes * format.lane_bits)
   each_lane = (first_row - 1) / ((u64(1) << format.lane_bits) - 1)
-  max_rows = Int(format.mask_limit() - first_row) + 1
+  reachable = Int(format.mask_limit() - first_row) + 1
+  max_rows = min(reachable, row_limit else reachable)
   Pool { lane_bits: format.lane_bits, each_lane, first_row, max_rows }
 }
 

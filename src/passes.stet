@@ -25,6 +25,7 @@ pub data Settings {
   max_workers: Size = 4,
   max_batch_bytes: Size = 1_700_000,
   places_per_job: Size = 1 << 13,
+  max_narrow_rows: Size? = none,
 }
 
 // The values that a pass takes, and how it keeps their masks. `fields` says whether each field is
@@ -46,7 +47,8 @@ pub fn Pass.run(pile: Pile, settings: Settings, part: Part) -> Pass {
   total_bytes = schedule.total_bytes
   worker_count =
     min(min(settings.max_workers, region_count), 1 + total_bytes / settings.chunk_bytes)
-  with SharedTable = Table.new(part.format, max_bytes), SharedSchedule = take schedule {
+  max_rows = if part.format is :narrow { settings.max_narrow_rows } else { none }
+  with SharedTable = Table.new(part.format, max_bytes, max_rows), SharedSchedule = take schedule {
     tallies = cores.map(
       List.filled(worker_count, settings),
       own => work(pile, marks, own, part, total_bytes) catch problem {

@@ -32,8 +32,8 @@ pub type Region {
   to_recall: List<Place> = [],
 }
 
-pub fn Region.new(format: Format) -> Region {
-  pools = List.filled(pool_count, Pool.new(format))
+pub fn Region.new(format: Format, max_rows: Size? = none) -> Region {
+  pools = List.filled(pool_count, Pool.new(format, max_rows))
   Region { format, buckets: [empty_bucket], homes: 1, pools, store: Store.new(), size: 0, load: 0 }
 }
 

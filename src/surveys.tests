@@ -211,3 +211,16 @@ test "long values that share a word's hash aren't taken for one another" {
   columns = [[first, "a", "b"].list(), [second, "a", "b"], [each(first, second), "a"]]
   expect check_columns(columns, Settings { zeros: :matter, max_bytes: 1 << 20 }) == 1
 }
+
+test "it agrees when narrow masks run out of rows, and it starts again with wide ones" {
+  max_bytes = each(4096, 1 << 20)
+  settings = Settings { zeros: :matter, max_bytes, max_narrow_rows: each(1, 3) }
+  values = each(List.filled_by(200, number => "{number}"), long_ids(0, 200))
+  parts = check_columns(List.filled_by(5, at => values[3 * at..].list()), settings)
+  expect (parts > 1) == (max_bytes == 4096)
+
+  // Narrow masks really are too few for these files.
+  part = Part { hashes: every_hash, fields: [true, true, true], format: :narrow }
+  roomy = Settings { ..settings, max_bytes: 1 << 20 }
+  expect Pass.run(Pile.gather(["f0", "f1", "f2"], true), roomy, part) fails OutOfRows {}
+}

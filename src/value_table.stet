@@ -39,9 +39,10 @@ pub type Table {
 
 pub locked port SharedTable = Table { exchange, take_places_to_recall, hand_over }
 
-pub fn Table.new(format: Format, max_bytes: Int) -> Table {
+// `max_rows` is for each pool of full bitmasks.
+pub fn Table.new(format: Format, max_bytes: Int, max_rows: Size? = none) -> Table {
   Table {
-    regions: List.filled(region_count, some(Region.new(format))),
+    regions: List.filled(region_count, some(Region.new(format, max_rows))),
     usage: List.filled(region_count, Usage {}),
     max_bytes,
   }
