@@ -139,11 +139,12 @@ pub fn DataFile.each_cell_at<E>(self, offsets: [Int], visit: fn([u8]) fails E | 
 
       end = min(last_nearby(offsets[at..]) + margin, @stat.size)
       (window, start) = (read_bytes(opened, offset, end - offset), offset)
+
+      // The table mustn't be given a value that isn't the one which it bookmarked.
+      if opened.stat() != @stat { fail opened.error(:changed) }
       margin *= 2
     }
   }
-
-  if opened.stat() != @stat { fail opened.error(:changed) }
 }
 
 // Returns the last offset that's worth reading along with the first.

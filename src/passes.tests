@@ -34,3 +34,19 @@ test "an unclosed quote is reported with its line" {
     "a,b\n{"{"1".repeat(400)},2\n".repeat(50)}3,\"4\n5,6\n",
   ]) fails data_files.Unreadable.unclosed_quote(_, 52)
 }
+
+test "a file that changes before its long values are read back is refused" {
+  ids = List.filled_by(10, number => "c386-4bc4-8d61-3e30d8f16adf-{number}\n").join("")
+  io.save("f", "c\n{ids}{ids}")
+  pile = Pile.gather(["f"], true)
+  marks = Bookmarks.new(pile)
+  settings = Settings { zeros: :matter, max_bytes: 1 << 20, max_batch_bytes: 1 }
+  part = Part { hashes: hash_ranges.every_hash, fields: [true] }
+  with SharedTable = Table.new(:narrow, 1 << 20), SharedSchedule = part.schedule(pile) {
+    _ = work(pile, marks, settings, part, pile.size())
+
+    // Every bookmark now leads to one value, which is already in the table.
+    io.save("f", "c\n{"{ids.lines()[0]}\n".repeat(20)}")
+    expect recall(pile, marks, settings) fails io.Error { reason: :changed, .. }
+  }
+}
