@@ -6,11 +6,17 @@ import ./long_values { Place, bookmark_places, no_place }
 import ./piles { Pile }
 import ./values { LeadingZeros }
 
+pub const place_count = bookmark_places.1 - bookmark_places.0
+
+pub type PlaceCount = Int where 0 <= it <= place_count
+
 // Each field has a place for each byte of its file, and `starts` has its first.
 pub type Bookmarks { starts: List<Int>, files: List<Int> }
 
-pub fn Bookmarks.new(pile: Pile) -> Bookmarks {
-  var starts: List<Int> = [bookmark_places.0], files = List<Int>(), end = bookmark_places.0
+// It uses the last `count` places.
+pub fn Bookmarks.new(pile: Pile, count: PlaceCount) -> Bookmarks {
+  var end = bookmark_places.1 - count
+  var starts: List<Int> = [end], files = List<Int>()
   for at, file in pile.files {
     for _ in file.field_names {
       end = min(end + file.stat.size, bookmark_places.1)

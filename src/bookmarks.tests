@@ -7,7 +7,7 @@ test "a bookmark gives back its cell's value and field" {
   io.save("a", "x,y\n 007 ,\"b,\"\"\n\"\n")
   io.save("b", concat(["z\nPE", [u8(0xd1)], "A"]))
   pile = Pile.gather(["a", "b"], true)
-  marks = Bookmarks.new(pile)
+  marks = Bookmarks.new(pile, place_count)
   places = [marks.place_of(0, 4), marks.place_of(1, 10), marks.place_of(2, 2)]
   var found = List<Text>()
   marks.each_value(pile, :ignored, places, (value, field) => {

@@ -3,7 +3,7 @@
 import cores
 import parallel
 import ./batches { Batch, region_count }
-import ./bookmarks { Bookmarks }
+import ./bookmarks { Bookmarks, PlaceCount }
 import ./data_files { ChunkBytes, Unreadable }
 import ./field_masks { Format }
 import ./hash_ranges { HashRange }
@@ -26,6 +26,7 @@ pub data Settings {
   max_batch_bytes: Size = 1_700_000,
   places_per_job: Size = 1 << 13,
   max_narrow_rows: Size? = none,
+  max_bookmarks: PlaceCount = bookmarks.place_count,
 }
 
 // The values that a pass takes, and how it keeps their masks. `fields` says whether each field is
@@ -42,7 +43,7 @@ pub data Pass { found: Table, filled: List<Size>, rows: List<RowCounts> }
 pub fn Pass.run(pile: Pile, settings: Settings, part: Part) -> Pass {
   // The few values of a range that can't be split have to be held, whatever they take.
   max_bytes = if part.hashes.can_narrow() { settings.max_bytes } else { Int.max_value() }
-  marks = Bookmarks.new(pile)
+  marks = Bookmarks.new(pile, settings.max_bookmarks)
   schedule = part.schedule(pile)
   total_bytes = schedule.total_bytes
   worker_count =

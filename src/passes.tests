@@ -39,7 +39,7 @@ test "a file that changes before its long values are read back is refused" {
   ids = List.filled_by(10, number => "c386-4bc4-8d61-3e30d8f16adf-{number}\n").join("")
   io.save("f", "c\n{ids}{ids}")
   pile = Pile.gather(["f"], true)
-  marks = Bookmarks.new(pile)
+  marks = Bookmarks.new(pile, bookmarks.place_count)
   settings = Settings { zeros: :matter, max_bytes: 1 << 20, max_batch_bytes: 1 }
   part = Part { hashes: hash_ranges.every_hash, fields: [true] }
   with SharedTable = Table.new(:narrow, 1 << 20), SharedSchedule = part.schedule(pile) {

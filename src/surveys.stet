@@ -46,14 +46,12 @@ fn whole_table(take found: Table, parts: Int) -> Table? {
 fn find_mismatches(pile: Pile, settings: Settings, wanted: [Link], whole: Table?) -> Mismatches {
   var examples = Mismatches.new(pile.field_count(), wanted)
   if wanted.is_empty() { return examples }
-  if whole is some(found) {
-    return sweeps.mismatches_in(found, pile, settings.zeros, wanted)
-  }
+  if whole is some(found) { return sweeps.mismatches_in(found, pile, settings, wanted) }
 
   var fields = List.filled(pile.field_count(), false)
   for link in wanted { (fields[link.source], fields[link.target]) = (true, true) }
   _ = each_part(pile, settings, fields, found => {
-    examples.join(sweeps.mismatches_in(found, pile, settings.zeros, wanted))
+    examples.join(sweeps.mismatches_in(found, pile, settings, wanted))
   })
 
   examples

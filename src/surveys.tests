@@ -224,3 +224,40 @@ test "it agrees when narrow masks run out of rows, and it starts again with wide
   roomy = Settings { ..settings, max_bytes: 1 << 20 }
   expect Pass.run(Pile.gather(["f0", "f1", "f2"], true), roomy, part) fails OutOfRows {}
 }
+
+test "it agrees wherever the bookmarks run out, even within a field" {
+  // Each field has values of its own, and the last has a repeat.
+  columns = [
+    long_ids(10, 16) + long_ids(90, 91),
+    long_ids(11, 18),
+    long_ids(80, 81) + long_ids(12, 17) + long_ids(80, 81),
+  ]
+
+  // A file has 2 bytes for its header, and 31 for each row but the last, which has 30.
+  max_bookmarks = 218 * each(0..3) + 2 + 31 * each(0, 1, 4, 6) + each(0, 1)
+  _ = check_columns(columns, Settings {
+    zeros: :matter,
+    max_bytes: each(1200, 1 << 20),
+    max_bookmarks,
+  })
+}
+
+type Small = Int where 1 <= it <= 8
+
+test "it agrees when it meets several limits at once" (
+  seed: u32,
+  zeros: LeadingZeros,
+  limits: [Small; 4],
+) {
+  settings = Settings {
+    zeros,
+    max_bytes: each(4096, 1 << 20),
+    chunk_bytes: 128,
+    max_batch_bytes: 40 * limits[0],
+    places_per_job: limits[1],
+    max_narrow_rows: limits[2],
+    max_bookmarks: 1000 * limits[3],
+  }
+
+  _ = check_pile(seed, [(3, 40), (3, 32)], settings, 30)
+}

@@ -9,10 +9,10 @@ import ./links { Link }
 import ./long_values { Place }
 import ./mismatches { Mismatches }
 import ./overlaps { Overlaps }
+import ./passes { Settings }
 import ./piles { Pile }
 import ./regions { Address, Region }
 import ./value_table { Table }
-import ./values { LeadingZeros }
 
 // The most cores that sweep. Each needs a total of its own, which may be large.
 const sweepers = 4
@@ -28,8 +28,10 @@ pub fn overlaps_in(found: Table, field_count: Size) -> Overlaps {
   )
 }
 
-pub fn mismatches_in(found: Table, pile: Pile, zeros: LeadingZeros, wanted: [Link]) -> Mismatches {
-  (empty, marks) = (Mismatches.new(pile.field_count(), wanted), Bookmarks.new(pile))
+// The settings have to be those that the table was filled with.
+pub fn mismatches_in(found: Table, pile: Pile, settings: Settings, wanted: [Link]) -> Mismatches {
+  empty = Mismatches.new(pile.field_count(), wanted)
+  marks = Bookmarks.new(pile, settings.max_bookmarks)
   count = min(sweepers, 1 + found.size() / values_per_sweeper)
   parts = cores.map(List.filled_by(count, first => first), first => {
     var examples = copy empty
@@ -39,7 +41,7 @@ pub fn mismatches_in(found: Table, pile: Pile, zeros: LeadingZeros, wanted: [Lin
 
       // A value with a bookmark is in no other field.
       places = source_bookmarks(region, marks, empty)
-      marks.each_value(pile, zeros, places, (value, field) => {
+      marks.each_value(pile, settings.zeros, places, (value, field) => {
         examples.consider([field], (edit into) => { into = value })
       })
     }
