@@ -15,7 +15,7 @@ claim every hash: u64 { every_hash.has(hash) and not every_hash.is_past(hash) }
 pub inline fn HashRange.has(self, hash: u64) -> Bool { @start <= Int(hash >> 32) < @end }
 
 // The ranges are counted in order, so this says whether an earlier one had the hash.
-spec fn HashRange.is_past(self, hash: u64) -> Bool { Int(hash >> 32) < @start }
+pub spec fn HashRange.is_past(self, hash: u64) -> Bool { Int(hash >> 32) < @start }
 
 pub fn HashRange.can_narrow(self) -> Bool { @end - @start > 1 }
 

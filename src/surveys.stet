@@ -65,9 +65,34 @@ fn each_part<E>(
   take fields: List<Bool>,
   visit: fn(Table) fails E,
 ) -> Pass {
+  // Every hash is in a pass that was finished, and none is in two.
+  claim if succeeds {
+    every hash: u64 { is_counted(hash) }
+  }
+
+  claim before Pass.run(_, _, next) {
+    every hash: u64 { not (next.hashes.has(hash) and is_counted(hash)) }
+  }
+
+  // Each finished pass's table is visited once, and no other is.
+  claim before show(found, _) { last Pass.run returned pass and identical(pass.found, found) }
+  claim before show(_, _) { after show returned _ { Pass.run called } }
+  claim before Pass.run(_, _, _) { is_each_pass_shown() }
+  claim is_each_pass_shown()
+
+  // A pass that ran out of rows isn't tried again as it was.
+  claim before Pass.run(_, _, next) {
+    if (Pass.run failed OutOfRows) { next.format is :wide }
+  }
+
+  claim before Pass.run(_, _, next) { next.fields == fields }
+
   format = Format.for_pile(pile.field_count(), pile.size())
   var part = Part { hashes: every_hash, fields, format }, room: Size = 0
   loop {
+    invariant every hash: u64 { part.hashes.is_past(hash) == is_counted(hash) }
+    invariant if (Pass.run failed OutOfRows) { part.format is :wide }
+
     pass = (Pass.run(pile, settings, part) catch Overflow(overflow) {
       room = overflow.size
       part.hashes = part.hashes.narrowed(overflow.bytes_read, overflow.total_bytes)
@@ -77,7 +102,16 @@ fn each_part<E>(
       continue
     }
 
-    visit(pass.found)
+    show(pass.found, visit)
     part.hashes = part.hashes.following(pass.found.size(), room) else return pass
   }
 }
+
+// A claim can name this function's calls, and not a callback's.
+fn show<E>(found: Table, visit: fn(Table) fails E) { visit(found) }
+
+spec fn is_counted(hash: u64) -> Bool {
+  any Pass.run(_, _, part) returned _ { part.hashes.has(hash) }
+}
+
+spec fn is_each_pass_shown() -> Bool { after Pass.run returned _ { show called } }
