@@ -8,6 +8,7 @@
 //   1     a long value, which is kept elsewhere (see long_values.stet)
 //
 // Bytes are inverted, and padded with zeros. UTF-8 has no 0xff, so the padding shows the size.
+part proofs/value_keys
 
 pub const max_numeral_bytes = 10
 pub const max_inline_bytes = 26
@@ -35,14 +36,62 @@ pub type InlineSize = Int where 0 <= it <= max_inline_bytes
 // Returns the most bytes of text that fit in this many words.
 pub inline fn text_bytes(words: Int) -> Int { head_bytes + tail_bytes * (words - 1) }
 
+// The plain version of a short value's key, which takes a byte at a time.
+pub spec fn plain_key(value: [u8]) -> [u64] {
+  if is_numeral(value) { return [numeral_head(value)] }
+  words = text_words(value.size)
+  [text_head(value, words), tail_at(value, 5), tail_at(value, 12), tail_at(value, 19)][..words]
+}
+
+pub spec fn is_numeral(value: [u8]) -> Bool {
+  value.size <= 10 and every byte in value { ',' <= byte <= '9' }
+}
+
+// Says whether a key can stand for these bytes. It can for any UTF-8 that's short enough.
+pub spec fn is_packable(value: [u8]) -> Bool {
+  1 <= value.size <= max_inline_bytes and every byte in value { byte != 0xff }
+}
+
+// Says whether the words start with the value's key, whatever mask its head has.
+pub spec fn starts_with_key(words: [u64], value: [u8]) -> Bool {
+  key = plain_key(value)
+  words.size >= key.size
+    and words[0] >> mask_bits == key[0] >> mask_bits
+    and every at in 1..key.size { words[at] == key[at] }
+}
+
+// Two different values never pack into one key, and nor does one's key start with the other's.
+pub proof fn a_key_has_one_value(words: [u64], a: [u8], b: [u8]) {
+  require is_packable(a), is_packable(b), starts_with_key(words, a), starts_with_key(words, b)
+  claim a == b
+
+  prove every at in 0..max_inline_bytes { inverted_at(a, at) == inverted_at(b, at) } by {
+    key_shows_byte(words, a, at)
+    key_shows_byte(words, b, at)
+  }
+
+  same_bytes_same_value(a, b)
+}
+
 // Returns the head for the first `size` bytes, if they're a numeral.
 pub inline fn numeral_key(padded: [u8], size: InlineSize) -> u64? {
   require padded.size >= padded_bytes
+  claim (result is not none) == is_numeral(padded[..size])
+  claim if result is some(head) { head == numeral_head(padded[..size]) }
 
   if size > max_numeral_bytes { return none }
+  proof loaded_word_has_bytes(padded, 0)
+  proof loaded_word_has_bytes(padded, 8)
   (low, low_errors) = nibbles(padded.load_le64(0), first_bytes(size))
   (high, high_errors) = nibbles(padded.load_le64(8), first_bytes(size - 8))
   if low_errors | high_errors != 0 { return none }
+  prove every k in 0..8 { u64(byte_of(low, k)) == nibble_at(padded[..size], k) }
+  prove every k in 0..8 { u64(byte_of(high, k)) == nibble_at(padded[..size], 8 + k) }
+  proof nibbles_make_head(padded[..size], low, high)
+  pack_nibbles(low, high)
+}
+
+inline fn pack_nibbles(low: u64, high: u64) -> u64 {
   packed = ((low | (low >> 28)) & 0xffff_ffff) | (((high | (high >> 4)) & 0xff) << 32)
   (numeral_kind << kind_shift) | (packed << mask_bits)
 }
@@ -50,6 +99,7 @@ pub inline fn numeral_key(padded: [u8], size: InlineSize) -> u64? {
 // Returns all the bits of a word's first bytes, which may be none or all of them.
 pub inline fn first_bytes(count: Int) -> u64 {
   require -8 <= count < padded_bytes
+  claim result == low_bytes(count) by { cases count }
 
   byte_masks[8 + count]
 }
@@ -61,6 +111,16 @@ const byte_masks: List<u64> = List.filled_by(8 + padded_bytes, at => {
 // Turns each kept byte into its number. The second word is 0 if they all have one. A byte that's
 // too low borrows from the next, but only after it has shown up as an error itself.
 inline fn nibbles(bytes: u64, kept: u64) -> (u64, u64) {
+  proved require any count in 0..9 { kept == low_bytes(count) }
+  claim (result.1 == 0)
+    == every k in 0..8 { byte_of(kept, k) == 0 or ',' <= byte_of(bytes, k) <= '9' } by bits
+
+  claim if result.1 == 0 {
+    every k in 0..8 {
+      byte_of(result.0, k) == (byte_of(bytes, k) -% 0x2a) & byte_of(kept, k)
+    }
+  } by bits
+
   from_zero = bytes -% ((numeral_offset + 2) * each_byte)
   numbers = from_zero +% (2 * each_byte)
   (numbers & kept, (from_zero | numbers) & kept & (0xf0 * each_byte))
@@ -69,12 +129,17 @@ inline fn nibbles(bytes: u64, kept: u64) -> (u64, u64) {
 // Returns the key for the first `size` bytes, which are UTF-8 and need just n words.
 pub inline fn text_key<n>(padded: [u8], size: InlineSize) -> [u64; n] {
   require padded.size >= padded_bytes
+  proved require n == text_words(size)
+  claim result[0] == text_head(padded[..size], n)
+  claim every at in 1..n { result[at] == tail_at(padded[..size], 7 * at - 2) }
 
+  proof loads_text(padded, size, 0, head_bytes)
   var words = [u64(0); n]
   head = ~padded.load_le64(0) & first_bytes(if n == 1 { size } else { head_bytes })
   words[0] = ((text_kind + u64(n - 1)) << kind_shift) | (head <<% mask_bits)
   for at in 1..n {
     start = text_bytes(at)
+    proof loads_text(padded, size, start, tail_bytes)
     words[at] =
       ~padded.load_le64(start) & first_bytes(if at == n - 1 { size - start } else { tail_bytes })
   }
