@@ -65,12 +65,21 @@ pub proof fn a_key_has_one_value(words: [u64], a: [u8], b: [u8]) {
   require is_packable(a), is_packable(b), starts_with_key(words, a), starts_with_key(words, b)
   claim a == b
 
-  prove every at in 0..max_inline_bytes { inverted_at(a, at) == inverted_at(b, at) } by {
-    key_shows_byte(words, a, at)
-    key_shows_byte(words, b, at)
-  }
+  unpacks_to_value(words, a)
+  unpacks_to_value(words, b)
+}
 
-  same_bytes_same_value(a, b)
+// A key unpacks to the value that it was made from.
+pub proof fn unpacks_to_value(words: [u64], value: [u8]) {
+  require is_packable(value), starts_with_key(words, value)
+  claim unpacked(words) == value
+
+  if is_numeral(value) {
+    head_shows_numeral(words[0], value)
+    numeral_unpacks(words[0], value, 0)
+  } else {
+    text_unpacks(words, value)
+  }
 }
 
 // Returns the head for the first `size` bytes, if they're a numeral.
@@ -157,20 +166,31 @@ pub inline fn width_of(head: u64) -> Int { 1 + max(Int(head >> kind_shift) - Int
 
 // Adds the bytes of the short value whose key starts `words`.
 pub fn unpack(words: [u64], edit value: List<u8>) {
+  claim value == old value + unpacked(words)
+
   packed = (words[0] >> mask_bits) & first_bytes(head_bytes)
   if words[0] >> kind_shift == numeral_kind {
-    for shift in nibble_shifts {
+    for at, shift in nibble_shifts {
+      invariant value + numeral_from(words[0], at) == old value + numeral_from(words[0], 0)
+
       nibble = (packed >> shift) & 15
+      prove nibble == nibble_in(words[0], at) by { cases at }
       if nibble == 0 { return }
       value.push(u8(nibble + numeral_offset))
     }
   } else {
     unpack_text(packed, edit value)
-    for tail in words[1..width_of(words[0])] { unpack_text(tail, edit value) }
+    for at, tail in words[1..width_of(words[0])] {
+      invariant value == old value + text_in(words, at + 1)
+
+      unpack_text(tail, edit value)
+    }
   }
 }
 
 inline fn unpack_text(word: u64, edit value: List<u8>) {
+  claim value == old value + word_text(word)
+
   value.put_le64(~word)
   value.truncate(value.size - word.leading_zeros() / 8)
 }

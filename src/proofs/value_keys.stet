@@ -65,37 +65,10 @@ proof fn loads_text(padded: [u8], size: Int, start: Int, count: Int) {
   loaded_word_has_bytes(padded, start)
 }
 
-// Reads one of a value's bytes back from its key, inverted, or 0 if it's past the value's end.
-spec fn inverted_in(words: [u64], at: Int) -> u8 {
-  require 0 <= at < 26
-
-  head = words.get(0) else 0
-  if head >> 60 == 1 {
-    nibble = if at < 10 { nibble_in(head, at) } else { 0 }
-    return if nibble == 0 { 0 } else { ~u8.wrap(nibble +% 0x2a) }
-  }
-
-  if at < 5 { return byte_of(head >> 20, at) }
-  if text_words(at + 1) + 3 > head >> 60 { return 0 }
-  byte_of(words.get((at + 2) / 7) else 0, (at + 2) % 7)
-}
-
 spec fn nibble_in(head: u64, at: Int) -> u64 {
   require 0 <= at < 10
 
   (head >> (20 + nibble_shifts[at])) & 15
-}
-
-proof fn key_shows_byte(words: [u64], value: [u8], at: Int) {
-  require is_packable(value), starts_with_key(words, value), 0 <= at < 26
-  claim inverted_in(words, at) == inverted_at(value, at)
-
-  if is_numeral(value) {
-    head_shows_numeral(words[0], value)
-  } else {
-    head_shows_text(words[0], value, text_words(value.size))
-    prove inverted_in(words, at) == inverted_at(value, at) by { cases at }
-  }
 }
 
 proof fn head_shows_numeral(head: u64, value: [u8]) {
@@ -107,7 +80,7 @@ proof fn head_shows_numeral(head: u64, value: [u8]) {
 proof fn head_shows_text(head: u64, value: [u8], words: Int) {
   require 1 <= words <= 4, head >> 20 == text_head(value, words) >> 20
   claim head >> 60 == 3 + words
-  claim every at in 0..5 { byte_of(head >> 20, at) == byte_of(tail_at(value, 0), at) }
+  claim (head >> 20) & 0xff_ffff_ffff == tail_at(value, 0) & 0xff_ffff_ffff
 }
 
 proof fn nibbles_make_head(value: [u8], low: u64, high: u64) {
@@ -116,12 +89,71 @@ proof fn nibbles_make_head(value: [u8], low: u64, high: u64) {
   claim pack_nibbles(low, high) == numeral_head(value) by bits
 }
 
-proof fn same_bytes_same_value(a: [u8], b: [u8]) {
-  require is_packable(a), is_packable(b)
-  require every at in 0..26 { inverted_at(a, at) == inverted_at(b, at) }
-  claim a == b
+spec fn unpacked(words: [u64]) -> [u8] {
+  head = words.get(0) else 0
+  if head >> 60 == 1 { numeral_from(head, 0) } else { text_in(words, Int(head >> 60) - 3) }
+}
 
-  prove inverted_at(a, a.size - 1) != 0 and inverted_at(b, b.size - 1) != 0
-  prove a.size == b.size
-  prove every at in 0..a.size { inverted_at(a, at) == inverted_at(b, at) and a[at] == b[at] }
+spec fn numeral_from(head: u64, at: Int) -> [u8] {
+  decreases 10 - at
+
+  if not (0 <= at < 10) or nibble_in(head, at) == 0 { return [] }
+  [u8.wrap(nibble_in(head, at) +% 0x2a)] + numeral_from(head, at + 1)
+}
+
+// Returns the text in a key's first words.
+spec fn text_in(words: [u64], count: Int) -> [u8] {
+  if count <= 1 {
+    return word_text(((words.get(0) else 0) >> 20) & 0xff_ffff_ffff)
+  }
+
+  text_in(words, count - 1) + word_text(words.get(count - 1) else 0)
+}
+
+spec fn word_text(word: u64) -> [u8] { (~word).le_bytes()[..8 - word.leading_zeros() / 8] }
+
+proof fn numeral_unpacks(head: u64, value: [u8], at: Int) {
+  require is_numeral(value), 0 <= at <= value.size
+  require every k in 0..10 { nibble_in(head, k) == nibble_at(value, k) }
+  claim numeral_from(head, at) == value[at..]
+  decreases value.size - at
+
+  if at < value.size { numeral_unpacks(head, value, at + 1) }
+}
+
+proof fn text_unpacks(words: [u64], value: [u8]) {
+  require is_packable(value), not is_numeral(value), starts_with_key(words, value)
+  claim unpacked(words) == value
+
+  head_shows_text(words[0], value, text_words(value.size))
+  words_unpack(words, value, text_words(value.size))
+}
+
+proof fn words_unpack(words: [u64], value: [u8], count: Int) {
+  require is_packable(value), not is_numeral(value), starts_with_key(words, value)
+  require 1 <= count <= text_words(value.size)
+  claim text_in(words, count) == value[..min(7 * count - 2, value.size)]
+
+  if count == 1 {
+    head_shows_text(words[0], value, text_words(value.size))
+    word_unpacks((words[0] >> 20) & 0xff_ffff_ffff, value[..min(5, value.size)])
+  } else {
+    words_unpack(words, value, count - 1)
+    prove words[count - 1] == tail_at(value, 7 * count - 9) by { cases count }
+    word_unpacks(words[count - 1], value[7 * count - 9..min(7 * count - 2, value.size)])
+  }
+}
+
+proof fn word_unpacks(word: u64, text: [u8]) {
+  require text.size < 8, every byte in text { byte != 0xff }
+  require every k in 0..8 { byte_of(word, k) == inverted_at(text, k) }
+  claim word_text(word) == text
+
+  padding_shows_size(word, text.size)
+  prove every k in 0..8 { (~word).le_bytes()[k] == ~byte_of(word, k) }
+}
+
+proof fn padding_shows_size(word: u64, size: Int) {
+  require 0 <= size < 8, every k in 0..8 { (byte_of(word, k) != 0) == (k < size) }
+  claim 8 - word.leading_zeros() / 8 == size by bits
 }
