@@ -5,6 +5,7 @@ import ./field_masks { Field }
 import ./hash_ranges { HashRange }
 import ./long_values { Place, no_place }
 import ./value_keys { InlineSize, max_inline_bytes, padded_bytes, text_bytes, text_key }
+import ./values { is_value }
 
 pub const region_count = 16
 pub const home_bits = 28
@@ -43,37 +44,66 @@ pub fn Batch.size(self) -> Size { @queues.sum(queue => queue.size()) }
 
 pub fn Batch.bytes(self) -> Size { @queues.sum(queue => queue.bytes()) }
 
-// The value has to be UTF-8, and not empty. `place` is for its bookmark, if it's long.
+// `place` is for its bookmark, if it's long.
 pub fn Batch.add(edit self, value: [u8], field: Field, place: Place = no_place) {
+  proved require is_value(value)
+
   size = InlineSize.of(value.size) else return @add_long(value, field, place)
   var padded = [u8(0); padded_bytes]
   padded[..size].copy_from(value)
   if value_keys.numeral_key(padded, size) is some(head) {
-    @add_numeral(head, u32(field))
+    @add_numeral(value, head, u32(field))
   } else {
     @add_text(padded, size, u32(field))
   }
 }
 
-pub inline fn Batch.add_numeral(edit self, head: u64, field: u32) {
-  @push([head], field, (edit queue, entry) => queue.one_word.push(entry))
+pub inline fn Batch.add_numeral(edit self, value: [u8], head: u64, field: u32) {
+  proved require is_key_for([head], value)
+
+  @push(value, [head], field, (edit queue, entry) => queue.one_word.push(entry))
 }
 
-// The value is the first `size` bytes, and isn't a numeral.
+// The value is the first `size` bytes.
 pub inline fn Batch.add_text(edit self, padded: [u8], size: InlineSize, field: u32) {
+  proved require size <= padded.size, is_value(padded[..size])
+  proved require not value_keys.is_numeral(padded[..size])
+
+  value = padded[..size]
   if size <= text_bytes(1) {
-    @push(text_key<1>(padded, size), field, (edit queue, entry) => queue.one_word.push(entry))
+    @push(
+      value,
+      text_key<1>(padded, size),
+      field,
+      (edit queue, entry) => queue.one_word.push(entry),
+    )
   } else if size <= text_bytes(2) {
-    @push(text_key<2>(padded, size), field, (edit queue, entry) => queue.two_words.push(entry))
+    @push(
+      value,
+      text_key<2>(padded, size),
+      field,
+      (edit queue, entry) => queue.two_words.push(entry),
+    )
   } else if size <= text_bytes(3) {
-    @push(text_key<3>(padded, size), field, (edit queue, entry) => queue.three_words.push(entry))
+    @push(
+      value,
+      text_key<3>(padded, size),
+      field,
+      (edit queue, entry) => queue.three_words.push(entry),
+    )
   } else {
-    @push(text_key<4>(padded, size), field, (edit queue, entry) => queue.four_words.push(entry))
+    @push(
+      value,
+      text_key<4>(padded, size),
+      field,
+      (edit queue, entry) => queue.four_words.push(entry),
+    )
   }
 }
 
 pub inline fn Batch.add_long(edit self, value: [u8], field: Field, place: Place) {
   require value.size > max_inline_bytes
+  proved require is_value(value)
 
   hash = value_keys.hash_long(value)
   if not @hashes.has(hash) { return }
@@ -87,11 +117,25 @@ pub inline fn Batch.add_long(edit self, value: [u8], field: Field, place: Place)
   queue.long.push(LongEntry { word, start, end: start + value.size, field })
 }
 
-inline fn Batch.push<n>(edit self, key: [u64; n], field: u32, to: fn(edit Queue, Entry<n>)) {
+// Every short value comes through here. So none is blank, and however it was read, it has the one
+// key that stands for it.
+inline fn Batch.push<n>(
+  edit self,
+  value: [u8],
+  key: [u64; n],
+  field: u32,
+  to: fn(edit Queue, Entry<n>),
+) {
+  proved require is_key_for(key, value)
+
   hash = value_keys.hash_short(key)
   if @hashes.has(hash) {
     to(edit @queues[region_of(hash)], Entry { key, hash: u32.wrap(hash), field })
   }
+}
+
+spec fn is_key_for(key: [u64], value: [u8]) -> Bool {
+  is_value(value) and value_keys.is_packable(value) and key == value_keys.plain_key(value)
 }
 
 inline fn region_of(hash: u64) -> Int { Int((hash >> home_bits) % region_count) }

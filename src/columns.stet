@@ -6,7 +6,7 @@ import ./bookmarks { Bookmarks }
 import ./chunks { Chunk, cell_size, padding }
 import ./field_masks { Field }
 import ./value_keys { InlineSize, max_inline_bytes, max_numeral_bytes }
-import ./values { LeadingZeros }
+import ./values { LeadingZeros, is_plain }
 
 // A cell as it's written, in its chunk.
 pub data Span { start: Size, size: Size }
@@ -14,9 +14,14 @@ pub data Span { start: Size, size: Size }
 // Cells of one field, in a chunk that was read from `offset`. None is empty.
 pub data Column { text: [u8], field: Field, offset: Int, zeros: LeadingZeros }
 
+pub spec fn are_filled(spans: [Span]) -> Bool {
+  every span in spans { span.size > 0 }
+}
+
 // Moves each start past a cell. Puts those that aren't empty in `spans`, and returns their number.
 pub simd fn next_cells(chunk: Chunk, edit starts: [Size], edit spans: [Span]) -> Size {
   require starts.size <= spans.size
+  claim result <= spans.size and are_filled(spans[..result])
 
   var count: Size = 0
   for edit start in starts {
@@ -50,6 +55,8 @@ pub inline fn Column.add_plain(
   marks: Bookmarks,
   edit batch: Batch,
 ) -> Size {
+  proved require are_filled(spans)
+
   // The first cell shows which loop is likely to take them all.
   first = spans.first()?.size else return 0
   var left = spans.size
@@ -65,18 +72,28 @@ pub inline fn Column.add_plain(
 }
 
 simd fn Column.add_numerals(self, edit spans: [Span], edit batch: Batch) -> Size {
+  proved require are_filled(spans)
+  claim are_filled(spans)
+  claim before Batch.add_numeral(_, value, _, to) { is_plain(value, @zeros) and to == @field }
+
   (text, field, refused) = (@text, u32(@field), @refused_start())
   sift(edit spans, span => {
     size = InlineSize.of(span.size) else return false
     padded = text[span.start..span.start + padding]
     head = value_keys.numeral_key(padded, size) else return false
     if padded[0] == refused { return false }
-    batch.add_numeral(head, field)
+    batch.add_numeral(padded[..size], head, field)
     true
   })
 }
 
 simd fn Column.add_text(self, edit spans: [Span], edit batch: Batch) -> Size {
+  proved require are_filled(spans)
+  claim are_filled(spans)
+  claim before Batch.add_text(_, padded, size, to) {
+    is_plain(padded[..size], @zeros) and to == @field
+  }
+
   (text, field, refused) = (@text, u32(@field), @refused_start())
   sift(edit spans, span => {
     size = InlineSize.of(span.size) else return false
@@ -90,6 +107,10 @@ simd fn Column.add_text(self, edit spans: [Span], edit batch: Batch) -> Size {
 }
 
 simd fn Column.add_long(self, edit spans: [Span], marks: Bookmarks, edit batch: Batch) -> Size {
+  proved require are_filled(spans)
+  claim are_filled(spans)
+  claim before Batch.add_long(_, value, to, _) { is_plain(value, @zeros) and to == @field }
+
   (text, field, refused) = (@text, @field, @refused_start())
   sift(edit spans, span => {
     if span.size <= max_inline_bytes { return false }
@@ -112,8 +133,34 @@ inline fn has_plain_ends(cell: [u8], refused_start: u8) -> Bool {
 
 inline fn is_ascii(cell: [u8]) -> Bool {
   require cell.size > 16
+  claim if result {
+    every byte in cell { byte < 0x80 }
+  }
 
+  proof word_is_ascii(cell, cell.size - 16)
+  proof word_is_ascii(cell, cell.size - 8)
   var bits = cell.load_le64(cell.size - 16) | cell.load_le64(cell.size - 8)
-  for at in 0..cell.size - 16 by 16 { bits |= cell.load_le64(at) | cell.load_le64(at + 8) }
-  bits & 0x8080_8080_8080_8080 == 0
+  for at in 0..cell.size - 16 by 16 {
+    invariant if bits & high_bits == 0 {
+      every k in 0..cell.size { at <= k < cell.size - 16 or cell[k] < 0x80 }
+    }
+
+    proof word_is_ascii(cell, at)
+    proof word_is_ascii(cell, at + 8)
+    bits |= cell.load_le64(at) | cell.load_le64(at + 8)
+  }
+
+  bits & high_bits == 0
+}
+
+const high_bits: u64 = 0x8080_8080_8080_8080
+
+proof fn word_is_ascii(cell: [u8], at: Int) {
+  require 0 <= at, at + 8 <= cell.size
+  claim if cell.load_le64(at) & high_bits == 0 {
+    every k in at..at + 8 { cell[k] < 0x80 }
+  }
+
+  loaded_word_has_bytes(cell, at)
+  prove every k in at..at + 8 { cell[k] == byte_of(cell.load_le64(at), k - at) }
 }

@@ -74,6 +74,8 @@ pub inline fn Repeats.drop_repeats(
 }
 
 simd fn Repeats.sift(self, text: [u8], edit spans: [Span], field: Field) -> Size {
+  claim if columns.are_filled(old spans) { columns.are_filled(spans) }
+
   columns.sift(edit spans, span => {
     size = CellSize.of(span.size) else return false
     @has(Written.of(text[span.start..span.start + 16], size), field)

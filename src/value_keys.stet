@@ -86,7 +86,7 @@ pub proof fn unpacks_to_value(words: [u64], value: [u8]) {
 pub inline fn numeral_key(padded: [u8], size: InlineSize) -> u64? {
   require padded.size >= padded_bytes
   claim (result is not none) == is_numeral(padded[..size])
-  claim if result is some(head) { head == numeral_head(padded[..size]) }
+  claim if result is some(head) { [head] == plain_key(padded[..size]) }
 
   if size > max_numeral_bytes { return none }
   proof loaded_word_has_bytes(padded, 0)
@@ -141,6 +141,7 @@ pub inline fn text_key<n>(padded: [u8], size: InlineSize) -> [u64; n] {
   proved require n == text_words(size)
   claim result[0] == text_head(padded[..size], n)
   claim every at in 1..n { result[at] == tail_at(padded[..size], 7 * at - 2) }
+  claim if not is_numeral(padded[..size]) { result[..] == plain_key(padded[..size]) }
 
   proof loads_text(padded, size, 0, head_bytes)
   var words = [u64(0); n]

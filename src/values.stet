@@ -17,6 +17,28 @@ const decoded_bytes: List<u32> = List.filled_by(256, byte => {
   u32(text.bytes.load_le64_padded()) | (u32(text.size) << 24)
 })
 
+// What the table may be given. It isn't blank, and it lacks 0xff, as all UTF-8 does.
+pub spec fn is_value(text: [u8]) -> Bool { starts_visibly(text) and lacks_ff(text) }
+
+// A cell like this is its own value, as it's written. It has no quotes to take off, nothing to
+// decode, no spaces to trim and no zeros to drop.
+pub spec fn is_plain(cell: [u8], zeros: LeadingZeros) -> Bool {
+  cell.size > 0
+    and (every byte in cell { byte < 0x80 })
+    and cell[0] != '"'
+    and cell[0] > ' '
+    and cell[cell.size - 1] > ' '
+    and (zeros is :matter or cell[0] != '0')
+}
+
+spec fn starts_visibly(text: [u8]) -> Bool {
+  text.decode_char(0) is some((first, _)) and not first.is_space()
+}
+
+spec fn lacks_ff(text: [u8]) -> Bool {
+  every byte in text { byte != 0xff }
+}
+
 // Calls visit with the cell's value, in UTF-8 and without the spaces around it, unless the cell is
 // blank. The caller keeps `scratch` between calls, so that no cell needs an allocation.
 pub inline fn with_value<E>(
@@ -38,6 +60,10 @@ pub inline fn with_value<E>(
 }
 
 inline fn trim(utf8: [u8]) -> [u8] {
+  claim result.is_empty() or starts_visibly(result)
+  claim if lacks_ff(utf8) { lacks_ff(result) }
+  claim if is_plain(utf8, :matter) { result == utf8 }
+
   text = utf8.trim_chars(ascii_spaces)
   if text.is_empty() or (text[0] | text[text.size - 1]) < 0x80 { return text }
   unicode.trim(text.utf8() else panic("it's UTF-8")).bytes
@@ -45,6 +71,8 @@ inline fn trim(utf8: [u8]) -> [u8] {
 
 // Returns the cell's value, or none if it's blank.
 pub fn value_of(cell: [u8], zeros: LeadingZeros) -> Text? {
+  claim if is_plain(cell, zeros) { result is some(value) and value.bytes == cell }
+
   var scratch = List<u8>(), found: Text? = none
   with_value(cell, zeros, edit scratch, value => { found = value.utf8_lossy() })
   found
@@ -72,21 +100,50 @@ const block_bytes = 32
 // Writes the cell as UTF-8 at the start of `buffer`, and returns its size. Each run of ASCII is
 // copied as a whole block, whose excess is then written over.
 simd fn decode_windows_1252(cell: [u8], edit buffer: List<u8>) -> Size {
+  claim result <= buffer.size and lacks_ff(buffer[..result])
+
   buffer.grow_to(3 * cell.size + block_bytes, 0)
   var size: Size = 0, at: Size = 0
   while at + block_bytes <= cell.size {
+    invariant size <= buffer.size and lacks_ff(buffer[..size])
+
     block = cell[at..][..block_bytes]
     buffer[size..][..block_bytes].copy_from(block)
     step = min(masks.bitmask_x32(k => block[k] >= 0x80).trailing_zeros(), block_bytes - 1)
+    prove every k in 0..step { block[k] < 0x80 }
+    prove every k in size..size + step { buffer[k] == block[k - size] }
     size += step + put_decoded(block[step], edit buffer[size + step..])
     at += step + 1
   }
 
-  for byte in cell[at..] { size += put_decoded(byte, edit buffer[size..]) }
+  for byte in cell[at..] {
+    invariant size <= buffer.size and lacks_ff(buffer[..size])
+
+    size += put_decoded(byte, edit buffer[size..])
+  }
+
   size
 }
 
 inline fn put_decoded(byte: u8, edit to: [u8]) -> Size {
+  claim result <= to.size and lacks_ff(to[..result])
+
+  proof decoded_lacks_ff(byte)
   to.store_le32(0, decoded_bytes[byte])
   Size(decoded_bytes[byte] >> 24)
+}
+
+const is_table_clean: Bool = decoded_bytes.all(word => is_clean(word))
+
+fn is_clean(word: u32) -> Bool {
+  word >> 24 <= 3
+    and word & 0xff != 0xff
+    and (word >> 8) & 0xff != 0xff
+    and (word >> 16) & 0xff != 0xff
+}
+
+proof fn decoded_lacks_ff(byte: u8) {
+  claim is_clean(decoded_bytes[byte])
+
+  prove is_table_clean
 }
