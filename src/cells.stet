@@ -23,6 +23,7 @@ pub data UnclosedQuote { offset: Int }
 // What a block has to know of the text before it. `may_open` is 1 if a quote in the block's first
 // byte would start quoted text, and `quoted` is all ones if that byte is inside some.
 pub type Scanner { separator: u8, may_open: u64, quoted: u64 }
+  claim @separator != 0
 
 // Starts at the beginning of a row.
 pub fn Scanner.new(separator: Separator) -> Scanner {
@@ -102,6 +103,10 @@ simd fn cell_ends(text: [u8], separator: Separator) -> List<Int> {
 
 // Returns masks of the bytes that end a cell, and that end a row, in the first block of `rest`.
 pub inline fn Scanner.scan_block(edit self, rest: [u8]) -> (u64, u64) {
+  claim every k in 0..block_bytes {
+    if has_bit(result.0, k) { k < rest.size and rest[k] != 0 }
+  }
+
   var block = [u8(0); block_bytes]
   if rest.size >= block_bytes {
     block.copy_from(rest[..block_bytes])

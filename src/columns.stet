@@ -18,10 +18,17 @@ pub spec fn are_filled(spans: [Span]) -> Bool {
   every span in spans { span.size > 0 }
 }
 
+// Says whether each span is a cell that isn't empty, and is ended by a byte that isn't 0.
+pub spec fn are_cells(spans: [Span], text: [u8]) -> Bool {
+  every span in spans {
+    span.size > 0 and span.start + span.size < text.size and text[span.start + span.size] != 0
+  }
+}
+
 // Moves each start past a cell. Puts those that aren't empty in `spans`, and returns their number.
 pub simd fn next_cells(chunk: Chunk, edit starts: [Size], edit spans: [Span]) -> Size {
   require starts.size <= spans.size
-  claim result <= spans.size and are_filled(spans[..result])
+  claim result <= spans.size and are_cells(spans[..result], chunk.text)
 
   var count: Size = 0
   for edit start in starts {
