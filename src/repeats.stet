@@ -1,6 +1,8 @@
 // Remembers short cells that a core has read lately. A column of codes or dates has few values, so
 // most of its cells can be dropped as they're written, before they're decoded or hashed.
-import ./columns { Span }
+part proofs/repeats
+
+import ./columns { Span, are_cells }
 import ./field_masks { Field }
 import ./value_keys
 
@@ -29,12 +31,33 @@ fn shared_in_word(size: Int) -> u64 {
 // Returns the set of just one cell, which is the first `size` bytes.
 inline fn Written.of(padded: [u8], size: CellSize) -> Written {
   require padded.size >= 16
+  claim if size > 0 and padded[size] != 0 { result.is_just(padded[..size]) }
 
-  member = (u64(1) << members_shift) << Int(padded[(size - 1) & 15] & 15)
-  Written {
-    low: padded.load_le64(0) & shared_bits[size].low,
-    high: (padded.load_le64(8) & shared_bits[size].high) | member,
-  }
+  proof loads_cell(padded, size)
+  Written.of_words(padded.load_le64(0), padded.load_le64(8), padded[(size - 1) & 15], size)
+}
+
+inline fn Written.of_words(low: u64, high: u64, last_byte: u8, size: CellSize) -> Written {
+  member = (u64(1) << members_shift) << Int(last_byte & 15)
+  Written { low: low & shared_bits[size].low, high: (high & shared_bits[size].high) | member }
+}
+
+inline fn Written.has(self, cell: Written) -> Bool {
+  (@low ^ cell.low) | ((@high ^ cell.high) & (cell.high | shared_high)) == 0
+}
+
+// A cell that doesn't belong in this set starts a new one.
+inline fn Written.after_adding(self, cell: Written) -> Written {
+  is_same_set = (@low ^ cell.low) | ((@high ^ cell.high) & shared_high) == 0
+  Written { low: cell.low, high: if is_same_set { @high | cell.high } else { cell.high } }
+}
+
+inline fn Written.slot(self, field: Field, slot_count: Size) -> Int {
+  (@hash() + field) & (slot_count - 1)
+}
+
+inline fn Written.hash(self) -> Int {
+  Int(((@low +% (@high & shared_high) *% 0x2545_f491_4f6c_dd1d) *% 0x9e37_79b9_7f4a_7c15) >> 48)
 }
 
 const max_slots = 1 << 15
@@ -47,8 +70,27 @@ const rest_cells = 200_000
 // A set goes in the slot of its hash plus its field's number. So one slot never has the same set
 // for two fields, and needn't say which field it has. A negative credit counts cells left to rest.
 pub type Repeats { slots: List<Written>, credits: List<Int> }
+  claim @credits.size <= @slots.size and is_slot_count(@slots.size)
+
+// Says whether this cell, as it's written, may be dropped from this field.
+spec fn Repeats.knows(self, field: Field, cell: [u8]) -> Bool {
+  field < @credits.size and is_in_slots(@slots, field, cell)
+}
+
+spec fn cell_at(text: [u8], span: Span) -> [u8] {
+  if span.start + span.size <= text.size { text[span.start..span.start + span.size] } else { [] }
+}
+
+// A cell that has a printable ASCII character, other than a quote, isn't blank.
+spec fn has_ink(cell: [u8]) -> Bool {
+  any byte in cell { ' ' < byte < 0x7f and byte != '"' }
+}
 
 pub fn Repeats.new(field_count: Size, pile_bytes: Size) -> Repeats {
+  claim every field: Field {
+    every cell: List<u8> { not result.knows(field, cell) }
+  }
+
   size = 1 << (pile_bytes / 256).clamp(1, max_slots - 1).bit_width()
   Repeats {
     slots: List.filled_by(size, _ => Written { low: 0, high: 0 }),
@@ -63,6 +105,23 @@ pub inline fn Repeats.drop_repeats(
   edit spans: [Span],
   field: Field,
 ) -> Size {
+  proved require are_cells(spans, text)
+  claim result <= spans.size and are_cells(spans, text)
+
+  // A cell is dropped only if it was known for this field.
+  claim every span in old spans {
+    spans[..result].has(span) or (old self).knows(field, cell_at(text, span))
+  }
+
+  // A cell becomes known only for a field in which it was kept, and only if it isn't blank.
+  claim every other: Field {
+    every cell: List<u8> {
+      if @knows(other, cell) and not (old self).knows(other, cell) {
+        other == field and has_ink(cell) and is_among(cell, text, spans[..result])
+      }
+    }
+  }
+
   var kept = spans.size
   if @is_watching(field) {
     kept = @sift(text, edit spans, field)
@@ -74,7 +133,11 @@ pub inline fn Repeats.drop_repeats(
 }
 
 simd fn Repeats.sift(self, text: [u8], edit spans: [Span], field: Field) -> Size {
-  claim if columns.are_filled(old spans) { columns.are_filled(spans) }
+  proved require are_cells(spans, text)
+  claim result <= spans.size and are_cells(spans, text)
+  claim every span in old spans {
+    spans[..result].has(span) or is_in_slots(@slots, field, cell_at(text, span))
+  }
 
   columns.sift(edit spans, span => {
     size = CellSize.of(span.size) else return false
@@ -83,11 +146,21 @@ simd fn Repeats.sift(self, text: [u8], edit spans: [Span], field: Field) -> Size
 }
 
 simd fn Repeats.remember(edit self, text: [u8], spans: [Span], field: Field) {
-  for span in spans {
+  proved require are_cells(spans, text), field < @credits.size
+  claim @credits == old @credits
+  claim learns_only(old @slots, @slots, field, text, spans)
+
+  for at, span in spans {
+    invariant learns_only(old @slots, @slots, field, text, spans[..at])
+
     size = CellSize.of(span.size) else continue
     cell = text[span.start..]
     if is_never_blank(cell[0]) or is_never_blank(cell[size / 2]) {
-      @add(Written.of(cell, size), field)
+      prove cell[..size] == cell_at(text, span) and has_ink(cell[..size])
+      written = Written.of(cell, size)
+      spec before = @slots
+      @add(written, field)
+      proof learns_one(before, @slots, written, field, cell[..size])
     }
   }
 }
@@ -100,17 +173,12 @@ inline fn Repeats.is_watching(self, field: Field) -> Bool {
 }
 
 inline fn Repeats.has(self, cell: Written, field: Field) -> Bool {
-  kept = @slots[@slot_of(cell, field)]
-  (kept.low ^ cell.low) | ((kept.high ^ cell.high) & (cell.high | shared_high)) == 0
+  @slots[cell.slot(field, @slots.size)].has(cell)
 }
 
 inline fn Repeats.add(edit self, cell: Written, field: Field) {
-  edit kept = @slots[@slot_of(cell, field)]
-  is_same_set = (kept.low ^ cell.low) | ((kept.high ^ cell.high) & shared_high) == 0
-  kept = Written {
-    low: cell.low,
-    high: if is_same_set { kept.high | cell.high } else { cell.high },
-  }
+  edit kept = @slots[cell.slot(field, @slots.size)]
+  kept = kept.after_adding(cell)
 }
 
 // Call this with the numbers of a field's cells that were dropped, and that weren't.
@@ -123,9 +191,4 @@ fn Repeats.record(edit self, field: Field, dropped: Size, others: Size) {
     credit = min(credit + 2 * dropped - others, 2 * first_credit)
     if credit < 0 { credit = -rest_cells }
   }
-}
-
-inline fn Repeats.slot_of(self, cell: Written, field: Field) -> Int {
-  hash = (cell.low +% (cell.high & shared_high) *% 0x2545_f491_4f6c_dd1d) *% 0x9e37_79b9_7f4a_7c15
-  (Int(hash >> 48) + field) & (@slots.size - 1)
 }
