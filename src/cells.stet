@@ -3,6 +3,7 @@
 // A row ends at a CR or an LF, and an empty line is no row. A quote starts quoted text only at the
 // start of a cell, or straight after a closing quote. Any other is ordinary, as in TUBO 1/2" PVC.
 import masks
+import ./values { has_ink }
 
 pub const block_bytes = 64
 
@@ -153,9 +154,13 @@ inline fn is_simply_quoted(written: [u8]) -> Bool { written[1..].find('"') == wr
 // such as "EL SOL" SA, is taken as it's written. Returns false if the quote isn't closed, or if
 // such a cell spans lines, since two stray quotes have then run several rows together.
 fn unquote(written: [u8], edit text: List<u8>) -> Bool {
+  claim if result and written[0] == '"' and has_ink(written) { has_ink(text) }
+
   text.clear()
   var rest = written[1..]
   loop {
+    invariant if has_ink(written[1..]) { has_ink(text) or has_ink(rest) }
+
     (before, some(after)) = rest.cut('"') else return false
     text.extend(before)
     if after.trim().is_empty() { return true }

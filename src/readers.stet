@@ -98,6 +98,12 @@ inline fn Reader.read_column(
 
 // Adds any cell's value, or returns false if it's blank. With no field, it only tests for that.
 fn Reader.add_cell(edit self, text: [u8], span: Span, field: Field?, offset: Int) -> Bool {
+  // A cell that's counted as filled by a short cut would have been counted here too.
+  claim if succeeds and values.has_ink(text[span.start..][..span.size]) { result }
+
+  // A field's cell is counted as filled exactly when a value is added for it.
+  claim if succeeds and field is not none { Batch.add.calls.size == Int(result) }
+
   var is_filled = false
   edit batch = @batch
   edit decoded = @decoded

@@ -5,6 +5,7 @@ part proofs/repeats
 import ./columns { Span, are_cells }
 import ./field_masks { Field }
 import ./value_keys
+import ./values { has_ink }
 
 const max_cell_bytes = 13
 
@@ -79,11 +80,6 @@ spec fn Repeats.knows(self, field: Field, cell: [u8]) -> Bool {
 
 spec fn cell_at(text: [u8], span: Span) -> [u8] {
   if span.start + span.size <= text.size { text[span.start..span.start + span.size] } else { [] }
-}
-
-// A cell that has a printable ASCII character, other than a quote, isn't blank.
-spec fn has_ink(cell: [u8]) -> Bool {
-  any byte in cell { ' ' < byte < 0x7f and byte != '"' }
 }
 
 pub fn Repeats.new(field_count: Size, pile_bytes: Size) -> Repeats {

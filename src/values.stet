@@ -31,6 +31,11 @@ pub spec fn is_plain(cell: [u8], zeros: LeadingZeros) -> Bool {
     and (zeros is :matter or cell[0] != '0')
 }
 
+// A cell that has a printable ASCII character, other than a quote, isn't blank.
+pub spec fn has_ink(cell: [u8]) -> Bool {
+  any byte in cell { ' ' < byte < 0x7f and byte != '"' }
+}
+
 spec fn starts_visibly(text: [u8]) -> Bool {
   text.decode_char(0) is some((first, _)) and not first.is_space()
 }
@@ -63,8 +68,10 @@ inline fn trim(utf8: [u8]) -> [u8] {
   claim result.is_empty() or starts_visibly(result)
   claim if lacks_ff(utf8) { lacks_ff(result) }
   claim if is_plain(utf8, :matter) { result == utf8 }
+  claim if has_ink(utf8) { not result.is_empty() }
 
   text = utf8.trim_chars(ascii_spaces)
+  prove if has_ink(utf8) { has_ink(text) }
   if text.is_empty() or (text[0] | text[text.size - 1]) < 0x80 { return text }
   unicode.trim(text.utf8() else panic("it's UTF-8")).bytes
 }
@@ -101,11 +108,13 @@ const block_bytes = 32
 // copied as a whole block, whose excess is then written over.
 simd fn decode_windows_1252(cell: [u8], edit buffer: List<u8>) -> Size {
   claim result <= buffer.size and lacks_ff(buffer[..result])
+  claim if has_ink(cell) { has_ink(buffer[..result]) }
 
   buffer.grow_to(3 * cell.size + block_bytes, 0)
   var size: Size = 0, at: Size = 0
   while at + block_bytes <= cell.size {
     invariant size <= buffer.size and lacks_ff(buffer[..size])
+    invariant if has_ink(cell[..at]) { has_ink(buffer[..size]) }
 
     block = cell[at..][..block_bytes]
     buffer[size..][..block_bytes].copy_from(block)
@@ -116,8 +125,9 @@ simd fn decode_windows_1252(cell: [u8], edit buffer: List<u8>) -> Size {
     at += step + 1
   }
 
-  for byte in cell[at..] {
+  for done, byte in cell[at..] {
     invariant size <= buffer.size and lacks_ff(buffer[..size])
+    invariant if has_ink(cell[..at + done]) { has_ink(buffer[..size]) }
 
     size += put_decoded(byte, edit buffer[size..])
   }
@@ -127,23 +137,24 @@ simd fn decode_windows_1252(cell: [u8], edit buffer: List<u8>) -> Size {
 
 inline fn put_decoded(byte: u8, edit to: [u8]) -> Size {
   claim result <= to.size and lacks_ff(to[..result])
+  claim if byte < 0x80 { result == 1 and to[0] == byte }
 
-  proof decoded_lacks_ff(byte)
+  proof table_is_sound(byte)
   to.store_le32(0, decoded_bytes[byte])
   Size(decoded_bytes[byte] >> 24)
 }
 
-const is_table_clean: Bool = decoded_bytes.all(word => is_clean(word))
-
-fn is_clean(word: u32) -> Bool {
-  word >> 24 <= 3
-    and word & 0xff != 0xff
-    and (word >> 8) & 0xff != 0xff
-    and (word >> 16) & 0xff != 0xff
+// ASCII is left as it is, and nothing is decoded to a 0xff.
+fn is_sound(byte: Int, decoded: u32) -> Bool {
+  (byte >= 0x80 or decoded == (1 << 24) + byte)
+    and decoded >> 24 <= 3
+    and decoded.le_bytes().all(part => part != 0xff)
 }
 
-proof fn decoded_lacks_ff(byte: u8) {
-  claim is_clean(decoded_bytes[byte])
+const is_table_sound: Bool = every byte in 0..256 { is_sound(byte, decoded_bytes[byte]) }
 
-  prove is_table_clean
+proof fn table_is_sound(byte: u8) {
+  claim is_sound(byte, decoded_bytes[byte])
+
+  prove is_table_sound
 }
