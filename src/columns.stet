@@ -118,6 +118,13 @@ simd fn Column.add_long(self, edit spans: [Span], marks: Bookmarks, edit batch: 
   claim are_filled(spans)
   claim before Batch.add_long(_, value, to, _) { is_plain(value, @zeros) and to == @field }
 
+  // A value's bookmark is for the offset that it was read from.
+  claim before Batch.add_long(_, value, to, place) {
+    last Bookmarks.place_of(_, field, offset) returned given
+      and (given, field) == (place, to)
+      and appears_at(@text, value, offset - @offset)
+  }
+
   (text, field, refused) = (@text, @field, @refused_start())
   sift(edit spans, span => {
     if span.size <= max_inline_bytes { return false }

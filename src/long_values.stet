@@ -29,6 +29,10 @@ pub inline fn is_long(word: u64) -> Bool { word >= long_flag }
 pub inline fn is_bookmark(word: u64) -> Bool { is_long(word) & (place_in(word) >= max_offset) }
 
 pub inline fn word_for(hash: u64, place: Place) -> u64 {
+  claim is_long(result) and place_in(result) == place
+  claim is_bookmark(result) == (place >= bookmark_places.0)
+  claim hash_in(result) & 0xfff_ffff == hash & 0xfff_ffff
+
   long_flag | (hash <<% place_bits) | u64(place)
 }
 
@@ -50,6 +54,9 @@ pub fn Store.is_nearly_full(self) -> Bool { @records.size >= max_offset / 2 }
 // Adds a record, and returns `word` with its place.
 pub fn Store.add(edit self, word: u64, value: [u8], mask: Mask) -> u64 {
   require @records.size < max_offset
+  claim not is_bookmark(result) and hash_in(result) == hash_in(word)
+  claim @value(result) == value and @mask(result) == mask
+  claim (old @records).is_prefix_of(@records)
 
   offset = @records.size
   @records.put_le64(mask)

@@ -13,6 +13,15 @@ pub type Pile {
   pub readonly labels: List<Text> = [],
   pub readonly skipped: List<Text> = [],
 }
+  // The fields are numbered through the files in order, with no number skipped or shared.
+  claim @first_fields.size == @files.size and @labels.size == fields_in(@files)
+  claim every at in 0..@files.size { @first_fields.get(at) == fields_in(@files[..at]) }
+
+pub spec fn fields_in(files: [DataFile]) -> Int { files.sum(file => file.field_names.size) }
+
+pub spec fn Pile.is_field_of(self, file: Int, field: Int) -> Bool {
+  0 <= file < @files.size and 0 <= field - @first_fields[file] < @files[file].field_names.size
+}
 
 // A folder stands for the data files anywhere below it, apart from hidden ones.
 pub fn Pile.gather(paths: [Path], has_headers: Bool) -> Pile {
