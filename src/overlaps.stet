@@ -31,6 +31,14 @@ inline fn FieldCounts.join(edit self, other: FieldCounts) {
 // A pair's count is at pairs[higher][lower]. A row is empty until its field shares a value.
 pub type Overlaps { pub readonly fields: List<FieldCounts>, pairs: List<List<Size>> }
 
+spec fn pair_count(pairs: [List<Size>], higher: Int, lower: Int) -> Int {
+  pairs.get(higher)?.get(lower) else 0
+}
+
+spec fn has_no_repeats(fields: [Field]) -> Bool {
+  every at in 0..fields.size { not fields[..at].has(fields[at]) }
+}
+
 pub fn Overlaps.new(field_count: Size) -> Overlaps {
   Overlaps {
     fields: List.filled(field_count, FieldCounts {}),
@@ -50,10 +58,45 @@ pub inline fn Overlaps.count_unshared(edit self, field: Field, count: Size) {
 // Counts a value, given the fields that hold it and, if it's a whole number, which. Each different
 // value has to be counted once, by just one of these methods.
 pub inline fn Overlaps.count_value(edit self, number: Int?, holders: [Field]) {
+  // The value counts once for each field that has it, and once for each pair of those.
+  claim if has_no_repeats(holders) { adds_distinct(old @fields, @fields, holders) }
+  claim if has_no_repeats(holders) { adds_pairs(old @pairs, @pairs, holders) }
+
   for at, field in holders {
+    invariant if has_no_repeats(holders) { adds_distinct(old @fields, @fields, holders[..at]) }
+    invariant if has_no_repeats(holders) { adds_pairs(old @pairs, @pairs, holders[..at]) }
+
     @fields[field].distinct += 1
     if number is some(whole) { @fields[field].count_number(whole) }
-    for other in holders[..at] { @pairs_below(max(field, other))[min(field, other)] += 1 }
+    spec before = @pairs
+    for done, other in holders[..at] {
+      invariant if has_no_repeats(holders) {
+        every higher in 0..@pairs.size {
+          every lower in 0..higher {
+            is_done = (higher == field and holders[..done].has(lower))
+              or (lower == field and holders[..done].has(higher))
+            pair_count(@pairs, higher, lower) == pair_count(before, higher, lower) + Int(is_done)
+          }
+        }
+      }
+
+      @pairs_below(max(field, other))[min(field, other)] += 1
+    }
+  }
+}
+
+spec fn adds_distinct(before: [FieldCounts], after: [FieldCounts], holders: [Field]) -> Bool {
+  after.size == before.size and every field in 0..after.size {
+    after[field].distinct == before[field].distinct + Int(holders.has(field))
+  }
+}
+
+spec fn adds_pairs(before: [List<Size>], after: [List<Size>], holders: [Field]) -> Bool {
+  every higher in 0..after.size {
+    every lower in 0..higher {
+      pair_count(after, higher, lower)
+        == pair_count(before, higher, lower) + Int(holders.has(higher) and holders.has(lower))
+    }
   }
 }
 
@@ -96,17 +139,48 @@ inline fn Overlaps.pairs_below(edit self, higher: Field) -> edit [Size] {
 
 // Adds in the counts of other values.
 pub fn Overlaps.join(edit self, take other: Overlaps) {
+  // The parts' counts add up, so it doesn't matter how the values were divided among them.
+  claim every field, counts in (old other).fields {
+    @fields[field].distinct == (old @fields)[field].distinct + counts.distinct
+  }
+
+  claim every higher in 0..(old other).pairs.size {
+    every lower in 0..higher {
+      pair_count(@pairs, higher, lower)
+        == pair_count(old @pairs, higher, lower) + pair_count((old other).pairs, higher, lower)
+    }
+  }
+
   for field, counts in other.fields { @fields[field].join(counts) }
   for field, edit more in other.pairs {
-    // Thousands of fields have many pairs, so a row is moved if it can be.
-    edit row = @pairs[field]
-    if row.is_empty() { swap(edit row, edit more) }
-    for lower, count in more { row[lower] += count }
+    invariant @pairs.size == (old @pairs).size and field <= @pairs.size
+    invariant every later in field..@pairs.size { @pairs[later] == (old @pairs)[later] }
+    invariant every done in 0..field {
+      is_sum(@pairs[done], (old @pairs)[done], (old other).pairs[done])
+    }
+
+    add_row(edit @pairs[field], edit more)
+  }
+}
+
+// Thousands of fields have many pairs, so a row is moved if it can be.
+inline fn add_row(edit row: List<Size>, edit more: List<Size>) {
+  claim is_sum(row, old row, old more)
+
+  if row.is_empty() { return swap(edit row, edit more) }
+  for lower, count in more { row[lower] += count }
+}
+
+spec fn is_sum(total: [Size], a: [Size], b: [Size]) -> Bool {
+  every at: Size {
+    (total.get(at) else 0) == (a.get(at) else 0) + (b.get(at) else 0)
   }
 }
 
 // Returns how many different values are in both of two different fields.
 pub fn Overlaps.in_both(self, a: Field, b: Field) -> Size {
+  claim result == pair_count(@pairs, max(a, b), min(a, b))
+
   row = @pairs[max(a, b)]
   if row.is_empty() { 0 } else { row[min(a, b)] }
 }

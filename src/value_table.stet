@@ -69,8 +69,14 @@ pub fn Table.take_places_to_recall(edit self) -> List<Place> {
 // whole pass will have. If another core has a region, up to `max_left` bytes for it are left in
 // the batch. After this fails, the table can't be used.
 pub fn flush(edit batch: Batch, expected: Size = 0, max_left: Size = 0) {
+  claim if succeeds and max_left == 0 {
+    every queue in batch.queues { queue.size() == 0 }
+  }
+
   var wanted = regions_with_over(batch, 0), finished: Loan? = none, wait = waits.Wait {}
   loop {
+    invariant max_left > 0 or marks_waiting(wanted, batch)
+
     var loan = SharedTable.exchange(finished.take(), wanted, expected) else {
       wanted = regions_with_over(batch, max_left)
       if wanted == 0 { return }
@@ -86,7 +92,13 @@ pub fn flush(edit batch: Batch, expected: Size = 0, max_left: Size = 0) {
   }
 }
 
+spec fn marks_waiting(wanted: u64, batch: Batch) -> Bool {
+  every number in 0..region_count { batch.queues[number].size() == 0 or has_bit(wanted, number) }
+}
+
 fn regions_with_over(batch: Batch, bytes: Size) -> u64 {
+  claim if bytes == 0 { marks_waiting(result, batch) }
+
   var found: u64 = 0
   for number, queue in batch.queues {
     if queue.bytes() > bytes { found |= u64(1) << number }
