@@ -7,6 +7,8 @@
 // Those bitmasks are the rows of a matrix that's stored by columns. While a file is being read,
 // only its own fields' columns change, so they stay in the cache. And the overlap of two fields is
 // the number of bits that their columns share.
+part proofs/field_masks
+
 import masks
 
 // Fields are numbered from 0, through all of the files.
@@ -62,6 +64,8 @@ pub type Pool {
   pub readonly rows: Size = 0,
   pub readonly bytes_used: Size = 0,
 }
+  claim (@lane_bits == 9 and @each_lane == 0x201 and @first_row == 1 << 18)
+    or (@lane_bits == 14 and @each_lane == 0x400_1000_4001 and @first_row == 1 << 56)
 
 type Bit { row: Size, field: Field }
 
@@ -69,6 +73,8 @@ type LaneBits = Int where 1 <= it <= 16
 
 // By default, it has as many rows as its masks can point to.
 pub fn Pool.new(format: Format, row_limit: Size? = none) -> Pool {
+  claim result.has_clean_rows()
+
   first_row = u64(1) << (format.lanes * format.lane_bits)
   each_lane = (first_row - 1) / ((u64(1) << format.lane_bits) - 1)
   reachable = Int(format.mask_limit() - first_row) + 1
@@ -80,12 +86,26 @@ pub fn Pool.rows_left(self) -> Int { @max_rows - @rows }
 
 // Returns a mask with just this field.
 pub inline fn Pool.first(edit self, field: Field) -> Mask {
+  claim if (old self).has_clean_rows() {
+    @owns(result) and every other: Field { @holds(result, other) == (other == field) }
+  }
+
+  claim @keeps_others(old self, no_fields)
+
   if @is_listable(field) { u64(field + 1) } else { @widen(no_fields, field) }
 }
 
 // Returns the mask with the field added. The old mask mustn't be used again, and a row isn't up to
 // date until `settle` has been called.
 pub inline fn Pool.add(edit self, mask: Mask, field: Field) -> Mask {
+  claim if (old self).owns(mask) {
+    @owns(result) and every other: Field {
+      @holds(result, other) == (other == field or (old self).holds(mask, other))
+    }
+  }
+
+  claim @keeps_others(old self, mask)
+
   if @row_of(mask) is some(row) {
     @pending.push(Bit { row, field })
     return mask
@@ -93,6 +113,7 @@ pub inline fn Pool.add(edit self, mask: Mask, field: Field) -> Mask {
 
   if @is_listable(field) {
     lane = u64(field + 1)
+    proof finds_lane(mask, lane, @each_lane, @lane_bits)
     if has_zero_lane(mask ^ (lane *% @each_lane), @each_lane, @lane_bits) { return mask }
     if mask < @first_row >> @lane_bits { return (mask <<% @lane_bits) | lane }
   }
@@ -109,8 +130,23 @@ pub inline fn Pool.row_of(self, mask: Mask) -> Size? {
 
 // Replaces the contents of `fields` with those that a mask lists, in no particular order.
 pub inline fn Pool.list(self, listed: Mask, edit fields: List<Field>) {
+  claim if listed < @first_row {
+    every field: Field { fields.has(field) == @holds(listed, field) }
+  }
+
   fields.clear()
-  each_listed(listed, @lane_bits, field => fields.push(field))
+  var unread = listed
+  while unread != 0 {
+    invariant unread <= listed
+    invariant if listed < @first_row {
+      every other: Field {
+        (fields.has(other) or lists(unread, @lane_bits, other)) == lists(listed, @lane_bits, other)
+      }
+    }
+
+    proof lists_first_lane(unread, @lane_bits)
+    fields.push(take_lane(edit unread, @lane_bits))
+  }
 }
 
 // Calls visit with the first row of each block, and its columns that aren't empty, in order.
@@ -148,6 +184,10 @@ pub inline fn count_in_both(a: RowSet, b: RowSet) -> Size {
 }
 
 pub inline fn without(kept: RowSet, removed: RowSet) -> RowSet {
+  claim every row in 0..block_rows {
+    has_row(result, row) == (has_row(kept, row) and not has_row(removed, row))
+  }
+
   var rest = kept
   for at in 0..block_words { rest[at] &= ~removed[at] }
   rest
@@ -156,18 +196,59 @@ pub inline fn without(kept: RowSet, removed: RowSet) -> RowSet {
 // Turns a list of fields into a full bitmask, with one more.
 fn Pool.widen(edit self, listed: Mask, added: Field) -> Mask {
   require @rows < @max_rows
+  proved require listed < @first_row
+  claim if (old self).has_clean_rows() {
+    @owns(result) and every other: Field {
+      @holds(result, other) == (other == added or lists(listed, @lane_bits, other))
+    }
+  }
+
+  claim @keeps_others(old self, no_fields)
 
   row = @rows
   @rows += 1
-  each_listed(listed, @lane_bits, field => @pending.push(Bit { row, field }))
+  var unread = listed
+  while unread != 0 {
+    invariant unread <= listed
+    invariant every at: Size {
+      every other: Field {
+        (is_marked(@columns, @pending, at, other)
+            or (at == row and lists(unread, @lane_bits, other)))
+          == (is_marked(@columns, old @pending, at, other)
+            or (at == row and lists(listed, @lane_bits, other)))
+      }
+    }
+
+    proof lists_first_lane(unread, @lane_bits)
+    @pending.push(Bit { row, field: take_lane(edit unread, @lane_bits) })
+  }
+
+  prove every other: Field {
+    if lists(listed, @lane_bits, other) { is_marked(@columns, @pending, row, other) }
+  }
+
   @pending.push(Bit { row, field: added })
   @first_row + u64(row)
 }
 
 // Sets the bits that have been put off. In a loop of their own, their cache misses overlap.
 pub simd fn Pool.settle(edit self) {
+  claim @pending.is_empty()
+  claim every row: Size {
+    every field: Field {
+      is_set(@columns, row, field) == is_marked(old @columns, old @pending, row, field)
+    }
+  }
+
   var bits = @pending.take()
-  for bit in bits {
+  for done, bit in bits {
+    invariant @pending.is_empty() and @rows == old @rows
+    invariant every row: Size {
+      every field: Field {
+        is_set(@columns, row, field) == is_marked(old @columns, bits[..done], row, field)
+      }
+    }
+
     (field, at) = (bit.field, bit.row / 64)
     if field >= @columns.size or at >= @columns[field].size { @lengthen(field, at + 1) }
     @columns[field][at] |= u64(1) << (bit.row % 64)
@@ -178,6 +259,12 @@ pub simd fn Pool.settle(edit self) {
 }
 
 fn Pool.lengthen(edit self, field: Field, words: Size) {
+  claim every row: Size {
+    every other: Field {
+      is_set(@columns, row, other) == is_set(old @columns, row, other)
+    }
+  }
+
   @columns.grow_to(field + 1, [])
   @bytes_used += 8 * (words - @columns[field].size)
   @columns[field].grow_to(words, 0)
@@ -196,10 +283,12 @@ inline fn has_zero_lane(word: u64, each_lane: u64, lane_bits: LaneBits) -> Bool 
   (word -% each_lane) & ~word & (each_lane <<% (lane_bits - 1)) != 0
 }
 
-inline fn each_listed(listed: Mask, lane_bits: LaneBits, visit: fn(Field)) {
-  var rest = listed
-  while rest != 0 {
-    visit(Int(rest & ((u64(1) << lane_bits) - 1)) - 1)
-    rest >>= lane_bits
-  }
+// Removes the lowest lane, and returns its field.
+inline fn take_lane(edit listed: Mask, lane_bits: LaneBits) -> Field {
+  claim if lane_bits is 9 | 14 { result + 1 == lane_at(old listed, lane_bits, 0) }
+  claim listed == old listed >> lane_bits
+
+  lane = listed & ((u64(1) << lane_bits) - 1)
+  listed >>= lane_bits
+  Int(lane) - 1
 }

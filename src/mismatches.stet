@@ -23,10 +23,35 @@ pub fn Mismatches.new(field_count: Size, wanted: [Link]) -> Mismatches {
 
 pub inline fn Mismatches.is_source(self, field: Field) -> Bool { not @by_source[field].is_empty() }
 
+// Says whether the only searches that changed are from a holder to a field that isn't one.
+spec fn changes_only_mismatches(
+  before: [List<Search>],
+  after: [List<Search>],
+  holders: [Field],
+) -> Bool {
+  after.size == before.size and every source in 0..before.size {
+    if holders.has(source) {
+      keeps_matches(before[source], after[source], holders)
+    } else {
+      after[source] == before[source]
+    }
+  }
+}
+
+spec fn keeps_matches(before: [Search], after: [Search], holders: [Field]) -> Bool {
+  after.size == before.size and every at, search in before {
+    after[at].target == search.target and (not holders.has(search.target) or after[at] == search)
+  }
+}
+
 // Each different value has to be considered once, either here or in a block. `read_value` replaces
 // a list's contents with the value, and is called only if it may be an example.
 pub inline fn Mismatches.consider(edit self, holders: [Field], read_value: fn(edit List<u8>)) {
+  claim changes_only_mismatches(old @by_source, @by_source, holders)
+
   for source in holders {
+    invariant changes_only_mismatches(old @by_source, @by_source, holders)
+
     for edit search in @by_source[source] {
       if holders.has(search.target) { continue }
       read_value(edit @value)
@@ -74,6 +99,9 @@ pub fn Mismatches.examples(self, link: Link) -> Examples {
 }
 
 fn keep_if_early(edit examples: Examples, value: [u8]) {
+  claim every example in examples { example == value or (old examples).has(example) }
+  claim examples.size > 0
+
   at = examples.partition_point(kept => kept.less(value))
   if at == examples_per_link { return }
   examples.insert(at, value)
