@@ -58,6 +58,7 @@ test "a file that changes between readings is refused" {
   file = file_of("a\n1\n2\n")
   io.save("a.csv", each("a\n1\n", "a\n1\n3\n", "a\n1\n2\n3\n"))
   expect chunks_of(file) fails io.Error { reason: :changed, .. }
+  expect file.read_rows(file.data_start, 64) fails io.Error { reason: :changed, .. }
 }
 
 test "cells are read back by their offsets, however long or far apart they are" {

@@ -72,6 +72,14 @@ test "one repeated value rules a target out, and the report says so" with scenar
   })
 }
 
+test "the links with the most values found come first" with scenarios {
+  with_tool(() => {
+    write_file("f", "key,few,many\na,a,a\nb,b,b\nc,b,c\nd,b,c\n")
+    headings = run_command("f").stdout.lines().filter(line => line.contains("->")).join("\n")
+    expect headings == "f:many -> f:key\nf:few -> f:key"
+  })
+}
+
 test "whatever is left out gets a warning" with scenarios {
   expected = """
     fieldlinks: d/libro.xlsx: skipped, since it isn't named like delimited text

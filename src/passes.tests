@@ -50,3 +50,8 @@ test "a file that changes before its long values are read back is refused" {
     expect recall(pile, marks, settings) fails io.Error { reason: :changed, .. }
   }
 }
+
+test "a quote that's open for more than a chunk stops the pass, and doesn't just cut it short" {
+  text = "a,b\n{"{"1".repeat(400)},2\n".repeat(50)}3,\"4\n{"5,6\n".repeat(100)}"
+  expect pass_over([text]) fails data_files.Unreadable.unclosed_quote(_, 52)
+}

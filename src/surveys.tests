@@ -146,7 +146,7 @@ test "it agrees whichever core acts next" {
 }
 
 test "a number is counted as one, however many zeros pad it" {
-  column = [7.zero_pad(40), 9.zero_pad(20), 12.zero_pad(10)]
+  column = [7.zero_pad(40), Int.max_value().zero_pad(27), 9.zero_pad(20), 12.zero_pad(10)]
   io.save("f", "c\n{column.join("\n")}")
   survey = Survey.of(Pile.gather(["f"], true), Settings { zeros: :matter, max_bytes: 1 << 20 }, 50)
   expect_as_modeled(survey, [column], 50)
@@ -260,4 +260,32 @@ test "it agrees when it meets several limits at once" (
   }
 
   _ = check_pile(seed, [(3, 40), (3, 32)], settings, 30)
+}
+
+test "it agrees when full bitmasks fill more than one block" {
+  set_time_limit(120s)
+  values = List.filled_by(12_000, at => if at % 3 == 0 { "{at}.5" } else { "{at}" })
+  columns = [values, values, values, values[100..].list()]
+  expect check_columns(columns, Settings { zeros: :matter, max_bytes: 1 << 24 }) == 1
+}
+
+test "it agrees when a later file has short rows, which hold a match and the mismatches" {
+  (codes, odd) = (List.filled_by(60, at => "C{at}"), ["A"] + long_ids(0, 1))
+  io.save("f0", "x,y\n1,2\n")
+  io.save(
+    "f1",
+    "a,b\n{codes[1..].map(code => "{code},{code}\n").join("")},C0\nC0\n{odd.join("\n")}",
+  )
+  settings = Settings { zeros: :matter, max_bytes: each(0, 1 << 20) }
+  survey = Survey.of(Pile.gather(["f0", "f1"], true), settings, 50)
+  expect_as_modeled(survey, [["1"], ["2"], codes + odd, codes], 50)
+}
+
+test "a long mismatch is found in a file's very first bytes" {
+  columns = [long_ids(0, 4), long_ids(1, 5)]
+  io.save("f0", columns[0].join("\n"))
+  io.save("f1", columns[1].join("\n"))
+  pile = Pile.gather(["f0", "f1"], has_headers: false)
+  survey = Survey.of(pile, Settings { zeros: :matter, max_bytes: 1 << 20 }, 50)
+  expect_as_modeled(survey, columns, 50)
 }

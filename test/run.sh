@@ -23,6 +23,11 @@ printf 'rfc\nA\nB\nC\n' > padron
 expect_exit 0 "$PROGRAM" pagos padron
 expect_text out 'pagos:rfc -> padron:rfc'
 
+if [ -c /dev/full ]; then
+  expect_exit 3 sh -c '"$PROGRAM" pagos padron > /dev/full'
+  expect_text err 'the report is incomplete'
+fi
+
 mkfifo pipe
 expect_exit 2 "$PROGRAM" pipe
 expect_text err "it can't be read twice"
