@@ -5,7 +5,7 @@
 import masks
 import ./batches { home_bits }
 import ./long_values { is_long }
-import ./value_keys
+import ./value_keys { mask_bits }
 
 pub const bucket_words = 8
 pub const bucket_bytes = 8 * bucket_words
@@ -178,6 +178,21 @@ pub inline fn bits_where(bucket: Bucket, test: fn(u64) -> Bool) -> u32 {
 
 pub inline fn words_used(bucket: Bucket) -> Int {
   bits_where(bucket, word => word != 0).count_ones()
+}
+
+// Returns a bit for each word at which the whole key starts, whatever mask its head has.
+pub inline fn with_same_key<n>(bucket: Bucket, key: [u64; n]) -> u32 {
+  claim every start in 0..32 {
+    has_bit(u64(result), start)
+      == (start + n <= bucket_words
+        and bucket[start] >> mask_bits == key[0] >> mask_bits
+        and every at in 1..n { bucket[start + at] == key[at] })
+  }
+
+  var found = bits_where(bucket, word => word >> mask_bits == key[0] >> mask_bits)
+  for at in 1..n { found &= bits_where(bucket, word => word == key[at]) >> at }
+
+  found
 }
 
 pub inline fn with_same_hash(bucket: Bucket, long_word: u64) -> u32 {

@@ -85,6 +85,9 @@ fn Part.schedule(self, pile: Pile) -> Schedule {
 
 // Reads chunks into the table until there are none left.
 fn work(pile: Pile, marks: Bookmarks, settings: Settings, part: Part, total_bytes: Size) -> Tally {
+  // Its last flush is one that leaves nothing behind.
+  claim if succeeds { last value_table.flush(max_left: 0) returned _ }
+
   var reader = Reader {
     pile,
     marks,

@@ -2,11 +2,11 @@
 import ./batches { Entry, LongEntry, Queue }
 import ./buckets {
   Bucket, bits_where, bucket_at, bucket_bytes, bucket_words, each_group, each_word, empty_bucket,
-  home_of, probe, with_same_hash, words_from, words_used,
+  home_of, probe, with_same_hash, with_same_key, words_from, words_used,
 }
 import ./field_masks { Field, Format, Mask, Pool }
 import ./long_values { Place, Store, is_bookmark, is_long, place_in }
-import ./value_keys { mask_bits }
+import ./value_keys
 
 // A region is crowded when this share of its words are taken.
 pub const crowded_percent = 85
@@ -96,11 +96,7 @@ simd fn Region.add_short<n>(edit self, edit entries: List<Entry<n>>, count: Size
     taken,
     entry => u64(entry.hash),
     (edit bucket, entry) => {
-      var found = bits_where(bucket, word => word >> mask_bits == entry.key[0] >> mask_bits)
-      for at in 1..n {
-        found &= bits_where(bucket, word => word == entry.key[at]) >> at
-      }
-
+      found = with_same_key(bucket, entry.key)
       if found != 0 {
         edit word = bucket[found.trailing_zeros() + n * extra_words]
         word = (word & ~mask_limit) | pool.add(word & mask_limit, entry.field)
@@ -174,6 +170,9 @@ simd fn Region.add_long(
 
 // Adds a long value whose hash is already in the table.
 inline fn Region.add_doubtful(edit self, entry: LongEntry, value: [u8]) {
+  // A field is added to a stored value's mask only if every byte is the same.
+  claim before Store.set_mask(store, word, _) { store.value(word) == value }
+
   if place_in(entry.word) == long_values.recalled { @bookmarks[entry.field] -= 1 }
   edit pool = @pools[long_pool]
   var at = home_of(long_values.hash_in(entry.word), @homes)

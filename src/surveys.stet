@@ -21,6 +21,9 @@ pub data Survey {
 }
 
 pub fn Survey.of(pile: Pile, settings: Settings, min_match: Percent) -> Survey {
+  // The links come from the counts that are reported.
+  claim if succeeds { result.links == links.propose(result.counts, min_match) }
+
   var counts = Overlaps.new(pile.field_count()), parts = 0
   last = each_part(pile, settings, List.filled(pile.field_count(), true), found => {
     counts.join(sweeps.overlaps_in(found, pile.field_count()))

@@ -69,6 +69,22 @@ pub proof fn a_key_has_one_value(words: [u64], a: [u8], b: [u8]) {
   unpacks_to_value(words, b)
 }
 
+// In a bucket, a key's head shows its width, and its tails aren't taken for heads or free words.
+pub proof fn words_show_their_kinds(value: [u8]) {
+  require is_packable(value)
+
+  spec key = plain_key(value)
+  claim is_head(key[0]) and width_of(key[0]) == key.size
+  claim every at in 1..key.size { key[at] != 0 and key[at] >> kind_shift == 0 }
+
+  if is_numeral(value) {
+    head_shows_numeral(key[0], value)
+  } else {
+    head_shows_text(key[0], value, key.size)
+    prove every at in 1..key.size { byte_of(key[at], 0) != 0 } by { cases at }
+  }
+}
+
 // A key unpacks to the value that it was made from.
 pub proof fn unpacks_to_value(words: [u64], value: [u8]) {
   require is_packable(value), starts_with_key(words, value)
