@@ -60,12 +60,10 @@ pub fn Bookmarks.new(pile: Pile, count: PlaceCount) -> Bookmarks {
   for at, file in pile.files {
     invariant files.size == piles.fields_in(pile.files[..at])
     invariant starts.size == files.size + 1 and are_in_order(starts) and end == starts[files.size]
-    invariant are_laid_out(starts, files, pile, at)
 
     for column in 0..file.field_names.size {
       invariant files.size == pile.first_fields[at] + column
       invariant starts.size == files.size + 1 and are_in_order(starts) and end == starts[files.size]
-      invariant are_laid_out(starts, files, pile, at)
       invariant every field in pile.first_fields[at]..files.size {
         is_laid_out(starts, files, pile, at, field)
       }

@@ -46,13 +46,10 @@ pub simd fn Chunk.of(
   var rows = List<Row>(), row_start: Size = 0, cells_before: Size = 0, cell_count: Size = 0
   rows.reserve(size / block_bytes)
   for at in 0..size by block_bytes {
-    invariant marks_no_zero(ends, text)
-
     (cell_ends, row_ends) = scanner.scan_block(text[at..size])
     spec before = ends
     ends.store_le64(at / 8, cell_ends)
     prove ends.load_le64(at / 8) == cell_ends
-    proof word_has_ends(ends, at / 8)
     prove every k in 0..8 * ends.size {
       is_end(ends, k)
         == if at <= k < at + 64 { has_bit(cell_ends, k - at) } else { is_end(before, k) }

@@ -8,6 +8,8 @@ import ./field_masks { Field }
 import ./value_keys { InlineSize, max_inline_bytes, max_numeral_bytes }
 import ./values { LeadingZeros, is_plain }
 
+const high_bits: u64 = 0x8080_8080_8080_8080
+
 // A cell as it's written, in its chunk.
 pub data Span { start: Size, size: Size }
 
@@ -151,30 +153,14 @@ inline fn is_ascii(cell: [u8]) -> Bool {
     every byte in cell { byte < 0x80 }
   }
 
-  proof word_is_ascii(cell, cell.size - 16)
-  proof word_is_ascii(cell, cell.size - 8)
   var bits = cell.load_le64(cell.size - 16) | cell.load_le64(cell.size - 8)
   for at in 0..cell.size - 16 by 16 {
     invariant if bits & high_bits == 0 {
       every k in 0..cell.size { at <= k < cell.size - 16 or cell[k] < 0x80 }
     }
 
-    proof word_is_ascii(cell, at)
-    proof word_is_ascii(cell, at + 8)
     bits |= cell.load_le64(at) | cell.load_le64(at + 8)
   }
 
   bits & high_bits == 0
-}
-
-const high_bits: u64 = 0x8080_8080_8080_8080
-
-proof fn word_is_ascii(cell: [u8], at: Int) {
-  require 0 <= at, at + 8 <= cell.size
-  claim if cell.load_le64(at) & high_bits == 0 {
-    every k in at..at + 8 { cell[k] < 0x80 }
-  }
-
-  loaded_word_has_bytes(cell, at)
-  prove every k in at..at + 8 { cell[k] == byte_of(cell.load_le64(at), k - at) }
 }

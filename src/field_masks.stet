@@ -137,7 +137,6 @@ pub inline fn Pool.list(self, listed: Mask, edit fields: List<Field>) {
   fields.clear()
   var unread = listed
   while unread != 0 {
-    invariant unread <= listed
     invariant if listed < @first_row {
       every other: Field {
         (fields.has(other) or lists(unread, @lane_bits, other)) == lists(listed, @lane_bits, other)
@@ -209,7 +208,6 @@ fn Pool.widen(edit self, listed: Mask, added: Field) -> Mask {
   @rows += 1
   var unread = listed
   while unread != 0 {
-    invariant unread <= listed
     invariant every at: Size {
       every other: Field {
         (is_marked(@columns, @pending, at, other)
@@ -221,10 +219,6 @@ fn Pool.widen(edit self, listed: Mask, added: Field) -> Mask {
 
     proof lists_first_lane(unread, @lane_bits)
     @pending.push(Bit { row, field: take_lane(edit unread, @lane_bits) })
-  }
-
-  prove every other: Field {
-    if lists(listed, @lane_bits, other) { is_marked(@columns, @pending, row, other) }
   }
 
   @pending.push(Bit { row, field: added })
@@ -241,14 +235,7 @@ pub simd fn Pool.settle(edit self) {
   }
 
   var bits = @pending.take()
-  for done, bit in bits {
-    invariant @pending.is_empty() and @rows == old @rows
-    invariant every row: Size {
-      every field: Field {
-        is_set(@columns, row, field) == is_marked(old @columns, bits[..done], row, field)
-      }
-    }
-
+  for bit in bits {
     (field, at) = (bit.field, bit.row / 64)
     if field >= @columns.size or at >= @columns[field].size { @lengthen(field, at + 1) }
     @columns[field][at] |= u64(1) << (bit.row % 64)

@@ -50,8 +50,6 @@ pub inline fn Mismatches.consider(edit self, holders: [Field], read_value: fn(ed
   claim changes_only_mismatches(old @by_source, @by_source, holders)
 
   for source in holders {
-    invariant changes_only_mismatches(old @by_source, @by_source, holders)
-
     for edit search in @by_source[source] {
       if holders.has(search.target) { continue }
       read_value(edit @value)

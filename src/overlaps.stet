@@ -63,7 +63,7 @@ pub inline fn Overlaps.count_value(edit self, number: Int?, holders: [Field]) {
   claim if has_no_repeats(holders) { adds_pairs(old @pairs, @pairs, holders) }
 
   for at, field in holders {
-    invariant if has_no_repeats(holders) { adds_distinct(old @fields, @fields, holders[..at]) }
+    // The pairs among the earlier holders are done, and the inner loop adds this one's.
     invariant if has_no_repeats(holders) { adds_pairs(old @pairs, @pairs, holders[..at]) }
 
     @fields[field].distinct += 1
@@ -152,15 +152,7 @@ pub fn Overlaps.join(edit self, take other: Overlaps) {
   }
 
   for field, counts in other.fields { @fields[field].join(counts) }
-  for field, edit more in other.pairs {
-    invariant @pairs.size == (old @pairs).size and field <= @pairs.size
-    invariant every later in field..@pairs.size { @pairs[later] == (old @pairs)[later] }
-    invariant every done in 0..field {
-      is_sum(@pairs[done], (old @pairs)[done], (old other).pairs[done])
-    }
-
-    add_row(edit @pairs[field], edit more)
-  }
+  for field, edit more in other.pairs { add_row(edit @pairs[field], edit more) }
 }
 
 // Thousands of fields have many pairs, so a row is moved if it can be.

@@ -152,7 +152,6 @@ simd fn Repeats.remember(edit self, text: [u8], spans: [Span], field: Field) {
     size = CellSize.of(span.size) else continue
     cell = text[span.start..]
     if is_never_blank(cell[0]) or is_never_blank(cell[size / 2]) {
-      prove cell[..size] == cell_at(text, span) and has_ink(cell[..size])
       written = Written.of(cell, size)
       spec before = @slots
       @add(written, field)

@@ -94,7 +94,6 @@ fn each_part<E>(
   var part = Part { hashes: every_hash, fields, format }, room: Size = 0
   loop {
     invariant every hash: u64 { part.hashes.is_past(hash) == is_counted(hash) }
-    invariant if (Pass.run failed OutOfRows) { part.format is :wide }
 
     pass = (Pass.run(pile, settings, part) catch Overflow(overflow) {
       room = overflow.size

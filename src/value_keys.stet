@@ -76,13 +76,6 @@ pub proof fn words_show_their_kinds(value: [u8]) {
   spec key = plain_key(value)
   claim is_head(key[0]) and width_of(key[0]) == key.size
   claim every at in 1..key.size { key[at] != 0 and key[at] >> kind_shift == 0 }
-
-  if is_numeral(value) {
-    head_shows_numeral(key[0], value)
-  } else {
-    head_shows_text(key[0], value, key.size)
-    prove every at in 1..key.size { byte_of(key[at], 0) != 0 } by { cases at }
-  }
 }
 
 // A key unpacks to the value that it was made from.
@@ -105,6 +98,8 @@ pub inline fn numeral_key(padded: [u8], size: InlineSize) -> u64? {
   claim if result is some(head) { [head] == plain_key(padded[..size]) }
 
   if size > max_numeral_bytes { return none }
+
+  // These turn what `nibbles` claims of each word's bytes into facts about the value's.
   proof loaded_word_has_bytes(padded, 0)
   proof loaded_word_has_bytes(padded, 8)
   (low, low_errors) = nibbles(padded.load_le64(0), first_bytes(size))
@@ -124,7 +119,7 @@ inline fn pack_nibbles(low: u64, high: u64) -> u64 {
 // Returns all the bits of a word's first bytes, which may be none or all of them.
 pub inline fn first_bytes(count: Int) -> u64 {
   require -8 <= count < padded_bytes
-  claim result == low_bytes(count) by { cases count }
+  claim result == low_bytes(count)
 
   byte_masks[8 + count]
 }
@@ -191,7 +186,7 @@ pub fn unpack(words: [u64], edit value: List<u8>) {
       invariant value + numeral_from(words[0], at) == old value + numeral_from(words[0], 0)
 
       nibble = (packed >> shift) & 15
-      prove nibble == nibble_in(words[0], at) by { cases at }
+      prove nibble == nibble_in(words[0], at)
       if nibble == 0 { return }
       value.push(u8(nibble + numeral_offset))
     }

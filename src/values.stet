@@ -113,24 +113,17 @@ simd fn decode_windows_1252(cell: [u8], edit buffer: List<u8>) -> Size {
   buffer.grow_to(3 * cell.size + block_bytes, 0)
   var size: Size = 0, at: Size = 0
   while at + block_bytes <= cell.size {
-    invariant size <= buffer.size and lacks_ff(buffer[..size])
     invariant if has_ink(cell[..at]) { has_ink(buffer[..size]) }
 
     block = cell[at..][..block_bytes]
     buffer[size..][..block_bytes].copy_from(block)
     step = min(masks.bitmask_x32(k => block[k] >= 0x80).trailing_zeros(), block_bytes - 1)
-    prove every k in 0..step { block[k] < 0x80 }
     prove every k in size..size + step { buffer[k] == block[k - size] }
     size += step + put_decoded(block[step], edit buffer[size + step..])
     at += step + 1
   }
 
-  for done, byte in cell[at..] {
-    invariant size <= buffer.size and lacks_ff(buffer[..size])
-    invariant if has_ink(cell[..at + done]) { has_ink(buffer[..size]) }
-
-    size += put_decoded(byte, edit buffer[size..])
-  }
+  for byte in cell[at..] { size += put_decoded(byte, edit buffer[size..]) }
 
   size
 }

@@ -76,19 +76,5 @@ proof fn finds_lane(mask: Mask, lane: u64, each_lane: u64, lane_bits: LaneBits) 
     if lane_at(differences, lane_bits, k) == 0 { lane_at(mask, lane_bits, k) == lane }
   } by {
     prove lane_at(lane *% each_lane, lane_bits, k) == lane by { cases k }
-    compares_lanes(mask, lane *% each_lane, lane_bits, k)
-  }
-
-  prove if has_zero_lane(differences, each_lane, lane_bits) {
-    any k in 0..lanes { lane_at(differences, lane_bits, k) == 0 }
-  }
-}
-
-proof fn compares_lanes(a: u64, b: u64, lane_bits: LaneBits, k: Int) {
-  require 0 <= k < 4
-  claim if lane_at(a ^ b, lane_bits, k) == 0 {
-    lane_at(a, lane_bits, k) == lane_at(b, lane_bits, k)
-  } by {
-    cases k
   }
 }

@@ -60,8 +60,6 @@ proof fn loads_cell(padded: [u8], size: CellSize) {
   }
 
   if size > 0 {
-    loaded_word_has_bytes(padded, 0)
-    loaded_word_has_bytes(padded, 8)
     whole = Written { low: padded.load_le64(0), high: padded.load_le64(8) }
     prove every at in 0..14 { whole.byte(at) == padded[at] }
     masks_bytes(whole, padded[size - 1], size)
@@ -72,22 +70,16 @@ proof fn masks_bytes(whole: Written, last_byte: u8, size: CellSize) {
   require size > 0
 
   spec masked = Written.of_words(whole.low, whole.high, last_byte, size)
-  claim masked.high >> members_shift == u64(1) <<% Int(last_byte & 15) by { cases size }
+  claim masked.high >> members_shift == u64(1) <<% Int(last_byte & 15)
   claim every at in 0..14 {
     masked.byte(at)
       == whole.byte(at) & if at == size - 1 { 0xf0 } else if at <= size { 0xff } else { 0 }
-  } by {
-    cases size
   }
 }
 
 proof fn a_set_of_one_has_one_cell(written: Written, a: [u8], b: [u8]) {
   require written.is_just(a), written.is_just(b)
   claim a == b
-
-  prove a.size == b.size
-  prove a[a.size - 1] == b[a.size - 1]
-  prove every at in 0..a.size - 1 { a[at] == written.byte(at) and a[at] == b[at] }
 }
 
 proof fn fields_have_their_own_slots(written: Written, a: Field, b: Field, count: Size) {

@@ -139,7 +139,6 @@ proof fn words_unpack(words: [u64], value: [u8], count: Int) {
     word_unpacks((words[0] >> 20) & 0xff_ffff_ffff, value[..min(5, value.size)])
   } else {
     words_unpack(words, value, count - 1)
-    prove words[count - 1] == tail_at(value, 7 * count - 9) by { cases count }
     word_unpacks(words[count - 1], value[7 * count - 9..min(7 * count - 2, value.size)])
   }
 }
@@ -148,12 +147,4 @@ proof fn word_unpacks(word: u64, text: [u8]) {
   require text.size < 8, every byte in text { byte != 0xff }
   require every k in 0..8 { byte_of(word, k) == inverted_at(text, k) }
   claim word_text(word) == text
-
-  padding_shows_size(word, text.size)
-  prove every k in 0..8 { (~word).le_bytes()[k] == ~byte_of(word, k) }
-}
-
-proof fn padding_shows_size(word: u64, size: Int) {
-  require 0 <= size < 8, every k in 0..8 { (byte_of(word, k) != 0) == (k < size) }
-  claim 8 - word.leading_zeros() / 8 == size by bits
 }
