@@ -90,6 +90,8 @@ pub fn Bookmarks.field_at(self, place: Place) -> Field {
   @starts.partition_point(start => start <= place) - 1
 }
 
+pub fn Bookmarks.file_at(self, place: Place) -> Int { @files[@field_at(place)] }
+
 // Calls visit with the value and the field at each place. They have to be in order.
 pub fn Bookmarks.each_value<E>(
   self,

@@ -147,6 +147,8 @@ pub fn DataFile.each_cell_at<E>(self, offsets: [Int], visit: fn([u8]) fails E | 
   }
 }
 
+pub fn DataFile.changed_error(self) -> io.Error { io.error(@path, :changed) }
+
 // Returns the last offset that's worth reading along with the first.
 fn last_nearby(offsets: [Int]) -> Int {
   var last = offsets[0]

@@ -5,6 +5,7 @@
 // Equal hashes are never taken as a match. A value keeps a bookmark only while no other cell has
 // had the same 28 bits. Once one has, both are stored, and their bytes are compared.
 import ./field_masks { Mask }
+import ./value_keys
 
 const place_bits = 35
 const place_mask: u64 = (1 << place_bits) - 1
@@ -40,6 +41,12 @@ pub inline fn place_in(word: u64) -> Place { Place(word & place_mask) }
 
 // Returns the low 28 bits of the value's hash, with other bits above them.
 pub inline fn hash_in(word: u64) -> u64 { word >> place_bits }
+
+// Says whether the value is long, and has the word's bits of hash.
+pub fn could_stand_for(word: u64, value: [u8]) -> Bool {
+  value.size > value_keys.max_inline_bytes
+    and word_for(value_keys.hash_long(value), place_in(word)) == word
+}
 
 // The long values of one region. `longest` is the size of the largest one's record.
 pub type Store { records: List<u8>, pub readonly longest: Size }

@@ -1,13 +1,14 @@
 // One pass over the pile, which reads its values into a table. Each core reads a chunk of rows,
 // parses it and puts its values in the table, without waiting for the others.
 import cores
+import io
 import parallel
 import ./batches { Batch, region_count }
 import ./bookmarks { Bookmarks, PlaceCount }
 import ./data_files { ChunkBytes, Unreadable }
 import ./field_masks { Format }
 import ./hash_ranges { HashRange }
-import ./long_values
+import ./long_values { place_in }
 import ./piles { Pile }
 import ./readers { Reader, RowCounts, Tally }
 import ./repeats { Repeats }
@@ -139,11 +140,14 @@ fn Pace.flush(edit self, edit batch: Batch, max_left: Size) {
 
 // Reads back the long values whose hashes turned up again, so that their bytes can be compared.
 fn recall(pile: Pile, marks: Bookmarks, settings: Settings) {
-  var places = SharedTable.take_places_to_recall()
-  parallel.sort_by_int(edit places, place => place)
-  _ = cores.map(places.chunks(settings.places_per_job).list(), job => {
-    var batch = Batch.new(hash_ranges.every_hash), bytes = 0
-    marks.each_value(pile, settings.zeros, job, (value, field) => {
+  var words = SharedTable.take_words_to_recall()
+  parallel.sort_by_int(edit words, word => place_in(word))
+  _ = cores.map(words.chunks(settings.places_per_job).list(), job => {
+    var batch = Batch.new(hash_ranges.every_hash), bytes = 0, done = 0
+    marks.each_value(pile, settings.zeros, job.map(place_in), (value, field) => {
+      // A file can change and keep its size and time.
+      if not long_values.could_stand_for(job[done], value) { fail changed(pile, marks, job[done]) }
+      done += 1
       batch.add(value, field, long_values.recalled)
       bytes += value.size
       if bytes >= settings.max_batch_bytes {
@@ -152,8 +156,13 @@ fn recall(pile: Pile, marks: Bookmarks, settings: Settings) {
       }
     })
 
+    if done < job.size { fail changed(pile, marks, job[done]) }
     value_table.flush(edit batch)
   })
+}
+
+fn changed(pile: Pile, marks: Bookmarks, word: u64) -> io.Error {
+  pile.files[marks.file_at(place_in(word))].changed_error()
 }
 
 fn wait_for_turn(previous: Turn?) -> Turn? {

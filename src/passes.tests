@@ -55,3 +55,22 @@ test "a quote that's open for more than a chunk stops the pass, and doesn't just
   text = "a,b\n{"{"1".repeat(400)},2\n".repeat(50)}3,\"4\n{"5,6\n".repeat(100)}"
   expect pass_over([text]) fails data_files.Unreadable.unclosed_quote(_, 52)
 }
+
+test "a value that reads back differently is refused, though its file's size and time are the same" {
+  (first, second) = ("a".repeat(30), "b".repeat(30))
+  rows = [first, second, first, second]
+  io.save("f", "c\n{rows.join("\n")}")
+  pile = Pile.gather(["f"], true)
+  marks = Bookmarks.new(pile, bookmarks.place_count)
+  settings = Settings { zeros: :matter, max_bytes: 1 << 20 }
+  part = Part { hashes: hash_ranges.every_hash, fields: [true] }
+  with SharedTable = Table.new(:narrow, 1 << 20), SharedSchedule = part.schedule(pile) {
+    _ = work(pile, marks, settings, part, pile.size())
+
+    // Either copy of a value may be the one that has the bookmark.
+    other = each(first, "c".repeat(30), "short".pad_end(30), " ".repeat(30))
+    Fs.files["f"] = "c\n{[first, other, first, other].join("\n")}".into_bytes()
+    expect io.stat("f") == pile.files[0].stat
+    expect recall(pile, marks, settings) fails io.Error { reason: :changed, .. }
+  }
+}

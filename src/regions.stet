@@ -17,8 +17,8 @@ const pool_count = 5
 
 // A hash picks one of the first `homes` buckets, and the rest are for what spills past them.
 // `load` counts the words that are taken, or that are likely to be too few to use. `bookmarks`
-// counts each field's values that are known only by a bookmark, and `to_recall` has the places of
-// those that have lost their words to a value with the same hash, and have yet to be read back.
+// counts each field's values that are known only by a bookmark, and `to_recall` has the words of
+// those that have been replaced by a value with the same hash, and have yet to be read back.
 pub type Region {
   format: Format,
   buckets: List<Bucket>,
@@ -29,7 +29,7 @@ pub type Region {
   pub readonly load: Size,
   pub readonly entries_added: Size = 0,
   pub readonly bookmarks: List<Size> = [],
-  to_recall: List<Place> = [],
+  to_recall: List<u64> = [],
 }
 
 pub fn Region.new(format: Format, max_rows: Size? = none) -> Region {
@@ -47,7 +47,7 @@ pub fn Region.extra_bytes(self) -> Size {
   spilled + 8 * @to_recall.size + @store.bytes_used() + @pools.sum(pool => pool.bytes_used)
 }
 
-pub fn Region.take_places_to_recall(edit self) -> List<Place> { @to_recall.take() }
+pub fn Region.take_words_to_recall(edit self) -> List<u64> { @to_recall.take() }
 
 pub fn Region.is_out_of_rows(self) -> Bool { @pools.any(pool => pool.rows_left() == 0) }
 
@@ -182,7 +182,7 @@ inline fn Region.add_doubtful(edit self, entry: LongEntry, value: [u8]) {
     while found != 0 {
       edit word = bucket[found.trailing_zeros()]
       if is_bookmark(word) {
-        @to_recall.push(place_in(word))
+        @to_recall.push(word)
         word = @store.add(entry.word, value, pool.first(entry.field))
         return
       }

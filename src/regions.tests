@@ -37,7 +37,7 @@ test "a bookmark is recalled once its hash turns up again, whether or not the va
 
   region.add_colliding(second, 1, place + 1)
   region.add_colliding(first, 2, place + 2)
-  expect region.take_places_to_recall() == [place]
+  expect region.take_words_to_recall() == [long_values.word_for(0, place)]
   region.add_colliding(first, 0, long_values.recalled)
   expect region.bookmarks == [0]
   found = helpers.region_contents(region).sorted()

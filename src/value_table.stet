@@ -7,7 +7,6 @@ import ./batches { Batch, region_count }
 import ./buckets { bucket_bytes }
 import ./field_masks { Format }
 import ./growth { Budget, Sample }
-import ./long_values { Place }
 import ./regions { Region }
 import ./waits
 
@@ -37,7 +36,7 @@ pub type Table {
   is_out_of_rows: Bool = false,
 }
 
-pub locked port SharedTable = Table { exchange, take_places_to_recall, hand_over }
+pub locked port SharedTable = Table { exchange, take_words_to_recall, hand_over }
 
 // `max_rows` is for each pool of full bitmasks.
 pub fn Table.new(format: Format, max_bytes: Int, max_rows: Size? = none) -> Table {
@@ -53,16 +52,16 @@ pub fn Table.size(self) -> Size { @usage.sum(usage => usage.size) }
 // Moves the table out of its port.
 pub fn Table.hand_over(edit self) -> Table { replace(edit self, Table.new(:narrow, 0)) }
 
-// Returns the places of the values that have to be read back and added again, in no order.
-pub fn Table.take_places_to_recall(edit self) -> List<Place> {
-  var places = List<Place>()
+// Returns the words of the values that have to be read back and added again, in no order.
+pub fn Table.take_words_to_recall(edit self) -> List<u64> {
+  var words = List<u64>()
   for number, edit slot in @regions {
     edit region = slot else panic("every region has been given back")
-    places.append(region.take_places_to_recall())
+    words.append(region.take_words_to_recall())
     @usage[number].extra_bytes = region.extra_bytes()
   }
 
-  places
+  words
 }
 
 // Marks each of the batch's values as being in its field. `expected` is about how many entries the
