@@ -78,24 +78,31 @@ with `stet build --profile -- tmp/main FOLDER`.
 
 ## What's proved, and what's tested
 
-Proved:
-- Given the counts, a link is proposed exactly when its target has as many different values as
-  filled cells, and has enough of the source's values. No field is linked to itself, or to one with
-  which it has nothing in common.
-- The ranges that split the work follow one another with no hash skipped or repeated, also after
-  one is narrowed. The loop that goes through them is only tested.
-- The rule for leading zeros drops none unless you ask, and then just those before another digit.
-- Two bit tricks, in the search for quotes and the lists of fields.
+That a whole report is exact, however the work is split, is **only tested**. Many of the steps that
+it rests on are proved. Here is each, and where its proof stops.
 
-Only tested:
-- That the counts are exact however the work is split, that blanks never count, and that the example
-  mismatches are real. These are compared with a plain model on generated piles, and with Python's
-  `csv` and sets on a pile of 37 files.
-- Packing values into words, dropping repeats and reading bookmarks back. The reader is compared with
-  a plain version that takes one cell at a time.
-- That the table keeps to `--memory`.
-- Starting again with wider masks when some 12 million values have full bitmasks.
-- Reading files, guessing their layout, judging which links may be chance, and wording the report.
+| | Proved | Only tested |
+|-|-|-|
+| Splitting the work | Every hash is in exactly one finished pass, and that pass's table is handed to the sweep once. After running out of rows, it uses wide masks. Adding up the parts loses no count of different values or of overlaps. | That a pass reads every row once, and takes just its own hashes. That the passes come to an end. |
+| Blanks | No value that's queued for the table is empty or starts with a space. The fast loops take only cells that need no unquoting, decoding or trimming. | That every other value is queued, and the totals of filled cells. |
+| Leading zeros | The rule drops none unless you ask, and then just those before another digit. The fast loops leave such cells to it. | That the option reaches the rule. |
+| Short values | A value gets the same key however it's read, two different values never get the same one, and a key unpacks to its value. The search of a bucket finds just the whole key. | Placing keys in buckets, and moving them as the table grows. |
+| Dropping repeats | A cell is dropped only if it's remembered for its field. It's remembered only if the same bytes were kept in that field, and it isn't blank. | Finding where cells and rows end. |
+| Long values | A cell's bookmark gives back its own field, file and offset. A field is added to a stored value only if every byte is equal. | Making each bookmark from the right offset, reading the cell there, and doing so whenever its hash turns up again. |
+| Sets of fields | Adding a field to a mask adds just that field, and changes no other mask. | That the table keeps each mask with its own value and pool. |
+| Counting | Given the different fields that hold a value, it counts once for each, and once for each pair. | That the sweep meets each value once. Counting full bitmasks by blocks. |
+| Links | Given the counts, a link is proposed exactly when its target has as many different values as filled cells, and has enough of the source's values. No field is linked to itself, or to one with which it has nothing in common. | Judging which links may be chance. |
+| Mismatches | Given the fields that hold a value, it can be an example only for a link from one of them to a field that isn't. | Picking examples from full bitmasks, and keeping the first three. |
 
-Checked as it runs: a file whose size or time changes while it's being read stops the run, and the
-program can only read what its command line names.
+The proofs cover calls that return, so they don't rule out a crash. Guessing a file's layout,
+keeping to `--memory` and wording the report are only tested too.
+
+The tests compare whole surveys with a plain model on generated piles, with the limits lowered so
+that memory, bookmarks, rows and batches all run out. The scripts in test/ compare the built program
+with Python's `csv` and sets on 37 files, and take it past the real limits on bookmarks and on narrow
+masks. That last one writes 320 MB.
+
+Checked as it runs:
+- A file whose size or time changes while it's being read stops the run. A change that keeps both is
+  noticed only if it alters a long value that's read back to be compared.
+- The program can only read what its command line names.
