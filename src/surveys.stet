@@ -79,14 +79,15 @@ fn each_part<E>(
 
   // Each finished pass's table is visited once, and no other is.
   claim before show(found, _) { last Pass.run returned pass and identical(pass.found, found) }
-  claim before show(_, _) { after show returned _ { Pass.run called } }
+  claim before show(_, _) {
+    after show returned _ { Pass.run called }
+  }
+
   claim before Pass.run(_, _, _) { is_each_pass_shown() }
   claim is_each_pass_shown()
 
   // A pass that ran out of rows isn't tried again as it was.
-  claim before Pass.run(_, _, next) {
-    if (Pass.run failed OutOfRows) { next.format is :wide }
-  }
+  claim before Pass.run(_, _, next) { next.format is :wide or Pass.run never failed OutOfRows }
 
   claim before Pass.run(_, _, next) { next.fields == fields }
 
@@ -116,4 +117,6 @@ spec fn is_counted(hash: u64) -> Bool {
   any Pass.run(_, _, part) returned _ { part.hashes.has(hash) }
 }
 
-spec fn is_each_pass_shown() -> Bool { after Pass.run returned _ { show called } }
+spec fn is_each_pass_shown() -> Bool {
+  after Pass.run returned _ { show called }
+}
