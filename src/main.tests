@@ -48,6 +48,16 @@ test "a file in Windows-1252, with no header, links to one in UTF-8" with scenar
   })
 }
 
+test "commas in the lines of a quoted cell aren't taken for the file's separator" with scenarios {
+  with_tool(() => {
+    goods = "\"Partida 1, gasas\nPartida 2, vendas\""
+    write_file("d/pagos.csv", "proveedor;objeto\n007;{goods}\n008;{goods}\n008;{goods}\n")
+    finished = run_command("d")
+    expect finished.stderr == ""
+    expect finished.stdout.contains("d/pagos.csv:proveedor -> d/padron.csv:clave")
+  })
+}
+
 test "months that happen to be among serial numbers are set apart" with scenarios {
   with_tool(() => {
     write_file("f", "id,mes\n1,1\n2,1\n3,2\n4,2\n5,2\n")
