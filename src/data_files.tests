@@ -1,3 +1,4 @@
+import csv
 import system { FakeDisk }
 
 with Fs, Disk, FileInfo, FileControl = FakeDisk.new()
@@ -33,6 +34,49 @@ test "a header may be long, or far down, or missing" {
   expect file_of("heading,".repeat(3000) + "z\n1\n").field_names.size == 3001
   expect file_of("\n".repeat(20_000) + "id\n1\n").field_names == ["id"]
   expect file_of(each("", "\u{feff}", "\r\n")).field_names.is_empty()
+}
+
+table Piece  | text: Str {
+  letter     | "x"
+  separators | ",;\t|"
+  comma      | ","
+  quote      | "\""
+  line_feed  | "\n"
+  line_end   | "\r\n"
+  items      | "1, a; b\n2, c; d\n3, e; f"
+}
+
+type Width = Int where 2 <= it <= 6
+type Delimiter = Separator where it is not :whole_lines
+
+fn headings_for(width: Width) -> List<Text> { List.filled_by(width, at => "c{at}") }
+
+// Returns a header and the rows, as the csv library writes them.
+fn table_text(separator: Delimiter, width: Width, rows: [List<Text>]) -> Text {
+  var writer = csv.Writer.for_programs(separator.byte)
+  writer.write_row(headings_for(width))
+  for row in rows { writer.write_row(row) }
+  writer.take_text()
+}
+
+test "a table is read with its own separator and header, whatever its cells hold" (
+  separator: Delimiter,
+  width: Width,
+  drawn: List<List<Piece>>,
+) {
+  (title, times) = (each("", "Pagos\n"), each(1, 60))
+  var texts = drawn.map(pieces => pieces.map(piece => piece.text).join("").repeat(times))
+  texts.grow_to((texts.size + 1).round_up(width), "")
+  file = file_of(title + table_text(separator, width, texts.chunks(width).map(row => row.list())))
+  expect file.layout.separator == separator
+  expect file.field_names == headings_for(width)
+}
+
+test "the layout is found when a cell runs far past the lines that it's guessed from" {
+  var row = List<Text>.filled(6, "1")
+  row[each(0, 1, 5)] = "Partida, gasas\n".repeat(3000)
+  file = file_of("Pagos\n" + table_text(:semicolon, 6, [row]))
+  expect file.field_names == headings_for(6)
 }
 
 test "a chunk ends between rows, however long they are" {
