@@ -32,7 +32,7 @@
 - A folder gives the .csv, .tsv, .psv, .tab, .txt and .dat files anywhere below it. Others get a
   warning, and hidden ones are passed over. A symbolic link that leads out of it is refused.
 - A file that's named twice is read once. Pipes, binary files and UTF-16 are refused.
-- The separator and the header are guessed from the first 50 rows. Titles above the header are
+- The separator and the header are guessed from the first 50 lines. Titles above the header are
   skipped with a warning, except under `--no-header`. With no separator, each line is one value.
 - A row with too few or too many cells is read by position, with a warning. Extra cells are left out.
 - A quote inside a cell is ordinary text. One that opens a cell and swallows later rows stops the run.

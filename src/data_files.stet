@@ -7,6 +7,9 @@ import ./layouts { Layout }
 const byte_order_mark = "\u{feff}"
 const first_sample_bytes = 1 << 14
 
+// The sample goes on this far past its lines, since the last of them may be inside a quoted cell.
+const sample_margin_bytes = 1 << 20
+
 // Cells that are this close together are read back by one call, up to a limit.
 const max_gap_bytes = 1 << 12
 const max_window_bytes = 1 << 17
@@ -199,7 +202,11 @@ fn read_sample(opened: io.File, file_size: Int) -> List<u8> {
   loop {
     sample = read_bytes(opened, 0, min(size, file_size))
     lines = max(sample.count(byte => byte == '\n'), sample.count(byte => byte == '\r'))
-    if size >= file_size or lines >= layouts.sample_rows { return sample }
+    if size >= file_size { return sample }
+    if lines >= layouts.sample_lines {
+      return read_bytes(opened, 0, min(size + sample_margin_bytes, file_size))
+    }
+
     size *= 2
   }
 }

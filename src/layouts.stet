@@ -2,33 +2,40 @@
 import ./cells { Separator }
 import ./values
 
-pub const sample_rows = 50
+pub const sample_lines = 50
+
+const line_ends = ascii_set("\r\n")
 
 // The table starts at offset `start`. Any rows before that are titles.
 pub data Layout { separator: Separator, start: Int, title_rows: Int }
 
-// `filled` counts its cells that aren't blank.
-data Row { start: Int, width: Int, filled: Int }
+// `filled` counts its cells that aren't blank, and `lines` counts the sampled lines that it spans.
+data Row { start: Int, end: Int, width: Int = 0, filled: Int = 0, lines: Int = 1 }
 
-data Candidate { layout: Layout, fitting_rows: Int, width: Int }
+data Candidate { layout: Layout, fitting_lines: Int, width: Int }
 
-// The separator that splits the most rows wins, and then the one that makes the most cells.
+// The separator whose table covers the most lines wins, and then the one that makes the most cells.
+// Counting rows would favor a wrong one, which takes each line of a quoted cell for a row.
 pub fn guess(sample: [u8]) -> Layout {
   candidates = Separator.all.filter_map(separator => try_separator(sample, separator))
-  best = candidates.max_by(candidate => (candidate.fitting_rows, candidate.width))
+  best = candidates.max_by(candidate => (candidate.fitting_lines, candidate.width))
   best?.layout else Layout { separator: :whole_lines, start: 0, title_rows: 0 }
 }
 
 fn try_separator(sample: [u8], separator: Separator) -> Candidate? {
   rows = first_rows(sample, separator)
   widths = rows.map(row => row.width).filter(width => width > 1)
-  usual = try widths.max_by(width => widths.count(other => other == width))
-  fitting_rows = rows.count(row => row.fits(usual))
+  usual = try widths.max_by(width => lines_in(rows, row => row.width == width))
+  fitting_lines = lines_in(rows, row => row.fits(usual))
   title_rows = try rows.find_where(row => row.fits(usual) and not row.is_padded_title(rows))
-  if title_rows > 0 and 2 * fitting_rows <= rows.size { return none }
+  if title_rows > 0 and fitting_lines <= rows.count(row => not row.fits(usual)) { return none }
 
   layout = Layout { separator, start: rows[title_rows].start, title_rows }
-  Candidate { layout, fitting_rows, width: usual }
+  Candidate { layout, fitting_lines, width: usual }
+}
+
+fn lines_in(rows: [Row], is_counted: fn(Row) -> Bool) -> Int {
+  rows.filter(is_counted).sum(row => row.lines)
 }
 
 // This lets in a header that lacks the other rows' trailing separator, and keeps out a title with a
@@ -40,18 +47,40 @@ fn Row.is_padded_title(self, rows: [Row]) -> Bool {
   @filled <= 1 and rows.any(row => row.filled > 2)
 }
 
+// Returns the rows that start on the first `sample_lines` lines that aren't empty.
 fn first_rows(sample: [u8], separator: Separator) -> List<Row> {
-  var rows = List<Row>(), filled = 0
-  cells.each_cell(sample, separator, cell => {
-    if not cell.text.trim().is_empty() { filled += 1 }
-    if cell.ends_row {
-      rows.push(Row { start: cell.row_start, width: cell.column + 1, filled })
-      filled = 0
+  var rows = List<Row>(), start = sample.skip(0, line_ends)
+  for _ in 0..sample_lines {
+    if start == sample.size { break }
+    if edit rows.last() is some(row) and start < row.end {
+      row.lines += 1
+    } else {
+      rows.push(row_at(sample, start, separator) else break)
     }
-  }) catch cells.UnclosedQuote(_) {}  // The separator is wrong, or the sample ends inside a cell.
 
-  rows.truncate(sample_rows)
+    size = sample[start..].find_in(line_ends) else break
+    start = sample.skip(start + size, line_ends)
+  }
+
   rows
+}
+
+// Returns none if the row has an unclosed quote.
+fn row_at(sample: [u8], start: Int, separator: Separator) -> Row? {
+  var row = Row { start, end: start }, scratch = List<u8>()
+  loop {
+    rest = sample[row.end..]
+    size = cells.first_cell_size(rest, separator) else rest.size
+    is_closed = cells.with_text(rest[..size], edit scratch, text => {
+      if not text.trim().is_empty() { row.filled += 1 }
+    })
+
+    if not is_closed { return none }
+    row.end += size
+    row.width += 1
+    if row.end == sample.size or line_ends.has(sample[row.end]) { return row }
+    row.end += 1
+  }
 }
 
 // Returns the values in the first row, with "" for a blank, and the offset of the rows after it.
