@@ -93,6 +93,11 @@ test "what isn't delimited text is refused" {
   expect DataFile.inspect("absent", true) fails io.Error { reason: :missing, .. }
 }
 
+test "an unclosed quote in or near the header is refused, and doesn't hide the separator" {
+  expect file_of("id,\"rfc\n1,A\n2,B\n") fails Unreadable.unclosed_quote("a.csv", 1)
+  expect file_of("Pagos\nid,rfc\n1,\"A\n2,B\n") fails Unreadable.unclosed_quote("a.csv", 3)
+}
+
 test "a quote that runs to the end of the file is refused, and not read as one row" {
   file = file_of("a,b\n{"1,2\n".repeat(5000)}3,\"4\n{"5,6\n".repeat(100)}")
   expect chunks_of(file) fails Unreadable.unclosed_quote("a.csv", 5002)
