@@ -98,6 +98,24 @@ test "an unclosed quote in or near the header is refused, and doesn't hide the s
   expect file_of("Pagos\nid,rfc\n1,\"A\n2,B\n") fails Unreadable.unclosed_quote("a.csv", 3)
 }
 
+test "an unclosed quote is refused with its line, whichever cell it opens" (
+  separator: Delimiter,
+  width: Width,
+  position: u8,
+) {
+  (titles, height) = (each(0, 1, 3), each(5, 70))
+  var written = List<Text>.filled(height * width, "x")
+  at = Int(position) % written.size
+  written[at] = "\"x"
+  rows = written.chunks(width).map(row => row.join("{Char(separator.byte)}"))
+  text = "Pagos\n".repeat(titles) + rows.join("\n")
+  expect file_of(text) fails Unreadable.unclosed_quote("a.csv", titles + at / width + 1)
+}
+
+test "a list of whole lines isn't refused for a quote after a comma" {
+  expect file_of("pieza\nTUBO,\"A\nCODO\nTAPA\n").field_names == ["pieza"]
+}
+
 test "a quote that runs to the end of the file is refused, and not read as one row" {
   file = file_of("a,b\n{"1,2\n".repeat(5000)}3,\"4\n{"5,6\n".repeat(100)}")
   expect chunks_of(file) fails Unreadable.unclosed_quote("a.csv", 5002)
