@@ -55,7 +55,7 @@ fn first_rows(sample: [u8], separator: Separator) -> List<Row> {
     if edit rows.last() is some(row) and start < row.end {
       row.lines += 1
     } else {
-      rows.push(row_at(sample, start, separator) else break)
+      rows.push(row_at(sample, start, separator))
     }
 
     size = sample[start..].find_in(line_ends) else break
@@ -65,8 +65,7 @@ fn first_rows(sample: [u8], separator: Separator) -> List<Row> {
   rows
 }
 
-// Returns none if the row has an unclosed quote.
-fn row_at(sample: [u8], start: Int, separator: Separator) -> Row? {
+fn row_at(sample: [u8], start: Int, separator: Separator) -> Row {
   var row = Row { start, end: start }, scratch = List<u8>()
   loop {
     rest = sample[row.end..]
@@ -75,7 +74,12 @@ fn row_at(sample: [u8], start: Int, separator: Separator) -> Row? {
       if not text.trim().is_empty() { row.filled += 1 }
     })
 
-    if not is_closed { return none }
+    // An unclosed quote mustn't hide the separator. It's refused later, when its row is read.
+    if not is_closed {
+      row.end = sample.skip(row.end, `"`)
+      continue
+    }
+
     row.end += size
     row.width += 1
     if row.end == sample.size or line_ends.has(sample[row.end]) { return row }
