@@ -58,6 +58,13 @@ test "commas in the lines of a quoted cell aren't taken for the file's separator
   })
 }
 
+test "empty quotes are blank, even with a no-break space after them" with scenarios {
+  with_tool(() => {
+    write_file("f", "a,b\n\"\"\u{a0},\"\"\u{a0}\n")
+    expect run_command("f").stdout.ends_with("Likely links: 0\n")
+  })
+}
+
 test "months that happen to be among serial numbers are set apart" with scenarios {
   with_tool(() => {
     write_file("f", "id,mes\n1,1\n2,1\n3,2\n4,2\n5,2\n")
