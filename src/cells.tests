@@ -84,3 +84,11 @@ test "it reads back what the csv library writes" (rows: List<Row>) {
   for row in expected { writer.write_row(row) }
   expect rows_of(writer.take_text()) == expected
 }
+
+test "spaces of any kind after a closing quote leave the cell as it is" (pieces: List<Piece>) {
+  spaces: [[u8]] = [" ", "\t", "\u{b}", "\u{c}", "\u{a0}", " \u{2003}\u{3000}", [0xa0, ' ']]
+  text = joined(pieces)
+  for space in spaces {
+    expect rows_of(concat([`"`, text.replace(`"`, `""`), `"`, space, ",x"])) == [[text, "x"]]
+  }
+}
