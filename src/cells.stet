@@ -163,8 +163,11 @@ fn unquote(written: [u8], edit text: List<u8>) -> Bool {
 
     (before, some(after)) = rest.cut('"') else return false
     text.extend(before)
-    if after.trim().is_empty() { return true }
-    if after[0] != '"' { break }
+    if after.first() != '"' {
+      if values.is_blank(after) { return true }
+      break
+    }
+
     text.push('"')
     rest = after[1..]
   }

@@ -71,7 +71,7 @@ fn row_at(sample: [u8], start: Int, separator: Separator) -> Row {
     rest = sample[row.end..]
     size = cells.first_cell_size(rest, separator) else rest.size
     is_closed = cells.with_text(rest[..size], edit scratch, text => {
-      if not text.trim().is_empty() { row.filled += 1 }
+      if not values.is_blank(text) { row.filled += 1 }
     })
 
     // An unclosed quote mustn't hide the separator. It's refused later, when its row is read.

@@ -14,6 +14,7 @@ test guessed {
   "Pagos\n\na;b\n1;2\n"                      => (:semicolon, 1)
   "Salud, 2024\nPagos\na,b,c,d\n1,2,3,4\n5,6,7,8\n" => (:comma, 2)
   "Informe,,\n,,\na,b,c\n1,2,3\n"            => (:comma, 2)
+  "Informe,\u{a0},\u{a0}\na,b,c\n1,2,3\n"    => (:comma, 1)
   ",id\n0,a\n1,b\n"                          => (:comma, 0)
   "id,,\n1,,\n"                              => (:comma, 0)
   "nombre\nACME, SA\nEL SOL\n"               => (:whole_lines, 0)

@@ -85,6 +85,14 @@ pub fn value_of(cell: [u8], zeros: LeadingZeros) -> Text? {
   found
 }
 
+pub fn is_blank(cell: [u8]) -> Bool {
+  claim if has_ink(cell) { not result }
+
+  var scratch = List<u8>(), has_value = false
+  with_value(cell, :matter, edit scratch, _ => { has_value = true })
+  not has_value
+}
+
 // A zero is dropped only if a digit follows it, so 000 is 0, and 0.5 stays as it is.
 inline fn zeros_to_drop(text: [u8], zeros: LeadingZeros) -> Size {
   claim if zeros is :matter { result == 0 }
