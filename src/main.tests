@@ -48,6 +48,15 @@ test "a file in Windows-1252, with no header, links to one in UTF-8" with scenar
   })
 }
 
+test "without a header, a short first row doesn't hide the last field" with scenarios {
+  with_tool(() => {
+    write_file("pagos", "P1,5\nP2,5,A\nP3,5,B\nP4,5,B\n")
+    write_file("padron", "A\nB\nC\n")
+    report = run_command("pagos padron --no-header").stdout
+    expect report.contains("pagos:column 3 -> padron:column 1\n  values found: 2 of 2")
+  })
+}
+
 test "commas in the lines of a quoted cell aren't taken for the file's separator" with scenarios {
   with_tool(() => {
     goods = "\"Partida 1, gasas\nPartida 2, vendas\""
