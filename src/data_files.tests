@@ -79,6 +79,17 @@ test "the layout is found when a cell runs far past the lines that it's guessed 
   expect file.field_names == headings_for(6)
 }
 
+test "without a header, the first row and the usual rows have a field for every cell" (
+  separator: Delimiter,
+  usual: Width,
+) {
+  first = each(1..8)
+  rows = [first, usual, usual].map(width => "x" + "{Char(separator.byte)}x".repeat(width - 1))
+  file = file_of(rows.join("\n"), has_header: false)
+  expect file.field_names.size == max(first, usual)
+  expect chunks_of(file) == [rows.join("\n")]
+}
+
 test "a chunk ends between rows, however long they are" {
   long = "2,\"{"x\n".repeat(100)}\"\n"
   last = "3,{"y".repeat(100)}"
