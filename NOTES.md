@@ -35,6 +35,7 @@
 - The separator and the header are guessed from the first 50 lines. Titles above the header are
   skipped with a warning, except under `--no-header`. With no separator, each line is one value.
 - A row with too few or too many cells is read by position, with a warning. Extra cells are left out.
+- Under `--no-header`, a file is as wide as its first row or its usual row, whichever is wider.
 - A quote inside a cell is ordinary text. One that opens a cell and swallows later rows stops the run.
 - A field with a blank or repeated heading is named by its position, as in `column 3`.
 - `--memory` is at least 4K. The table goes over it only for its longest value, or for values that

@@ -192,8 +192,13 @@ fn DataFile.read_header(edit self, has_header: Bool) {
     fail @locate_quote(@data_start, rows)
   }
 
-  @field_names = layouts.field_names(headings.map(heading => if has_header { heading } else { "" }))
-  if has_header or headings.is_empty() { @data_start += size }
+  if has_header or headings.is_empty() {
+    @field_names = layouts.field_names(headings)
+    @data_start += size
+  } else {
+    @field_names =
+      layouts.field_names(List<Text>.filled(max(headings.size, @layout.usual_width), ""))
+  }
 }
 
 // Returns the start of the file, with enough lines to guess its layout from.

@@ -7,19 +7,19 @@ pub const sample_lines = 50
 const line_ends = ascii_set("\r\n")
 
 // The table starts at offset `start`. Any rows before that are titles.
-pub data Layout { separator: Separator, start: Int, title_rows: Int }
+pub data Layout { separator: Separator, start: Int, title_rows: Int, usual_width: Int }
 
 // `filled` counts its cells that aren't blank, and `lines` counts the sampled lines that it spans.
 data Row { start: Int, end: Int, width: Int = 0, filled: Int = 0, lines: Int = 1 }
 
-data Candidate { layout: Layout, fitting_lines: Int, width: Int }
+data Candidate { layout: Layout, fitting_lines: Int }
 
 // The separator whose table covers the most lines wins, and then the one that makes the most cells.
 // Counting rows would favor a wrong one, which takes each line of a quoted cell for a row.
 pub fn guess(sample: [u8]) -> Layout {
   candidates = Separator.all.filter_map(separator => try_separator(sample, separator))
-  best = candidates.max_by(candidate => (candidate.fitting_lines, candidate.width))
-  best?.layout else Layout { separator: :whole_lines, start: 0, title_rows: 0 }
+  best = candidates.max_by(candidate => (candidate.fitting_lines, candidate.layout.usual_width))
+  best?.layout else Layout { separator: :whole_lines, start: 0, title_rows: 0, usual_width: 1 }
 }
 
 fn try_separator(sample: [u8], separator: Separator) -> Candidate? {
@@ -30,8 +30,8 @@ fn try_separator(sample: [u8], separator: Separator) -> Candidate? {
   title_rows = try rows.find_where(row => row.fits(usual) and not row.is_padded_title(rows))
   if title_rows > 0 and fitting_lines <= rows.count(row => not row.fits(usual)) { return none }
 
-  layout = Layout { separator, start: rows[title_rows].start, title_rows }
-  Candidate { layout, fitting_lines, width: usual }
+  layout = Layout { separator, start: rows[title_rows].start, title_rows, usual_width: usual }
+  Candidate { layout, fitting_lines }
 }
 
 fn lines_in(rows: [Row], is_counted: fn(Row) -> Bool) -> Int {
