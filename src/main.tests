@@ -121,6 +121,14 @@ test "whatever is left out gets a warning" with scenarios {
   })
 }
 
+test "a file that's read because it's named isn't said to be skipped" with scenarios {
+  with_tool(() => {
+    write_file("d/pagos.2024", payments)
+    finished = run_command("d d/pagos.2024")
+    expect finished.stdout.contains("d/pagos.2024") and finished.stderr == ""
+  })
+}
+
 test "the report is the same when memory is short" with scenarios {
   with_tool(() => {
     write_file("d/a.csv", List.filled_by(1000, n => "C{n}\n").join(""))
