@@ -16,3 +16,13 @@ test "a folder gives its data files, and a file that's named again is read once"
   expect pile.first_fields == [0, 2]
   expect pile.skipped == ["d/libro.xlsx"]
 }
+
+test "a file is either read or called skipped, once, however often and wherever it's named" {
+  io.make_folders("d")
+  io.save("d/pagos.2024", "z\n")
+  names: [Path] = ["d", "./d", "d/pagos.2024"]
+  (first, second) = (each(0..3), each(0..3))
+  pile = Pile.gather([names[first], names[second]], true)
+  is_named = first == 2 or second == 2
+  expect (pile.files.size, pile.skipped.size) == if is_named { (1, 0) } else { (0, 1) }
+}
