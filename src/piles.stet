@@ -25,7 +25,7 @@ pub spec fn Pile.is_field_of(self, file: Int, field: Int) -> Bool {
 
 // A folder stands for the data files anywhere below it, apart from hidden ones.
 pub fn Pile.gather(paths: [Path], has_headers: Bool) -> Pile {
-  var pile = Pile {}
+  var pile = Pile {}, others = List<io.WalkEntry>()
   for path in paths {
     if io.stat(path)?.kind != :folder {
       pile.add(DataFile.inspect(path, has_headers))
@@ -37,13 +37,21 @@ pub fn Pile.gather(paths: [Path], has_headers: Bool) -> Pile {
       if extensions.any(extension => entry.name.ends_with_no_case_ascii(extension)) {
         pile.add(DataFile.inspect(entry.path, has_headers))
       } else {
-        pile.skipped.push(entry.path.display())
+        others.push(entry)
       }
     }
   }
 
+  // Any of those may also have been named by itself, or be in a folder that was named twice.
+  var seen = Set.of(pile.files.map(file => identity(file.stat)))
+  for entry in others {
+    if seen.add(identity(entry.stat)) { pile.skipped.push(entry.path.display()) }
+  }
+
   pile
 }
+
+fn identity(stat: io.Stat) -> (Int, Int) { (stat.device, stat.inode) }
 
 pub fn Pile.field_count(self) -> Size { @labels.size }
 
