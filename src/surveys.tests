@@ -289,3 +289,15 @@ test "a long mismatch is found in a file's very first bytes" {
   survey = Survey.of(pile, Settings { zeros: :matter, max_bytes: 1 << 20 }, 50)
   expect_as_modeled(survey, columns, 50)
 }
+
+// Each value is given twice, so that it has to be stored.
+fn bulky_values(count: Int, size: Int) -> Column {
+  List.filled_by(2 * count, at => "{at / 2}".pad_end(size, 'x'))
+}
+
+fn short_values(count: Int) -> Column { List.filled_by(count, number => "{number}") }
+
+test "a few bulky values at the start don't make every part as small as the first" {
+  settings = Settings { zeros: :matter, max_bytes: 1 << 16, chunk_bytes: 1024 }
+  expect check_columns([bulky_values(10, 10_000) + short_values(3000)], settings) <= 8
+}
