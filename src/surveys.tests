@@ -301,3 +301,18 @@ test "a few bulky values at the start don't make every part as small as the firs
   settings = Settings { zeros: :matter, max_bytes: 1 << 16, chunk_bytes: 1024 }
   expect check_columns([bulky_values(10, 10_000) + short_values(3000)], settings) <= 8
 }
+
+type BulkyCount = Int where 0 <= it <= 16
+type Kilobytes = Int where 1 <= it <= 40
+
+test "the number of parts follows the memory that the values need, whatever their sizes" (
+  count: BulkyCount,
+  kilobytes: Kilobytes,
+) {
+  set_time_limit(120s)
+  (bulky, short) = (bulky_values(count, 1000 * kilobytes), short_values(2000))
+  settings = Settings { zeros: :matter, max_bytes: 1 << 15, chunk_bytes: 1024 }
+  parts = check_columns([each(bulky + short, short + bulky)], settings)
+  needed_bytes = count * 1000 * kilobytes + 8 * short.size
+  expect parts <= 4 * needed_bytes.ceil_div(settings.max_bytes)
+}
