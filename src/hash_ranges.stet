@@ -33,7 +33,7 @@ pub fn HashRange.narrowed(self, done: Size, total: Size) -> HashRange {
 
 // Returns the range to count after this one, which had `size` values, for a table with room for
 // about `room`.
-pub fn HashRange.following(self, size: Size, room: Size) -> HashRange? {
+pub fn HashRange.following(self, size: Size, room: Int) -> HashRange? {
   // No hash is skipped or counted twice, and the work ends only when all have been counted.
   claim if result is some(next) {
     every hash: u64 {

@@ -92,7 +92,7 @@ fn each_part<E>(
   claim before Pass.run(_, _, next) { next.fields == fields }
 
   format = Format.for_pile(pile.field_count(), pile.size())
-  var part = Part { hashes: every_hash, fields, format }, room: Size = 0
+  var part = Part { hashes: every_hash, fields, format }, room = 0
   loop {
     invariant every hash: u64 { part.hashes.is_past(hash) == is_counted(hash) }
 
@@ -106,6 +106,10 @@ fn each_part<E>(
     }
 
     show(pass.found, visit)
+
+    // The table may have overflowed on a few bulky values, and have room for far more of the usual
+    // ones. This counts on just half of the memory, since another overflow would waste a pass.
+    room = max(room, pass.found.values_in(settings.max_bytes / 2))
     part.hashes = part.hashes.following(pass.found.size(), room) else return pass
   }
 }

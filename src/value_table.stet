@@ -49,6 +49,11 @@ pub fn Table.new(format: Format, max_bytes: Int, max_rows: Size? = none) -> Tabl
 
 pub fn Table.size(self) -> Size { @usage.sum(usage => usage.size) }
 
+// Returns how many values like its own would fit in this much memory.
+pub fn Table.values_in(self, bytes: Int) -> Int {
+  Int(i128(@size()) * i128(bytes) / i128(@bytes_used()))
+}
+
 // Moves the table out of its port.
 pub fn Table.hand_over(edit self) -> Table { replace(edit self, Table.new(:narrow, 0)) }
 
@@ -175,9 +180,10 @@ fn Table.plan_growth(edit self, final_load: F64) {
 }
 
 // The longest value isn't counted, since no split of the work could make it any smaller.
-fn Table.bytes_left(self) -> Int {
-  home_bytes = bucket_bytes * region_count * @homes
-  @max_bytes - home_bytes - @usage.sum(usage => usage.extra_bytes) + @longest
+fn Table.bytes_left(self) -> Int { @max_bytes - @bytes_used() + @longest }
+
+fn Table.bytes_used(self) -> Int {
+  bucket_bytes * region_count * @homes + @usage.sum(usage => usage.extra_bytes)
 }
 
 pub fn Table.region(self, number: Int) -> read Region {
