@@ -35,5 +35,10 @@ expect_text err "it can't be read twice"
 expect_exit 2 "$PROGRAM" missing
 expect_text err 'no such file or folder'
 
+# One long line, such as JSON in a .txt file, is read as a header with a great many empty fields.
+awk 'BEGIN { for (n = 0; n < 500000; n++) printf "%d,", n }' > line
+expect_exit 0 timeout 60 "$PROGRAM" line pagos padron
+expect_text out 'pagos:rfc -> padron:rfc'
+
 expect_exit 0 "$PROGRAM" --help
 expect_text out usage
