@@ -43,9 +43,10 @@ pub fn propose(counts: Overlaps, min_match: Percent) -> List<Link> {
     link.source != link.target and counts.in_both(link.source, link.target) > 0
   }
 
+  sources = fields_with_values(counts)
   var found = List<Link>()
   for target, field in counts.fields {
-    if field.distinct == field.filled { found.append(links_to(counts, target, min_match)) }
+    if field.distinct == field.filled { found.append(links_to(counts, sources, target, min_match)) }
   }
 
   found
@@ -54,11 +55,12 @@ pub fn propose(counts: Overlaps, min_match: Percent) -> List<Link> {
 // Returns the fields that would be a likely link's target, but for repeats in up to a fifth of
 // their cells. A catalog with one row entered twice would otherwise vanish from the report.
 pub fn spoiled_targets(counts: Overlaps, min_match: Percent) -> List<Field> {
+  sources = fields_with_values(counts)
   var found = List<Field>()
   for target, field in counts.fields {
     repeats = field.filled - field.distinct
     if repeats == 0 or 5 * repeats > field.filled { continue }
-    if links_to(counts, target, min_match).any(link => not link.may_be_chance(counts)) {
+    if links_to(counts, sources, target, min_match).any(link => not link.may_be_chance(counts)) {
       found.push(target)
     }
   }
@@ -66,8 +68,27 @@ pub fn spoiled_targets(counts: Overlaps, min_match: Percent) -> List<Field> {
   found
 }
 
-// Returns a link from each field that's nearly all in the target, whether or not that's unique.
-fn links_to(counts: Overlaps, target: Field, min_match: Percent) -> List<Link> {
+// A file that's one long line has too many empty fields to try each against every target.
+fn fields_with_values(counts: Overlaps) -> List<Field> {
+  claim are_sources(result, counts)
+
+  var found = List<Field>()
+  for at, field in counts.fields {
+    if field.distinct > 0 { found.push(at) }
+  }
+
+  found
+}
+
+spec fn are_sources(fields: [Field], counts: Overlaps) -> Bool {
+  every field: Field {
+    fields.has(field) == (field < counts.fields.size and counts.fields[field].distinct > 0)
+  }
+}
+
+// Returns a link from each source that's nearly all in the target, whether or not that's unique.
+fn links_to(counts: Overlaps, sources: [Field], target: Field, min_match: Percent) -> List<Link> {
+  proved require are_sources(sources, counts)
   claim every link in result {
     link.target == target and is_contained(counts, link.source, target, min_match)
   }
@@ -77,9 +98,9 @@ fn links_to(counts: Overlaps, target: Field, min_match: Percent) -> List<Link> {
   }
 
   var found = List<Link>()
-  for source, field in counts.fields {
-    if source == target or field.distinct == 0 { continue }
-    if 100 * counts.in_both(source, target) >= min_match * field.distinct {
+  for source in sources {
+    if source == target { continue }
+    if 100 * counts.in_both(source, target) >= min_match * counts.fields[source].distinct {
       found.push(Link { source, target })
     }
   }
