@@ -13,6 +13,7 @@ test guessed {
   "a|b\n1|2|\n3|4|\n"                        => (:bar, 0)
   "Pagos\n\na;b\n1;2\n"                      => (:semicolon, 1)
   "Salud, 2024\nPagos\na,b,c,d\n1,2,3,4\n5,6,7,8\n" => (:comma, 2)
+  "Salud\nPagos\na;b\n1;\"x\ny\"\n"          => (:semicolon, 2)
   "Informe,,\n,,\na,b,c\n1,2,3\n"            => (:comma, 2)
   "Informe,\u{a0},\u{a0}\na,b,c\n1,2,3\n"    => (:comma, 1)
   ",id\n0,a\n1,b\n"                          => (:comma, 0)

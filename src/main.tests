@@ -27,6 +27,25 @@ test "a link is reported with its counts" with scenarios {
   })
 }
 
+test "by default, a link needs 95% of the source's values" with scenarios {
+  with_tool(() => {
+    found = each(94, 95)
+    rows = List.filled_by(100, n => if n < found { "C{n},C{n}\n" } else { "C{n},\n" })
+    write_file("f", "a,b\n{rows.join("")}")
+    link = "f:a -> f:b\n  values found: {found} of 100 ({found}.0%), among the target's {found}\n"
+    expect run_command("f").stdout.contains(link) == (found == 95)
+  })
+}
+
+test "an escape in a heading never reaches the terminal" with scenarios {
+  with_tool(() => {
+    write_file("f", "a\u{1b},b\u{1b}\nA,A\nB,B\nC,C\nD,D\nD,\n")
+    report = run_command("f").stdout
+    expect report.contains("f:a\u{fffd} -> f:b\u{fffd}") and report.contains("f:a\u{fffd} has 4")
+    expect not report.contains("\u{1b}")
+  })
+}
+
 test "leading zeros matter unless the user says otherwise" with scenarios {
   with_tool(() => {
     expect run_command("d").stdout.contains("Likely links: 0")

@@ -168,6 +168,7 @@ fn colliding_values(prefix: Str, half: fn(u64) -> u32) -> (Text, Text) {
 }
 
 test "it agrees when two values that don't fit can't be split apart" {
+  set_time_limit(120s)
   (first, second) = colliding_values("", hash => u32(hash >> 32))
   _ = check_columns([[first, second]], Settings { zeros: :matter, max_bytes: 0 })
 }
