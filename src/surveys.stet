@@ -95,12 +95,14 @@ fn each_part<E>(
   var part = Part { hashes: every_hash, fields, format }, room = 0
   loop {
     invariant every hash: u64 { part.hashes.is_past(hash) == is_counted(hash) }
+    decreases (part.hashes.positions_left(), part.hashes.width(), Int(part.format is :narrow))
 
     pass = (Pass.run(pile, settings, part) catch Overflow(overflow) {
       room = overflow.size
       part.hashes = part.hashes.narrowed(overflow.bytes_read, overflow.total_bytes)
       continue
     }) catch OutOfRows(_) {
+      if part.format is :wide { panic("wide masks can point to more rows than memory holds") }
       part.format = :wide
       continue
     }
