@@ -135,6 +135,7 @@ proof fn words_unpack(words: [u64], value: [u8], count: Int) {
   claim text_in(words, count) == value[..min(7 * count - 2, value.size)]
 
   if count == 1 {
+    // The head holds the value's first five bytes.
     head_shows_text(words[0], value, text_words(value.size))
     word_unpacks((words[0] >> 20) & 0xff_ffff_ffff, value[..min(5, value.size)])
   } else {
