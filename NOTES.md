@@ -6,6 +6,18 @@
 - **Do blanks stop a field from being unique?** Taken as no, since a blank isn't a value.
 - **Are `N/A`, `NULL` and `-` blanks?** Taken as no. They're values like any other.
 - **Which formats are "data files"?** Taken as delimited text. A workbook has to be saved as CSV.
+- **Should the user be able to correct a guessed layout?** There's only `--no-header`, for the whole
+  pile. A title that looks like a row, as `Pagos, 2024` over three columns or `Informe,` over two
+  does, is taken for the header. And commas in every amount can outvote the real separator, if
+  there's no header or the titles have commas too. The file's links can then be missed.
+- **Does a quote after a space open a cell, as in `1, "A"`?** Taken as no. The quotes are then part
+  of the value, so it doesn't match `A`, and ` ""` isn't blank.
+- **Is the encoding a file's or a cell's?** Taken as a cell's, so that mixed files work. But a
+  Windows-1252 cell can pass for UTF-8, as `JOSÉ` with a no-break space after it does, and not match.
+- **Should `--memory` cover the counts of pairs?** Taken as no. With 16,000 fields they can take 4 GB.
+- **Should a file that's rewritten mid-run, with its size and time kept, stop the run?** It usually
+  doesn't, and the counts then mix both versions. Watching its status-change time would catch that,
+  but would also stop a run when only the file's permissions or tags changed.
 
 ## Rules that must always hold
 1. Every count that I'm shown is exact. Two different values are never taken for the same one.

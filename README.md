@@ -37,7 +37,8 @@ UTF-8 or Windows-1252. Counts are of different values, not of rows, and blanks a
 | `--no-header` | Takes the first row of each file as data. |
 
 It exits with 0 whether or not there are links, with 2 for a bad option or a file that it can't
-read, and with 3 if the report couldn't be written. NOTES.md has the finer rules.
+read, and with 3 if the report couldn't be written, or 141 if that's because a pipe was closed.
+NOTES.md has the finer rules.
 
 ## How it works
 
@@ -83,7 +84,7 @@ it rests on are proved. Here is each, and where its proof stops.
 
 | | Proved | Only tested |
 |-|-|-|
-| Splitting the work | Every hash is in exactly one finished pass, and that pass's table is handed to the sweep once. After running out of rows, it uses wide masks. Adding up the parts loses no count of different values or of overlaps. | That a pass reads every row once, and takes just its own hashes. That the passes come to an end. |
+| Splitting the work | Every hash is in exactly one finished pass, and that pass's table is handed on once. After running out of rows, it uses wide masks. It doesn't start new passes forever. Adding two parts' counts loses no count of different values or of overlaps. | That a pass ends, reads every row once, and takes just its own hashes. That each table which is handed on is swept and added in. That the passes are few. |
 | Blanks | No value that's queued for the table is empty or starts with a space. The fast loops take only cells that need no unquoting, decoding or trimming. | That every other value is queued, and the totals of filled cells. |
 | Leading zeros | The rule drops none unless you ask, and then just those before another digit. The fast loops leave such cells to it. | That the option reaches the rule. |
 | Short values | A value gets the same key however it's read, two different values never get the same one, and a key unpacks to its value. The search of a bucket finds just the whole key. | Placing keys in buckets, and moving them as the table grows. |
@@ -97,6 +98,9 @@ it rests on are proved. Here is each, and where its proof stops.
 The proofs cover calls that return, so they don't rule out a crash. Guessing a file's layout,
 keeping to `--memory` and wording the report are only tested too.
 
+The layout is tested on generated tables with each separator, whose cells hold the other separators,
+quotes and line breaks.
+
 The tests compare whole surveys with a plain model on generated piles, with the limits lowered so
 that memory, bookmarks, rows and batches all run out. The scripts in test/ compare the built program
 with Python's `csv` and sets on 37 files, and take it past the real limits on bookmarks and on narrow
@@ -105,4 +109,5 @@ masks. That last one writes 320 MB.
 Checked as it runs:
 - A file whose size or time changes while it's being read stops the run. A change that keeps both is
   noticed only if it alters a long value that's read back to be compared.
+- Wide masks never run out of rows. The proof that new passes stop relies on that check.
 - The program can only read what its command line names.
