@@ -192,3 +192,47 @@ test "a reader that goes away ends the tool with 141" with scenarios {
     expect process.wait_for_exit(1m) == 141
   })
 }
+
+const register = "rfc,nombre\nAAA,Uno\nBBB,Dos\nCCC,Tres\n"
+const titled = "Pagos, 2024\nfolio,rfc,monto\nP1,AAA,10\nP2,BBB,20\nP3,AAA,10\n"
+
+fn with_register(name: Str, contents: Str, scene: fn()) {
+  files: [(Str, [u8])] = [("prov.csv", register), (name, contents)]
+  scenarios.run(main, autostart: false, files: files, scene)
+}
+
+test "a title that's taken for the header can be passed over" with scenarios {
+  expected = """
+    File       Rows  Fields  Separator
+    prov.csv      3       2  comma
+    pagos.csv     3       3  comma
+
+    Likely links: 1
+
+    pagos.csv:rfc -> prov.csv:rfc
+      values found: 2 of 2 (100.0%), among the target's 3
+
+    """
+  with_register("pagos.csv", titled, () => {
+    expect run_command("prov.csv pagos.csv --header-line pagos.csv=2")
+      == CommandResult { stdout: expected }
+  })
+}
+
+test "headerless rows with commas in their amounts can be split at semicolons" with scenarios {
+  expected = """
+    File        Rows  Fields  Separator
+    prov.csv       3       2  comma
+    montos.csv     3       2  semicolon
+
+    Likely links: 1
+
+    montos.csv:column 1 -> prov.csv:rfc
+      values found: 2 of 2 (100.0%), among the target's 3
+
+    """
+  with_register("montos.csv", "AAA;1,50\nBBB;2,50\nAAA;3,50\n", () => {
+    options = "--separator montos.csv=semicolon --header-line montos.csv=0"
+    expect run_command("prov.csv montos.csv {options}") == CommandResult { stdout: expected }
+  })
+}
