@@ -1,5 +1,6 @@
 // These tests run the real main on a simulated machine.
 import server/scenarios { CommandResult, run_command, start_command, write_file }
+import ./cells { Separator }
 
 const payments = "pago,proveedor\nP1,007\nP2,007\nP3,008\nP4,\nP5,9\n"
 const suppliers = "clave;nombre\n007;Peña\n008;Sol\n009;Luna\n;Mar\n ;Río\n"
@@ -234,5 +235,79 @@ test "headerless rows with commas in their amounts can be split at semicolons" w
   with_register("montos.csv", "AAA;1,50\nBBB;2,50\nAAA;3,50\n", () => {
     options = "--separator montos.csv=semicolon --header-line montos.csv=0"
     expect run_command("prov.csv montos.csv {options}") == CommandResult { stdout: expected }
+  })
+}
+
+table Piece | text: Str {
+  letter    | "x"
+  commas    | "1,2,3"
+  others    | ";;\t\t||"
+  quote     | "\""
+  line_feed | "\n"
+  carriage  | "\r"
+}
+
+fn joined(pieces: [Piece]) -> Text { pieces.map(piece => piece.text).join("") }
+
+fn in_quotes(text: Str) -> Text { "\"{text.replace(`"`, `""`)}\"" }
+
+// Returns a row of the headings that a file with no header gets, and then rows of the drawn cells.
+fn drawn_table(drawn: [List<Piece>], separator: Separator) -> List<List<Text>> {
+  width = if separator is :whole_lines { 1 } else { 2 }
+  var texts = List.filled_by(width, at => "column {at + 1}") + drawn.map(pieces => joined(pieces))
+  texts.grow_to((texts.size + 1).round_up(width), "x")
+  texts.chunks(width).map(row => row.list())
+}
+
+// Quotes only the cells that need it, so that the other separators are left to mislead a guess.
+fn barely_quoted(rows: [List<Text>], separator: Separator) -> Text {
+  rows
+    .map(row => {
+      written = row.map(cell => {
+        is_bare = not cell.bytes.any(byte => byte is '"' | '\n' | '\r' or byte == separator.byte)
+        if is_bare and not cell.is_empty() { cell } else { in_quotes(cell) }
+      })
+
+      written.join("{Char(separator.byte)}")
+    })
+    .join("\n")
+}
+
+// Expects the options to make `contents` read as the table does when it leaves no room for doubt.
+// The file beside it has a separator and a title of its own, which have to be guessed as before.
+fn expect_read_as(rows: [List<Text>], separator: Separator, contents: Str, options: Str) {
+  write_file("other", "Pagos\nk|n\nx|1\n1,2,3|1\n")
+  write_file("f", rows.map(row => row.map(cell => in_quotes(cell)).join(",")).join("\n"))
+  plain = run_command("other f --min-match 1")
+  expect plain.exit_code == 0
+
+  write_file("f", contents)
+  stdout = plain.stdout.replace("  comma\n", "  {separator.label}\n")
+  expect run_command("other f --min-match 1 {options}") == CommandResult { ..plain, stdout }
+}
+
+test "a file is read with the separator that's given, whatever it holds, and no other file is" (
+  separator: Separator,
+  drawn: List<List<Piece>>,
+) with scenarios {
+  rows = drawn_table(drawn, separator)
+  with_tool(() => {
+    contents = barely_quoted(rows, separator)
+    expect_read_as(rows, separator, contents, "--separator f={separator.label}")
+  })
+}
+
+test "a file is read from the header line that's given, whatever is above it, and no other file is" (
+  separator: Separator,
+  above: List<Piece>,
+  drawn: List<List<Piece>>,
+) with scenarios {
+  rows = drawn_table(drawn, separator)
+  titles = "{each("", "\u{feff}", "\0")}{joined(above)}\n"
+  line = titles.replace("\r\n", "\n").replace("\r", "\n").count("\n") + 1
+  options = "--separator f={separator.label} --header-line f="
+  with_tool(() => {
+    expect_read_as(rows, separator, titles + barely_quoted(rows, separator), "{options}{line}")
+    expect_read_as(rows, separator, barely_quoted(rows[1..], separator), "{options}0")
   })
 }
