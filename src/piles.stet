@@ -23,32 +23,47 @@ pub spec fn Pile.is_field_of(self, file: Int, field: Int) -> Bool {
   0 <= file < @files.size and 0 <= field - @first_fields[file] < @files[file].field_names.size
 }
 
-// A folder stands for the data files anywhere below it, apart from hidden ones.
 pub fn Pile.gather(paths: [Path], has_headers: Bool) -> Pile {
-  var pile = Pile {}, others = List<io.WalkEntry>()
+  (files, skipped) = list_files(paths)
+  var pile = Pile { skipped }
+  for path in files { pile.add(DataFile.inspect(path, has_headers)) }
+  pile
+}
+
+// Returns the files to read, and the names of those that are skipped. A folder stands for the data
+// files anywhere below it, apart from hidden ones.
+fn list_files(paths: [Path]) -> (List<Path>, List<Text>) {
+  var named = List<Path>(), others = List<io.WalkEntry>()
   for path in paths {
     if io.stat(path)?.kind != :folder {
-      pile.add(DataFile.inspect(path, has_headers))
+      named.push(path)
       continue
     }
 
     for entry in io.walk(path, below => not is_hidden(below)) {
       if entry.stat.kind is :folder or is_hidden(entry.name) { continue }
       if extensions.any(extension => entry.name.ends_with_no_case_ascii(extension)) {
-        pile.add(DataFile.inspect(entry.path, has_headers))
+        named.push(entry.path)
       } else {
         others.push(entry)
       }
     }
   }
 
-  // Any of those may also have been named by itself, or be in a folder that was named twice.
-  var seen = Set.of(pile.files.map(file => identity(file.stat)))
-  for entry in others {
-    if seen.add(identity(entry.stat)) { pile.skipped.push(entry.path.display()) }
+  // A file that's named twice is read once, or each of its unique fields would link to itself. One
+  // that's missing is refused when its turn comes.
+  var seen = Set<(Int, Int)>(), files = List<Path>(), skipped = List<Text>()
+  for path in named {
+    if io.stat(path) is some(stat) and not seen.add(identity(stat)) { continue }
+    files.push(path)
   }
 
-  pile
+  // Any of the others may also have been named by itself, or be in a folder that was named twice.
+  for entry in others {
+    if seen.add(identity(entry.stat)) { skipped.push(entry.path.display()) }
+  }
+
+  (files, skipped)
 }
 
 fn identity(stat: io.Stat) -> (Int, Int) { (stat.device, stat.inode) }
@@ -58,9 +73,7 @@ pub fn Pile.field_count(self) -> Size { @labels.size }
 // Returns the number of bytes in its files.
 pub fn Pile.size(self) -> Size { @files.sum(file => file.stat.size) }
 
-// A file that's named twice is read once, or each of its unique fields would link to itself.
 fn Pile.add(edit self, take file: DataFile) {
-  if @files.any(other => other.stat.is_same_file(file.stat)) { return }
   @first_fields.push(@labels.size)
   for name in file.field_names { @labels.push("{file.name}:{name}") }
   @files.push(file)
