@@ -2,6 +2,7 @@
 import io
 import ./cells { Scanner, Separator, UnclosedQuote }
 import ./chunks { Chunk }
+import ./corrections { Correction }
 import ./layouts { Layout }
 
 const byte_order_mark = "\u{feff}"
@@ -42,7 +43,11 @@ pub type DataFile {
 }
 
 // Reads just enough of the file to find its fields.
-pub fn DataFile.inspect(path: Path, has_header: Bool) -> DataFile {
+pub fn DataFile.inspect(
+  path: Path,
+  has_header: Bool,
+  given: Correction = Correction {},
+) -> DataFile {
   name = path.display()
   stat = io.stat(path) else fail io.error(path, :missing)
   if stat.kind is not :file { fail Unreadable.not_file(name) }
@@ -51,7 +56,7 @@ pub fn DataFile.inspect(path: Path, has_header: Bool) -> DataFile {
   if sample.first_items(signature_bytes).has(0) { fail Unreadable.not_text(name) }
 
   text_start = if sample.starts_with(byte_order_mark) { byte_order_mark.size } else { 0 }
-  guessed = layouts.guess(sample[text_start..])
+  guessed = layouts.guess(sample[text_start..], given.separator)
 
   // With no header, a sparse first row is data and not a title.
   layout = if has_header { guessed } else { Layout { ..guessed, start: 0, title_rows: 0 } }

@@ -14,9 +14,14 @@ data Row { start: Int, end: Int, width: Int = 0, filled: Int = 0, lines: Int = 1
 
 data Candidate { layout: Layout, fitting_lines: Int }
 
-// The separator whose table covers the most lines wins, and then the one that makes the most cells.
-// Counting rows would favor a wrong one, which takes each line of a quoted cell for a row.
-pub fn guess(sample: [u8]) -> Layout {
+// Unless a separator is given, the one whose table covers the most lines wins, and then the one
+// that makes the most cells. Counting rows would favor a wrong one, which takes each line of a
+// quoted cell for a row.
+pub fn guess(sample: [u8], given: Separator? = none) -> Layout {
+  if given is some(separator) {
+    return try_separator(sample, separator)?.layout else untitled(sample, separator)
+  }
+
   candidates = Separator.all.filter_map(separator => try_separator(sample, separator))
   best = candidates.max_by(candidate => (candidate.fitting_lines, candidate.layout.usual_width))
   best?.layout else Layout { separator: :whole_lines, start: 0, title_rows: 0, usual_width: 1 }
@@ -32,6 +37,13 @@ fn try_separator(sample: [u8], separator: Separator) -> Candidate? {
 
   layout = Layout { separator, start: rows[title_rows].start, title_rows, usual_width: usual }
   Candidate { layout, fitting_lines }
+}
+
+// The layout of a file in which the given separator shows no clear table, and so no titles.
+fn untitled(sample: [u8], separator: Separator) -> Layout {
+  rows = first_rows(sample, separator)
+  usual = rows.max_by(row => (lines_in(rows, other => other.width == row.width), row.width))
+  Layout { separator, start: 0, title_rows: 0, usual_width: usual?.width else 1 }
 }
 
 fn lines_in(rows: [Row], is_counted: fn(Row) -> Bool) -> Int {

@@ -22,6 +22,22 @@ test guessed {
   ""                                         => (:whole_lines, 0)
 }
 
+fn titles_under(sample: Str, separator: Separator) -> Int { guess(sample, separator).title_rows }
+
+test titles_under {
+  "Pagos, 2024\na;b\n1,5;2,5\n", :semicolon => 1
+  "Pagos, 2024\na;b\n1,5;2,5\n", :comma     => 0
+  "Pagos\na;b\n1;2\n", :bar                 => 0
+  "Pagos\na;b\n1;2\n", :whole_lines         => 0
+  "nombre\nACME, SA\nEL SOL\n", :comma      => 0
+  "", :tab                                  => 0
+}
+
+test "a given separator finds the usual row's width, even with no clear table" {
+  expect guess("A\nB;1;2\nC;1;2\nD\n", :semicolon).usual_width == 3
+  expect guess("A\nB;1;2\nC\nD\n", :semicolon).usual_width == 1
+}
+
 expect guess("Pagos\r\na;b\r\n1;2\r\n").start == 7
 
 test "the first row ends where the second starts" {

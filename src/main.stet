@@ -7,6 +7,7 @@ import io
 import settings { SizeBase }
 import system
 import unix { Machine }
+import ./corrections { BadOption, Corrections }
 import ./data_files { Unreadable }
 import ./links { Percent }
 import ./passes { Settings }
@@ -21,12 +22,16 @@ data Options {
   ignore_leading_zeros: Bool,  // take 007 and 7 as the same value
   memory: MemorySize?,         // the most that the table may take, as in 500M or 2G
   no_header: Bool,             // the first row of each file is data
+  separator: List<Text>,       // read FILE with comma, semicolon, tab, bar or none
 }
 
 type Files = List<cli.File> where it.size > 0
 
 Options is cli.Cli {
-  files as "FILE", min_match as "--min-match PERCENT", memory as "--memory SIZE"
+  files as "FILE",
+  min_match as "--min-match PERCENT",
+  memory as "--memory SIZE",
+  separator as "--separator FILE=NAME"
 }
 
 type MemorySize { bytes: Int }
@@ -50,6 +55,7 @@ fn main() -> u8 {
   options = cli.read<Options>("fieldlinks") catch e { return cli.report(e) }
   report = find_links(options) catch e {
     return match e {
+      BadOption(bad) => complain(2, "{bad.typed}: {bad.problem.message}")
       Unreadable(problem) => complain(2, problem.message())
       NoFiles(_) => complain(2, "no data files were found")
       io.Error(problem) => complain(2, problem.unquoted())
@@ -61,7 +67,8 @@ fn main() -> u8 {
 }
 
 fn find_links(options: Options) -> Text {
-  pile = Pile.gather(options.files.map(file => file.path()), not options.no_header)
+  given = Corrections { separators: options.separator }
+  pile = Pile.gather(options.files.map(file => file.path()), not options.no_header, given)
   for name in pile.skipped {
     warn("{name}: skipped, since it isn't named like delimited text")
   }

@@ -238,6 +238,22 @@ test "headerless rows with commas in their amounts can be split at semicolons" w
   })
 }
 
+test "a separator doesn't add its file to the pile" with scenarios {
+  with_register("pagos.csv", titled, () => {
+    reason = "that file isn't being read. Spell it as the report's table of files does"
+    expect run_command("prov.csv --separator pagos.csv=comma")
+      == refusal("--separator pagos.csv=comma: {reason}")
+  })
+}
+
+test "a file that's named twice is corrected by the name that the report gives it" with scenarios {
+  // Read by commas, it has an unclosed quote.
+  with_register("f", "a,b\nTUBO,\"A\n", () => {
+    expect run_command("f ./f --separator f=none").stdout.contains("f        1       1  none\n")
+    expect run_command("f ./f --separator ./f=none").stderr.contains("./f=none: that file isn't")
+  })
+}
+
 table Piece | text: Str {
   letter    | "x"
   commas    | "1,2,3"

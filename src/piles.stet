@@ -1,5 +1,6 @@
 // Gathers the files that the user named, and numbers their fields.
 import io
+import ./corrections { Corrections }
 import ./data_files { DataFile }
 import ./field_masks { Field }
 
@@ -23,10 +24,11 @@ pub spec fn Pile.is_field_of(self, file: Int, field: Int) -> Bool {
   0 <= file < @files.size and 0 <= field - @first_fields[file] < @files[file].field_names.size
 }
 
-pub fn Pile.gather(paths: [Path], has_headers: Bool) -> Pile {
+pub fn Pile.gather(paths: [Path], has_headers: Bool, given: Corrections = Corrections {}) -> Pile {
   (files, skipped) = list_files(paths)
+  by_file = given.by_file(files.map(path => path.display()))
   var pile = Pile { skipped }
-  for path in files { pile.add(DataFile.inspect(path, has_headers)) }
+  for at, path in files { pile.add(DataFile.inspect(path, has_headers, by_file[at])) }
   pile
 }
 

@@ -1,0 +1,61 @@
+// Reads the options that correct a guess at a file's layout, and finds the file that each is for.
+import unicode
+import ./cells { Separator }
+
+// What the user says of one file. The rest is guessed.
+pub data Correction { separator: Separator? = none }
+
+// Each use of the option, as it was typed.
+pub data Corrections { separators: List<Text> = [] }
+
+pub table Problem | message: Str {
+  no_file         | "it has to start with a file's name and ="
+  bad_separator   | "the separator has to be comma, semicolon, tab, bar or none"
+  unknown_file    | "that file isn't being read. Spell it as the report's table of files does"
+  ambiguous_file  | "the report spells several files that way. Give the file's real name"
+  repeated        | "that file already has this option"
+}
+
+// `typed` is the option with its argument.
+pub data BadOption { typed: Text, problem: Problem }
+
+// Returns a correction for each of the files that are being read, given their names.
+pub fn Corrections.by_file(self, names: [Text]) -> List<Correction> {
+  separators = values_by_file("--separator", @separators, names, separator_named)
+  List.filled_by(names.size, at => Correction { separator: separators[at] })
+}
+
+fn values_by_file<T: Plain>(
+  option: Str,
+  arguments: [Text],
+  names: [Text],
+  read_value: fn(Str) -> T fails Problem,
+) -> List<T?> {
+  var found = List<T?>.filled(names.size, none)
+  for argument in arguments {
+    {
+      (name, some(text)) = argument.cut_last('=') else fail Problem.no_file
+      file = find_file(name, names)
+      if found[file] is not none { fail Problem.repeated }
+      found[file] = read_value(text)
+    } catch problem {
+      fail BadOption { typed: "{option} {argument}", problem }
+    }
+  }
+
+  found
+}
+
+fn separator_named(name: Str) -> Separator {
+  Separator.all.first_where(separator => separator.label == name) else fail Problem.bad_separator
+}
+
+// The table of files masks control characters and bytes that aren't UTF-8, so two names can look
+// alike there. The real name tells them apart.
+fn find_file(name: Str, names: [Text]) -> Int {
+  if name.is_empty() { fail Problem.no_file }
+  if names.find_where(real => real == name) is some(file) { return file }
+  spellings = unicode.format_table(names.map(real => [real]), []).lines()
+  if spellings.count(spelling => spelling == name) > 1 { fail Problem.ambiguous_file }
+  spellings.find(name) else fail Problem.unknown_file
+}

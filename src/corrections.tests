@@ -1,0 +1,35 @@
+const names: List<Text> = ["a.csv", "d/ramo=12.csv", "x\ty", "x\u{1b}y", "Pe\u{10fef1}a"]
+
+// Returns the positions of the files that get a separator.
+fn files_given(separators: List<Text>) -> List<Int> {
+  by_file = Corrections { separators }.by_file(names)
+  List.filled_by(names.size, at => at).filter(at => by_file[at].separator is not none)
+}
+
+test "a file is all that comes before the last =" {
+  expect files_given(["d/ramo=12.csv=tab"]) == [1]
+  expect files_given(["d/ramo=12.csv=tab", "a.csv=bar"]) == [0, 1]
+}
+
+test "an odd name can be given as the report spells it, unless another is spelled the same" {
+  expect files_given(["Pe\u{fffd}a=tab"]) == [4]
+  expect files_given(["x\u{1b}y=tab"]) == [3]
+  expect files_given(["x\u{fffd}y=tab"]) fails BadOption { problem: :ambiguous_file, .. }
+  expect files_given(["Pe\u{fffd}a=tab", "Pe\u{10fef1}a=tab"]) fails BadOption {
+    problem: :repeated,
+    ..,
+  }
+}
+
+test "a separator that can't be applied is refused" {
+  expect files_given([each("", "tab", "=tab")]) fails BadOption { problem: :no_file, .. }
+  expect files_given([
+    each("a.csv=", "a.csv=;", "a.csv=Tab", "a.csv=whole_lines"),
+  ]) fails BadOption { problem: :bad_separator, .. }
+  expect files_given([each("./a.csv=tab", "d=tab", "ramo=12.csv=tab")]) fails BadOption {
+    problem: :unknown_file,
+    ..,
+  }
+
+  expect files_given(["a.csv=tab", "a.csv=tab"]) fails BadOption { problem: :repeated, .. }
+}
