@@ -2,15 +2,19 @@
 import unicode
 import ./cells { Separator }
 
-// What the user says of one file. The rest is guessed.
-pub data Correction { separator: Separator? = none }
+// Lines count from 1, so 0 is no line.
+pub type LineNumber = Int where it >= 0
 
-// Each use of the option, as it was typed.
-pub data Corrections { separators: List<Text> = [] }
+// What the user says of one file. The rest is guessed.
+pub data Correction { separator: Separator? = none, header_line: LineNumber? = none }
+
+// Each use of the two options, as it was typed.
+pub data Corrections { separators: List<Text> = [], header_lines: List<Text> = [] }
 
 pub table Problem | message: Str {
   no_file         | "it has to start with a file's name and ="
   bad_separator   | "the separator has to be comma, semicolon, tab, bar or none"
+  bad_line        | "the line has to be the number of one in the file, or 0 for no header"
   unknown_file    | "that file isn't being read. Spell it as the report's table of files does"
   ambiguous_file  | "the report spells several files that way. Give the file's real name"
   repeated        | "that file already has this option"
@@ -22,7 +26,10 @@ pub data BadOption { typed: Text, problem: Problem }
 // Returns a correction for each of the files that are being read, given their names.
 pub fn Corrections.by_file(self, names: [Text]) -> List<Correction> {
   separators = values_by_file("--separator", @separators, names, separator_named)
-  List.filled_by(names.size, at => Correction { separator: separators[at] })
+  header_lines = values_by_file("--header-line", @header_lines, names, line_number)
+  List.filled_by(names.size, at => {
+    Correction { separator: separators[at], header_line: header_lines[at] }
+  })
 }
 
 fn values_by_file<T: Plain>(
@@ -49,6 +56,8 @@ fn values_by_file<T: Plain>(
 fn separator_named(name: Str) -> Separator {
   Separator.all.first_where(separator => separator.label == name) else fail Problem.bad_separator
 }
+
+fn line_number(digits: Str) -> LineNumber { digits.parse_digits(10) else fail Problem.bad_line }
 
 // The table of files masks control characters and bytes that aren't UTF-8, so two names can look
 // alike there. The real name tells them apart.

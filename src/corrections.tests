@@ -33,3 +33,16 @@ test "a separator that can't be applied is refused" {
 
   expect files_given(["a.csv=tab", "a.csv=tab"]) fails BadOption { problem: :repeated, .. }
 }
+
+fn header_line_of_first(header_lines: List<Text>) -> LineNumber? {
+  Corrections { separators: ["a.csv=tab"], header_lines }.by_file(names)[0].header_line
+}
+
+test "a header line is a whole number of 0 or more, given once" {
+  expect header_line_of_first(["a.csv=0"]) == 0 and header_line_of_first(["a.csv=12"]) == 12
+  expect header_line_of_first(["d/ramo=12.csv=1"]) is none
+  expect header_line_of_first([
+    "a.csv={each("", "-1", "1.5", " 2", "two", "9".repeat(30))}",
+  ]) fails BadOption { problem: :bad_line, .. }
+  expect header_line_of_first(["a.csv=1", "a.csv=1"]) fails BadOption { problem: :repeated, .. }
+}

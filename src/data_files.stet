@@ -22,13 +22,19 @@ const signature_bytes = 256
 pub type ChunkBytes = Size where it > 0 and it % cells.block_bytes == 0
 
 // Each holds the file's name.
-pub type Unreadable = not_file(Text) | not_text(Text) | unclosed_quote(Text, line: Int)
+pub type Unreadable =
+  | not_file(Text)
+  | not_text(Text)
+  | unclosed_quote(Text, line: Int)
+  | no_header_line(Text, line: Int)
 
 pub fn Unreadable.message(self) -> Text {
   match self {
     :not_file(name) => "{name}: it can't be read twice. Save it as a file first"
     :not_text(name) => "{name}: it's binary or UTF-16. Save it as CSV first"
     :unclosed_quote(name, line) => "{name}: line {line}: a quote isn't closed where its cell ends"
+    :no_header_line(name, line) =>
+      "{name}: line {line} can't be the header, since it's empty or past the end of the file"
   }
 }
 
@@ -42,25 +48,38 @@ pub type DataFile {
   pub readonly data_start: Int,
 }
 
-// Reads just enough of the file to find its fields.
+// Reads just enough of the file to find its fields. A given header line overrides
+// `header_by_default`, and the file is then read as if it began on that line.
 pub fn DataFile.inspect(
   path: Path,
-  has_header: Bool,
+  header_by_default: Bool,
   given: Correction = Correction {},
 ) -> DataFile {
   name = path.display()
   stat = io.stat(path) else fail io.error(path, :missing)
   if stat.kind is not :file { fail Unreadable.not_file(name) }
   opened = io.open(path)
-  sample = read_sample(opened, stat.size)
+  line = given.header_line else 0
+  start = if line > 0 {
+    find_line(opened, stat.size, line) else fail Unreadable.no_header_line(name, line)
+  } else {
+    0
+  }
+
+  sample = read_sample(opened, start, stat.size - start)
   if sample.first_items(signature_bytes).has(0) { fail Unreadable.not_text(name) }
 
-  text_start = if sample.starts_with(byte_order_mark) { byte_order_mark.size } else { 0 }
-  guessed = layouts.guess(sample[text_start..], given.separator)
+  text = sample.strip_prefix(byte_order_mark) else sample[..]
+  if line > 0 and text.first() is none | some('\r' | '\n') {
+    fail Unreadable.no_header_line(name, line)
+  }
 
   // With no header, a sparse first row is data and not a title.
-  layout = if has_header { guessed } else { Layout { ..guessed, start: 0, title_rows: 0 } }
-  data_start = text_start + layout.start
+  has_header = if given.header_line is none { header_by_default } else { line > 0 }
+  guessed = layouts.guess(text, given.separator)
+  skips_titles = has_header and given.header_line is none
+  layout = if skips_titles { guessed } else { Layout { ..guessed, start: 0, title_rows: 0 } }
+  data_start = start + sample.size - text.size + layout.start
   var file = DataFile { path, name, stat, layout, field_names: [], data_start }
   while file.field_names.is_empty() and file.data_start < stat.size { file.read_header(has_header) }
   file
@@ -173,13 +192,30 @@ pub fn DataFile.line_at(self, offset: Int) -> Int {
   var line = 1, previous = u8(0)
   io.open(@path).read_with(max_bytes: offset, piece => {
     for byte in piece {
-      if byte == '\r' or (byte == '\n' and previous != '\r') { line += 1 }
+      if ends_line(byte, previous) { line += 1 }
       previous = byte
     }
   })
 
   line
 }
+
+// Returns the offset of the first byte of this line, unless the file ends before it.
+fn find_line(opened: io.File, file_size: Int, wanted: Int) -> Int? {
+  var line = 1, previous = u8(0)
+  for start in 0..file_size by first_sample_bytes {
+    for at, byte in read_bytes(opened, start, min(first_sample_bytes, file_size - start)) {
+      if line == wanted and not (previous == '\r' and byte == '\n') { return start + at }
+      if ends_line(byte, previous) { line += 1 }
+      previous = byte
+    }
+  }
+
+  none
+}
+
+// A CR LF counts once, at its CR.
+fn ends_line(byte: u8, previous: u8) -> Bool { byte == '\r' or (byte == '\n' and previous != '\r') }
 
 // Describes the first unclosed quote in some rows, which were read from offset `start`.
 pub fn DataFile.locate_quote(self, start: Int, rows: [u8]) -> Unreadable {
@@ -206,15 +242,16 @@ fn DataFile.read_header(edit self, has_header: Bool) {
   }
 }
 
-// Returns the start of the file, with enough lines to guess its layout from.
-fn read_sample(opened: io.File, file_size: Int) -> List<u8> {
+// Returns enough lines to guess a layout from, out of the `left` bytes that begin at offset
+// `start`.
+fn read_sample(opened: io.File, start: Int, left: Int) -> List<u8> {
   var size = first_sample_bytes
   loop {
-    sample = read_bytes(opened, 0, min(size, file_size))
+    sample = read_bytes(opened, start, min(size, left))
     lines = max(sample.count(byte => byte == '\n'), sample.count(byte => byte == '\r'))
-    if size >= file_size { return sample }
+    if size >= left { return sample }
     if lines >= layouts.sample_lines {
-      return read_bytes(opened, 0, min(size + sample_margin_bytes, file_size))
+      return read_bytes(opened, start, min(size + sample_margin_bytes, left))
     }
 
     size *= 2

@@ -1,5 +1,6 @@
 import csv
 import system { FakeDisk }
+import ./corrections
 
 with Fs, Disk, FileInfo, FileControl = FakeDisk.new()
 
@@ -88,6 +89,52 @@ test "without a header, the first row and the usual rows have a field for every 
   file = file_of(rows.join("\n"), has_header: false)
   expect file.field_names.size == max(first, usual)
   expect chunks_of(file) == [rows.join("\n")]
+}
+
+fn file_from_line(contents: [u8], line: corrections.LineNumber) -> DataFile {
+  io.save("a.csv", contents)
+  DataFile.inspect("a.csv", true, Correction { header_line: line })
+}
+
+type LineEnd = lf | cr | cr_lf
+
+test "any line can be the header, unless it's empty or past the end" (
+  lines: List<(Bool, LineEnd)>,
+) {
+  var text = each("", "\u{feff}")
+  for at, (is_filled, end) in lines {
+    if is_filled { text.add("h{at + 1}") }
+
+    // A bare LF would join the CR before it.
+    text.add(
+      if end is :cr {
+        "\r"
+      } else if end is :lf and not text.ends_with("\r") {
+        "\n"
+      } else {
+        "\r\n"
+      }
+    )
+  }
+
+  for line in 1..lines.size + 3 {
+    if lines.get(line - 1) is some((true, _)) {
+      expect file_from_line(text, line).field_names == ["h{line}"]
+    } else {
+      expect file_from_line(text, line) fails Unreadable.no_header_line("a.csv", _)
+    }
+  }
+}
+
+test "the separator is guessed from a header line that's far down, wherever a read ends" {
+  titles = "a,b,c\r\n".repeat(2000).pad_end(first_sample_bytes - each(0..4), 'x') + "\r\n"
+  file = file_from_line("{titles}id;rfc\r\n1;A", 2002)
+  expect file.field_names == ["id", "rfc"] and chunks_of(file) == ["1;A"]
+}
+
+test "what's wrong from the header line on is still refused" {
+  expect file_from_line("\"\nid,\"rfc\n1,A\n", 2) fails Unreadable.unclosed_quote("a.csv", 2)
+  expect file_from_line("a\0\n\0b\0\n\0", 2) fails Unreadable.not_text("a.csv")
 }
 
 test "a chunk ends between rows, however long they are" {

@@ -23,6 +23,7 @@ data Options {
   memory: MemorySize?,         // the most that the table may take, as in 500M or 2G
   no_header: Bool,             // the first row of each file is data
   separator: List<Text>,       // read FILE with comma, semicolon, tab, bar or none
+  header_line: List<Text>,     // FILE's header starts on line N, or it has none if N is 0
 }
 
 type Files = List<cli.File> where it.size > 0
@@ -31,7 +32,8 @@ Options is cli.Cli {
   files as "FILE",
   min_match as "--min-match PERCENT",
   memory as "--memory SIZE",
-  separator as "--separator FILE=NAME"
+  separator as "--separator FILE=NAME",
+  header_line as "--header-line FILE=N"
 }
 
 type MemorySize { bytes: Int }
@@ -67,7 +69,7 @@ fn main() -> u8 {
 }
 
 fn find_links(options: Options) -> Text {
-  given = Corrections { separators: options.separator }
+  given = Corrections { separators: options.separator, header_lines: options.header_line }
   pile = Pile.gather(options.files.map(file => file.path()), not options.no_header, given)
   for name in pile.skipped {
     warn("{name}: skipped, since it isn't named like delimited text")

@@ -254,6 +254,60 @@ test "a file that's named twice is corrected by the name that the report gives i
   })
 }
 
+test "a header line overrides --no-header for its file, and isn't skipped as a title"
+    with scenarios {
+  expected = """
+    File           Rows  Fields  Separator
+    d/prov.csv        3       2  comma
+    d/ramo=12.csv     4       3  comma
+
+    Likely links: 1
+
+    d/ramo=12.csv:rfc -> d/prov.csv:column 1
+      values found: 3 of 3 (100.0%), among the target's 3
+
+    """
+  files: [(Str, [u8])] = [
+    ("d/prov.csv", "AAA,Uno\nBBB,Dos\nCCC,Tres\n"),
+    ("d/ramo=12.csv", "rfc,,\nAAA,1,x\nBBB,1,x\nCCC,1,x\nAAA,1,x\n"),
+  ]
+
+  scenarios.run(main, autostart: false, files: files, () => {
+    expect run_command("d --no-header --header-line d/ramo=12.csv=1")
+      == CommandResult { stdout: expected }
+  })
+}
+
+test "the separator is guessed from the header line on, and lines keep their numbers"
+    with scenarios {
+  stdout = """
+    File         Rows  Fields  Separator
+    prov.csv        3       2  comma
+    informe.csv     3       3  bar
+
+    Likely links: 1
+
+    informe.csv:rfc -> prov.csv:rfc
+      values found: 2 of 2 (100.0%), among the target's 3
+
+    """
+  stderr = "fieldlinks: informe.csv: 1 row has too few or too many cells, first at line 6\n"
+  titles = "\"Informe, pagos, 2024\r\n\r\nRamo 12, Salud, Toluca\r\n"
+  rows = "folio|rfc|monto\r\nP1|AAA|10\r\nP2|BBB\r\nP3|AAA|10\r\n"
+  with_register("informe.csv", titles + rows, () => {
+    expect run_command("prov.csv informe.csv --header-line informe.csv=4")
+      == CommandResult { stdout, stderr }
+  })
+}
+
+test "a header line past the end of the file is refused" with scenarios {
+  with_register("pagos.csv", titled, () => {
+    reason = "line 6 can't be the header, since it's empty or past the end of the file"
+    expect run_command("prov.csv pagos.csv --header-line pagos.csv=6")
+      == refusal("pagos.csv: {reason}")
+  })
+}
+
 table Piece | text: Str {
   letter    | "x"
   commas    | "1,2,3"
