@@ -308,6 +308,42 @@ test "a header line past the end of the file is refused" with scenarios {
   })
 }
 
+test "a quote after spaces opens a cell, in the header and in the rows" with scenarios {
+  expected = """
+    File       Rows  Fields  Separator
+    prov.csv      3       2  comma
+    pagos.csv     5       3  comma
+
+    Likely links: 1
+
+    pagos.csv:rfc -> prov.csv:rfc
+      values found: 2 of 3 (66.6%), among the target's 3
+      not found: "ZZZ"
+
+    """
+  lines = [
+    `folio, "nombre, completo", "rfc"`,
+    `P1, "Uno, SA", "AAA"`,
+    `P2,   "Dos,`,
+    `SA", "BBB" `,
+    ` "P3", "Uno, SA", ""`,
+    `P4, TUBO 1/2" PVC, "ZZZ"`,
+    `P5, "Uno, SA",AAA`,
+  ]
+
+  with_register("pagos.csv", "{lines.join("\n")}\n", () => {
+    expect run_command("prov.csv pagos.csv --min-match 60") == CommandResult { stdout: expected }
+  })
+}
+
+test "an unclosed quote after a space stops the run" with scenarios {
+  contents = "folio, rfc, monto\nP1, AAA, 10\nP2, \"BBB, 20\nP3, AAA, 10\n"
+  with_register("pagos.csv", contents, () => {
+    expect run_command("prov.csv pagos.csv")
+      == refusal("pagos.csv: line 3: a quote isn't closed where its cell ends")
+  })
+}
+
 table Piece | text: Str {
   letter    | "x"
   commas    | "1,2,3"
