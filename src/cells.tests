@@ -27,6 +27,14 @@ test "a stray quote is kept, and doesn't hide the next row" {
   expect rows_of("TUBO 1/2\",3\n\"EL SOL\" SA,4\"") == [[`TUBO 1/2"`, "3"], [`"EL SOL" SA`, `4"`]]
 }
 
+test "a quote after anything but plain spaces is ordinary text, wherever a block ends" {
+  before = each("\u{a0}", " \u{a0} ", "\t", "x ", `"x" `, `"x"` + " ".repeat(130))
+  for shift in 0..=block_bytes {
+    first = "x".repeat(shift)
+    expect rows_of("{first},{before}\"a,b\"") == [[first, "{before}\"a", `b"`]]
+  }
+}
+
 test "a quote that swallows rows is refused" {
   expect rows_of("a,\"b\nc,d\n") fails UnclosedQuote { offset: 2 }
   expect rows_of("a,\"b\nc,\"d\n") fails UnclosedQuote { offset: 2 }
@@ -40,20 +48,23 @@ table Piece | text: Str {
   quote     | "\""
   line_feed | "\n"
   carriage  | "\r"
+  space     | " "
+  spaces    | "                                                                  "
 }
 
 fn joined(pieces: [Piece]) -> Text { pieces.map(piece => piece.text).join("") }
 
 // The plain version, which takes a byte at a time.
 fn plain_ends(text: [u8]) -> List<Int> {
-  var ends = List<Int>(), is_quoted = false, may_open = true
+  var ends = List<Int>(), is_quoted = false, may_open = true, is_at_start = true
   for at, byte in text {
     if is_quoted {
       is_quoted = byte != '"'
     } else if byte == '"' and may_open {
-      is_quoted = true
-    } else {
+      (is_quoted, is_at_start) = (true, false)
+    } else if not (byte == ' ' and is_at_start) {
       may_open = byte is ',' | '\n' | '\r'
+      is_at_start = may_open
       if may_open { ends.push(at) }
     }
   }

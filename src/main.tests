@@ -417,3 +417,39 @@ test "a file is read from the header line that's given, whatever is above it, an
     expect_read_as(rows, separator, barely_quoted(rows[1..], separator), "{options}0")
   })
 }
+
+// The wider ones reach across the blocks that text is scanned in.
+table Indent | spaces: Int {
+  flush      | 0
+  one        | 1
+  few        | 3
+  block      | 64
+  many       | 150
+}
+
+test "spaces before opening quotes never change what a run prints" (
+  separator: Separator,
+  drawn: List<List<Piece>>,
+  indents: [Indent; 5],
+) with scenarios {
+  (has_title, is_unclosed) = (each(false, true), each(false, true))
+  var written = drawn_table(drawn, separator).map(row => row.map(cell => in_quotes(cell)))
+  if has_title { written.insert(0, [`"Pagos, 2024"`]) }
+  if is_unclosed { written.push([`"x`]) }
+  var count = 0
+  indented = written.map(row => row.map(cell => {
+    count += 1
+    " ".repeat(indents[count % indents.size].spaces) + cell
+  }))
+
+  options = each("", "--no-header")
+  with_tool(() => {
+    results = [written, indented].map(version => {
+      write_file("f", version.map(row => row.join("{Char(separator.byte)}")).join("\n"))
+      run_command("f --min-match 1 {options}")
+    })
+
+    expect results[1] == results[0]
+    expect results[0].exit_code == if is_unclosed { 2 } else { 0 }
+  })
+}

@@ -24,12 +24,12 @@ const endings: List<Text> = [
 
 // Returns a cell as it's written, and adds its value to the column.
 fn draw_cell(edit rng: random.Rng, number: Int, zeros: LeadingZeros, edit column: Column) -> Text {
-  if rng.below(8) == 0 { return ["", " ", `""`, `" "`][rng.below(4)] }
+  if rng.below(8) == 0 { return ["", " ", `""`, `" "`, ` ""`][rng.below(5)] }
   padding = if rng.below(8) == 0 { "00" } else { "" }
   value = "{number}{endings[number % endings.size]}"
   column.push(if zeros is :matter { padding + value } else { value })
   if value.has(',') or rng.below(4) == 0 {
-    "\"{padding}{value.replace(`"`, `""`)}\""
+    "{" ".repeat(column.size % 3)}\"{padding}{value.replace(`"`, `""`)}\""
   } else {
     "{" ".repeat(rng.below(2))}{padding}{value}"
   }
