@@ -1,7 +1,8 @@
 // Finds the rows and cells of delimited text, 64 bytes at a time.
 //
 // A row ends at a CR or an LF, and an empty line is no row. A quote starts quoted text only at the
-// start of a cell, or straight after a closing quote. Any other is ordinary, as in TUBO 1/2" PVC.
+// start of a cell, after any plain spaces there, or straight after a closing quote. Any other is
+// ordinary, as in TUBO 1/2" PVC.
 import masks
 import ./values { has_ink }
 
@@ -21,14 +22,15 @@ pub data Cell { text: [u8], column: Int, row_start: Int, ends_row: Bool }
 // The cell that starts at this offset opens a quote, and swallows the rows after it.
 pub data UnclosedQuote { offset: Int }
 
-// What a block has to know of the text before it. `may_open` is 1 if a quote in the block's first
-// byte would start quoted text, and `quoted` is all ones if that byte is inside some.
-pub type Scanner { separator: u8, may_open: u64, quoted: u64 }
+// What a block has to know of the text before it. `at_start` is 1 if only spaces have followed the
+// last separator or line ending. `may_open` is 1 if a quote in the block's first byte would start
+// quoted text, and `quoted` is all ones if that byte is inside some.
+pub type Scanner { separator: u8, at_start: u64, may_open: u64, quoted: u64 }
   claim @separator != 0
 
 // Starts at the beginning of a row.
 pub fn Scanner.new(separator: Separator) -> Scanner {
-  Scanner { separator: separator.byte, may_open: 1, quoted: 0 }
+  Scanner { separator: separator.byte, at_start: 1, may_open: 1, quoted: 0 }
 }
 
 // Scans the next piece of the text, and returns the offset in it just past its last row ending.
@@ -63,18 +65,22 @@ pub inline fn each_cell(rows: [u8], separator: Separator, visit: fn(Cell)) {
 // Calls visit with a cell's text, given the cell as it's written. Returns false, and doesn't call
 // it, if the cell has an unclosed quote.
 pub inline fn with_text<E>(written: [u8], edit scratch: List<u8>, visit: fn([u8]) fails E) -> Bool {
-  text = if written.first() != '"' {
+  cell = written[indent_size(written)..]
+  text = if cell.first() != '"' {
     written
-  } else if is_simply_quoted(written) {
-    written[1..written.size - 1]
+  } else if is_simply_quoted(cell) {
+    cell[1..cell.size - 1]
   } else {
-    if not unquote(written, edit scratch) { return false }
+    if not unquote(cell, edit scratch) { return false }
     scratch[..]
   }
 
   visit(text)
   true
 }
+
+// Returns the number of plain spaces that start a cell. A quote can open it after those.
+pub inline fn indent_size(written: [u8]) -> Size { written.skip(0, " ") }
 
 // Returns the size of the cell that starts the text, if a separator or a row ending follows it.
 pub simd fn first_cell_size(text: [u8], separator: Separator) -> Size? {
@@ -118,8 +124,13 @@ pub inline fn Scanner.scan_block(edit self, rest: [u8]) -> (u64, u64) {
   line_ends = masks.bitmask_x64(k => (block[k] == '\n') | (block[k] == '\r'))
   ends = line_ends | masks.bitmask_x64(k => block[k] == @separator)
   var quotes = masks.bitmask_x64(k => block[k] == '"')
+
+  // Adding a bit at the start of each cell carries through the spaces there, and clears them.
+  spaces = masks.bitmask_x64(k => block[k] == ' ')
+  before_text = ends | (spaces & ~(spaces +% ((ends <<% 1) | @at_start)))
+  @at_start = before_text >> 63
   if quotes | @quoted == 0 {
-    @may_open = ends >> 63
+    @may_open = @at_start
     return (ends, line_ends)
   }
 
@@ -127,7 +138,7 @@ pub inline fn Scanner.scan_block(edit self, rest: [u8]) -> (u64, u64) {
   // open in the middle of a cell, so strike that one out and try again.
   loop {
     quoted = running_parity(quotes) ^ @quoted
-    before_openings = ends | (quotes & ~quoted)
+    before_openings = before_text | (quotes & ~quoted)
     ordinary = quotes & quoted & ~((before_openings <<% 1) | @may_open)
     if ordinary == 0 {
       @may_open = before_openings >> 63

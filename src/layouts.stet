@@ -88,7 +88,7 @@ fn row_at(sample: [u8], start: Int, separator: Separator) -> Row {
 
     // An unclosed quote mustn't hide the separator. It's refused later, when its row is read.
     if not is_closed {
-      row.end = sample.skip(row.end, `"`)
+      row.end = sample.skip(row.end + cells.indent_size(rest), `"`)
       continue
     }
 
