@@ -55,6 +55,12 @@ pub fn DataFile.inspect(
   header_by_default: Bool,
   given: Correction = Correction {},
 ) -> DataFile {
+  // Whatever the file holds, no guess overrides what the user says of it.
+  claim if succeeds and given.separator is some(separator) { result.layout.separator == separator }
+  claim if succeeds and given.header_line is not none {
+    result.layout.start == 0 and result.layout.title_rows == 0
+  }
+
   name = path.display()
   stat = io.stat(path) else fail io.error(path, :missing)
   if stat.kind is not :file { fail Unreadable.not_file(name) }

@@ -18,6 +18,8 @@ data Candidate { layout: Layout, fitting_lines: Int }
 // that makes the most cells. Counting rows would favor a wrong one, which takes each line of a
 // quoted cell for a row.
 pub fn guess(sample: [u8], given: Separator? = none) -> Layout {
+  claim if given is some(separator) { result.separator == separator }
+
   if given is some(separator) {
     return try_separator(sample, separator)?.layout else untitled(sample, separator)
   }
