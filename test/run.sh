@@ -40,5 +40,15 @@ awk 'BEGIN { for (n = 0; n < 500000; n++) printf "%d,", n }' > line
 expect_exit 0 timeout 60 "$PROGRAM" line pagos padron
 expect_text out 'pagos:rfc -> padron:rfc'
 
+# A header far down, and quotes after more spaces than a chunk or a sample holds.
+awk 'BEGIN {
+  for (n = 0; n < 2000000; n++) print "\"Pagos, 2024"
+  for (indent = " "; length(indent) < 2000000; indent = indent indent) continue
+  print "folio;" indent "\"rfc\""
+  for (n = 0; n < 4; n++) print n ";" indent (n % 2 ? "\"A\"" : "\"B\"")
+}' > deep
+expect_exit 0 timeout 60 "$PROGRAM" deep padron --header-line deep=2000001
+expect_text out 'deep:rfc -> padron:rfc'
+
 expect_exit 0 "$PROGRAM" --help
 expect_text out usage
