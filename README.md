@@ -27,7 +27,8 @@ sample/pagos.csv:cve_prov -> sample/proveedores.csv:clave
 ```
 
 Name any number of files or folders. Cells may be separated by commas, semicolons, tabs or bars, in
-UTF-8 or Windows-1252. Counts are of different values, not of rows, and blanks are left out.
+UTF-8 or Windows-1252. Counts are of different values, not of rows, and blanks are left out. Spaces
+before an opening quote don't matter, so `1, "AAA"` reads as `1,"AAA"` does.
 
 | Option | What it does |
 |-|-|
@@ -35,10 +36,35 @@ UTF-8 or Windows-1252. Counts are of different values, not of rows, and blanks a
 | `--ignore-leading-zeros` | Takes `007` and `7` as the same value. |
 | `--memory SIZE` | Limits the table of values, as in `500M`. The default is half of the free memory. |
 | `--no-header` | Takes the first row of each file as data. |
+| `--separator FILE=NAME` | Reads that file with `comma`, `semicolon`, `tab`, `bar` or `none`. |
+| `--header-line FILE=N` | Says that its header starts on line N, or with 0 that it has none. |
 
 It exits with 0 whether or not there are links, with 2 for a bad option or a file that it can't
 read, and with 3 if the report couldn't be written, or 141 if that's because a pipe was closed.
 NOTES.md has the finer rules.
+
+## Correcting a layout
+
+Each file's separator and header are guessed. **A guess can be wrong without a warning,** and that
+file's links are then missed, so look over the report's table of files. The title `Pagos, 2024` can
+pass for a header, and headerless rows such as `AAA;1,50` are split at the comma. To correct those:
+
+    tmp/fieldlinks datos --header-line datos/pagos.csv=2 \
+      --separator datos/montos.csv=semicolon --header-line datos/montos.csv=0
+
+- FILE is all that comes before the last `=`, spelled as in the table of files. It has to be one of
+  the files being read, and can have each option once.
+- Lines count from 1, empty ones too. Those above the header are passed over, whatever they hold. A
+  header line that's empty or past the end of the file is refused.
+- For its file, `--header-line` overrides `--no-header`.
+- What you don't give is still guessed, from what you do give.
+
+## Limits
+
+- The encoding is judged cell by cell, so that files of mixed encodings work. A Windows-1252 cell can
+  pass for UTF-8 and not match, as `JOSÉ` does with a no-break space after it.
+- `--memory` leaves out the counts of pairs. With 16,000 fields they can take 4 GB.
+- A rewrite that keeps a file's size and time may go unnoticed, and the counts then mix both versions.
 
 ## How it works
 
@@ -85,6 +111,7 @@ it rests on are proved. Here is each, and where its proof stops.
 | | Proved | Only tested |
 |-|-|-|
 | Splitting the work | Every hash is in exactly one finished pass, and that pass's table is handed on once. After running out of rows, it uses wide masks. It doesn't start new passes forever. Adding two parts' counts loses no count of different values or of overlaps. | That a pass ends, reads every row once, and takes just its own hashes. That each table which is handed on is swept and added in. That the passes are few. |
+| Corrections | A file's layout has the separator that's given for it. With a header line given, nothing is skipped as a title. | That each option reaches its own file and no other, finding the header's line, and reading the rows by that layout. |
 | Blanks | No value that's queued for the table is empty or starts with a space. The fast loops take only cells that need no unquoting, decoding or trimming. | That every other value is queued, and the totals of filled cells. |
 | Leading zeros | The rule drops none unless you ask, and then just those before another digit. The fast loops leave such cells to it. | That the option reaches the rule. |
 | Short values | A value gets the same key however it's read, two different values never get the same one, and a key unpacks to its value. The search of a bucket finds just the whole key. | Placing keys in buckets, and moving them as the table grows. |
@@ -99,7 +126,8 @@ The proofs cover calls that return, so they don't rule out a crash. Guessing a f
 keeping to `--memory` and wording the report are only tested too.
 
 The layout is tested on generated tables with each separator, whose cells hold the other separators,
-quotes and line breaks.
+quotes and line breaks. So are the two options that correct it, and that spaces before an opening
+quote change nothing.
 
 The tests compare whole surveys with a plain model on generated piles, with the limits lowered so
 that memory, bookmarks, rows and batches all run out. The scripts in test/ compare the built program
