@@ -14,6 +14,9 @@ None.
 8. A file is read with the separator and header line that I give, whatever it holds, and no other
    file is affected.
 9. Plain spaces before a cell's opening quote never change the report, however the work is split.
+10. A table gets exactly the links, counts and examples that one file with all of its rows would get,
+    however little memory there is.
+11. A table's field is never proposed as a target if a value repeats anywhere in its files.
 
 ## Other rules
 - "Nearly all" is 95% of a field's distinct values, however many rows each is in, unless
@@ -26,7 +29,7 @@ None.
   valid UTF-8 is read as Windows-1252.
 - An ignored zero has to be followed by a digit, so `000` is `0`, `012-A` is `12-A`, and `0.5` stays.
   A field with both `007` and `7` is then not unique.
-- Two fields of one file can be linked, and two unique fields can each be the other's target.
+- Two fields of one file or table can be linked, and two unique fields can each be the other's target.
 - A link "may be chance" if it rests on one value. It also may if its target is a run of serial
   numbers, and the source uses under half of them or is itself a unique run. These are listed last.
 - Within each list, the links with the most values found come first. Percentages round down.
@@ -51,6 +54,16 @@ None.
   tab or a no-break space, it's ordinary text. One that opens a cell and swallows later rows stops
   the run.
 - A field with a blank or repeated heading is named by its position, as in `column 3`.
+- A pattern, like a correction, can spell a file's name with `�` or as it really is. It takes every
+  file that it matches either way. A table can't have either spelling as its name.
+- A table's fields are matched as the report spells them, so a tab in one heading matches a line break
+  in another, since both are shown as `�`. A rename's OLD can have either the `�` or the real one.
+- A repeated heading is matched, and renamed, by its whole name, as in `rfc (column 3)`.
+- Giving the same rename twice is refused, like any two renames of one field. Renaming a field to its
+  own name changes nothing.
+- An empty file can be in a table, and lacks all of its fields.
+- Where the order of fields decides, as between links with as many values found, a table's fields are
+  in the table's order, at the place of its first file.
 - `--memory` is at least 4K. The table goes over it only for its longest value, or for values that
   no range of hashes can separate. It leaves out the counts of pairs.
 - A rewrite that keeps a file's size and time may go unnoticed.
