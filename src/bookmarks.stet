@@ -4,14 +4,14 @@ import io
 import ./data_files
 import ./field_masks { Field }
 import ./long_values { Place, bookmark_places, no_place }
-import ./piles { Pile }
+import ./piles { ColumnNumber, Pile }
 import ./values { LeadingZeros }
 
 pub const place_count = bookmark_places.1 - bookmark_places.0
 
 pub type PlaceCount = Int where 0 <= it <= place_count
 
-// Each field has a place for each byte of its file, and `starts` has its first.
+// Each column has a place for each byte of its file, and `starts` has its first.
 pub type Bookmarks { starts: List<Int>, files: List<Int> }
   claim @starts.size == @files.size + 1 and are_in_order(@starts)
 
@@ -22,32 +22,38 @@ spec fn are_in_order(starts: [Int]) -> Bool {
   }
 }
 
-// Says whether the field has a place for each byte of this file, as far as the places go.
-spec fn is_laid_out(starts: [Int], files: [Int], pile: Pile, file: Int, field: Int) -> Bool {
+// Says whether the column has a place for each byte of this file, as far as the places go.
+spec fn is_laid_out(starts: [Int], files: [Int], pile: Pile, file: Int, column: Int) -> Bool {
   0 <= file < pile.files.size
-    and 0 <= field < min(files.size, starts.size - 1)
-    and files[field] == file
-    and starts[field + 1] == min(starts[field] + pile.files[file].stat.size, bookmark_places.1)
+    and 0 <= column < min(files.size, starts.size - 1)
+    and files[column] == file
+    and starts[column + 1] == min(starts[column] + pile.files[file].stat.size, bookmark_places.1)
 }
 
 spec fn are_laid_out(starts: [Int], files: [Int], pile: Pile, file_count: Int) -> Bool {
   every file in 0..file_count {
-    every field: Field {
-      if pile.is_field_of(file, field) { is_laid_out(starts, files, pile, file, field) }
+    every column: ColumnNumber {
+      if pile.is_column_of(file, column) { is_laid_out(starts, files, pile, file, column) }
     }
   }
 }
 
-// A cell's bookmark leads back to its own field, file and offset.
-pub proof fn leads_back(pile: Pile, count: PlaceCount, file: Int, field: Field, offset: Int) {
-  require pile.is_field_of(file, field), 0 <= offset < pile.files[file].stat.size
+// A cell's bookmark leads back to its own column, file and offset.
+pub proof fn leads_back(
+  pile: Pile,
+  count: PlaceCount,
+  file: Int,
+  column: ColumnNumber,
+  offset: Int,
+) {
+  require pile.is_column_of(file, column), 0 <= offset < pile.files[file].stat.size
   claim if Bookmarks.new(pile, count) returns marks {
-    place = marks.place_of(field, offset)
+    place = marks.place_of(column, offset)
     place == no_place
       or (place >= bookmark_places.0
-        and marks.field_at(place) == field
-        and marks.files[field] == file
-        and place - marks.span(field).0 == offset)
+        and marks.column_at(place) == column
+        and marks.files[column] == file
+        and place - marks.span(column).0 == offset)
   }
 }
 
@@ -58,14 +64,14 @@ pub fn Bookmarks.new(pile: Pile, count: PlaceCount) -> Bookmarks {
   var end = bookmark_places.1 - count
   var starts: List<Int> = [end], files = List<Int>()
   for at, file in pile.files {
-    invariant files.size == piles.fields_in(pile.files[..at])
+    invariant files.size == piles.columns_in(pile.files[..at])
     invariant starts.size == files.size + 1 and are_in_order(starts) and end == starts[files.size]
 
-    for column in 0..file.field_names.size {
-      invariant files.size == pile.first_fields[at] + column
+    for done in 0..file.field_names.size {
+      invariant files.size == pile.first_columns[at] + done
       invariant starts.size == files.size + 1 and are_in_order(starts) and end == starts[files.size]
-      invariant every field in pile.first_fields[at]..files.size {
-        is_laid_out(starts, files, pile, at, field)
+      invariant every column in pile.first_columns[at]..files.size {
+        is_laid_out(starts, files, pile, at, column)
       }
 
       end = min(end + Size(file.stat.size), bookmark_places.1)
@@ -77,20 +83,22 @@ pub fn Bookmarks.new(pile: Pile, count: PlaceCount) -> Bookmarks {
   Bookmarks { starts, files }
 }
 
-// Returns the place of a field's cell. In a huge pile, the later fields have none.
-pub inline fn Bookmarks.place_of(self, field: Field, offset: Int) -> Place {
-  place = @starts[field] + offset
+// Returns the place of a column's cell. In a huge pile, the later columns have none.
+pub inline fn Bookmarks.place_of(self, column: ColumnNumber, offset: Int) -> Place {
+  place = @starts[column] + offset
   if place < bookmark_places.1 { place } else { no_place }
 }
 
-// Returns the first of a field's places, and the one after its last.
-pub fn Bookmarks.span(self, field: Field) -> (Int, Int) { (@starts[field], @starts[field + 1]) }
+// Returns the first of a column's places, and the one after its last.
+pub fn Bookmarks.span(self, column: ColumnNumber) -> (Int, Int) {
+  (@starts[column], @starts[column + 1])
+}
 
-pub fn Bookmarks.field_at(self, place: Place) -> Field {
+pub fn Bookmarks.column_at(self, place: Place) -> ColumnNumber {
   @starts.partition_point(start => start <= place) - 1
 }
 
-pub fn Bookmarks.file_at(self, place: Place) -> Int { @files[@field_at(place)] }
+pub fn Bookmarks.file_at(self, place: Place) -> Int { @files[@column_at(place)] }
 
 // Calls visit with the value and the field at each place. They have to be in order.
 pub fn Bookmarks.each_value<E>(
@@ -100,22 +108,22 @@ pub fn Bookmarks.each_value<E>(
   places: [Place],
   visit: fn([u8], Field) fails E | io.Error,
 ) {
-  // It reads a field's own file, and only at the offsets that the places stand for.
+  // It reads a column's own file, and only at the offsets that the places stand for.
   claim before data_files.DataFile.each_cell_at(file, offsets, _) {
-    last Bookmarks.field_at returned field
-      and identical(file, pile.files[@files[field]])
+    last Bookmarks.column_at returned column
+      and identical(file, pile.files[@files[column]])
       and every offset in offsets {
-        any place in places { place == @starts[field] + offset }
+        any place in places { place == @starts[column] + offset }
       }
   } except [visit]
 
   var rest = places, scratch = List<u8>()
   while rest.first() is some(first) {
-    field = @field_at(first)
-    (start, end) = @span(field)
+    column = @column_at(first)
+    (start, end) = @span(column)
     count = rest.partition_point(place => place < end)
-    pile.files[@files[field]].each_cell_at(rest[..count].map(place => place - start), cell => {
-      values.with_value(cell, zeros, edit scratch, value => visit(value, field))
+    pile.files[@files[column]].each_cell_at(rest[..count].map(place => place - start), cell => {
+      values.with_value(cell, zeros, edit scratch, value => visit(value, pile.fields[column]))
     })
 
     rest = rest[count..]

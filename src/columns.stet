@@ -5,6 +5,7 @@ import ./batches { Batch }
 import ./bookmarks { Bookmarks }
 import ./chunks { Chunk, cell_size, padding }
 import ./field_masks { Field }
+import ./piles { ColumnNumber }
 import ./value_keys { InlineSize, max_inline_bytes, max_numeral_bytes }
 import ./values { LeadingZeros, is_plain }
 
@@ -13,8 +14,8 @@ const high_bits: u64 = 0x8080_8080_8080_8080
 // A cell as it's written, in its chunk.
 pub data Span { start: Size, size: Size }
 
-// Cells of one field, in a chunk that was read from `offset`. None is empty.
-pub data Column { text: [u8], field: Field, offset: Int, zeros: LeadingZeros }
+// Cells of one column, in a chunk that was read from `offset`. None is empty.
+pub data Column { text: [u8], number: ColumnNumber, field: Field, offset: Int, zeros: LeadingZeros }
 
 pub spec fn are_filled(spans: [Span]) -> Bool {
   every span in spans { span.size > 0 }
@@ -120,19 +121,19 @@ simd fn Column.add_long(self, edit spans: [Span], marks: Bookmarks, edit batch: 
   claim are_filled(spans)
   claim before Batch.add_long(_, value, to, _) { is_plain(value, @zeros) and to == @field }
 
-  // A value's bookmark is for the offset that it was read from.
+  // A value's bookmark is for the column and offset that it was read from.
   claim before Batch.add_long(_, value, to, place) {
-    last Bookmarks.place_of(_, field, offset) returned given
-      and (given, field) == (place, to)
+    last Bookmarks.place_of(_, column, offset) returned given
+      and (given, column, to) == (place, @number, @field)
       and appears_at(@text, value, offset - @offset)
   }
 
-  (text, field, refused) = (@text, @field, @refused_start())
+  (text, number, field, refused) = (@text, @number, @field, @refused_start())
   sift(edit spans, span => {
     if span.size <= max_inline_bytes { return false }
     cell = text[span.start..span.start + span.size]
     if not has_plain_ends(cell, refused) or not is_ascii(cell) { return false }
-    batch.add_long(cell, field, marks.place_of(field, @offset + span.start))
+    batch.add_long(cell, field, marks.place_of(number, @offset + span.start))
     true
   })
 }

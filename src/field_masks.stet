@@ -11,7 +11,7 @@ part proofs/field_masks
 
 import masks
 
-// Fields are numbered from 0, through all of the files.
+// Fields are numbered from 0, through the whole pile.
 pub type Field = Size
 
 pub type Mask = u64

@@ -79,7 +79,7 @@ fn Pass.of(pile: Pile, take found: Table, tallies: [Tally]) -> Pass {
 fn Part.schedule(self, pile: Pile) -> Schedule {
   Schedule.new(List.filled_by(pile.files.size, at => {
     file = pile.files[at]
-    is_wanted = @fields[pile.first_fields[at]..][..file.field_names.size].has(true)
+    is_wanted = pile.fields_of(at).any(field => @fields[field])
     (file.data_start, if is_wanted { file.stat.size } else { file.data_start })
   }))
 }

@@ -6,22 +6,27 @@ import ./field_masks { Field }
 
 const extensions: List<Text> = [".csv", ".tsv", ".psv", ".tab", ".txt", ".dat"]
 
-// `first_fields` has each file's first field, and `labels` has each field's name, as FILE:FIELD.
-// `skipped` names the files in folders that weren't taken for data.
+// A column belongs to one file, and its values are counted for one field.
+pub type ColumnNumber = Size
+
+// `first_columns` has each file's first column, `fields` has each column's field, and `labels` has
+// each field's name, as FILE:FIELD. `skipped` names the files in folders that weren't taken for
+// data.
 pub type Pile {
   pub readonly files: List<DataFile> = [],
-  pub readonly first_fields: List<Field> = [],
+  pub readonly first_columns: List<ColumnNumber> = [],
+  pub readonly fields: List<Field> = [],
   pub readonly labels: List<Text> = [],
   pub readonly skipped: List<Text> = [],
 }
-  // The fields are numbered through the files in order, with no number skipped or shared.
-  claim @first_fields.size == @files.size and @labels.size == fields_in(@files)
-  claim every at in 0..@files.size { @first_fields.get(at) == fields_in(@files[..at]) }
+  // The columns are numbered through the files in order, with no number skipped or shared.
+  claim @first_columns.size == @files.size and @fields.size == columns_in(@files)
+  claim every at in 0..@files.size { @first_columns.get(at) == columns_in(@files[..at]) }
 
-pub spec fn fields_in(files: [DataFile]) -> Int { files.sum(file => file.field_names.size) }
+pub spec fn columns_in(files: [DataFile]) -> Int { files.sum(file => file.field_names.size) }
 
-pub spec fn Pile.is_field_of(self, file: Int, field: Int) -> Bool {
-  0 <= file < @files.size and 0 <= field - @first_fields[file] < @files[file].field_names.size
+pub spec fn Pile.is_column_of(self, file: Int, column: Int) -> Bool {
+  0 <= file < @files.size and 0 <= column - @first_columns[file] < @files[file].field_names.size
 }
 
 pub fn Pile.gather(paths: [Path], has_headers: Bool, given: Corrections = Corrections {}) -> Pile {
@@ -72,12 +77,21 @@ fn identity(stat: io.Stat) -> (Int, Int) { (stat.device, stat.inode) }
 
 pub fn Pile.field_count(self) -> Size { @labels.size }
 
+// Returns the field of each of this file's columns.
+pub fn Pile.fields_of(self, file: Int) -> [Field] {
+  @fields[@first_columns[file]..][..@files[file].field_names.size]
+}
+
 // Returns the number of bytes in its files.
 pub fn Pile.size(self) -> Size { @files.sum(file => file.stat.size) }
 
 fn Pile.add(edit self, take file: DataFile) {
-  @first_fields.push(@labels.size)
-  for name in file.field_names { @labels.push("{file.name}:{name}") }
+  @first_columns.push(@fields.size)
+  for name in file.field_names {
+    @fields.push(@labels.size)
+    @labels.push("{file.name}:{name}")
+  }
+
   @files.push(file)
 }
 

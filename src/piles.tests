@@ -13,7 +13,7 @@ test "a folder gives its data files, and a file that's named again is read once"
 
   pile = Pile.gather(["d", "d/a.csv"], true)
   expect pile.labels == ["d/2024/B.TXT:x", "d/2024/B.TXT:y", "d/a.csv:z"]
-  expect pile.first_fields == [0, 2]
+  expect pile.first_columns == [0, 2] and pile.fields == [0, 1, 2]
   expect pile.skipped == ["d/libro.xlsx"]
 }
 

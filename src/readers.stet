@@ -7,8 +7,7 @@ import ./bookmarks { Bookmarks }
 import ./cells { UnclosedQuote }
 import ./chunks { Chunk, Row, cell_size }
 import ./columns { Column, Span }
-import ./field_masks { Field }
-import ./piles { Pile }
+import ./piles { ColumnNumber, Pile }
 import ./repeats { Repeats }
 import ./values { LeadingZeros }
 
@@ -58,7 +57,7 @@ pub data Reader {
 // Adds the values in a chunk, which is from this offset of this file, to the batch. It isn't
 // `simd`, so that the loops which it calls aren't inlined into one large function.
 pub fn Reader.read(edit self, chunk: Chunk, file: Int, offset: Int) {
-  (first_field, width) = (@pile.first_fields[file], @pile.files[file].field_names.size)
+  (first_column, width) = (@pile.first_columns[file], @pile.files[file].field_names.size)
   var starts = [Size(0); strip_rows], spans = [Span { start: 0, size: 0 }; strip_rows]
   @tally.rows[file].total += chunk.rows.size
   for strip in chunk.rows.chunks(strip_rows) {
@@ -70,8 +69,8 @@ pub fn Reader.read(edit self, chunk: Chunk, file: Int, offset: Int) {
     }
 
     if count == 0 { continue }
-    for field in first_field..first_field + width {
-      @read_column(chunk, edit starts[..count], edit spans, field, offset)
+    for number in first_column..first_column + width {
+      @read_column(chunk, edit starts[..count], edit spans, number, offset)
     }
   }
 }
@@ -82,37 +81,38 @@ inline fn Reader.read_column(
   chunk: Chunk,
   edit starts: [Size],
   edit spans: [Span; strip_rows],
-  field: Field,
+  number: ColumnNumber,
   offset: Int,
 ) {
+  field = @pile.fields[number]
   found = columns.next_cells(chunk, edit starts, edit spans)
   if not @wanted[field] { return }
   kept = @repeats.drop_repeats(chunk.text, edit spans[..found], field)
-  column = Column { text: chunk.text, field, offset, zeros: @zeros }
+  column = Column { text: chunk.text, number, field, offset, zeros: @zeros }
   left = column.add_plain(edit spans[..kept], @marks, edit @batch)
   @tally.filled[field] += found - left
   for span in spans[..left] {
-    @tally.filled[field] += Int(@add_cell(chunk.text, span, field, offset))
+    @tally.filled[field] += Int(@add_cell(chunk.text, span, number, offset))
   }
 }
 
-// Adds any cell's value, or returns false if it's blank. With no field, it only tests for that.
-fn Reader.add_cell(edit self, text: [u8], span: Span, field: Field?, offset: Int) -> Bool {
+// Adds any cell's value, or returns false if it's blank. With no column, it only tests for that.
+fn Reader.add_cell(edit self, text: [u8], span: Span, column: ColumnNumber?, offset: Int) -> Bool {
   // A cell that's counted as filled by a short cut would have been counted here too.
   claim if succeeds and values.has_ink(text[span.start..][..span.size]) { result }
 
   // A field's cell is counted as filled exactly when a value is added for it.
-  claim if succeeds and field is not none { Batch.add.calls.size == Int(result) }
+  claim if succeeds and column is not none { Batch.add.calls.size == Int(result) }
 
   var is_filled = false
   edit batch = @batch
   edit decoded = @decoded
-  (zeros, marks) = (@zeros, @marks)
+  (zeros, marks, pile) = (@zeros, @marks, @pile)
   is_closed = cells.with_text(text[span.start..][..span.size], edit @unquoted, cell => {
     values.with_value(cell, zeros, edit decoded, value => {
       is_filled = true
-      if field is some(to) {
-        batch.add(value, to, marks.place_of(to, offset + span.start))
+      if column is some(number) {
+        batch.add(value, pile.fields[number], marks.place_of(number, offset + span.start))
       }
     })
   })
@@ -123,7 +123,7 @@ fn Reader.add_cell(edit self, text: [u8], span: Span, field: Field?, offset: Int
 
 // Reads all the cells of a row that has too few, or the extra ones of a row that has too many.
 fn Reader.read_odd_row(edit self, chunk: Chunk, row: Row, file: Int, offset: Int) {
-  (first_field, width) = (@pile.first_fields[file], @pile.files[file].field_names.size)
+  (first_column, width) = (@pile.first_columns[file], @pile.files[file].field_names.size)
   var start = row.start, is_ragged = row.cells < width
   for column in 0..row.cells {
     span = Span { start, size: cell_size(chunk.ends, start) }
@@ -131,10 +131,12 @@ fn Reader.read_odd_row(edit self, chunk: Chunk, row: Row, file: Int, offset: Int
     if span.size == 0 { continue }
     if column >= width {
       if @add_cell(chunk.text, span, none, offset) { is_ragged = true }
-    } else if row.cells < width and @wanted[first_field + column] {
-      @tally.filled[first_field + column] += Int(
-        @add_cell(chunk.text, span, first_field + column, offset)
-      )
+    } else if row.cells < width {
+      number = first_column + column
+      field = @pile.fields[number]
+      if @wanted[field] {
+        @tally.filled[field] += Int(@add_cell(chunk.text, span, number, offset))
+      }
     }
   }
 

@@ -1,6 +1,7 @@
 // Compares the reader with a plain version, which takes each cell in turn and has no short cuts.
 import io
 import system { FakeDisk }
+import ./field_masks { Field }
 import ./hash_ranges { every_hash }
 import ./helpers
 import ./passes { Part, Pass, Settings }

@@ -40,7 +40,7 @@ pub fn mismatches_in(found: Table, pile: Pile, settings: Settings, wanted: [Link
       search_region(region, edit examples)
 
       // A value with a bookmark is in no other field.
-      places = source_bookmarks(region, marks, empty)
+      places = source_bookmarks(region, pile, marks, empty)
       marks.each_value(pile, settings.zeros, places, (value, field) => {
         examples.consider([field], (edit into) => { into = value })
       })
@@ -55,16 +55,22 @@ pub fn mismatches_in(found: Table, pile: Pile, settings: Settings, wanted: [Link
 }
 
 // Returns the places of the bookmarks in links' sources, in order.
-simd fn source_bookmarks(region: Region, marks: Bookmarks, examples: Mismatches) -> List<Place> {
+simd fn source_bookmarks(
+  region: Region,
+  pile: Pile,
+  marks: Bookmarks,
+  examples: Mismatches,
+) -> List<Place> {
   var places = List<Place>(), start = Int.max_value(), end = 0
-  for field, count in region.bookmarks {
-    if count == 0 or not examples.is_source(field) { continue }
-    (start, end) = (min(start, marks.span(field).0), marks.span(field).1)
+  for column, field in pile.fields {
+    has_bookmarks = region.bookmarks.get(field) is some(count) and count > 0
+    if not has_bookmarks or not examples.is_source(field) { continue }
+    (start, end) = (min(start, marks.span(column).0), marks.span(column).1)
   }
 
   if start > end { return places }
   region.each_bookmark(start, end, place => {
-    if examples.is_source(marks.field_at(place)) { places.push(place) }
+    if examples.is_source(pile.fields[marks.column_at(place)]) { places.push(place) }
   })
 
   places.sorted()
