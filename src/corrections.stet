@@ -64,7 +64,12 @@ fn line_number(digits: Str) -> LineNumber { digits.parse_digits(10) else fail Pr
 fn find_file(name: Str, names: [Text]) -> Int {
   if name.is_empty() { fail Problem.no_file }
   if names.find_where(real => real == name) is some(file) { return file }
-  spellings = unicode.format_table(names.map(real => [real]), []).lines()
+  spellings = spellings_of(names)
   if spellings.count(spelling => spelling == name) > 1 { fail Problem.ambiguous_file }
   spellings.find(name) else fail Problem.unknown_file
+}
+
+// Returns each file's name as the report's table of files spells it.
+pub fn spellings_of(names: [Text]) -> List<Text> {
+  unicode.format_table(names.map(real => [real]), []).lines().map(line => Text(line))
 }
