@@ -9,6 +9,8 @@ import system
 import unix { Machine }
 import ./corrections { BadOption, Corrections }
 import ./data_files { Unreadable }
+import ./file_tables { RepeatedField }
+import ./groupings { BadGrouping }
 import ./links { Percent }
 import ./passes { Settings }
 import ./piles { Pile }
@@ -58,6 +60,8 @@ fn main() -> u8 {
   report = find_links(options) catch e {
     return match e {
       BadOption(bad) => complain(2, "{bad.typed}: {bad.problem.message}")
+      BadGrouping(bad) => complain(2, "{bad.typed}: {bad.problem.message()}")
+      RepeatedField(repeated) => complain(2, repeated.message())
       Unreadable(problem) => complain(2, problem.message())
       NoFiles(_) => complain(2, "no data files were found")
       io.Error(problem) => complain(2, problem.unquoted())

@@ -3,20 +3,24 @@ import io
 import ./corrections { Corrections }
 import ./data_files { DataFile }
 import ./field_masks { Field }
+import ./file_tables { FileTable }
+import ./groupings { Grouping }
 
 const extensions: List<Text> = [".csv", ".tsv", ".psv", ".tab", ".txt", ".dat"]
 
-// A column belongs to one file, and its values are counted for one field.
+// A column belongs to one file, and its values are counted for one field. In a table, several
+// files' columns share a field.
 pub type ColumnNumber = Size
 
 // `first_columns` has each file's first column, `fields` has each column's field, and `labels` has
-// each field's name, as FILE:FIELD. `skipped` names the files in folders that weren't taken for
-// data.
+// each field's name, as FILE:FIELD or TABLE:FIELD. `skipped` names the files in folders that
+// weren't taken for data.
 pub type Pile {
   pub readonly files: List<DataFile> = [],
   pub readonly first_columns: List<ColumnNumber> = [],
   pub readonly fields: List<Field> = [],
   pub readonly labels: List<Text> = [],
+  pub readonly tables: List<FileTable> = [],
   pub readonly skipped: List<Text> = [],
 }
   // The columns are numbered through the files in order, with no number skipped or shared.
@@ -29,12 +33,44 @@ pub spec fn Pile.is_column_of(self, file: Int, column: Int) -> Bool {
   0 <= file < @files.size and 0 <= column - @first_columns[file] < @files[file].field_names.size
 }
 
-pub fn Pile.gather(paths: [Path], has_headers: Bool, given: Corrections = Corrections {}) -> Pile {
-  (files, skipped) = list_files(paths)
-  by_file = given.by_file(files.map(path => path.display()))
-  var pile = Pile { skipped }
-  for at, path in files { pile.add(DataFile.inspect(path, has_headers, by_file[at])) }
+pub fn Pile.gather(
+  paths: [Path],
+  has_headers: Bool,
+  given: Corrections = Corrections {},
+  grouping: Grouping = Grouping {},
+) -> Pile {
+  (listed, skipped) = list_files(paths)
+  names = listed.map(path => path.display())
+  (by_file, groups) = (given.by_file(names), grouping.groups(names))
+  files = List.filled_by(listed.size, at => DataFile.inspect(listed[at], has_headers, by_file[at]))
+  tables = groups.map(group => FileTable.of(group, files))
+  (labels, fields) = number_fields(files, tables)
+  var pile = Pile { labels, tables, skipped }
+  for at, file in take files { pile.add(file, fields[at]) }
   pile
+}
+
+// Returns each field's label, and the fields of each file's columns. A table's fields stand where
+// its first file does.
+fn number_fields(files: [DataFile], tables: [FileTable]) -> (List<Text>, List<List<Field>>) {
+  var labels = List<Text>(), fields = List.filled(files.size, List<Field>()), later = tables
+  in_tables = Set.of(tables.flat_map(joined => joined.members.map(member => member.file)))
+  for at, file in files {
+    first = labels.size
+    if not in_tables.has(at) {
+      for name in file.field_names { labels.push("{file.name}:{name}") }
+      fields[at] = List.filled_by(file.field_names.size, position => first + position)
+    } else if later.first() is some(joined) and joined.members[0].file == at {
+      for name in joined.field_names { labels.push("{joined.name}:{name}") }
+      for member in joined.members {
+        fields[member.file] = member.positions.map(position => first + position)
+      }
+
+      later = later[1..]
+    }
+  }
+
+  (labels, fields)
 }
 
 // Returns the files to read, and the names of those that are skipped. A folder stands for the data
@@ -85,13 +121,11 @@ pub fn Pile.fields_of(self, file: Int) -> [Field] {
 // Returns the number of bytes in its files.
 pub fn Pile.size(self) -> Size { @files.sum(file => file.stat.size) }
 
-fn Pile.add(edit self, take file: DataFile) {
-  @first_columns.push(@fields.size)
-  for name in file.field_names {
-    @fields.push(@labels.size)
-    @labels.push("{file.name}:{name}")
-  }
+fn Pile.add(edit self, take file: DataFile, fields: [Field]) {
+  require fields.size == file.field_names.size
 
+  @first_columns.push(@fields.size)
+  @fields.extend(fields)
   @files.push(file)
 }
 

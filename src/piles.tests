@@ -26,3 +26,14 @@ test "a file is either read or called skipped, once, however often and wherever 
   is_named = first == 2 or second == 2
   expect (pile.files.size, pile.skipped.size) == if is_named { (1, 0) } else { (0, 1) }
 }
+
+test "a table's columns share fields, which stand where its first file does" {
+  for (name, header) in [("a1", "x,y"), ("m", "x,y"), ("b1", "x"), ("a2", "z,x"), ("n", "y")] {
+    io.save("./{name}", header)
+  }
+
+  grouping = Grouping { tables: ["b=b*", "a=a*"] }
+  pile = Pile.gather(["a1", "m", "b1", "a2", "n"], true, grouping: grouping)
+  expect pile.labels == ["a:x", "a:y", "a:z", "m:x", "m:y", "b:x", "n:y"]
+  expect pile.fields == [0, 1, 3, 4, 5, 2, 0, 6]
+}

@@ -3,6 +3,7 @@
 import io
 import random
 import system { FakeDisk }
+import ./groupings { Grouping }
 import ./helpers
 import ./values { LeadingZeros }
 
@@ -43,12 +44,24 @@ fn draw_file(
   rows: Int,
   zeros: LeadingZeros,
 ) -> List<Column> {
-  var columns = List.filled(width, List<Text>())
-  var text = List.filled_by(width, at => "c{at}").join(",")
-  counts_up = List.filled_by(width, _ => rng.below(2) == 0)
+  draw_headed_file(edit rng, path, List.filled_by(width, at => "c{at}"), 0, rows, zeros)
+}
+
+// The columns that count up start at `first`.
+fn draw_headed_file(
+  edit rng: random.Rng,
+  path: Path,
+  headings: [Text],
+  first: Int,
+  rows: Int,
+  zeros: LeadingZeros,
+) -> List<Column> {
+  var columns = List.filled(headings.size, List<Text>())
+  var text = headings.join(",")
+  counts_up = headings.map(_ => rng.below(2) == 0)
   for row in 0..rows {
     for at, edit column in columns {
-      number = if counts_up[at] { row } else { rng.below(rows) }
+      number = if counts_up[at] { first + row } else { rng.below(first + rows) }
       text.add(if at == 0 { ["\n", "\r\n"][rng.below(2)] } else { "," })
       text.add(draw_cell(edit rng, number, zeros, edit column))
     }
@@ -114,6 +127,90 @@ test "a survey agrees with the model, however the work is split" (
 ) {
   settings = Settings { zeros, max_bytes: each(4096, 6000, 1 << 20), chunk_bytes: 128 }
   _ = check_pile(seed, shapes.map(shape => (Int(shape.0), Int(shape.1))), settings, min_match)
+}
+
+type Owner = first_table | second_table | itself
+type TableShapes = List<(Owner, Width, Rows)> where it.size <= 5
+
+// Saves files whose headings are in any order. Returns their pile, and the columns that it would
+// have if each table were one file. A table's files may count on from one another, or overlap.
+fn draw_tables(seed: u32, shapes: TableShapes, zeros: LeadingZeros) -> (Pile, List<Column>) {
+  var rng = random.new(seed), paths = List<Path>(), tables = List<Text>()
+  var pasted = Map<Text, Map<Text, Column>>(), row_counts = Map<Text, Int>()
+  for at, (owner, width, rows) in shapes {
+    paths.push("./f{at}")
+    name = if owner is :itself { "f{at}" } else { "{owner.name}" }
+    if owner is not :itself { tables.push("{name}=./f{at}") }
+    var headings: List<Text> = ["a", "b", "c", "d"]
+    rng.shuffle(edit headings)
+    edit row_count = row_counts.get_or_insert(name, 0)
+    first = max(row_count - rng.below(2), 0)
+    row_count = first + rows
+    edit whole = pasted.get_or_insert(name, Map())
+    for position, column in draw_headed_file(
+      edit rng,
+      paths[at],
+      headings[..width],
+      first,
+      rows,
+      zeros,
+    ) {
+      whole.get_or_insert(headings[position], []).append(column)
+    }
+  }
+
+  pile = Pile.gather(paths, true, grouping: Grouping { tables })
+  (pile, pasted.values().flat_map(whole => whole.values()))
+}
+
+test "a table is surveyed as one file with all of its rows, whichever limits it meets" (
+  seed: u32,
+  shapes: TableShapes,
+  zeros: LeadingZeros,
+  min_match: Percent,
+  bookmark_thousands: Small,
+) {
+  set_time_limit(120s)
+  (pile, columns) = draw_tables(seed, shapes, zeros)
+  roomy = Settings { zeros, max_bytes: 1 << 20, chunk_bytes: 128 }
+  settings = each(
+    roomy,
+    Settings { ..roomy, max_bytes: 4096 },
+    Settings {
+      ..roomy,
+      max_bookmarks: 1000 * bookmark_thousands,
+      max_narrow_rows: 1,
+      places_per_job: 3,
+    },
+  )
+
+  expect_as_modeled(Survey.of(pile, settings, min_match), columns, min_match)
+}
+
+test "a table agrees whichever core acts next" {
+  set_time_limit(120s)
+  shapes: TableShapes = [(:first_table, 3, 10), (:itself, 2, 8), (:first_table, 4, 10)]
+  (pile, columns) = draw_tables(4, shapes, :matter)
+  simulate(() => {
+    settings = Settings { zeros: :matter, max_bytes: 4096, chunk_bytes: 128, max_workers: 3 }
+    survey = Survey.of(pile, settings, 30) catch io.Error(_) { return }
+    expect_as_modeled(survey, columns, 30)
+  })
+}
+
+test "a table's field isn't a target if one value of any kind is in two of its files" {
+  values = List.filled_by(3 * endings.size, at => "{at}{endings[at % endings.size]}")
+  parts = values.chunks(endings.size).map(part => part.list())
+  repeated = each(0..=endings.size)
+  last = parts[2] + parts[0][repeated..].first_items(1)
+  for (name, column) in [("t0", parts[0]), ("source", parts[1]), ("t1", parts[1]), ("t2", last)] {
+    io.save("./{name}", "c\n{column.map(value => "\"{value.replace(`"`, `""`)}\"\n").join("")}")
+  }
+
+  pile = Pile.gather(["t0", "source", "t1", "t2"], true, grouping: Grouping { tables: ["t=t*"] })
+  survey = Survey.of(pile, Settings { zeros: :matter, max_bytes: each(0, 1 << 20) }, 95)
+  expect survey.links.has(Link { source: 1, target: 0 }) == (repeated == endings.size)
+  expect_as_modeled(survey, [parts[0] + parts[1] + last, parts[1]], 95)
 }
 
 test "it agrees when there are more fields than a word has bits" {
