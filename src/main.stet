@@ -10,7 +10,7 @@ import unix { Machine }
 import ./corrections { BadOption, Corrections }
 import ./data_files { Unreadable }
 import ./file_tables { RepeatedField }
-import ./groupings { BadGrouping }
+import ./groupings { BadGrouping, Grouping }
 import ./links { Percent }
 import ./passes { Settings }
 import ./piles { Pile }
@@ -26,6 +26,7 @@ data Options {
   no_header: Bool,             // the first row of each file is data
   separator: List<Text>,       // read FILE with comma, semicolon, tab, bar or none
   header_line: List<Text>,     // FILE's header starts on line N, or it has none if N is 0
+  tables: List<Text>,          // the files that match PATTERN, where * is anything, are table NAME
 }
 
 type Files = List<cli.File> where it.size > 0
@@ -35,7 +36,8 @@ Options is cli.Cli {
   min_match as "--min-match PERCENT",
   memory as "--memory SIZE",
   separator as "--separator FILE=NAME",
-  header_line as "--header-line FILE=N"
+  header_line as "--header-line FILE=N",
+  tables as "--table NAME=PATTERN"
 }
 
 type MemorySize { bytes: Int }
@@ -74,7 +76,9 @@ fn main() -> u8 {
 
 fn find_links(options: Options) -> Text {
   given = Corrections { separators: options.separator, header_lines: options.header_line }
-  pile = Pile.gather(options.files.map(file => file.path()), not options.no_header, given)
+  grouping = Grouping { tables: options.tables }
+  paths = options.files.map(file => file.path())
+  pile = Pile.gather(paths, not options.no_header, given, grouping)
   for name in pile.skipped {
     warn("{name}: skipped, since it isn't named like delimited text")
   }

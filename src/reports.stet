@@ -1,6 +1,7 @@
 // Words a survey for the terminal.
 import printf
 import unicode
+import ./file_tables { FileTable }
 import ./links { Link }
 import ./piles { Pile }
 import ./surveys { Survey }
@@ -11,7 +12,9 @@ const max_example_bytes = 120
 pub fn text(pile: Pile, survey: Survey) -> Text {
   ranked = survey.links.sorted_by(link => (-link.found(survey.counts), link.source))
   likely = ranked.filter(link => not link.may_be_chance(survey.counts))
-  var report = "{file_table(pile, survey)}\nLikely links: {likely.size.with_commas()}\n"
+  var report = "{file_table(pile, survey)}\n"
+  for joined in pile.tables { report.add("{table_text(pile, survey, joined)}\n") }
+  report.add("Likely links: {likely.size.with_commas()}\n")
   for link in likely { report.add(link_text(pile, survey, link)) }
 
   weak = ranked.filter(link => link.may_be_chance(survey.counts))
@@ -44,6 +47,20 @@ fn file_table(pile: Pile, survey: Survey) -> Text {
   }
 
   unicode.format_table(lines, [:left, :right, :right])
+}
+
+// Shows what each file lacks, so that a heading which has changed can be noticed.
+fn table_text(pile: Pile, survey: Survey, joined: FileTable) -> Text {
+  files = joined.members.size.with_noun("file")
+  rows = joined.members.sum(member => survey.rows[member.file].total).with_noun("row")
+  fields = joined.field_names.size.with_noun("field")
+  var lines: List<Text> = ["Table {joined.name}: {files}, {rows}, {fields}"]
+  for member in joined.members {
+    (name, lacked) = (pile.files[member.file].name, joined.lacked_by(member))
+    lines.push(if lacked.is_empty() { "  {name}" } else { "  {name} lacks {lacked.join(", ")}" })
+  }
+
+  lines.map(line => "{printf.replace_control_chars(line)}\n").join("")
 }
 
 fn link_text(pile: Pile, survey: Survey, link: Link) -> Text {
