@@ -1,7 +1,7 @@
 // Lines up the fields of a table's files by their names.
 import printf
 import ./data_files { DataFile }
-import ./groupings { Group }
+import ./groupings { BadGrouping, Group }
 
 // `file` is its position in the pile. `positions` says which of the table's fields each of its
 // columns is.
@@ -24,14 +24,22 @@ pub fn RepeatedField.message(self) -> Text {
 
 // `files` are all of the pile's.
 pub fn FileTable.of(group: Group, files: [DataFile]) -> FileTable {
-  var joined = FileTable { name: group.name }
+  var joined = FileTable { name: group.name }, renamed = Set<Text>()
   for at in group.files {
-    names = files[at].field_names.map(name => printf.replace_control_chars(name))
+    own_names = files[at].field_names.map(name => printf.replace_control_chars(name))
+    renamed.extend(own_names.filter(name => group.renames.has(name)))
+    names = own_names.map(name => group.renames.get(name)?.new_name else name)
     if first_repeat(names) is some(field) {
       fail RepeatedField { file: files[at].name, field, table_name: group.name }
     }
 
     joined.add(at, names)
+  }
+
+  for old_name, rename in group.renames {
+    if not renamed.has(old_name) {
+      fail BadGrouping { typed: rename.typed, problem: :unknown_field }
+    }
   }
 
   joined

@@ -1,11 +1,16 @@
-// Reads the options that make tables of files, and finds the files of each.
+// Reads the options that make tables of files, and finds the files and renames of each.
+import printf
 import ./corrections
 
-// Each use of the option, as it was typed.
-pub data Grouping { tables: List<Text> = [] }
+// Each use of the two options, as it was typed.
+pub data Grouping { tables: List<Text> = [], renames: List<Text> = [] }
 
-// The files that make one table, by their positions in the pile, in order.
-pub data Group { name: Text, files: List<Int> }
+// The files that make one table, by their positions in the pile, in order. `renames` go by the
+// old name, as the report spells it.
+pub data Group { name: Text, files: List<Int>, renames: Map<Text, Rename> = Map() }
+
+// `typed` is the option with its argument.
+pub data Rename { new_name: Text, typed: Text }
 
 pub type Problem =
   | bad_table
@@ -13,8 +18,11 @@ pub type Problem =
   | named_like_file
   | no_match
   | in_two_tables(file: Text, other_table: Text)
+  | bad_rename
+  | unknown_table
+  | unknown_field
+  | renamed_twice
 
-// `typed` is the option with its argument.
 pub data BadGrouping { typed: Text, problem: Problem }
 
 pub fn Problem.message(self) -> Text {
@@ -24,6 +32,10 @@ pub fn Problem.message(self) -> Text {
     :named_like_file => "a table can't have the name of a file that's being read"
     :no_match => "no file that's being read matches. Spell it as the report's table of files does"
     :in_two_tables(file, other_table) => "{file} is already in table {other_table}"
+    :bad_rename => "it has to be NAME:OLD=NEW, with none of them empty"
+    :unknown_table => "no --table has that name"
+    :unknown_field => "none of that table's files has that field. Spell it as the report does"
+    :renamed_twice => "that field is already renamed in that table"
   }
 }
 
@@ -42,6 +54,11 @@ pub fn Grouping.groups(self, names: [Text]) -> List<Group> {
     if owner is some(name) {
       groups.get_or_insert(name, Group { name, files: [] }).files.push(file)
     }
+  }
+
+  for argument in @renames {
+    typed = "--rename {argument}"
+    add_rename(argument, typed, edit groups) catch problem { fail BadGrouping { typed, problem } }
   }
 
   groups.values()
@@ -63,6 +80,16 @@ fn add_to_table(argument: Str, names: [Text], spellings: [Text], edit owners: [T
   }
 
   if not has_match { fail Problem.no_match }
+}
+
+fn add_rename(argument: Str, typed: Text, edit groups: Map<Text, Group>) {
+  (name, some(change)) = argument.cut(':') else fail Problem.bad_rename
+  (old_name, some(new_name)) = change.cut_last('=') else fail Problem.bad_rename
+  if name.is_empty() or old_name.is_empty() or new_name.is_empty() { fail Problem.bad_rename }
+  edit group = groups.get(name) else fail Problem.unknown_table
+  spelling = printf.replace_control_chars(old_name)
+  if group.renames.has(spelling) { fail Problem.renamed_twice }
+  group.renames[spelling] = Rename { new_name: printf.replace_control_chars(new_name), typed }
 }
 
 // A star stands for any bytes. Taking each piece between stars where it first appears leaves the

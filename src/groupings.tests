@@ -39,6 +39,26 @@ test "a table that can't be made is refused" {
   }
 }
 
+fn renames_by_table(renames: List<Text>) -> List<List<(Text, Text)>> {
+  groups = Grouping { tables: ["t=d/*", "u=b.csv"], renames }.groups(names)
+  groups.map(group => group.renames.map((old_name, rename) => (old_name, rename.new_name)))
+}
+
+test "a rename is for its own table, and its old name is between the first : and the last =" {
+  expect renames_by_table(["u:a=b", "t:a: b=c=d:e", "t:a=c"])
+    == [[("a: b=c", "d:e"), ("a", "c")], [("a", "b")]]
+}
+
+test "a rename that can't be applied is refused" {
+  malformed = each("", "t", "t:a", "a=b", "t=a:b", ":a=b", "t:=b", "t:a=")
+  expect renames_by_table([malformed]) fails BadGrouping { problem: :bad_rename, .. }
+  expect renames_by_table(["b.csv:a=b"]) fails BadGrouping { problem: :unknown_table, .. }
+  expect renames_by_table(["t:a=b", each("t:a=b", "t:a=c")]) fails BadGrouping {
+    problem: :renamed_twice,
+    ..,
+  }
+}
+
 // Tries every number of characters for each star.
 fn matches_plainly(pattern: [Char], name: [Char]) -> Bool {
   if pattern.is_empty() { return name.is_empty() }

@@ -27,6 +27,7 @@ data Options {
   separator: List<Text>,       // read FILE with comma, semicolon, tab, bar or none
   header_line: List<Text>,     // FILE's header starts on line N, or it has none if N is 0
   tables: List<Text>,          // the files that match PATTERN, where * is anything, are table NAME
+  renames: List<Text>,         // in table NAME, the field OLD is taken as NEW
 }
 
 type Files = List<cli.File> where it.size > 0
@@ -37,7 +38,8 @@ Options is cli.Cli {
   memory as "--memory SIZE",
   separator as "--separator FILE=NAME",
   header_line as "--header-line FILE=N",
-  tables as "--table NAME=PATTERN"
+  tables as "--table NAME=PATTERN",
+  renames as "--rename NAME:OLD=NEW"
 }
 
 type MemorySize { bytes: Int }
@@ -76,7 +78,7 @@ fn main() -> u8 {
 
 fn find_links(options: Options) -> Text {
   given = Corrections { separators: options.separator, header_lines: options.header_line }
-  grouping = Grouping { tables: options.tables }
+  grouping = Grouping { tables: options.tables, renames: options.renames }
   paths = options.files.map(file => file.path())
   pile = Pile.gather(paths, not options.no_header, given, grouping)
   for name in pile.skipped {

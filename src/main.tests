@@ -635,3 +635,47 @@ test "a table's block has commas in its counts, and no escapes" with scenarios {
     expect report.ends_with("\n\n{block}\nLikely links: 0\n")
   })
 }
+
+test "renamed fields are matched, and a warning gives the real file and line" with scenarios {
+  stdout = """
+    File       Rows  Fields  Separator
+    c23.csv       3       3  comma
+    c24.csv       2       3  comma
+    pagos.csv     4       2  comma
+
+    Table contratos: 2 files, 5 rows, 4 fields
+      c23.csv lacks tipo
+      c24.csv lacks area
+
+    Likely links: 1
+
+    pagos.csv:num_contrato -> contratos:contrato
+      values found: 3 of 3 (100.0%), among the target's 5
+
+    """
+  stderr = "fieldlinks: c23.csv: 1 row has too few or too many cells, first at line 4\n"
+  files: [(Str, [u8])] = [
+    ("c23.csv", "Contratos, 2023\nCODIGO,Nota: a=b,area\nC1,x,Salud\nC2\nC3,x,Salud\n"),
+    ("c24.csv", "Código,contrato,nota\nC4,Obra,y\nC5,Obra,y\n"),
+    ("pagos.csv", "folio,num_contrato\nP1,C1\nP2,C4\nP3,C4\nP4,C2\n"),
+  ]
+
+  renames = ["CODIGO=contrato", "Código=contrato", "contrato=tipo", "Nota: a=b=nota"]
+  options = renames.map(rename => "--rename 'contratos:{rename}'").join(" ")
+  scenarios.run(main, autostart: false, files: files, () => {
+    expect run_command(
+      "c23.csv c24.csv pagos.csv --table contratos=c*.csv {options} --header-line c23.csv=2"
+    ) == CommandResult { stdout, stderr }
+  })
+}
+
+test "a rename that can't be applied gives a reason, and no report" with scenarios {
+  with_contracts(() => {
+    command = "d --table contratos=d/contratos_* --rename"
+    expect run_command("{command} contratos:moneda=rfc")
+      == refusal("d/contratos_2024.csv: it would have two fields named rfc in table contratos")
+    reason = "none of that table's files has that field. Spell it as the report does"
+    expect run_command("{command} contratos:folio=x")
+      == refusal("--rename contratos:folio=x: {reason}")
+  })
+}
