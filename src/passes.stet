@@ -116,6 +116,9 @@ fn work(pile: Pile, marks: Bookmarks, settings: Settings, part: Part, total_byte
     SharedSchedule.finish(turn, chunk.size)
     reader.read(chunk, turn.file, turn.start) catch _ {
       SharedSchedule.reject(turn, file.locate_quote(turn.start, chunk.text[..chunk.size]))
+
+      // The bad cell mustn't be dropped as a repeat if it's also in an earlier file of its table.
+      reader.repeats = Repeats.new(pile.field_count(), pile.size())
     }
 
     pace.bytes += chunk.size

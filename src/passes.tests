@@ -1,5 +1,6 @@
 import io
 import system { FakeDisk }
+import ./groupings { Grouping }
 import ./helpers
 
 with Fs, Disk, FileInfo, FileControl = FakeDisk.new()
@@ -73,4 +74,15 @@ test "a value that reads back differently is refused, though its file's size and
     expect io.stat("f") == pile.files[0].stat
     expect recall(pile, marks, settings) fails io.Error { reason: :changed, .. }
   }
+}
+
+test "a table's first unclosed quote is reported, though the same cell was met in a later file" {
+  // The first file is longer than a stretch, so the second has its turn in between.
+  (row, unclosed) = ("1,{"2".repeat(997)}\n", "\"abc\n\"d,2\n")
+  io.save("f0", "a,b\n{row.repeat(1500)}{unclosed}")
+  io.save("f1", "a,b\n{row.repeat(100)}{unclosed}")
+  pile = Pile.gather(["f0", "f1"], true, grouping: Grouping { tables: ["t=*"] })
+  settings = Settings { zeros: :matter, max_bytes: 1 << 20, max_workers: 1 }
+  part = Part { hashes: hash_ranges.every_hash, fields: [true, true] }
+  expect Pass.run(pile, settings, part) fails data_files.Unreadable.unclosed_quote("f0", 1502)
 }
