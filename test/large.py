@@ -1,7 +1,8 @@
 #!/usr/bin/env python3
 """Compares the built program, on all of its cores, with Python's csv module and sets.
 
-The pile has 37 files and over 200 fields, in mixed separators and encodings.
+The pile has 37 files and over 200 fields, in mixed separators and encodings. It's read as it is,
+and then with most of its files in tables.
 """
 import csv
 import os
@@ -38,7 +39,7 @@ def payment(file, row):
     ]
 
 
-def expected_links():
+def expected_links(columns):
     sets = {label: set(values) for label, values in columns.items()}
     targets = [label for label in sets if len(sets[label]) == len(columns[label])]
     for source, values in sets.items():
@@ -75,10 +76,27 @@ for file in range(36):
         "cp1252" if file % 3 == 0 else "utf-8",
     )
 
-whole, split = run(), run("--memory", "3M")
-printed = [block.strip() for block in whole.stdout.split("\n\n") if " -> " in block]
-assert len(printed) == 126, len(printed)
-assert sorted(printed) == sorted(expected_links())
-assert whole.stderr == "", whole.stderr
-assert "the work was split" in split.stderr, split.stderr
-assert split.stdout == whole.stdout
+
+def check(columns, link_count, *options):
+    whole, split = run(*options), run(*options, "--memory", "3M")
+    printed = [block.strip() for block in whole.stdout.split("\n\n") if " -> " in block]
+    assert len(printed) == link_count, len(printed)
+    assert sorted(printed) == sorted(expected_links(columns))
+    assert whole.stderr == "", whole.stderr
+    assert "the work was split" in split.stderr, split.stderr
+    assert split.stdout == whole.stdout
+
+
+check(columns, 126)
+
+# The even files are one table, and the odd ones another, so each table has an id only once. The
+# last two files stay apart.
+options, pasted = ["--rename", "odd:razón=nombre"], {}
+tables = {f"pile/pagos{file:02}.csv": "odd" if file % 2 else "even" for file in range(34)}
+for name, table in tables.items():
+    options += ["--table", f"{table}={name}"]
+for label, values in columns.items():
+    name, heading = label.split(":")
+    label = f"{tables.get(name, name)}:{heading}".replace("odd:razón", "odd:nombre")
+    pasted.setdefault(label, []).extend(values)
+check(pasted, 14, *options)

@@ -40,6 +40,11 @@ awk 'BEGIN { for (n = 0; n < 500000; n++) printf "%d,", n }' > line
 expect_exit 0 timeout 60 "$PROGRAM" line pagos padron
 expect_text out 'pagos:rfc -> padron:rfc'
 
+# As many fields have to be lined up in a table.
+cp line line2
+expect_exit 0 timeout 60 "$PROGRAM" line line2 pagos --table 't=*' --rename t:7=rfc
+expect_text out 'Table t: 3 files, 3 rows, 500,001 fields'
+
 # A header far down, and quotes after more spaces than a chunk or a sample holds.
 awk 'BEGIN {
   for (n = 0; n < 2000000; n++) print "\"Pagos, 2024"
