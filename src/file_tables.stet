@@ -14,6 +14,34 @@ pub type FileTable {
   pub readonly members: List<Member> = [],
   positions: Map<Text, Size> = Map(),
 }
+  // Each name has one field.
+  claim every at, name in @field_names { @positions.get(name) == at }
+  claim every name, at in @positions { @field_names.get(at) == name }
+
+  // No two columns of one file are the same field.
+  claim every member in @members { are_distinct_below(member.positions, @field_names.size) }
+
+pub spec fn FileTable.has_file(self, file: Int) -> Bool {
+  any member in @members { member.file == file }
+}
+
+pub spec fn are_distinct_below(numbers: [Size], end: Int) -> Bool {
+  every at, number in numbers {
+    number < end and every earlier in 0..at { numbers[earlier] != number }
+  }
+}
+
+spec fn are_distinct(names: [Text]) -> Bool {
+  every at, name in names {
+    every earlier in 0..at { names[earlier] != name }
+  }
+}
+
+// Says whether the field at each position has the name that's wanted there.
+spec fn are_named(field_names: [Text], positions: [Size], wanted: [Text]) -> Bool {
+  positions.size == wanted.size
+    and every at, position in positions { field_names.get(position) == wanted[at] }
+}
 
 // This file would have two fields with this name, in this table.
 pub data RepeatedField { file: Text, field: Text, table_name: Text }
@@ -57,8 +85,23 @@ pub fn FileTable.lacked_by(self, member: Member) -> List<Text> {
 }
 
 fn FileTable.add(edit self, file: Int, names: [Text]) {
+  proved require are_distinct(names)
+
+  // Each column is the field of its name, and the earlier files' fields stay as they were.
+  claim @members.last() is some(added)
+    and added.file == file
+    and are_named(@field_names, added.positions, names)
+  claim @members[..@members.size - 1] == old @members
+    and (old @field_names).is_prefix_of(@field_names)
+
   var positions = List<Size>()
-  for name in names { positions.push(@position_for(name)) }
+  for at, name in names {
+    invariant are_named(@field_names, positions, names[..at])
+    invariant @members == old @members and (old @field_names).is_prefix_of(@field_names)
+
+    positions.push(@position_for(name))
+  }
+
   @members.push(Member { file, positions })
 }
 
@@ -71,8 +114,13 @@ fn FileTable.position_for(edit self, name: Text) -> Size {
 }
 
 fn first_repeat(names: [Text]) -> Text? {
+  claim (result is none) == are_distinct(names)
+
   var seen = Set<Text>()
-  for name in names {
+  for at, name in names {
+    invariant are_distinct(names[..at])
+      and every other: Text { seen.has(other) == names[..at].has(other) }
+
     if not seen.add(name) { return name }
   }
 

@@ -50,12 +50,28 @@ pub fn Pile.gather(
   pile
 }
 
+// Says whether columns share a field only if they're in different files of one table.
+spec fn are_kept_apart(fields: [List<Field>], tables: [FileTable], field_count: Int) -> Bool {
+  every file, own in fields {
+    file_tables.are_distinct_below(own, field_count) and every other in 0..fields.size {
+      other == file
+        or (every field in own { not fields[other].has(field) })
+        or any joined in tables { joined.has_file(file) and joined.has_file(other) }
+    }
+  }
+}
+
 // Returns each field's label, and the fields of each file's columns. A table's fields stand where
 // its first file does.
 fn number_fields(files: [DataFile], tables: [FileTable]) -> (List<Text>, List<List<Field>>) {
+  claim are_kept_apart(result.1, tables, result.0.size)
+
   var labels = List<Text>(), fields = List.filled(files.size, List<Field>()), later = tables
   in_tables = Set.of(tables.flat_map(joined => joined.members.map(member => member.file)))
   for at, file in files {
+    invariant are_kept_apart(fields, tables, labels.size)
+    invariant later.size <= tables.size and identical(later, tables[tables.size - later.size..])
+
     first = labels.size
     if not in_tables.has(at) {
       for name in file.field_names { labels.push("{file.name}:{name}") }
@@ -63,6 +79,11 @@ fn number_fields(files: [DataFile], tables: [FileTable]) -> (List<Text>, List<Li
     } else if later.first() is some(joined) and joined.members[0].file == at {
       for name in joined.field_names { labels.push("{joined.name}:{name}") }
       for member in joined.members {
+        invariant are_kept_apart(fields, tables, labels.size)
+        invariant every other, own in fields {
+          every field in own { field < first or joined.has_file(other) }
+        }
+
         fields[member.file] = member.positions.map(position => first + position)
       }
 

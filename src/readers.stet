@@ -84,6 +84,11 @@ inline fn Reader.read_column(
   number: ColumnNumber,
   offset: Int,
 ) {
+  // The values are counted for the field that their bookmarks lead back to.
+  claim before Column.add_plain(column, _, _, _) {
+    column.number == number and column.field == (old @pile).fields[number]
+  }
+
   field = @pile.fields[number]
   found = columns.next_cells(chunk, edit starts, edit spans)
   if not @wanted[field] { return }
