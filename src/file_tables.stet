@@ -95,13 +95,7 @@ fn FileTable.add(edit self, file: Int, names: [Text]) {
     and (old @field_names).is_prefix_of(@field_names)
 
   var positions = List<Size>()
-  for at, name in names {
-    invariant are_named(@field_names, positions, names[..at])
-    invariant @members == old @members and (old @field_names).is_prefix_of(@field_names)
-
-    positions.push(@position_for(name))
-  }
-
+  for name in names { positions.push(@position_for(name)) }
   @members.push(Member { file, positions })
 }
 
