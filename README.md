@@ -38,6 +38,8 @@ before an opening quote don't matter, so `1, "AAA"` reads as `1,"AAA"` does.
 | `--no-header` | Takes the first row of each file as data. |
 | `--separator FILE=NAME` | Reads that file with `comma`, `semicolon`, `tab`, `bar` or `none`. |
 | `--header-line FILE=N` | Says that its header starts on line N, or with 0 that it has none. |
+| `--table NAME=PATTERN` | Takes the files that match as one table. |
+| `--rename NAME:OLD=NEW` | In that table's files, takes a field named OLD as named NEW. |
 
 It exits with 0 whether or not there are links, with 2 for a bad option or a file that it can't
 read, and with 3 if the report couldn't be written, or 141 if that's because a pipe was closed.
@@ -58,6 +60,42 @@ pass for a header, and headerless rows such as `AAA;1,50` are split at the comma
   header line that's empty or past the end of the file is refused.
 - For its file, `--header-line` overrides `--no-header`.
 - What you don't give is still guessed, from what you do give.
+
+## Many files as one table
+
+If contracts come as a file a year, no one file may have enough of the numbers that payments refer
+to. Make them a table, and it gets the links that one file with all of their rows would:
+
+    tmp/fieldlinks d --table 'contratos=d/contratos_*.csv' --rename contratos:CODIGO=contrato
+
+```
+File                  Rows  Fields  Separator
+d/contratos_2023.csv     3       2  comma
+d/contratos_2024.csv     2       3  semicolon
+d/pagos.csv              4       2  comma
+
+Table contratos: 2 files, 5 rows, 3 fields
+  d/contratos_2023.csv lacks moneda
+  d/contratos_2024.csv
+
+Likely links: 1
+
+d/pagos.csv:num_contrato -> contratos:contrato
+  values found: 3 of 3 (100.0%), among the target's 5
+```
+
+- PATTERN has to match a file's whole name, as in the table of files. `*` stands for any characters
+  or none, including `/`, and nothing else is special. Quote it, to keep it from the shell. It adds
+  no file to the pile, and has to match at least one.
+- NAME is all that comes before the first `=`. It can't have a `:`, or be the name of a file that's
+  being read. Give it again to add more files. A file can be in only one table.
+- Each file keeps its own layout, and warnings give its own name and lines. It has no links of its own.
+- Fields are matched by their exact names, so headerless files line up by `column 1` and so on. A
+  file is blank in the fields that it lacks. If that's because a heading changed, rename it.
+- OLD is all between the first `:` and the last `=`. One of the table's files has to have it, and it
+  can be renamed once. Renames go by the files' own names, so they don't chain, and two can swap. A
+  file can't end up with two fields of one name.
+- A value that's in two of the files is a repeat, so that field isn't proposed as a target.
 
 ## Limits
 
@@ -96,6 +134,8 @@ four cores of a shared machine, with the files in its cache, they take:
 | By default, or with `--memory 500M` | 1.2 s | 425 MB |
 | With `--memory 200M`, in three parts | 3 s | 255 MB |
 
+With its payments and its contracts as two tables, the same pile takes about a tenth less time.
+
 `--memory` doesn't cover the rows that are being read and the spare room in lists, which take 30 to
 100 MB, or the counts of pairs. Those take up to 80 MB for 2,000 fields, and four times as much for
 twice as many.
@@ -112,11 +152,12 @@ it rests on are proved. Here is each, and where its proof stops.
 |-|-|-|
 | Splitting the work | Every hash is in exactly one finished pass, and that pass's table is handed on once. After running out of rows, it uses wide masks. It doesn't start new passes forever. Adding two parts' counts loses no count of different values or of overlaps. | That a pass ends, reads every row once, and takes just its own hashes. That each table which is handed on is swept and added in. That the passes are few. |
 | Corrections | A file's layout has the separator that's given for it. With a header line given, nothing is skipped as a title. | That each option reaches its own file and no other, finding the header's line, and reading the rows by that layout. |
+| Tables | Given a file's names for its columns, each is lined up with the table's only field of that name. When the fields are numbered, two columns share one only if they're in different files of one table. | Matching patterns, renaming, the order of the fields, and that the columns which are lined up get one number. That a table's counts, and so its repeats, are those of one file with all of its rows. |
 | Blanks | No value that's queued for the table is empty or starts with a space. The fast loops take only cells that need no unquoting, decoding or trimming. | That every other value is queued, and the totals of filled cells. |
 | Leading zeros | The rule drops none unless you ask, and then just those before another digit. The fast loops leave such cells to it. | That the option reaches the rule. |
 | Short values | A value gets the same key however it's read, two different values never get the same one, and a key unpacks to its value. The search of a bucket finds just the whole key. | Placing keys in buckets, and moving them as the table grows. |
 | Dropping repeats | A cell is dropped only if it's remembered for its field. It's remembered only if the same bytes were kept in that field, and it isn't blank. | Finding where cells and rows end. |
-| Long values | A cell's bookmark gives back its own field, file and offset. A field is added to a stored value only if every byte is equal. | Making each bookmark from the right offset, reading the cell there, and doing so whenever its hash turns up again. |
+| Long values | A cell's bookmark gives back its own column, file and offset. A field is added to a stored value only if every byte is equal. | Making each bookmark from the right offset, reading the cell there for its column's field, and doing so whenever its hash turns up again. |
 | Sets of fields | Adding a field to a mask adds just that field, and changes no other mask. | That the table keeps each mask with its own value and pool. |
 | Counting | Given the different fields that hold a value, it counts once for each, and once for each pair. | That the sweep meets each value once. Counting full bitmasks by blocks. |
 | Links | Given the counts, a link is proposed exactly when its target has as many different values as filled cells, and has enough of the source's values. No field is linked to itself, or to one with which it has nothing in common. | Judging which links may be chance. |
@@ -130,9 +171,10 @@ quotes and line breaks. So are the two options that correct it, and that spaces 
 quote change nothing.
 
 The tests compare whole surveys with a plain model on generated piles, with the limits lowered so
-that memory, bookmarks, rows and batches all run out. The scripts in test/ compare the built program
-with Python's `csv` and sets on 37 files, and take it past the real limits on bookmarks and on narrow
-masks. That last one writes 320 MB.
+that memory, bookmarks, rows and batches all run out. For a table, the model pastes its files'
+columns together. The scripts in test/ compare the built program with Python's `csv` and sets on 37
+files, with and without tables, and take it past the real limits on bookmarks and on narrow masks.
+That last one writes 320 MB.
 
 Checked as it runs:
 - A file whose size or time changes while it's being read stops the run. A change that keeps both is
