@@ -1,7 +1,9 @@
 # Notes
 
 ## Open questions
-None.
+- Should `--match-numbers` alone take `007` for `7`? They're the same number, but SPEC.md says that
+  leading zeros matter unless I say otherwise, and the ticket doesn't mention them. So rule 4 stands:
+  `007.0` is `007`, and is `7` only if `--ignore-leading-zeros` is given too.
 
 ## Rules that must always hold
 1. Every count that I'm shown is exact. Two different values are never taken for the same one.
@@ -17,6 +19,8 @@ None.
 10. A table gets exactly the links, counts and examples that one file with all of its rows would get,
     however little memory there is.
 11. A table's field is never proposed as a target if a value repeats anywhere in its files.
+12. With `--match-numbers`, adding `.0` to a whole number, or a zero to the end of a number's
+    decimals, never changes a link, a count or an example. Nothing is rounded.
 
 ## Other rules
 - "Nearly all" is 95% of a field's distinct values, however many rows each is in, unless
@@ -24,11 +28,12 @@ None.
 - Blanks don't stop a field from being unique. `N/A`, `NULL` and `-` are values, not blanks.
 - Only delimited text is read. A workbook has to be saved as CSV.
 - Spaces around a value are dropped, including no-break spaces. A cell of only spaces is blank.
-- Case and accents matter, as does how an accent is encoded in Unicode, and `7` isn't `7.0`.
+- Case and accents matter, as does how an accent is encoded in Unicode. `7` isn't `7.0` without
+  `--match-numbers`.
 - The encoding is judged cell by cell, since files of mixed encodings matter more. A cell that isn't
   valid UTF-8 is read as Windows-1252.
-- An ignored zero has to be followed by a digit, so `000` is `0`, `012-A` is `12-A`, and `0.5` stays.
-  A field with both `007` and `7` is then not unique.
+- An ignored leading zero has to be followed by a digit, so `000` is `0`, `012-A` is `12-A`, and `0.5`
+  stays. A field with both `007` and `7` is then not unique.
 - Two fields of one file or table can be linked, and two unique fields can each be the other's target.
 - A link "may be chance" if it rests on one value. It also may if its target is a run of serial
   numbers, and the source uses under half of them or is itself a unique run. These are listed last.
