@@ -5,7 +5,7 @@ import ./data_files
 import ./field_masks { Field }
 import ./long_values { Place, bookmark_places, no_place }
 import ./piles { ColumnNumber, Pile }
-import ./values { LeadingZeros }
+import ./values { ZeroRules }
 
 pub const place_count = bookmark_places.1 - bookmark_places.0
 
@@ -104,7 +104,7 @@ pub fn Bookmarks.file_at(self, place: Place) -> Int { @files[@column_at(place)] 
 pub fn Bookmarks.each_value<E>(
   self,
   pile: Pile,
-  zeros: LeadingZeros,
+  zeros: ZeroRules,
   places: [Place],
   visit: fn([u8], Field) fails E | io.Error,
 ) {

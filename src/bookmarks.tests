@@ -10,7 +10,7 @@ test "a bookmark gives back its cell's value and field" {
   marks = Bookmarks.new(pile, place_count)
   places = [marks.place_of(0, 4), marks.place_of(1, 10), marks.place_of(2, 2)]
   var found = List<Text>()
-  marks.each_value(pile, :ignored, places, (value, field) => {
+  marks.each_value(pile, ZeroRules { leading: :ignored }, places, (value, field) => {
     found.push("{field}: {value.utf8_lossy()}")
   })
 

@@ -7,7 +7,7 @@ import ./chunks { Chunk, cell_size, padding }
 import ./field_masks { Field }
 import ./piles { ColumnNumber }
 import ./value_keys { InlineSize, max_inline_bytes, max_numeral_bytes }
-import ./values { LeadingZeros, is_plain }
+import ./values { ZeroRules, is_plain }
 
 const high_bits: u64 = 0x8080_8080_8080_8080
 
@@ -15,7 +15,7 @@ const high_bits: u64 = 0x8080_8080_8080_8080
 pub data Span { start: Size, size: Size }
 
 // Cells of one column, in a chunk that was read from `offset`. None is empty.
-pub data Column { text: [u8], number: ColumnNumber, field: Field, offset: Int, zeros: LeadingZeros }
+pub data Column { text: [u8], number: ColumnNumber, field: Field, offset: Int, zeros: ZeroRules }
 
 pub spec fn are_filled(spans: [Span]) -> Bool {
   every span in spans { span.size > 0 }
@@ -140,7 +140,7 @@ simd fn Column.add_long(self, edit spans: [Span], marks: Bookmarks, edit batch: 
 
 // A plain cell can't start with this byte.
 inline fn Column.refused_start(self) -> u8 {
-  if @zeros is :ignored { '0' } else { '"' }
+  if @zeros.leading is :ignored { '0' } else { '"' }
 }
 
 // Says that there's no quote at the start, and no space at either end.

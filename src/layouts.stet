@@ -106,7 +106,9 @@ pub fn first_row(text: [u8], separator: Separator) -> (List<Text>, Int) {
   var row = List<Text>(), starts = List<Int>()
   cells.each_cell(text, separator, cell => {
     if cell.column == 0 { starts.push(cell.row_start) }
-    if starts.size == 1 { row.push(values.value_of(cell.text, :matter) else "") }
+    if starts.size == 1 {
+      row.push(values.value_of(cell.text, values.all_matter) else "")
+    }
   })
 
   (row, starts.get(1) else text.size)

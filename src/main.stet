@@ -16,6 +16,7 @@ import ./passes { Settings }
 import ./piles { Pile }
 import ./reports
 import ./surveys { Survey }
+import ./values { ZeroRules }
 
 // Finds fields whose values nearly all appear in another field, where no value repeats.
 data Options {
@@ -87,7 +88,7 @@ fn find_links(options: Options) -> Text {
 
   if pile.files.is_empty() { fail NoFiles {} }
   settings = Settings {
-    zeros: if options.ignore_leading_zeros { :ignored } else { :matter },
+    zeros: ZeroRules { leading: if options.ignore_leading_zeros { :ignored } else { :matter } },
     max_bytes: options.memory?.bytes else default_memory(),
     max_workers: cores.count(),
   }

@@ -14,13 +14,13 @@ import ./readers { Reader, RowCounts, Tally }
 import ./repeats { Repeats }
 import ./schedules { Schedule, SharedSchedule, Turn }
 import ./value_table { Full, SharedTable, Table }
-import ./values { LeadingZeros }
+import ./values { ZeroRules }
 import ./waits { Wait }
 
 // A core gathers `max_batch_bytes` before it goes around the regions, or less if memory is short.
 // Tests lower the defaults, so that a small pile goes the ways that a huge one does.
 pub data Settings {
-  zeros: LeadingZeros,
+  zeros: ZeroRules,
   max_bytes: Int,
   chunk_bytes: ChunkBytes = 1 << 18,
   max_workers: Size = 4,

@@ -14,7 +14,7 @@ fn pass_over(texts: [Str]) -> Pass {
 
   pile = Pile.gather(paths, true)
   part = Part { hashes: hash_ranges.every_hash, fields: List.filled(pile.field_count(), true) }
-  Pass.run(pile, Settings { zeros: :matter, max_bytes: 1 << 20, chunk_bytes: 64 }, part)
+  Pass.run(pile, Settings { zeros: values.all_matter, max_bytes: 1 << 20, chunk_bytes: 64 }, part)
 }
 
 test "each value is marked with its fields, and blanks are left out" {
@@ -41,7 +41,7 @@ test "a file that changes before its long values are read back is refused" {
   io.save("f", "c\n{ids}{ids}")
   pile = Pile.gather(["f"], true)
   marks = Bookmarks.new(pile, bookmarks.place_count)
-  settings = Settings { zeros: :matter, max_bytes: 1 << 20, max_batch_bytes: 1 }
+  settings = Settings { zeros: values.all_matter, max_bytes: 1 << 20, max_batch_bytes: 1 }
   part = Part { hashes: hash_ranges.every_hash, fields: [true] }
   with SharedTable = Table.new(:narrow, 1 << 20), SharedSchedule = part.schedule(pile) {
     _ = work(pile, marks, settings, part, pile.size())
@@ -63,7 +63,7 @@ test "a value that reads back differently is refused, though its file's size and
   io.save("f", "c\n{rows.join("\n")}")
   pile = Pile.gather(["f"], true)
   marks = Bookmarks.new(pile, bookmarks.place_count)
-  settings = Settings { zeros: :matter, max_bytes: 1 << 20 }
+  settings = Settings { zeros: values.all_matter, max_bytes: 1 << 20 }
   part = Part { hashes: hash_ranges.every_hash, fields: [true] }
   with SharedTable = Table.new(:narrow, 1 << 20), SharedSchedule = part.schedule(pile) {
     _ = work(pile, marks, settings, part, pile.size())
@@ -82,7 +82,7 @@ test "a table's first unclosed quote is reported, though the same cell was met i
   io.save("f0", "a,b\n{row.repeat(1500)}{unclosed}")
   io.save("f1", "a,b\n{row.repeat(100)}{unclosed}")
   pile = Pile.gather(["f0", "f1"], true, grouping: Grouping { tables: ["t=*"] })
-  settings = Settings { zeros: :matter, max_bytes: 1 << 20, max_workers: 1 }
+  settings = Settings { zeros: values.all_matter, max_bytes: 1 << 20, max_workers: 1 }
   part = Part { hashes: hash_ranges.every_hash, fields: [true, true] }
   expect Pass.run(pile, settings, part) fails data_files.Unreadable.unclosed_quote("f0", 1502)
 }

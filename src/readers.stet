@@ -9,7 +9,7 @@ import ./chunks { Chunk, Row, cell_size }
 import ./columns { Column, Span }
 import ./piles { ColumnNumber, Pile }
 import ./repeats { Repeats }
-import ./values { LeadingZeros }
+import ./values { ZeroRules }
 
 // A strip's text should fit in the fastest cache.
 const strip_rows = 128
@@ -46,7 +46,7 @@ pub data Reader {
   pile: read Pile,
   marks: read Bookmarks,
   wanted: [Bool],
-  zeros: LeadingZeros,
+  zeros: ZeroRules,
   batch: Batch,
   tally: Tally,
   repeats: Repeats,

@@ -39,7 +39,7 @@ fn pass_over_file(settings: Settings) -> Pass {
   })
 }
 
-fn expect_as_plain(rows: [u8], zeros: LeadingZeros, chunk_bytes: data_files.ChunkBytes) {
+fn expect_as_plain(rows: [u8], zeros: ZeroRules, chunk_bytes: data_files.ChunkBytes) {
   // The rows that the layout is guessed from are in order.
   start = "a,b,c\n" + ",,\n".repeat(60)
   plain = concat([start[6..], rows])
@@ -94,7 +94,7 @@ fn expect_as_plain(rows: [u8], zeros: LeadingZeros, chunk_bytes: data_files.Chun
   expect bookmarked == [0; 3]
 }
 
-test "any text is read as the plain version reads it" (pieces: List<Piece>, zeros: LeadingZeros) {
+test "any text is read as the plain version reads it" (pieces: List<Piece>, zeros: ZeroRules) {
   expect_as_plain(joined(pieces).repeat(each(1, 4)), zeros, each(64, 4096))
 }
 
@@ -106,12 +106,12 @@ test "a byte that needs care is noticed anywhere in a cell" {
     rows.extend(concat([odd, run, ",", run, odd, ",", run, odd, run, "\n"]).repeat(2))
   }
 
-  expect_as_plain(rows, each(LeadingZeros.all), 4096)
+  expect_as_plain(rows, ZeroRules { leading: each(values.Zeros.all) }, 4096)
 }
 
 test "the first unclosed quote is reported, though a later one is in an earlier column" {
   good = "{"1".repeat(400)},2,3\n".repeat(50)
   io.save("f", "{good}1,2,\"a\n\"b\n\"c\n\"d,2,3\n")
-  settings = Settings { zeros: :matter, max_bytes: 1 << 20 }
+  settings = Settings { zeros: values.all_matter, max_bytes: 1 << 20 }
   expect pass_over_file(settings) fails data_files.Unreadable.unclosed_quote(_, 51)
 }

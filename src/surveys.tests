@@ -5,7 +5,7 @@ import random
 import system { FakeDisk }
 import ./groupings { Grouping }
 import ./helpers
-import ./values { LeadingZeros }
+import ./values { ZeroRules, all_matter }
 
 with Fs, Disk, FileInfo, FileControl = FakeDisk.new()
 
@@ -24,11 +24,11 @@ const endings: List<Text> = [
 ]
 
 // Returns a cell as it's written, and adds its value to the column.
-fn draw_cell(edit rng: random.Rng, number: Int, zeros: LeadingZeros, edit column: Column) -> Text {
+fn draw_cell(edit rng: random.Rng, number: Int, zeros: ZeroRules, edit column: Column) -> Text {
   if rng.below(8) == 0 { return ["", " ", `""`, `" "`, ` ""`][rng.below(5)] }
   padding = if rng.below(8) == 0 { "00" } else { "" }
   value = "{number}{endings[number % endings.size]}"
-  column.push(if zeros is :matter { padding + value } else { value })
+  column.push(if zeros.leading is :matter { padding + value } else { value })
   if value.has(',') or rng.below(4) == 0 {
     "{" ".repeat(column.size % 3)}\"{padding}{value.replace(`"`, `""`)}\""
   } else {
@@ -42,7 +42,7 @@ fn draw_file(
   path: Path,
   width: Int,
   rows: Int,
-  zeros: LeadingZeros,
+  zeros: ZeroRules,
 ) -> List<Column> {
   draw_headed_file(edit rng, path, List.filled_by(width, at => "c{at}"), 0, rows, zeros)
 }
@@ -54,7 +54,7 @@ fn draw_headed_file(
   headings: [Text],
   first: Int,
   rows: Int,
-  zeros: LeadingZeros,
+  zeros: ZeroRules,
 ) -> List<Column> {
   var columns = List.filled(headings.size, List<Text>())
   var text = headings.join(",")
@@ -122,7 +122,7 @@ type Shapes = List<(Width, Rows)> where it.size <= 4
 test "a survey agrees with the model, however the work is split" (
   seed: u32,
   shapes: Shapes,
-  zeros: LeadingZeros,
+  zeros: ZeroRules,
   min_match: Percent,
 ) {
   settings = Settings { zeros, max_bytes: each(4096, 6000, 1 << 20), chunk_bytes: 128 }
@@ -134,7 +134,7 @@ type TableShapes = List<(Owner, Width, Rows)> where it.size <= 5
 
 // Saves files whose headings are in any order. Returns their pile, and the columns that it would
 // have if each table were one file. A table's files may count on from one another, or overlap.
-fn draw_tables(seed: u32, shapes: TableShapes, zeros: LeadingZeros) -> (Pile, List<Column>) {
+fn draw_tables(seed: u32, shapes: TableShapes, zeros: ZeroRules) -> (Pile, List<Column>) {
   var rng = random.new(seed), paths = List<Path>(), tables = List<Text>()
   var pasted = Map<Text, Map<Text, Column>>(), row_counts = Map<Text, Int>()
   for at, (owner, width, rows) in shapes {
@@ -166,7 +166,7 @@ fn draw_tables(seed: u32, shapes: TableShapes, zeros: LeadingZeros) -> (Pile, Li
 test "a table is surveyed as one file with all of its rows, whichever limits it meets" (
   seed: u32,
   shapes: TableShapes,
-  zeros: LeadingZeros,
+  zeros: ZeroRules,
   min_match: Percent,
   bookmark_thousands: Small,
 ) {
@@ -190,9 +190,9 @@ test "a table is surveyed as one file with all of its rows, whichever limits it 
 test "a table agrees whichever core acts next" {
   set_time_limit(120s)
   shapes: TableShapes = [(:first_table, 3, 10), (:itself, 2, 8), (:first_table, 4, 10)]
-  (pile, columns) = draw_tables(4, shapes, :matter)
+  (pile, columns) = draw_tables(4, shapes, all_matter)
   simulate(() => {
-    settings = Settings { zeros: :matter, max_bytes: 4096, chunk_bytes: 128, max_workers: 3 }
+    settings = Settings { zeros: all_matter, max_bytes: 4096, chunk_bytes: 128, max_workers: 3 }
     survey = Survey.of(pile, settings, 30) catch io.Error(_) { return }
     expect_as_modeled(survey, columns, 30)
   })
@@ -208,14 +208,14 @@ test "a table's field isn't a target if one value of any kind is in two of its f
   }
 
   pile = Pile.gather(["t0", "source", "t1", "t2"], true, grouping: Grouping { tables: ["t=t*"] })
-  survey = Survey.of(pile, Settings { zeros: :matter, max_bytes: each(0, 1 << 20) }, 95)
+  survey = Survey.of(pile, Settings { zeros: all_matter, max_bytes: each(0, 1 << 20) }, 95)
   expect survey.links.has(Link { source: 1, target: 0 }) == (repeated == endings.size)
   expect_as_modeled(survey, [parts[0] + parts[1] + last, parts[1]], 95)
 }
 
 test "it agrees when there are more fields than a word has bits" {
   max_bytes = each(4096, 1 << 20)
-  settings = Settings { zeros: :matter, max_bytes, chunk_bytes: 512 }
+  settings = Settings { zeros: all_matter, max_bytes, chunk_bytes: 512 }
   parts = check_pile(1, [(3, 30), (60, 6), (4, 20)], settings, 70)
   expect (parts > 1) == (max_bytes == 4096)
 }
@@ -225,7 +225,7 @@ test "it agrees when there are too many fields for narrow masks" {
   expect check_pile(
     3,
     [(3, 30), (510, 1), (4, 20)],
-    Settings { zeros: :matter, max_bytes: 1 << 20 },
+    Settings { zeros: all_matter, max_bytes: 1 << 20 },
     70,
   ) == 1
 }
@@ -233,10 +233,11 @@ test "it agrees when there are too many fields for narrow masks" {
 test "it agrees whichever core acts next" {
   set_time_limit(120s)
   var rng = random.new(4)
-  columns = draw_file(edit rng, "f0", 3, 20, :matter) + draw_file(edit rng, "f1", 2, 12, :matter)
+  columns =
+    draw_file(edit rng, "f0", 3, 20, all_matter) + draw_file(edit rng, "f1", 2, 12, all_matter)
   pile = Pile.gather(["f0", "f1"], true)
   simulate(() => {
-    settings = Settings { zeros: :matter, max_bytes: 4096, chunk_bytes: 128, max_workers: 3 }
+    settings = Settings { zeros: all_matter, max_bytes: 4096, chunk_bytes: 128, max_workers: 3 }
     survey = Survey.of(pile, settings, 50) catch io.Error(_) { return }
     expect_as_modeled(survey, columns, 50)
   })
@@ -245,12 +246,13 @@ test "it agrees whichever core acts next" {
 test "a number is counted as one, however many zeros pad it" {
   column = [7.zero_pad(40), Int.max_value().zero_pad(27), 9.zero_pad(20), 12.zero_pad(10)]
   io.save("f", "c\n{column.join("\n")}")
-  survey = Survey.of(Pile.gather(["f"], true), Settings { zeros: :matter, max_bytes: 1 << 20 }, 50)
+  survey =
+    Survey.of(Pile.gather(["f"], true), Settings { zeros: all_matter, max_bytes: 1 << 20 }, 50)
   expect_as_modeled(survey, [column], 50)
 }
 
 test "it agrees when not even one value fits" {
-  settings = Settings { zeros: :matter, max_bytes: 0 }
+  settings = Settings { zeros: all_matter, max_bytes: 0 }
   expect check_pile(2, [(2, 6)], settings, 50) > 2
 }
 
@@ -267,7 +269,7 @@ fn colliding_values(prefix: Str, half: fn(u64) -> u32) -> (Text, Text) {
 test "it agrees when two values that don't fit can't be split apart" {
   set_time_limit(120s)
   (first, second) = colliding_values("", hash => u32(hash >> 32))
-  _ = check_columns([[first, second]], Settings { zeros: :matter, max_bytes: 0 })
+  _ = check_columns([[first, second]], Settings { zeros: all_matter, max_bytes: 0 })
 }
 
 // Saves each column as a file of its own, and returns the number of parts.
@@ -289,7 +291,7 @@ fn long_ids(start: Int, end: Int) -> Column {
 
 test "it agrees when long values are read back in several batches and jobs" {
   settings = Settings {
-    zeros: :matter,
+    zeros: all_matter,
     max_bytes: 1 << 20,
     max_batch_bytes: each(1, 100),
     places_per_job: each(1, 7, 1000),
@@ -301,18 +303,18 @@ test "it agrees when long values are read back in several batches and jobs" {
 test "it agrees when the table fills only as long values are read back" {
   // Two different values with one hash in the table take room for just one until then.
   (first, second) = colliding_values("x".repeat(100), hash => u32.wrap(hash))
-  expect check_columns([[first], [second]], Settings { zeros: :matter, max_bytes: 1100 }) > 1
+  expect check_columns([[first], [second]], Settings { zeros: all_matter, max_bytes: 1100 }) > 1
 }
 
 test "long values that share a word's hash aren't taken for one another" {
   (first, second) = colliding_values("x".repeat(30), hash => u32.wrap(hash))
   columns = [[first, "a", "b"].list(), [second, "a", "b"], [each(first, second), "a"]]
-  expect check_columns(columns, Settings { zeros: :matter, max_bytes: 1 << 20 }) == 1
+  expect check_columns(columns, Settings { zeros: all_matter, max_bytes: 1 << 20 }) == 1
 }
 
 test "it agrees when narrow masks run out of rows, and it starts again with wide ones" {
   max_bytes = each(4096, 1 << 20)
-  settings = Settings { zeros: :matter, max_bytes, max_narrow_rows: each(1, 3) }
+  settings = Settings { zeros: all_matter, max_bytes, max_narrow_rows: each(1, 3) }
   values = each(List.filled_by(200, number => "{number}"), long_ids(0, 200))
   parts = check_columns(List.filled_by(5, at => values[3 * at..].list()), settings)
   expect (parts > 1) == (max_bytes == 4096)
@@ -334,7 +336,7 @@ test "it agrees wherever the bookmarks run out, even within a field" {
   // A file has 2 bytes for its header, and 31 for each row but the last, which has 30.
   max_bookmarks = 218 * each(0..3) + 2 + 31 * each(0, 1, 4, 6) + each(0, 1)
   _ = check_columns(columns, Settings {
-    zeros: :matter,
+    zeros: all_matter,
     max_bytes: each(1200, 1 << 20),
     max_bookmarks,
   })
@@ -344,7 +346,7 @@ type Small = Int where 1 <= it <= 8
 
 test "it agrees when it meets several limits at once" (
   seed: u32,
-  zeros: LeadingZeros,
+  zeros: ZeroRules,
   limits: [Small; 4],
 ) {
   settings = Settings {
@@ -364,7 +366,7 @@ test "it agrees when full bitmasks fill more than one block" {
   set_time_limit(120s)
   values = List.filled_by(12_000, at => if at % 3 == 0 { "{at}.5" } else { "{at}" })
   columns = [values, values, values, values[100..].list()]
-  expect check_columns(columns, Settings { zeros: :matter, max_bytes: 1 << 24 }) == 1
+  expect check_columns(columns, Settings { zeros: all_matter, max_bytes: 1 << 24 }) == 1
 }
 
 test "it agrees when a later file has short rows, which hold a match and the mismatches" {
@@ -374,7 +376,7 @@ test "it agrees when a later file has short rows, which hold a match and the mis
     "f1",
     "a,b\n{codes[1..].map(code => "{code},{code}\n").join("")},C0\nC0\n{odd.join("\n")}",
   )
-  settings = Settings { zeros: :matter, max_bytes: each(0, 1 << 20) }
+  settings = Settings { zeros: all_matter, max_bytes: each(0, 1 << 20) }
   survey = Survey.of(Pile.gather(["f0", "f1"], true), settings, 50)
   expect_as_modeled(survey, [["1"], ["2"], codes + odd, codes], 50)
 }
@@ -384,7 +386,7 @@ test "a long mismatch is found in a file's very first bytes" {
   io.save("f0", columns[0].join("\n"))
   io.save("f1", columns[1].join("\n"))
   pile = Pile.gather(["f0", "f1"], has_headers: false)
-  survey = Survey.of(pile, Settings { zeros: :matter, max_bytes: 1 << 20 }, 50)
+  survey = Survey.of(pile, Settings { zeros: all_matter, max_bytes: 1 << 20 }, 50)
   expect_as_modeled(survey, columns, 50)
 }
 
@@ -396,7 +398,7 @@ fn bulky_values(count: Int, size: Int) -> Column {
 fn short_values(count: Int) -> Column { List.filled_by(count, number => "{number}") }
 
 test "a few bulky values at the start don't make every part as small as the first" {
-  settings = Settings { zeros: :matter, max_bytes: 1 << 16, chunk_bytes: 1024 }
+  settings = Settings { zeros: all_matter, max_bytes: 1 << 16, chunk_bytes: 1024 }
   expect check_columns([bulky_values(10, 10_000) + short_values(3000)], settings) <= 8
 }
 
@@ -409,7 +411,7 @@ test "the number of parts follows the memory that the values need, whatever thei
 ) {
   set_time_limit(120s)
   (bulky, short) = (bulky_values(count, 1000 * kilobytes), short_values(2000))
-  settings = Settings { zeros: :matter, max_bytes: 1 << 15, chunk_bytes: 1024 }
+  settings = Settings { zeros: all_matter, max_bytes: 1 << 15, chunk_bytes: 1024 }
   parts = check_columns([each(bulky + short, short + bulky)], settings)
   needed_bytes = count * 1000 * kilobytes + 8 * short.size
   expect parts <= 4 * needed_bytes.ceil_div(settings.max_bytes)

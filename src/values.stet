@@ -2,7 +2,12 @@
 import masks
 import unicode
 
-pub type LeadingZeros = matter | ignored
+pub type Zeros = matter | ignored
+
+// Which of a value's zeros tell it apart from another.
+pub data ZeroRules { leading: Zeros = :matter }
+
+pub const all_matter = ZeroRules {}
 
 // `trim` would leave a vertical tab, which `unicode.trim` drops.
 const ascii_spaces = ascii_set(" \t\n\u{b}\u{c}\r")
@@ -22,13 +27,13 @@ pub spec fn is_value(text: [u8]) -> Bool { starts_visibly(text) and lacks_ff(tex
 
 // A cell like this is its own value, as it's written. It has no quotes to take off, nothing to
 // decode, no spaces to trim and no zeros to drop.
-pub spec fn is_plain(cell: [u8], zeros: LeadingZeros) -> Bool {
+pub spec fn is_plain(cell: [u8], zeros: ZeroRules) -> Bool {
   cell.size > 0
     and (every byte in cell { byte < 0x80 })
     and cell[0] != '"'
     and cell[0] > ' '
     and cell[cell.size - 1] > ' '
-    and (zeros is :matter or cell[0] != '0')
+    and (zeros.leading is :matter or cell[0] != '0')
 }
 
 // A cell that has a printable ASCII character, other than a quote, isn't blank.
@@ -48,7 +53,7 @@ spec fn lacks_ff(text: [u8]) -> Bool {
 // blank. The caller keeps `scratch` between calls, so that no cell needs an allocation.
 pub inline fn with_value<E>(
   cell: [u8],
-  zeros: LeadingZeros,
+  zeros: ZeroRules,
   edit scratch: List<u8>,
   visit: fn([u8]) fails E,
 ) {
@@ -61,13 +66,13 @@ pub inline fn with_value<E>(
     }
   )
 
-  if not text.is_empty() { visit(text[zeros_to_drop(text, zeros)..]) }
+  if not text.is_empty() { visit(text[zeros_to_drop(text, zeros.leading)..]) }
 }
 
 inline fn trim(utf8: [u8]) -> [u8] {
   claim result.is_empty() or starts_visibly(result)
   claim if lacks_ff(utf8) { lacks_ff(result) }
-  claim if is_plain(utf8, :matter) { result == utf8 }
+  claim if is_plain(utf8, all_matter) { result == utf8 }
   claim if has_ink(utf8) { not result.is_empty() }
 
   text = utf8.trim_chars(ascii_spaces)
@@ -77,7 +82,7 @@ inline fn trim(utf8: [u8]) -> [u8] {
 }
 
 // Returns the cell's value, or none if it's blank.
-pub fn value_of(cell: [u8], zeros: LeadingZeros) -> Text? {
+pub fn value_of(cell: [u8], zeros: ZeroRules) -> Text? {
   claim if is_plain(cell, zeros) { result is some(value) and value.bytes == cell }
 
   var scratch = List<u8>(), found: Text? = none
@@ -89,12 +94,12 @@ pub fn is_blank(cell: [u8]) -> Bool {
   claim if has_ink(cell) { not result }
 
   var scratch = List<u8>(), has_value = false
-  with_value(cell, :matter, edit scratch, _ => { has_value = true })
+  with_value(cell, all_matter, edit scratch, _ => { has_value = true })
   not has_value
 }
 
 // A zero is dropped only if a digit follows it, so 000 is 0, and 0.5 stays as it is.
-inline fn zeros_to_drop(text: [u8], zeros: LeadingZeros) -> Size {
+inline fn zeros_to_drop(text: [u8], zeros: Zeros) -> Size {
   claim if zeros is :matter { result == 0 }
   claim every at in 0..result { text[at] == '0' and text[at + 1].is_digit() }
   claim if zeros is :ignored and result + 1 < text.size {

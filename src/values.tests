@@ -1,37 +1,39 @@
+const no_leading = ZeroRules { leading: :ignored }
+
 test "a cell of nothing but spaces is blank" {
   cell = each("", " ", "\t \r\n", "\u{b}\u{c}", "\u{a0}", " \u{2003}\u{3000}")
-  expect value_of(cell, each(LeadingZeros.all)) is none
-  expect value_of([' ', 0xa0], :matter) is none
+  expect value_of(cell, ZeroRules { leading: each(Zeros.all) }) is none
+  expect value_of([' ', 0xa0], all_matter) is none
 }
 
 test "spaces around a value are dropped, and nothing else is" {
-  expect value_of(each("a  B", "  a  B\t", "\u{a0}a  B "), :matter) == "a  B"
+  expect value_of(each("a  B", "  a  B\t", "\u{a0}a  B "), all_matter) == "a  B"
 }
 
 test value_of {
-  "007", :matter     => "007"
-  "007", :ignored    => "7"
-  " 0070 ", :ignored => "70"
-  "000", :ignored    => "0"
-  "0", :ignored      => "0"
-  "00.5", :ignored   => "0.5"
-  "012-Ñ", :ignored  => "12-Ñ"
-  "0A", :ignored     => "0A"
-  "A007", :ignored   => "A007"
-  "-007", :ignored   => "-007"
+  "007", all_matter    => "007"
+  "007", no_leading    => "7"
+  " 0070 ", no_leading => "70"
+  "000", no_leading    => "0"
+  "0", no_leading      => "0"
+  "00.5", no_leading   => "0.5"
+  "012-Ñ", no_leading  => "12-Ñ"
+  "0A", no_leading     => "0A"
+  "A007", no_leading   => "A007"
+  "-007", no_leading   => "-007"
 }
 
 test "a cell that isn't UTF-8 is read as Windows-1252" {
-  expect value_of(['P', 'E', 0xd1, 'A'], :matter) == "PEÑA"
-  expect value_of([0x80, 0x93, 0x94, 0x96, 0x9f], :matter) == "€“”–Ÿ"
+  expect value_of(['P', 'E', 0xd1, 'A'], all_matter) == "PEÑA"
+  expect value_of([0x80, 0x93, 0x94, 0x96, 0x9f], all_matter) == "€“”–Ÿ"
 }
 
 test "no two bytes of Windows-1252 become the same character" {
-  decoded = List.filled_by(256, byte => value_of(['<', u8(byte), '>'], :matter) else "")
+  decoded = List.filled_by(256, byte => value_of(['<', u8(byte), '>'], all_matter) else "")
   expect Set.of(decoded).size == 256
 }
 
-test "a value is never empty, and is its own value" (cell: List<u8>, zeros: LeadingZeros) {
+test "a value is never empty, and is its own value" (cell: List<u8>, zeros: ZeroRules) {
   if value_of(cell, zeros) is some(value) {
     expect not value.is_empty()
     expect value_of(value, zeros) == value
@@ -56,13 +58,13 @@ test "a cell is decoded and trimmed as the plain version does it" (runs: List<(u
   cell = runs.flat_map(((size, byte)) => List.filled(size % 40, u8('a')) + [byte])
   for edge in ["", " ", "\u{a0} ", "é"] {
     for written in [concat([edge, cell, edge]), concat([edge, cell.utf8_lossy(), edge])] {
-      expect (value_of(written, :matter) else "") == plain_value(written)
+      expect (value_of(written, all_matter) else "") == plain_value(written)
     }
   }
 }
 
 test "a cell of the widest characters fits in its buffer" {
   for size in 1..100 {
-    expect value_of(List.filled(size, u8(0x80)), :matter) == "€".repeat(size)
+    expect value_of(List.filled(size, u8(0x80)), all_matter) == "€".repeat(size)
   }
 }
