@@ -91,7 +91,7 @@ simd fn Column.add_numerals(self, edit spans: [Span], edit batch: Batch) -> Size
     size = InlineSize.of(span.size) else return false
     padded = text[span.start..span.start + padding]
     head = value_keys.numeral_key(padded, size) else return false
-    if padded[0] == refused { return false }
+    if padded[0] == refused or @may_lose_decimals(padded[..size]) { return false }
     batch.add_numeral(padded[..size], head, field)
     true
   })
@@ -111,6 +111,7 @@ simd fn Column.add_text(self, edit spans: [Span], edit batch: Batch) -> Size {
     if not has_plain_ends(padded[..size], refused) { return false }
     if masks.bitmask_x32(k => padded[k] >= 0x80).trailing_zeros() < size { return false }
     if value_keys.numeral_key(padded, size) is not none { return false }
+    if @may_lose_decimals(padded[..size]) { return false }
     batch.add_text(padded, size, field)
     true
   })
@@ -133,6 +134,7 @@ simd fn Column.add_long(self, edit spans: [Span], marks: Bookmarks, edit batch: 
     if span.size <= max_inline_bytes { return false }
     cell = text[span.start..span.start + span.size]
     if not has_plain_ends(cell, refused) or not is_ascii(cell) { return false }
+    if @may_lose_decimals(cell) { return false }
     batch.add_long(cell, field, marks.place_of(number, @offset + span.start))
     true
   })
@@ -141,6 +143,11 @@ simd fn Column.add_long(self, edit spans: [Span], marks: Bookmarks, edit batch: 
 // A plain cell can't start with this byte.
 inline fn Column.refused_start(self) -> u8 {
   if @zeros.leading is :ignored { '0' } else { '"' }
+}
+
+// A quick test, which leaves it to values.stet to say whether the cell really is a number.
+inline fn Column.may_lose_decimals(self, cell: [u8]) -> Bool {
+  @zeros.trailing is :ignored and cell[cell.size - 1] == '0' and cell.has('.')
 }
 
 // Says that there's no quote at the start, and no space at either end.

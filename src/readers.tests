@@ -21,6 +21,7 @@ table Piece    | text: Str {
   no_break     | "\u{a0}"
   zero         | "0"
   numeral      | "12.5"
+  point_zero   | ".0"
   letter       | "x"
   accent       | "ñ"
   symbol       | "€"
@@ -107,6 +108,18 @@ test "a byte that needs care is noticed anywhere in a cell" {
   }
 
   expect_as_plain(rows, ZeroRules { leading: each(values.Zeros.all) }, 4096)
+}
+
+test "trailing zeros are noticed in a cell of any size, and leave a value of any size" {
+  var rows = ""
+  for size in [1, 7, 8, 9, 10, 11, 24, 25, 26, 27, 64] {
+    for count in [1, 2, 9, 30] {
+      (run, zeros) = ("7".repeat(size), "0".repeat(count))
+      rows.add("{run}.{zeros},{run},{run}{zeros}\n{run}.5,{run}.5{zeros},x{run}.{zeros}\n")
+    }
+  }
+
+  expect_as_plain(rows, ZeroRules { trailing: each(values.Zeros.all) }, each(64, 4096))
 }
 
 test "the first unclosed quote is reported, though a later one is in an earlier column" {

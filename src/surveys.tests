@@ -21,14 +21,27 @@ const endings: List<Text> = [
   "-LA-006000999-E1-2021",
   "-XAXX01",
   "-c386-4bc4-8d61-3e30d8f16adf",
+  long_digits,
 ]
+
+const long_digits = "123456789012345678901234567890"
+
+// Returns an ending as it's exported, and as it's compared if trailing zeros are ignored.
+fn draw_export(edit rng: random.Rng, ending: Str) -> (Text, Text) {
+  extra = "0".repeat([0, 0, 0, 1, 2, 12, 30][rng.below(7)])
+  if ending == ".50" { return (".50{extra}", ".5") }
+  is_whole = ending == "" or ending == long_digits
+  (if is_whole and extra != "" { "{ending}.{extra}" } else { ending }, ending)
+}
 
 // Returns a cell as it's written, and adds its value to the column.
 fn draw_cell(edit rng: random.Rng, number: Int, zeros: ZeroRules, edit column: Column) -> Text {
   if rng.below(8) == 0 { return ["", " ", `""`, `" "`, ` ""`][rng.below(5)] }
   padding = if rng.below(8) == 0 { "00" } else { "" }
-  value = "{number}{endings[number % endings.size]}"
-  column.push(if zeros.leading is :matter { padding + value } else { value })
+  (exported, shortest) = draw_export(edit rng, endings[number % endings.size])
+  value = "{number}{exported}"
+  compared = if zeros.trailing is :matter { value } else { "{number}{shortest}" }
+  column.push(if zeros.leading is :matter { padding + compared } else { compared })
   if value.has(',') or rng.below(4) == 0 {
     "{" ".repeat(column.size % 3)}\"{padding}{value.replace(`"`, `""`)}\""
   } else {
@@ -249,6 +262,14 @@ test "a number is counted as one, however many zeros pad it" {
   survey =
     Survey.of(Pile.gather(["f"], true), Settings { zeros: all_matter, max_bytes: 1 << 20 }, 50)
   expect_as_modeled(survey, [column], 50)
+}
+
+test "a long number is read back without its trailing zeros, as a match or as an example" {
+  columns = [0, 1].map(first => List.filled_by(4, at => "{1 + first + at}{long_digits}"))
+  io.save("f0", "c\n{columns[0].join(".00\n")}.0")
+  io.save("f1", "c\n{columns[1].join("\n")}")
+  settings = Settings { zeros: ZeroRules { trailing: :ignored }, max_bytes: each(0, 1 << 20) }
+  expect_as_modeled(Survey.of(Pile.gather(["f0", "f1"], true), settings, 50), columns, 50)
 }
 
 test "it agrees when not even one value fits" {

@@ -4,13 +4,14 @@ import unicode
 
 pub type Zeros = matter | ignored
 
-// Which of a value's zeros tell it apart from another.
-pub data ZeroRules { leading: Zeros = :matter }
+// Which of a value's zeros tell it apart from another. Trailing ones end a number's decimals.
+pub data ZeroRules { leading: Zeros = :matter, trailing: Zeros = :matter }
 
 pub const all_matter = ZeroRules {}
 
 // `trim` would leave a vertical tab, which `unicode.trim` drops.
 const ascii_spaces = ascii_set(" \t\n\u{b}\u{c}\r")
+const digits = ascii_set("0123456789")
 
 // The characters of the bytes 0x80 to 0x9f in Windows-1252. Every other byte is its own code point.
 const windows_1252: List<Char> =
@@ -34,6 +35,7 @@ pub spec fn is_plain(cell: [u8], zeros: ZeroRules) -> Bool {
     and cell[0] > ' '
     and cell[cell.size - 1] > ' '
     and (zeros.leading is :matter or cell[0] != '0')
+    and (zeros.trailing is :matter or cell[cell.size - 1] != '0' or not cell.has('.'))
 }
 
 // A cell that has a printable ASCII character, other than a quote, isn't blank.
@@ -66,7 +68,7 @@ pub inline fn with_value<E>(
     }
   )
 
-  if not text.is_empty() { visit(text[zeros_to_drop(text, zeros.leading)..]) }
+  if not text.is_empty() { visit(without_zeros(text, zeros)) }
 }
 
 inline fn trim(utf8: [u8]) -> [u8] {
@@ -98,8 +100,12 @@ pub fn is_blank(cell: [u8]) -> Bool {
   not has_value
 }
 
-// A zero is dropped only if a digit follows it, so 000 is 0, and 0.5 stays as it is.
-inline fn zeros_to_drop(text: [u8], zeros: Zeros) -> Size {
+inline fn without_zeros(text: [u8], zeros: ZeroRules) -> [u8] {
+  text[start_of_value(text, zeros.leading)..end_of_value(text, zeros.trailing)]
+}
+
+// A leading zero is dropped only if a digit follows it, so 000 is 0, and 0.5 stays as it is.
+inline fn start_of_value(text: [u8], zeros: Zeros) -> Size {
   claim if zeros is :matter { result == 0 }
   claim every at in 0..result { text[at] == '0' and text[at + 1].is_digit() }
   claim if zeros is :ignored and result + 1 < text.size {
@@ -113,6 +119,23 @@ inline fn zeros_to_drop(text: [u8], zeros: Zeros) -> Size {
   var count: Size = 0
   while count + 1 < text.size and text[count] == '0' and text[count + 1].is_digit() { count += 1 }
   count
+}
+
+// A number loses the zeros that end its decimals, and its point if no decimal is left. So 2.50 is
+// 2.5 and 10.0 is 10, while 10 and -7.0 stay as they are.
+inline fn end_of_value(text: [u8], zeros: Zeros) -> Size {
+  if zeros is :matter { return text.size }
+  point = decimal_point(text) else return text.size
+  var end = text.size
+  while text[end - 1] == '0' { end -= 1 }
+  if end == point + 1 { point } else { end }
+}
+
+// Returns where the point is, if the text is just digits, a point and more digits.
+inline fn decimal_point(text: [u8]) -> Size? {
+  point = text.skip(0, digits)
+  if not (0 < point < text.size - 1) or text[point] != '.' { return none }
+  if text.skip(point + 1, digits) == text.size { point } else { none }
 }
 
 const block_bytes = 32

@@ -1,8 +1,10 @@
 const no_leading = ZeroRules { leading: :ignored }
+const no_trailing = ZeroRules { trailing: :ignored }
+const none_matter = ZeroRules { leading: :ignored, trailing: :ignored }
 
 test "a cell of nothing but spaces is blank" {
   cell = each("", " ", "\t \r\n", "\u{b}\u{c}", "\u{a0}", " \u{2003}\u{3000}")
-  expect value_of(cell, ZeroRules { leading: each(Zeros.all) }) is none
+  expect value_of(cell, each(all_matter, no_leading, no_trailing, none_matter)) is none
   expect value_of([' ', 0xa0], all_matter) is none
 }
 
@@ -21,6 +23,35 @@ test value_of {
   "0A", no_leading     => "0A"
   "A007", no_leading   => "A007"
   "-007", no_leading   => "-007"
+}
+
+test "a number loses the zeros that end its decimals, if they're ignored" {
+  (cell, value) = each(
+    ("21101.0", "21101"),
+    ("100.00", "100"),
+    ("100", "100"),
+    ("2.050", "2.05"),
+    ("2.05", "2.05"),
+    ("0.00", "0"),
+    ("0", "0"),
+    ("5500.0000000000000000000010", "5500.000000000000000000001"),
+  )
+
+  expect value_of(each("{cell}", " {cell}\u{a0}"), no_trailing) == value
+  expect value_of(cell, each(all_matter, no_leading)) == cell
+}
+
+test "anything else keeps its trailing zeros" {
+  for cell in "-7.0 +7.0 7. .50 .0 . 7,0 7e0 7.e0 A7.0 1.2.0 7..0 1,000.0 ٧.0 7\t.0".split(' ') {
+    expect value_of(cell, no_trailing) == cell
+  }
+}
+
+test "a number keeps its leading zeros unless they're ignored too" {
+  expect value_of("007.0", no_trailing) == "007"
+  expect value_of("007.0", none_matter) == "7"
+  expect value_of("00.00", none_matter) == "0"
+  expect value_of("00.50", none_matter) == "0.5"
 }
 
 test "a cell that isn't UTF-8 is read as Windows-1252" {
