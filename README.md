@@ -34,6 +34,7 @@ before an opening quote don't matter, so `1, "AAA"` reads as `1,"AAA"` does.
 |-|-|
 | `--min-match PERCENT` | The share of a field's values that its target must have. The default is 95. |
 | `--ignore-leading-zeros` | Takes `007` and `7` as the same value. |
+| `--match-numbers` | Takes `7`, `7.0` and `7.00` as the same value. |
 | `--memory SIZE` | Limits the table of values, as in `500M`. The default is half of the free memory. |
 | `--no-header` | Takes the first row of each file as data. |
 | `--separator FILE=NAME` | Reads that file with `comma`, `semicolon`, `tab`, `bar` or `none`. |
@@ -96,6 +97,20 @@ d/pagos.csv:num_contrato -> contratos:contrato
   can be renamed once. Renames go by the files' own names, so they don't chain, and two can swap. A
   file can't end up with two fields of one name.
 - A value that's in two of the files is a repeat, so that field isn't proposed as a target.
+
+## Codes that were exported as decimals
+
+If a catalog has `21101` and the payments have `21101.0`, nothing matches, and there's no warning.
+With `--match-numbers` those are one value in every file, and so are `2.5` and `2.50`.
+
+- A number is digits, perhaps followed by a point and more digits, and has to be the cell's whole
+  value. Anything else is compared as usual, such as `-7.0`, `7.`, `.50`, `7,0` and `7e0`.
+- Nothing is rounded, however many digits there are.
+- Leading zeros still matter, so `007.0` is `007`. Add `--ignore-leading-zeros` to make it `7`.
+- A field with both `150` and `150.0` has a repeat, so it isn't proposed as a target. In judging
+  whether a link may be chance, `3.0` is a whole number.
+- An example mismatch is shown, and put in order, without the zeros that end its decimals, so `10.00`
+  is `10`. Headings stay as they are.
 
 ## Limits
 

@@ -23,6 +23,7 @@ data Options {
   files: Files,                // delimited text files, or folders of them
   min_match: Percent = 95,     // the share of a field's values that a target must have
   ignore_leading_zeros: Bool,  // take 007 and 7 as the same value
+  match_numbers: Bool,         // take 7, 7.0 and 7.00 as the same value
   memory: MemorySize?,         // the most that the table may take, as in 500M or 2G
   no_header: Bool,             // the first row of each file is data
   separator: List<Text>,       // read FILE with comma, semicolon, tab, bar or none
@@ -88,7 +89,10 @@ fn find_links(options: Options) -> Text {
 
   if pile.files.is_empty() { fail NoFiles {} }
   settings = Settings {
-    zeros: ZeroRules { leading: if options.ignore_leading_zeros { :ignored } else { :matter } },
+    zeros: ZeroRules {
+      leading: if options.ignore_leading_zeros { :ignored } else { :matter },
+      trailing: if options.match_numbers { :ignored } else { :matter },
+    },
     max_bytes: options.memory?.bytes else default_memory(),
     max_workers: cores.count(),
   }

@@ -57,3 +57,4 @@ expect_text out 'deep:rfc -> padron:rfc'
 
 expect_exit 0 "$PROGRAM" --help
 expect_text out usage
+expect_text out --match-numbers
