@@ -67,6 +67,9 @@ pub inline fn Column.add_plain(
 ) -> Size {
   proved require are_filled(spans)
 
+  // This has a loop of its own, so that the others pay nothing for it.
+  if @zeros.trailing is :ignored { @drop_trailing_zeros(edit spans) }
+
   // The first cell shows which loop is likely to take them all.
   first = spans.first()?.size else return 0
   var left = spans.size
@@ -81,6 +84,13 @@ pub inline fn Column.add_plain(
   left
 }
 
+// Shortens the span of a number such as 2.50, which then has the same value and the same start.
+simd fn Column.drop_trailing_zeros(self, edit spans: [Span]) {
+  for edit span in spans {
+    span.size = values.end_of_value(@text[span.start..span.start + span.size], :ignored)
+  }
+}
+
 simd fn Column.add_numerals(self, edit spans: [Span], edit batch: Batch) -> Size {
   proved require are_filled(spans)
   claim are_filled(spans)
@@ -91,7 +101,7 @@ simd fn Column.add_numerals(self, edit spans: [Span], edit batch: Batch) -> Size
     size = InlineSize.of(span.size) else return false
     padded = text[span.start..span.start + padding]
     head = value_keys.numeral_key(padded, size) else return false
-    if padded[0] == refused or @may_lose_decimals(padded[..size]) { return false }
+    if padded[0] == refused { return false }
     batch.add_numeral(padded[..size], head, field)
     true
   })
@@ -111,7 +121,6 @@ simd fn Column.add_text(self, edit spans: [Span], edit batch: Batch) -> Size {
     if not has_plain_ends(padded[..size], refused) { return false }
     if masks.bitmask_x32(k => padded[k] >= 0x80).trailing_zeros() < size { return false }
     if value_keys.numeral_key(padded, size) is not none { return false }
-    if @may_lose_decimals(padded[..size]) { return false }
     batch.add_text(padded, size, field)
     true
   })
@@ -134,7 +143,6 @@ simd fn Column.add_long(self, edit spans: [Span], marks: Bookmarks, edit batch: 
     if span.size <= max_inline_bytes { return false }
     cell = text[span.start..span.start + span.size]
     if not has_plain_ends(cell, refused) or not is_ascii(cell) { return false }
-    if @may_lose_decimals(cell) { return false }
     batch.add_long(cell, field, marks.place_of(number, @offset + span.start))
     true
   })
@@ -143,11 +151,6 @@ simd fn Column.add_long(self, edit spans: [Span], marks: Bookmarks, edit batch: 
 // A plain cell can't start with this byte.
 inline fn Column.refused_start(self) -> u8 {
   if @zeros.leading is :ignored { '0' } else { '"' }
-}
-
-// A quick test, which leaves it to values.stet to say whether the cell really is a number.
-inline fn Column.may_lose_decimals(self, cell: [u8]) -> Bool {
-  @zeros.trailing is :ignored and cell[cell.size - 1] == '0' and cell.has('.')
 }
 
 // Says that there's no quote at the start, and no space at either end.

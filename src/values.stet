@@ -123,8 +123,8 @@ inline fn start_of_value(text: [u8], zeros: Zeros) -> Size {
 
 // A number loses the zeros that end its decimals, and its point if no decimal is left. So 2.50 is
 // 2.5 and 10.0 is 10, while 10 and -7.0 stay as they are.
-inline fn end_of_value(text: [u8], zeros: Zeros) -> Size {
-  if zeros is :matter { return text.size }
+pub inline fn end_of_value(text: [u8], zeros: Zeros) -> Size {
+  if zeros is :matter or text.last() != '0' { return text.size }
   point = decimal_point(text) else return text.size
   var end = text.size
   while text[end - 1] == '0' { end -= 1 }
