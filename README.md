@@ -170,6 +170,7 @@ it rests on are proved. Here is each, and where its proof stops.
 | Tables | Given a file's names for its columns, each is lined up with the table's only field of that name. When the fields are numbered, two columns share one only if they're in different files of one table. | Matching patterns, renaming, the order of the fields, and that the columns which are lined up get one number. That a table's counts, and so its repeats, are those of one file with all of its rows. |
 | Blanks | No value that's queued for the table is empty or starts with a space. The fast loops take only cells that need no unquoting, decoding or trimming. | That every other value is queued, and the totals of filled cells. |
 | Leading zeros | The rule drops none unless you ask, and then just those before another digit. The fast loops leave such cells to it. | That the option reaches the rule. |
+| Matching numbers | The rule drops nothing from a value's end unless you ask, and then only from a number. It keeps every digit before the point, and every other that isn't a zero. It gives the same value if `.0` is added to a whole number, or a zero to a number's decimals. The fast loops take no number that still has such zeros to drop. | That the option reaches the rule wherever a cell is read, and so that adding those zeros changes no link, count or example. |
 | Short values | A value gets the same key however it's read, two different values never get the same one, and a key unpacks to its value. The search of a bucket finds just the whole key. | Placing keys in buckets, and moving them as the table grows. |
 | Dropping repeats | A cell is dropped only if it's remembered for its field. It's remembered only if the same bytes were kept in that field, and it isn't blank. | Finding where cells and rows end. |
 | Long values | A cell's bookmark gives back its own column, file and offset. A field is added to a stored value only if every byte is equal. | Making each bookmark from the right offset, reading the cell there for its column's field, and doing so whenever its hash turns up again. |

@@ -21,6 +21,18 @@ pub spec fn are_filled(spans: [Span]) -> Bool {
   every span in spans { span.size > 0 }
 }
 
+// Says that no cell is empty, or has trailing zeros to drop.
+spec fn Column.are_ready(self, spans: [Span]) -> Bool {
+  every span in spans {
+    span.size > 0 and (@zeros.trailing is :matter or lacks_trailing_zeros(@text, span))
+  }
+}
+
+spec fn lacks_trailing_zeros(text: [u8], span: Span) -> Bool {
+  span.start + span.size <= text.size
+    and not values.has_trailing_zero(text[span.start..span.start + span.size])
+}
+
 // Says whether each span is a cell that isn't empty, and is ended by a byte that isn't 0.
 pub spec fn are_cells(spans: [Span], text: [u8]) -> Bool {
   every span in spans {
@@ -86,14 +98,24 @@ pub inline fn Column.add_plain(
 
 // Shortens the span of a number such as 2.50, which then has the same value and the same start.
 simd fn Column.drop_trailing_zeros(self, edit spans: [Span]) {
+  proved require are_filled(spans)
+  claim @are_ready(spans)
+
+  // It takes off just what the rule does.
+  claim every at, was in old spans {
+    was.start + was.size <= @text.size
+      and spans[at].start == was.start
+      and spans[at].size == values.end_of_value(@text[was.start..was.start + was.size], :ignored)
+  }
+
   for edit span in spans {
     span.size = values.end_of_value(@text[span.start..span.start + span.size], :ignored)
   }
 }
 
 simd fn Column.add_numerals(self, edit spans: [Span], edit batch: Batch) -> Size {
-  proved require are_filled(spans)
-  claim are_filled(spans)
+  proved require @are_ready(spans)
+  claim @are_ready(spans)
   claim before Batch.add_numeral(_, value, _, to) { is_plain(value, @zeros) and to == @field }
 
   (text, field, refused) = (@text, u32(@field), @refused_start())
@@ -108,8 +130,8 @@ simd fn Column.add_numerals(self, edit spans: [Span], edit batch: Batch) -> Size
 }
 
 simd fn Column.add_text(self, edit spans: [Span], edit batch: Batch) -> Size {
-  proved require are_filled(spans)
-  claim are_filled(spans)
+  proved require @are_ready(spans)
+  claim @are_ready(spans)
   claim before Batch.add_text(_, padded, size, to) {
     is_plain(padded[..size], @zeros) and to == @field
   }
@@ -127,8 +149,8 @@ simd fn Column.add_text(self, edit spans: [Span], edit batch: Batch) -> Size {
 }
 
 simd fn Column.add_long(self, edit spans: [Span], marks: Bookmarks, edit batch: Batch) -> Size {
-  proved require are_filled(spans)
-  claim are_filled(spans)
+  proved require @are_ready(spans)
+  claim @are_ready(spans)
   claim before Batch.add_long(_, value, to, _) { is_plain(value, @zeros) and to == @field }
 
   // A value's bookmark is for the column and offset that it was read from.

@@ -35,7 +35,24 @@ pub spec fn is_plain(cell: [u8], zeros: ZeroRules) -> Bool {
     and cell[0] > ' '
     and cell[cell.size - 1] > ' '
     and (zeros.leading is :matter or cell[0] != '0')
-    and (zeros.trailing is :matter or cell[cell.size - 1] != '0' or not cell.has('.'))
+    and (zeros.trailing is :matter or not has_trailing_zero(cell))
+}
+
+pub spec fn has_trailing_zero(text: [u8]) -> Bool { is_decimal(text) and text.last() == '0' }
+
+spec fn is_whole(text: [u8]) -> Bool {
+  text.size > 0 and every byte in text { byte.is_digit() }
+}
+
+spec fn is_decimal(text: [u8]) -> Bool {
+  any point in 0..text.size { has_point_at(text, point) }
+}
+
+// Says whether the text is digits, this point and more digits.
+spec fn has_point_at(text: [u8], point: Int) -> Bool {
+  0 < point < text.size - 1
+    and text[point] == '.'
+    and every at in 0..text.size { at == point or text[at].is_digit() }
 }
 
 // A cell that has a printable ASCII character, other than a quote, isn't blank.
@@ -100,6 +117,20 @@ pub fn is_blank(cell: [u8]) -> Bool {
   not has_value
 }
 
+// Adding .0 to a whole number, or a zero to a number's decimals, doesn't change its value.
+pub proof fn another_zero_changes_nothing(number: [u8], longer: [u8], zeros: ZeroRules) {
+  require zeros.trailing is :ignored
+  require (is_whole(number) and longer == number + ['.', '0'])
+    or (is_decimal(number) and longer == number + ['0'])
+  claim without_zeros(longer, zeros) == without_zeros(number, zeros)
+
+  point = number.skip(0, digits)
+  prove has_point_at(longer, point)
+  prove is_whole(number) or has_point_at(number, point)
+  prove start_of_value(longer, zeros.leading) == start_of_value(number, zeros.leading)
+  prove end_of_value(longer, :ignored) == end_of_value(number, :ignored)
+}
+
 inline fn without_zeros(text: [u8], zeros: ZeroRules) -> [u8] {
   text[start_of_value(text, zeros.leading)..end_of_value(text, zeros.trailing)]
 }
@@ -124,6 +155,24 @@ inline fn start_of_value(text: [u8], zeros: Zeros) -> Size {
 // A number loses the zeros that end its decimals, and its point if no decimal is left. So 2.50 is
 // 2.5 and 10.0 is 10, while 10 and -7.0 stay as they are.
 pub inline fn end_of_value(text: [u8], zeros: Zeros) -> Size {
+  claim result <= text.size and (result > 0 or text.is_empty())
+  claim if zeros is :matter or not has_trailing_zero(text) { result == text.size }
+  claim if zeros is :ignored { not has_trailing_zero(text[..result]) }
+
+  // Nothing is rounded. Every digit before the point is kept, and every other that isn't a zero.
+  claim every point in 0..text.size {
+    if has_point_at(text, point) {
+      result >= point and every at in result..text.size { at == point or text[at] == '0' }
+    }
+  }
+
+  // What's left is a whole number, or its last decimal isn't a zero.
+  claim every point in 0..text.size {
+    if zeros is :ignored and has_point_at(text, point) {
+      result == point or text[result - 1] is '1'..='9'
+    }
+  }
+
   if zeros is :matter or text.last() != '0' { return text.size }
   point = decimal_point(text) else return text.size
   var end = text.size
@@ -131,8 +180,9 @@ pub inline fn end_of_value(text: [u8], zeros: Zeros) -> Size {
   if end == point + 1 { point } else { end }
 }
 
-// Returns where the point is, if the text is just digits, a point and more digits.
 inline fn decimal_point(text: [u8]) -> Size? {
+  claim if result is some(at) { has_point_at(text, at) } else { not is_decimal(text) }
+
   point = text.skip(0, digits)
   if not (0 < point < text.size - 1) or text[point] != '.' { return none }
   if text.skip(point + 1, digits) == text.size { point } else { none }
