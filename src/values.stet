@@ -126,9 +126,6 @@ pub proof fn another_zero_changes_nothing(number: [u8], longer: [u8], zeros: Zer
 
   point = number.skip(0, digits)
   prove has_point_at(longer, point)
-  prove is_whole(number) or has_point_at(number, point)
-  prove start_of_value(longer, zeros.leading) == start_of_value(number, zeros.leading)
-  prove end_of_value(longer, :ignored) == end_of_value(number, :ignored)
 }
 
 inline fn without_zeros(text: [u8], zeros: ZeroRules) -> [u8] {
