@@ -189,8 +189,8 @@ quote change nothing.
 The tests compare whole surveys with a plain model on generated piles, with the limits lowered so
 that memory, bookmarks, rows and batches all run out. For a table, the model pastes its files'
 columns together. The scripts in test/ compare the built program with Python's `csv` and sets on 37
-files, with and without tables, and take it past the real limits on bookmarks and on narrow masks.
-That last one writes 320 MB.
+files, with and without tables, and on 39 with `--match-numbers`. They also take it past the real
+limits on bookmarks and on narrow masks. That last one writes 320 MB.
 
 Checked as it runs:
 - A file whose size or time changes while it's being read stops the run. A change that keeps both is

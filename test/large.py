@@ -2,11 +2,12 @@
 """Compares the built program, on all of its cores, with Python's csv module and sets.
 
 The pile has 37 files and over 200 fields, in mixed separators and encodings. It's read as it is,
-and then with most of its files in tables.
+then with most of its files in tables, and last with two more files whose numbers are to be matched.
 """
 import csv
 import os
 import random
+import re
 import subprocess
 
 rng = random.Random(1)
@@ -100,3 +101,20 @@ for label, values in columns.items():
     label = f"{tables.get(name, name)}:{heading}".replace("odd:razón", "odd:nombre")
     pasted.setdefault(label, []).extend(values)
 check(pasted, 14, *options)
+
+
+def exported(n):
+    number = f"{'0' * (n % 7 == 0)}{n}1{'0' * (n % 31)}{'' if n % 3 else '.05'}"
+    zeros = "0" * rng.choice([0, 1, 2, 30])
+    return rng.choice(["", "", " "]) + number + ("." if zeros and "." not in number else "") + zeros
+
+
+def shortest(value):
+    return value.rstrip("0").rstrip(".") if re.fullmatch(r"[0-9]+\.[0-9]+", value) else value
+
+
+save("pile/cuentas.csv", ["cuenta"], [[exported(n)] for n in range(50_000)], ",", "utf-8")
+charges = [[exported(rng.randrange(51_000)), f"-{exported(row)}"] for row in range(100_000)]
+save("pile/cargos.csv", ["cuenta", "saldo"], charges, ",", "utf-8")
+matched = {label: [shortest(value) for value in values] for label, values in columns.items()}
+check(matched, 127, "--match-numbers")

@@ -55,6 +55,18 @@ awk 'BEGIN {
 expect_exit 0 timeout 60 "$PROGRAM" deep padron --header-line deep=2000001
 expect_text out 'deep:rfc -> padron:rfc'
 
+# Numbers with more digits, and more trailing zeros, than a chunk holds.
+awk 'BEGIN {
+  for (zeros = "0"; length(zeros) < 2000000; zeros = zeros zeros) continue
+  print "a,b"
+  print "7." zeros ",7"
+  print "1" zeros "." zeros ",1" zeros
+  print "2." zeros "10,2"
+}' > digits
+expect_exit 0 timeout 60 "$PROGRAM" digits --match-numbers --min-match 60
+expect_text out 'values found: 2 of 3'
+expect_text out 'not found: "2"'
+
 expect_exit 0 "$PROGRAM" --help
 expect_text out usage
 expect_text out --match-numbers
