@@ -149,7 +149,8 @@ four cores of a shared machine, with the files in its cache, they take:
 | By default, or with `--memory 500M` | 1.2 s | 425 MB |
 | With `--memory 200M`, in three parts | 3 s | 255 MB |
 
-With its payments and its contracts as two tables, the same pile takes about a tenth less time.
+With its payments and its contracts as two tables, the same pile takes about a tenth less time. With
+`--match-numbers`, it takes up to a tenth more.
 
 `--memory` doesn't cover the rows that are being read and the spare room in lists, which take 30 to
 100 MB, or the counts of pairs. Those take up to 80 MB for 2,000 fields, and four times as much for
