@@ -166,22 +166,29 @@ it rests on are proved. Here is each, and where its proof stops.
 
 | | Proved | Only tested |
 |-|-|-|
-| Splitting the work | Every hash is in exactly one finished pass, and that pass's table is handed on once. After running out of rows, it uses wide masks. It doesn't start new passes forever. Adding two parts' counts loses no count of different values or of overlaps. | That a pass ends, reads every row once, and takes just its own hashes. That each table which is handed on is swept and added in. That the passes are few. |
-| Corrections | A file's layout has the separator that's given for it. With a header line given, nothing is skipped as a title. | That each option reaches its own file and no other, finding the header's line, and reading the rows by that layout. |
-| Tables | Given a file's names for its columns, each is lined up with the table's only field of that name. When the fields are numbered, two columns share one only if they're in different files of one table. | Matching patterns, renaming, the order of the fields, and that the columns which are lined up get one number. That a table's counts, and so its repeats, are those of one file with all of its rows. |
-| Blanks | No value that's queued for the table is empty or starts with a space. The fast loops take only cells that need no unquoting, decoding or trimming. | That every other value is queued, and the totals of filled cells. |
-| Leading zeros | The rule drops none unless you ask, and then just those before another digit. The fast loops leave such cells to it. | That the option reaches the rule. |
-| Matching numbers | The rule drops nothing from a value's end unless you ask, and then only from a number. It keeps every digit before the point, and every other that isn't a zero. It gives the same value if `.0` is added to a whole number, or a zero to a number's decimals. The fast loops take no number that still has such zeros to drop. | That the option reaches the rule wherever a cell is read, and so that adding those zeros changes no link, count or example. |
-| Short values | A value gets the same key however it's read, two different values never get the same one, and a key unpacks to its value. The search of a bucket finds just the whole key. | Placing keys in buckets, and moving them as the table grows. |
-| Dropping repeats | A cell is dropped only if it's remembered for its field. It's remembered only if the same bytes were kept in that field, and it isn't blank. | Finding where cells and rows end. |
-| Long values | A cell's bookmark gives back its own column, file and offset. A field is added to a stored value only if every byte is equal. | Making each bookmark from the right offset, reading the cell there for its column's field, and doing so whenever its hash turns up again. |
-| Sets of fields | Adding a field to a mask adds just that field, and changes no other mask. | That the table keeps each mask with its own value and pool. |
-| Counting | Given the different fields that hold a value, it counts once for each, and once for each pair. | That the sweep meets each value once. Counting full bitmasks by blocks. |
-| Links | Given the counts, a link is proposed exactly when its target has as many different values as filled cells, and has enough of the source's values. No field is linked to itself, or to one with which it has nothing in common. | Judging which links may be chance. |
-| Mismatches | Given the fields that hold a value, it can be an example only for a link from one of them to a field that isn't. | Picking examples from full bitmasks, and keeping the first three. |
+| Links | Given the counts, a link is proposed exactly when its target has as many different values as filled cells, and has enough of the source's values. No field is linked to itself, or to one with which it has nothing in common. | The counts themselves, and so that a target really has no repeats. Which links may be chance, and which fields just miss being targets. |
+| Counting | Given the fields that hold a value, it counts once for each, and once for each pair. | That each value is counted, and only once. |
+| Mismatches | Given the fields that hold a value, it can be an example only for a link whose source has it and whose target doesn't. | Fetching each example's text, and showing the first three. |
+| Splitting the work | Every hash belongs to exactly one finished pass over the files, and new passes don't start forever. Adding two passes' counts loses no different value and no overlap. | That a pass ends, reads every row once, takes just its own hashes and has its counts added in. That the passes are few. |
+| Blanks | No value that's sent to the hash table is empty or starts with a space. | That `""` is a blank, and that no filled cell is left out. |
+| Leading zeros | The rule drops none unless you ask, and then just those before another digit. | That every cell's value follows the rule. |
+| Matching numbers | The rule drops nothing unless you ask, and then just the zeros that end a number's decimals, and its point if none is left. So nothing is rounded. It gives the same value if `.0` is added to a whole number, or a zero to the end of a number's decimals. | That every cell's value follows the rule, and so that adding those zeros changes no link, count or example. |
+| Correcting a layout | No guess overrides the separator that you give. If you give a header line, nothing below it is taken for a title. | Finding that line, and reading the rows as you said. |
+| Many files as one table | Given a file's headings, each is lined up with the table's only field of that name. Two columns are given the same field only if they're in different files of one table. | Matching patterns, renaming, and the order of the fields. That a table's counts and repeats are those of one file with all of its rows. |
+| Short values | A value is always packed the same way, and unpacks to itself. No two are packed alike, and a search of a bucket matches only the whole value. | Putting each in the right bucket, and moving it as the hash table grows. |
+| Long values | One matches a stored value only if every byte is equal. A bookmark leads back to the file, column and position that it was made for. | Bookmarking the right cell, and reading it back whenever its hash turns up again. |
+| Skipping repeats | A cell is skipped as a repeat only if it isn't blank, and the same bytes were kept earlier in its field. | That it still counts as a filled cell. |
+| Which fields hold a value | Adding a field to a value's mask adds just that field, and changes no other mask. | That each mask stays with its own value. |
 
-The proofs cover calls that return, so they don't rule out a crash. Guessing a file's layout,
-keeping to `--memory` and wording the report are only tested too.
+These gaps are shared:
+- The proofs on counting and mismatches cover a value that's in one or two fields, or up to four in a
+  very large pile. Values that are in more are handled in bulk, which is only tested.
+- Reading a file is only tested: guessing its layout, finding its rows and cells, taking off quotes
+  and decoding Windows-1252. It's proved that the shortcuts for plain cells take none that still
+  has quotes, spaces or zeros to drop, or bytes to decode.
+- It's only tested that each option reaches its rule and just the files that it's for, that the
+  program keeps to `--memory`, and that the report prints what was found.
+- No proof rules out a crash, or that a good file is refused.
 
 The layout is tested on generated tables with each separator, whose cells hold the other separators,
 quotes and line breaks. So are the two options that correct it, and that spaces before an opening
@@ -191,10 +198,11 @@ The tests compare whole surveys with a plain model on generated piles, with the 
 that memory, bookmarks, rows and batches all run out. For a table, the model pastes its files'
 columns together. The scripts in test/ compare the built program with Python's `csv` and sets on 37
 files, with and without tables, and on 39 with `--match-numbers`. They also take it past the real
-limits on bookmarks and on narrow masks. That last one writes 320 MB.
+limits on bookmarks, and on values that are in many fields. That last one writes 320 MB.
 
 Checked as it runs:
 - A file whose size or time changes while it's being read stops the run. A change that keeps both is
   noticed only if it alters a long value that's read back to be compared.
-- Wide masks never run out of rows. The proof that new passes stop relies on that check.
+- If too many values are in many fields, a pass starts again with larger masks. Should those run out
+  too, the program stops. The proof that new passes don't start forever relies on that check.
 - The program can only read what its command line names.
