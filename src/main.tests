@@ -865,3 +865,43 @@ test "matching numbers ignores their leading zeros only if the user says that to
     expect run_command("{command} --ignore-leading-zeros").stdout.contains("3 of 3 (100.0%)")
   })
 }
+
+test "a shifted row gets a warning, though its last cell is blank" with scenarios {
+  stdout = """
+    File          Rows  Fields  Separator
+    d/padron.csv     3       1  none
+    d/pagos.csv      4       4  comma
+
+    Likely links: 0
+
+    """
+  stderr = "fieldlinks: d/pagos.csv: 1 row has too few or too many cells, first at line 3\n"
+  rows = "P1,SOL,AAA,\nP2,ACME, S.A.,BBB,\nP3,LUNA,CCC,\nP4,SOL,AAA,urgente\n"
+  with_tool(() => {
+    write_file("d/padron.csv", "rfc\nAAA\nBBB\nCCC\n")
+    write_file("d/pagos.csv", "folio,proveedor,rfc,notas\n{rows}")
+    expect run_command("d") == CommandResult { stdout, stderr }
+  })
+}
+
+test "rows that all end in a spare separator get a warning, and are read by position"
+    with scenarios {
+  stdout = """
+    File        Rows  Fields  Separator
+    padron.csv     3       1  none
+    pagos.csv      4       2  semicolon
+
+    Likely links: 1
+
+    pagos.csv:rfc -> padron.csv:rfc
+      values found: 3 of 3 (100.0%), among the target's 3
+
+    """
+  stderr = "fieldlinks: pagos.csv: 4 rows have too few or too many cells, first at line 2\n"
+  with_tool(() => {
+    write_file("padron.csv", "rfc\nAAA\nBBB\nCCC\n")
+    write_file("pagos.csv", "folio;rfc\nP1;AAA;\nP2;BBB; \nP3;CCC;\"\"\nP4;AAA;;\n")
+    options = "--separator pagos.csv=semicolon --header-line pagos.csv=1 --memory 4K"
+    expect run_command("padron.csv pagos.csv {options}") == CommandResult { stdout, stderr }
+  })
+}
