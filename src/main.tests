@@ -905,3 +905,42 @@ test "rows that all end in a spare separator get a warning, and are read by posi
     expect run_command("padron.csv pagos.csv {options}") == CommandResult { stdout, stderr }
   })
 }
+
+table Filling | written: Str {
+  empty       | ""
+  space       | " "
+  quotes      | `""`
+  value       | "x"
+  with_comma  | `"a,b"`
+}
+
+type FieldCount = Int where 1 <= it <= 4
+
+test "every row with too few or too many cells is counted, whatever they hold" (
+  width: FieldCount,
+  drawn: List<List<Filling>>,
+) with scenarios {
+  set_time_limit(120s)
+
+  // Each row starts with a value of its own. There are too many of those for 4K.
+  rows = List.filled(400, List.filled(width - 1, Filling.value)) + drawn
+  lines = List.filled_by(rows.size, at => {
+    "CLAVE-{at}{rows[at].map(cell => ",{cell.written}").join("")}"
+  })
+
+  is_ragged = rows.map(row => 1 + row.size != width)
+  expected: List<Text> = if is_ragged.find(true) is some(first) {
+    count = is_ragged.count(it => it).with_noun("row has", "rows have")
+    ["fieldlinks: f: {count} too few or too many cells, first at line {first + 2}"]
+  } else {
+    []
+  }
+
+  with_tool(() => {
+    write_file("f", "{List.filled_by(width, at => "c{at}").join(",")}\n{lines.join("\n")}")
+    command = "f --separator f=comma --header-line f=1"
+    expect run_command(command).stderr.lines().map(line => Text(line)) == expected
+    split = run_command("{command} --memory 4K").stderr.lines().map(line => Text(line))
+    expect split[0].contains("the work was split") and split[1..] == expected
+  })
+}

@@ -44,21 +44,17 @@ fn expect_as_plain(rows: [u8], zeros: ZeroRules, chunk_bytes: data_files.ChunkBy
   // The rows that the layout is guessed from are in order.
   start = "a,b,c\n" + ",,\n".repeat(60)
   plain = concat([start[6..], rows])
-  var tally = Tally { filled: [0, 0, 0], rows: [RowCounts {}] }, has_extra_value = false
+  var tally = Tally { filled: [0, 0, 0], rows: [RowCounts {}] }
   var holders = Map<Text, Set<Field>>(), is_unclosed = false
   cells.each_cell(plain, :comma, cell => {
-    if values.value_of(cell.text, zeros) is some(value) {
-      if cell.column < 3 {
-        tally.filled[cell.column] += 1
-        holders.get_or_insert(value, Set()).add(cell.column)
-      } else {
-        has_extra_value = true
-      }
+    if cell.column < 3 and values.value_of(cell.text, zeros) is some(value) {
+      tally.filled[cell.column] += 1
+      holders.get_or_insert(value, Set()).add(cell.column)
     }
 
     if cell.ends_row {
       tally.rows[0].total += 1
-      if replace(edit has_extra_value, false) or cell.column < 2 {
+      if cell.column + 1 != 3 {
         tally.rows[0].add(RowCounts { ragged: 1, first_ragged_offset: 6 + cell.row_start })
       }
     }
