@@ -21,6 +21,8 @@
 11. A table's field is never proposed as a target if a value repeats anywhere in its files.
 12. With `--match-numbers`, adding `.0` to a whole number, or a zero to the end of a number's
     decimals, never changes a link, a count or an example. Nothing is rounded.
+13. For every file that's read, I'm warned of any rows with too few or too many cells, with the exact
+    count, however the work is split.
 
 ## Other rules
 - "Nearly all" is 95% of a field's distinct values, however many rows each is in, unless
@@ -53,7 +55,8 @@
 - A line of only spaces isn't empty, so it can be given as a header line.
 - A file that's named twice is corrected by the name in the report. One whose name is shown with `�`
   can be given that way, unless another looks the same, or by its real name.
-- A row with too few or too many cells is read by position, with a warning. Extra cells are left out.
+- A row with too few or too many cells is read by position. Extra cells are left out. They make it too
+  long even if they're blank, and even if every row ends in a spare separator.
 - Under `--no-header`, a file is as wide as its first row or its usual row, whichever is wider.
 - A quote opens a cell at its start, or after plain spaces there. After anything else, including a
   tab or a no-break space, it's ordinary text. One that opens a cell and swallows later rows stops

@@ -26,7 +26,7 @@ test "each value is marked with its fields, and blanks are left out" {
 test "ragged rows are read by position, and counted across chunks" {
   good = "1,2\n".repeat(40)
   pass = pass_over(["a,b\n{good}3\n{good}4,5,,\n6,7,8\n"])
-  expect pass.rows == [RowCounts { total: 83, ragged: 2, first_ragged_offset: 164 }]
+  expect pass.rows == [RowCounts { total: 83, ragged: 3, first_ragged_offset: 164 }]
   expect pass.filled == [83, 82] and pass.found.size() == 7
 }
 

@@ -14,7 +14,7 @@ import ./values { ZeroRules }
 // A strip's text should fit in the fastest cache.
 const strip_rows = 128
 
-// A ragged row has fewer cells than its file has fields, or a value beyond the last of them.
+// A ragged row has fewer or more cells than its file has fields, whatever they hold.
 pub data RowCounts { total: Size = 0, ragged: Size = 0, first_ragged_offset: Int? = none }
 
 pub fn RowCounts.add(edit self, other: RowCounts) {
@@ -101,13 +101,13 @@ inline fn Reader.read_column(
   }
 }
 
-// Adds any cell's value, or returns false if it's blank. With no column, it only tests for that.
-fn Reader.add_cell(edit self, text: [u8], span: Span, column: ColumnNumber?, offset: Int) -> Bool {
+// Adds any cell's value, or returns false if it's blank.
+fn Reader.add_cell(edit self, text: [u8], span: Span, column: ColumnNumber, offset: Int) -> Bool {
   // A cell that's counted as filled by a short cut would have been counted here too.
   claim if succeeds and values.has_ink(text[span.start..][..span.size]) { result }
 
   // A field's cell is counted as filled exactly when a value is added for it.
-  claim if succeeds and column is not none { Batch.add.calls.size == Int(result) }
+  claim if succeeds { Batch.add.calls.size == Int(result) }
 
   var is_filled = false
   edit batch = @batch
@@ -116,9 +116,7 @@ fn Reader.add_cell(edit self, text: [u8], span: Span, column: ColumnNumber?, off
   is_closed = cells.with_text(text[span.start..][..span.size], edit @unquoted, cell => {
     values.with_value(cell, zeros, edit decoded, value => {
       is_filled = true
-      if column is some(number) {
-        batch.add(value, pile.fields[number], marks.place_of(number, offset + span.start))
-      }
+      batch.add(value, pile.fields[column], marks.place_of(column, offset + span.start))
     })
   })
 
@@ -126,16 +124,19 @@ fn Reader.add_cell(edit self, text: [u8], span: Span, column: ColumnNumber?, off
   is_filled
 }
 
-// Reads all the cells of a row that has too few, or the extra ones of a row that has too many.
+// Counts a ragged row. It reads all the cells of one that has too few, and checks the quotes of the
+// extra cells of one that has too many.
 fn Reader.read_odd_row(edit self, chunk: Chunk, row: Row, file: Int, offset: Int) {
   (first_column, width) = (@pile.first_columns[file], @pile.files[file].field_names.size)
-  var start = row.start, is_ragged = row.cells < width
+  @tally.rows[file].add(RowCounts { ragged: 1, first_ragged_offset: offset + row.start })
+  var start = row.start
   for column in 0..row.cells {
     span = Span { start, size: cell_size(chunk.ends, start) }
     start += span.size + 1
     if span.size == 0 { continue }
     if column >= width {
-      if @add_cell(chunk.text, span, none, offset) { is_ragged = true }
+      is_closed = cells.with_text(chunk.text[span.start..][..span.size], edit @unquoted, _ => {})
+      if not is_closed { fail UnclosedQuote { offset: span.start } }
     } else if row.cells < width {
       number = first_column + column
       field = @pile.fields[number]
@@ -143,9 +144,5 @@ fn Reader.read_odd_row(edit self, chunk: Chunk, row: Row, file: Int, offset: Int
         @tally.filled[field] += Int(@add_cell(chunk.text, span, number, offset))
       }
     }
-  }
-
-  if is_ragged {
-    @tally.rows[file].add(RowCounts { ragged: 1, first_ragged_offset: offset + row.start })
   }
 }

@@ -124,3 +124,7 @@ test "the first unclosed quote is reported, though a later one is in an earlier 
   settings = Settings { zeros: values.all_matter, max_bytes: 1 << 20 }
   expect pass_over_file(settings) fails data_files.Unreadable.unclosed_quote(_, 51)
 }
+
+test "an unclosed quote in an extra cell is refused too" {
+  expect_as_plain("{"1,2,3\n".repeat(3000)}1,2,3,\"a\n\"b\n", values.all_matter, 4096)
+}
