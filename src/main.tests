@@ -944,3 +944,31 @@ test "every row with too few or too many cells is counted, whatever they hold" (
     expect split[0].contains("the work was split") and split[1..] == expected
   })
 }
+
+test "long examples are cut, and are in the order of their whole values" with scenarios {
+  shape = "POLIGONO {"x".repeat(130)}"
+  zone = "ZONA {"w".repeat(200)}"
+  expected = """
+    File   Rows  Fields  Separator
+    a.csv     9       1  none
+    b.csv     6       1  none
+
+    Likely links: 2
+
+    a.csv:forma -> b.csv:forma
+      values found: 5 of 9 (55.5%), among the target's 6
+      not found: "{shape[..120]}", "{shape[..120]}"..., "{shape[..120]}"..., and 1 more
+
+    b.csv:forma -> a.csv:forma
+      values found: 5 of 6 (83.3%), among the target's 9
+      not found: "{zone[..120]}"...
+
+    """
+  both = List.filled_by(5, at => "{shape}-{at}\n").join("")
+  with_tool(() => {
+    write_file("a.csv", "forma\n{both}{shape}-z\n{shape}-y\n{shape[..120]}\nPOLIGONO y\n")
+    write_file("b.csv", "forma\n{both}{zone}\n")
+    expect run_command("a.csv b.csv --min-match 50 --memory 4K")
+      == CommandResult { stdout: expected }
+  })
+}

@@ -293,15 +293,20 @@ test "it agrees when two values that don't fit can't be split apart" {
   _ = check_columns([[first, second]], Settings { zeros: all_matter, max_bytes: 0 })
 }
 
-// Saves each column as a file of its own, and returns the number of parts.
-fn check_columns(columns: [Column], settings: Settings) -> Int {
+// Saves each column as a file of its own.
+fn pile_of(columns: [Column]) -> Pile {
   var paths = List<Path>()
   for at, column in columns {
     paths.push("./f{at}")
     io.save(paths[at], "c\n{column.join("\n")}")
   }
 
-  survey = Survey.of(Pile.gather(paths, true), settings, 50)
+  Pile.gather(paths, true)
+}
+
+// Returns the number of parts.
+fn check_columns(columns: [Column], settings: Settings) -> Int {
+  survey = Survey.of(pile_of(columns), settings, 50)
   expect_as_modeled(survey, columns, 50)
   survey.parts
 }
@@ -436,4 +441,12 @@ test "the number of parts follows the memory that the values need, whatever thei
   parts = check_columns([each(bulky + short, short + bulky)], settings)
   needed_bytes = count * 1000 * kilobytes + 8 * short.size
   expect parts <= 4 * needed_bytes.ceil_div(settings.max_bytes)
+}
+
+test "the examples of long values take little more room than the report shows of them" {
+  columns = List.filled_by(4, file => [0, 1, 2, 10 + file].map(at => "P{at}".pad_end(30_000, 'x')))
+  settings = Settings { zeros: all_matter, max_bytes: 1 << 20 }
+  survey = Survey.of(pile_of(columns), settings, 50)
+  examples = survey.links.flat_map(link => survey.mismatches.examples(link))
+  expect examples.size == 12 and examples.sum(example => example.size) <= 12 * 2 * 120
 }

@@ -1,0 +1,49 @@
+#!/usr/bin/env python3
+"""Measures the built program's peak memory on four cores, against what README.md promises.
+
+Run it by hand, as `PROGRAM=tmp/main slow/memory.py`. It writes its piles in a temporary folder.
+"""
+import os
+import subprocess
+import sys
+import tempfile
+
+PROGRAM = os.path.abspath(os.environ["PROGRAM"])
+MB = 2**20
+ALLOWED_OVER = 100 * MB
+failures = 0
+
+
+def run(folder, *options):
+    """Returns the report, and the peak in bytes."""
+    with tempfile.NamedTemporaryFile("r") as peak:
+        command = ["/usr/bin/time", "-f", "%M", "-o", peak.name, PROGRAM, folder, *options]
+        environment = {**os.environ, "STET_CORES": "4"}
+        finished = subprocess.run(command, env=environment, check=True, capture_output=True)
+        return finished.stdout, 1024 * int(peak.read())
+
+
+def check(title, files, limits):
+    """Each file is given as its values, and each limit is in megabytes."""
+    global failures
+    with tempfile.TemporaryDirectory() as folder:
+        for number, values in enumerate(files):
+            with open(f"{folder}/{number:03}.csv", "w") as file:
+                file.write("t\n")
+                file.writelines(f"{value}\n" for value in values)
+        whole, _ = run(folder)
+        for limit in limits:
+            report, peak = run(folder, "--memory", f"{limit}M")
+            is_good = report == whole and peak <= limit * MB + ALLOWED_OVER + len(report)
+            failures += not is_good
+            print(f"{'ok' if is_good else 'FAILED'}: {title}, {limit}M: {peak // MB} MB", flush=True)
+
+
+def versions(count, size):
+    """Versions of a list of 60 values, each with three of its own."""
+    for file in range(count):
+        yield (f"P{n}" + "x" * size for n in [*range(57), *range(100 + 3 * file, 103 + 3 * file)])
+
+
+check("100 versions of 60 long values", versions(100, 30_000), [20])
+sys.exit(failures > 0)
