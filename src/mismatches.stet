@@ -5,7 +5,18 @@ import ./links { Link }
 
 const examples_per_link = 3
 
-pub type Examples = List<List<u8>>
+// The report shows this much of an example.
+pub const max_shown_bytes = 120
+
+// A character of four bytes may be shown as one of three. So this many characters, of any sizes,
+// are enough to show whether the value goes on.
+const max_excerpt_bytes = 4 * (max_shown_bytes / 3 + 1)
+
+// The start of a value. Examples aren't counted against the limit on memory, so they have to be
+// small.
+pub type Excerpt = List<u8> where it.size <= max_excerpt_bytes
+
+pub type Examples = List<Excerpt>
 
 type Search { target: Field, examples: Examples }
 

@@ -3,10 +3,9 @@ import printf
 import unicode
 import ./file_tables { FileTable }
 import ./links { Link }
+import ./mismatches { max_shown_bytes }
 import ./piles { Pile }
 import ./surveys { Survey }
-
-const max_example_bytes = 120
 
 // The links that rest on the most values come first.
 pub fn text(pile: Pile, survey: Survey) -> Text {
@@ -84,8 +83,8 @@ fn link_text(pile: Pile, survey: Survey, link: Link) -> Text {
 // A cell may hold anything, including escapes that would take over the terminal.
 fn quoted(value: [u8]) -> Text {
   shown = printf.replace_control_chars(value.utf8_lossy())
-  ellipsis = if shown.size > max_example_bytes { "..." } else { "" }
-  "\"{shown.first_bytes(max_example_bytes).replace(`"`, `""`)}\"{ellipsis}"
+  ellipsis = if shown.size > max_shown_bytes { "..." } else { "" }
+  "\"{shown.first_bytes(max_shown_bytes).replace(`"`, `""`)}\"{ellipsis}"
 }
 
 // It rounds down, so that 100.0% means that nothing is missing.
