@@ -39,11 +39,14 @@ def check(title, files, limits):
             print(f"{'ok' if is_good else 'FAILED'}: {title}, {limit}M: {peak // MB} MB", flush=True)
 
 
-def versions(count, size):
-    """Versions of a list of 60 values, each with three of its own."""
+def versions(count, shared, own, size):
+    """Versions of a list, each with some values of its own."""
     for file in range(count):
-        yield (f"P{n}" + "x" * size for n in [*range(57), *range(100 + 3 * file, 103 + 3 * file)])
+        first = shared + own * file
+        yield (f"P{n}" + "x" * size for n in [*range(shared), *range(first, first + own)])
 
 
-check("100 versions of 60 long values", versions(100, 30_000), [20])
+check("100 versions of 60 long values", versions(100, 57, 3, 30_000), [20])
+check("400 versions of 60 long values", versions(400, 57, 3, 3000), [20])
+check("250 versions of 3,150 long values", versions(250, 3000, 150, 170), [2, 20])
 sys.exit(failures > 0)

@@ -16,7 +16,9 @@ const max_excerpt_bytes = 4 * (max_shown_bytes / 3 + 1)
 // small.
 pub type Excerpt = List<u8> where it.size <= max_excerpt_bytes
 
-pub type Examples = List<Excerpt>
+// One value can be an example for thousands of links, so they share it. Values that start alike
+// give equal excerpts, and each of those is kept.
+pub type Examples = List<Frozen<Excerpt>>
 
 type Search { target: Field, examples: Examples }
 
@@ -60,11 +62,12 @@ spec fn keeps_matches(before: [Search], after: [Search], holders: [Field]) -> Bo
 pub inline fn Mismatches.consider(edit self, holders: [Field], read_value: fn(edit List<u8>)) {
   claim changes_only_mismatches(old @by_source, @by_source, holders)
 
+  var kept: Frozen<Excerpt>? = none
   for source in holders {
     for edit search in @by_source[source] {
       if holders.has(search.target) { continue }
       read_value(edit @value)
-      keep_if_early(edit search.examples, @value)
+      keep_if_early(edit search.examples, @value, edit kept)
     }
   }
 }
@@ -75,6 +78,7 @@ pub fn Mismatches.consider_block(
   columns: [Column],
   read_value: fn(Size, edit List<u8>),
 ) {
+  var kept = List<Frozen<Excerpt>?>.filled(field_masks.block_rows, none)
   for source in columns {
     for edit search in @by_source[source.field] {
       at = columns.partition_point(column => column.field < search.target)
@@ -86,7 +90,7 @@ pub fn Mismatches.consider_block(
 
       field_masks.each_row(missing, row => {
         read_value(row, edit @value)
-        keep_if_early(edit search.examples, @value)
+        keep_if_early(edit search.examples, @value, edit kept[row])
       })
     }
   }
@@ -96,7 +100,10 @@ pub fn Mismatches.consider_block(
 pub fn Mismatches.join(edit self, other: Mismatches) {
   for source, searches in other.by_source {
     for at, search in searches {
-      for value in search.examples { keep_if_early(edit @by_source[source][at].examples, value) }
+      for example in search.examples {
+        var kept = some(example)
+        keep_if_early(edit @by_source[source][at].examples, example.value, edit kept)
+      }
     }
   }
 }
@@ -107,12 +114,18 @@ pub fn Mismatches.examples(self, link: Link) -> Examples {
   search.examples
 }
 
-fn keep_if_early(edit examples: Examples, value: [u8]) {
-  claim every example in examples { example == value or (old examples).has(example) }
+// `kept` is the value's excerpt, once any link has kept it. Cutting values never reverses their
+// order.
+fn keep_if_early(edit examples: Examples, value: [u8], edit kept: Frozen<Excerpt>?) {
+  claim every example in examples { example == kept or (old examples).has(example) }
+  claim kept == old kept or kept?.value == value.first_items(max_excerpt_bytes)
   claim examples.size > 0
 
-  at = examples.partition_point(kept => kept.less(value))
+  start = value.first_items(max_excerpt_bytes)
+  at = examples.partition_point(example => not start.less(example.value))
   if at == examples_per_link { return }
-  examples.insert(at, value)
+  excerpt = kept else Frozen.of(Excerpt(start))
+  kept = excerpt
+  examples.insert(at, excerpt)
   examples.truncate(examples_per_link)
 }

@@ -8,8 +8,8 @@ test "the examples are the first three that only the source has" (a: List<u8>, b
     found.consider(holders, (edit value) => { value = [byte] })
   }
 
-  expect found.examples(forward).flatten() == first_missing(a, b)
-  expect found.examples(backward).flatten() == first_missing(b, a)
+  expect found.examples(forward).flat_map(example => example.value) == first_missing(a, b)
+  expect found.examples(backward).flat_map(example => example.value) == first_missing(b, a)
 }
 
 fn first_missing(source: [u8], target: [u8]) -> List<u8> {

@@ -72,7 +72,7 @@ fn link_text(pile: Pile, survey: Survey, link: Link) -> Text {
   missing = link.missing(survey.counts)
   if missing == 0 { return summary }
 
-  var examples = survey.mismatches.examples(link).map(value => quoted(value))
+  var examples = survey.mismatches.examples(link).map(example => quoted(example.value))
   if missing > examples.size {
     examples.push("and {(missing - examples.size).with_commas()} more")
   }

@@ -107,7 +107,8 @@ fn expect_as_modeled(survey: Survey, columns: [Column], min_match: Int) {
       if is_unique and found > 0 and found * 100 / source_values.size >= min_match {
         expected.push(Link { source, target })
         examples = survey.mismatches.examples(Link { source, target })
-        expect examples.map(value => value.utf8_lossy()) == missing.sorted().first_items(3)
+        expect examples.map(example => example.value.utf8_lossy())
+          == missing.sorted().first_items(3)
       }
     }
   }
@@ -448,5 +449,5 @@ test "the examples of long values take little more room than the report shows of
   settings = Settings { zeros: all_matter, max_bytes: 1 << 20 }
   survey = Survey.of(pile_of(columns), settings, 50)
   examples = survey.links.flat_map(link => survey.mismatches.examples(link))
-  expect examples.size == 12 and examples.sum(example => example.size) <= 12 * 2 * 120
+  expect examples.size == 12 and examples.sum(example => example.value.size) <= 12 * 2 * 120
 }
