@@ -47,6 +47,6 @@ def versions(count, shared, own, size):
 
 
 check("100 versions of 60 long values", versions(100, 57, 3, 30_000), [20])
-check("400 versions of 60 long values", versions(400, 57, 3, 3000), [20])
+check("600 versions of 60 long values", versions(600, 57, 3, 3000), [20])
 check("250 versions of 3,150 long values", versions(250, 3000, 150, 170), [2, 20])
 sys.exit(failures > 0)

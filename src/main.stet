@@ -63,7 +63,7 @@ type NoFiles {}
 
 fn main() -> u8 {
   options = cli.read<Options>("fieldlinks") catch e { return cli.report(e) }
-  report = find_links(options) catch e {
+  (pile, survey) = find_links(options) catch e {
     return match e {
       BadOption(bad) => complain(2, "{bad.typed}: {bad.problem.message}")
       BadGrouping(bad) => complain(2, "{bad.typed}: {bad.problem.message()}")
@@ -74,11 +74,14 @@ fn main() -> u8 {
     }
   }
 
-  io.with_stdout(add => add(report)) catch e { return complain(3, "the report is incomplete: {e}") }
+  io.with_stdout(add => reports.write(pile, survey, add)) catch e {
+    return complain(3, "the report is incomplete: {e}")
+  }
+
   0
 }
 
-fn find_links(options: Options) -> Text {
+fn find_links(options: Options) -> (Pile, Survey) {
   given = Corrections { separators: options.separator, header_lines: options.header_line }
   grouping = Grouping { tables: options.tables, renames: options.renames }
   paths = options.files.map(file => file.path())
@@ -106,7 +109,7 @@ fn find_links(options: Options) -> Text {
   }
 
   warn_of_odd_rows(pile, survey)
-  reports.text(pile, survey)
+  (pile, survey)
 }
 
 // Half of what's free, or 1 GiB on a system that won't say.

@@ -7,22 +7,23 @@ import ./mismatches { max_shown_bytes }
 import ./piles { Pile }
 import ./surveys { Survey }
 
-// The links that rest on the most values come first.
-pub fn text(pile: Pile, survey: Survey) -> Text {
+// The links that rest on the most values come first. There may be too many to hold the whole text,
+// so it's passed to `add` in pieces.
+pub fn write<E>(pile: Pile, survey: Survey, add: fn([u8]) fails E) {
   ranked = survey.links.sorted_by(link => (-link.found(survey.counts), link.source))
   likely = ranked.filter(link => not link.may_be_chance(survey.counts))
-  var report = "{file_table(pile, survey)}\n"
-  for joined in pile.tables { report.add("{table_text(pile, survey, joined)}\n") }
-  report.add("Likely links: {likely.size.with_commas()}\n")
-  for link in likely { report.add(link_text(pile, survey, link)) }
+  add("{file_table(pile, survey)}\n")
+  for joined in pile.tables { add("{table_text(pile, survey, joined)}\n") }
+  add("Likely links: {likely.size.with_commas()}\n")
+  for link in likely { add(link_text(pile, survey, link)) }
 
   weak = ranked.filter(link => link.may_be_chance(survey.counts))
   if not weak.is_empty() {
-    report.add("\nWeaker links, which may be chance: {weak.size.with_commas()}\n")
-    for link in weak { report.add(link_text(pile, survey, link)) }
+    add("\nWeaker links, which may be chance: {weak.size.with_commas()}\n")
+    for link in weak { add(link_text(pile, survey, link)) }
   }
 
-  report + spoiled_targets_text(pile, survey)
+  add(spoiled_targets_text(pile, survey))
 }
 
 fn spoiled_targets_text(pile: Pile, survey: Survey) -> Text {
