@@ -46,6 +46,13 @@ def versions(count, shared, own, size):
         yield (f"P{n}" + "x" * size for n in [*range(shared), *range(first, first + own)])
 
 
+def copies(count, rows, size):
+    """Copies of a list, each with five rows fewer than the one before."""
+    for file in range(count):
+        yield (f"T{n:0{size - 1}}" for n in range(1, rows - 5 * file + 1))
+
+
+check("two lists of 200 bytes", copies(2, 5_000_000, 200), [250, 500])
 check("100 versions of 60 long values", versions(100, 57, 3, 30_000), [20])
 check("600 versions of 60 long values", versions(600, 57, 3, 3000), [20])
 check("250 versions of 3,150 long values", versions(250, 3000, 150, 170), [2, 20])
