@@ -14,6 +14,8 @@ const long_flag: u64 = 1 << 63
 // A record is a mask and a size, of 8 bytes each, and then the value.
 const header_bytes = 16
 const max_offset = 1 << 32
+const page_bytes = 1 << 18
+const max_pages = max_offset / page_bytes
 
 pub type Place = Int where 0 <= it < 1 << place_bits
 
@@ -48,53 +50,85 @@ pub fn could_stand_for(word: u64, value: [u8]) -> Bool {
     and word_for(value_keys.hash_long(value), place_in(word)) == word
 }
 
-// The long values of one region. `longest` is the size of the largest one's record.
-pub type Store { records: List<u8>, pub readonly longest: Size }
+// The long values of one region. They're in pages that never grow, since a list that doubled would
+// take up to three times its size. `bytes_used` counts all of that memory but the room that's left
+// in the last page, and `longest` is what it counts for the largest record.
+pub type Store {
+  pages: List<List<u8>> = [],
+  pub readonly bytes_used: Size = 0,
+  pub readonly longest: Size = 0,
+}
 
-pub fn Store.new() -> Store { Store { records: [], longest: 0 } }
-
-pub inline fn Store.bytes_used(self) -> Size { @records.size }
+pub fn Store.new() -> Store { Store {} }
 
 // A word can point only so far. This leaves room for the rest of a batch.
-pub fn Store.is_nearly_full(self) -> Bool { @records.size >= max_offset / 2 }
+pub fn Store.is_nearly_full(self) -> Bool { @pages.size >= max_pages / 2 }
 
 // Adds a record, and returns `word` with its place.
 pub fn Store.add(edit self, word: u64, value: [u8], mask: Mask) -> u64 {
-  require @records.size < max_offset
+  require @pages.size < max_pages
   claim not is_bookmark(result) and hash_in(result) == hash_in(word)
   claim @value(result) == value and @mask(result) == mask
-  claim (old @records).is_prefix_of(@records)
+  claim every at, page in old @pages { at < @pages.size and page.is_prefix_of(@pages[at]) }
 
-  offset = @records.size
-  @records.put_le64(mask)
-  @records.put_le64(u64(value.size))
-  @records.extend(value)
-  @longest = max(@longest, @records.size - offset)
+  size = header_bytes + value.size
+  room = max(page_bytes - (@pages.last()?.size else page_bytes), 0)
+  if size > room {
+    @bytes_used += with_overhead(room)
+    @pages.push([])
+    @pages[@pages.size - 1].reserve_exact(max(size, page_bytes))
+  }
+
+  @bytes_used += with_overhead(size)
+  @longest = max(@longest, with_overhead(size))
+
+  number = @pages.size - 1
+  edit page = @pages[number]
+  offset = number * page_bytes + page.size
+  page.put_le64(mask)
+  page.put_le64(u64(value.size))
+  page.extend(value)
   (word & ~place_mask) | u64(offset)
 }
 
+// The allocator takes a little more than a page. A record that's larger has a page to itself, and
+// that may be rounded up by a third.
+inline fn with_overhead(bytes: Size) -> Size {
+  bytes + if bytes > page_bytes { bytes / 3 } else { bytes / 16 }
+}
+
+inline fn page_of(word: u64) -> Size { place_in(word) / page_bytes }
+
+inline fn start_in_page(word: u64) -> Size { place_in(word) % page_bytes }
+
 pub inline fn Store.value(self, word: u64) -> [u8] {
-  record = @records[place_in(word)..]
+  record = @pages[page_of(word)][start_in_page(word)..]
   record[header_bytes..][..Int(record.load_le64(8))]
 }
 
-pub inline fn Store.mask(self, word: u64) -> Mask { @records.load_le64(place_in(word)) }
+pub inline fn Store.mask(self, word: u64) -> Mask {
+  @pages[page_of(word)].load_le64(start_in_page(word))
+}
 
 pub inline fn Store.set_mask(edit self, word: u64, mask: Mask) {
-  @records.store_le64(place_in(word), mask)
+  @pages[page_of(word)].store_le64(start_in_page(word), mask)
 }
 
 // Calls visit with each record's place, in order. A place can be used as a word is.
 pub inline fn Store.each_place(self, visit: fn(u64)) {
-  var at: u64 = 0
-  while at < u64(@records.size) {
-    visit(at)
-    at += u64(header_bytes + @value(at).size)
+  for number, page in @pages {
+    var at = 0
+    while at < page.size {
+      place = u64(number * page_bytes + at)
+      visit(place)
+      at += header_bytes + @value(place).size
+    }
   }
 }
 
-// Starts fetching the record, supposing that its value has this size.
+// Starts fetching the record, supposing that its value has this size. A bookmark has none.
 pub inline fn Store.prefetch(self, word: u64, size: Size) {
-  @records.prefetch(place_in(word))
-  @records.prefetch(place_in(word) + header_bytes + size - 1)
+  page = @pages.get(page_of(word)) else return
+  page.prefetch(start_in_page(word))
+  page.prefetch(start_in_page(word) + header_bytes + size - 1)
 }

@@ -25,8 +25,8 @@ test "a store takes no more memory than it counts, whatever the sizes of its val
   })
 
   // This includes what it has freed, since that may not go back to the system.
-  expect allocated <= store.bytes_used() + 300_000
-  expect store.bytes_used() <= 2 * values.sum(value => header_bytes + value.size)
+  expect allocated <= store.bytes_used + 300_000
+  expect store.bytes_used <= 2 * values.sum(value => header_bytes + value.size)
 
   var places = List<u64>()
   store.each_place(place => places.push(place))

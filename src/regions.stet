@@ -15,6 +15,10 @@ pub const crowded_percent = 85
 const long_pool = 0
 const pool_count = 5
 
+// A word that's to be recalled is in its region's list, then in one for the whole table, and then
+// in another while that's sorted.
+const bytes_per_recall = 3 * 8
+
 // A hash picks one of the first `homes` buckets, and the rest are for what spills past them.
 // `load` counts the words that are taken, or that are likely to be too few to use. `bookmarks`
 // counts each field's values that are known only by a bookmark, and `to_recall` has the words of
@@ -44,7 +48,8 @@ pub fn max_load(homes: Size) -> Size { homes * bucket_words * crowded_percent / 
 // Returns the memory that it takes beyond its home buckets.
 pub fn Region.extra_bytes(self) -> Size {
   spilled = bucket_bytes * (@buckets.size - @homes)
-  spilled + 8 * @to_recall.size + @store.bytes_used() + @pools.sum(pool => pool.bytes_used)
+  recalling = bytes_per_recall * @to_recall.size
+  spilled + recalling + @store.bytes_used + @pools.sum(pool => pool.bytes_used)
 }
 
 pub fn Region.take_words_to_recall(edit self) -> List<u64> { @to_recall.take() }

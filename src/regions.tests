@@ -33,7 +33,7 @@ test "a bookmark is recalled once its hash turns up again, whether or not the va
   place = long_values.bookmark_places.0
   var region = Region.new(:narrow)
   region.add_colliding(first, 0, place)
-  expect region.bookmarks == [1] and region.store.bytes_used() == 0
+  expect region.bookmarks == [1] and region.store.bytes_used == 0
 
   region.add_colliding(second, 1, place + 1)
   region.add_colliding(first, 2, place + 2)

@@ -59,13 +59,16 @@ pub fn Table.hand_over(edit self) -> Table { replace(edit self, Table.new(:narro
 
 // Returns the words of the values that have to be read back and added again, in no order.
 pub fn Table.take_words_to_recall(edit self) -> List<u64> {
-  var words = List<u64>()
+  var by_region = List<List<u64>>()
   for number, edit slot in @regions {
     edit region = slot else panic("every region has been given back")
-    words.append(region.take_words_to_recall())
+    by_region.push(region.take_words_to_recall())
     @usage[number].extra_bytes = region.extra_bytes()
   }
 
+  var words = List<u64>()
+  words.reserve_exact(by_region.sum(own => own.size))
+  for own in take by_region { words.append(own) }
   words
 }
 
