@@ -73,7 +73,7 @@
 - Where the order of fields decides, as between links with as many values found, a table's fields are
   in the table's order, at the place of its first file.
 - `--memory` is at least 4K. The table goes over it only for its longest value, or for values that
-  no range of hashes can separate. It leaves out the counts of pairs.
+  no range of hashes can separate. README.md says what it leaves out.
 - A rewrite that keeps a file's size and time may go unnoticed.
 - The number of parts that a warning gives can differ from run to run. The report doesn't.
 - If several rows have unclosed quotes, the first in the pile is reported. One in the first 16 KB of

@@ -116,7 +116,8 @@ With `--match-numbers` those are one value in every file, and so are `2.5` and `
 
 - The encoding is judged cell by cell, so that files of mixed encodings work. A Windows-1252 cell can
   pass for UTF-8 and not match, as `JOSÉ` does with a no-break space after it.
-- `--memory` leaves out the counts of pairs. With 16,000 fields they can take 4 GB.
+- `--memory` leaves out the counts of pairs, the report's own text and the longest row. With 16,000
+  fields, the counts can take 4 GB.
 - A rewrite that keeps a file's size and time may go unnoticed, and the counts then mix both versions.
 
 ## How it works
@@ -152,9 +153,14 @@ four cores of a shared machine, with the files in its cache, they take:
 With its payments and its contracts as two tables, the same pile takes about a tenth less time. With
 `--match-numbers`, it takes up to a tenth more.
 
-`--memory` doesn't cover the rows that are being read and the spare room in lists, which take 30 to
-100 MB, or the counts of pairs. Those take up to 80 MB for 2,000 fields, and four times as much for
-twice as many.
+On four cores, a run takes at most 100 MB more than `--memory`, for the rows that are being read and
+the spare room in lists. That leaves out:
+- the counts of pairs, which take up to 80 MB for 2,000 fields, and four times as much for twice as many
+- the links and their examples, which take about as much as the report's own text
+- the longest row, of which each core holds a few copies while it reads it
+
+`PROGRAM=tmp/fieldlinks slow/memory.py` measures this on piles of long values. It takes a few minutes,
+and writes up to 2 GB at a time.
 
 src/main.counts tells the compiler which branches are usual. After changing a busy loop, renew it
 with `stet build --profile -- tmp/main FOLDER`.

@@ -57,6 +57,7 @@ check("two lists of 30 bytes", copies(2, 20_000_000, 30), [500])
 check("three lists of 60 bytes", copies(3, 8_000_000, 60), [500])
 check("two lists of 140 KB", copies(2, 7000, 140_000), [250])
 check("two lists of 270 KB", copies(2, 4000, 270_000), [250])
+check("two lists of 1 MB", copies(2, 700, 1_100_000), [250])
 check("100 versions of 60 long values", versions(100, 57, 3, 30_000), [20])
 check("600 versions of 60 long values", versions(600, 57, 3, 3000), [20])
 check("250 versions of 3,150 long values", versions(250, 3000, 150, 170), [2, 20])

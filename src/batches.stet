@@ -12,6 +12,9 @@ pub const home_bits = 28
 
 const entry_bytes = 24
 
+// A queue seldom has more long bytes than this, unless a value is huge or is repeated many times.
+const usual_long_bytes = 1 << 19
+
 // `hash` is the low half of the value's.
 pub data Entry<n> { key: [u64; n], hash: u32, field: u32 }
 
@@ -26,6 +29,7 @@ pub data Queue {
   four_words: List<Entry<4>> = [],
   long: List<LongEntry> = [],
   long_bytes: List<u8> = [],
+  was_bulky: Bool = false,
 }
 
 pub fn Queue.size(self) -> Size {
@@ -34,6 +38,14 @@ pub fn Queue.size(self) -> Size {
 
 // Returns roughly the memory that it takes.
 pub fn Queue.bytes(self) -> Size { entry_bytes * @size() + @long_bytes.size }
+
+// Call this before each flush. Each of a batch's queues may be bulky in its turn, so one keeps that
+// much room only while it needs it.
+pub fn Queue.free_spare_room(edit self) {
+  is_bulky = @long_bytes.size > usual_long_bytes
+  if @was_bulky and not is_bulky { @long_bytes.shrink_to_fit() }
+  @was_bulky = is_bulky
+}
 
 // It takes only the values whose hashes are in the range.
 pub data Batch { hashes: HashRange, queues: [Queue; region_count] }
