@@ -1011,3 +1011,56 @@ test "examples are shown, and put in order, as if they were kept whole" (
     expect line.cut_text(", and").0 == "  not found: {expected.join(", ")}"
   })
 }
+
+const note = "Datos de 2024\n\n\"Los montos son en pesos.\nFuente: SHCP\n"
+
+fn with_small_pile(scene: fn()) {
+  files: [(Str, [u8])] = [
+    ("d/padron.csv", "rfc\nAAA\nBBB\nCCC\n"),
+    ("d/pagos.csv", "folio,rfc\nP1,AAA\nP2,BBB\nP3,CCC\nP4,AAA\n"),
+  ]
+
+  scenarios.run(main, autostart: false, files: files, scene)
+}
+
+fn skip_warning(name: Str, line: Int) -> Text {
+  "fieldlinks: {name}: skipped, since a quote isn't closed at line {line}\n"
+}
+
+fn quote_refusal(name: Str, line: Int) -> CommandResult {
+  refusal("{name}: line {line}: a quote isn't closed where its cell ends")
+}
+
+test "a note with an unclosed quote is skipped, unless it's named" with scenarios {
+  stdout = """
+    File          Rows  Fields  Separator
+    d/padron.csv     3       1  none
+    d/pagos.csv      4       2  comma
+
+    Likely links: 1
+
+    d/pagos.csv:rfc -> d/padron.csv:rfc
+      values found: 3 of 3 (100.0%), among the target's 3
+
+    """
+  with_small_pile(() => {
+    write_file("d/LEEME.txt", note)
+    expect run_command("d") == CommandResult { stdout, stderr: skip_warning("d/LEEME.txt", 3) }
+    expect run_command("d d/LEEME.txt") == quote_refusal("d/LEEME.txt", 3)
+  })
+}
+
+test "a table's file isn't taken for a note" with scenarios {
+  with_small_pile(() => {
+    write_file("d/pagos_2023.txt", "folio,rfc\nP1,AAA\nP2,BBB\nP3,CCC\nP4,AAA\n")
+    write_file("d/pagos_2024.txt", "folio,rfc\nP5,AAA\nP6,\"BBB\nP7,CCC\n")
+    expect run_command("d --table pagos=d/pagos_*") == quote_refusal("d/pagos_2024.txt", 3)
+  })
+}
+
+test "a folder with only a note has no data files" with scenarios {
+  scenarios.run(main, autostart: false, files: [("d/LEEME.txt", note)], () => {
+    stderr = skip_warning("d/LEEME.txt", 3) + "fieldlinks: no data files were found\n"
+    expect run_command("d") == CommandResult { exit_code: 2, stderr }
+  })
+}
