@@ -1064,3 +1064,64 @@ test "a folder with only a note has no data files" with scenarios {
     expect run_command("d") == CommandResult { exit_code: 2, stderr }
   })
 }
+
+// The first is ahead of the data files in their folder, and the second is after them.
+table NoteName | name: Str         | is_text: Bool {
+  usual        | "d/LEEME.txt"     | true
+  capitals     | "d/z/notas.TXT"   | true
+  data_file    | "d/notas.txt.csv" | false
+}
+
+// What else the command line says, where @ stands for the note's name.
+table Mention  | arguments: Str                  | is_of_note: Bool {
+  nothing      | "d"                             | false
+  folder_twice | "d ./d"                         | false
+  no_header    | "d --no-header"                 | false
+  other_table  | "d --table t=d/pag*"            | false
+  other_layout | "d --header-line d/pagos.csv=0" | false
+  argument     | "@ d"                           | true
+  other_path   | "d ./@"                         | true
+  separator    | "d --separator @=comma"         | true
+  header_line  | "d --header-line @=0"           | true
+  pattern      | "d --table t=d/*"               | true
+}
+
+test "just a small, unnamed .txt is skipped for a quote, and then it's as if it weren't there" (
+  file: NoteName,
+  mention: Mention,
+  pieces: List<Piece>,
+) with scenarios {
+  set_time_limit(120s)
+
+  // The drawn text comes last, so that it can end at the limit or just past it.
+  (ending, size) = (joined(pieces) + each("", "\n\"x"), each(0, 16_384, 16_385))
+  contents = "Notas\n".pad_end(size - ending.size, '\n') + ending
+  arguments = mention.arguments.replace("@", file.name)
+  with_small_pile(() => {
+    without = run_command(arguments)
+    write_file(file.name, contents)
+    found = run_command(arguments)
+
+    // Naming the file shows whether it has such a quote, and where.
+    named = run_command("{arguments} {file.name}")
+    may_skip = file.is_text and contents.size <= 16_384 and not mention.is_of_note
+    if may_skip and named.exit_code != 0 {
+      line = named.stderr.split(' ').get(3)?.trim_suffix(":").to_int() else 0
+      expect named == quote_refusal(file.name, line)
+      stderr = skip_warning(file.name, line) + without.stderr
+      expect found == CommandResult { ..without, stderr }
+    } else {
+      expect found == named
+    }
+  })
+}
+
+test "a table can have the name of a note that's skipped" with scenarios {
+  with_small_pile(() => {
+    command = "d --table d/LEEME.txt=d/pagos.csv"
+    without = run_command(command)
+    write_file("d/LEEME.txt", note)
+    expect run_command(command)
+      == CommandResult { stdout: without.stdout, stderr: skip_warning("d/LEEME.txt", 3) }
+  })
+}
