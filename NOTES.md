@@ -23,6 +23,7 @@
     decimals, never changes a link, a count or an example. Nothing is rounded.
 13. For every file that's read, I'm warned of any rows with too few or too many cells, with the exact
     count, however the work is split.
+14. With a note skipped, I get the report that I'd get if it weren't there.
 
 ## Other rules
 - "Nearly all" is 95% of a field's distinct values, however many rows each is in, unless
@@ -60,7 +61,9 @@
 - Under `--no-header`, a file is as wide as its first row or its usual row, whichever is wider.
 - A quote opens a cell at its start, or after plain spaces there. After anything else, including a
   tab or a no-break space, it's ordinary text. One that opens a cell and swallows later rows stops
-  the run.
+  the run, unless its file is skipped as a note.
+- A file with several names, as through a link, is a note only if each was found in a folder and ends
+  in `.txt`. A table can have the name of a note that's skipped.
 - A field with a blank or repeated heading is named by its position, as in `column 3`.
 - A pattern, like a correction, can spell a file's name with `�` or as it really is. It takes every
   file that it matches either way. A table can't have either spelling as its name.

@@ -46,6 +46,18 @@ It exits with 0 whether or not there are links, with 2 for a bad option or a fil
 read, and with 3 if the report couldn't be written, or 141 if that's because a pipe was closed.
 NOTES.md has the finer rules.
 
+## Notes among the data
+
+A quote that opens a cell and isn't closed stops the run, unless its file looks like a note, such as
+`LEEME.txt`. That file is skipped with a warning, and you get the report that you'd get without it.
+All of these have to be true:
+
+- Its name ends in `.txt`, in capitals or not, and it has at most 16,384 bytes.
+- It was only found in a folder. No argument, `--separator` or `--header-line` names it, and no
+  `--table` pattern matches it.
+
+A note with no such quote is read as data.
+
 ## Correcting a layout
 
 Each file's separator and header are guessed. **A guess can be wrong without a warning,** and that

@@ -64,6 +64,14 @@ pub fn Grouping.groups(self, names: [Text]) -> List<Group> {
   groups.values()
 }
 
+// Says whether any table's pattern matches the file with this name.
+pub fn Grouping.takes(self, name: Text) -> Bool {
+  @tables.any(argument => {
+    argument.cut('=').1 is some(pattern)
+      and matches_file(pattern, name, corrections.spellings_of([name])[0])
+  })
+}
+
 // `owners` has the name of each file's table.
 fn add_to_table(argument: Str, names: [Text], spellings: [Text], edit owners: [Text?]) {
   (name, some(pattern)) = argument.cut('=') else fail Problem.bad_table
@@ -73,7 +81,7 @@ fn add_to_table(argument: Str, names: [Text], spellings: [Text], edit owners: [T
 
   var has_match = false
   for file, edit owner in owners {
-    if not matches(pattern, spellings[file]) and not matches(pattern, names[file]) { continue }
+    if not matches_file(pattern, names[file], spellings[file]) { continue }
     if owner is some(other) and other != name { fail Problem.in_two_tables(names[file], other) }
     owner = name
     has_match = true
@@ -90,6 +98,10 @@ fn add_rename(argument: Str, typed: Text, edit groups: Map<Text, Group>) {
   spelling = printf.replace_control_chars(old_name)
   if group.renames.has(spelling) { fail Problem.renamed_twice }
   group.renames[spelling] = Rename { new_name: printf.replace_control_chars(new_name), typed }
+}
+
+fn matches_file(pattern: Str, name: Str, spelling: Str) -> Bool {
+  matches(pattern, spelling) or matches(pattern, name)
 }
 
 // A star stands for any bytes. Taking each piece between stars where it first appears leaves the

@@ -90,6 +90,10 @@ fn find_links(options: Options) -> (Pile, Survey) {
     warn("{name}: skipped, since it isn't named like delimited text")
   }
 
+  for note in pile.notes {
+    warn("{note.name}: skipped, since a quote isn't closed at line {note.line}")
+  }
+
   if pile.files.is_empty() { fail NoFiles {} }
   settings = Settings {
     zeros: ZeroRules {

@@ -1012,7 +1012,7 @@ test "examples are shown, and put in order, as if they were kept whole" (
   })
 }
 
-const note = "Datos de 2024\n\n\"Los montos son en pesos.\nFuente: SHCP\n"
+const readme = "Datos de 2024\n\n\"Los montos son en pesos.\nFuente: SHCP\n"
 
 fn with_small_pile(scene: fn()) {
   files: [(Str, [u8])] = [
@@ -1044,7 +1044,7 @@ test "a note with an unclosed quote is skipped, unless it's named" with scenario
 
     """
   with_small_pile(() => {
-    write_file("d/LEEME.txt", note)
+    write_file("d/LEEME.txt", readme)
     expect run_command("d") == CommandResult { stdout, stderr: skip_warning("d/LEEME.txt", 3) }
     expect run_command("d d/LEEME.txt") == quote_refusal("d/LEEME.txt", 3)
   })
@@ -1059,7 +1059,7 @@ test "a table's file isn't taken for a note" with scenarios {
 }
 
 test "a folder with only a note has no data files" with scenarios {
-  scenarios.run(main, autostart: false, files: [("d/LEEME.txt", note)], () => {
+  scenarios.run(main, autostart: false, files: [("d/LEEME.txt", readme)], () => {
     stderr = skip_warning("d/LEEME.txt", 3) + "fieldlinks: no data files were found\n"
     expect run_command("d") == CommandResult { exit_code: 2, stderr }
   })
@@ -1120,7 +1120,7 @@ test "a table can have the name of a note that's skipped" with scenarios {
   with_small_pile(() => {
     command = "d --table d/LEEME.txt=d/pagos.csv"
     without = run_command(command)
-    write_file("d/LEEME.txt", note)
+    write_file("d/LEEME.txt", readme)
     expect run_command(command)
       == CommandResult { stdout: without.stdout, stderr: skip_warning("d/LEEME.txt", 3) }
   })

@@ -35,6 +35,16 @@ expect_text err "it can't be read twice"
 expect_exit 2 "$PROGRAM" missing
 expect_text err 'no such file or folder'
 
+# A note is skipped, unless an argument names it by another of its names.
+mkdir folder
+cp padron folder/padron.csv
+printf '"Los montos son en pesos.\n' > folder/LEEME.txt
+ln folder/LEEME.txt alias.txt
+expect_exit 0 "$PROGRAM" folder
+expect_text err "folder/LEEME.txt: skipped, since a quote isn't closed at line 1"
+expect_exit 2 "$PROGRAM" folder alias.txt
+expect_text err "folder/LEEME.txt: line 1: a quote isn't closed where its cell ends"
+
 # One long line, such as JSON in a .txt file, is read as a header with a great many empty fields.
 awk 'BEGIN { for (n = 0; n < 500000; n++) printf "%d,", n }' > line
 expect_exit 0 timeout 60 "$PROGRAM" line pagos padron
