@@ -1125,3 +1125,58 @@ test "a table can have the name of a note that's skipped" with scenarios {
       == CommandResult { stdout: without.stdout, stderr: skip_warning("d/LEEME.txt", 3) }
   })
 }
+
+test "a run of 20-digit serial numbers may be chance" with scenarios {
+  expected = """
+    File   Rows  Fields  Separator
+    a.csv    31       1  none
+    b.csv     3       1  none
+
+    Likely links: 0
+
+    Weaker links, which may be chance: 1
+
+    b.csv:folio -> a.csv:folio
+      values found: 3 of 3 (100.0%), among the target's 31
+
+    """
+  rows = List.filled_by(31, at => "202400000000000000{10 + at}\n")
+  with_tool(() => {
+    write_file("a.csv", "folio\n{rows.join("")}")
+    write_file("b.csv", "folio\n{rows[..3].join("")}")
+    expect run_command("a.csv b.csv") == CommandResult { stdout: expected }
+  })
+}
+
+test "serial numbers count up to 30 digits, and those that are 2^64 apart aren't a run"
+    with scenarios {
+  expected = """
+    File   Rows  Fields  Separator
+    a.csv     8       3  comma
+    b.csv     3       3  comma
+
+    Likely links: 2
+
+    b.csv:de31 -> a.csv:de31
+      values found: 3 of 3 (100.0%), among the target's 8
+
+    b.csv:dispersos -> a.csv:dispersos
+      values found: 3 of 3 (100.0%), among the target's 8
+
+    Weaker links, which may be chance: 1
+
+    b.csv:de30 -> a.csv:de30
+      values found: 3 of 3 (100.0%), among the target's 8
+
+    """
+  rows = List.filled_by(8, at => {
+    scattered = i128(at + 1) * (i128(u64.max_value()) + 1) + 7
+    "00{"9".repeat(29)}{at + 2},1{at.zero_pad(30)},{scattered}\n"
+  })
+
+  with_tool(() => {
+    write_file("a.csv", "de30,de31,dispersos\n{rows.join("")}")
+    write_file("b.csv", "de30,de31,dispersos\n{rows[..3].join("")}")
+    expect run_command("a.csv b.csv") == CommandResult { stdout: expected }
+  })
+}
