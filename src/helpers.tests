@@ -64,3 +64,15 @@ pub fn hash_of(value: [u8]) -> u64 {
   if value.size > value_keys.max_inline_bytes { return value_keys.hash_long(value) }
   value_keys.hash_short(key_of(value))
 }
+
+// Reads a whole number of up to 30 digits, not counting leading zeros, a digit at a time.
+pub fn plain_number(value: [u8]) -> i128? {
+  var number: i128 = 0, digits = 0
+  for byte in value {
+    number = 10 * number + i128(try byte.to_digit(10))
+    if number > 0 { digits += 1 }
+    if digits > 30 { return none }
+  }
+
+  if value.is_empty() { none } else { number }
+}

@@ -90,11 +90,11 @@ fn expect_as_modeled(survey: Survey, columns: [Column], min_match: Int) {
   for target, target_values in sets {
     expect survey.counts.fields[target].filled == columns[target].size
     expect survey.counts.fields[target].distinct == target_values.size
-    numbers = target_values.keys().filter_map(value => value.to_int())
+    numbers = target_values.keys().filter_map(value => helpers.plain_number(value))
     expect survey.counts.fields[target].numbers == numbers.size
     if not numbers.is_empty() {
-      expect survey.counts.fields[target].lowest == numbers.min()
-      expect survey.counts.fields[target].highest == numbers.max()
+      expect i128(survey.counts.fields[target].lowest) == numbers.min()
+      expect i128(survey.counts.fields[target].highest) == numbers.max()
     }
 
     for source, source_values in sets {
@@ -450,4 +450,29 @@ test "the examples of long values take little more room than the report shows of
   survey = Survey.of(pile_of(columns), settings, 50)
   examples = survey.links.flat_map(link => survey.mismatches.examples(link))
   expect examples.size == 12 and examples.sum(example => example.value.size) <= 12 * 2 * 120
+}
+
+type DigitCount = Int where 3 <= it <= 34
+type PaddingCount = Int where 0 <= it <= 12
+
+test "a run of serial numbers is seen up to 30 digits, however it's padded, shared and split" (
+  digits: DigitCount,
+  padding: PaddingCount,
+  seed: u32,
+) {
+  var rng = random.new(seed), start = "0".repeat(padding) + "{1 + rng.below(9)}"
+  for _ in 3..digits { start.add("{rng.below(10)}") }
+  run = List.filled_by(20, at => "{start}{10 + at}")
+
+  // Some of the target's values are in one field, some in two and some in three.
+  columns = [run, run[2..6].list() + run[2..3].list(), run[4..9].list()]
+  settings = Settings {
+    zeros: all_matter,
+    max_bytes: each(1200, 1 << 20),
+    max_bookmarks: each(0, 1_000_000),
+  }
+
+  survey = Survey.of(pile_of(columns), settings, 50)
+  expect Link { source: 1, target: 0 }.may_be_chance(survey.counts) == (digits <= 30)
+  expect_as_modeled(survey, columns, 50)
 }
