@@ -126,6 +126,8 @@ With `--match-numbers` those are one value in every file, and so are `2.5` and `
 
 ## Limits
 
+- A link to a run of serial numbers may be chance, and is then listed apart. In judging that, a whole
+  number can have up to 30 digits, not counting leading zeros. A longer one doesn't count as a number.
 - The encoding is judged cell by cell, so that files of mixed encodings work. A Windows-1252 cell can
   pass for UTF-8 and not match, as `JOSÉ` does with a no-break space after it.
 - `--memory` leaves out the counts of pairs, the report's own text and the longest row. With 16,000

@@ -25,7 +25,8 @@ pub fn Link.may_be_chance(self, counts: Overlaps) -> Bool {
 
 // Most of its values are whole numbers, and they fill at least half of their range.
 fn is_serial(field: FieldCounts) -> Bool {
-  2 * field.numbers > field.distinct and 2 * field.numbers > field.highest - field.lowest
+  numbers = field.numbers
+  2 * numbers.count > field.distinct and 2 * numbers.count > numbers.highest - numbers.lowest
 }
 
 pub fn propose(counts: Overlaps, min_match: Percent) -> List<Link> {

@@ -1,3 +1,5 @@
+import ./helpers
+
 // Each column is given as its cells, with spaces between them.
 fn counts_of(columns: [Str]) -> Overlaps {
   var counts = Overlaps.new(columns.size), holders = Map<Text, List<Field>>()
@@ -8,7 +10,7 @@ fn counts_of(columns: [Str]) -> Overlaps {
     }
   }
 
-  for value, fields in holders { counts.count_value(value.parse_digits(10), fields) }
+  for value, fields in holders { counts.count_value(helpers.plain_number(value), fields) }
   counts
 }
 

@@ -1,31 +1,18 @@
 // Counts each field's values, and those that each pair of fields has in common.
 import ./field_masks { Column, Field, block_rows }
+import ./whole_numbers { Numbers }
 
 // With fewer values than this in an average column, it's quicker to count a block row by row.
 const sparse_column = 12
 
 // `filled` counts a field's cells that aren't blank, and `distinct` counts its different values.
-// `numbers` counts those that are whole numbers, which run from `lowest` to `highest`.
-pub data FieldCounts {
-  filled: Size = 0,
-  distinct: Size = 0,
-  numbers: Size = 0,
-  lowest: Int = Int.max_value(),
-  highest: Int = 0,
-}
-
-inline fn FieldCounts.count_number(edit self, number: Int) {
-  @numbers += 1
-  @lowest = min(@lowest, number)
-  @highest = max(@highest, number)
-}
+// `numbers` has those that are whole numbers.
+pub data FieldCounts { filled: Size = 0, distinct: Size = 0, numbers: Numbers = Numbers {} }
 
 inline fn FieldCounts.join(edit self, other: FieldCounts) {
   @filled += other.filled
   @distinct += other.distinct
-  @numbers += other.numbers
-  @lowest = min(@lowest, other.lowest)
-  @highest = max(@highest, other.highest)
+  @numbers.join(other.numbers)
 }
 
 // A pair's count is at pairs[higher][lower]. A row is empty until its field shares a value.
@@ -50,14 +37,18 @@ pub fn Overlaps.count_cells(edit self, field: Field, filled: Size) {
   @fields[field].filled += filled
 }
 
-// Counts values that are in no other field, and aren't numbers.
+// Counts values that are in no other field. Any numbers among them also go to `note_numbers`.
 pub inline fn Overlaps.count_unshared(edit self, field: Field, count: Size) {
   @fields[field].distinct += count
 }
 
+pub fn Overlaps.note_numbers(edit self, field: Field, numbers: Numbers) {
+  @fields[field].numbers.join(numbers)
+}
+
 // Counts a value, given the fields that hold it and, if it's a whole number, which. Each different
 // value has to be counted once, by just one of these methods.
-pub inline fn Overlaps.count_value(edit self, number: Int?, holders: [Field]) {
+pub inline fn Overlaps.count_value(edit self, number: i128?, holders: [Field]) {
   // The value counts once for each field that has it, and once for each pair of those.
   claim if has_no_repeats(holders) { adds_distinct(old @fields, @fields, holders) }
   claim if has_no_repeats(holders) { adds_pairs(old @pairs, @pairs, holders) }
@@ -67,7 +58,7 @@ pub inline fn Overlaps.count_value(edit self, number: Int?, holders: [Field]) {
     invariant if has_no_repeats(holders) { adds_pairs(old @pairs, @pairs, holders[..at]) }
 
     @fields[field].distinct += 1
-    if number is some(whole) { @fields[field].count_number(whole) }
+    if number is some(whole) { @fields[field].numbers.add(whole) }
     spec before = @pairs
     for done, other in holders[..at] {
       invariant if has_no_repeats(holders) {
@@ -101,7 +92,7 @@ spec fn adds_pairs(before: [List<Size>], after: [List<Size>], holders: [Field]) 
 }
 
 // Counts a block of values. `numbers` has an item for each row.
-pub simd fn Overlaps.count_block(edit self, numbers: [Int?], columns: [Column]) {
+pub simd fn Overlaps.count_block(edit self, numbers: [i128?], columns: [Column]) {
   bits = columns.sum(column => field_masks.count_in_both(column.rows, column.rows))
   if bits < sparse_column * columns.size { return @count_by_rows(numbers, columns) }
 
@@ -111,7 +102,7 @@ pub simd fn Overlaps.count_block(edit self, numbers: [Int?], columns: [Column]) 
     counts.distinct += field_masks.count_in_both(column.rows, column.rows)
     if has_numbers {
       field_masks.each_row(column.rows, row => {
-        if numbers[row] is some(whole) { counts.count_number(whole) }
+        if numbers[row] is some(whole) { counts.numbers.add(whole) }
       })
     }
 
@@ -123,7 +114,7 @@ pub simd fn Overlaps.count_block(edit self, numbers: [Int?], columns: [Column]) 
   }
 }
 
-fn Overlaps.count_by_rows(edit self, numbers: [Int?], columns: [Column]) {
+fn Overlaps.count_by_rows(edit self, numbers: [i128?], columns: [Column]) {
   var holders = List.filled(min(numbers.size, block_rows), List<Field>())
   for column in columns {
     field_masks.each_row(column.rows, row => holders[row].push(column.field))

@@ -21,7 +21,7 @@ test "a block is counted as its values are one by one, however sparse it is" (se
   (rows, one_in) = (each(1, 70, block_rows), each(2, 60))
   var rng = random.new(seed), singly = Overlaps.new(9), together = Overlaps.new(9)
   var columns = List.filled_by(5, at => Column { field: 2 * at, rows: [0; 8] })
-  numbers = List.filled_by(rows, _ => Size.of(rng.below(100) - 50).map(number => Int(number)))
+  numbers = List.filled_by(rows, _ => Size.of(rng.below(100) - 50).map(number => i128(number)))
   for row, number in numbers {
     var holders = List<Field>()
     for edit column in columns {

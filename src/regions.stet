@@ -7,6 +7,7 @@ import ./buckets {
 import ./field_masks { Field, Format, Mask, Pool }
 import ./long_values { Place, Store, is_bookmark, is_long, place_in }
 import ./value_keys
+import ./whole_numbers { Numbers }
 
 // A region is crowded when this share of its words are taken.
 pub const crowded_percent = 85
@@ -22,7 +23,8 @@ const bytes_per_recall = 3 * 8
 // A hash picks one of the first `homes` buckets, and the rest are for what spills past them.
 // `load` counts the words that are taken, or that are likely to be too few to use. `bookmarks`
 // counts each field's values that are known only by a bookmark, and `to_recall` has the words of
-// those that have been replaced by a value with the same hash, and have yet to be read back.
+// those that have been replaced by a value with the same hash, and have yet to be read back. The
+// sweep doesn't read bookmarks, so `bookmarked_numbers` has the whole numbers among those values.
 pub type Region {
   format: Format,
   buckets: List<Bucket>,
@@ -33,6 +35,7 @@ pub type Region {
   pub readonly load: Size,
   pub readonly entries_added: Size = 0,
   pub readonly bookmarks: List<Size> = [],
+  pub readonly bookmarked_numbers: List<Numbers> = [],
   to_recall: List<u64> = [],
 }
 
@@ -134,6 +137,7 @@ simd fn Region.add_long(
   var doubtful = List<LongEntry>(), added: Size = 0
   edit store = @store
   edit bookmarks = @bookmarks
+  edit numbers = @bookmarked_numbers
   edit pool = @pools[long_pool]
   taken = entries.last_items(count)
   probe(
@@ -155,6 +159,10 @@ simd fn Region.add_long(
         bucket[used] = entry.word
         if entry.field >= bookmarks.size { bookmarks.grow_to(entry.field + 1, 0) }
         bookmarks[entry.field] += 1
+        if whole_numbers.parse(bytes[entry.start..entry.end]) is some(number) {
+          if entry.field >= numbers.size { numbers.grow_to(entry.field + 1, Numbers {}) }
+          numbers[entry.field].add(number)
+        }
       } else {
         bucket[used] = store.add(entry.word, bytes[entry.start..entry.end], pool.first(entry.field))
       }
@@ -178,7 +186,12 @@ inline fn Region.add_doubtful(edit self, entry: LongEntry, value: [u8]) {
   // A field is added to a stored value's mask only if every byte is the same.
   claim before Store.set_mask(store, word, _) { store.value(word) == value }
 
-  if place_in(entry.word) == long_values.recalled { @bookmarks[entry.field] -= 1 }
+  if place_in(entry.word) == long_values.recalled {
+    // The sweep will count it. It's still in its field, so the range of the numbers stays right.
+    @bookmarks[entry.field] -= 1
+    if whole_numbers.parse(value) is not none { @bookmarked_numbers[entry.field].count -= 1 }
+  }
+
   edit pool = @pools[long_pool]
   var at = home_of(long_values.hash_in(entry.word), @homes)
   loop {
@@ -284,7 +297,10 @@ pub fn Region.read_value(self, address: Address, edit value: List<u8>) {
 }
 
 // Returns the value at this address, if it's a whole number.
-pub inline fn Region.number(self, address: Address, edit scratch: List<u8>) -> Int? {
-  if address.pool == long_pool { return @store.value(u64(address.position)).parse_digits(10) }
+pub inline fn Region.number(self, address: Address, edit scratch: List<u8>) -> i128? {
+  if address.pool == long_pool {
+    return whole_numbers.parse(@store.value(u64(address.position)))
+  }
+
   value_keys.number(words_from(@buckets, address.position), edit scratch)
 }

@@ -91,10 +91,10 @@ fn expect_as_modeled(survey: Survey, columns: [Column], min_match: Int) {
     expect survey.counts.fields[target].filled == columns[target].size
     expect survey.counts.fields[target].distinct == target_values.size
     numbers = target_values.keys().filter_map(value => helpers.plain_number(value))
-    expect survey.counts.fields[target].numbers == numbers.size
+    expect survey.counts.fields[target].numbers.count == numbers.size
     if not numbers.is_empty() {
-      expect i128(survey.counts.fields[target].lowest) == numbers.min()
-      expect i128(survey.counts.fields[target].highest) == numbers.max()
+      expect survey.counts.fields[target].numbers.lowest == numbers.min()
+      expect survey.counts.fields[target].numbers.highest == numbers.max()
     }
 
     for source, source_values in sets {

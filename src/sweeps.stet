@@ -4,7 +4,7 @@ import cores
 import parallel
 import ./batches { region_count }
 import ./bookmarks { Bookmarks }
-import ./field_masks { Field }
+import ./field_masks { Field, block_rows }
 import ./links { Link }
 import ./long_values { Place }
 import ./mismatches { Mismatches }
@@ -78,7 +78,10 @@ simd fn source_bookmarks(
 
 simd fn count_region(region: Region, edit counts: Overlaps) {
   for field, count in region.bookmarks { counts.count_unshared(field, count) }
-  var numbers = region.pools.map(pool => List<Int?>.filled(pool.rows, none))
+  for field, numbers in region.bookmarked_numbers { counts.note_numbers(field, numbers) }
+
+  // Each row's number, or -1. There may be millions, and an optional would take half as much again.
+  var numbers = region.pools.map(pool => List<i128>.filled(pool.rows, -1))
   var holders = List<Field>(), scratch = List<u8>()
   region.each_value(
     edit counts,
@@ -87,7 +90,7 @@ simd fn count_region(region: Region, edit counts: Overlaps) {
       pool = region.pools[address.pool]
       number = region.number(address, edit scratch)
       if pool.row_of(mask) is some(row) {
-        if number is not none { numbers[address.pool][row] = number }
+        if number is some(whole) { numbers[address.pool][row] = whole }
       } else {
         pool.list(mask, edit holders)
         total.count_value(number, holders)
@@ -96,7 +99,10 @@ simd fn count_region(region: Region, edit counts: Overlaps) {
   )
 
   for at, pool in region.pools {
-    pool.each_block((start, columns) => counts.count_block(numbers[at][start..], columns))
+    pool.each_block((start, columns) => {
+      block = numbers[at][start..].first_items(block_rows)
+      counts.count_block(block.map(whole => if whole < 0 { none } else { some(whole) }), columns)
+    })
   }
 }
 

@@ -10,6 +10,8 @@
 // Bytes are inverted, and padded with zeros. UTF-8 has no 0xff, so the padding shows the size.
 part proofs/value_keys
 
+import ./whole_numbers
+
 pub const max_numeral_bytes = 10
 pub const max_inline_bytes = 26
 
@@ -208,7 +210,7 @@ inline fn unpack_text(word: u64, edit value: List<u8>) {
 }
 
 // Returns the short value whose key starts `words`, if it's a whole number.
-pub inline fn number(words: [u64], edit scratch: List<u8>) -> Int? {
+pub inline fn number(words: [u64], edit scratch: List<u8>) -> i128? {
   packed = words[0] >> mask_bits
   if words[0] >> kind_shift == numeral_kind {
     if is_numeral_with_marks(words[0]) { return none }
@@ -218,13 +220,13 @@ pub inline fn number(words: [u64], edit scratch: List<u8>) -> Int? {
       if nibble != 0 { total = 10 * total + nibble + Int(numeral_offset) - '0' }
     }
 
-    return total
+    return i128(total)
   }
 
   if not u8.wrap(~packed).is_digit() { return none }
   scratch.clear()
   unpack(words, edit scratch)
-  scratch.parse_digits(10)
+  whole_numbers.parse(scratch)
 }
 
 // The marks are the numbers 2 to 5, whose top bit is clear and whose middle two differ.

@@ -7,7 +7,7 @@ fn expect_round_trip(value: [u8]) {
   expect found == value
   expect is_head(key[0]) and width_of(key[0]) == key.size
   expect key[1..].all(tail => tail != 0 and not is_head(tail))
-  expect number(key, edit found) == value.parse_digits(10)
+  expect number(key, edit found) == helpers.plain_number(value)
 }
 
 test "a value of any size comes back from its key" {

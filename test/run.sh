@@ -77,6 +77,14 @@ expect_exit 0 timeout 60 "$PROGRAM" digits --match-numbers --min-match 60
 expect_text out 'values found: 2 of 3'
 expect_text out 'not found: "2"'
 
+# A million serial numbers of 30 digits, most of which the table knows only by their bookmarks.
+awk 'BEGIN { print "folio"; for (n = 0; n < 1000000; n++) printf "202400000000000000000000%06d\n", n }' > serials
+head -n 1000 serials > some
+for memory in 1G 4M; do
+  expect_exit 0 timeout 60 "$PROGRAM" serials some --memory $memory
+  expect_text out 'Weaker links, which may be chance: 1'
+done
+
 expect_exit 0 "$PROGRAM" --help
 expect_text out usage
 expect_text out --match-numbers
