@@ -1,9 +1,7 @@
 # Notes
 
 ## Open questions
-- Should `--match-numbers` alone take `007` for `7`? They're the same number, but SPEC.md says that
-  leading zeros matter unless I say otherwise, and the ticket doesn't mention them. So rule 4 stands:
-  `007.0` is `007`, and is `7` only if `--ignore-leading-zeros` is given too.
+None.
 
 ## Rules that must always hold
 1. Every count that I'm shown is exact. Two different values are never taken for the same one.
@@ -37,6 +35,7 @@
   valid UTF-8 is read as Windows-1252.
 - An ignored leading zero has to be followed by a digit, so `000` is `0`, `012-A` is `12-A`, and `0.5`
   stays. A field with both `007` and `7` is then not unique.
+- `--match-numbers` alone keeps leading zeros, so `007.0` is `7` only with `--ignore-leading-zeros` too.
 - Two fields of one file or table can be linked, and two unique fields can each be the other's target.
 - A link "may be chance" if it rests on one value. It also may if its target is a run of serial
   numbers, and the source uses under half of them or is itself a unique run. These are listed last.
