@@ -83,12 +83,26 @@ pub fn Store.add(edit self, word: u64, value: [u8], mask: Mask) -> u64 {
   @longest = max(@longest, with_overhead(size))
 
   number = @pages.size - 1
-  edit page = @pages[number]
-  offset = number * page_bytes + page.size
+  start = @pages[number].size
+  put_record(edit @pages[number], value, mask)
+  stored = (word & ~place_mask) | u64(number * page_bytes + start)
+  prove place_in(stored) == number * page_bytes + start
+  prove page_of(stored) == number and start_in_page(stored) == start
+  stored
+}
+
+inline fn put_record(edit page: List<u8>, value: [u8], mask: Mask) {
+  claim value_at(page, (old page).size) == value and page.load_le64((old page).size) == mask
+  claim (old page).is_prefix_of(page)
+
   page.put_le64(mask)
   page.put_le64(u64(value.size))
   page.extend(value)
-  (word & ~place_mask) | u64(offset)
+}
+
+inline fn value_at(page: [u8], start: Size) -> [u8] {
+  record = page[start..]
+  record[header_bytes..][..Int(record.load_le64(8))]
 }
 
 // The allocator takes a little more than a page. A record that's larger has a page to itself, and
@@ -102,8 +116,7 @@ inline fn page_of(word: u64) -> Size { place_in(word) / page_bytes }
 inline fn start_in_page(word: u64) -> Size { place_in(word) % page_bytes }
 
 pub inline fn Store.value(self, word: u64) -> [u8] {
-  record = @pages[page_of(word)][start_in_page(word)..]
-  record[header_bytes..][..Int(record.load_le64(8))]
+  value_at(@pages[page_of(word)], start_in_page(word))
 }
 
 pub inline fn Store.mask(self, word: u64) -> Mask {
