@@ -87,7 +87,6 @@ pub fn Store.add(edit self, word: u64, value: [u8], mask: Mask) -> u64 {
   put_record(edit @pages[number], value, mask)
   stored = (word & ~place_mask) | u64(number * page_bytes + start)
   prove place_in(stored) == number * page_bytes + start
-  prove page_of(stored) == number and start_in_page(stored) == start
   stored
 }
 

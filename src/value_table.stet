@@ -83,6 +83,7 @@ pub fn flush(edit batch: Batch, expected: Size = 0, max_left: Size = 0) {
   for edit queue in batch.queues { queue.free_spare_room() }
   var wanted = regions_with_over(batch, 0), finished: Loan? = none, wait = waits.Wait {}
   loop {
+    // If nothing may be left, it goes on wanting each region that has entries waiting.
     invariant max_left > 0 or marks_waiting(wanted, batch)
 
     var loan = SharedTable.exchange(finished.take(), wanted, expected) else {
