@@ -146,7 +146,8 @@ divided into 16 regions, so that each core can fill one while the others fill th
   stored by columns, so that an overlap is a count of shared bits (src/field_masks.stet).
 - **A longer value takes one word,** with part of its hash and a bookmark to its cell. If that hash
   turns up again, the cell is read back, and the values are stored and compared byte by byte
-  (src/long_values.stet). So ids and titles that appear once are never stored.
+  (src/long_values.stet). So ids and titles that appear once are never stored. The rest are kept in
+  pages, which never grow.
 - **Cells are read a column at a time** (src/readers.stet), and a column's recent repeats are dropped
   before they reach the table (src/repeats.stet).
 
@@ -169,9 +170,10 @@ With its payments and its contracts as two tables, the same pile takes about a t
 
 On four cores, a run takes at most 100 MB more than `--memory`, for the rows that are being read and
 the spare room in lists. That leaves out:
-- the counts of pairs, which take up to 80 MB for 2,000 fields, and four times as much for twice as many
-- the links and their examples, which take about as much as the report's own text
-- the longest row, of which each core holds a few copies while it reads it
+- The counts of pairs. Those take up to 80 MB for 2,000 fields, and four times as much for twice as
+  many.
+- The links and their examples, which take about as much as the report's own text.
+- The longest row. Each core holds a few copies of the row that it's reading.
 
 `PROGRAM=tmp/fieldlinks slow/memory.py` measures this on piles of long values. It takes a few minutes,
 and writes up to 2 GB at a time.
@@ -188,7 +190,7 @@ it rests on are proved. Here is each, and where its proof stops.
 |-|-|-|
 | Links | Given the counts, a link is proposed exactly when its target has as many different values as filled cells, and has enough of the source's values. No field is linked to itself, or to one with which it has nothing in common. | The counts themselves, and so that a target really has no repeats. Which links may be chance, and which fields just miss being targets. |
 | Counting | Given the fields that hold a value, it counts once for each, and once for each pair. | That each value is counted, and only once. |
-| Mismatches | Given the fields that hold a value, it can be an example only for a link whose source has it and whose target doesn't. | Fetching each example's text, and showing the first three. |
+| Mismatches | Given the fields that hold a value, it can be an example only for a link whose source has it and whose target doesn't. | Fetching the start of each example's text, and showing the first three. |
 | Splitting the work | Every hash belongs to exactly one finished pass over the files, and new passes don't start forever. Adding two passes' counts loses no different value and no overlap. | That a pass ends, reads every row once, takes just its own hashes and has its counts added in. That the passes are few. |
 | Blanks | No value that's sent to the hash table is empty or starts with a space. | That `""` is a blank, and that no filled cell is left out. |
 | Leading zeros | The rule drops none unless you ask, and then just those before another digit. | That every cell's value follows the rule. |
@@ -206,6 +208,8 @@ These gaps are shared:
 - Reading a file is only tested: guessing its layout, finding its rows and cells, taking off quotes
   and decoding Windows-1252. It's proved that the shortcuts for plain cells take none that still
   has quotes, spaces or zeros to drop, or bytes to decode.
+- It's only tested that rows with too few or too many cells are counted exactly, that just the right
+  notes are skipped, and that skipping one changes nothing else.
 - It's only tested that each option reaches its rule and just the files that it's for, that the
   program keeps to `--memory`, and that the report prints what was found.
 - No proof rules out a crash, or that a good file is refused.

@@ -1,5 +1,8 @@
 # Reviews
 
+The four bugs below have since been fixed, and the question about `--match-numbers` is settled in
+NOTES.md.
+
 ## 2027-01-08, at 427cb1a
 
 One bug was found. No count was wrong for a well-formed file whose layout was given.
