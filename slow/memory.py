@@ -23,7 +23,7 @@ def run(folder, *options):
         return finished.stdout, 1024 * int(peak.read())
 
 
-def check(title, files, limits):
+def check(title, files, limits, *options):
     """Each file is given as its values, and each limit is in megabytes."""
     global failures
     with tempfile.TemporaryDirectory() as folder:
@@ -31,9 +31,9 @@ def check(title, files, limits):
             with open(f"{folder}/{number:03}.csv", "w") as file:
                 file.write("t\n")
                 file.writelines(f"{value}\n" for value in values)
-        whole, _ = run(folder)
+        whole, _ = run(folder, *options)
         for limit in limits:
-            report, peak = run(folder, "--memory", f"{limit}M")
+            report, peak = run(folder, *options, "--memory", f"{limit}M")
             is_good = report == whole and peak <= limit * MB + ALLOWED_OVER + len(report)
             failures += not is_good
             print(f"{'ok' if is_good else 'FAILED'}: {title}, {limit}M: {peak // MB} MB", flush=True)
@@ -58,6 +58,8 @@ check("three lists of 60 bytes", copies(3, 8_000_000, 60), [500])
 check("two lists of 140 KB", copies(2, 7000, 140_000), [250])
 check("two lists of 270 KB", copies(2, 4000, 270_000), [250])
 check("two lists of 1 MB", copies(2, 700, 1_100_000), [250])
+ids = [(f"T{n:029}" for n in range(rows)) for rows in [45_000_000, 500_000]]
+check("long values that are nearly all mismatches", ids, [500], "--min-match", "1")
 check("100 versions of 60 long values", versions(100, 57, 3, 30_000), [20])
 check("600 versions of 60 long values", versions(600, 57, 3, 3000), [20])
 check("250 versions of 3,150 long values", versions(250, 3000, 150, 170), [2, 20])

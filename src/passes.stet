@@ -27,6 +27,7 @@ pub data Settings {
   max_batch_bytes: Size = 1_700_000,
   places_per_job: Size = 1 << 13,
   max_narrow_rows: Size? = none,
+  max_places_at_once: Size? = none,
   max_bookmarks: PlaceCount = bookmarks.place_count,
 }
 

@@ -327,6 +327,13 @@ test "it agrees when long values are read back in several batches and jobs" {
   expect check_columns([long_ids(0, 40), long_ids(5, 50), long_ids(30, 55)], settings) == 1
 }
 
+test "it agrees when long mismatches are read back a few at a time, wherever the first ones are" {
+  var own = long_ids(200, 300)
+  own.rotate_left(each(0, 1, 50, 99))
+  settings = Settings { zeros: all_matter, max_bytes: 1 << 20, max_places_at_once: each(1, 2, 5) }
+  _ = check_columns([long_ids(0, 100) + own, long_ids(0, 130)], settings)
+}
+
 test "it agrees when the table fills only as long values are read back" {
   // Two different values with one hash in the table take room for just one until then.
   (first, second) = colliding_values("x".repeat(100), hash => u32.wrap(hash))
@@ -383,6 +390,7 @@ test "it agrees when it meets several limits at once" (
     max_batch_bytes: 40 * limits[0],
     places_per_job: limits[1],
     max_narrow_rows: limits[2],
+    max_places_at_once: limits[1],
     max_bookmarks: 1000 * limits[3],
   }
 

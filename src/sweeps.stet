@@ -18,6 +18,11 @@ import ./value_table { Table }
 const sweepers = 4
 const values_per_sweeper = 10_000
 
+// A place that's to be read back takes this much, in a list that doubles, is sorted and is turned
+// into offsets. A core takes as many at once as the table has left room for, or else a few.
+const bytes_per_place = 4 * 8
+const min_places_at_once = 1 << 18
+
 pub fn overlaps_in(found: Table, field_count: Size) -> Overlaps {
   parallel.fold(
     region_count,
@@ -33,6 +38,8 @@ pub fn mismatches_in(found: Table, pile: Pile, settings: Settings, wanted: [Link
   empty = Mismatches.new(pile.field_count(), wanted)
   marks = Bookmarks.new(pile, settings.max_bookmarks)
   count = min(sweepers, 1 + found.size() / values_per_sweeper)
+  affordable = found.bytes_left() / (count * bytes_per_place)
+  max_places = settings.max_places_at_once else max(affordable, min_places_at_once)
   parts = cores.map(List.filled_by(count, first => first), first => {
     var examples = copy empty
     for number in first..region_count by count {
@@ -40,10 +47,16 @@ pub fn mismatches_in(found: Table, pile: Pile, settings: Settings, wanted: [Link
       search_region(region, edit examples)
 
       // A value with a bookmark is in no other field.
-      places = source_bookmarks(region, pile, marks, empty)
-      marks.each_value(pile, settings.zeros, places, (value, field) => {
-        examples.consider([field], (edit into) => { into = value })
-      })
+      var unread = source_span(region, pile, marks, empty)
+      while unread.0 < unread.1 {
+        places = next_bookmarks(region, edit unread, max_places, place => {
+          empty.is_source(pile.fields[marks.column_at(place)])
+        })
+
+        marks.each_value(pile, settings.zeros, places, (value, field) => {
+          examples.consider([field], (edit into) => { into = value })
+        })
+      }
     }
 
     examples
@@ -54,25 +67,39 @@ pub fn mismatches_in(found: Table, pile: Pile, settings: Settings, wanted: [Link
   all
 }
 
-// Returns the places of the bookmarks in links' sources, in order.
-simd fn source_bookmarks(
-  region: Region,
-  pile: Pile,
-  marks: Bookmarks,
-  examples: Mismatches,
-) -> List<Place> {
-  var places = List<Place>(), start = Int.max_value(), end = 0
+// Returns a span of places that has all of the region's bookmarks in links' sources.
+fn source_span(region: Region, pile: Pile, marks: Bookmarks, examples: Mismatches) -> (Int, Int) {
+  var start = Int.max_value(), end = 0
   for column, field in pile.fields {
     has_bookmarks = region.bookmarks.get(field) is some(count) and count > 0
     if not has_bookmarks or not examples.is_source(field) { continue }
     (start, end) = (min(start, marks.span(column).0), marks.span(column).1)
   }
 
-  if start > end { return places }
-  region.each_bookmark(start, end, place => {
-    if examples.is_source(pile.fields[marks.column_at(place)]) { places.push(place) }
+  (start, end)
+}
+
+// Takes a stretch off the front of the span, and returns its wanted bookmarks in order. The stretch
+// is halved for as long as it has too many.
+simd fn next_bookmarks(
+  region: Region,
+  edit span: (Int, Int),
+  max_places: Int,
+  is_wanted: fn(Place) -> Bool,
+) -> List<Place> {
+  require max_places > 0
+
+  var places = List<Place>(), end = span.1
+  region.each_bookmark(span.0, span.1, place => {
+    if place >= end or not is_wanted(place) { return }
+    places.push(place)
+    while places.size > max_places {
+      end = (span.0 + end) / 2
+      places.retain(kept => kept < end)
+    }
   })
 
+  span.0 = end
   places.sorted()
 }
 

@@ -185,7 +185,7 @@ fn Table.plan_growth(edit self, final_load: F64) {
 }
 
 // The longest value isn't counted, since no split of the work could make it any smaller.
-fn Table.bytes_left(self) -> Int { @max_bytes - @bytes_used() + @longest }
+pub fn Table.bytes_left(self) -> Int { @max_bytes - @bytes_used() + @longest }
 
 fn Table.bytes_used(self) -> Int {
   bucket_bytes * region_count * @homes + @usage.sum(usage => usage.extra_bytes)
