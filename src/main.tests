@@ -1126,6 +1126,67 @@ test "a table can have the name of a note that's skipped" with scenarios {
   })
 }
 
+test "a table can't have the name of a small .txt file that turns out to be data" with scenarios {
+  with_small_pile(() => {
+    write_file("d/lista.txt", "rfc\nAAA\n")
+    option = "--table d/lista.txt=d/pagos.csv"
+    expect run_command("d {option}")
+      == refusal("{option}: a table can't have the name of a file that's being read")
+
+    // That's only known once the files are read, so an unreadable one is reported first.
+    write_file("d/roto.csv", readme)
+    expect run_command("d {option}") == quote_refusal("d/roto.csv", 3)
+  })
+}
+
+test "a note of 16,384 bytes is skipped, and one byte more stops the run" with scenarios {
+  stdout = """
+    File          Rows  Fields  Separator
+    d/padron.csv     3       1  none
+    d/pagos.csv      4       2  comma
+
+    Table p: 1 file, 4 rows, 2 fields
+      d/pagos.csv
+
+    Likely links: 1
+
+    p:rfc -> d/padron.csv:rfc
+      values found: 3 of 3 (100.0%), among the target's 3
+
+    """
+  name = "d/doc/NOTAS.TXT"
+  note = "Notas\n\"Montos en pesos.\nFuente: SHCP\n{"texto\n".repeat(2724)}"
+  with_small_pile(() => {
+    write_file(name, note.pad_end(16_384, '\n'))
+    expect run_command("d --table p=d/pag*")
+      == CommandResult { stdout, stderr: skip_warning(name, 2) }
+    write_file(name, note.pad_end(16_385, '\n'))
+    expect run_command("d --table p=d/pag*") == quote_refusal(name, 2)
+  })
+}
+
+test "the files that aren't named like data are warned of before the notes" with scenarios {
+  with_small_pile(() => {
+    write_file("d/LEEME.txt", readme)
+    write_file("d/informe.pdf", "x\n")
+    other = "fieldlinks: d/informe.pdf: skipped, since it isn't named like delimited text\n"
+    expect run_command("d").stderr == other + skip_warning("d/LEEME.txt", 3)
+  })
+}
+
+test "a bad option is refused before any file is read" with scenarios {
+  with_small_pile(() => {
+    write_file("d/a.csv", "id,rfc\n1,\"AAA\n2,BBB\n")
+    expect run_command("d --table p=d/pag* --rename q:rfc=clave")
+      == refusal("--rename q:rfc=clave: no --table has that name")
+
+    // Of several, it's the first.
+    option = "--table d/padron.csv=d/pag*"
+    expect run_command("d {option} --table q --rename q")
+      == refusal("{option}: a table can't have the name of a file that's being read")
+  })
+}
+
 test "a run of 20-digit serial numbers may be chance" with scenarios {
   expected = """
     File   Rows  Fields  Separator
