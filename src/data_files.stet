@@ -8,6 +8,10 @@ import ./layouts { Layout }
 const byte_order_mark = "\u{feff}"
 const first_sample_bytes = 1 << 14
 
+// The header is read along with the rows that end within this many bytes, and an unclosed quote in
+// any of those is refused then.
+pub const header_chunk_bytes = 1 << 14
+
 // The sample goes on this far past its lines, since the last of them may be inside a quoted cell.
 const sample_margin_bytes = 1 << 20
 
@@ -234,7 +238,7 @@ pub fn DataFile.locate_quote(self, start: Int, rows: [u8]) -> Unreadable {
 
 // If the next chunk has only empty lines, this just moves past them.
 fn DataFile.read_header(edit self, has_header: Bool) {
-  rows = @read_rows(@data_start, first_sample_bytes)
+  rows = @read_rows(@data_start, header_chunk_bytes)
   (headings, size) = layouts.first_row(rows, @layout.separator) catch UnclosedQuote(_) {
     fail @locate_quote(@data_start, rows)
   }

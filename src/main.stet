@@ -86,14 +86,7 @@ fn find_links(options: Options) -> (Pile, Survey) {
   grouping = Grouping { tables: options.tables, renames: options.renames }
   paths = options.files.map(file => file.path())
   pile = Pile.gather(paths, not options.no_header, given, grouping)
-  for name in pile.skipped {
-    warn("{name}: skipped, since it isn't named like delimited text")
-  }
-
-  for note in pile.notes {
-    warn("{note.name}: skipped, since a quote isn't closed at line {note.line}")
-  }
-
+  for skipped in pile.skipped { warn(skipped.message()) }
   if pile.files.is_empty() { fail NoFiles {} }
   settings = Settings {
     zeros: ZeroRules {

@@ -1,37 +1,26 @@
-// Gathers the files that the user named, and numbers their fields.
-import io
-import ./corrections { Correction, Corrections }
-import ./data_files { DataFile, Unreadable }
+// The files that are being read, with their columns and fields numbered.
+import ./corrections { Corrections }
+import ./data_files { DataFile }
 import ./field_masks { Field }
 import ./file_tables { FileTable }
 import ./groupings { Grouping }
-
-const extensions: List<Text> = [".csv", ".tsv", ".psv", ".tab", ".txt", ".dat"]
-
-// Inspecting a file this small reads all of its rows, so any unclosed quote is met then.
-const max_note_bytes = 16_384
-
-// A file that was taken for a note and skipped, since it has an unclosed quote at this line.
-pub data Note { name: Text, line: Int }
-
-// `may_be_note` says that it's a small .txt file, and that nothing on the command line names it.
-data Listed { path: Path, name: Text, may_be_note: Bool }
+import ./listings { Listing }
+import ./selections { Selection, Skipped }
 
 // A column belongs to one file, and its values are counted for one field. In a table, several
 // files' columns share a field.
 pub type ColumnNumber = Size
 
 // `first_columns` has each file's first column, `fields` has each column's field, and `labels` has
-// each field's name, as FILE:FIELD or TABLE:FIELD. `skipped` names the files in folders that
-// weren't taken for data.
+// each field's name, as FILE:FIELD or TABLE:FIELD. `skipped` has the files in folders that
+// weren't taken for data, in the order that they're warned of.
 pub type Pile {
   pub readonly files: List<DataFile> = [],
   pub readonly first_columns: List<ColumnNumber> = [],
   pub readonly fields: List<Field> = [],
   pub readonly labels: List<Text> = [],
   pub readonly tables: List<FileTable> = [],
-  pub readonly skipped: List<Text> = [],
-  pub readonly notes: List<Note> = [],
+  pub readonly skipped: List<Skipped> = [],
 }
   // The columns are numbered through the files in order, with no number skipped or shared.
   claim @first_columns.size == @files.size and @fields.size == columns_in(@files)
@@ -49,41 +38,13 @@ pub fn Pile.gather(
   given: Corrections = Corrections {},
   grouping: Grouping = Grouping {},
 ) -> Pile {
-  (found, skipped) = list_files(paths)
-  var listed = take found
-  by_file = given.by_file(listed.map(file => file.name))
-  for at, edit file in listed {
-    if by_file[at] != Correction {} or grouping.takes(file.name) { file.may_be_note = false }
-  }
-
-  // A bad option is refused before any file is read. Tables are made once the notes are known.
-  _ = grouping.groups(listed.filter(file => not file.may_be_note).map(file => file.name))
-  (files, notes) = inspect_files(listed, has_headers, by_file)
-  tables = grouping.groups(files.map(file => file.name)).map(group => FileTable.of(group, files))
+  Selection { files, groups, skipped } =
+    Selection.of(Listing.of(paths), has_headers, given, grouping)
+  tables = groups.map(group => FileTable.of(group, files))
   (labels, fields) = number_fields(files, tables)
-  var pile = Pile { labels, tables, skipped, notes }
+  var pile = Pile { labels, tables, skipped }
   for at, file in take files { pile.add(file, fields[at]) }
   pile
-}
-
-fn inspect_files(
-  listed: [Listed],
-  has_headers: Bool,
-  by_file: [Correction],
-) -> (List<DataFile>, List<Note>) {
-  var files = List<DataFile>(), notes = List<Note>()
-  for at, entry in listed {
-    file = DataFile.inspect(entry.path, has_headers, by_file[at]) catch Unreadable(problem) {
-      :unclosed_quote(name, line) = problem else fail problem
-      if not entry.may_be_note { fail problem }
-      notes.push(Note { name, line })
-      continue
-    }
-
-    files.push(file)
-  }
-
-  (files, notes)
 }
 
 // Says whether columns share a field only if they're in different files of one table.
@@ -130,53 +91,6 @@ fn number_fields(files: [DataFile], tables: [FileTable]) -> (List<Text>, List<Li
   (labels, fields)
 }
 
-// Returns the files to read, and the names of those that are skipped. A folder stands for the data
-// files anywhere below it, apart from hidden ones.
-fn list_files(paths: [Path]) -> (List<Listed>, List<Text>) {
-  var named = List<Listed>(), others = List<io.WalkEntry>()
-  for path in paths {
-    if io.stat(path)?.kind != :folder {
-      named.push(Listed { path, name: path.display(), may_be_note: false })
-      continue
-    }
-
-    for entry in io.walk(path, below => not is_hidden(below)) {
-      if entry.stat.kind is :folder or is_hidden(entry.name) { continue }
-      if extensions.any(extension => entry.name.ends_with_no_case_ascii(extension)) {
-        is_text = entry.name.ends_with_no_case_ascii(".txt")
-        named.push(Listed { path: entry.path, name: entry.path.display(), may_be_note: is_text })
-      } else {
-        others.push(entry)
-      }
-    }
-  }
-
-  // A file that's named twice is read once, or each of its unique fields would link to itself. One
-  // that's missing is refused when its turn comes.
-  var positions = Map<(Int, Int), Int>(), files = List<Listed>()
-  for file in take named {
-    stat = io.stat(file.path) else {
-      files.push(file)
-      continue
-    }
-
-    may_be_note = file.may_be_note and stat.size <= max_note_bytes
-    at = positions.get_or_insert(identity(stat), files.size)
-    if at == files.size { files.push(file) }
-    if not may_be_note { files[at].may_be_note = false }
-  }
-
-  // Any of the others may also have been named by itself, or be in a folder that was named twice.
-  var seen = Set.of(positions.keys()), skipped = List<Text>()
-  for entry in others {
-    if seen.add(identity(entry.stat)) { skipped.push(entry.path.display()) }
-  }
-
-  (files, skipped)
-}
-
-fn identity(stat: io.Stat) -> (Int, Int) { (stat.device, stat.inode) }
-
 pub fn Pile.field_count(self) -> Size { @labels.size }
 
 // Returns the field of each of this file's columns.
@@ -194,5 +108,3 @@ fn Pile.add(edit self, take file: DataFile, fields: [Field]) {
   @fields.extend(fields)
   @files.push(file)
 }
-
-fn is_hidden(below: Str) -> Bool { below.split('/').any(name => name.starts_with(".")) }

@@ -1,3 +1,4 @@
+import io
 import system { FakeDisk }
 
 with Fs, Disk, FileInfo, FileControl = FakeDisk.new()
@@ -14,7 +15,7 @@ test "a folder gives its data files, and a file that's named again is read once"
   pile = Pile.gather(["d", "d/a.csv"], true)
   expect pile.labels == ["d/2024/B.TXT:x", "d/2024/B.TXT:y", "d/a.csv:z"]
   expect pile.first_columns == [0, 2] and pile.fields == [0, 1, 2]
-  expect pile.skipped == ["d/libro.xlsx"]
+  expect pile.skipped == [:not_named_like_data("d/libro.xlsx")]
 }
 
 test "a file is either read or called skipped, once, however often and wherever it's named" {

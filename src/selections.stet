@@ -1,0 +1,74 @@
+// Decides which of the listed files are read, and which are skipped as notes.
+import ./corrections { Correction, Corrections }
+import ./data_files { DataFile, Unreadable }
+import ./groupings { Group, Grouping }
+import ./listings { Listed, Listing }
+
+const max_note_bytes = 16_384
+
+// A file can only be skipped while it's inspected, so that has to meet every quote in a note.
+claim max_note_bytes <= data_files.header_chunk_bytes
+
+// Each holds the file's name. A note has an unclosed quote at that line.
+pub type Skipped = not_named_like_data(Text) | note(Text, line: Int)
+
+pub fn Skipped.message(self) -> Text {
+  match self {
+    :not_named_like_data(name) => "{name}: skipped, since it isn't named like delimited text"
+    :note(name, line) => "{name}: skipped, since a quote isn't closed at line {line}"
+  }
+}
+
+// A listed file, and what the options say of it.
+data Candidate { listed: read Listed, correction: Correction, is_in_table: Bool }
+
+// A small .txt file that nothing on the command line names is a note, if it has an unclosed quote.
+fn Candidate.may_be_note(self) -> Bool {
+  is_text = is_text_name(@listed.name) and @listed.aliases.all(alias => is_text_name(alias))
+  is_named = @listed.is_argument or @correction != Correction {} or @is_in_table
+  is_text and @listed.size <= max_note_bytes and not is_named
+}
+
+fn is_text_name(name: Str) -> Bool { name.ends_with_no_case_ascii(".txt") }
+
+// The groups give their files by their positions in `files`.
+pub data Selection { files: List<DataFile>, groups: List<Group>, skipped: List<Skipped> }
+
+pub fn Selection.of(
+  listing: Listing,
+  has_headers: Bool,
+  given: Corrections,
+  grouping: Grouping,
+) -> Selection {
+  by_file = given.by_file(listing.files.map(file => file.name))
+  var candidates = List<Candidate>()
+  for at, listed in listing.files {
+    is_in_table = grouping.takes(listed.name)
+    candidates.push(Candidate { listed, correction: by_file[at], is_in_table })
+  }
+
+  // A bad option is refused before any file is read. Tables are made once the notes are known.
+  _ = grouping.groups(candidates.filter(it => not it.may_be_note()).map(it => it.listed.name))
+  var files = List<DataFile>()
+  var skipped = listing.others.map(name => Skipped.not_named_like_data(name))
+  for candidate in candidates {
+    match take candidate.inspect(has_headers) {
+      :rows(file) => files.push(file)
+      :note(line) => skipped.push(:note(candidate.listed.name, line))
+    }
+  }
+
+  groups = grouping.groups(files.map(file => file.name))
+  Selection { files, groups, skipped }
+}
+
+type Inspected = rows(DataFile) | note(line: Int)
+
+fn Candidate.inspect(self, has_headers: Bool) -> Inspected {
+  file = DataFile.inspect(@listed.path, has_headers, @correction) catch Unreadable(problem) {
+    if problem is :unclosed_quote(_, line) and @may_be_note() { return :note(line) }
+    fail problem
+  }
+
+  :rows(file)
+}
