@@ -10,7 +10,7 @@ fn table_of(headers: [Str], renames: List<Text> = []) -> FileTable {
     DataFile.inspect("./f{at}", true)
   })
 
-  groups = Grouping { tables: ["t=*"], renames }.groups(files.map(file => file.name))
+  groups = groupings.groups_of(Grouping { tables: ["t=*"], renames }, files.map(file => file.name))
   FileTable.of(groups[0], files)
 }
 

@@ -5,7 +5,7 @@ import ./corrections
 // Each use of the two options, as it was typed.
 pub data Grouping { tables: List<Text> = [], renames: List<Text> = [] }
 
-// The files that make one table, by their positions in the pile, in order. `renames` go by the
+// The files that make one table, by their positions, in order. `renames` go by the
 // old name, as the report spells it.
 pub data Group { name: Text, files: List<Int>, renames: Map<Text, Rename> = Map() }
 
@@ -39,14 +39,45 @@ pub fn Problem.message(self) -> Text {
   }
 }
 
-// Returns the tables in the order of their first files, given the names of the pile's files.
-pub fn Grouping.groups(self, names: [Text]) -> List<Group> {
+// One use of --table, which may yet be refused. `files` has the positions of the files that its
+// pattern matches, and `namesakes` those of the files that have its name.
+data Request { typed: Text, name: Text, pattern: Text, files: List<Int>, namesakes: List<Int> }
+
+// The options, matched with the listed files. A file that no pattern takes may be skipped as a
+// note, so which files are being read isn't known yet.
+pub type TablePlan { names: [Text], requests: List<Request>, renames: [Text], taken: Set<Int> }
+
+pub fn TablePlan.new(options: Grouping, names: [Text]) -> TablePlan {
   spellings = corrections.spellings_of(names)
-  var owners = List<Text?>.filled(names.size, none)
-  for argument in @tables {
-    add_to_table(argument, names, spellings, edit owners) catch problem {
-      fail BadGrouping { typed: "--table {argument}", problem }
-    }
+  requests = options.tables.map(argument => Request.of(argument, names, spellings))
+  var taken = Set<Int>()
+  for request in requests { taken.extend(request.files) }
+  TablePlan { names, requests, renames: options.renames, taken }
+}
+
+fn Request.of(argument: Str, names: [Text], spellings: [Text]) -> Request {
+  (name, rest) = argument.cut('=')
+  pattern = rest else ""
+  var files = List<Int>(), namesakes = List<Int>()
+  for file, real in names {
+    if matches(pattern, spellings[file]) or matches(pattern, real) { files.push(file) }
+    if name == spellings[file] or name == real { namesakes.push(file) }
+  }
+
+  Request { typed: "--table {argument}", name, pattern, files, namesakes }
+}
+
+// Says whether any table's pattern matches this file.
+pub fn TablePlan.takes(self, file: Int) -> Bool { @taken.has(file) }
+
+// Returns the tables in the order of their first files, or refuses the first bad option. `is_read`
+// says which files are already sure to be read.
+pub fn TablePlan.groups(self, is_read: [Bool]) -> List<Group> {
+  var owners = List<Text?>.filled(@names.size, none)
+  for request in @requests {
+    request.check_form()
+    request.check_name(is_read)
+    request.add_files(@names, edit owners)
   }
 
   var groups = Map<Text, Group>()
@@ -64,30 +95,34 @@ pub fn Grouping.groups(self, names: [Text]) -> List<Group> {
   groups.values()
 }
 
-// Says whether any table's pattern matches the file with this name.
-pub fn Grouping.takes(self, name: Text) -> Bool {
-  @tables.any(argument => {
-    argument.cut('=').1 is some(pattern)
-      and matches_file(pattern, name, corrections.spellings_of([name])[0])
-  })
+// Refuses a table that has the name of a file which is being read.
+pub fn TablePlan.check_names(self, is_read: [Bool]) {
+  for request in @requests { request.check_name(is_read) }
+}
+
+fn Request.check_form(self) {
+  if @name.is_empty() or @pattern.is_empty() { fail @refusal(:bad_table) }
+  if @name.has(':') { fail @refusal(:colon_in_name) }
+}
+
+fn Request.check_name(self, is_read: [Bool]) {
+  if @namesakes.any(file => is_read[file]) { fail @refusal(:named_like_file) }
 }
 
 // `owners` has the name of each file's table.
-fn add_to_table(argument: Str, names: [Text], spellings: [Text], edit owners: [Text?]) {
-  (name, some(pattern)) = argument.cut('=') else fail Problem.bad_table
-  if name.is_empty() or pattern.is_empty() { fail Problem.bad_table }
-  if name.has(':') { fail Problem.colon_in_name }
-  if names.has(name) or spellings.has(name) { fail Problem.named_like_file }
+fn Request.add_files(self, names: [Text], edit owners: [Text?]) {
+  if @files.is_empty() { fail @refusal(:no_match) }
+  for file in @files {
+    if owners[file] is some(other) and other != @name {
+      fail @refusal(:in_two_tables(names[file], other))
+    }
 
-  var has_match = false
-  for file, edit owner in owners {
-    if not matches_file(pattern, names[file], spellings[file]) { continue }
-    if owner is some(other) and other != name { fail Problem.in_two_tables(names[file], other) }
-    owner = name
-    has_match = true
+    owners[file] = @name
   }
+}
 
-  if not has_match { fail Problem.no_match }
+fn Request.refusal(self, take problem: Problem) -> BadGrouping {
+  BadGrouping { typed: @typed, problem }
 }
 
 fn add_rename(argument: Str, typed: Text, edit groups: Map<Text, Group>) {
@@ -98,10 +133,6 @@ fn add_rename(argument: Str, typed: Text, edit groups: Map<Text, Group>) {
   spelling = printf.replace_control_chars(old_name)
   if group.renames.has(spelling) { fail Problem.renamed_twice }
   group.renames[spelling] = Rename { new_name: printf.replace_control_chars(new_name), typed }
-}
-
-fn matches_file(pattern: Str, name: Str, spelling: Str) -> Bool {
-  matches(pattern, spelling) or matches(pattern, name)
 }
 
 // A star stands for any bytes. Taking each piece between stars where it first appears leaves the

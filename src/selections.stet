@@ -1,7 +1,7 @@
 // Decides which of the listed files are read, and which are skipped as notes.
 import ./corrections { Correction, Corrections }
 import ./data_files { DataFile, Unreadable }
-import ./groupings { Group, Grouping }
+import ./groupings { Group, Grouping, TablePlan }
 import ./listings { Listed, Listing }
 
 const max_note_bytes = 16_384
@@ -40,25 +40,36 @@ pub fn Selection.of(
   given: Corrections,
   grouping: Grouping,
 ) -> Selection {
-  by_file = given.by_file(listing.files.map(file => file.name))
+  names = listing.files.map(file => file.name)
+  by_file = given.by_file(names)
+  plan = TablePlan.new(grouping, names)
   var candidates = List<Candidate>()
   for at, listed in listing.files {
-    is_in_table = grouping.takes(listed.name)
-    candidates.push(Candidate { listed, correction: by_file[at], is_in_table })
+    candidates.push(Candidate { listed, correction: by_file[at], is_in_table: plan.takes(at) })
   }
 
-  // A bad option is refused before any file is read. Tables are made once the notes are known.
-  _ = grouping.groups(candidates.filter(it => not it.may_be_note()).map(it => it.listed.name))
-  var files = List<DataFile>()
+  // A bad option is refused before any file is read.
+  var is_read = candidates.map(candidate => not candidate.may_be_note())
+  var groups = plan.groups(is_read)
+
+  var files = List<DataFile>(), positions = List<Int>()
   var skipped = listing.others.map(name => Skipped.not_named_like_data(name))
-  for candidate in candidates {
+  for at, candidate in candidates {
+    positions.push(files.size)
     match take candidate.inspect(has_headers) {
-      :rows(file) => files.push(file)
-      :note(line) => skipped.push(:note(candidate.listed.name, line))
+      :rows(file) => {
+        files.push(file)
+        is_read[at] = true
+      }
+      :note(line) => skipped.push(:note(names[at], line))
     }
   }
 
-  groups = grouping.groups(files.map(file => file.name))
+  // A table can have the name of a note, but not of a file that turned out to be data.
+  plan.check_names(is_read)
+
+  // No table has a note, but its files move up past those that were skipped.
+  for edit group in groups { group.files = group.files.map(at => positions[at]) }
   Selection { files, groups, skipped }
 }
 
