@@ -2,13 +2,19 @@
 import server/scenarios { CommandResult, run_command, start_command, write_file }
 import ./cells { Separator }
 
+// Runs the scene on a machine that has these files, each given as its path and its text.
+pub fn with_files(files: [(Str, Str)], scene: fn()) {
+  scenarios.run(
+    main,
+    autostart: false,
+    files: files.map(((path, text)) => (path, text.bytes)),
+    scene,
+  )
+}
+
 const payments = "pago,proveedor\nP1,007\nP2,007\nP3,008\nP4,\nP5,9\n"
 const suppliers = "clave;nombre\n007;Peña\n008;Sol\n009;Luna\n;Mar\n ;Río\n"
-
-fn with_tool(scene: fn()) {
-  files: [(Str, [u8])] = [("d/pagos.csv", payments), ("d/padron.csv", suppliers)]
-  scenarios.run(main, autostart: false, files: files, scene)
-}
+const supplier_pile: [(Str, Str)] = [("d/pagos.csv", payments), ("d/padron.csv", suppliers)]
 
 test "a link is reported with its counts" with scenarios {
   expected = """
@@ -23,13 +29,13 @@ test "a link is reported with its counts" with scenarios {
       not found: "9"
 
     """
-  with_tool(() => {
+  with_files(supplier_pile, () => {
     expect run_command("d --min-match 60") == CommandResult { stdout: expected }
   })
 }
 
 test "by default, a link needs 95% of the source's values" with scenarios {
-  with_tool(() => {
+  with_files([], () => {
     found = each(94, 95)
     rows = List.filled_by(100, n => if n < found { "C{n},C{n}\n" } else { "C{n},\n" })
     write_file("f", "a,b\n{rows.join("")}")
@@ -39,8 +45,7 @@ test "by default, a link needs 95% of the source's values" with scenarios {
 }
 
 test "an escape in a heading never reaches the terminal" with scenarios {
-  with_tool(() => {
-    write_file("f", "a\u{1b},b\u{1b}\nA,A\nB,B\nC,C\nD,D\nD,\n")
+  with_files([("f", "a\u{1b},b\u{1b}\nA,A\nB,B\nC,C\nD,D\nD,\n")], () => {
     report = run_command("f").stdout
     expect report.contains("f:a\u{fffd} -> f:b\u{fffd}") and report.contains("f:a\u{fffd} has 4")
     expect not report.contains("\u{1b}")
@@ -48,7 +53,7 @@ test "an escape in a heading never reaches the terminal" with scenarios {
 }
 
 test "leading zeros matter unless the user says otherwise" with scenarios {
-  with_tool(() => {
+  with_files(supplier_pile, () => {
     expect run_command("d").stdout.contains("Likely links: 0")
     expect run_command("d --ignore-leading-zeros").stdout.contains("3 of 3 (100.0%)")
 
@@ -60,7 +65,7 @@ test "leading zeros matter unless the user says otherwise" with scenarios {
 }
 
 test "a file in Windows-1252, with no header, links to one in UTF-8" with scenarios {
-  with_tool(() => {
+  with_files([], () => {
     write_file("viejo", concat(["Pe", [u8(0xf1)], "a\r\nSol\r\n"]))
     write_file("nuevo", "1,Sol\n2,Peña\n3,Mar\n")
     report = run_command("viejo nuevo --no-header").stdout
@@ -69,16 +74,14 @@ test "a file in Windows-1252, with no header, links to one in UTF-8" with scenar
 }
 
 test "without a header, a short first row doesn't hide the last field" with scenarios {
-  with_tool(() => {
-    write_file("pagos", "P1,5\nP2,5,A\nP3,5,B\nP4,5,B\n")
-    write_file("padron", "A\nB\nC\n")
+  with_files([("pagos", "P1,5\nP2,5,A\nP3,5,B\nP4,5,B\n"), ("padron", "A\nB\nC\n")], () => {
     report = run_command("pagos padron --no-header").stdout
     expect report.contains("pagos:column 3 -> padron:column 1\n  values found: 2 of 2")
   })
 }
 
 test "commas in the lines of a quoted cell aren't taken for the file's separator" with scenarios {
-  with_tool(() => {
+  with_files(supplier_pile, () => {
     goods = "\"Partida 1, gasas\nPartida 2, vendas\""
     write_file("d/pagos.csv", "proveedor;objeto\n007;{goods}\n008;{goods}\n008;{goods}\n")
     finished = run_command("d")
@@ -88,15 +91,13 @@ test "commas in the lines of a quoted cell aren't taken for the file's separator
 }
 
 test "empty quotes are blank, even with a no-break space after them" with scenarios {
-  with_tool(() => {
-    write_file("f", "a,b\n\"\"\u{a0},\"\"\u{a0}\n")
+  with_files([("f", "a,b\n\"\"\u{a0},\"\"\u{a0}\n")], () => {
     expect run_command("f").stdout.ends_with("Likely links: 0\n")
   })
 }
 
 test "months that happen to be among serial numbers are set apart" with scenarios {
-  with_tool(() => {
-    write_file("f", "id,mes\n1,1\n2,1\n3,2\n4,2\n5,2\n")
+  with_files([("f", "id,mes\n1,1\n2,1\n3,2\n4,2\n5,2\n")], () => {
     report = run_command("f").stdout
     expect report.contains(
       "Likely links: 0\n\nWeaker links, which may be chance: 1\n\nf:mes -> f:id"
@@ -112,15 +113,14 @@ test "one repeated value rules a target out, and the report says so" with scenar
       d/padron.csv:clave has 4 values in 5 cells
 
     """
-  with_tool(() => {
+  with_files(supplier_pile, () => {
     write_file("d/padron.csv", suppliers + "9;Otra\n008;Sol SA\n")
     expect run_command("d").stdout.ends_with(expected)
   })
 }
 
 test "the links with the most values found come first" with scenarios {
-  with_tool(() => {
-    write_file("f", "key,few,many\na,a,a\nb,b,b\nc,b,c\nd,b,c\n")
+  with_files([("f", "key,few,many\na,a,a\nb,b,b\nc,b,c\nd,b,c\n")], () => {
     headings = run_command("f").stdout.lines().filter(line => line.contains("->")).join("\n")
     expect headings == "f:many -> f:key\nf:few -> f:key"
   })
@@ -133,7 +133,7 @@ test "whatever is left out gets a warning" with scenarios {
     fieldlinks: d/raro.csv: 2 rows have too few or too many cells, first at line 4
 
     """
-  with_tool(() => {
+  with_files(supplier_pile, () => {
     write_file("d/libro.xlsx", "")
     write_file("d/raro.csv", "Informe\na,b,c\n1,2,3\n4,5\n6,7,8,9\n")
     finished = run_command("d")
@@ -142,7 +142,7 @@ test "whatever is left out gets a warning" with scenarios {
 }
 
 test "a file that's read because it's named isn't said to be skipped" with scenarios {
-  with_tool(() => {
+  with_files(supplier_pile, () => {
     write_file("d/pagos.2024", payments)
     finished = run_command("d d/pagos.2024")
     expect finished.stdout.contains("d/pagos.2024") and finished.stderr == ""
@@ -150,7 +150,7 @@ test "a file that's read because it's named isn't said to be skipped" with scena
 }
 
 test "the report is the same when memory is short" with scenarios {
-  with_tool(() => {
+  with_files(supplier_pile, () => {
     write_file("d/a.csv", List.filled_by(1000, n => "C{n}\n").join(""))
     write_file("d/b.csv", List.filled_by(1000, n => "C{n + 4}\n").join(""))
     (whole, split) = (run_command("d"), run_command("d --memory 4K"))
@@ -165,7 +165,7 @@ fn refusal(message: Str) -> CommandResult {
 }
 
 test "bad input gives a reason, and no report" with scenarios {
-  with_tool(() => {
+  with_files(supplier_pile, () => {
     write_file("roto", "a,b\n1,\"2\n3,4\n")
     write_file("libro", "PK\u{3}\u{4}\0")
     expect run_command("d x") == refusal("x: no such file or folder")
@@ -181,13 +181,13 @@ test "bad input gives a reason, and no report" with scenarios {
 }
 
 test "a folder with no data files is refused" with scenarios {
-  scenarios.run(main, autostart: false, files: [("d/.oculto", "")], () => {
+  with_files([("d/.oculto", "")], () => {
     expect run_command("d") == refusal("no data files were found")
   })
 }
 
 test "a reader that goes away ends the tool with 141" with scenarios {
-  with_tool(() => {
+  with_files(supplier_pile, () => {
     process = start_command("d")
     process.close_output()
     expect process.wait_for_exit(1m) == 141
@@ -196,11 +196,6 @@ test "a reader that goes away ends the tool with 141" with scenarios {
 
 const register = "rfc,nombre\nAAA,Uno\nBBB,Dos\nCCC,Tres\n"
 const titled = "Pagos, 2024\nfolio,rfc,monto\nP1,AAA,10\nP2,BBB,20\nP3,AAA,10\n"
-
-fn with_register(name: Str, contents: Str, scene: fn()) {
-  files: [(Str, [u8])] = [("prov.csv", register), (name, contents)]
-  scenarios.run(main, autostart: false, files: files, scene)
-}
 
 test "a title that's taken for the header can be passed over" with scenarios {
   expected = """
@@ -214,7 +209,7 @@ test "a title that's taken for the header can be passed over" with scenarios {
       values found: 2 of 2 (100.0%), among the target's 3
 
     """
-  with_register("pagos.csv", titled, () => {
+  with_files([("prov.csv", register), ("pagos.csv", titled)], () => {
     expect run_command("prov.csv pagos.csv --header-line pagos.csv=2")
       == CommandResult { stdout: expected }
   })
@@ -232,14 +227,14 @@ test "headerless rows with commas in their amounts can be split at semicolons" w
       values found: 2 of 2 (100.0%), among the target's 3
 
     """
-  with_register("montos.csv", "AAA;1,50\nBBB;2,50\nAAA;3,50\n", () => {
+  with_files([("prov.csv", register), ("montos.csv", "AAA;1,50\nBBB;2,50\nAAA;3,50\n")], () => {
     options = "--separator montos.csv=semicolon --header-line montos.csv=0"
     expect run_command("prov.csv montos.csv {options}") == CommandResult { stdout: expected }
   })
 }
 
 test "a separator doesn't add its file to the pile" with scenarios {
-  with_register("pagos.csv", titled, () => {
+  with_files([("prov.csv", register), ("pagos.csv", titled)], () => {
     reason = "that file isn't being read. Spell it as the report's table of files does"
     expect run_command("prov.csv --separator pagos.csv=comma")
       == refusal("--separator pagos.csv=comma: {reason}")
@@ -248,7 +243,7 @@ test "a separator doesn't add its file to the pile" with scenarios {
 
 test "a file that's named twice is corrected by the name that the report gives it" with scenarios {
   // Read by commas, it has an unclosed quote.
-  with_register("f", "a,b\nTUBO,\"A\n", () => {
+  with_files([("prov.csv", register), ("f", "a,b\nTUBO,\"A\n")], () => {
     expect run_command("f ./f --separator f=none").stdout.contains("f        1       1  none\n")
     expect run_command("f ./f --separator ./f=none").stderr.contains("./f=none: that file isn't")
   })
@@ -267,12 +262,12 @@ test "a header line overrides --no-header for its file, and isn't skipped as a t
       values found: 3 of 3 (100.0%), among the target's 3
 
     """
-  files: [(Str, [u8])] = [
+  files: [(Str, Str)] = [
     ("d/prov.csv", "AAA,Uno\nBBB,Dos\nCCC,Tres\n"),
     ("d/ramo=12.csv", "rfc,,\nAAA,1,x\nBBB,1,x\nCCC,1,x\nAAA,1,x\n"),
   ]
 
-  scenarios.run(main, autostart: false, files: files, () => {
+  with_files(files, () => {
     expect run_command("d --no-header --header-line d/ramo=12.csv=1")
       == CommandResult { stdout: expected }
   })
@@ -294,14 +289,14 @@ test "the separator is guessed from the header line on, and lines keep their num
   stderr = "fieldlinks: informe.csv: 1 row has too few or too many cells, first at line 6\n"
   titles = "\"Informe, pagos, 2024\r\n\r\nRamo 12, Salud, Toluca\r\n"
   rows = "folio|rfc|monto\r\nP1|AAA|10\r\nP2|BBB\r\nP3|AAA|10\r\n"
-  with_register("informe.csv", titles + rows, () => {
+  with_files([("prov.csv", register), ("informe.csv", titles + rows)], () => {
     expect run_command("prov.csv informe.csv --header-line informe.csv=4")
       == CommandResult { stdout, stderr }
   })
 }
 
 test "a header line past the end of the file is refused" with scenarios {
-  with_register("pagos.csv", titled, () => {
+  with_files([("prov.csv", register), ("pagos.csv", titled)], () => {
     reason = "line 6 can't be the header, since it's empty or past the end of the file"
     expect run_command("prov.csv pagos.csv --header-line pagos.csv=6")
       == refusal("pagos.csv: {reason}")
@@ -331,14 +326,14 @@ test "a quote after spaces opens a cell, in the header and in the rows" with sce
     `P5, "Uno, SA",AAA`,
   ]
 
-  with_register("pagos.csv", "{lines.join("\n")}\n", () => {
+  with_files([("prov.csv", register), ("pagos.csv", "{lines.join("\n")}\n")], () => {
     expect run_command("prov.csv pagos.csv --min-match 60") == CommandResult { stdout: expected }
   })
 }
 
 test "an unclosed quote after a space stops the run" with scenarios {
   contents = "folio, rfc, monto\nP1, AAA, 10\nP2, \"BBB, 20\nP3, AAA, 10\n"
-  with_register("pagos.csv", contents, () => {
+  with_files([("prov.csv", register), ("pagos.csv", contents)], () => {
     expect run_command("prov.csv pagos.csv")
       == refusal("pagos.csv: line 3: a quote isn't closed where its cell ends")
   })
@@ -397,7 +392,7 @@ test "a file is read with the separator that's given, whatever it holds, and no 
   drawn: List<List<Piece>>,
 ) with scenarios {
   rows = drawn_table(drawn, separator)
-  with_tool(() => {
+  with_files([], () => {
     contents = barely_quoted(rows, separator)
     expect_read_as(rows, separator, contents, "--separator f={separator.label}")
   })
@@ -412,7 +407,7 @@ test "a file is read from the header line that's given, whatever is above it, an
   titles = "{each("", "\u{feff}", "\0")}{joined(above)}\n"
   line = titles.replace("\r\n", "\n").replace("\r", "\n").count("\n") + 1
   options = "--separator f={separator.label} --header-line f="
-  with_tool(() => {
+  with_files([], () => {
     expect_read_as(rows, separator, titles + barely_quoted(rows, separator), "{options}{line}")
     expect_read_as(rows, separator, barely_quoted(rows[1..], separator), "{options}0")
   })
@@ -443,7 +438,7 @@ test "spaces before opening quotes never change what a run prints" (
   }))
 
   options = each("", "--no-header")
-  with_tool(() => {
+  with_files([], () => {
     results = [written, indented].map(version => {
       write_file("f", version.map(row => row.join("{Char(separator.byte)}")).join("\n"))
       run_command("f --min-match 1 {options}")
@@ -454,16 +449,12 @@ test "spaces before opening quotes never change what a run prints" (
   })
 }
 
-fn with_contracts(scene: fn()) {
-  files: [(Str, [u8])] = [
-    ("d/contratos_2023.csv", "contrato,rfc\nC1,AAA\nC2,BBB\nC3,AAA\n"),
-    ("d/contratos_2024.csv", "rfc;moneda;contrato\nBBB;MXN;C4\nCCC;MXN;C5\n"),
-    ("d/pagos.csv", "folio,num_contrato\nP1,C1\nP2,C4\nP3,C4\nP4,C2\n"),
-    ("d/prov.csv", "rfc,nombre\nAAA,Uno\nBBB,Dos\nCCC,Tres\nDDD,Cuatro\n"),
-  ]
-
-  scenarios.run(main, autostart: false, files: files, scene)
-}
+const contract_pile: [(Str, Str)] = [
+  ("d/contratos_2023.csv", "contrato,rfc\nC1,AAA\nC2,BBB\nC3,AAA\n"),
+  ("d/contratos_2024.csv", "rfc;moneda;contrato\nBBB;MXN;C4\nCCC;MXN;C5\n"),
+  ("d/pagos.csv", "folio,num_contrato\nP1,C1\nP2,C4\nP3,C4\nP4,C2\n"),
+  ("d/prov.csv", "rfc,nombre\nAAA,Uno\nBBB,Dos\nCCC,Tres\nDDD,Cuatro\n"),
+]
 
 test "files with different layouts are one source and one target" with scenarios {
   expected = """
@@ -486,7 +477,7 @@ test "files with different layouts are one source and one target" with scenarios
       values found: 3 of 3 (100.0%), among the target's 5
 
     """
-  with_contracts(() => {
+  with_files(contract_pile, () => {
     expect run_command("d --table contratos=d/contratos_*.csv")
       == CommandResult { stdout: expected }
   })
@@ -509,13 +500,13 @@ test "a value that's in two of a table's files spoils it as a target" with scena
       prov:clave has 5 values in 6 cells
 
     """
-  files: [(Str, [u8])] = [
+  files: [(Str, Str)] = [
     ("a.csv", "clave,nombre\n007,Uno\n150,Dos\n320,Tres\n"),
     ("b.csv", "clave,nombre\n7,Cuatro\n480,Cinco\n910,Seis\n"),
     ("pagos.csv", "folio,cve\nP1,150\nP2,320\nP3,150\n"),
   ]
 
-  scenarios.run(main, autostart: false, files: files, () => {
+  with_files(files, () => {
     expect run_command(
       "a.csv b.csv pagos.csv --table prov=a.csv --table prov=b.csv --ignore-leading-zeros"
     ) == CommandResult { stdout: expected }
@@ -551,7 +542,7 @@ test "a table can link to itself, and has its examples when memory is short" wit
       values found: 2 of 2 (100.0%), among the target's 7
 
     """
-  files: [(Str, [u8])] = [
+  files: [(Str, Str)] = [
     ("d/2023/pagos.csv", "folio,expediente\nP1,{id}-A\nP2,{id}-Z\nP3,{id}-B\n"),
     (
       "d/2024/pagos.csv",
@@ -562,7 +553,7 @@ test "a table can link to itself, and has its examples when memory is short" wit
     ("d/exp_3.csv", "expediente,titulo\n{id}-C,Papel\n{id}-D,Papel\n"),
   ]
 
-  scenarios.run(main, autostart: false, files: files, () => {
+  with_files(files, () => {
     tables = "--table exp=d/exp_* --table pagos=*pagos.csv --table pagos=d/2024/*"
     expect run_command("d {tables} --memory 4K --min-match 60")
       == CommandResult { stdout: expected }
@@ -595,7 +586,7 @@ test "headerless files line up by position, and a table stands where its first f
       values found: 2 of 2 (100.0%), among the target's 3
 
     """
-  files: [(Str, [u8])] = [
+  files: [(Str, Str)] = [
     ("z1.csv", "AAA,x\nAAA,x\n"),
     ("m.csv", "AAA,y\nBBB,y\nAAA,y\n"),
     ("z2.csv", "BBB,x,w\nBBB,x,w\n"),
@@ -603,7 +594,7 @@ test "headerless files line up by position, and a table stands where its first f
     ("uno.csv", "QQQ\n"),
   ]
 
-  scenarios.run(main, autostart: false, files: files, () => {
+  with_files(files, () => {
     expect run_command(
       "z1.csv m.csv z2.csv prov.csv uno.csv --table solo=uno.csv* --table z=z* --no-header"
     ) == CommandResult { stdout: expected }
@@ -611,7 +602,7 @@ test "headerless files line up by position, and a table stands where its first f
 }
 
 test "a table that can't be made gives a reason, and no report" with scenarios {
-  with_contracts(() => {
+  with_files(contract_pile, () => {
     expect run_command("d --table contratos=d/contratos_* --table nuevos=*2024.csv")
       == refusal("--table nuevos=*2024.csv: d/contratos_2024.csv is already in table contratos")
     reason = "no file that's being read matches. Spell it as the report's table of files does"
@@ -627,9 +618,7 @@ test "a table that can't be made gives a reason, and no report" with scenarios {
 }
 
 test "a table's block has commas in its counts, and no escapes" with scenarios {
-  with_tool(() => {
-    write_file("t1", "a\u{1b}\n{"x\n".repeat(1204)}")
-    write_file("t2\u{1b}", "")
+  with_files([("t1", "a\u{1b}\n{"x\n".repeat(1204)}"), ("t2\u{1b}", "")], () => {
     block = "Table t\u{fffd}: 2 files, 1,204 rows, 1 field\n  t1\n  t2\u{fffd} lacks a\u{fffd}\n"
     report = run_command("t1 't2\u{1b}' --table 't\u{1b}=t*'").stdout
     expect report.ends_with("\n\n{block}\nLikely links: 0\n")
@@ -654,7 +643,7 @@ test "renamed fields are matched, and a warning gives the real file and line" wi
 
     """
   stderr = "fieldlinks: c23.csv: 1 row has too few or too many cells, first at line 4\n"
-  files: [(Str, [u8])] = [
+  files: [(Str, Str)] = [
     ("c23.csv", "Contratos, 2023\nCODIGO,Nota: a=b,area\nC1,x,Salud\nC2\nC3,x,Salud\n"),
     ("c24.csv", "Código,contrato,nota\nC4,Obra,y\nC5,Obra,y\n"),
     ("pagos.csv", "folio,num_contrato\nP1,C1\nP2,C4\nP3,C4\nP4,C2\n"),
@@ -662,7 +651,7 @@ test "renamed fields are matched, and a warning gives the real file and line" wi
 
   renames = ["CODIGO=contrato", "Código=contrato", "contrato=tipo", "Nota: a=b=nota"]
   options = renames.map(rename => "--rename 'contratos:{rename}'").join(" ")
-  scenarios.run(main, autostart: false, files: files, () => {
+  with_files(files, () => {
     expect run_command(
       "c23.csv c24.csv pagos.csv --table contratos=c*.csv {options} --header-line c23.csv=2"
     ) == CommandResult { stdout, stderr }
@@ -670,7 +659,7 @@ test "renamed fields are matched, and a warning gives the real file and line" wi
 }
 
 test "a rename that can't be applied gives a reason, and no report" with scenarios {
-  with_contracts(() => {
+  with_files(contract_pile, () => {
     command = "d --table contratos=d/contratos_* --rename"
     expect run_command("{command} contratos:moneda=rfc")
       == refusal("d/contratos_2024.csv: it would have two fields named rfc in table contratos")
@@ -692,7 +681,7 @@ test "a code that was exported as a decimal matches, but only if the user asks" 
       values found: 3 of 3 (100.0%), among the target's 4
 
     """
-  files: [(Str, [u8])] = [
+  files: [(Str, Str)] = [
     (
       "partidas.csv",
       "partida,concepto\n21101,Papel\n26100,Gasolina\n35801,Limpieza\n51500,Equipo\n",
@@ -700,7 +689,7 @@ test "a code that was exported as a decimal matches, but only if the user asks" 
     ("pagos.csv", "folio,partida\nP1,21101.0\nP2,26100.00\nP3,\nP4,21101\nP5,\" 35801.0 \"\n"),
   ]
 
-  scenarios.run(main, autostart: false, files: files, () => {
+  with_files(files, () => {
     expect run_command("partidas.csv pagos.csv --match-numbers")
       == CommandResult { stdout: expected }
     unlinked = expected.cut_text("Likely").0 + "Likely links: 0\n"
@@ -722,7 +711,7 @@ test "a number that isn't found is shown, and put in order, without its trailing
       not found: "10", "10-A", "2.05", and 1 more
 
     """
-  files: [(Str, [u8])] = [
+  files: [(Str, Str)] = [
     (
       "tasas.csv",
       "tasa,nombre\n0,Cero\n2.50,Baja\n100.0,Total\n1,Uno\n16,General\n8,Frontera\n35,Alta\n"
@@ -734,7 +723,7 @@ test "a number that isn't found is shown, and put in order, without its trailing
     ),
   ]
 
-  scenarios.run(main, autostart: false, files: files, () => {
+  with_files(files, () => {
     expect run_command("tasas.csv pagos.csv --match-numbers --min-match 40")
       == CommandResult { stdout: expected }
   })
@@ -753,7 +742,7 @@ test "what only looks like a number is compared as it's written" with scenarios 
       not found: "-7.0", ".50", "1.2.0", and 4 more
 
     """
-  files: [(Str, [u8])] = [
+  files: [(Str, Str)] = [
     (
       "claves.csv",
       "clave;nombre\n7;a\n-7;b\n0.5;c\n.5;d\nA7;e\n1.2;f\n40;g\n900;h\nB1;i\nB2;j\nB3;k\n",
@@ -765,7 +754,7 @@ test "what only looks like a number is compared as it's written" with scenarios 
     ),
   ]
 
-  scenarios.run(main, autostart: false, files: files, () => {
+  with_files(files, () => {
     expect run_command("claves.csv usos.csv --match-numbers --min-match 20")
       == CommandResult { stdout: expected }
   })
@@ -783,12 +772,12 @@ test "two spellings of one number are a repeat" with scenarios {
       prov.csv:clave has 4 values in 5 cells
 
     """
-  files: [(Str, [u8])] = [
+  files: [(Str, Str)] = [
     ("prov.csv", "clave,nombre\n150,Uno\n320,Dos\n150.0,Tres\n480,Cuatro\n910,Cinco\n"),
     ("pagos.csv", "folio,cve\nP1,150\nP2,320\nP3,150\n"),
   ]
 
-  scenarios.run(main, autostart: false, files: files, () => {
+  with_files(files, () => {
     expect run_command("prov.csv pagos.csv --match-numbers") == CommandResult { stdout: expected }
   })
 }
@@ -811,7 +800,7 @@ test "long numbers match without rounding, in a table and with little memory" wi
       not found: "123456789012345678901234567892", "5500.000000000000000000001"
 
     """
-  files: [(Str, [u8])] = [
+  files: [(Str, Str)] = [
     (
       "d/cuentas.csv",
       "cuenta,banco\n123456789012345678901234567890,Norte\n"
@@ -826,7 +815,7 @@ test "long numbers match without rounding, in a table and with little memory" wi
     ),
   ]
 
-  scenarios.run(main, autostart: false, files: files, () => {
+  with_files(files, () => {
     expect run_command("d --match-numbers --table pagos=d/pagos_* --memory 4K --min-match 60")
       == CommandResult { stdout: expected }
   })
@@ -847,18 +836,18 @@ test "serial numbers may be chance when they're decimals too, and a heading keep
       values found: 2 of 2 (100.0%), among the target's 6
 
     """
-  files: [(Str, [u8])] = [
+  files: [(Str, Str)] = [
     ("lista.csv", "no,nombre\n1.0,a\n2.0,b\n3.0,c\n4.0,d\n5.0,e\n6.0,f\n"),
     ("meses.csv", "folio,2024.0\nP1,1\nP2,3\nP3,1\n"),
   ]
 
-  scenarios.run(main, autostart: false, files: files, () => {
+  with_files(files, () => {
     expect run_command("lista.csv meses.csv --match-numbers") == CommandResult { stdout: expected }
   })
 }
 
 test "matching numbers ignores their leading zeros only if the user says that too" with scenarios {
-  with_tool(() => {
+  with_files(supplier_pile, () => {
     write_file("d/pagos.csv", "proveedor\n007.0\n008.00\n9.0\n09.0\n")
     command = "d --min-match 50 --match-numbers"
     expect run_command(command).stdout.contains(`not found: "09", "9"`)
@@ -877,11 +866,11 @@ test "a shifted row gets a warning, though its last cell is blank" with scenario
     """
   stderr = "fieldlinks: d/pagos.csv: 1 row has too few or too many cells, first at line 3\n"
   rows = "P1,SOL,AAA,\nP2,ACME, S.A.,BBB,\nP3,LUNA,CCC,\nP4,SOL,AAA,urgente\n"
-  with_tool(() => {
-    write_file("d/padron.csv", "rfc\nAAA\nBBB\nCCC\n")
-    write_file("d/pagos.csv", "folio,proveedor,rfc,notas\n{rows}")
-    expect run_command("d") == CommandResult { stdout, stderr }
-  })
+  files: [(Str, Str)] = [
+    ("d/padron.csv", "rfc\nAAA\nBBB\nCCC\n"),
+    ("d/pagos.csv", "folio,proveedor,rfc,notas\n{rows}"),
+  ]
+  with_files(files, () => { expect run_command("d") == CommandResult { stdout, stderr } })
 }
 
 test "rows that all end in a spare separator get a warning, and are read by position"
@@ -898,9 +887,11 @@ test "rows that all end in a spare separator get a warning, and are read by posi
 
     """
   stderr = "fieldlinks: pagos.csv: 4 rows have too few or too many cells, first at line 2\n"
-  with_tool(() => {
-    write_file("padron.csv", "rfc\nAAA\nBBB\nCCC\n")
-    write_file("pagos.csv", "folio;rfc\nP1;AAA;\nP2;BBB; \nP3;CCC;\"\"\nP4;AAA;;\n")
+  files: [(Str, Str)] = [
+    ("padron.csv", "rfc\nAAA\nBBB\nCCC\n"),
+    ("pagos.csv", "folio;rfc\nP1;AAA;\nP2;BBB; \nP3;CCC;\"\"\nP4;AAA;;\n"),
+  ]
+  with_files(files, () => {
     options = "--separator pagos.csv=semicolon --header-line pagos.csv=1 --memory 4K"
     expect run_command("padron.csv pagos.csv {options}") == CommandResult { stdout, stderr }
   })
@@ -936,8 +927,10 @@ test "every row with too few or too many cells is counted, whatever they hold" (
     []
   }
 
-  with_tool(() => {
-    write_file("f", "{List.filled_by(width, at => "c{at}").join(",")}\n{lines.join("\n")}")
+  files: [(Str, Str)] = [
+    ("f", "{List.filled_by(width, at => "c{at}").join(",")}\n{lines.join("\n")}"),
+  ]
+  with_files(files, () => {
     command = "f --separator f=comma --header-line f=1"
     expect run_command(command).stderr.lines().map(line => Text(line)) == expected
     split = run_command("{command} --memory 4K").stderr.lines().map(line => Text(line))
@@ -965,9 +958,11 @@ test "long examples are cut, and are in the order of their whole values" with sc
 
     """
   both = List.filled_by(5, at => "{shape}-{at}\n").join("")
-  with_tool(() => {
-    write_file("a.csv", "forma\n{both}{shape}-z\n{shape}-y\n{shape[..120]}\nPOLIGONO y\n")
-    write_file("b.csv", "forma\n{both}{zone}\n")
+  files: [(Str, Str)] = [
+    ("a.csv", "forma\n{both}{shape}-z\n{shape}-y\n{shape[..120]}\nPOLIGONO y\n"),
+    ("b.csv", "forma\n{both}{zone}\n"),
+  ]
+  with_files(files, () => {
     expect run_command("a.csv b.csv --min-match 50 --memory 4K")
       == CommandResult { stdout: expected }
   })
@@ -1003,9 +998,11 @@ test "examples are shown, and put in order, as if they were kept whole" (
   })
 
   found = List.filled_by(shown_by_value.size, at => "C{at}")
-  with_tool(() => {
-    write_file("source", "c\n{(found + shown_by_value.keys()).join("\n")}")
-    write_file("target", "c\n{found.join("\n")}")
+  files: [(Str, Str)] = [
+    ("source", "c\n{(found + shown_by_value.keys()).join("\n")}"),
+    ("target", "c\n{found.join("\n")}"),
+  ]
+  with_files(files, () => {
     report = run_command("source target --min-match 50").stdout
     line = report.lines().first_where(line => line.starts_with("  not found: ")) else ""
     expect line.cut_text(", and").0 == "  not found: {expected.join(", ")}"
@@ -1014,14 +1011,10 @@ test "examples are shown, and put in order, as if they were kept whole" (
 
 const readme = "Datos de 2024\n\n\"Los montos son en pesos.\nFuente: SHCP\n"
 
-fn with_small_pile(scene: fn()) {
-  files: [(Str, [u8])] = [
-    ("d/padron.csv", "rfc\nAAA\nBBB\nCCC\n"),
-    ("d/pagos.csv", "folio,rfc\nP1,AAA\nP2,BBB\nP3,CCC\nP4,AAA\n"),
-  ]
-
-  scenarios.run(main, autostart: false, files: files, scene)
-}
+const small_pile: [(Str, Str)] = [
+  ("d/padron.csv", "rfc\nAAA\nBBB\nCCC\n"),
+  ("d/pagos.csv", "folio,rfc\nP1,AAA\nP2,BBB\nP3,CCC\nP4,AAA\n"),
+]
 
 fn skip_warning(name: Str, line: Int) -> Text {
   "fieldlinks: {name}: skipped, since a quote isn't closed at line {line}\n"
@@ -1043,7 +1036,7 @@ test "a note with an unclosed quote is skipped, unless it's named" with scenario
       values found: 3 of 3 (100.0%), among the target's 3
 
     """
-  with_small_pile(() => {
+  with_files(small_pile, () => {
     write_file("d/LEEME.txt", readme)
     expect run_command("d") == CommandResult { stdout, stderr: skip_warning("d/LEEME.txt", 3) }
     expect run_command("d d/LEEME.txt") == quote_refusal("d/LEEME.txt", 3)
@@ -1051,7 +1044,7 @@ test "a note with an unclosed quote is skipped, unless it's named" with scenario
 }
 
 test "a table's file isn't taken for a note" with scenarios {
-  with_small_pile(() => {
+  with_files(small_pile, () => {
     write_file("d/pagos_2023.txt", "folio,rfc\nP1,AAA\nP2,BBB\nP3,CCC\nP4,AAA\n")
     write_file("d/pagos_2024.txt", "folio,rfc\nP5,AAA\nP6,\"BBB\nP7,CCC\n")
     expect run_command("d --table pagos=d/pagos_*") == quote_refusal("d/pagos_2024.txt", 3)
@@ -1059,7 +1052,7 @@ test "a table's file isn't taken for a note" with scenarios {
 }
 
 test "a folder with only a note has no data files" with scenarios {
-  scenarios.run(main, autostart: false, files: [("d/LEEME.txt", readme)], () => {
+  with_files([("d/LEEME.txt", readme)], () => {
     stderr = skip_warning("d/LEEME.txt", 3) + "fieldlinks: no data files were found\n"
     expect run_command("d") == CommandResult { exit_code: 2, stderr }
   })
@@ -1097,7 +1090,7 @@ test "just a small, unnamed .txt is skipped for a quote, and then it's as if it 
   (ending, size) = (joined(pieces) + each("", "\n\"x"), each(0, 16_384, 16_385))
   contents = "Notas\n".pad_end(size - ending.size, '\n') + ending
   arguments = mention.arguments.replace("@", file.name)
-  with_small_pile(() => {
+  with_files(small_pile, () => {
     without = run_command(arguments)
     write_file(file.name, contents)
     found = run_command(arguments)
@@ -1117,7 +1110,7 @@ test "just a small, unnamed .txt is skipped for a quote, and then it's as if it 
 }
 
 test "a table can have the name of a note that's skipped" with scenarios {
-  with_small_pile(() => {
+  with_files(small_pile, () => {
     command = "d --table d/LEEME.txt=d/pagos.csv"
     without = run_command(command)
     write_file("d/LEEME.txt", readme)
@@ -1127,7 +1120,7 @@ test "a table can have the name of a note that's skipped" with scenarios {
 }
 
 test "a table can't have the name of a small .txt file that turns out to be data" with scenarios {
-  with_small_pile(() => {
+  with_files(small_pile, () => {
     write_file("d/lista.txt", "rfc\nAAA\n")
     option = "--table d/lista.txt=d/pagos.csv"
     expect run_command("d {option}")
@@ -1156,7 +1149,7 @@ test "a note of 16,384 bytes is skipped, and one byte more stops the run" with s
     """
   name = "d/doc/NOTAS.TXT"
   note = "Notas\n\"Montos en pesos.\nFuente: SHCP\n{"texto\n".repeat(2724)}"
-  with_small_pile(() => {
+  with_files(small_pile, () => {
     write_file(name, note.pad_end(16_384, '\n'))
     expect run_command("d --table p=d/pag*")
       == CommandResult { stdout, stderr: skip_warning(name, 2) }
@@ -1166,7 +1159,7 @@ test "a note of 16,384 bytes is skipped, and one byte more stops the run" with s
 }
 
 test "the files that aren't named like data are warned of before the notes" with scenarios {
-  with_small_pile(() => {
+  with_files(small_pile, () => {
     write_file("d/LEEME.txt", readme)
     write_file("d/informe.pdf", "x\n")
     other = "fieldlinks: d/informe.pdf: skipped, since it isn't named like delimited text\n"
@@ -1175,7 +1168,7 @@ test "the files that aren't named like data are warned of before the notes" with
 }
 
 test "a bad option is refused before any file is read" with scenarios {
-  with_small_pile(() => {
+  with_files(small_pile, () => {
     write_file("d/a.csv", "id,rfc\n1,\"AAA\n2,BBB\n")
     expect run_command("d --table p=d/pag* --rename q:rfc=clave")
       == refusal("--rename q:rfc=clave: no --table has that name")
@@ -1202,9 +1195,11 @@ test "a run of 20-digit serial numbers may be chance" with scenarios {
 
     """
   rows = List.filled_by(31, at => "202400000000000000{10 + at}\n")
-  with_tool(() => {
-    write_file("a.csv", "folio\n{rows.join("")}")
-    write_file("b.csv", "folio\n{rows[..3].join("")}")
+  files: [(Str, Str)] = [
+    ("a.csv", "folio\n{rows.join("")}"),
+    ("b.csv", "folio\n{rows[..3].join("")}"),
+  ]
+  with_files(files, () => {
     expect run_command("a.csv b.csv") == CommandResult { stdout: expected }
   })
 }
@@ -1235,9 +1230,11 @@ test "serial numbers count up to 30 digits, and those that are 2^64 apart aren't
     "00{"9".repeat(29)}{at + 2},1{at.zero_pad(30)},{scattered}\n"
   })
 
-  with_tool(() => {
-    write_file("a.csv", "de30,de31,dispersos\n{rows.join("")}")
-    write_file("b.csv", "de30,de31,dispersos\n{rows[..3].join("")}")
+  files: [(Str, Str)] = [
+    ("a.csv", "de30,de31,dispersos\n{rows.join("")}"),
+    ("b.csv", "de30,de31,dispersos\n{rows[..3].join("")}"),
+  ]
+  with_files(files, () => {
     expect run_command("a.csv b.csv") == CommandResult { stdout: expected }
   })
 }
