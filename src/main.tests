@@ -12,37 +12,18 @@ pub fn with_files(files: [(Str, Str)], scene: fn()) {
   )
 }
 
-const payments = "pago,proveedor\nP1,007\nP2,007\nP3,008\nP4,\nP5,9\n"
-const suppliers = "clave;nombre\n007;Peña\n008;Sol\n009;Luna\n;Mar\n ;Río\n"
-const supplier_pile: [(Str, Str)] = [("d/pagos.csv", payments), ("d/padron.csv", suppliers)]
-
-test "a link is reported with its counts" with scenarios {
-  expected = """
-    File          Rows  Fields  Separator
-    d/padron.csv     5       2  semicolon
-    d/pagos.csv      5       2  comma
-
-    Likely links: 1
-
-    d/pagos.csv:proveedor -> d/padron.csv:clave
-      values found: 2 of 3 (66.6%), among the target's 3
-      not found: "9"
-
-    """
-  with_files(supplier_pile, () => {
-    expect run_command("d --min-match 60") == CommandResult { stdout: expected }
-  })
+pub fn refusal(message: Str) -> CommandResult {
+  CommandResult { exit_code: 2, stderr: "fieldlinks: {message}\n" }
 }
 
-test "by default, a link needs 95% of the source's values" with scenarios {
-  with_files([], () => {
-    found = each(94, 95)
-    rows = List.filled_by(100, n => if n < found { "C{n},C{n}\n" } else { "C{n},\n" })
-    write_file("f", "a,b\n{rows.join("")}")
-    link = "f:a -> f:b\n  values found: {found} of 100 ({found}.0%), among the target's {found}\n"
-    expect run_command("f").stdout.contains(link) == (found == 95)
-  })
+pub fn quote_refusal(name: Str, line: Int) -> CommandResult {
+  refusal("{name}: line {line}: a quote isn't closed where its cell ends")
 }
+
+pub const payments = "pago,proveedor\nP1,007\nP2,007\nP3,008\nP4,\nP5,9\n"
+pub const suppliers = "clave;nombre\n007;Peña\n008;Sol\n009;Luna\n;Mar\n ;Río\n"
+pub const supplier_pile: [(Str, Str)] = [("d/pagos.csv", payments), ("d/padron.csv", suppliers)]
+pub const register = "rfc,nombre\nAAA,Uno\nBBB,Dos\nCCC,Tres\n"
 
 test "an escape in a heading never reaches the terminal" with scenarios {
   with_files([("f", "a\u{1b},b\u{1b}\nA,A\nB,B\nC,C\nD,D\nD,\n")], () => {
@@ -96,36 +77,6 @@ test "empty quotes are blank, even with a no-break space after them" with scenar
   })
 }
 
-test "months that happen to be among serial numbers are set apart" with scenarios {
-  with_files([("f", "id,mes\n1,1\n2,1\n3,2\n4,2\n5,2\n")], () => {
-    report = run_command("f").stdout
-    expect report.contains(
-      "Likely links: 0\n\nWeaker links, which may be chance: 1\n\nf:mes -> f:id"
-    )
-  })
-}
-
-test "one repeated value rules a target out, and the report says so" with scenarios {
-  expected = """
-    Likely links: 0
-
-    Not proposed as targets, only because a few of their values repeat:
-      d/padron.csv:clave has 4 values in 5 cells
-
-    """
-  with_files(supplier_pile, () => {
-    write_file("d/padron.csv", suppliers + "9;Otra\n008;Sol SA\n")
-    expect run_command("d").stdout.ends_with(expected)
-  })
-}
-
-test "the links with the most values found come first" with scenarios {
-  with_files([("f", "key,few,many\na,a,a\nb,b,b\nc,b,c\nd,b,c\n")], () => {
-    headings = run_command("f").stdout.lines().filter(line => line.contains("->")).join("\n")
-    expect headings == "f:many -> f:key\nf:few -> f:key"
-  })
-}
-
 test "whatever is left out gets a warning" with scenarios {
   expected = """
     fieldlinks: d/libro.xlsx: skipped, since it isn't named like delimited text
@@ -160,10 +111,6 @@ test "the report is the same when memory is short" with scenarios {
   })
 }
 
-fn refusal(message: Str) -> CommandResult {
-  CommandResult { exit_code: 2, stderr: "fieldlinks: {message}\n" }
-}
-
 test "bad input gives a reason, and no report" with scenarios {
   with_files(supplier_pile, () => {
     write_file("roto", "a,b\n1,\"2\n3,4\n")
@@ -194,7 +141,6 @@ test "a reader that goes away ends the tool with 141" with scenarios {
   })
 }
 
-const register = "rfc,nombre\nAAA,Uno\nBBB,Dos\nCCC,Tres\n"
 const titled = "Pagos, 2024\nfolio,rfc,monto\nP1,AAA,10\nP2,BBB,20\nP3,AAA,10\n"
 
 test "a title that's taken for the header can be passed over" with scenarios {
@@ -938,77 +884,6 @@ test "every row with too few or too many cells is counted, whatever they hold" (
   })
 }
 
-test "long examples are cut, and are in the order of their whole values" with scenarios {
-  shape = "POLIGONO {"x".repeat(130)}"
-  zone = "ZONA {"w".repeat(200)}"
-  expected = """
-    File   Rows  Fields  Separator
-    a.csv     9       1  none
-    b.csv     6       1  none
-
-    Likely links: 2
-
-    a.csv:forma -> b.csv:forma
-      values found: 5 of 9 (55.5%), among the target's 6
-      not found: "{shape[..120]}", "{shape[..120]}"..., "{shape[..120]}"..., and 1 more
-
-    b.csv:forma -> a.csv:forma
-      values found: 5 of 6 (83.3%), among the target's 9
-      not found: "{zone[..120]}"...
-
-    """
-  both = List.filled_by(5, at => "{shape}-{at}\n").join("")
-  files: [(Str, Str)] = [
-    ("a.csv", "forma\n{both}{shape}-z\n{shape}-y\n{shape[..120]}\nPOLIGONO y\n"),
-    ("b.csv", "forma\n{both}{zone}\n"),
-  ]
-  with_files(files, () => {
-    expect run_command("a.csv b.csv --min-match 50 --memory 4K")
-      == CommandResult { stdout: expected }
-  })
-}
-
-// The characters that aren't safe to print are shown with more bytes, as many, or fewer.
-table Letter | written: Str | shown: Str {
-  ascii      | "x"          | "x"
-  accent     | "ñ"          | "ñ"
-  emoji      | "\u{1f4b0}"  | "\u{1f4b0}"
-  control    | "\u{1}"      | "\u{fffd}"
-  direction  | "\u{202e}"   | "\u{fffd}"
-  escape     | "\u{10fe80}" | "\u{fffd}"
-}
-
-// Returns a text that's about as long as the most that's shown, and then goes on with the letters.
-fn spelled(filler: Letter, letters: [Letter], spell: fn(Letter) -> Text) -> Text {
-  spell(filler).repeat(120 / filler.shown.size - 1) + letters.map(spell).join("")
-}
-
-test "examples are shown, and put in order, as if they were kept whole" (
-  filler: Letter,
-  endings: List<List<Letter>>,
-) with scenarios {
-  var shown_by_value = Map<Text, Text>()
-  for letters in endings + [[filler, filler].list()] {
-    value = spelled(filler, letters, letter => letter.written)
-    shown_by_value[value] = spelled(filler, letters, letter => letter.shown)
-  }
-
-  expected = shown_by_value.entry_list().sorted_by(entry => entry.key).first_items(3).map(entry => {
-    "\"{entry.value.first_bytes(120)}\"{if entry.value.size > 120 { "..." } else { "" }}"
-  })
-
-  found = List.filled_by(shown_by_value.size, at => "C{at}")
-  files: [(Str, Str)] = [
-    ("source", "c\n{(found + shown_by_value.keys()).join("\n")}"),
-    ("target", "c\n{found.join("\n")}"),
-  ]
-  with_files(files, () => {
-    report = run_command("source target --min-match 50").stdout
-    line = report.lines().first_where(line => line.starts_with("  not found: ")) else ""
-    expect line.cut_text(", and").0 == "  not found: {expected.join(", ")}"
-  })
-}
-
 const readme = "Datos de 2024\n\n\"Los montos son en pesos.\nFuente: SHCP\n"
 
 const small_pile: [(Str, Str)] = [
@@ -1018,10 +893,6 @@ const small_pile: [(Str, Str)] = [
 
 fn skip_warning(name: Str, line: Int) -> Text {
   "fieldlinks: {name}: skipped, since a quote isn't closed at line {line}\n"
-}
-
-fn quote_refusal(name: Str, line: Int) -> CommandResult {
-  refusal("{name}: line {line}: a quote isn't closed where its cell ends")
 }
 
 test "a note with an unclosed quote is skipped, unless it's named" with scenarios {
@@ -1177,64 +1048,5 @@ test "a bad option is refused before any file is read" with scenarios {
     option = "--table d/padron.csv=d/pag*"
     expect run_command("d {option} --table q --rename q")
       == refusal("{option}: a table can't have the name of a file that's being read")
-  })
-}
-
-test "a run of 20-digit serial numbers may be chance" with scenarios {
-  expected = """
-    File   Rows  Fields  Separator
-    a.csv    31       1  none
-    b.csv     3       1  none
-
-    Likely links: 0
-
-    Weaker links, which may be chance: 1
-
-    b.csv:folio -> a.csv:folio
-      values found: 3 of 3 (100.0%), among the target's 31
-
-    """
-  rows = List.filled_by(31, at => "202400000000000000{10 + at}\n")
-  files: [(Str, Str)] = [
-    ("a.csv", "folio\n{rows.join("")}"),
-    ("b.csv", "folio\n{rows[..3].join("")}"),
-  ]
-  with_files(files, () => {
-    expect run_command("a.csv b.csv") == CommandResult { stdout: expected }
-  })
-}
-
-test "serial numbers count up to 30 digits, and those that are 2^64 apart aren't a run"
-    with scenarios {
-  expected = """
-    File   Rows  Fields  Separator
-    a.csv     8       3  comma
-    b.csv     3       3  comma
-
-    Likely links: 2
-
-    b.csv:de31 -> a.csv:de31
-      values found: 3 of 3 (100.0%), among the target's 8
-
-    b.csv:dispersos -> a.csv:dispersos
-      values found: 3 of 3 (100.0%), among the target's 8
-
-    Weaker links, which may be chance: 1
-
-    b.csv:de30 -> a.csv:de30
-      values found: 3 of 3 (100.0%), among the target's 8
-
-    """
-  rows = List.filled_by(8, at => {
-    scattered = i128(at + 1) * (i128(u64.max_value()) + 1) + 7
-    "00{"9".repeat(29)}{at + 2},1{at.zero_pad(30)},{scattered}\n"
-  })
-
-  files: [(Str, Str)] = [
-    ("a.csv", "de30,de31,dispersos\n{rows.join("")}"),
-    ("b.csv", "de30,de31,dispersos\n{rows[..3].join("")}"),
-  ]
-  with_files(files, () => {
-    expect run_command("a.csv b.csv") == CommandResult { stdout: expected }
   })
 }
