@@ -1,6 +1,6 @@
-// These tests run the real main on a simulated machine.
+// These tests run the real main on a simulated machine. Those here are of the command as a whole.
+// Each rule's tests are in a file of their own in scenes/, and use the helpers here.
 import server/scenarios { CommandResult, run_command, start_command, write_file }
-import ./scenes/drawn_text { Piece, joined }
 
 // Runs the scene on a machine that has these files, each given as its path and its text.
 pub fn with_files(files: [(Str, Str)], scene: fn()) {
@@ -20,10 +20,21 @@ pub fn quote_refusal(name: Str, line: Int) -> CommandResult {
   refusal("{name}: line {line}: a quote isn't closed where its cell ends")
 }
 
-pub const payments = "pago,proveedor\nP1,007\nP2,007\nP3,008\nP4,\nP5,9\n"
+const payments = "pago,proveedor\nP1,007\nP2,007\nP3,008\nP4,\nP5,9\n"
 pub const suppliers = "clave;nombre\n007;Peña\n008;Sol\n009;Luna\n;Mar\n ;Río\n"
 pub const supplier_pile: [(Str, Str)] = [("d/pagos.csv", payments), ("d/padron.csv", suppliers)]
 pub const register = "rfc,nombre\nAAA,Uno\nBBB,Dos\nCCC,Tres\n"
+
+test "the report is the same when memory is short" with scenarios {
+  with_files(supplier_pile, () => {
+    write_file("d/a.csv", List.filled_by(1000, n => "C{n}\n").join(""))
+    write_file("d/b.csv", List.filled_by(1000, n => "C{n + 4}\n").join(""))
+    (whole, split) = (run_command("d"), run_command("d --memory 4K"))
+    expect whole.stdout.contains(`not found: "C1", "C2", "C3", and 1 more`)
+    expect split.stdout == whole.stdout
+    expect split.stderr.contains("the work was split") and whole.stderr == ""
+  })
+}
 
 test "an escape in a heading never reaches the terminal" with scenarios {
   with_files([("f", "a\u{1b},b\u{1b}\nA,A\nB,B\nC,C\nD,D\nD,\n")], () => {
@@ -56,14 +67,9 @@ test "a file that's read because it's named isn't said to be skipped" with scena
   })
 }
 
-test "the report is the same when memory is short" with scenarios {
-  with_files(supplier_pile, () => {
-    write_file("d/a.csv", List.filled_by(1000, n => "C{n}\n").join(""))
-    write_file("d/b.csv", List.filled_by(1000, n => "C{n + 4}\n").join(""))
-    (whole, split) = (run_command("d"), run_command("d --memory 4K"))
-    expect whole.stdout.contains(`not found: "C1", "C2", "C3", and 1 more`)
-    expect split.stdout == whole.stdout
-    expect split.stderr.contains("the work was split") and whole.stderr == ""
+test "a folder with no data files is refused" with scenarios {
+  with_files([("d/.oculto", "")], () => {
+    expect run_command("d") == refusal("no data files were found")
   })
 }
 
@@ -72,8 +78,7 @@ test "bad input gives a reason, and no report" with scenarios {
     write_file("roto", "a,b\n1,\"2\n3,4\n")
     write_file("libro", "PK\u{3}\u{4}\0")
     expect run_command("d x") == refusal("x: no such file or folder")
-    expect run_command("d roto")
-      == refusal("roto: line 2: a quote isn't closed where its cell ends")
+    expect run_command("d roto") == quote_refusal("roto", 2)
     expect run_command("d libro") == refusal("libro: it's binary or UTF-16. Save it as CSV first")
     for arguments in [
       "", "d --min-match 0", "d --min-match 101", "d --memory 500", "d --memory lots",
@@ -83,183 +88,10 @@ test "bad input gives a reason, and no report" with scenarios {
   })
 }
 
-test "a folder with no data files is refused" with scenarios {
-  with_files([("d/.oculto", "")], () => {
-    expect run_command("d") == refusal("no data files were found")
-  })
-}
-
 test "a reader that goes away ends the tool with 141" with scenarios {
   with_files(supplier_pile, () => {
     process = start_command("d")
     process.close_output()
     expect process.wait_for_exit(1m) == 141
-  })
-}
-
-const readme = "Datos de 2024\n\n\"Los montos son en pesos.\nFuente: SHCP\n"
-
-const small_pile: [(Str, Str)] = [
-  ("d/padron.csv", "rfc\nAAA\nBBB\nCCC\n"),
-  ("d/pagos.csv", "folio,rfc\nP1,AAA\nP2,BBB\nP3,CCC\nP4,AAA\n"),
-]
-
-fn skip_warning(name: Str, line: Int) -> Text {
-  "fieldlinks: {name}: skipped, since a quote isn't closed at line {line}\n"
-}
-
-test "a note with an unclosed quote is skipped, unless it's named" with scenarios {
-  stdout = """
-    File          Rows  Fields  Separator
-    d/padron.csv     3       1  none
-    d/pagos.csv      4       2  comma
-
-    Likely links: 1
-
-    d/pagos.csv:rfc -> d/padron.csv:rfc
-      values found: 3 of 3 (100.0%), among the target's 3
-
-    """
-  with_files(small_pile, () => {
-    write_file("d/LEEME.txt", readme)
-    expect run_command("d") == CommandResult { stdout, stderr: skip_warning("d/LEEME.txt", 3) }
-    expect run_command("d d/LEEME.txt") == quote_refusal("d/LEEME.txt", 3)
-  })
-}
-
-test "a table's file isn't taken for a note" with scenarios {
-  with_files(small_pile, () => {
-    write_file("d/pagos_2023.txt", "folio,rfc\nP1,AAA\nP2,BBB\nP3,CCC\nP4,AAA\n")
-    write_file("d/pagos_2024.txt", "folio,rfc\nP5,AAA\nP6,\"BBB\nP7,CCC\n")
-    expect run_command("d --table pagos=d/pagos_*") == quote_refusal("d/pagos_2024.txt", 3)
-  })
-}
-
-test "a folder with only a note has no data files" with scenarios {
-  with_files([("d/LEEME.txt", readme)], () => {
-    stderr = skip_warning("d/LEEME.txt", 3) + "fieldlinks: no data files were found\n"
-    expect run_command("d") == CommandResult { exit_code: 2, stderr }
-  })
-}
-
-// The first is ahead of the data files in their folder, and the second is after them.
-table NoteName | name: Str         | is_text: Bool {
-  usual        | "d/LEEME.txt"     | true
-  capitals     | "d/z/notas.TXT"   | true
-  data_file    | "d/notas.txt.csv" | false
-}
-
-// What else the command line says, where @ stands for the note's name.
-table Mention  | arguments: Str                  | is_of_note: Bool {
-  nothing      | "d"                             | false
-  folder_twice | "d ./d"                         | false
-  no_header    | "d --no-header"                 | false
-  other_table  | "d --table t=d/pag*"            | false
-  other_layout | "d --header-line d/pagos.csv=0" | false
-  argument     | "@ d"                           | true
-  other_path   | "d ./@"                         | true
-  separator    | "d --separator @=comma"         | true
-  header_line  | "d --header-line @=0"           | true
-  pattern      | "d --table t=d/*"               | true
-}
-
-test "just a small, unnamed .txt is skipped for a quote, and then it's as if it weren't there" (
-  file: NoteName,
-  mention: Mention,
-  pieces: List<Piece>,
-) with scenarios {
-  set_time_limit(120s)
-
-  // The drawn text comes last, so that it can end at the limit or just past it.
-  (ending, size) = (joined(pieces) + each("", "\n\"x"), each(0, 16_384, 16_385))
-  contents = "Notas\n".pad_end(size - ending.size, '\n') + ending
-  arguments = mention.arguments.replace("@", file.name)
-  with_files(small_pile, () => {
-    without = run_command(arguments)
-    write_file(file.name, contents)
-    found = run_command(arguments)
-
-    // Naming the file shows whether it has such a quote, and where.
-    named = run_command("{arguments} {file.name}")
-    may_skip = file.is_text and contents.size <= 16_384 and not mention.is_of_note
-    if may_skip and named.exit_code != 0 {
-      line = named.stderr.split(' ').get(3)?.trim_suffix(":").to_int() else 0
-      expect named == quote_refusal(file.name, line)
-      stderr = skip_warning(file.name, line) + without.stderr
-      expect found == CommandResult { ..without, stderr }
-    } else {
-      expect found == named
-    }
-  })
-}
-
-test "a table can have the name of a note that's skipped" with scenarios {
-  with_files(small_pile, () => {
-    command = "d --table d/LEEME.txt=d/pagos.csv"
-    without = run_command(command)
-    write_file("d/LEEME.txt", readme)
-    expect run_command(command)
-      == CommandResult { stdout: without.stdout, stderr: skip_warning("d/LEEME.txt", 3) }
-  })
-}
-
-test "a table can't have the name of a small .txt file that turns out to be data" with scenarios {
-  with_files(small_pile, () => {
-    write_file("d/lista.txt", "rfc\nAAA\n")
-    option = "--table d/lista.txt=d/pagos.csv"
-    expect run_command("d {option}")
-      == refusal("{option}: a table can't have the name of a file that's being read")
-
-    // That's only known once the files are read, so an unreadable one is reported first.
-    write_file("d/roto.csv", readme)
-    expect run_command("d {option}") == quote_refusal("d/roto.csv", 3)
-  })
-}
-
-test "a note of 16,384 bytes is skipped, and one byte more stops the run" with scenarios {
-  stdout = """
-    File          Rows  Fields  Separator
-    d/padron.csv     3       1  none
-    d/pagos.csv      4       2  comma
-
-    Table p: 1 file, 4 rows, 2 fields
-      d/pagos.csv
-
-    Likely links: 1
-
-    p:rfc -> d/padron.csv:rfc
-      values found: 3 of 3 (100.0%), among the target's 3
-
-    """
-  name = "d/doc/NOTAS.TXT"
-  note = "Notas\n\"Montos en pesos.\nFuente: SHCP\n{"texto\n".repeat(2724)}"
-  with_files(small_pile, () => {
-    write_file(name, note.pad_end(16_384, '\n'))
-    expect run_command("d --table p=d/pag*")
-      == CommandResult { stdout, stderr: skip_warning(name, 2) }
-    write_file(name, note.pad_end(16_385, '\n'))
-    expect run_command("d --table p=d/pag*") == quote_refusal(name, 2)
-  })
-}
-
-test "the files that aren't named like data are warned of before the notes" with scenarios {
-  with_files(small_pile, () => {
-    write_file("d/LEEME.txt", readme)
-    write_file("d/informe.pdf", "x\n")
-    other = "fieldlinks: d/informe.pdf: skipped, since it isn't named like delimited text\n"
-    expect run_command("d").stderr == other + skip_warning("d/LEEME.txt", 3)
-  })
-}
-
-test "a bad option is refused before any file is read" with scenarios {
-  with_files(small_pile, () => {
-    write_file("d/a.csv", "id,rfc\n1,\"AAA\n2,BBB\n")
-    expect run_command("d --table p=d/pag* --rename q:rfc=clave")
-      == refusal("--rename q:rfc=clave: no --table has that name")
-
-    // Of several, it's the first.
-    option = "--table d/padron.csv=d/pag*"
-    expect run_command("d {option} --table q --rename q")
-      == refusal("{option}: a table can't have the name of a file that's being read")
   })
 }

@@ -1,7 +1,7 @@
 // Quotes that open cells, and rows with too few or too many cells.
 import server/scenarios { CommandResult, run_command, write_file }
 import ../cells { Separator }
-import ../main { refusal, register, with_files }
+import ../main { quote_refusal, register, with_files }
 import ./drawn_text { Piece, drawn_table, in_quotes }
 
 // The wider ones reach across the blocks that text is scanned in.
@@ -54,8 +54,7 @@ test "a quote after spaces opens a cell, in the header and in the rows" with sce
 test "an unclosed quote after a space stops the run" with scenarios {
   contents = "folio, rfc, monto\nP1, AAA, 10\nP2, \"BBB, 20\nP3, AAA, 10\n"
   with_files([("prov.csv", register), ("pagos.csv", contents)], () => {
-    expect run_command("prov.csv pagos.csv")
-      == refusal("pagos.csv: line 3: a quote isn't closed where its cell ends")
+    expect run_command("prov.csv pagos.csv") == quote_refusal("pagos.csv", 3)
   })
 }
 
