@@ -59,6 +59,44 @@ test "whatever is left out gets a warning" with scenarios {
   })
 }
 
+test "each file's warnings come together, in the order of the files" with scenarios {
+  rows = "Informe\na,b,c\n1,2,3\n4,5\n6,7,8\n"
+  warnings = ["g", "f"].map(name => {
+    "fieldlinks: {name}: skipped 1 row above the table\n"
+      + "fieldlinks: {name}: 1 row has too few or too many cells, first at line 4\n"
+  })
+
+  with_files([("f", rows), ("g", rows)], () => {
+    expect run_command("g f").stderr == warnings.join("")
+  })
+}
+
+test "a folder gives its data files, but for hidden ones, and each is read once" with scenarios {
+  stdout = """
+    File              Rows  Fields  Separator
+    d/2024/PAGOS.TSV     3       2  tab
+    d/padron.csv         3       2  comma
+
+    Likely links: 1
+
+    d/2024/PAGOS.TSV:rfc -> d/padron.csv:rfc
+      values found: 2 of 2 (100.0%), among the target's 3
+
+    """
+  stderr = "fieldlinks: d/informe.pdf: skipped, since it isn't named like delimited text\n"
+  files: [(Str, Str)] = [
+    ("d/2024/PAGOS.TSV", "folio\trfc\nP1\tAAA\nP2\tBBB\nP3\tAAA\n"),
+    ("d/.copia.csv", register),
+    ("d/.viejo/padron.csv", register),
+    ("d/informe.pdf", "x\n"),
+    ("d/padron.csv", register),
+  ]
+
+  with_files(files, () => {
+    expect run_command("d d/padron.csv") == CommandResult { stdout, stderr }
+  })
+}
+
 test "a file that's read because it's named isn't said to be skipped" with scenarios {
   with_files(supplier_pile, () => {
     write_file("d/pagos.2024", payments)

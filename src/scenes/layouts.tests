@@ -33,6 +33,27 @@ fn expect_read_as(rows: [List<Text>], separator: Separator, contents: Str, optio
   expect run_command("other f --min-match 1 {options}") == CommandResult { ..plain, stdout }
 }
 
+test "a title is skipped, and repeated headings are named by their positions" with scenarios {
+  stdout = """
+    File         Rows  Fields  Separator
+    informe.csv     3       3  semicolon
+
+    Likely links: 2
+
+    informe.csv:rfc (column 1) -> informe.csv:rfc (column 3)
+      values found: 3 of 3 (100.0%), among the target's 3
+
+    informe.csv:rfc (column 3) -> informe.csv:rfc (column 1)
+      values found: 3 of 3 (100.0%), among the target's 3
+
+    """
+  stderr = "fieldlinks: informe.csv: skipped 1 row above the table\n"
+  contents = "\u{feff}Informe de pagos\r\nrfc;;rfc\r\nAAA;x;BBB\r\nBBB;x;CCC\r\nCCC;y;AAA\r\n"
+  with_files([("informe.csv", contents)], () => {
+    expect run_command("informe.csv") == CommandResult { stdout, stderr }
+  })
+}
+
 test "commas in the lines of a quoted cell aren't taken for the file's separator" with scenarios {
   with_files(supplier_pile, () => {
     goods = "\"Partida 1, gasas\nPartida 2, vendas\""

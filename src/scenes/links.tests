@@ -30,6 +30,26 @@ test "by default, a link needs 95% of the source's values" with scenarios {
   })
 }
 
+test "the 95% is of different values, however many rows a mismatch is in" with scenarios {
+  expected = """
+    File   Rows  Fields  Separator
+    a.csv    30       1  none
+    b.csv    22       2  comma
+
+    Likely links: 1
+
+    b.csv:justo -> a.csv:clave
+      values found: 19 of 20 (95.0%), among the target's 30
+      not found: "ZZ"
+
+    """
+  keys = List.filled_by(30, at => "K{at}\n").join("")
+  rows = List.filled_by(19, at => "K{at},K{min(10 + at, 27)}\n").join("") + "ZZ,YY\n".repeat(3)
+  with_files([("a.csv", "clave\n{keys}"), ("b.csv", "justo,corto\n{rows}")], () => {
+    expect run_command("a.csv b.csv") == CommandResult { stdout: expected }
+  })
+}
+
 test "the links with the most values found come first" with scenarios {
   with_files([("f", "key,few,many\na,a,a\nb,b,b\nc,b,c\nd,b,c\n")], () => {
     headings = run_command("f").stdout.lines().filter(line => line.contains("->")).join("\n")
@@ -81,6 +101,35 @@ test "a run of 20-digit serial numbers may be chance" with scenarios {
   ]
   with_files(files, () => {
     expect run_command("a.csv b.csv") == CommandResult { stdout: expected }
+  })
+}
+
+test "a link to long serial numbers is likely if it uses half of them" with scenarios {
+  start = "2024000000000000000000000"
+  expected = """
+    File   Rows  Fields  Separator
+    a.csv    10       1  none
+    b.csv     7       2  comma
+
+    Likely links: 1
+
+    b.csv:muchos -> a.csv:folio
+      values found: 5 of 6 (83.3%), among the target's 10
+      not found: "{start}800"
+
+    Weaker links, which may be chance: 1
+
+    b.csv:pocos -> a.csv:folio
+      values found: 3 of 4 (75.0%), among the target's 10
+      not found: "{start}900"
+
+    """
+  run = List.filled_by(10, at => "{start}{(at + 1).zero_pad(3)}\n").join("")
+  pairs = [(1, 3), (2, 4), (3, 5), (3, 6), (3, 7), (900, 7), (3, 800)]
+  rows = pairs.map(((few, many)) => "{start}{few.zero_pad(3)},{start}{many.zero_pad(3)}\n").join("")
+  with_files([("a.csv", "folio\n{run}"), ("b.csv", "pocos,muchos\n{rows}")], () => {
+    expect run_command("a.csv b.csv --min-match 75 --memory 4K")
+      == CommandResult { stdout: expected }
   })
 }
 

@@ -2,6 +2,33 @@
 import server/scenarios { CommandResult, run_command, write_file }
 import ../main { supplier_pile, suppliers, with_files }
 
+test "blanks and the spaces around a value are left out, but case matters and N/A is a value"
+    with scenarios {
+  expected = """
+    File        Rows  Fields  Separator
+    padron.csv     6       2  comma
+    pagos.csv      6       2  comma
+
+    Likely links: 1
+
+    pagos.csv:clave -> padron.csv:clave
+      values found: 2 of 4 (50.0%), among the target's 4
+      not found: "1/2""\u{fffd}PVC", "bbb"
+
+    Not proposed as targets, only because a few of their values repeat:
+      pagos.csv:clave has 4 values in 5 cells
+
+    """
+  files: [(Str, Str)] = [
+    ("padron.csv", "clave,nombre\nAAA,x\n,x\n ,x\nBBB,x\nN/A,x\nCCC,x\n"),
+    ("pagos.csv", "folio,clave\nP1, AAA \nP2,N/A\nP3,bbb\nP4,\nP5,\"1/2\"\"\tPVC\"\nP6,AAA\n"),
+  ]
+
+  with_files(files, () => {
+    expect run_command("padron.csv pagos.csv --min-match 50") == CommandResult { stdout: expected }
+  })
+}
+
 test "empty quotes are blank, even with a no-break space after them" with scenarios {
   with_files([("f", "a,b\n\"\"\u{a0},\"\"\u{a0}\n")], () => {
     expect run_command("f").stdout.ends_with("Likely links: 0\n")
