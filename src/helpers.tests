@@ -1,8 +1,28 @@
+// What the tests of several modules share.
+import io
 import ./batches
 import ./field_masks { Field, Mask, Pool }
+import ./groupings { Grouping }
+import ./passes { Settings }
+import ./piles { Pile }
 import ./regions { Address, Region }
 import ./value_table { Table }
 import ./value_keys
+import ./values { all_matter }
+
+// A small pile meets none of these limits.
+pub const roomy = Settings { zeros: all_matter, max_bytes: 1 << 20 }
+
+// Saves the texts as the files ./f0, ./f1 and so on.
+pub fn save_pile(texts: [Text], has_headers: Bool = true, tables: List<Text> = []) -> Pile {
+  var paths = List<Path>()
+  for at, text in texts {
+    paths.push("./f{at}")
+    io.save(paths[at], text)
+  }
+
+  Pile.gather(paths, has_headers, grouping: Grouping { tables })
+}
 
 // Returns a mask's fields in order, whether it lists them or has a row.
 pub fn fields_of(pool: Pool, mask: Mask) -> List<Field> {
@@ -43,8 +63,8 @@ pub fn region_contents(region: Region) -> List<(Text, List<Field>)> {
 }
 
 // Returns each value with its fields, in order.
-pub fn contents(values: Table) -> List<(Text, List<Field>)> {
-  by_region = List.filled_by(batches.region_count, number => region_contents(values.region(number)))
+pub fn contents(found: Table) -> List<(Text, List<Field>)> {
+  by_region = List.filled_by(batches.region_count, number => region_contents(found.region(number)))
   by_region.flatten().sorted()
 }
 

@@ -1,20 +1,14 @@
 import io
 import system { FakeDisk }
 import ./groupings { Grouping }
-import ./helpers
+import ./helpers { roomy, save_pile }
 
 with Fs, Disk, FileInfo, FileControl = FakeDisk.new()
 
-fn pass_over(texts: [Str]) -> Pass {
-  var paths = List<Path>()
-  for at, text in texts {
-    paths.push("./f{at}")
-    io.save(paths[at], text)
-  }
-
-  pile = Pile.gather(paths, true)
+fn pass_over(texts: [Text]) -> Pass {
+  pile = save_pile(texts)
   part = Part { hashes: hash_ranges.every_hash, fields: List.filled(pile.field_count(), true) }
-  Pass.run(pile, Settings { zeros: values.all_matter, max_bytes: 1 << 20, chunk_bytes: 64 }, part)
+  Pass.run(pile, Settings { ..roomy, chunk_bytes: 64 }, part)
 }
 
 test "each value is marked with its fields, and blanks are left out" {
@@ -41,7 +35,7 @@ test "a file that changes before its long values are read back is refused" {
   io.save("f", "c\n{ids}{ids}")
   pile = Pile.gather(["f"], true)
   marks = Bookmarks.new(pile, bookmarks.place_count)
-  settings = Settings { zeros: values.all_matter, max_bytes: 1 << 20, max_batch_bytes: 1 }
+  settings = Settings { ..roomy, max_batch_bytes: 1 }
   part = Part { hashes: hash_ranges.every_hash, fields: [true] }
   with SharedTable = Table.new(:narrow, 1 << 20), SharedSchedule = part.schedule(pile) {
     _ = work(pile, marks, settings, part, pile.size())
@@ -63,16 +57,15 @@ test "a value that reads back differently is refused, though its file's size and
   io.save("f", "c\n{rows.join("\n")}")
   pile = Pile.gather(["f"], true)
   marks = Bookmarks.new(pile, bookmarks.place_count)
-  settings = Settings { zeros: values.all_matter, max_bytes: 1 << 20 }
   part = Part { hashes: hash_ranges.every_hash, fields: [true] }
   with SharedTable = Table.new(:narrow, 1 << 20), SharedSchedule = part.schedule(pile) {
-    _ = work(pile, marks, settings, part, pile.size())
+    _ = work(pile, marks, roomy, part, pile.size())
 
     // Either copy of a value may be the one that has the bookmark.
     other = each(first, "c".repeat(30), "short".pad_end(30), " ".repeat(30))
     Fs.files["f"] = "c\n{[first, other, first, other].join("\n")}".into_bytes()
     expect io.stat("f") == pile.files[0].stat
-    expect recall(pile, marks, settings) fails io.Error { reason: :changed, .. }
+    expect recall(pile, marks, roomy) fails io.Error { reason: :changed, .. }
   }
 }
 
@@ -82,7 +75,7 @@ test "a table's first unclosed quote is reported, though the same cell was met i
   io.save("f0", "a,b\n{row.repeat(1500)}{unclosed}")
   io.save("f1", "a,b\n{row.repeat(100)}{unclosed}")
   pile = Pile.gather(["f0", "f1"], true, grouping: Grouping { tables: ["t=*"] })
-  settings = Settings { zeros: values.all_matter, max_bytes: 1 << 20, max_workers: 1 }
+  settings = Settings { ..roomy, max_workers: 1 }
   part = Part { hashes: hash_ranges.every_hash, fields: [true, true] }
   expect Pass.run(pile, settings, part) fails data_files.Unreadable.unclosed_quote("f0", 1502)
 }

@@ -3,7 +3,7 @@ import io
 import system { FakeDisk }
 import ./field_masks { Field }
 import ./hash_ranges { every_hash }
-import ./helpers
+import ./helpers { roomy }
 import ./passes { Part, Pass, Settings }
 import ./data_files
 import ./value_keys
@@ -63,7 +63,7 @@ fn expect_as_plain(rows: [u8], zeros: ZeroRules, chunk_bytes: data_files.ChunkBy
   }
 
   io.save("f", concat([start, rows]))
-  settings = Settings { zeros, max_bytes: 1 << 20, chunk_bytes }
+  settings = Settings { ..roomy, zeros, chunk_bytes }
   if is_unclosed {
     expect pass_over_file(settings) fails data_files.Unreadable.unclosed_quote(_, _)
     return
@@ -121,8 +121,7 @@ test "trailing zeros are noticed in a cell of any size, and leave a value of any
 test "the first unclosed quote is reported, though a later one is in an earlier column" {
   good = "{"1".repeat(400)},2,3\n".repeat(50)
   io.save("f", "{good}1,2,\"a\n\"b\n\"c\n\"d,2,3\n")
-  settings = Settings { zeros: values.all_matter, max_bytes: 1 << 20 }
-  expect pass_over_file(settings) fails data_files.Unreadable.unclosed_quote(_, 51)
+  expect pass_over_file(roomy) fails data_files.Unreadable.unclosed_quote(_, 51)
 }
 
 test "an unclosed quote in an extra cell is refused too" {

@@ -3,13 +3,28 @@
 import io
 import random
 import system { FakeDisk }
-import ./groupings { Grouping }
-import ./helpers
+import ./helpers { roomy, save_pile }
 import ./values { ZeroRules, all_matter }
 
 with Fs, Disk, FileInfo, FileControl = FakeDisk.new()
 
+// The values in a field's filled cells. A table's field has those of all its files.
 type Column = List<Text>
+
+// Some saved files, and the columns that they'd have if each table were one file.
+data Sample { pile: Pile, columns: List<Column> }
+
+// Surveys the files, and expects what the model finds.
+fn Sample.check(self, settings: Settings, min_match: Percent = 50) -> Survey {
+  survey = Survey.of(@pile, settings, min_match)
+  expect_as_modeled(survey, @columns, min_match)
+  survey
+}
+
+// Saves each column as a file of its own.
+fn Sample.of(columns: [Column]) -> Sample {
+  Sample { pile: save_pile(columns.map(column => "c\n{column.join("\n")}")), columns }
+}
 
 // These give keys of each kind and width, and long values that are and aren't plain.
 const endings: List<Text> = [
@@ -49,26 +64,15 @@ fn draw_cell(edit rng: random.Rng, number: Int, zeros: ZeroRules, edit column: C
   }
 }
 
-// Saves a file in which some columns count up, and the rest repeat values.
+// Returns a file's text and its columns. Some of those count up from `first`, and the rest repeat
+// values.
 fn draw_file(
   edit rng: random.Rng,
-  path: Path,
-  width: Int,
-  rows: Int,
-  zeros: ZeroRules,
-) -> List<Column> {
-  draw_headed_file(edit rng, path, List.filled_by(width, at => "c{at}"), 0, rows, zeros)
-}
-
-// The columns that count up start at `first`.
-fn draw_headed_file(
-  edit rng: random.Rng,
-  path: Path,
   headings: [Text],
   first: Int,
   rows: Int,
   zeros: ZeroRules,
-) -> List<Column> {
+) -> (Text, List<Column>) {
   var columns = List.filled(headings.size, List<Text>())
   var text = headings.join(",")
   counts_up = headings.map(_ => rng.below(2) == 0)
@@ -80,8 +84,7 @@ fn draw_headed_file(
     }
   }
 
-  io.save(path, text)
-  columns
+  (text, columns)
 }
 
 fn expect_as_modeled(survey: Survey, columns: [Column], min_match: Int) {
@@ -116,20 +119,37 @@ fn expect_as_modeled(survey: Survey, columns: [Column], min_match: Int) {
   expect survey.links == expected
 }
 
-// Returns the number of parts that the work was split into.
-fn check_pile(seed: u32, shapes: [(Int, Int)], settings: Settings, min_match: Percent) -> Int {
-  var rng = random.new(seed), paths = List<Path>(), columns = List<Column>()
-  for at, (width, rows) in shapes {
-    paths.push("./f{at}")
-    columns.append(draw_file(edit rng, paths[at], width, rows, settings.zeros))
+type Owner = first_table | second_table | itself
+
+// Saves a file for each owner, width and number of rows. A table's files have their headings in any
+// order, and may count on from one another, or overlap.
+fn Sample.draw(seed: u32, shapes: [(Owner, Int, Int)], zeros: ZeroRules = all_matter) -> Sample {
+  var rng = random.new(seed), texts = List<Text>(), tables = List<Text>()
+  var pasted = Map<Text, Map<Text, Column>>(), row_counts = Map<Text, Int>()
+  for at, (owner, width, rows) in shapes {
+    name = if owner is :itself { "f{at}" } else { "{owner.name}" }
+    var headings = List.filled_by(max(width, max_width), position => "c{position}"), first = 0
+    if owner is not :itself {
+      tables.push("{name}=./f{at}")
+      rng.shuffle(edit headings)
+      edit row_count = row_counts.get_or_insert(name, 0)
+      first = max(row_count - rng.below(2), 0)
+      row_count = first + rows
+    }
+
+    (text, columns) = draw_file(edit rng, headings[..width], first, rows, zeros)
+    texts.push(text)
+    edit whole = pasted.get_or_insert(name, Map())
+    for position, column in columns { whole.get_or_insert(headings[position], []).append(column) }
   }
 
-  survey = Survey.of(Pile.gather(paths, true), settings, min_match)
-  expect_as_modeled(survey, columns, min_match)
-  survey.parts
+  columns = pasted.values().flat_map(whole => whole.values())
+  Sample { pile: save_pile(texts, tables: tables), columns }
 }
 
-type Width = Int where 1 <= it <= 4
+const max_width = 4
+
+type Width = Int where 1 <= it <= max_width
 type Rows = Int where 0 <= it <= 40
 type Shapes = List<(Width, Rows)> where it.size <= 4
 
@@ -139,43 +159,13 @@ test "a survey agrees with the model, however the work is split" (
   zeros: ZeroRules,
   min_match: Percent,
 ) {
+  sample =
+    Sample.draw(seed, shapes.map(((width, rows)) => (Owner.itself, Int(width), Int(rows))), zeros)
   settings = Settings { zeros, max_bytes: each(4096, 6000, 1 << 20), chunk_bytes: 128 }
-  _ = check_pile(seed, shapes.map(shape => (Int(shape.0), Int(shape.1))), settings, min_match)
+  _ = sample.check(settings, min_match)
 }
 
-type Owner = first_table | second_table | itself
 type TableShapes = List<(Owner, Width, Rows)> where it.size <= 5
-
-// Saves files whose headings are in any order. Returns their pile, and the columns that it would
-// have if each table were one file. A table's files may count on from one another, or overlap.
-fn draw_tables(seed: u32, shapes: TableShapes, zeros: ZeroRules) -> (Pile, List<Column>) {
-  var rng = random.new(seed), paths = List<Path>(), tables = List<Text>()
-  var pasted = Map<Text, Map<Text, Column>>(), row_counts = Map<Text, Int>()
-  for at, (owner, width, rows) in shapes {
-    paths.push("./f{at}")
-    name = if owner is :itself { "f{at}" } else { "{owner.name}" }
-    if owner is not :itself { tables.push("{name}=./f{at}") }
-    var headings: List<Text> = ["a", "b", "c", "d"]
-    rng.shuffle(edit headings)
-    edit row_count = row_counts.get_or_insert(name, 0)
-    first = max(row_count - rng.below(2), 0)
-    row_count = first + rows
-    edit whole = pasted.get_or_insert(name, Map())
-    for position, column in draw_headed_file(
-      edit rng,
-      paths[at],
-      headings[..width],
-      first,
-      rows,
-      zeros,
-    ) {
-      whole.get_or_insert(headings[position], []).append(column)
-    }
-  }
-
-  pile = Pile.gather(paths, true, grouping: Grouping { tables })
-  (pile, pasted.values().flat_map(whole => whole.values()))
-}
 
 test "a table is surveyed as one file with all of its rows, whichever limits it meets" (
   seed: u32,
@@ -185,31 +175,35 @@ test "a table is surveyed as one file with all of its rows, whichever limits it 
   bookmark_thousands: Small,
 ) {
   set_time_limit(120s)
-  (pile, columns) = draw_tables(seed, shapes, zeros)
-  roomy = Settings { zeros, max_bytes: 1 << 20, chunk_bytes: 128 }
+  sample =
+    Sample.draw(seed, shapes.map(((owner, width, rows)) => (owner, Int(width), Int(rows))), zeros)
+  usual = Settings { ..roomy, zeros, chunk_bytes: 128 }
   settings = each(
-    roomy,
-    Settings { ..roomy, max_bytes: 4096 },
+    usual,
+    Settings { ..usual, max_bytes: 4096 },
     Settings {
-      ..roomy,
+      ..usual,
       max_bookmarks: 1000 * bookmark_thousands,
       max_narrow_rows: 1,
       places_per_job: 3,
     },
   )
 
-  expect_as_modeled(Survey.of(pile, settings, min_match), columns, min_match)
+  _ = sample.check(settings, min_match)
+}
+
+// Checks it with three cores and little memory, in any order and under any faults.
+fn Sample.check_in_simulation(self, min_match: Percent) {
+  settings = Settings { ..roomy, max_bytes: 4096, chunk_bytes: 128, max_workers: 3 }
+  simulate(() => {
+    _ = @check(settings, min_match) catch io.Error(_) { return }
+  })
 }
 
 test "a table agrees whichever core acts next" {
   set_time_limit(120s)
-  shapes: TableShapes = [(:first_table, 3, 10), (:itself, 2, 8), (:first_table, 4, 10)]
-  (pile, columns) = draw_tables(4, shapes, all_matter)
-  simulate(() => {
-    settings = Settings { zeros: all_matter, max_bytes: 4096, chunk_bytes: 128, max_workers: 3 }
-    survey = Survey.of(pile, settings, 30) catch io.Error(_) { return }
-    expect_as_modeled(survey, columns, 30)
-  })
+  sample = Sample.draw(4, [(:first_table, 3, 10), (:itself, 2, 8), (:first_table, 4, 10)])
+  sample.check_in_simulation(30)
 }
 
 test "a table's field isn't a target if one value of any kind is in two of its files" {
@@ -217,65 +211,48 @@ test "a table's field isn't a target if one value of any kind is in two of its f
   parts = values.chunks(endings.size).map(part => part.list())
   repeated = each(0..=endings.size)
   last = parts[2] + parts[0][repeated..].first_items(1)
-  for (name, column) in [("t0", parts[0]), ("source", parts[1]), ("t1", parts[1]), ("t2", last)] {
-    io.save("./{name}", "c\n{column.map(value => "\"{value.replace(`"`, `""`)}\"\n").join("")}")
-  }
+  texts = [parts[0], parts[1], parts[1], last].map(column => {
+    "c\n{column.map(value => "\"{value.replace(`"`, `""`)}\"\n").join("")}"
+  })
 
-  pile = Pile.gather(["t0", "source", "t1", "t2"], true, grouping: Grouping { tables: ["t=t*"] })
-  survey = Survey.of(pile, Settings { zeros: all_matter, max_bytes: each(0, 1 << 20) }, 95)
+  pile = save_pile(texts, tables: ["t=./f0", "t=./f2", "t=./f3"])
+  sample = Sample { pile, columns: [parts[0] + parts[1] + last, parts[1]] }
+  survey = sample.check(Settings { ..roomy, max_bytes: each(0, 1 << 20) }, 95)
   expect survey.links.has(Link { source: 1, target: 0 }) == (repeated == endings.size)
-  expect_as_modeled(survey, [parts[0] + parts[1] + last, parts[1]], 95)
 }
 
 test "it agrees when there are more fields than a word has bits" {
   max_bytes = each(4096, 1 << 20)
-  settings = Settings { zeros: all_matter, max_bytes, chunk_bytes: 512 }
-  parts = check_pile(1, [(3, 30), (60, 6), (4, 20)], settings, 70)
+  sample = Sample.draw(1, [(:itself, 3, 30), (:itself, 60, 6), (:itself, 4, 20)])
+  parts = sample.check(Settings { ..roomy, max_bytes, chunk_bytes: 512 }, 70).parts
   expect (parts > 1) == (max_bytes == 4096)
 }
 
 test "it agrees when there are too many fields for narrow masks" {
   set_time_limit(120s)
-  expect check_pile(
-    3,
-    [(3, 30), (510, 1), (4, 20)],
-    Settings { zeros: all_matter, max_bytes: 1 << 20 },
-    70,
-  ) == 1
+  sample = Sample.draw(3, [(:itself, 3, 30), (:itself, 510, 1), (:itself, 4, 20)])
+  expect sample.check(roomy, 70).parts == 1
 }
 
 test "it agrees whichever core acts next" {
   set_time_limit(120s)
-  var rng = random.new(4)
-  columns =
-    draw_file(edit rng, "f0", 3, 20, all_matter) + draw_file(edit rng, "f1", 2, 12, all_matter)
-  pile = Pile.gather(["f0", "f1"], true)
-  simulate(() => {
-    settings = Settings { zeros: all_matter, max_bytes: 4096, chunk_bytes: 128, max_workers: 3 }
-    survey = Survey.of(pile, settings, 50) catch io.Error(_) { return }
-    expect_as_modeled(survey, columns, 50)
-  })
+  Sample.draw(4, [(:itself, 3, 20), (:itself, 2, 12)]).check_in_simulation(50)
 }
 
 test "a number is counted as one, however many zeros pad it" {
   column = [7.zero_pad(40), Int.max_value().zero_pad(27), 9.zero_pad(20), 12.zero_pad(10)]
-  io.save("f", "c\n{column.join("\n")}")
-  survey =
-    Survey.of(Pile.gather(["f"], true), Settings { zeros: all_matter, max_bytes: 1 << 20 }, 50)
-  expect_as_modeled(survey, [column], 50)
+  _ = Sample.of([column]).check(roomy)
 }
 
 test "a long number is read back without its trailing zeros, as a match or as an example" {
   columns = [0, 1].map(first => List.filled_by(4, at => "{1 + first + at}{long_digits}"))
-  io.save("f0", "c\n{columns[0].join(".00\n")}.0")
-  io.save("f1", "c\n{columns[1].join("\n")}")
+  pile = save_pile(["c\n{columns[0].join(".00\n")}.0", "c\n{columns[1].join("\n")}"])
   settings = Settings { zeros: ZeroRules { trailing: :ignored }, max_bytes: each(0, 1 << 20) }
-  expect_as_modeled(Survey.of(Pile.gather(["f0", "f1"], true), settings, 50), columns, 50)
+  _ = Sample { pile, columns }.check(settings)
 }
 
 test "it agrees when not even one value fits" {
-  settings = Settings { zeros: all_matter, max_bytes: 0 }
-  expect check_pile(2, [(2, 6)], settings, 50) > 2
+  expect Sample.draw(2, [(:itself, 2, 6)]).check(Settings { ..roomy, max_bytes: 0 }).parts > 2
 }
 
 // Finds two values that start with the prefix, and have the same half of a hash.
@@ -291,25 +268,7 @@ fn colliding_values(prefix: Str, half: fn(u64) -> u32) -> (Text, Text) {
 test "it agrees when two values that don't fit can't be split apart" {
   set_time_limit(120s)
   (first, second) = colliding_values("", hash => u32(hash >> 32))
-  _ = check_columns([[first, second]], Settings { zeros: all_matter, max_bytes: 0 })
-}
-
-// Saves each column as a file of its own.
-fn pile_of(columns: [Column]) -> Pile {
-  var paths = List<Path>()
-  for at, column in columns {
-    paths.push("./f{at}")
-    io.save(paths[at], "c\n{column.join("\n")}")
-  }
-
-  Pile.gather(paths, true)
-}
-
-// Returns the number of parts.
-fn check_columns(columns: [Column], settings: Settings) -> Int {
-  survey = Survey.of(pile_of(columns), settings, 50)
-  expect_as_modeled(survey, columns, 50)
-  survey.parts
+  _ = Sample.of([[first, second]]).check(Settings { ..roomy, max_bytes: 0 })
 }
 
 fn long_ids(start: Int, end: Int) -> Column {
@@ -317,46 +276,41 @@ fn long_ids(start: Int, end: Int) -> Column {
 }
 
 test "it agrees when long values are read back in several batches and jobs" {
-  settings = Settings {
-    zeros: all_matter,
-    max_bytes: 1 << 20,
-    max_batch_bytes: each(1, 100),
-    places_per_job: each(1, 7, 1000),
-  }
+  settings = Settings { ..roomy, max_batch_bytes: each(1, 100), places_per_job: each(1, 7, 1000) }
 
-  expect check_columns([long_ids(0, 40), long_ids(5, 50), long_ids(30, 55)], settings) == 1
+  expect Sample.of([long_ids(0, 40), long_ids(5, 50), long_ids(30, 55)]).check(settings).parts == 1
 }
 
 test "it agrees when long mismatches are read back a few at a time, wherever the first ones are" {
   var own = long_ids(200, 300)
   own.rotate_left(each(0, 1, 50, 99))
-  settings = Settings { zeros: all_matter, max_bytes: 1 << 20, max_places_at_once: each(1, 2, 5) }
-  _ = check_columns([long_ids(0, 100) + own, long_ids(0, 130)], settings)
+  settings = Settings { ..roomy, max_places_at_once: each(1, 2, 5) }
+  _ = Sample.of([long_ids(0, 100) + own, long_ids(0, 130)]).check(settings)
 }
 
 test "it agrees when the table fills only as long values are read back" {
   // Two different values with one hash in the table take room for just one until then.
   (first, second) = colliding_values("x".repeat(100), hash => u32.wrap(hash))
-  expect check_columns([[first], [second]], Settings { zeros: all_matter, max_bytes: 1100 }) > 1
+  expect Sample.of([[first], [second]]).check(Settings { ..roomy, max_bytes: 1100 }).parts > 1
 }
 
 test "long values that share a word's hash aren't taken for one another" {
   (first, second) = colliding_values("x".repeat(30), hash => u32.wrap(hash))
   columns = [[first, "a", "b"].list(), [second, "a", "b"], [each(first, second), "a"]]
-  expect check_columns(columns, Settings { zeros: all_matter, max_bytes: 1 << 20 }) == 1
+  expect Sample.of(columns).check(roomy).parts == 1
 }
 
 test "it agrees when narrow masks run out of rows, and it starts again with wide ones" {
   max_bytes = each(4096, 1 << 20)
-  settings = Settings { zeros: all_matter, max_bytes, max_narrow_rows: each(1, 3) }
+  settings = Settings { ..roomy, max_bytes, max_narrow_rows: each(1, 3) }
   values = each(List.filled_by(200, number => "{number}"), long_ids(0, 200))
-  parts = check_columns(List.filled_by(5, at => values[3 * at..].list()), settings)
-  expect (parts > 1) == (max_bytes == 4096)
+  columns = List.filled_by(5, at => values[3 * at..].list())
+  expect (Sample.of(columns).check(settings).parts > 1) == (max_bytes == 4096)
 
   // Narrow masks really are too few for these files.
   part = Part { hashes: every_hash, fields: [true, true, true], format: :narrow }
-  roomy = Settings { ..settings, max_bytes: 1 << 20 }
-  expect Pass.run(Pile.gather(["f0", "f1", "f2"], true), roomy, part) fails OutOfRows {}
+  unsplit = Settings { ..settings, max_bytes: roomy.max_bytes }
+  expect Pass.run(Sample.of(columns[..3]).pile, unsplit, part) fails OutOfRows {}
 }
 
 test "it agrees wherever the bookmarks run out, even within a field" {
@@ -369,11 +323,7 @@ test "it agrees wherever the bookmarks run out, even within a field" {
 
   // A file has 2 bytes for its header, and 31 for each row but the last, which has 30.
   max_bookmarks = 218 * each(0..3) + 2 + 31 * each(0, 1, 4, 6) + each(0, 1)
-  _ = check_columns(columns, Settings {
-    zeros: all_matter,
-    max_bytes: each(1200, 1 << 20),
-    max_bookmarks,
-  })
+  _ = Sample.of(columns).check(Settings { ..roomy, max_bytes: each(1200, 1 << 20), max_bookmarks })
 }
 
 type Small = Int where 1 <= it <= 8
@@ -394,35 +344,28 @@ test "it agrees when it meets several limits at once" (
     max_bookmarks: 1000 * limits[3],
   }
 
-  _ = check_pile(seed, [(3, 40), (3, 32)], settings, 30)
+  _ = Sample.draw(seed, [(:itself, 3, 40), (:itself, 3, 32)], zeros).check(settings, 30)
 }
 
 test "it agrees when full bitmasks fill more than one block" {
   set_time_limit(120s)
   values = List.filled_by(12_000, at => if at % 3 == 0 { "{at}.5" } else { "{at}" })
   columns = [values, values, values, values[100..].list()]
-  expect check_columns(columns, Settings { zeros: all_matter, max_bytes: 1 << 24 }) == 1
+  expect Sample.of(columns).check(Settings { ..roomy, max_bytes: 1 << 24 }).parts == 1
 }
 
 test "it agrees when a later file has short rows, which hold a match and the mismatches" {
-  (codes, odd) = (List.filled_by(60, at => "C{at}"), ["A"] + long_ids(0, 1))
-  io.save("f0", "x,y\n1,2\n")
-  io.save(
-    "f1",
-    "a,b\n{codes[1..].map(code => "{code},{code}\n").join("")},C0\nC0\n{odd.join("\n")}",
-  )
-  settings = Settings { zeros: all_matter, max_bytes: each(0, 1 << 20) }
-  survey = Survey.of(Pile.gather(["f0", "f1"], true), settings, 50)
-  expect_as_modeled(survey, [["1"], ["2"], codes + odd, codes], 50)
+  (codes, unmatched) = (List.filled_by(60, at => "C{at}"), ["A"] + long_ids(0, 1))
+  rows = codes[1..].map(code => "{code},{code}\n").join("")
+  pile = save_pile(["x,y\n1,2\n", "a,b\n{rows},C0\nC0\n{unmatched.join("\n")}"])
+  sample = Sample { pile, columns: [["1"], ["2"], codes + unmatched, codes] }
+  _ = sample.check(Settings { ..roomy, max_bytes: each(0, 1 << 20) })
 }
 
 test "a long mismatch is found in a file's very first bytes" {
   columns = [long_ids(0, 4), long_ids(1, 5)]
-  io.save("f0", columns[0].join("\n"))
-  io.save("f1", columns[1].join("\n"))
-  pile = Pile.gather(["f0", "f1"], has_headers: false)
-  survey = Survey.of(pile, Settings { zeros: all_matter, max_bytes: 1 << 20 }, 50)
-  expect_as_modeled(survey, columns, 50)
+  pile = save_pile(columns.map(column => column.join("\n")), has_headers: false)
+  _ = Sample { pile, columns }.check(roomy)
 }
 
 // Each value is given twice, so that it has to be stored.
@@ -433,8 +376,8 @@ fn bulky_values(count: Int, size: Int) -> Column {
 fn short_values(count: Int) -> Column { List.filled_by(count, number => "{number}") }
 
 test "a few bulky values at the start don't make every part as small as the first" {
-  settings = Settings { zeros: all_matter, max_bytes: 1 << 16, chunk_bytes: 1024 }
-  expect check_columns([bulky_values(10, 10_000) + short_values(3000)], settings) <= 8
+  settings = Settings { ..roomy, max_bytes: 1 << 16, chunk_bytes: 1024 }
+  expect Sample.of([bulky_values(10, 10_000) + short_values(3000)]).check(settings).parts <= 8
 }
 
 type BulkyCount = Int where 0 <= it <= 16
@@ -446,16 +389,15 @@ test "the number of parts follows the memory that the values need, whatever thei
 ) {
   set_time_limit(120s)
   (bulky, short) = (bulky_values(count, 1000 * kilobytes), short_values(2000))
-  settings = Settings { zeros: all_matter, max_bytes: 1 << 15, chunk_bytes: 1024 }
-  parts = check_columns([each(bulky + short, short + bulky)], settings)
+  settings = Settings { ..roomy, max_bytes: 1 << 15, chunk_bytes: 1024 }
+  parts = Sample.of([each(bulky + short, short + bulky)]).check(settings).parts
   needed_bytes = count * 1000 * kilobytes + 8 * short.size
   expect parts <= 4 * needed_bytes.ceil_div(settings.max_bytes)
 }
 
 test "the examples of long values take little more room than the report shows of them" {
   columns = List.filled_by(4, file => [0, 1, 2, 10 + file].map(at => "P{at}".pad_end(30_000, 'x')))
-  settings = Settings { zeros: all_matter, max_bytes: 1 << 20 }
-  survey = Survey.of(pile_of(columns), settings, 50)
+  survey = Survey.of(Sample.of(columns).pile, roomy, 50)
   examples = survey.links.flat_map(link => survey.mismatches.examples(link))
   expect examples.size == 12 and examples.sum(example => example.value.size) <= 12 * 2 * 120
 }
@@ -474,13 +416,8 @@ test "a run of serial numbers is seen up to 30 digits, however it's padded, shar
 
   // Some of the target's values are in one field, some in two and some in three.
   columns = [run, run[2..6].list() + run[2..3].list(), run[4..9].list()]
-  settings = Settings {
-    zeros: all_matter,
-    max_bytes: each(1200, 1 << 20),
-    max_bookmarks: each(0, 1_000_000),
-  }
+  settings = Settings { ..roomy, max_bytes: each(1200, 1 << 20), max_bookmarks: each(0, 1_000_000) }
 
-  survey = Survey.of(pile_of(columns), settings, 50)
+  survey = Sample.of(columns).check(settings)
   expect Link { source: 1, target: 0 }.may_be_chance(survey.counts) == (digits <= 30)
-  expect_as_modeled(survey, columns, 50)
 }
