@@ -11,6 +11,38 @@ with Fs, Disk, FileInfo, FileControl = FakeDisk.new()
 // The values in a field's filled cells. A table's field has those of all its files.
 type Column = List<Text>
 
+fn expect_as_modeled(survey: Survey, columns: [Column], min_match: Int) {
+  sets = columns.map(column => Set.of(column))
+  var expected = List<Link>()
+  for target, target_values in sets {
+    expect survey.counts.fields[target].filled == columns[target].size
+    expect survey.counts.fields[target].distinct == target_values.size
+    numbers = target_values.keys().filter_map(value => helpers.plain_number(value))
+    expect survey.counts.fields[target].numbers.count == numbers.size
+    if not numbers.is_empty() {
+      expect survey.counts.fields[target].numbers.lowest == numbers.min()
+      expect survey.counts.fields[target].numbers.highest == numbers.max()
+    }
+
+    for source, source_values in sets {
+      if source == target { continue }
+      missing = source_values.difference(target_values).keys()
+      found = source_values.size - missing.size
+      expect survey.counts.in_both(source, target) == found
+
+      is_unique = target_values.size == columns[target].size
+      if is_unique and found > 0 and found * 100 / source_values.size >= min_match {
+        expected.push(Link { source, target })
+        examples = survey.mismatches.examples(Link { source, target })
+        expect examples.map(example => example.value.utf8_lossy())
+          == missing.sorted().first_items(3)
+      }
+    }
+  }
+
+  expect survey.links == expected
+}
+
 // Some saved files, and the columns that they'd have if each table were one file.
 data Sample { pile: Pile, columns: List<Column> }
 
@@ -19,6 +51,14 @@ fn Sample.check(self, settings: Settings, min_match: Percent = 50) -> Survey {
   survey = Survey.of(@pile, settings, min_match)
   expect_as_modeled(survey, @columns, min_match)
   survey
+}
+
+// Checks it with three cores and little memory, in any order and under any faults.
+fn Sample.check_in_simulation(self, min_match: Percent) {
+  settings = Settings { ..roomy, max_bytes: 4096, chunk_bytes: 128, max_workers: 3 }
+  simulate(() => {
+    _ = @check(settings, min_match) catch io.Error(_) { return }
+  })
 }
 
 // Saves each column as a file of its own.
@@ -87,37 +127,7 @@ fn draw_file(
   (text, columns)
 }
 
-fn expect_as_modeled(survey: Survey, columns: [Column], min_match: Int) {
-  sets = columns.map(column => Set.of(column))
-  var expected = List<Link>()
-  for target, target_values in sets {
-    expect survey.counts.fields[target].filled == columns[target].size
-    expect survey.counts.fields[target].distinct == target_values.size
-    numbers = target_values.keys().filter_map(value => helpers.plain_number(value))
-    expect survey.counts.fields[target].numbers.count == numbers.size
-    if not numbers.is_empty() {
-      expect survey.counts.fields[target].numbers.lowest == numbers.min()
-      expect survey.counts.fields[target].numbers.highest == numbers.max()
-    }
-
-    for source, source_values in sets {
-      if source == target { continue }
-      missing = source_values.difference(target_values).keys()
-      found = source_values.size - missing.size
-      expect survey.counts.in_both(source, target) == found
-
-      is_unique = target_values.size == columns[target].size
-      if is_unique and found > 0 and found * 100 / source_values.size >= min_match {
-        expected.push(Link { source, target })
-        examples = survey.mismatches.examples(Link { source, target })
-        expect examples.map(example => example.value.utf8_lossy())
-          == missing.sorted().first_items(3)
-      }
-    }
-  }
-
-  expect survey.links == expected
-}
+const max_width = 4
 
 type Owner = first_table | second_table | itself
 
@@ -147,11 +157,38 @@ fn Sample.draw(seed: u32, shapes: [(Owner, Int, Int)], zeros: ZeroRules = all_ma
   Sample { pile: save_pile(texts, tables: tables), columns }
 }
 
-const max_width = 4
+fn long_ids(start: Int, end: Int) -> Column {
+  List.filled_by(end - start, at => "c386-4bc4-8d61-3e30d8f16adf-{start + at}")
+}
+
+fn short_values(count: Int) -> Column { List.filled_by(count, number => "{number}") }
+
+// Each value is given twice, so that it has to be stored.
+fn bulky_values(count: Int, size: Int) -> Column {
+  List.filled_by(2 * count, at => "{at / 2}".pad_end(size, 'x'))
+}
+
+// Finds two values that start with the prefix, and have the same half of a hash.
+fn colliding_values(prefix: Str, half: fn(u64) -> u32) -> (Text, Text) {
+  var seen = Map<u32, Int>(), number = 0
+  loop {
+    earlier = seen.get_or_insert(half(helpers.hash_of("{prefix}{number}")), number)
+    if earlier != number { return ("{prefix}{earlier}", "{prefix}{number}") }
+    number += 1
+  }
+}
 
 type Width = Int where 1 <= it <= max_width
 type Rows = Int where 0 <= it <= 40
 type Shapes = List<(Width, Rows)> where it.size <= 4
+type TableShapes = List<(Owner, Width, Rows)> where it.size <= 5
+type Small = Int where 1 <= it <= 8
+type BulkyCount = Int where 0 <= it <= 16
+type Kilobytes = Int where 1 <= it <= 40
+type DigitCount = Int where 3 <= it <= 34
+type PaddingCount = Int where 0 <= it <= 12
+
+// Piles of any shape.
 
 test "a survey agrees with the model, however the work is split" (
   seed: u32,
@@ -165,7 +202,39 @@ test "a survey agrees with the model, however the work is split" (
   _ = sample.check(settings, min_match)
 }
 
-type TableShapes = List<(Owner, Width, Rows)> where it.size <= 5
+test "it agrees when it meets several limits at once" (
+  seed: u32,
+  zeros: ZeroRules,
+  limits: [Small; 4],
+) {
+  settings = Settings {
+    zeros,
+    max_bytes: each(4096, 1 << 20),
+    chunk_bytes: 128,
+    max_batch_bytes: 40 * limits[0],
+    places_per_job: limits[1],
+    max_narrow_rows: limits[2],
+    max_places_at_once: limits[1],
+    max_bookmarks: 1000 * limits[3],
+  }
+
+  _ = Sample.draw(seed, [(:itself, 3, 40), (:itself, 3, 32)], zeros).check(settings, 30)
+}
+
+test "it agrees whichever core acts next" {
+  set_time_limit(120s)
+  Sample.draw(4, [(:itself, 3, 20), (:itself, 2, 12)]).check_in_simulation(50)
+}
+
+test "it agrees when a later file has short rows, which hold a match and the mismatches" {
+  (codes, unmatched) = (List.filled_by(60, at => "C{at}"), ["A"] + long_ids(0, 1))
+  rows = codes[1..].map(code => "{code},{code}\n").join("")
+  pile = save_pile(["x,y\n1,2\n", "a,b\n{rows},C0\nC0\n{unmatched.join("\n")}"])
+  sample = Sample { pile, columns: [["1"], ["2"], codes + unmatched, codes] }
+  _ = sample.check(Settings { ..roomy, max_bytes: each(0, 1 << 20) })
+}
+
+// Tables.
 
 test "a table is surveyed as one file with all of its rows, whichever limits it meets" (
   seed: u32,
@@ -192,14 +261,6 @@ test "a table is surveyed as one file with all of its rows, whichever limits it 
   _ = sample.check(settings, min_match)
 }
 
-// Checks it with three cores and little memory, in any order and under any faults.
-fn Sample.check_in_simulation(self, min_match: Percent) {
-  settings = Settings { ..roomy, max_bytes: 4096, chunk_bytes: 128, max_workers: 3 }
-  simulate(() => {
-    _ = @check(settings, min_match) catch io.Error(_) { return }
-  })
-}
-
 test "a table agrees whichever core acts next" {
   set_time_limit(120s)
   sample = Sample.draw(4, [(:first_table, 3, 10), (:itself, 2, 8), (:first_table, 4, 10)])
@@ -221,6 +282,8 @@ test "a table's field isn't a target if one value of any kind is in two of its f
   expect survey.links.has(Link { source: 1, target: 0 }) == (repeated == endings.size)
 }
 
+// Masks.
+
 test "it agrees when there are more fields than a word has bits" {
   max_bytes = each(4096, 1 << 20)
   sample = Sample.draw(1, [(:itself, 3, 30), (:itself, 60, 6), (:itself, 4, 20)])
@@ -232,72 +295,6 @@ test "it agrees when there are too many fields for narrow masks" {
   set_time_limit(120s)
   sample = Sample.draw(3, [(:itself, 3, 30), (:itself, 510, 1), (:itself, 4, 20)])
   expect sample.check(roomy, 70).parts == 1
-}
-
-test "it agrees whichever core acts next" {
-  set_time_limit(120s)
-  Sample.draw(4, [(:itself, 3, 20), (:itself, 2, 12)]).check_in_simulation(50)
-}
-
-test "a number is counted as one, however many zeros pad it" {
-  column = [7.zero_pad(40), Int.max_value().zero_pad(27), 9.zero_pad(20), 12.zero_pad(10)]
-  _ = Sample.of([column]).check(roomy)
-}
-
-test "a long number is read back without its trailing zeros, as a match or as an example" {
-  columns = [0, 1].map(first => List.filled_by(4, at => "{1 + first + at}{long_digits}"))
-  pile = save_pile(["c\n{columns[0].join(".00\n")}.0", "c\n{columns[1].join("\n")}"])
-  settings = Settings { zeros: ZeroRules { trailing: :ignored }, max_bytes: each(0, 1 << 20) }
-  _ = Sample { pile, columns }.check(settings)
-}
-
-test "it agrees when not even one value fits" {
-  expect Sample.draw(2, [(:itself, 2, 6)]).check(Settings { ..roomy, max_bytes: 0 }).parts > 2
-}
-
-// Finds two values that start with the prefix, and have the same half of a hash.
-fn colliding_values(prefix: Str, half: fn(u64) -> u32) -> (Text, Text) {
-  var seen = Map<u32, Int>(), number = 0
-  loop {
-    earlier = seen.get_or_insert(half(helpers.hash_of("{prefix}{number}")), number)
-    if earlier != number { return ("{prefix}{earlier}", "{prefix}{number}") }
-    number += 1
-  }
-}
-
-test "it agrees when two values that don't fit can't be split apart" {
-  set_time_limit(120s)
-  (first, second) = colliding_values("", hash => u32(hash >> 32))
-  _ = Sample.of([[first, second]]).check(Settings { ..roomy, max_bytes: 0 })
-}
-
-fn long_ids(start: Int, end: Int) -> Column {
-  List.filled_by(end - start, at => "c386-4bc4-8d61-3e30d8f16adf-{start + at}")
-}
-
-test "it agrees when long values are read back in several batches and jobs" {
-  settings = Settings { ..roomy, max_batch_bytes: each(1, 100), places_per_job: each(1, 7, 1000) }
-
-  expect Sample.of([long_ids(0, 40), long_ids(5, 50), long_ids(30, 55)]).check(settings).parts == 1
-}
-
-test "it agrees when long mismatches are read back a few at a time, wherever the first ones are" {
-  var own = long_ids(200, 300)
-  own.rotate_left(each(0, 1, 50, 99))
-  settings = Settings { ..roomy, max_places_at_once: each(1, 2, 5) }
-  _ = Sample.of([long_ids(0, 100) + own, long_ids(0, 130)]).check(settings)
-}
-
-test "it agrees when the table fills only as long values are read back" {
-  // Two different values with one hash in the table take room for just one until then.
-  (first, second) = colliding_values("x".repeat(100), hash => u32.wrap(hash))
-  expect Sample.of([[first], [second]]).check(Settings { ..roomy, max_bytes: 1100 }).parts > 1
-}
-
-test "long values that share a word's hash aren't taken for one another" {
-  (first, second) = colliding_values("x".repeat(30), hash => u32.wrap(hash))
-  columns = [[first, "a", "b"].list(), [second, "a", "b"], [each(first, second), "a"]]
-  expect Sample.of(columns).check(roomy).parts == 1
 }
 
 test "it agrees when narrow masks run out of rows, and it starts again with wide ones" {
@@ -313,6 +310,28 @@ test "it agrees when narrow masks run out of rows, and it starts again with wide
   expect Pass.run(Sample.of(columns[..3]).pile, unsplit, part) fails OutOfRows {}
 }
 
+test "it agrees when full bitmasks fill more than one block" {
+  set_time_limit(120s)
+  values = List.filled_by(12_000, at => if at % 3 == 0 { "{at}.5" } else { "{at}" })
+  columns = [values, values, values, values[100..].list()]
+  expect Sample.of(columns).check(Settings { ..roomy, max_bytes: 1 << 24 }).parts == 1
+}
+
+// Long values, and their bookmarks.
+
+test "it agrees when long values are read back in several batches and jobs" {
+  settings = Settings { ..roomy, max_batch_bytes: each(1, 100), places_per_job: each(1, 7, 1000) }
+
+  expect Sample.of([long_ids(0, 40), long_ids(5, 50), long_ids(30, 55)]).check(settings).parts == 1
+}
+
+test "it agrees when long mismatches are read back a few at a time, wherever the first ones are" {
+  var own = long_ids(200, 300)
+  own.rotate_left(each(0, 1, 50, 99))
+  settings = Settings { ..roomy, max_places_at_once: each(1, 2, 5) }
+  _ = Sample.of([long_ids(0, 100) + own, long_ids(0, 130)]).check(settings)
+}
+
 test "it agrees wherever the bookmarks run out, even within a field" {
   // Each field has values of its own, and the last has a repeat.
   columns = [
@@ -326,40 +345,10 @@ test "it agrees wherever the bookmarks run out, even within a field" {
   _ = Sample.of(columns).check(Settings { ..roomy, max_bytes: each(1200, 1 << 20), max_bookmarks })
 }
 
-type Small = Int where 1 <= it <= 8
-
-test "it agrees when it meets several limits at once" (
-  seed: u32,
-  zeros: ZeroRules,
-  limits: [Small; 4],
-) {
-  settings = Settings {
-    zeros,
-    max_bytes: each(4096, 1 << 20),
-    chunk_bytes: 128,
-    max_batch_bytes: 40 * limits[0],
-    places_per_job: limits[1],
-    max_narrow_rows: limits[2],
-    max_places_at_once: limits[1],
-    max_bookmarks: 1000 * limits[3],
-  }
-
-  _ = Sample.draw(seed, [(:itself, 3, 40), (:itself, 3, 32)], zeros).check(settings, 30)
-}
-
-test "it agrees when full bitmasks fill more than one block" {
-  set_time_limit(120s)
-  values = List.filled_by(12_000, at => if at % 3 == 0 { "{at}.5" } else { "{at}" })
-  columns = [values, values, values, values[100..].list()]
-  expect Sample.of(columns).check(Settings { ..roomy, max_bytes: 1 << 24 }).parts == 1
-}
-
-test "it agrees when a later file has short rows, which hold a match and the mismatches" {
-  (codes, unmatched) = (List.filled_by(60, at => "C{at}"), ["A"] + long_ids(0, 1))
-  rows = codes[1..].map(code => "{code},{code}\n").join("")
-  pile = save_pile(["x,y\n1,2\n", "a,b\n{rows},C0\nC0\n{unmatched.join("\n")}"])
-  sample = Sample { pile, columns: [["1"], ["2"], codes + unmatched, codes] }
-  _ = sample.check(Settings { ..roomy, max_bytes: each(0, 1 << 20) })
+test "long values that share a word's hash aren't taken for one another" {
+  (first, second) = colliding_values("x".repeat(30), hash => u32.wrap(hash))
+  columns = [[first, "a", "b"].list(), [second, "a", "b"], [each(first, second), "a"]]
+  expect Sample.of(columns).check(roomy).parts == 1
 }
 
 test "a long mismatch is found in a file's very first bytes" {
@@ -368,20 +357,35 @@ test "a long mismatch is found in a file's very first bytes" {
   _ = Sample { pile, columns }.check(roomy)
 }
 
-// Each value is given twice, so that it has to be stored.
-fn bulky_values(count: Int, size: Int) -> Column {
-  List.filled_by(2 * count, at => "{at / 2}".pad_end(size, 'x'))
+test "a long number is read back without its trailing zeros, as a match or as an example" {
+  columns = [0, 1].map(first => List.filled_by(4, at => "{1 + first + at}{long_digits}"))
+  pile = save_pile(["c\n{columns[0].join(".00\n")}.0", "c\n{columns[1].join("\n")}"])
+  settings = Settings { zeros: ZeroRules { trailing: :ignored }, max_bytes: each(0, 1 << 20) }
+  _ = Sample { pile, columns }.check(settings)
 }
 
-fn short_values(count: Int) -> Column { List.filled_by(count, number => "{number}") }
+// Little memory.
+
+test "it agrees when not even one value fits" {
+  expect Sample.draw(2, [(:itself, 2, 6)]).check(Settings { ..roomy, max_bytes: 0 }).parts > 2
+}
+
+test "it agrees when two values that don't fit can't be split apart" {
+  set_time_limit(120s)
+  (first, second) = colliding_values("", hash => u32(hash >> 32))
+  _ = Sample.of([[first, second]]).check(Settings { ..roomy, max_bytes: 0 })
+}
+
+test "it agrees when the table fills only as long values are read back" {
+  // Two different values with one hash in the table take room for just one until then.
+  (first, second) = colliding_values("x".repeat(100), hash => u32.wrap(hash))
+  expect Sample.of([[first], [second]]).check(Settings { ..roomy, max_bytes: 1100 }).parts > 1
+}
 
 test "a few bulky values at the start don't make every part as small as the first" {
   settings = Settings { ..roomy, max_bytes: 1 << 16, chunk_bytes: 1024 }
   expect Sample.of([bulky_values(10, 10_000) + short_values(3000)]).check(settings).parts <= 8
 }
-
-type BulkyCount = Int where 0 <= it <= 16
-type Kilobytes = Int where 1 <= it <= 40
 
 test "the number of parts follows the memory that the values need, whatever their sizes" (
   count: BulkyCount,
@@ -402,8 +406,12 @@ test "the examples of long values take little more room than the report shows of
   expect examples.size == 12 and examples.sum(example => example.value.size) <= 12 * 2 * 120
 }
 
-type DigitCount = Int where 3 <= it <= 34
-type PaddingCount = Int where 0 <= it <= 12
+// Whole numbers.
+
+test "a number is counted as one, however many zeros pad it" {
+  column = [7.zero_pad(40), Int.max_value().zero_pad(27), 9.zero_pad(20), 12.zero_pad(10)]
+  _ = Sample.of([column]).check(roomy)
+}
 
 test "a run of serial numbers is seen up to 30 digits, however it's padded, shared and split" (
   digits: DigitCount,
