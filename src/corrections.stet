@@ -1,5 +1,6 @@
 // Reads the options that correct a guess at a file's layout, and finds the file that each is for.
 import unicode
+import ./bad_options { BadOption, Problem }
 import ./cells { Separator }
 
 // Lines count from 1, so 0 is no line.
@@ -10,18 +11,6 @@ pub data Correction { separator: Separator? = none, header_line: LineNumber? = n
 
 // Each use of the two options, as it was typed.
 pub data Corrections { separators: List<Text> = [], header_lines: List<Text> = [] }
-
-pub table Problem | message: Str {
-  no_file         | "it has to start with a file's name and ="
-  bad_separator   | "the separator has to be comma, semicolon, tab, bar or none"
-  bad_line        | "the line has to be the number of one in the file, or 0 for no header"
-  unknown_file    | "that file isn't being read. Spell it as the report's table of files does"
-  ambiguous_file  | "the report spells several files that way. Give the file's real name"
-  repeated        | "that file already has this option"
-}
-
-// `typed` is the option with its argument.
-pub data BadOption { typed: Text, problem: Problem }
 
 // Returns a correction for each of the files that are being read, given their names.
 pub fn Corrections.by_file(self, names: [Text]) -> List<Correction> {

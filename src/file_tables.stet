@@ -1,7 +1,8 @@
 // Lines up the fields of a table's files by their names.
 import printf
+import ./bad_options { BadOption }
 import ./data_files { DataFile }
-import ./groupings { BadGrouping, Group }
+import ./groupings { Group }
 
 // `file` is its position in the pile. `positions` says which of the table's fields each of its
 // columns is.
@@ -66,7 +67,7 @@ pub fn FileTable.of(group: Group, files: [DataFile]) -> FileTable {
 
   for old_name, rename in group.renames {
     if not renamed.has(old_name) {
-      fail BadGrouping { typed: rename.typed, problem: :unknown_field }
+      fail BadOption { typed: rename.typed, problem: :unknown_field }
     }
   }
 

@@ -35,7 +35,7 @@ test "a file can't have two fields of one name" {
 test "renames go by a file's own names, so they don't chain, and two can swap" {
   expect table_of(["a,b"], ["t:a=b", "t:b=a"]).field_names == ["b", "a"]
   expect table_of(["a,x", "b,x"], ["t:a=b", "t:b=c", "t:x=x"]).field_names == ["b", "x", "c"]
-  expect table_of(["a,x"], ["t:a=b", "t:b=c"]) fails BadGrouping {
+  expect table_of(["a,x"], ["t:a=b", "t:b=c"]) fails BadOption {
     typed: "--rename t:b=c",
     problem: :unknown_field,
   }

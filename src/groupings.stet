@@ -1,5 +1,6 @@
 // Reads the options that make tables of files, and finds the files and renames of each.
 import printf
+import ./bad_options { BadOption, Problem }
 import ./corrections
 
 // Each use of the two options, as it was typed.
@@ -11,33 +12,6 @@ pub data Group { name: Text, files: List<Int>, renames: Map<Text, Rename> = Map(
 
 // `typed` is the option with its argument.
 pub data Rename { new_name: Text, typed: Text }
-
-pub type Problem =
-  | bad_table
-  | colon_in_name
-  | named_like_file
-  | no_match
-  | in_two_tables(file: Text, other_table: Text)
-  | bad_rename
-  | unknown_table
-  | unknown_field
-  | renamed_twice
-
-pub data BadGrouping { typed: Text, problem: Problem }
-
-pub fn Problem.message(self) -> Text {
-  match self {
-    :bad_table => "it has to be NAME=PATTERN, with neither of them empty"
-    :colon_in_name => "a table's name can't have a colon"
-    :named_like_file => "a table can't have the name of a file that's being read"
-    :no_match => "no file that's being read matches. Spell it as the report's table of files does"
-    :in_two_tables(file, other_table) => "{file} is already in table {other_table}"
-    :bad_rename => "it has to be NAME:OLD=NEW, with none of them empty"
-    :unknown_table => "no --table has that name"
-    :unknown_field => "none of that table's files has that field. Spell it as the report does"
-    :renamed_twice => "that field is already renamed in that table"
-  }
-}
 
 // One use of --table, which may yet be refused. `files` has the positions of the files that its
 // pattern matches, and `namesakes` those of the files that have its name.
@@ -89,7 +63,7 @@ pub fn TablePlan.groups(self, is_read: [Bool]) -> List<Group> {
 
   for argument in @renames {
     typed = "--rename {argument}"
-    add_rename(argument, typed, edit groups) catch problem { fail BadGrouping { typed, problem } }
+    add_rename(argument, typed, edit groups) catch problem { fail BadOption { typed, problem } }
   }
 
   groups.values()
@@ -121,8 +95,8 @@ fn Request.add_files(self, names: [Text], edit owners: [Text?]) {
   }
 }
 
-fn Request.refusal(self, take problem: Problem) -> BadGrouping {
-  BadGrouping { typed: @typed, problem }
+fn Request.refusal(self, take problem: Problem) -> BadOption {
+  BadOption { typed: @typed, problem }
 }
 
 fn add_rename(argument: Str, typed: Text, edit groups: Map<Text, Group>) {

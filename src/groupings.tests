@@ -23,13 +23,13 @@ test "a pattern can spell an odd name as the report does, or as it really is" {
 }
 
 test "a table that can't be made is refused" {
-  expect files_by_table([each("", "t", "t=", "=*", "=")]) fails BadGrouping {
+  expect files_by_table([each("", "t", "t=", "=*", "=")]) fails BadOption {
     problem: :bad_table,
     ..,
   }
 
-  expect files_by_table(["t:u=*"]) fails BadGrouping { problem: :colon_in_name, .. }
-  expect files_by_table([each("b.csv=d/*", "x\ty=d/*", "x\u{fffd}y=d/*")]) fails BadGrouping {
+  expect files_by_table(["t:u=*"]) fails BadOption { problem: :colon_in_name, .. }
+  expect files_by_table([each("b.csv=d/*", "x\ty=d/*", "x\u{fffd}y=d/*")]) fails BadOption {
     problem: :named_like_file,
     ..,
   }
@@ -37,8 +37,8 @@ test "a table that can't be made is refused" {
   expect files_by_table([
     "t=d/*",
     each("t=a1.csv", "t=d", "t=?.csv", "t=[b].csv", "t=B.csv"),
-  ]) fails BadGrouping { problem: :no_match, .. }
-  expect files_by_table(["t=d/*", "u=*2.csv"]) fails BadGrouping {
+  ]) fails BadOption { problem: :no_match, .. }
+  expect files_by_table(["t=d/*", "u=*2.csv"]) fails BadOption {
     typed: "--table u=*2.csv",
     problem: :in_two_tables("d/2024/a2.csv", "t"),
   }
@@ -56,9 +56,9 @@ test "a rename is for its own table, and its old name is between the first : and
 
 test "a rename that can't be applied is refused" {
   malformed = each("", "t", "t:a", "a=b", "t=a:b", ":a=b", "t:=b", "t:a=")
-  expect renames_by_table([malformed]) fails BadGrouping { problem: :bad_rename, .. }
-  expect renames_by_table(["b.csv:a=b"]) fails BadGrouping { problem: :unknown_table, .. }
-  expect renames_by_table(["t:a=b", each("t:a=b", "t:a=c")]) fails BadGrouping {
+  expect renames_by_table([malformed]) fails BadOption { problem: :bad_rename, .. }
+  expect renames_by_table(["b.csv:a=b"]) fails BadOption { problem: :unknown_table, .. }
+  expect renames_by_table(["t:a=b", each("t:a=b", "t:a=c")]) fails BadOption {
     problem: :renamed_twice,
     ..,
   }

@@ -7,10 +7,11 @@ import io
 import settings { SizeBase }
 import system
 import unix { Machine }
-import ./corrections { BadOption, Corrections }
+import ./bad_options { BadOption }
+import ./corrections { Corrections }
 import ./data_files { Unreadable }
 import ./file_tables { RepeatedField }
-import ./groupings { BadGrouping, Grouping }
+import ./groupings { Grouping }
 import ./links { Percent }
 import ./passes { Settings }
 import ./piles { Pile }
@@ -65,8 +66,7 @@ fn main() -> u8 {
   options = cli.read<Options>("fieldlinks") catch e { return cli.report(e) }
   (pile, survey) = find_links(options) catch e {
     return match e {
-      BadOption(bad) => complain(2, "{bad.typed}: {bad.problem.message}")
-      BadGrouping(bad) => complain(2, "{bad.typed}: {bad.problem.message()}")
+      BadOption(bad) => complain(2, bad.message())
       RepeatedField(repeated) => complain(2, repeated.message())
       Unreadable(problem) => complain(2, problem.message())
       NoFiles(_) => complain(2, "no data files were found")
