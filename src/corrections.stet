@@ -1,7 +1,7 @@
 // Reads the options that correct a guess at a file's layout, and finds the file that each is for.
-import unicode
 import ./bad_options { BadOption, Problem }
 import ./cells { Separator }
+import ./spellings { FileName }
 
 // Lines count from 1, so 0 is no line.
 pub type LineNumber = Int where it >= 0
@@ -13,7 +13,7 @@ pub data Correction { separator: Separator? = none, header_line: LineNumber? = n
 pub data Corrections { separators: List<Text> = [], header_lines: List<Text> = [] }
 
 // Returns a correction for each of the files that are being read, given their names.
-pub fn Corrections.by_file(self, names: [Text]) -> List<Correction> {
+pub fn Corrections.by_file(self, names: [FileName]) -> List<Correction> {
   separators = values_by_file("--separator", @separators, names, separator_named)
   header_lines = values_by_file("--header-line", @header_lines, names, line_number)
   List.filled_by(names.size, at => {
@@ -24,7 +24,7 @@ pub fn Corrections.by_file(self, names: [Text]) -> List<Correction> {
 fn values_by_file<T: Plain>(
   option: Str,
   arguments: [Text],
-  names: [Text],
+  names: [FileName],
   read_value: fn(Str) -> T fails Problem,
 ) -> List<T?> {
   var found = List<T?>.filled(names.size, none)
@@ -48,17 +48,10 @@ fn separator_named(name: Str) -> Separator {
 
 fn line_number(digits: Str) -> LineNumber { digits.parse_digits(10) else fail Problem.bad_line }
 
-// The table of files masks control characters and bytes that aren't UTF-8, so two names can look
-// alike there. The real name tells them apart.
-fn find_file(name: Str, names: [Text]) -> Int {
+// The real name tells apart two files that are spelled alike.
+fn find_file(name: Str, names: [FileName]) -> Int {
   if name.is_empty() { fail Problem.no_file }
-  if names.find_where(real => real == name) is some(file) { return file }
-  spellings = spellings_of(names)
-  if spellings.count(spelling => spelling == name) > 1 { fail Problem.ambiguous_file }
-  spellings.find(name) else fail Problem.unknown_file
-}
-
-// Returns each file's name as the report's table of files spells it.
-pub fn spellings_of(names: [Text]) -> List<Text> {
-  unicode.format_table(names.map(real => [real]), []).lines().map(line => Text(line))
+  if names.find_where(file => file.real == name) is some(file) { return file }
+  if names.count(file => file.spelled == name) > 1 { fail Problem.ambiguous_file }
+  names.find_where(file => file.spelled == name) else fail Problem.unknown_file
 }

@@ -1,8 +1,8 @@
 // Lines up the fields of a table's files by their names.
-import printf
 import ./bad_options { BadOption }
 import ./data_files { DataFile }
 import ./groupings { Group }
+import ./spellings
 
 // `file` is its position in the pile. `positions` says which of the table's fields each of its
 // columns is.
@@ -55,7 +55,7 @@ pub fn RepeatedField.message(self) -> Text {
 pub fn FileTable.of(group: Group, files: [DataFile]) -> FileTable {
   var joined = FileTable { name: group.name }, renamed = Set<Text>()
   for at in group.files {
-    own_names = files[at].field_names.map(name => printf.replace_control_chars(name))
+    own_names = files[at].field_names.map(name => spellings.of_text(name))
     renamed.extend(own_names.filter(name => group.renames.has(name)))
     names = own_names.map(name => group.renames.get(name)?.new_name else name)
     if first_repeat(names) is some(field) {

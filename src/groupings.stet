@@ -1,7 +1,6 @@
 // Reads the options that make tables of files, and finds the files and renames of each.
-import printf
 import ./bad_options { BadOption, Problem }
-import ./corrections
+import ./spellings { FileName }
 
 // Each use of the two options, as it was typed.
 pub data Grouping { tables: List<Text> = [], renames: List<Text> = [] }
@@ -19,23 +18,22 @@ data Request { typed: Text, name: Text, pattern: Text, files: List<Int>, namesak
 
 // The options, matched with the listed files. A file that no pattern takes may be skipped as a
 // note, so which files are being read isn't known yet.
-pub type TablePlan { names: [Text], requests: List<Request>, renames: [Text], taken: Set<Int> }
+pub type TablePlan { names: [FileName], requests: List<Request>, renames: [Text], taken: Set<Int> }
 
-pub fn TablePlan.new(options: Grouping, names: [Text]) -> TablePlan {
-  spellings = corrections.spellings_of(names)
-  requests = options.tables.map(argument => Request.of(argument, names, spellings))
+pub fn TablePlan.new(options: Grouping, names: [FileName]) -> TablePlan {
+  requests = options.tables.map(argument => Request.of(argument, names))
   var taken = Set<Int>()
   for request in requests { taken.extend(request.files) }
   TablePlan { names, requests, renames: options.renames, taken }
 }
 
-fn Request.of(argument: Str, names: [Text], spellings: [Text]) -> Request {
+fn Request.of(argument: Str, names: [FileName]) -> Request {
   (name, rest) = argument.cut('=')
   pattern = rest else ""
   var files = List<Int>(), namesakes = List<Int>()
-  for file, real in names {
-    if matches(pattern, spellings[file]) or matches(pattern, real) { files.push(file) }
-    if name == spellings[file] or name == real { namesakes.push(file) }
+  for file, named in names {
+    if matches(pattern, named.spelled) or matches(pattern, named.real) { files.push(file) }
+    if name == named.spelled or name == named.real { namesakes.push(file) }
   }
 
   Request { typed: "--table {argument}", name, pattern, files, namesakes }
@@ -84,11 +82,11 @@ fn Request.check_name(self, is_read: [Bool]) {
 }
 
 // `owners` has the name of each file's table.
-fn Request.add_files(self, names: [Text], edit owners: [Text?]) {
+fn Request.add_files(self, names: [FileName], edit owners: [Text?]) {
   if @files.is_empty() { fail @refusal(:no_match) }
   for file in @files {
     if owners[file] is some(other) and other != @name {
-      fail @refusal(:in_two_tables(names[file], other))
+      fail @refusal(:in_two_tables(names[file].real, other))
     }
 
     owners[file] = @name
@@ -104,9 +102,9 @@ fn add_rename(argument: Str, typed: Text, edit groups: Map<Text, Group>) {
   (old_name, some(new_name)) = change.cut_last('=') else fail Problem.bad_rename
   if name.is_empty() or old_name.is_empty() or new_name.is_empty() { fail Problem.bad_rename }
   edit group = groups.get(name) else fail Problem.unknown_table
-  spelling = printf.replace_control_chars(old_name)
+  spelling = spellings.of_text(old_name)
   if group.renames.has(spelling) { fail Problem.renamed_twice }
-  group.renames[spelling] = Rename { new_name: printf.replace_control_chars(new_name), typed }
+  group.renames[spelling] = Rename { new_name: spellings.of_text(new_name), typed }
 }
 
 // A star stands for any bytes. Taking each piece between stars where it first appears leaves the

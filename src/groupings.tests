@@ -2,7 +2,8 @@ const names: List<Text> = ["d/a1.csv", "b.csv", "d/2024/a2.csv", "ramo=12.csv", 
 
 // Returns the tables, supposing that every file is read.
 pub fn groups_of(options: Grouping, file_names: [Text]) -> List<Group> {
-  TablePlan.new(options, file_names).groups(List.filled(file_names.size, true))
+  spelled = spellings.file_names(file_names)
+  TablePlan.new(options, spelled).groups(List.filled(file_names.size, true))
 }
 
 fn files_by_table(tables: List<Text>) -> List<(Text, List<Int>)> {

@@ -1,10 +1,10 @@
 // Words a survey for the terminal.
-import printf
 import unicode
 import ./file_tables { FileTable }
 import ./links { Link }
 import ./mismatches { max_shown_bytes }
 import ./piles { Pile }
+import ./spellings
 import ./surveys { Survey }
 
 // The links that rest on the most values come first. There may be too many to hold the whole text,
@@ -32,7 +32,7 @@ fn spoiled_targets_text(pile: Pile, survey: Survey) -> Text {
   for field in survey.spoiled_targets {
     counts = survey.counts.fields[field]
     repeats = "{counts.distinct.with_commas()} values in {counts.filled.with_commas()} cells"
-    section.add("  {printf.replace_control_chars(pile.labels[field])} has {repeats}\n")
+    section.add("  {spellings.of_text(pile.labels[field])} has {repeats}\n")
   }
 
   section
@@ -43,7 +43,8 @@ fn file_table(pile: Pile, survey: Survey) -> Text {
   var lines: List<List<Text>> = [["File", "Rows", "Fields", "Separator"]]
   for at, file in pile.files {
     (rows, fields) = (survey.rows[at].total, file.field_names.size)
-    lines.push([file.name, rows.with_commas(), fields.with_commas(), file.layout.separator.label])
+    name = spellings.of_file(file.name)
+    lines.push([name, rows.with_commas(), fields.with_commas(), file.layout.separator.label])
   }
 
   unicode.format_table(lines, [:left, :right, :right])
@@ -60,11 +61,11 @@ fn table_text(pile: Pile, survey: Survey, joined: FileTable) -> Text {
     lines.push(if lacked.is_empty() { "  {name}" } else { "  {name} lacks {lacked.join(", ")}" })
   }
 
-  lines.map(line => "{printf.replace_control_chars(line)}\n").join("")
+  lines.map(line => "{spellings.of_text(line)}\n").join("")
 }
 
 fn link_text(pile: Pile, survey: Survey, link: Link) -> Text {
-  heading = printf.replace_control_chars("{pile.labels[link.source]} -> {pile.labels[link.target]}")
+  heading = spellings.of_text("{pile.labels[link.source]} -> {pile.labels[link.target]}")
   found = link.found(survey.counts)
   total = survey.counts.fields[link.source].distinct
   share = "{found.with_commas()} of {total.with_commas()} ({percent_text(found, total)})"
@@ -83,7 +84,7 @@ fn link_text(pile: Pile, survey: Survey, link: Link) -> Text {
 
 // A cell may hold anything, including escapes that would take over the terminal.
 fn quoted(value: [u8]) -> Text {
-  shown = printf.replace_control_chars(value.utf8_lossy())
+  shown = spellings.of_text(value.utf8_lossy())
   ellipsis = if shown.size > max_shown_bytes { "..." } else { "" }
   "\"{shown.first_bytes(max_shown_bytes).replace(`"`, `""`)}\"{ellipsis}"
 }

@@ -3,6 +3,7 @@ import ./corrections { Correction, Corrections }
 import ./data_files { DataFile, Unreadable }
 import ./groupings { Group, Grouping, TablePlan }
 import ./listings { Listed, Listing }
+import ./spellings
 
 const max_note_bytes = 16_384
 
@@ -40,7 +41,7 @@ pub fn Selection.of(
   given: Corrections,
   grouping: Grouping,
 ) -> Selection {
-  names = listing.files.map(file => file.name)
+  names = spellings.file_names(listing.files.map(file => file.name))
   by_file = given.by_file(names)
   plan = TablePlan.new(grouping, names)
   var candidates = List<Candidate>()
@@ -61,7 +62,7 @@ pub fn Selection.of(
         files.push(file)
         is_read[at] = true
       }
-      :note(line) => skipped.push(:note(names[at], line))
+      :note(line) => skipped.push(:note(candidate.listed.name, line))
     }
   }
 
