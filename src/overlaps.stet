@@ -1,4 +1,5 @@
 // Counts each field's values, and those that each pair of fields has in common.
+import ./bookmark_counts { Bookmarked }
 import ./field_masks { Column, Field, block_rows }
 import ./whole_numbers { Numbers }
 
@@ -37,13 +38,12 @@ pub fn Overlaps.count_cells(edit self, field: Field, filled: Size) {
   @fields[field].filled += filled
 }
 
-// Counts values that are in no other field. Any numbers among them also go to `note_numbers`.
-pub inline fn Overlaps.count_unshared(edit self, field: Field, count: Size) {
-  @fields[field].distinct += count
-}
+// Counts a value that's in no other field, and isn't a whole number.
+pub inline fn Overlaps.count_lone(edit self, field: Field) { @fields[field].distinct += 1 }
 
-pub fn Overlaps.note_numbers(edit self, field: Field, numbers: Numbers) {
-  @fields[field].numbers.join(numbers)
+// A value with a bookmark is in no other field.
+pub inline fn Overlaps.count_bookmarked(edit self, field: Field, values: Bookmarked) {
+  @fields[field].join(FieldCounts { distinct: values.count, numbers: values.numbers })
 }
 
 // Counts a value, given the fields that hold it and, if it's a whole number, which. Each different

@@ -85,7 +85,9 @@ fn expect_as_plain(rows: [u8], zeros: ZeroRules, chunk_bytes: data_files.ChunkBy
 
   expect stored.is_empty()
   for number in 0..batches.region_count {
-    for field, count in pass.found.region(number).bookmarks { bookmarked[field] -= count }
+    for field, own in pass.found.region(number).bookmarked.by_field {
+      bookmarked[field] -= own.count
+    }
   }
 
   expect bookmarked == [0; 3]

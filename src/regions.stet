@@ -1,5 +1,6 @@
 // One region of the table: its buckets, and the bitmasks and long values that they point to.
 import ./batches { Entry, LongEntry, Queue }
+import ./bookmark_counts { BookmarkCounts }
 import ./buckets {
   Bucket, bits_where, bucket_at, bucket_bytes, bucket_words, each_group, each_word, empty_bucket,
   home_of, probe, with_same_hash, with_same_key, words_from, words_used,
@@ -7,7 +8,7 @@ import ./buckets {
 import ./field_masks { Field, Format, Mask, Pool }
 import ./long_values { Place, Store, is_bookmark, is_long, place_in }
 import ./value_keys
-import ./whole_numbers { Numbers }
+import ./whole_numbers
 
 // A region is crowded when this share of its words are taken.
 pub const crowded_percent = 85
@@ -21,10 +22,9 @@ const pool_count = 5
 const bytes_per_recall = 3 * 8
 
 // A hash picks one of the first `homes` buckets, and the rest are for what spills past them.
-// `load` counts the words that are taken, or that are likely to be too few to use. `bookmarks`
-// counts each field's values that are known only by a bookmark, and `to_recall` has the words of
-// those that have been replaced by a value with the same hash, and have yet to be read back. The
-// sweep doesn't read bookmarks, so `bookmarked_numbers` has the whole numbers among those values.
+// `load` counts the words that are taken, or that are likely to be too few to use. `to_recall` has
+// the bookmarks that have been replaced by a value with the same hash, and have yet to be read
+// back.
 pub type Region {
   format: Format,
   buckets: List<Bucket>,
@@ -34,8 +34,7 @@ pub type Region {
   pub readonly size: Size,
   pub readonly load: Size,
   pub readonly entries_added: Size = 0,
-  pub readonly bookmarks: List<Size> = [],
-  pub readonly bookmarked_numbers: List<Numbers> = [],
+  pub readonly bookmarked: BookmarkCounts = BookmarkCounts.new(),
   to_recall: List<u64> = [],
 }
 
@@ -136,8 +135,7 @@ simd fn Region.add_long(
   // Comparing with a stored value takes a second fetch, so those that need one are put off.
   var doubtful = List<LongEntry>(), added: Size = 0
   edit store = @store
-  edit bookmarks = @bookmarks
-  edit numbers = @bookmarked_numbers
+  edit bookmarked = @bookmarked
   edit pool = @pools[long_pool]
   taken = entries.last_items(count)
   probe(
@@ -157,12 +155,7 @@ simd fn Region.add_long(
       if used == bucket_words { return false }
       if is_bookmark(entry.word) {
         bucket[used] = entry.word
-        if entry.field >= bookmarks.size { bookmarks.grow_to(entry.field + 1, 0) }
-        bookmarks[entry.field] += 1
-        if whole_numbers.parse(bytes[entry.start..entry.end]) is some(number) {
-          if entry.field >= numbers.size { numbers.grow_to(entry.field + 1, Numbers {}) }
-          numbers[entry.field].add(number)
-        }
+        bookmarked.add(entry.field, bytes[entry.start..entry.end])
       } else {
         bucket[used] = store.add(entry.word, bytes[entry.start..entry.end], pool.first(entry.field))
       }
@@ -186,11 +179,7 @@ inline fn Region.add_doubtful(edit self, entry: LongEntry, value: [u8]) {
   // A field is added to a stored value's mask only if every byte is the same.
   claim before Store.set_mask(store, word, _) { store.value(word) == value }
 
-  if place_in(entry.word) == long_values.recalled {
-    // The sweep will count it. It's still in its field, so the range of the numbers stays right.
-    @bookmarks[entry.field] -= 1
-    if whole_numbers.parse(value) is not none { @bookmarked_numbers[entry.field].count -= 1 }
-  }
+  if place_in(entry.word) == long_values.recalled { @bookmarked.remove(entry.field, value) }
 
   edit pool = @pools[long_pool]
   var at = home_of(long_values.hash_in(entry.word), @homes)

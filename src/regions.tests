@@ -33,13 +33,13 @@ test "a bookmark is recalled once its hash turns up again, whether or not the va
   place = long_values.bookmark_places.0
   var region = Region.new(:narrow)
   region.add_colliding(first, 0, place)
-  expect region.bookmarks == [1] and region.store.bytes_used == 0
+  expect region.bookmarked.by_field.map(own => own.count) == [1] and region.store.bytes_used == 0
 
   region.add_colliding(second, 1, place + 1)
   region.add_colliding(first, 2, place + 2)
   expect region.take_words_to_recall() == [long_values.word_for(0, place)]
   region.add_colliding(first, 0, long_values.recalled)
-  expect region.bookmarks == [0]
+  expect region.bookmarked.by_field.map(own => own.count) == [0]
   found = helpers.region_contents(region).sorted()
   if first == second {
     expect found == [(first, [0, 1, 2])]

@@ -71,8 +71,7 @@ pub fn mismatches_in(found: Table, pile: Pile, settings: Settings, wanted: [Link
 fn source_span(region: Region, pile: Pile, marks: Bookmarks, examples: Mismatches) -> (Int, Int) {
   var start = Int.max_value(), end = 0
   for column, field in pile.fields {
-    has_bookmarks = region.bookmarks.get(field) is some(count) and count > 0
-    if not has_bookmarks or not examples.is_source(field) { continue }
+    if not region.bookmarked.has_any(field) or not examples.is_source(field) { continue }
     (start, end) = (min(start, marks.span(column).0), marks.span(column).1)
   }
 
@@ -104,15 +103,14 @@ simd fn next_bookmarks(
 }
 
 simd fn count_region(region: Region, edit counts: Overlaps) {
-  for field, count in region.bookmarks { counts.count_unshared(field, count) }
-  for field, numbers in region.bookmarked_numbers { counts.note_numbers(field, numbers) }
+  for field, values in region.bookmarked.by_field { counts.count_bookmarked(field, values) }
 
   // Each row's number, or -1. There may be millions, and an optional would take half as much again.
   var numbers = region.pools.map(pool => List<i128>.filled(pool.rows, -1))
   var holders = List<Field>(), scratch = List<u8>()
   region.each_value(
     edit counts,
-    (edit total, _, field) => total.count_unshared(field, 1),
+    (edit total, _, field) => total.count_lone(field),
     (edit total, address, mask) => {
       pool = region.pools[address.pool]
       number = region.number(address, edit scratch)
