@@ -124,7 +124,7 @@ pub inline fn Batch.add_long(edit self, value: [u8], field: Field, place: Place)
   queue.long_bytes.extend(value)
 
   // A padded code is likely to turn up again, and storing it is quicker than reading it back.
-  needs_storing = place >= long_values.bookmark_places.0 and value.starts_with("00000000")
+  needs_storing = place >= long_values.bookmark_places.start and value.starts_with("00000000")
   word = long_values.word_for(hash, if needs_storing { no_place } else { place })
   queue.long.push(LongEntry { word, start, end: start + value.size, field })
 }

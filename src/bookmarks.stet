@@ -3,11 +3,11 @@
 import io
 import ./data_files
 import ./field_masks { Field }
-import ./long_values { Place, bookmark_places, no_place }
+import ./long_values { Place, PlaceRange, bookmark_places, no_place }
 import ./piles { ColumnNumber, Pile }
 import ./values { ZeroRules }
 
-pub const place_count = bookmark_places.1 - bookmark_places.0
+pub const place_count = bookmark_places.end - bookmark_places.start
 
 pub type PlaceCount = Int where 0 <= it <= place_count
 
@@ -17,7 +17,7 @@ pub type Bookmarks { starts: List<Int>, files: List<Int> }
 
 spec fn are_in_order(starts: [Int]) -> Bool {
   every later in 0..starts.size {
-    bookmark_places.0 <= starts[later] <= bookmark_places.1
+    bookmark_places.start <= starts[later] <= bookmark_places.end
       and every earlier in 0..later { starts[earlier] <= starts[later] }
   }
 }
@@ -27,7 +27,7 @@ spec fn is_laid_out(starts: [Int], files: [Int], pile: Pile, file: Int, column: 
   0 <= file < pile.files.size
     and 0 <= column < min(files.size, starts.size - 1)
     and files[column] == file
-    and starts[column + 1] == min(starts[column] + pile.files[file].stat.size, bookmark_places.1)
+    and starts[column + 1] == min(starts[column] + pile.files[file].stat.size, bookmark_places.end)
 }
 
 spec fn are_laid_out(starts: [Int], files: [Int], pile: Pile, file_count: Int) -> Bool {
@@ -50,10 +50,10 @@ pub proof fn leads_back(
   claim if Bookmarks.new(pile, count) returns marks {
     place = marks.place_of(column, offset)
     place == no_place
-      or (place >= bookmark_places.0
+      or (place >= bookmark_places.start
         and marks.column_at(place) == column
         and marks.files[column] == file
-        and place - marks.span(column).0 == offset)
+        and place - marks.places_of(column).start == offset)
   }
 }
 
@@ -61,7 +61,7 @@ pub proof fn leads_back(
 pub fn Bookmarks.new(pile: Pile, count: PlaceCount) -> Bookmarks {
   claim are_laid_out(result.starts, result.files, pile, pile.files.size)
 
-  var end = bookmark_places.1 - count
+  var end = bookmark_places.end - count
   var starts: List<Int> = [end], files = List<Int>()
   for at, file in pile.files {
     invariant files.size == piles.columns_in(pile.files[..at])
@@ -74,7 +74,7 @@ pub fn Bookmarks.new(pile: Pile, count: PlaceCount) -> Bookmarks {
         is_laid_out(starts, files, pile, at, column)
       }
 
-      end = min(end + Size(file.stat.size), bookmark_places.1)
+      end = min(end + Size(file.stat.size), bookmark_places.end)
       starts.push(end)
       files.push(at)
     }
@@ -86,12 +86,11 @@ pub fn Bookmarks.new(pile: Pile, count: PlaceCount) -> Bookmarks {
 // Returns the place of a column's cell. In a huge pile, the later columns have none.
 pub inline fn Bookmarks.place_of(self, column: ColumnNumber, offset: Int) -> Place {
   place = @starts[column] + offset
-  if place < bookmark_places.1 { place } else { no_place }
+  if place < bookmark_places.end { place } else { no_place }
 }
 
-// Returns the first of a column's places, and the one after its last.
-pub fn Bookmarks.span(self, column: ColumnNumber) -> (Int, Int) {
-  (@starts[column], @starts[column + 1])
+pub fn Bookmarks.places_of(self, column: ColumnNumber) -> PlaceRange {
+  PlaceRange { start: @starts[column], end: @starts[column + 1] }
 }
 
 pub fn Bookmarks.column_at(self, place: Place) -> ColumnNumber {
@@ -120,7 +119,7 @@ pub fn Bookmarks.each_value<E>(
   var rest = places, scratch = List<u8>()
   while rest.first() is some(first) {
     column = @column_at(first)
-    (start, end) = @span(column)
+    PlaceRange { start, end } = @places_of(column)
     count = rest.partition_point(place => place < end)
     pile.files[@files[column]].each_cell_at(rest[..count].map(place => place - start), cell => {
       values.with_value(cell, zeros, edit scratch, value => visit(value, pile.fields[column]))

@@ -18,7 +18,7 @@ test "a bookmark gives back its cell's value and field" {
 }
 
 test "a cell beyond the last place has no bookmark" {
-  end = bookmark_places.1
+  end = bookmark_places.end
   marks = Bookmarks { starts: [end - 10, end, end], files: [0, 0] }
   expect marks.column_at(marks.place_of(0, 9)) == 0
   expect marks.place_of(0, 10) == no_place and marks.place_of(1, 0) == no_place

@@ -19,8 +19,14 @@ const max_pages = max_offset / page_bytes
 
 pub type Place = Int where 0 <= it < 1 << place_bits
 
-// Bookmarks have the places from the first of these up to the second.
-pub const bookmark_places: (Int, Int) = (max_offset, 1 << place_bits)
+// The places from `start` up to `end`, which isn't one of them.
+pub data PlaceRange { start: Int, end: Int }
+
+pub fn PlaceRange.is_empty(self) -> Bool { @start >= @end }
+
+pub inline fn PlaceRange.has(self, place: Place) -> Bool { (place >= @start) & (place < @end) }
+
+pub const bookmark_places = PlaceRange { start: max_offset, end: 1 << place_bits }
 
 // A value on its way into the table may have one of these in place of a bookmark. The second is for
 // one that has been read back from its bookmark.
@@ -33,7 +39,7 @@ pub inline fn is_bookmark(word: u64) -> Bool { is_long(word) & (place_in(word) >
 
 pub inline fn word_for(hash: u64, place: Place) -> u64 {
   claim is_long(result) and place_in(result) == place
-  claim is_bookmark(result) == (place >= bookmark_places.0)
+  claim is_bookmark(result) == (place >= bookmark_places.start)
   claim hash_in(result) & 0xfff_ffff == hash & 0xfff_ffff
 
   long_flag | (hash <<% place_bits) | u64(place)

@@ -6,7 +6,7 @@ import ./buckets {
   home_of, probe, with_same_hash, with_same_key, words_from, words_used,
 }
 import ./field_masks { Field, Format, Mask, Pool }
-import ./long_values { Place, Store, is_bookmark, is_long, place_in }
+import ./long_values { Place, PlaceRange, Store, is_bookmark, is_long, place_in }
 import ./value_keys
 import ./whole_numbers
 
@@ -263,13 +263,13 @@ inline fn is_lone_numeral(word: u64) -> Bool {
   value_keys.is_numeral_with_marks(word) & field_masks.is_lone(word)
 }
 
-// Calls visit with each bookmark's place, if it's from `start` up to `end`.
-pub inline fn Region.each_bookmark(self, start: Int, end: Int, visit: fn(Place)) {
+// Calls visit with each bookmark's place, if it's in the range.
+pub inline fn Region.each_bookmark(self, range: PlaceRange, visit: fn(Place)) {
   each_group(
     @buckets,
     (group, _) => each_word(
       group,
-      word => is_bookmark(word) & (place_in(word) >= start) & (place_in(word) < end),
+      word => is_bookmark(word) & range.has(place_in(word)),
       (words, _) => visit(place_in(words[0])),
     ),
   )

@@ -30,7 +30,7 @@ test "values with one hash stay apart, and spill past the last bucket" {
 
 test "a bookmark is recalled once its hash turns up again, whether or not the value is the same" {
   (first, second) = ("a".repeat(30), each("a", "b").repeat(30))
-  place = long_values.bookmark_places.0
+  place = long_values.bookmark_places.start
   var region = Region.new(:narrow)
   region.add_colliding(first, 0, place)
   expect region.bookmarked.by_field.map(own => own.count) == [1] and region.store.bytes_used == 0

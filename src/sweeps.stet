@@ -6,7 +6,7 @@ import ./batches { region_count }
 import ./bookmarks { Bookmarks }
 import ./field_masks { Field, block_rows }
 import ./links { Link }
-import ./long_values { Place }
+import ./long_values { Place, PlaceRange }
 import ./mismatches { Mismatches }
 import ./overlaps { Overlaps }
 import ./passes { Settings }
@@ -47,8 +47,8 @@ pub fn mismatches_in(found: Table, pile: Pile, settings: Settings, wanted: [Link
       search_region(region, edit examples)
 
       // A value with a bookmark is in no other field.
-      var unread = source_span(region, pile, marks, empty)
-      while unread.0 < unread.1 {
+      var unread = source_places(region, pile, marks, empty)
+      while not unread.is_empty() {
         places = next_bookmarks(region, edit unread, max_places, place => {
           empty.is_source(pile.fields[marks.column_at(place)])
         })
@@ -67,38 +67,39 @@ pub fn mismatches_in(found: Table, pile: Pile, settings: Settings, wanted: [Link
   all
 }
 
-// Returns a span of places that has all of the region's bookmarks in links' sources.
-fn source_span(region: Region, pile: Pile, marks: Bookmarks, examples: Mismatches) -> (Int, Int) {
-  var start = Int.max_value(), end = 0
+// Returns a range of places that has all of the region's bookmarks in links' sources.
+fn source_places(region: Region, pile: Pile, marks: Bookmarks, examples: Mismatches) -> PlaceRange {
+  var range = PlaceRange { start: Int.max_value(), end: 0 }
   for column, field in pile.fields {
     if not region.bookmarked.has_any(field) or not examples.is_source(field) { continue }
-    (start, end) = (min(start, marks.span(column).0), marks.span(column).1)
+    own = marks.places_of(column)
+    range = PlaceRange { start: min(range.start, own.start), end: own.end }
   }
 
-  (start, end)
+  range
 }
 
-// Takes a stretch off the front of the span, and returns its wanted bookmarks in order. The stretch
-// is halved for as long as it has too many.
+// Takes a stretch off the front of the range, and returns its wanted bookmarks in order. The
+// stretch is halved for as long as it has too many.
 simd fn next_bookmarks(
   region: Region,
-  edit span: (Int, Int),
+  edit unread: PlaceRange,
   max_places: Int,
   is_wanted: fn(Place) -> Bool,
 ) -> List<Place> {
   require max_places > 0
 
-  var places = List<Place>(), end = span.1
-  region.each_bookmark(span.0, span.1, place => {
+  var places = List<Place>(), end = unread.end
+  region.each_bookmark(unread, place => {
     if place >= end or not is_wanted(place) { return }
     places.push(place)
     while places.size > max_places {
-      end = (span.0 + end) / 2
+      end = (unread.start + end) / 2
       places.retain(kept => kept < end)
     }
   })
 
-  span.0 = end
+  unread.start = end
   places.sorted()
 }
 
