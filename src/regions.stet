@@ -15,7 +15,10 @@ pub const crowded_percent = 85
 
 // Values of one width tend to be in the same fields, so each width has a pool, as have long values.
 const long_pool = 0
-const pool_count = 5
+const pool_count = 1 + value_keys.max_width
+
+// Returns the pool for the values whose keys have this many words.
+inline fn short_pool(key_width: Int) -> Int { long_pool + key_width }
 
 // A word that's to be recalled is in its region's list, then in one for the whole table, and then
 // in another while that's sorted.
@@ -95,7 +98,7 @@ simd fn Region.add_short<n>(edit self, edit entries: List<Entry<n>>, count: Size
   (extra_words, mask_limit) = (@format.extra_words, @format.mask_limit())
   width = n + extra_words
   var added: Size = 0
-  edit pool = @pools[n]
+  edit pool = @pools[short_pool(n)]
   taken = entries.last_items(count)
   probe(
     edit @buckets,
@@ -218,8 +221,8 @@ pub fn Region.grow(edit self, homes: Size) {
   @homes = homes
 }
 
-// Where a value is. `pool` is the one for its mask, and `position` is a count of the buckets'
-// words, or for a long value, its place in the store.
+// Where a value is. `pool` is the number of the pool for its mask. `position` is a count of the
+// buckets' words, or for a value in the long pool, its place in the store.
 pub data Address { pool: Int, position: Size }
 
 // Visits each value that has more than a bookmark. Most are amounts or dates that are in one field.
@@ -235,7 +238,7 @@ pub inline fn Region.each_value<T: Any>(
     each_word(group, is_lone_numeral, (words, at) => {
       visit_lone(
         edit total,
-        Address { pool: 1, position: start + at },
+        Address { pool: short_pool(value_keys.numeral_width), position: start + at },
         field_masks.lone_field(words[0]),
       )
     })
@@ -247,7 +250,7 @@ pub inline fn Region.each_value<T: Any>(
         width = value_keys.width_of(words[0])
         visit(
           edit total,
-          Address { pool: width, position: start + at },
+          Address { pool: short_pool(width), position: start + at },
           words[width * extra_words] & mask_limit,
         )
       },

@@ -15,6 +15,10 @@ import ./whole_numbers
 pub const max_numeral_bytes = 10
 pub const max_inline_bytes = 26
 
+// The number of words in a numeral's key, and in the widest key.
+pub const numeral_width = 1
+pub const max_width = 4
+
 // A key is loaded a word at a time, so this many bytes have to be readable from the value's start.
 pub const padded_bytes = 32
 
