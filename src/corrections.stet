@@ -10,10 +10,10 @@ pub type LineNumber = Int where it >= 0
 pub data Correction { separator: Separator? = none, header_line: LineNumber? = none }
 
 // Each use of the two options, as it was typed.
-pub data Corrections { separators: List<Text> = [], header_lines: List<Text> = [] }
+pub data LayoutOptions { separators: List<Text> = [], header_lines: List<Text> = [] }
 
 // Returns a correction for each of the files that are being read, given their names.
-pub fn Corrections.by_file(self, names: [FileName]) -> List<Correction> {
+pub fn LayoutOptions.by_file(self, names: [FileName]) -> List<Correction> {
   separators = values_by_file("--separator", @separators, names, separator_named)
   header_lines = values_by_file("--header-line", @header_lines, names, line_number)
   List.filled_by(names.size, at => {

@@ -2,7 +2,7 @@ const names: List<Text> = ["a.csv", "d/ramo=12.csv", "x\ty", "x\u{1b}y", "Pe\u{1
 
 // Returns the positions of the files that get a separator.
 fn files_given(separators: List<Text>) -> List<Int> {
-  by_file = Corrections { separators }.by_file(spellings.file_names(names))
+  by_file = LayoutOptions { separators }.by_file(spellings.file_names(names))
   List.filled_by(names.size, at => at).filter(at => by_file[at].separator is not none)
 }
 
@@ -35,7 +35,7 @@ test "a separator that can't be applied is refused" {
 }
 
 fn header_line_of_first(header_lines: List<Text>) -> LineNumber? {
-  Corrections { separators: ["a.csv=tab"], header_lines }.by_file(
+  LayoutOptions { separators: ["a.csv=tab"], header_lines }.by_file(
     spellings.file_names(names)
   )[0].header_line
 }

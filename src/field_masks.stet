@@ -4,9 +4,9 @@
 // lists a value's first few fields, each in a lane of bits, and only a value that's in more gets a
 // full bitmask, which the mask points to.
 //
-// Those bitmasks are the rows of a matrix that's stored by columns. While a file is being read,
-// only its own fields' columns change, so they stay in the cache. And the overlap of two fields is
-// the number of bits that their columns share.
+// Those bitmasks are the rows of a matrix that's stored by field, as a bitmap of each one's rows.
+// While a file is being read, only its own fields' bitmaps change, so they stay in the cache. And
+// the overlap of two fields is the number of bits that their bitmaps share.
 part proofs/field_masks
 
 import masks
@@ -50,16 +50,16 @@ pub const block_rows = 64 * block_words
 pub type RowSet = [u64; block_words]
 
 // The rows of a block that have a field.
-pub data Column { field: Field, rows: RowSet }
+pub data FieldRows { field: Field, rows: RowSet }
 
-// Holds the full bitmasks. Each field's column ends with the last word in which it has a bit.
+// Holds the full bitmasks. Each field's bitmap ends with the last word in which it has a bit.
 // `each_lane` has the lowest bit of each lane, and `first_row` is the mask that points to row 0.
 pub type Pool {
   lane_bits: LaneBits,
   each_lane: u64,
   first_row: Mask,
   max_rows: Int,
-  columns: List<List<u64>> = [],
+  bitmaps: List<List<u64>> = [],
   pending: List<Bit> = [],
   pub readonly rows: Size = 0,
   pub readonly bytes_used: Size = 0,
@@ -148,18 +148,18 @@ pub inline fn Pool.list(self, listed: Mask, edit fields: List<Field>) {
   }
 }
 
-// Calls visit with the first row of each block, and its columns that aren't empty, in order.
-pub inline fn Pool.each_block(self, visit: fn(Size, [Column])) {
-  var found = List<Column>()
+// Calls visit with the first row of each block, and the fields that have any of its rows, in order.
+pub inline fn Pool.each_block(self, visit: fn(Size, [FieldRows])) {
+  var found = List<FieldRows>()
   for start in 0..@rows by block_rows {
     found.clear()
-    for field, column in @columns {
-      if column.size <= start / 64 { continue }
-      words = column[start / 64..].first_items(block_words)
+    for field, bitmap in @bitmaps {
+      if bitmap.size <= start / 64 { continue }
+      words = bitmap[start / 64..].first_items(block_words)
       if words.all(word => word == 0) { continue }
       var rows = [u64(0); block_words]
       rows[..words.size].copy_from(words)
-      found.push(Column { field, rows })
+      found.push(FieldRows { field, rows })
     }
 
     visit(start, found)
@@ -210,9 +210,9 @@ fn Pool.widen(edit self, listed: Mask, added: Field) -> Mask {
   while unread != 0 {
     invariant every at: Size {
       every other: Field {
-        (is_marked(@columns, @pending, at, other)
+        (is_marked(@bitmaps, @pending, at, other)
             or (at == row and lists(unread, @lane_bits, other)))
-          == (is_marked(@columns, old @pending, at, other)
+          == (is_marked(@bitmaps, old @pending, at, other)
             or (at == row and lists(listed, @lane_bits, other)))
       }
     }
@@ -230,15 +230,15 @@ pub simd fn Pool.settle(edit self) {
   claim @pending.is_empty()
   claim every row: Size {
     every field: Field {
-      is_set(@columns, row, field) == is_marked(old @columns, old @pending, row, field)
+      is_set(@bitmaps, row, field) == is_marked(old @bitmaps, old @pending, row, field)
     }
   }
 
   var bits = @pending.take()
   for bit in bits {
     (field, at) = (bit.field, bit.row / 64)
-    if field >= @columns.size or at >= @columns[field].size { @lengthen(field, at + 1) }
-    @columns[field][at] |= u64(1) << (bit.row % 64)
+    if field >= @bitmaps.size or at >= @bitmaps[field].size { @lengthen(field, at + 1) }
+    @bitmaps[field][at] |= u64(1) << (bit.row % 64)
   }
 
   bits.clear()
@@ -248,13 +248,13 @@ pub simd fn Pool.settle(edit self) {
 fn Pool.lengthen(edit self, field: Field, words: Size) {
   claim every row: Size {
     every other: Field {
-      is_set(@columns, row, other) == is_set(old @columns, row, other)
+      is_set(@bitmaps, row, other) == is_set(old @bitmaps, row, other)
     }
   }
 
-  @columns.grow_to(field + 1, [])
-  @bytes_used += 8 * (words - @columns[field].size)
-  @columns[field].grow_to(words, 0)
+  @bitmaps.grow_to(field + 1, [])
+  @bytes_used += 8 * (words - @bitmaps[field].size)
+  @bitmaps[field].grow_to(words, 0)
 }
 
 // Tests all the lanes at once, by the borrow that subtracting 1 makes from a lane that's 0.

@@ -1,6 +1,6 @@
 import io
 import system { FakeDisk }
-import ./groupings { Grouping }
+import ./groupings { TableOptions }
 
 with Fs, Disk, FileInfo, FileControl = FakeDisk.new()
 
@@ -10,7 +10,8 @@ fn table_of(headers: [Str], renames: List<Text> = []) -> FileTable {
     DataFile.inspect("./f{at}", true)
   })
 
-  groups = groupings.groups_of(Grouping { tables: ["t=*"], renames }, files.map(file => file.name))
+  groups =
+    groupings.groups_of(TableOptions { tables: ["t=*"], renames }, files.map(file => file.name))
   FileTable.of(groups[0], files)
 }
 

@@ -3,7 +3,7 @@ import ./bad_options { BadOption, Problem }
 import ./spellings { FileName }
 
 // Each use of the two options, as it was typed.
-pub data Grouping { tables: List<Text> = [], renames: List<Text> = [] }
+pub data TableOptions { tables: List<Text> = [], renames: List<Text> = [] }
 
 // The files that make one table, by their positions, in order. `renames` go by the
 // old name, as the report spells it.
@@ -20,7 +20,7 @@ data Request { typed: Text, name: Text, pattern: Text, files: List<Int>, namesak
 // note, so which files are being read isn't known yet.
 pub type TablePlan { names: [FileName], requests: List<Request>, renames: [Text], taken: Set<Int> }
 
-pub fn TablePlan.new(options: Grouping, names: [FileName]) -> TablePlan {
+pub fn TablePlan.new(options: TableOptions, names: [FileName]) -> TablePlan {
   requests = options.tables.map(argument => Request.of(argument, names))
   var taken = Set<Int>()
   for request in requests { taken.extend(request.files) }

@@ -1,13 +1,13 @@
 const names: List<Text> = ["d/a1.csv", "b.csv", "d/2024/a2.csv", "ramo=12.csv", "x\ty", "x\u{1b}y"]
 
 // Returns the tables, supposing that every file is read.
-pub fn groups_of(options: Grouping, file_names: [Text]) -> List<Group> {
+pub fn groups_of(options: TableOptions, file_names: [Text]) -> List<Group> {
   spelled = spellings.file_names(file_names)
   TablePlan.new(options, spelled).groups(List.filled(file_names.size, true))
 }
 
 fn files_by_table(tables: List<Text>) -> List<(Text, List<Int>)> {
-  groups_of(Grouping { tables }, names).map(group => (group.name, group.files))
+  groups_of(TableOptions { tables }, names).map(group => (group.name, group.files))
 }
 
 test "tables and their files are in the pile's order, and a file is in its table once" {
@@ -46,7 +46,7 @@ test "a table that can't be made is refused" {
 }
 
 fn renames_by_table(renames: List<Text>) -> List<List<(Text, Text)>> {
-  groups = groups_of(Grouping { tables: ["t=d/*", "u=b.csv"], renames }, names)
+  groups = groups_of(TableOptions { tables: ["t=d/*", "u=b.csv"], renames }, names)
   groups.map(group => group.renames.map((old_name, rename) => (old_name, rename.new_name)))
 }
 

@@ -2,11 +2,11 @@
 import io
 import ./batches
 import ./field_masks { Field, Mask, Pool }
-import ./groupings { Grouping }
+import ./groupings { TableOptions }
 import ./passes { Settings }
 import ./piles { Pile }
 import ./regions { Address, Region }
-import ./value_table { Table }
+import ./value_table { ValueTable }
 import ./value_keys
 import ./values { all_matter }
 
@@ -21,7 +21,7 @@ pub fn save_pile(texts: [Text], has_headers: Bool = true, tables: List<Text> = [
     io.save(paths[at], text)
   }
 
-  Pile.gather(paths, has_headers, grouping: Grouping { tables })
+  Pile.gather(paths, has_headers, table_options: TableOptions { tables })
 }
 
 // Returns a mask's fields in order, whether it lists them or has a row.
@@ -32,10 +32,10 @@ pub fn fields_of(pool: Pool, mask: Mask) -> List<Field> {
     return fields.sorted()
   }
 
-  pool.each_block((start, columns) => {
-    for column in columns {
-      field_masks.each_row(column.rows, at => {
-        if start + at == row { fields.push(column.field) }
+  pool.each_block((start, by_field) => {
+    for own in by_field {
+      field_masks.each_row(own.rows, at => {
+        if start + at == row { fields.push(own.field) }
       })
     }
   })
@@ -63,7 +63,7 @@ pub fn region_contents(region: Region) -> List<(Text, List<Field>)> {
 }
 
 // Returns each value with its fields, in order.
-pub fn contents(found: Table) -> List<(Text, List<Field>)> {
+pub fn contents(found: ValueTable) -> List<(Text, List<Field>)> {
   by_region = List.filled_by(batches.region_count, number => region_contents(found.region(number)))
   by_region.flatten().sorted()
 }

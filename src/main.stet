@@ -8,10 +8,10 @@ import settings { SizeBase }
 import system
 import unix { Machine }
 import ./bad_options { BadOption }
-import ./corrections { Corrections }
+import ./corrections { LayoutOptions }
 import ./data_files { Unreadable }
 import ./file_tables { RepeatedField }
-import ./groupings { Grouping }
+import ./groupings { TableOptions }
 import ./links { Percent }
 import ./passes { Settings }
 import ./piles { Pile }
@@ -82,8 +82,8 @@ fn main() -> u8 {
 }
 
 fn find_links(options: Options) -> (Pile, Survey) {
-  given = Corrections { separators: options.separator, header_lines: options.header_line }
-  grouping = Grouping { tables: options.tables, renames: options.renames }
+  given = LayoutOptions { separators: options.separator, header_lines: options.header_line }
+  grouping = TableOptions { tables: options.tables, renames: options.renames }
   paths = options.files.map(file => file.path())
   pile = Pile.gather(paths, not options.no_header, given, grouping)
   for skipped in pile.skipped { warn(skipped.message()) }

@@ -1,6 +1,6 @@
 // Collects examples of the values that a link's source has and its target lacks. It keeps the
 // first few in byte order, so the order in which it's shown the values makes no difference.
-import ./field_masks { Column, Field }
+import ./field_masks { FieldRows, Field }
 import ./links { Link }
 
 const examples_per_link = 3
@@ -75,14 +75,14 @@ pub inline fn Mismatches.consider(edit self, holders: [Field], read_value: fn(ed
 // Here `read_value` is also given one of the block's rows.
 pub fn Mismatches.consider_block(
   edit self,
-  columns: [Column],
+  by_field: [FieldRows],
   read_value: fn(Size, edit List<u8>),
 ) {
   var kept = List<Frozen<Excerpt>?>.filled(field_masks.block_rows, none)
-  for source in columns {
+  for source in by_field {
     for edit search in @by_source[source.field] {
-      at = columns.partition_point(column => column.field < search.target)
-      missing = match columns.get(at) {
+      at = by_field.partition_point(own => own.field < search.target)
+      missing = match by_field.get(at) {
         some(target) if target.field == search.target =>
           field_masks.without(source.rows, target.rows)
         else => source.rows

@@ -1,10 +1,10 @@
 // Counts each field's values, and those that each pair of fields has in common.
 import ./bookmark_counts { Bookmarked }
-import ./field_masks { Column, Field, block_rows }
+import ./field_masks { FieldRows, Field, block_rows }
 import ./whole_numbers { Numbers }
 
-// With fewer values than this in an average column, it's quicker to count a block row by row.
-const sparse_column = 12
+// With fewer than this of a block's values in its average field, it's quicker to count row by row.
+const sparse_values = 12
 
 // `filled` counts a field's cells that aren't blank, and `distinct` counts its different values.
 // `numbers` has those that are whole numbers.
@@ -92,32 +92,32 @@ spec fn adds_pairs(before: [List<Size>], after: [List<Size>], holders: [Field]) 
 }
 
 // Counts a block of values. `numbers` has an item for each row.
-pub simd fn Overlaps.count_block(edit self, numbers: [i128?], columns: [Column]) {
-  bits = columns.sum(column => field_masks.count_in_both(column.rows, column.rows))
-  if bits < sparse_column * columns.size { return @count_by_rows(numbers, columns) }
+pub simd fn Overlaps.count_block(edit self, numbers: [i128?], by_field: [FieldRows]) {
+  bits = by_field.sum(own => field_masks.count_in_both(own.rows, own.rows))
+  if bits < sparse_values * by_field.size { return @count_by_rows(numbers, by_field) }
 
   has_numbers = numbers.first_items(block_rows).any(number => number is not none)
-  for at, column in columns {
-    var counts = @fields[column.field]
-    counts.distinct += field_masks.count_in_both(column.rows, column.rows)
+  for at, own in by_field {
+    var counts = @fields[own.field]
+    counts.distinct += field_masks.count_in_both(own.rows, own.rows)
     if has_numbers {
-      field_masks.each_row(column.rows, row => {
+      field_masks.each_row(own.rows, row => {
         if numbers[row] is some(whole) { counts.numbers.add(whole) }
       })
     }
 
-    @fields[column.field] = counts
-    edit pairs = @pairs_below(column.field)
-    for lower in columns[..at] {
-      pairs[lower.field] += field_masks.count_in_both(column.rows, lower.rows)
+    @fields[own.field] = counts
+    edit pairs = @pairs_below(own.field)
+    for lower in by_field[..at] {
+      pairs[lower.field] += field_masks.count_in_both(own.rows, lower.rows)
     }
   }
 }
 
-fn Overlaps.count_by_rows(edit self, numbers: [i128?], columns: [Column]) {
+fn Overlaps.count_by_rows(edit self, numbers: [i128?], by_field: [FieldRows]) {
   var holders = List.filled(min(numbers.size, block_rows), List<Field>())
-  for column in columns {
-    field_masks.each_row(column.rows, row => holders[row].push(column.field))
+  for own in by_field {
+    field_masks.each_row(own.rows, row => holders[row].push(own.field))
   }
 
   for row, fields in holders { @count_value(numbers[row], fields) }

@@ -20,20 +20,20 @@ test "it counts what a search of every value finds" (values: List<List<SmallFiel
 test "a block is counted as its values are one by one, however sparse it is" (seed: u32) {
   (rows, one_in) = (each(1, 70, block_rows), each(2, 60))
   var rng = random.new(seed), singly = Overlaps.new(9), together = Overlaps.new(9)
-  var columns = List.filled_by(5, at => Column { field: 2 * at, rows: [0; 8] })
+  var by_field = List.filled_by(5, at => FieldRows { field: 2 * at, rows: [0; 8] })
   numbers = List.filled_by(rows, _ => Size.of(rng.below(100) - 50).map(number => i128(number)))
   for row, number in numbers {
     var holders = List<Field>()
-    for edit column in columns {
+    for edit own in by_field {
       if rng.below(one_in) > 0 { continue }
-      column.rows[row / 64] |= u64(1) << (row % 64)
-      holders.push(column.field)
+      own.rows[row / 64] |= u64(1) << (row % 64)
+      holders.push(own.field)
     }
 
     singly.count_value(number, holders)
   }
 
-  together.count_block(numbers, columns)
+  together.count_block(numbers, by_field)
   expect together.fields == singly.fields
   for a in 0..9 {
     for b in 0..a { expect together.in_both(a, b) == singly.in_both(a, b) }

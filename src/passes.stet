@@ -13,7 +13,7 @@ import ./piles { Pile }
 import ./readers { Reader, RowCounts, Tally }
 import ./repeats { Repeats }
 import ./schedules { Schedule, SharedSchedule, Turn }
-import ./value_table { Full, SharedTable, Table }
+import ./value_table { Full, SharedTable, ValueTable }
 import ./values { ZeroRules }
 import ./waits { Wait }
 
@@ -40,7 +40,7 @@ pub data Part { hashes: HashRange, fields: List<Bool>, format: Format = :narrow 
 pub data Overflow { size: Size, bytes_read: Size, total_bytes: Size }
 
 // `filled` and `rows` are as in a Tally.
-pub data Pass { found: Table, filled: List<Size>, rows: List<RowCounts> }
+pub data Pass { found: ValueTable, filled: List<Size>, rows: List<RowCounts> }
 
 pub fn Pass.run(pile: Pile, settings: Settings, part: Part) -> Pass {
   // The few values of a range that can't be split have to be held, whatever they take.
@@ -51,7 +51,8 @@ pub fn Pass.run(pile: Pile, settings: Settings, part: Part) -> Pass {
   worker_count =
     min(min(settings.max_workers, region_count), 1 + total_bytes / settings.chunk_bytes)
   max_rows = if part.format is :narrow { settings.max_narrow_rows } else { none }
-  with SharedTable = Table.new(part.format, max_bytes, max_rows), SharedSchedule = take schedule {
+  with SharedTable = ValueTable.new(part.format, max_bytes, max_rows),
+      SharedSchedule = take schedule {
     tallies = cores.map(
       List.filled(worker_count, settings),
       own => work(pile, marks, own, part, total_bytes) catch problem {
@@ -71,7 +72,7 @@ pub fn Pass.run(pile: Pile, settings: Settings, part: Part) -> Pass {
   }
 }
 
-fn Pass.of(pile: Pile, take found: Table, tallies: [Tally]) -> Pass {
+fn Pass.of(pile: Pile, take found: ValueTable, tallies: [Tally]) -> Pass {
   var total = Tally.new(pile)
   for tally in tallies { total.add(tally) }
   Pass { found, filled: total.filled, rows: total.rows }

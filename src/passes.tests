@@ -1,6 +1,6 @@
 import io
 import system { FakeDisk }
-import ./groupings { Grouping }
+import ./groupings { TableOptions }
 import ./helpers { roomy, save_pile }
 
 with Fs, Disk, FileInfo, FileControl = FakeDisk.new()
@@ -37,7 +37,7 @@ test "a file that changes before its long values are read back is refused" {
   marks = Bookmarks.new(pile, bookmarks.place_count)
   settings = Settings { ..roomy, max_batch_bytes: 1 }
   part = Part { hashes: hash_ranges.every_hash, fields: [true] }
-  with SharedTable = Table.new(:narrow, 1 << 20), SharedSchedule = part.schedule(pile) {
+  with SharedTable = ValueTable.new(:narrow, 1 << 20), SharedSchedule = part.schedule(pile) {
     _ = work(pile, marks, settings, part, pile.size())
 
     // Every bookmark now leads to one value, which is already in the table.
@@ -58,7 +58,7 @@ test "a value that reads back differently is refused, though its file's size and
   pile = Pile.gather(["f"], true)
   marks = Bookmarks.new(pile, bookmarks.place_count)
   part = Part { hashes: hash_ranges.every_hash, fields: [true] }
-  with SharedTable = Table.new(:narrow, 1 << 20), SharedSchedule = part.schedule(pile) {
+  with SharedTable = ValueTable.new(:narrow, 1 << 20), SharedSchedule = part.schedule(pile) {
     _ = work(pile, marks, roomy, part, pile.size())
 
     // Either copy of a value may be the one that has the bookmark.
@@ -74,7 +74,7 @@ test "a table's first unclosed quote is reported, though the same cell was met i
   (row, unclosed) = ("1,{"2".repeat(997)}\n", "\"abc\n\"d,2\n")
   io.save("f0", "a,b\n{row.repeat(1500)}{unclosed}")
   io.save("f1", "a,b\n{row.repeat(100)}{unclosed}")
-  pile = Pile.gather(["f0", "f1"], true, grouping: Grouping { tables: ["t=*"] })
+  pile = Pile.gather(["f0", "f1"], true, table_options: TableOptions { tables: ["t=*"] })
   settings = Settings { ..roomy, max_workers: 1 }
   part = Part { hashes: hash_ranges.every_hash, fields: [true, true] }
   expect Pass.run(pile, settings, part) fails data_files.Unreadable.unclosed_quote("f0", 1502)

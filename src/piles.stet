@@ -1,9 +1,9 @@
 // The files that are being read, with their columns and fields numbered.
-import ./corrections { Corrections }
+import ./corrections { LayoutOptions }
 import ./data_files { DataFile }
 import ./field_masks { Field }
 import ./file_tables { FileTable }
-import ./groupings { Grouping }
+import ./groupings { TableOptions }
 import ./listings { Listing }
 import ./selections { Selection, Skipped }
 
@@ -35,11 +35,11 @@ pub spec fn Pile.is_column_of(self, file: Int, column: Int) -> Bool {
 pub fn Pile.gather(
   paths: [Path],
   has_headers: Bool,
-  given: Corrections = Corrections {},
-  grouping: Grouping = Grouping {},
+  layout_options: LayoutOptions = LayoutOptions {},
+  table_options: TableOptions = TableOptions {},
 ) -> Pile {
   Selection { files, groups, skipped } =
-    Selection.of(Listing.of(paths), has_headers, given, grouping)
+    Selection.of(Listing.of(paths), has_headers, layout_options, table_options)
   tables = groups.map(group => FileTable.of(group, files))
   (labels, fields) = number_fields(files, tables)
   var pile = Pile { labels, tables, skipped }

@@ -33,8 +33,8 @@ test "a table's columns share fields, which stand where its first file does" {
     io.save("./{name}", header)
   }
 
-  grouping = Grouping { tables: ["b=b*", "a=a*"] }
-  pile = Pile.gather(["a1", "m", "b1", "a2", "n"], true, grouping: grouping)
+  table_options = TableOptions { tables: ["b=b*", "a=a*"] }
+  pile = Pile.gather(["a1", "m", "b1", "a2", "n"], true, table_options: table_options)
   expect pile.labels == ["a:x", "a:y", "a:z", "m:x", "m:y", "b:x", "n:y"]
   expect pile.fields == [0, 1, 3, 4, 5, 2, 0, 6]
 }

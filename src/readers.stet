@@ -63,7 +63,7 @@ pub fn Reader.read(edit self, chunk: Chunk, file: Int, offset: Int) {
   for strip in chunk.rows.chunks(strip_rows) {
     var count: Size = 0
     for row in strip {
-      if row.cells != width { @read_odd_row(chunk, row, file, offset) }
+      if row.cells != width { @read_ragged_row(chunk, row, file, offset) }
       starts[count] = row.start
       count += Int(row.cells >= width)
     }
@@ -126,7 +126,7 @@ fn Reader.add_cell(edit self, text: [u8], span: Span, column: ColumnNumber, offs
 
 // Counts a ragged row. It reads all the cells of one that has too few, and checks the quotes of the
 // extra cells of one that has too many.
-fn Reader.read_odd_row(edit self, chunk: Chunk, row: Row, file: Int, offset: Int) {
+fn Reader.read_ragged_row(edit self, chunk: Chunk, row: Row, file: Int, offset: Int) {
   (first_column, width) = (@pile.first_columns[file], @pile.files[file].field_names.size)
   @tally.rows[file].add(RowCounts { ragged: 1, first_ragged_offset: offset + row.start })
   var start = row.start

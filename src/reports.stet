@@ -12,7 +12,7 @@ import ./surveys { Survey }
 pub fn write<E>(pile: Pile, survey: Survey, add: fn([u8]) fails E) {
   ranked = survey.links.sorted_by(link => (-link.found(survey.counts), link.source))
   likely = ranked.filter(link => not link.may_be_chance(survey.counts))
-  add("{file_table(pile, survey)}\n")
+  add("{files_text(pile, survey)}\n")
   for joined in pile.tables { add("{table_text(pile, survey, joined)}\n") }
   add("Likely links: {likely.size.with_commas()}\n")
   for link in likely { add(link_text(pile, survey, link)) }
@@ -39,7 +39,7 @@ fn spoiled_targets_text(pile: Pile, survey: Survey) -> Text {
 }
 
 // Shows how each file was understood, so that a wrong guess can be noticed.
-fn file_table(pile: Pile, survey: Survey) -> Text {
+fn files_text(pile: Pile, survey: Survey) -> Text {
   var lines: List<List<Text>> = [["File", "Rows", "Fields", "Separator"]]
   for at, file in pile.files {
     (rows, fields) = (survey.rows[at].total, file.field_names.size)

@@ -1,7 +1,7 @@
 // Decides which of the listed files are read, and which are skipped as notes.
-import ./corrections { Correction, Corrections }
+import ./corrections { Correction, LayoutOptions }
 import ./data_files { DataFile, Unreadable }
-import ./groupings { Group, Grouping, TablePlan }
+import ./groupings { Group, TableOptions, TablePlan }
 import ./listings { Listed, Listing }
 import ./spellings
 
@@ -38,12 +38,12 @@ pub data Selection { files: List<DataFile>, groups: List<Group>, skipped: List<S
 pub fn Selection.of(
   listing: Listing,
   has_headers: Bool,
-  given: Corrections,
-  grouping: Grouping,
+  layout_options: LayoutOptions,
+  table_options: TableOptions,
 ) -> Selection {
   names = spellings.file_names(listing.files.map(file => file.name))
-  by_file = given.by_file(names)
-  plan = TablePlan.new(grouping, names)
+  by_file = layout_options.by_file(names)
+  plan = TablePlan.new(table_options, names)
   var candidates = List<Candidate>()
   for at, listed in listing.files {
     candidates.push(Candidate { listed, correction: by_file[at], is_in_table: plan.takes(at) })

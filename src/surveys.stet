@@ -8,7 +8,7 @@ import ./passes { Overflow, Part, Pass, Settings }
 import ./piles { Pile }
 import ./readers { RowCounts }
 import ./sweeps
-import ./value_table { OutOfRows, Table }
+import ./value_table { OutOfRows, ValueTable }
 
 // `parts` says how many ranges of hashes the counting was split into.
 pub data Survey {
@@ -34,19 +34,24 @@ pub fn Survey.of(pile: Pile, settings: Settings, min_match: Percent) -> Survey {
   for field, count in filled { counts.count_cells(field, count) }
   proposed = links.propose(counts, min_match)
   imperfect = proposed.filter(link => link.missing(counts) > 0)
-  examples = find_mismatches(pile, settings, imperfect, whole_table(found, parts))
+  examples = find_mismatches(pile, settings, imperfect, keep_if_whole(found, parts))
   spoiled_targets = links.spoiled_targets(counts, min_match)
   Survey { rows, counts, links: proposed, spoiled_targets, mismatches: examples, parts }
 }
 
 // Frees a table that has only a part of the values, to make room for the next.
-fn whole_table(take found: Table, parts: Int) -> Table? {
+fn keep_if_whole(take found: ValueTable, parts: Int) -> ValueTable? {
   if parts == 1 { found } else { none }
 }
 
 // The links aren't known until every part has been counted. So unless one table had everything, the
 // linked fields are read again.
-fn find_mismatches(pile: Pile, settings: Settings, wanted: [Link], whole: Table?) -> Mismatches {
+fn find_mismatches(
+  pile: Pile,
+  settings: Settings,
+  wanted: [Link],
+  whole: ValueTable?,
+) -> Mismatches {
   var examples = Mismatches.new(pile.field_count(), wanted)
   if wanted.is_empty() { return examples }
   if whole is some(found) { return sweeps.mismatches_in(found, pile, settings, wanted) }
@@ -66,7 +71,7 @@ fn each_part<E>(
   pile: Pile,
   settings: Settings,
   take fields: List<Bool>,
-  visit: fn(Table) fails E,
+  visit: fn(ValueTable) fails E,
 ) -> Pass {
   // Every hash is in a pass that was finished, and none is in two.
   claim if succeeds {
@@ -117,7 +122,7 @@ fn each_part<E>(
 }
 
 // A claim can name this function's calls, and not a callback's.
-fn show<E>(found: Table, visit: fn(Table) fails E) { visit(found) }
+fn show<E>(found: ValueTable, visit: fn(ValueTable) fails E) { visit(found) }
 
 spec fn is_counted(hash: u64) -> Bool {
   any Pass.run(_, _, part) returned _ { part.hashes.has(hash) }

@@ -12,7 +12,7 @@ import ./overlaps { Overlaps }
 import ./passes { Settings }
 import ./piles { Pile }
 import ./regions { Address, Region }
-import ./value_table { Table }
+import ./value_table { ValueTable }
 
 // The most cores that sweep. Each needs a total of its own, which may be large.
 const sweepers = 4
@@ -23,7 +23,7 @@ const values_per_sweeper = 10_000
 const bytes_per_place = 4 * 8
 const min_places_at_once = 1 << 18
 
-pub fn overlaps_in(found: Table, field_count: Size) -> Overlaps {
+pub fn overlaps_in(found: ValueTable, field_count: Size) -> Overlaps {
   parallel.fold(
     region_count,
     sweepers,
@@ -34,7 +34,12 @@ pub fn overlaps_in(found: Table, field_count: Size) -> Overlaps {
 }
 
 // The settings have to be those that the table was filled with.
-pub fn mismatches_in(found: Table, pile: Pile, settings: Settings, wanted: [Link]) -> Mismatches {
+pub fn mismatches_in(
+  found: ValueTable,
+  pile: Pile,
+  settings: Settings,
+  wanted: [Link],
+) -> Mismatches {
   empty = Mismatches.new(pile.field_count(), wanted)
   marks = Bookmarks.new(pile, settings.max_bookmarks)
   count = min(sweepers, 1 + found.size() / values_per_sweeper)
@@ -125,9 +130,9 @@ simd fn count_region(region: Region, edit counts: Overlaps) {
   )
 
   for at, pool in region.pools {
-    pool.each_block((start, columns) => {
+    pool.each_block((start, by_field) => {
       block = numbers[at][start..].first_items(block_rows)
-      counts.count_block(block.map(whole => if whole < 0 { none } else { some(whole) }), columns)
+      counts.count_block(block.map(whole => if whole < 0 { none } else { some(whole) }), by_field)
     })
   }
 }
@@ -152,8 +157,8 @@ simd fn search_region(region: Region, edit examples: Mismatches) {
   )
 
   for at, pool in region.pools {
-    pool.each_block((start, columns) => {
-      examples.consider_block(columns, (row, edit into) => {
+    pool.each_block((start, by_field) => {
+      examples.consider_block(by_field, (row, edit into) => {
         region.read_value(Address { pool: at, position: positions[at][start + row] }, edit into)
       })
     })

@@ -25,7 +25,7 @@ pub type Loan { number: Size, region: Region, homes: Size, allowance: Int, old_b
 
 // A region is none while it's on loan. Each will have `homes` once it has next been lent.
 // `growing_bytes` counts the old buckets of those that are on loan to grow.
-pub type Table {
+pub type ValueTable {
   regions: List<Region?>,
   usage: List<Usage>,
   homes: Size = 1,
@@ -36,29 +36,31 @@ pub type Table {
   is_out_of_rows: Bool = false,
 }
 
-pub locked port SharedTable = Table { exchange, take_words_to_recall, hand_over }
+pub locked port SharedTable = ValueTable { exchange, take_words_to_recall, hand_over }
 
 // `max_rows` is for each pool of full bitmasks.
-pub fn Table.new(format: Format, max_bytes: Int, max_rows: Size? = none) -> Table {
-  Table {
+pub fn ValueTable.new(format: Format, max_bytes: Int, max_rows: Size? = none) -> ValueTable {
+  ValueTable {
     regions: List.filled(region_count, some(Region.new(format, max_rows))),
     usage: List.filled(region_count, Usage {}),
     max_bytes,
   }
 }
 
-pub fn Table.size(self) -> Size { @usage.sum(usage => usage.size) }
+pub fn ValueTable.size(self) -> Size { @usage.sum(usage => usage.size) }
 
 // Returns how many values like its own would fit in this much memory.
-pub fn Table.values_in(self, bytes: Int) -> Int {
+pub fn ValueTable.values_in(self, bytes: Int) -> Int {
   Int(i128(@size()) * i128(bytes) / i128(@bytes_used()))
 }
 
 // Moves the table out of its port.
-pub fn Table.hand_over(edit self) -> Table { replace(edit self, Table.new(:narrow, 0)) }
+pub fn ValueTable.hand_over(edit self) -> ValueTable {
+  replace(edit self, ValueTable.new(:narrow, 0))
+}
 
 // Returns the words of the values that have to be read back and added again, in no order.
-pub fn Table.take_words_to_recall(edit self) -> List<u64> {
+pub fn ValueTable.take_words_to_recall(edit self) -> List<u64> {
   var by_region = List<List<u64>>()
   for number, edit slot in @regions {
     edit region = slot else panic("every region has been given back")
@@ -117,7 +119,7 @@ fn regions_with_over(batch: Batch, bytes: Size) -> u64 {
 }
 
 // Takes one region back, and lends one whose bit is set in `wanted`, if it can.
-pub fn Table.exchange(edit self, take finished: Loan?, wanted: u64, expected: Size) -> Loan?
+pub fn ValueTable.exchange(edit self, take finished: Loan?, wanted: u64, expected: Size) -> Loan?
     fails Full | OutOfRows {
   if take finished is some(loan) {
     @growing_bytes -= loan.old_bytes
@@ -137,13 +139,13 @@ pub fn Table.exchange(edit self, take finished: Loan?, wanted: u64, expected: Si
 }
 
 // A batch goes in a region at a time, so a small table can be full while some are still empty.
-fn Table.room(self) -> Size {
+fn ValueTable.room(self) -> Size {
   largest = @usage.map(usage => usage.size).max() else 0
   max(@size(), largest * region_count * 3 / 4)
 }
 
 // When memory is tight, fewer regions grow at once.
-fn Table.lend(edit self, number: Size) -> Loan? {
+fn ValueTable.lend(edit self, number: Size) -> Loan? {
   old_homes = try @regions[number]?.homes
   old_bytes = if old_homes < @homes { bucket_bytes * old_homes } else { 0 }
   if old_bytes > 0 and 0 < @growing_bytes and @growing_bytes + old_bytes > @bytes_left() {
@@ -155,7 +157,7 @@ fn Table.lend(edit self, number: Size) -> Loan? {
   Loan { number, region, homes: @homes, allowance: @bytes_left() / region_count, old_bytes }
 }
 
-fn Table.take_back(edit self, number: Size, take region: Region, expected: Size) {
+fn ValueTable.take_back(edit self, number: Size, take region: Region, expected: Size) {
   now = Sample { load: region.load, entries: region.entries_added }
   is_early = 3 * region.load < 2 * regions.max_load(region.homes)
   earlier = if is_early { now } else { @usage[number].earlier }
@@ -172,7 +174,7 @@ fn Table.take_back(edit self, number: Size, take region: Region, expected: Size)
   @regions[number] = region
 }
 
-fn Table.plan_growth(edit self, final_load: F64) {
+fn ValueTable.plan_growth(edit self, final_load: F64) {
   extra_bytes = @usage.sum(usage => usage.extra_bytes) - @longest
   budget = Budget { max_bytes: @max_bytes, extra_bytes }
   if growth.next_homes(@homes, final_load, budget) is some(homes) {
@@ -185,12 +187,12 @@ fn Table.plan_growth(edit self, final_load: F64) {
 }
 
 // The longest value isn't counted, since no split of the work could make it any smaller.
-pub fn Table.bytes_left(self) -> Int { @max_bytes - @bytes_used() + @longest }
+pub fn ValueTable.bytes_left(self) -> Int { @max_bytes - @bytes_used() + @longest }
 
-fn Table.bytes_used(self) -> Int {
+fn ValueTable.bytes_used(self) -> Int {
   bucket_bytes * region_count * @homes + @usage.sum(usage => usage.extra_bytes)
 }
 
-pub fn Table.region(self, number: Int) -> read Region {
+pub fn ValueTable.region(self, number: Int) -> read Region {
   @regions[number] else panic("every region has been given back")
 }

@@ -10,7 +10,7 @@ fn batch_of(cells: [(Text, Field)]) -> Batch {
   batch
 }
 
-fn Table.add_all(edit self, take batches: List<Batch>) {
+fn ValueTable.add_all(edit self, take batches: List<Batch>) {
   with SharedTable = @hand_over() {
     for edit batch in batches { flush(edit batch) }
     self = SharedTable.hand_over()
@@ -23,7 +23,7 @@ fn numbered(count: Int, width: Int) -> List<(Text, Field)> {
 
 test "it holds what a Map of Sets does" (batches: List<List<(u8, u8)>>) {
   field_count = each(3, 200)
-  var values = Table.new(each(Format.all), plenty), model = Map<Text, Set<Field>>()
+  var values = ValueTable.new(each(Format.all), plenty), model = Map<Text, Set<Field>>()
   var ready = List<Batch>()
   for draws in batches {
     cells = draws.map(((a, b)) => ("x".repeat(Int(a) % 30 + 1), Field(Int(b) % field_count)))
@@ -38,26 +38,26 @@ test "it holds what a Map of Sets does" (batches: List<List<(u8, u8)>>) {
 
 test "buckets, long values and full bitmasks all count against the limit" {
   limit = 100_000
-  var few = Table.new(:narrow, limit)
-  var many = Table.new(:narrow, limit)
-  var long = Table.new(:narrow, limit)
+  var few = ValueTable.new(:narrow, limit)
+  var many = ValueTable.new(:narrow, limit)
+  var long = ValueTable.new(:narrow, limit)
   expect few.add_all([batch_of(numbered(1000, 1))]) succeeds
   expect many.add_all([batch_of(numbered(15_000, 1))]) fails Full { .. }
   expect long.add_all([batch_of(numbered(1000, 100))]) fails Full { .. }
 
-  var wide = Table.new(:wide, limit)
+  var wide = ValueTable.new(:wide, limit)
   cells = List.filled_by(100 * 200, n => ("{n / 200}", Field(n)))
   expect wide.add_all([batch_of(cells)]) fails Full { .. }
 }
 
 test "one value may be larger than the limit" {
-  var values = Table.new(:narrow, 3000)
+  var values = ValueTable.new(:narrow, 3000)
   expect values.add_all([batch_of(numbered(1, 5000) + numbered(3, 1))]) succeeds
 }
 
 test "regions grow one at a time when there's no room for the old buckets of two" {
   room = each(1, 2)
-  var values = Table.new(:narrow, bucket_bytes * (2 * region_count + room))
+  var values = ValueTable.new(:narrow, bucket_bytes * (2 * region_count + room))
   values.homes = 2
   first = values.exchange(none, 0b11, 0)
   second = values.exchange(none, 0b10, 0)

@@ -9,18 +9,18 @@ spec fn has_row(words: [u64], row: Int) -> Bool {
 // passed only this pool's masks, which the table is tested to do.
 spec fn Pool.has_clean_rows(self) -> Bool {
   every row: Size {
-    every field: Field { row < @rows or not is_marked(@columns, @pending, row, field) }
+    every field: Field { row < @rows or not is_marked(@bitmaps, @pending, row, field) }
   }
 }
 
 spec fn Pool.owns(self, mask: Mask) -> Bool { @has_clean_rows() and mask < @first_row + @rows }
 
-spec fn is_set(columns: [List<u64>], row: Int, field: Int) -> Bool {
-  0 <= field < columns.size and has_row(columns[field], row)
+spec fn is_set(bitmaps: [List<u64>], row: Int, field: Int) -> Bool {
+  0 <= field < bitmaps.size and has_row(bitmaps[field], row)
 }
 
-spec fn is_marked(columns: [List<u64>], pending: [Bit], row: Int, field: Int) -> Bool {
-  is_set(columns, row, field) or any bit in pending { bit.row == row and bit.field == field }
+spec fn is_marked(bitmaps: [List<u64>], pending: [Bit], row: Int, field: Int) -> Bool {
+  is_set(bitmaps, row, field) or any bit in pending { bit.row == row and bit.field == field }
 }
 
 // Says whether the mask stands for a set that has this field.
@@ -28,7 +28,7 @@ spec fn Pool.holds(self, mask: Mask, field: Field) -> Bool {
   if mask < @first_row {
     lists(mask, @lane_bits, field)
   } else {
-    is_marked(@columns, @pending, mask - @first_row, field)
+    is_marked(@bitmaps, @pending, mask - @first_row, field)
   }
 }
 
