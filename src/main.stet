@@ -9,12 +9,13 @@ import system
 import unix { Machine }
 import ./bad_options { BadOption }
 import ./corrections { LayoutOptions }
-import ./data_files { Unreadable }
+import ./data_files { DataFile, Unreadable }
 import ./file_tables { RepeatedField }
 import ./groupings { TableOptions }
 import ./links { Percent }
 import ./passes { Settings }
 import ./piles { Pile }
+import ./readers { RowCounts }
 import ./reports
 import ./surveys { Survey }
 import ./values { ZeroRules }
@@ -64,7 +65,7 @@ type NoFiles {}
 
 fn main() -> u8 {
   options = cli.read<Options>("fieldlinks") catch e { return cli.report(e) }
-  (pile, survey) = find_links(options) catch e {
+  (pile, survey) = gather_and_survey(options) catch e {
     return match e {
       BadOption(bad) => complain(2, bad.message())
       RepeatedField(repeated) => complain(2, repeated.message())
@@ -81,32 +82,34 @@ fn main() -> u8 {
   0
 }
 
-fn find_links(options: Options) -> (Pile, Survey) {
-  given = LayoutOptions { separators: options.separator, header_lines: options.header_line }
-  grouping = TableOptions { tables: options.tables, renames: options.renames }
-  paths = options.files.map(file => file.path())
-  pile = Pile.gather(paths, not options.no_header, given, grouping)
+fn gather_and_survey(options: Options) -> (Pile, Survey) {
+  pile = options.gather_pile()
   for skipped in pile.skipped { warn(skipped.message()) }
   if pile.files.is_empty() { fail NoFiles {} }
-  settings = Settings {
+
+  survey = find_links(pile, options.survey_settings(), options.min_match)
+  warn_of_survey(pile, survey)
+  (pile, survey)
+}
+
+fn Options.gather_pile(self) -> Pile {
+  Pile.gather(
+    @files.map(file => file.path()),
+    not @no_header,
+    LayoutOptions { separators: @separator, header_lines: @header_line },
+    TableOptions { tables: @tables, renames: @renames },
+  )
+}
+
+fn Options.survey_settings(self) -> Settings {
+  Settings {
     zeros: ZeroRules {
-      leading: if options.ignore_leading_zeros { :ignored } else { :matter },
-      trailing: if options.match_numbers { :ignored } else { :matter },
+      leading: if @ignore_leading_zeros { :ignored } else { :matter },
+      trailing: if @match_numbers { :ignored } else { :matter },
     },
-    max_bytes: options.memory?.bytes else default_memory(),
+    max_bytes: @memory?.bytes else default_memory(),
     max_workers: cores.count(),
   }
-
-  // Huge pages make a large table quicker to fill, and would only waste memory on a small one.
-  if pile.size() > 1 << 26 { cores.use_huge_pages() }
-
-  survey = Survey.of(pile, settings, options.min_match)
-  if survey.parts > 1 {
-    warn("memory was short, so the work was split into {survey.parts} parts")
-  }
-
-  warn_of_odd_rows(pile, survey)
-  (pile, survey)
 }
 
 // Half of what's free, or 1 GiB on a system that won't say.
@@ -114,17 +117,33 @@ fn default_memory() -> Int {
   if Machine.memory() is :ok(memory) { memory.available / 2 } else { 1 << 30 }
 }
 
-fn warn_of_odd_rows(pile: Pile, survey: Survey) {
-  for at, file in pile.files {
-    if file.layout.title_rows > 0 {
-      warn("{file.name}: skipped {file.layout.title_rows.with_noun("row", "rows")} above the table")
-    }
+fn find_links(pile: Pile, settings: Settings, min_match: Percent) -> Survey {
+  // Huge pages make a large table quicker to fill, and would only waste memory on a small one.
+  if pile.size() > 1 << 26 { cores.use_huge_pages() }
 
-    if survey.rows[at].first_ragged_offset is some(offset) {
-      ragged = survey.rows[at].ragged.with_noun("row has", "rows have")
-      warn("{file.name}: {ragged} too few or too many cells, first at line {file.line_at(offset)}")
-    }
+  Survey.of(pile, settings, min_match)
+}
+
+fn warn_of_survey(pile: Pile, survey: Survey) {
+  if survey.parts > 1 {
+    warn("memory was short, so the work was split into {survey.parts} parts")
   }
+
+  for at, file in pile.files {
+    warn_of_titles(file)
+    warn_of_ragged_rows(file, survey.rows[at])
+  }
+}
+
+fn warn_of_titles(file: DataFile) {
+  if file.layout.title_rows == 0 { return }
+  warn("{file.name}: skipped {file.layout.title_rows.with_noun("row", "rows")} above the table")
+}
+
+fn warn_of_ragged_rows(file: DataFile, rows: RowCounts) {
+  offset = rows.first_ragged_offset else return
+  ragged = rows.ragged.with_noun("row has", "rows have")
+  warn("{file.name}: {ragged} too few or too many cells, first at line {file.line_at(offset)}")
 }
 
 fn warn(message: Str) { _ = complain(0, message) }
