@@ -2,10 +2,12 @@
 import io
 import ./cells { Scanner, Separator, UnclosedQuote }
 import ./chunks { Chunk }
-import ./corrections { Correction }
+import ./corrections { Correction, LineNumber }
 import ./layouts { Layout }
 
 const byte_order_mark = "\u{feff}"
+
+// A sample starts at this size, and doubles until it has enough lines to guess a layout from.
 const first_sample_bytes = 1 << 14
 
 // The header is read along with the rows that end within this many bytes, and an unclosed quote in
@@ -14,6 +16,9 @@ pub const header_chunk_bytes = 1 << 14
 
 // The sample goes on this far past its lines, since the last of them may be inside a quoted cell.
 const sample_margin_bytes = 1 << 20
+
+// A given header line is searched for in pieces of this size.
+const line_search_bytes = 1 << 14
 
 // Cells that are this close together are read back by one call, up to a limit.
 const max_gap_bytes = 1 << 12
@@ -52,8 +57,19 @@ pub type DataFile {
   pub readonly data_start: Int,
 }
 
+// Where a file's header is. One that's `guessed` is the first row below any titles.
+type Header = guessed | on_line(Int) | absent
+
+fn Header.of(given_line: LineNumber?, has_by_default: Bool) -> Header {
+  match given_line {
+    none => if has_by_default { :guessed } else { :absent }
+    some(0) => :absent
+    some(line) => :on_line(line)
+  }
+}
+
 // Reads just enough of the file to find its fields. A given header line overrides
-// `header_by_default`, and the file is then read as if it began on that line.
+// `header_by_default`.
 pub fn DataFile.inspect(
   path: Path,
   header_by_default: Bool,
@@ -65,34 +81,103 @@ pub fn DataFile.inspect(
     result.layout.start == 0 and result.layout.title_rows == 0
   }
 
-  name = path.display()
-  stat = io.stat(path) else fail io.error(path, :missing)
-  if stat.kind is not :file { fail Unreadable.not_file(name) }
-  opened = io.open(path)
-  line = given.header_line else 0
-  start = if line > 0 {
-    find_line(opened, stat.size, line) else fail Unreadable.no_header_line(name, line)
-  } else {
-    0
+  stat = stat_of_file(path)
+  header = Header.of(given.header_line, header_by_default)
+  sample = Sample.read(path, stat.size, header)
+  layout = sample.layout(given.separator, header)
+  data_start = sample.text_start() + layout.start
+  var file = DataFile { path, name: path.display(), stat, layout, field_names: [], data_start }
+  while file.field_names.is_empty() and file.data_start < stat.size {
+    file.read_header(has_header: header is not :absent)
   }
 
-  sample = read_sample(opened, start, stat.size - start)
-  if sample.first_items(signature_bytes).has(0) { fail Unreadable.not_text(name) }
+  file
+}
 
-  text = sample.strip_prefix(byte_order_mark) else sample[..]
-  if line > 0 and text.first() is none | some('\r' | '\n') {
+// Refuses what's missing, or isn't a regular file.
+fn stat_of_file(path: Path) -> io.Stat {
+  stat = io.stat(path) else fail io.error(path, :missing)
+  if stat.kind is not :file { fail Unreadable.not_file(path.display()) }
+  stat
+}
+
+// The lines that a layout is guessed from, which were read at offset `start`.
+type Sample { start: Int, bytes: List<u8> }
+
+fn Sample.text(self) -> [u8] { @bytes.strip_prefix(byte_order_mark) else @bytes[..] }
+
+fn Sample.text_start(self) -> Int { @start + @bytes.size - @text().size }
+
+// If the header is on a given line, the file is read as if it began there.
+fn Sample.read(path: Path, file_size: Int, header: Header) -> Sample {
+  (opened, name) = (io.open(path), path.display())
+  :on_line(line) = header else return Sample.at(opened, name, 0, file_size)
+  start = find_line(opened, file_size, line) else fail Unreadable.no_header_line(name, line)
+  sample = Sample.at(opened, name, start, file_size)
+  if sample.text().first() is none | some('\r' | '\n') {
     fail Unreadable.no_header_line(name, line)
   }
 
-  // With no header, a sparse first row is data and not a title.
-  has_header = if given.header_line is none { header_by_default } else { line > 0 }
-  guessed = layouts.guess(text, given.separator)
-  skips_titles = has_header and given.header_line is none
-  layout = if skips_titles { guessed } else { Layout { ..guessed, start: 0, title_rows: 0 } }
-  data_start = start + sample.size - text.size + layout.start
-  var file = DataFile { path, name, stat, layout, field_names: [], data_start }
-  while file.field_names.is_empty() and file.data_start < stat.size { file.read_header(has_header) }
-  file
+  sample
+}
+
+fn Sample.at(opened: io.File, name: Text, start: Int, file_size: Int) -> Sample {
+  bytes = read_sample_lines(opened, start, file_size - start)
+  if bytes.first_items(signature_bytes).has(0) { fail Unreadable.not_text(name) }
+  Sample { start, bytes }
+}
+
+// Returns the offset of the first byte of this line, unless the file ends before it.
+fn find_line(opened: io.File, file_size: Int, wanted: Int) -> Int? {
+  var line = 1, previous = u8(0)
+  for start in 0..file_size by line_search_bytes {
+    for at, byte in read_bytes(opened, start, min(line_search_bytes, file_size - start)) {
+      if line == wanted and not (previous == '\r' and byte == '\n') { return start + at }
+      if ends_line(byte, previous) { line += 1 }
+      previous = byte
+    }
+  }
+
+  none
+}
+
+// Returns enough lines to guess a layout from, out of the `left` bytes that begin at offset
+// `start`.
+fn read_sample_lines(opened: io.File, start: Int, left: Int) -> List<u8> {
+  var size = first_sample_bytes
+  loop {
+    sample = read_bytes(opened, start, min(size, left))
+    lines = max(sample.count(byte => byte == '\n'), sample.count(byte => byte == '\r'))
+    if size >= left { return sample }
+    if lines >= layouts.sample_lines {
+      return read_bytes(opened, start, min(size + sample_margin_bytes, left))
+    }
+
+    size *= 2
+  }
+}
+
+// Titles are only skipped above a header that's guessed. With no header, a sparse first row is
+// data.
+fn Sample.layout(self, separator: Separator?, header: Header) -> Layout {
+  guessed = layouts.guess(@text(), separator)
+  if header is :guessed { guessed } else { Layout { ..guessed, start: 0, title_rows: 0 } }
+}
+
+// If the next chunk has only empty lines, this just moves past them.
+fn DataFile.read_header(edit self, has_header: Bool) {
+  rows = @read_rows(@data_start, header_chunk_bytes)
+  (headings, size) = layouts.first_row(rows, @layout.separator) catch UnclosedQuote(_) {
+    fail @locate_quote(@data_start, rows)
+  }
+
+  if has_header or headings.is_empty() {
+    @field_names = layouts.field_names(headings)
+    @data_start += size
+  } else {
+    @field_names =
+      layouts.field_names(List<Text>.filled(max(headings.size, @layout.usual_width), ""))
+  }
 }
 
 // Returns the whole rows that end within `size` bytes of offset `start`, where a row begins. If
@@ -210,20 +295,6 @@ pub fn DataFile.line_at(self, offset: Int) -> Int {
   line
 }
 
-// Returns the offset of the first byte of this line, unless the file ends before it.
-fn find_line(opened: io.File, file_size: Int, wanted: Int) -> Int? {
-  var line = 1, previous = u8(0)
-  for start in 0..file_size by first_sample_bytes {
-    for at, byte in read_bytes(opened, start, min(first_sample_bytes, file_size - start)) {
-      if line == wanted and not (previous == '\r' and byte == '\n') { return start + at }
-      if ends_line(byte, previous) { line += 1 }
-      previous = byte
-    }
-  }
-
-  none
-}
-
 // A CR LF counts once, at its CR.
 fn ends_line(byte: u8, previous: u8) -> Bool { byte == '\r' or (byte == '\n' and previous != '\r') }
 
@@ -234,38 +305,6 @@ pub fn DataFile.locate_quote(self, start: Int, rows: [u8]) -> Unreadable {
   }
 
   panic("the rows have an unclosed quote")
-}
-
-// If the next chunk has only empty lines, this just moves past them.
-fn DataFile.read_header(edit self, has_header: Bool) {
-  rows = @read_rows(@data_start, header_chunk_bytes)
-  (headings, size) = layouts.first_row(rows, @layout.separator) catch UnclosedQuote(_) {
-    fail @locate_quote(@data_start, rows)
-  }
-
-  if has_header or headings.is_empty() {
-    @field_names = layouts.field_names(headings)
-    @data_start += size
-  } else {
-    @field_names =
-      layouts.field_names(List<Text>.filled(max(headings.size, @layout.usual_width), ""))
-  }
-}
-
-// Returns enough lines to guess a layout from, out of the `left` bytes that begin at offset
-// `start`.
-fn read_sample(opened: io.File, start: Int, left: Int) -> List<u8> {
-  var size = first_sample_bytes
-  loop {
-    sample = read_bytes(opened, start, min(size, left))
-    lines = max(sample.count(byte => byte == '\n'), sample.count(byte => byte == '\r'))
-    if size >= left { return sample }
-    if lines >= layouts.sample_lines {
-      return read_bytes(opened, start, min(size + sample_margin_bytes, left))
-    }
-
-    size *= 2
-  }
 }
 
 fn read_bytes(opened: io.File, at: Int, size: Int) -> List<u8> {

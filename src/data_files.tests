@@ -127,7 +127,7 @@ test "any line can be the header, unless it's empty or past the end" (
 }
 
 test "the separator is guessed from a header line that's far down, wherever a read ends" {
-  titles = "a,b,c\r\n".repeat(2000).pad_end(first_sample_bytes - each(0..4), 'x') + "\r\n"
+  titles = "a,b,c\r\n".repeat(2000).pad_end(line_search_bytes - each(0..4), 'x') + "\r\n"
   file = file_from_line("{titles}id;rfc\r\n1;A", 2002)
   expect file.field_names == ["id", "rfc"] and chunks_of(file) == ["1;A"]
 }
