@@ -59,8 +59,8 @@ None.
   long even if they're blank, and even if every row ends in a spare separator.
 - Under `--no-header`, a file is as wide as its first row or its usual row, whichever is wider.
 - A quote opens a cell at its start, or after plain spaces there. After anything else, including a
-  tab or a no-break space, it's ordinary text. One that opens a cell and swallows later rows stops
-  the run, unless its file is skipped as a note.
+  tab or a no-break space, it's ordinary text. One that isn't closed where a cell ends stops the
+  run, unless its file is skipped as a note. A second stray quote can close it, and that isn't caught.
 - A file with several names, as through a link, is a note only if each was found in a folder and ends
   in `.txt`. A table can have the name of a note that's skipped.
 - A field with a blank or repeated heading is named by its position, as in `column 3`.

@@ -133,6 +133,15 @@ With `--match-numbers` those are one value in every file, and so are `2.5` and `
 - `--memory` leaves out the counts of pairs, the report's own text and the longest row. With 16,000
   fields, the counts can take 4 GB.
 - A rewrite that keeps a file's size and time may go unnoticed, and the counts then mix both versions.
+- Two stray quotes can make valid CSV, as `"TUBO PVC` in one row and `TUBO 1/2"` in a later one do.
+  The rows between them are then joined into one, with no warning.
+- A file with a symbolic link beside it can go by the link's name, and so miss a `--table` pattern. A
+  link by way of `..` can stop the run, even if it leads to a file that's being read.
+- A second copy of a file in a table, such as `contratos_2024 (1).csv`, makes its values repeat. That
+  can hide the links to that table, with no warning.
+- An invisible character, such as a zero-width space, prevents a match. So does a line break inside a
+  cell that's CR LF in one file and LF in the other.
+- A zero byte in a file's first 256 bytes makes it count as binary, and it's refused.
 
 ## How it works
 
