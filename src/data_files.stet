@@ -83,7 +83,7 @@ pub fn DataFile.inspect(
 
   stat = stat_of_file(path)
   header = Header.of(given.header_line, header_by_default)
-  sample = Sample.read(path, stat.size, header)
+  sample = LayoutSample.read(path, stat.size, header)
   layout = sample.layout(given.separator, header)
   data_start = sample.text_start() + layout.start
   var file = DataFile { path, name: path.display(), stat, layout, field_names: [], data_start }
@@ -102,18 +102,18 @@ fn stat_of_file(path: Path) -> io.Stat {
 }
 
 // The lines that a layout is guessed from, which were read at offset `start`.
-type Sample { start: Int, bytes: List<u8> }
+type LayoutSample { start: Int, bytes: List<u8> }
 
-fn Sample.text(self) -> [u8] { @bytes.strip_prefix(byte_order_mark) else @bytes[..] }
+fn LayoutSample.text(self) -> [u8] { @bytes.strip_prefix(byte_order_mark) else @bytes[..] }
 
-fn Sample.text_start(self) -> Int { @start + @bytes.size - @text().size }
+fn LayoutSample.text_start(self) -> Int { @start + @bytes.size - @text().size }
 
 // If the header is on a given line, the file is read as if it began there.
-fn Sample.read(path: Path, file_size: Int, header: Header) -> Sample {
+fn LayoutSample.read(path: Path, file_size: Int, header: Header) -> LayoutSample {
   (opened, name) = (io.open(path), path.display())
-  :on_line(line) = header else return Sample.at(opened, name, 0, file_size)
+  :on_line(line) = header else return LayoutSample.at(opened, name, 0, file_size)
   start = find_line(opened, file_size, line) else fail Unreadable.no_header_line(name, line)
-  sample = Sample.at(opened, name, start, file_size)
+  sample = LayoutSample.at(opened, name, start, file_size)
   if sample.text().first() is none | some('\r' | '\n') {
     fail Unreadable.no_header_line(name, line)
   }
@@ -121,10 +121,10 @@ fn Sample.read(path: Path, file_size: Int, header: Header) -> Sample {
   sample
 }
 
-fn Sample.at(opened: io.File, name: Text, start: Int, file_size: Int) -> Sample {
+fn LayoutSample.at(opened: io.File, name: Text, start: Int, file_size: Int) -> LayoutSample {
   bytes = read_sample_lines(opened, start, file_size - start)
   if bytes.first_items(signature_bytes).has(0) { fail Unreadable.not_text(name) }
-  Sample { start, bytes }
+  LayoutSample { start, bytes }
 }
 
 // Returns the offset of the first byte of this line, unless the file ends before it.
@@ -159,7 +159,7 @@ fn read_sample_lines(opened: io.File, start: Int, left: Int) -> List<u8> {
 
 // Titles are only skipped above a header that's guessed. With no header, a sparse first row is
 // data.
-fn Sample.layout(self, separator: Separator?, header: Header) -> Layout {
+fn LayoutSample.layout(self, separator: Separator?, header: Header) -> Layout {
   guessed = layouts.guess(@text(), separator)
   if header is :guessed { guessed } else { Layout { ..guessed, start: 0, title_rows: 0 } }
 }

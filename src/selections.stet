@@ -21,10 +21,10 @@ pub fn Skipped.message(self) -> Text {
 }
 
 // A listed file, and what the options say of it.
-data Candidate { listed: read Listed, correction: Correction, is_in_table: Bool }
+data CandidateFile { listed: read Listed, correction: Correction, is_in_table: Bool }
 
 // A small .txt file that nothing on the command line names is a note, if it has an unclosed quote.
-fn Candidate.may_be_note(self) -> Bool {
+fn CandidateFile.may_be_note(self) -> Bool {
   is_text = is_text_name(@listed.name) and @listed.aliases.all(alias => is_text_name(alias))
   is_named = @listed.is_argument or @correction != Correction {} or @is_in_table
   is_text and @listed.size <= max_note_bytes and not is_named
@@ -44,9 +44,9 @@ pub fn Selection.of(
   names = spellings.file_names(listing.files.map(file => file.name))
   by_file = layout_options.by_file(names)
   plan = TablePlan.new(table_options, names)
-  var candidates = List<Candidate>()
+  var candidates = List<CandidateFile>()
   for at, listed in listing.files {
-    candidates.push(Candidate { listed, correction: by_file[at], is_in_table: plan.takes(at) })
+    candidates.push(CandidateFile { listed, correction: by_file[at], is_in_table: plan.takes(at) })
   }
 
   // A bad option is refused before any file is read.
@@ -76,7 +76,7 @@ pub fn Selection.of(
 
 type Inspected = rows(DataFile) | note(line: Int)
 
-fn Candidate.inspect(self, has_headers: Bool) -> Inspected {
+fn CandidateFile.inspect(self, has_headers: Bool) -> Inspected {
   file = DataFile.inspect(@listed.path, has_headers, @correction) catch Unreadable(problem) {
     if problem is :unclosed_quote(_, line) and @may_be_note() { return :note(line) }
     fail problem

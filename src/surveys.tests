@@ -44,17 +44,17 @@ fn expect_as_modeled(survey: Survey, columns: [Column], min_match: Int) {
 }
 
 // Some saved files, and the columns that they'd have if each table were one file.
-data Sample { pile: Pile, columns: List<Column> }
+data KnownPile { pile: Pile, columns: List<Column> }
 
 // Surveys the files, and expects what the model finds.
-fn Sample.check(self, settings: Settings, min_match: Percent = 50) -> Survey {
+fn KnownPile.check(self, settings: Settings, min_match: Percent = 50) -> Survey {
   survey = Survey.of(@pile, settings, min_match)
   expect_as_modeled(survey, @columns, min_match)
   survey
 }
 
 // Checks it with three cores and little memory, in any order and under any faults.
-fn Sample.check_in_simulation(self, min_match: Percent) {
+fn KnownPile.check_in_simulation(self, min_match: Percent) {
   settings = Settings { ..roomy, max_bytes: 4096, chunk_bytes: 128, max_workers: 3 }
   simulate(() => {
     _ = @check(settings, min_match) catch io.Error(_) { return }
@@ -62,8 +62,8 @@ fn Sample.check_in_simulation(self, min_match: Percent) {
 }
 
 // Saves each column as a file of its own.
-fn Sample.of(columns: [Column]) -> Sample {
-  Sample { pile: save_pile(columns.map(column => "c\n{column.join("\n")}")), columns }
+fn KnownPile.of(columns: [Column]) -> KnownPile {
+  KnownPile { pile: save_pile(columns.map(column => "c\n{column.join("\n")}")), columns }
 }
 
 // These give keys of each kind and width, and long values that are and aren't plain.
@@ -133,7 +133,11 @@ type Owner = first_table | second_table | itself
 
 // Saves a file for each owner, width and number of rows. A table's files have their headings in any
 // order, and may count on from one another, or overlap.
-fn Sample.draw(seed: u32, shapes: [(Owner, Int, Int)], zeros: ZeroRules = all_matter) -> Sample {
+fn KnownPile.draw(
+  seed: u32,
+  shapes: [(Owner, Int, Int)],
+  zeros: ZeroRules = all_matter,
+) -> KnownPile {
   var rng = random.new(seed), texts = List<Text>(), tables = List<Text>()
   var pasted = Map<Text, Map<Text, Column>>(), row_counts = Map<Text, Int>()
   for at, (owner, width, rows) in shapes {
@@ -154,7 +158,7 @@ fn Sample.draw(seed: u32, shapes: [(Owner, Int, Int)], zeros: ZeroRules = all_ma
   }
 
   columns = pasted.values().flat_map(whole => whole.values())
-  Sample { pile: save_pile(texts, tables: tables), columns }
+  KnownPile { pile: save_pile(texts, tables: tables), columns }
 }
 
 fn long_ids(start: Int, end: Int) -> Column {
@@ -196,10 +200,13 @@ test "a survey agrees with the model, however the work is split" (
   zeros: ZeroRules,
   min_match: Percent,
 ) {
-  sample =
-    Sample.draw(seed, shapes.map(((width, rows)) => (Owner.itself, Int(width), Int(rows))), zeros)
+  known = KnownPile.draw(
+    seed,
+    shapes.map(((width, rows)) => (Owner.itself, Int(width), Int(rows))),
+    zeros,
+  )
   settings = Settings { zeros, max_bytes: each(4096, 6000, 1 << 20), chunk_bytes: 128 }
-  _ = sample.check(settings, min_match)
+  _ = known.check(settings, min_match)
 }
 
 test "it agrees when it meets several limits at once" (
@@ -218,20 +225,20 @@ test "it agrees when it meets several limits at once" (
     max_bookmarks: 1000 * limits[3],
   }
 
-  _ = Sample.draw(seed, [(:itself, 3, 40), (:itself, 3, 32)], zeros).check(settings, 30)
+  _ = KnownPile.draw(seed, [(:itself, 3, 40), (:itself, 3, 32)], zeros).check(settings, 30)
 }
 
 test "it agrees whichever core acts next" {
   set_time_limit(120s)
-  Sample.draw(4, [(:itself, 3, 20), (:itself, 2, 12)]).check_in_simulation(50)
+  KnownPile.draw(4, [(:itself, 3, 20), (:itself, 2, 12)]).check_in_simulation(50)
 }
 
 test "it agrees when a later file has short rows, which hold a match and the mismatches" {
   (codes, unmatched) = (List.filled_by(60, at => "C{at}"), ["A"] + long_ids(0, 1))
   rows = codes[1..].map(code => "{code},{code}\n").join("")
   pile = save_pile(["x,y\n1,2\n", "a,b\n{rows},C0\nC0\n{unmatched.join("\n")}"])
-  sample = Sample { pile, columns: [["1"], ["2"], codes + unmatched, codes] }
-  _ = sample.check(Settings { ..roomy, max_bytes: each(0, 1 << 20) })
+  known = KnownPile { pile, columns: [["1"], ["2"], codes + unmatched, codes] }
+  _ = known.check(Settings { ..roomy, max_bytes: each(0, 1 << 20) })
 }
 
 // Tables.
@@ -244,8 +251,11 @@ test "a table is surveyed as one file with all of its rows, whichever limits it 
   bookmark_thousands: Small,
 ) {
   set_time_limit(120s)
-  sample =
-    Sample.draw(seed, shapes.map(((owner, width, rows)) => (owner, Int(width), Int(rows))), zeros)
+  known = KnownPile.draw(
+    seed,
+    shapes.map(((owner, width, rows)) => (owner, Int(width), Int(rows))),
+    zeros,
+  )
   usual = Settings { ..roomy, zeros, chunk_bytes: 128 }
   settings = each(
     usual,
@@ -258,13 +268,13 @@ test "a table is surveyed as one file with all of its rows, whichever limits it 
     },
   )
 
-  _ = sample.check(settings, min_match)
+  _ = known.check(settings, min_match)
 }
 
 test "a table agrees whichever core acts next" {
   set_time_limit(120s)
-  sample = Sample.draw(4, [(:first_table, 3, 10), (:itself, 2, 8), (:first_table, 4, 10)])
-  sample.check_in_simulation(30)
+  known = KnownPile.draw(4, [(:first_table, 3, 10), (:itself, 2, 8), (:first_table, 4, 10)])
+  known.check_in_simulation(30)
 }
 
 test "a table's field isn't a target if one value of any kind is in two of its files" {
@@ -277,8 +287,8 @@ test "a table's field isn't a target if one value of any kind is in two of its f
   })
 
   pile = save_pile(texts, tables: ["t=./f0", "t=./f2", "t=./f3"])
-  sample = Sample { pile, columns: [parts[0] + parts[1] + last, parts[1]] }
-  survey = sample.check(Settings { ..roomy, max_bytes: each(0, 1 << 20) }, 95)
+  known = KnownPile { pile, columns: [parts[0] + parts[1] + last, parts[1]] }
+  survey = known.check(Settings { ..roomy, max_bytes: each(0, 1 << 20) }, 95)
   expect survey.links.has(Link { source: 1, target: 0 }) == (repeated == endings.size)
 }
 
@@ -286,15 +296,15 @@ test "a table's field isn't a target if one value of any kind is in two of its f
 
 test "it agrees when there are more fields than a word has bits" {
   max_bytes = each(4096, 1 << 20)
-  sample = Sample.draw(1, [(:itself, 3, 30), (:itself, 60, 6), (:itself, 4, 20)])
-  parts = sample.check(Settings { ..roomy, max_bytes, chunk_bytes: 512 }, 70).parts
+  known = KnownPile.draw(1, [(:itself, 3, 30), (:itself, 60, 6), (:itself, 4, 20)])
+  parts = known.check(Settings { ..roomy, max_bytes, chunk_bytes: 512 }, 70).parts
   expect (parts > 1) == (max_bytes == 4096)
 }
 
 test "it agrees when there are too many fields for narrow masks" {
   set_time_limit(120s)
-  sample = Sample.draw(3, [(:itself, 3, 30), (:itself, 510, 1), (:itself, 4, 20)])
-  expect sample.check(roomy, 70).parts == 1
+  known = KnownPile.draw(3, [(:itself, 3, 30), (:itself, 510, 1), (:itself, 4, 20)])
+  expect known.check(roomy, 70).parts == 1
 }
 
 test "it agrees when narrow masks run out of rows, and it starts again with wide ones" {
@@ -302,34 +312,34 @@ test "it agrees when narrow masks run out of rows, and it starts again with wide
   settings = Settings { ..roomy, max_bytes, max_narrow_rows: each(1, 3) }
   values = each(List.filled_by(200, number => "{number}"), long_ids(0, 200))
   columns = List.filled_by(5, at => values[3 * at..].list())
-  expect (Sample.of(columns).check(settings).parts > 1) == (max_bytes == 4096)
+  expect (KnownPile.of(columns).check(settings).parts > 1) == (max_bytes == 4096)
 
   // Narrow masks really are too few for these files.
   part = Part { hashes: every_hash, fields: [true, true, true], format: :narrow }
   unsplit = Settings { ..settings, max_bytes: roomy.max_bytes }
-  expect Pass.run(Sample.of(columns[..3]).pile, unsplit, part) fails OutOfRows {}
+  expect Pass.run(KnownPile.of(columns[..3]).pile, unsplit, part) fails OutOfRows {}
 }
 
 test "it agrees when full bitmasks fill more than one block" {
   set_time_limit(120s)
   values = List.filled_by(12_000, at => if at % 3 == 0 { "{at}.5" } else { "{at}" })
   columns = [values, values, values, values[100..].list()]
-  expect Sample.of(columns).check(Settings { ..roomy, max_bytes: 1 << 24 }).parts == 1
+  expect KnownPile.of(columns).check(Settings { ..roomy, max_bytes: 1 << 24 }).parts == 1
 }
 
 // Long values, and their bookmarks.
 
 test "it agrees when long values are read back in several batches and jobs" {
   settings = Settings { ..roomy, max_batch_bytes: each(1, 100), places_per_job: each(1, 7, 1000) }
-
-  expect Sample.of([long_ids(0, 40), long_ids(5, 50), long_ids(30, 55)]).check(settings).parts == 1
+  expect KnownPile.of([long_ids(0, 40), long_ids(5, 50), long_ids(30, 55)]).check(settings).parts
+    == 1
 }
 
 test "it agrees when long mismatches are read back a few at a time, wherever the first ones are" {
   var own = long_ids(200, 300)
   own.rotate_left(each(0, 1, 50, 99))
   settings = Settings { ..roomy, max_places_at_once: each(1, 2, 5) }
-  _ = Sample.of([long_ids(0, 100) + own, long_ids(0, 130)]).check(settings)
+  _ = KnownPile.of([long_ids(0, 100) + own, long_ids(0, 130)]).check(settings)
 }
 
 test "it agrees wherever the bookmarks run out, even within a field" {
@@ -342,49 +352,50 @@ test "it agrees wherever the bookmarks run out, even within a field" {
 
   // A file has 2 bytes for its header, and 31 for each row but the last, which has 30.
   max_bookmarks = 218 * each(0..3) + 2 + 31 * each(0, 1, 4, 6) + each(0, 1)
-  _ = Sample.of(columns).check(Settings { ..roomy, max_bytes: each(1200, 1 << 20), max_bookmarks })
+  _ = KnownPile.of(columns)
+    .check(Settings { ..roomy, max_bytes: each(1200, 1 << 20), max_bookmarks })
 }
 
 test "long values that share a word's hash aren't taken for one another" {
   (first, second) = colliding_values("x".repeat(30), hash => u32.wrap(hash))
   columns = [[first, "a", "b"].list(), [second, "a", "b"], [each(first, second), "a"]]
-  expect Sample.of(columns).check(roomy).parts == 1
+  expect KnownPile.of(columns).check(roomy).parts == 1
 }
 
 test "a long mismatch is found in a file's very first bytes" {
   columns = [long_ids(0, 4), long_ids(1, 5)]
   pile = save_pile(columns.map(column => column.join("\n")), has_headers: false)
-  _ = Sample { pile, columns }.check(roomy)
+  _ = KnownPile { pile, columns }.check(roomy)
 }
 
 test "a long number is read back without its trailing zeros, as a match or as an example" {
   columns = [0, 1].map(first => List.filled_by(4, at => "{1 + first + at}{long_digits}"))
   pile = save_pile(["c\n{columns[0].join(".00\n")}.0", "c\n{columns[1].join("\n")}"])
   settings = Settings { zeros: ZeroRules { trailing: :ignored }, max_bytes: each(0, 1 << 20) }
-  _ = Sample { pile, columns }.check(settings)
+  _ = KnownPile { pile, columns }.check(settings)
 }
 
 // Little memory.
 
 test "it agrees when not even one value fits" {
-  expect Sample.draw(2, [(:itself, 2, 6)]).check(Settings { ..roomy, max_bytes: 0 }).parts > 2
+  expect KnownPile.draw(2, [(:itself, 2, 6)]).check(Settings { ..roomy, max_bytes: 0 }).parts > 2
 }
 
 test "it agrees when two values that don't fit can't be split apart" {
   set_time_limit(120s)
   (first, second) = colliding_values("", hash => u32(hash >> 32))
-  _ = Sample.of([[first, second]]).check(Settings { ..roomy, max_bytes: 0 })
+  _ = KnownPile.of([[first, second]]).check(Settings { ..roomy, max_bytes: 0 })
 }
 
 test "it agrees when the table fills only as long values are read back" {
   // Two different values with one hash in the table take room for just one until then.
   (first, second) = colliding_values("x".repeat(100), hash => u32.wrap(hash))
-  expect Sample.of([[first], [second]]).check(Settings { ..roomy, max_bytes: 1100 }).parts > 1
+  expect KnownPile.of([[first], [second]]).check(Settings { ..roomy, max_bytes: 1100 }).parts > 1
 }
 
 test "a few bulky values at the start don't make every part as small as the first" {
   settings = Settings { ..roomy, max_bytes: 1 << 16, chunk_bytes: 1024 }
-  expect Sample.of([bulky_values(10, 10_000) + short_values(3000)]).check(settings).parts <= 8
+  expect KnownPile.of([bulky_values(10, 10_000) + short_values(3000)]).check(settings).parts <= 8
 }
 
 test "the number of parts follows the memory that the values need, whatever their sizes" (
@@ -394,14 +405,14 @@ test "the number of parts follows the memory that the values need, whatever thei
   set_time_limit(120s)
   (bulky, short) = (bulky_values(count, 1000 * kilobytes), short_values(2000))
   settings = Settings { ..roomy, max_bytes: 1 << 15, chunk_bytes: 1024 }
-  parts = Sample.of([each(bulky + short, short + bulky)]).check(settings).parts
+  parts = KnownPile.of([each(bulky + short, short + bulky)]).check(settings).parts
   needed_bytes = count * 1000 * kilobytes + 8 * short.size
   expect parts <= 4 * needed_bytes.ceil_div(settings.max_bytes)
 }
 
 test "the examples of long values take little more room than the report shows of them" {
   columns = List.filled_by(4, file => [0, 1, 2, 10 + file].map(at => "P{at}".pad_end(30_000, 'x')))
-  survey = Survey.of(Sample.of(columns).pile, roomy, 50)
+  survey = Survey.of(KnownPile.of(columns).pile, roomy, 50)
   examples = survey.links.flat_map(link => survey.mismatches.examples(link))
   expect examples.size == 12 and examples.sum(example => example.value.size) <= 12 * 2 * 120
 }
@@ -410,7 +421,7 @@ test "the examples of long values take little more room than the report shows of
 
 test "a number is counted as one, however many zeros pad it" {
   column = [7.zero_pad(40), Int.max_value().zero_pad(27), 9.zero_pad(20), 12.zero_pad(10)]
-  _ = Sample.of([column]).check(roomy)
+  _ = KnownPile.of([column]).check(roomy)
 }
 
 test "a run of serial numbers is seen up to 30 digits, however it's padded, shared and split" (
@@ -425,7 +436,6 @@ test "a run of serial numbers is seen up to 30 digits, however it's padded, shar
   // Some of the target's values are in one field, some in two and some in three.
   columns = [run, run[2..6].list() + run[2..3].list(), run[4..9].list()]
   settings = Settings { ..roomy, max_bytes: each(1200, 1 << 20), max_bookmarks: each(0, 1_000_000) }
-
-  survey = Sample.of(columns).check(settings)
+  survey = KnownPile.of(columns).check(settings)
   expect Link { source: 1, target: 0 }.may_be_chance(survey.counts) == (digits <= 30)
 }
